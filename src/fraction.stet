@@ -1,0 +1,99 @@
+// Exact fractions of any size. A mean of means multiplies denominators, so an Int wouldn't do.
+import big { Nat }
+
+// A number that is 0 or more. It isn't kept in lowest terms, so compare with `is_below`.
+pub type Fraction { numerator: Nat, denominator: Nat }
+  claim @denominator.value() > 0
+
+pub spec fn Fraction.top(self) -> Int { @numerator.value() }
+pub spec fn Fraction.bottom(self) -> Int { @denominator.value() }
+
+// What happens to the digits that a grade doesn't keep. `half_down` gives a tie to the student.
+pub type Method = cut | half_up | half_down
+
+fn nat(number: Int) -> Nat {
+  require number >= 0
+  claim result.value() == number
+
+  Nat.from_u64(u64(number))
+}
+
+pub fn Fraction.of(top: Int, bottom: Int) -> Fraction {
+  require top >= 0, bottom > 0
+  claim result.top() == top and result.bottom() == bottom
+
+  Fraction { numerator: nat(top), denominator: nat(bottom) }
+}
+
+pub fn Fraction.plus(self, other: Fraction) -> Fraction {
+  claim result.top() == @top() * other.bottom() + other.top() * @bottom()
+  claim result.bottom() == @bottom() * other.bottom()
+
+  Fraction {
+    numerator: @numerator.mul(other.denominator).add(other.numerator.mul(@denominator)),
+    denominator: @denominator.mul(other.denominator),
+  }
+}
+
+pub fn Fraction.times(self, other: Fraction) -> Fraction {
+  claim result.top() == @top() * other.top()
+  claim result.bottom() == @bottom() * other.bottom()
+
+  Fraction {
+    numerator: @numerator.mul(other.numerator),
+    denominator: @denominator.mul(other.denominator),
+  }
+}
+
+// Returns none if `other` is 0.
+pub fn Fraction.divided_by(self, other: Fraction) -> Fraction? {
+  claim (result is none) == (other.top() == 0)
+  claim if result is some(quotient) {
+    quotient.top() == @top() * other.bottom() and quotient.bottom() == @bottom() * other.top()
+  }
+
+  if other.numerator.is_zero() { return none }
+  Fraction {
+    numerator: @numerator.mul(other.denominator),
+    denominator: @denominator.mul(other.numerator),
+  }
+}
+
+pub fn Fraction.is_below(self, other: Fraction) -> Bool {
+  claim result == (@top() * other.bottom() < other.top() * @bottom())
+
+  @numerator.mul(other.denominator).compare(other.numerator.mul(@denominator)) < 0
+}
+
+// Says that `whole` is what the method makes of top / bottom.
+pub spec fn rounds_to(top: Int, bottom: Int, method: Method, whole: Int) -> Bool {
+  match method {
+    :cut => whole * bottom <= top < (whole + 1) * bottom
+    :half_up => (2 * whole - 1) * bottom <= 2 * top < (2 * whole + 1) * bottom
+    :half_down => (2 * whole - 1) * bottom < 2 * top <= (2 * whole + 1) * bottom
+  }
+}
+
+// Multiplies by `scale`, and cuts or rounds to a whole number, which has to fit in 32 bits.
+pub fn Fraction.scaled(self, scale: Size, method: Method) -> Int {
+  claim rounds_to(@top() * scale, @bottom(), method, result)
+
+  division = @numerator.mul(nat(scale)).div_rem(@denominator) else panic("a denominator is 0")
+  whole = u32(division.quotient.to_u64() else panic("a grade is a small number"))
+  versus_half = division.remainder.add(division.remainder).compare(@denominator)
+  goes_up = match method {
+    :cut => false
+    :half_up => versus_half >= 0
+    :half_down => versus_half > 0
+  }
+
+  if goes_up { Int(whole) + 1 } else { Int(whole) }
+}
+
+// Gives the fraction in lowest terms, as in "47/30", or "2" for a whole number.
+pub fn Fraction.lowest_terms(self) -> Text {
+  common = @numerator.gcd(@denominator)
+  top = @numerator.div_rem(common) else panic("a denominator is 0")
+  bottom = @denominator.div_rem(common) else panic("a denominator is 0")
+  if bottom.quotient == nat(1) { "{top.quotient}" } else { "{top.quotient}/{bottom.quotient}" }
+}
