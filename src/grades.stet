@@ -1,0 +1,52 @@
+// The numbers that regulations and results are written in.
+import json { Json }
+import ./fraction { Fraction, Method }
+
+// Lower is better.
+pub type Grade = Decimal(3)
+pub type PassingGrade = Grade where 1 <= it <= 4
+
+pub const best_grade: Grade = 1
+pub const worst_pass: Grade = 4
+pub const worst_grade: Grade = 5
+
+pub type Credits = Decimal(1)
+pub type Weight = Decimal(3)
+
+pub type Places = Int where 1 <= it <= 3
+pub data Rounding { method: Method, places: Places }
+
+pub Rounding is Json
+
+// The value of a grade's last kept digit, in thousandths.
+pub table step(places: Places) -> Size {
+  1    => 100
+  2    => 10
+  else => 1
+}
+
+// This is the only place where a grade loses digits.
+pub fn Rounding.apply(self, exact: Fraction) -> Grade {
+  claim result.units % step(@places) == 0
+  claim fraction.rounds_to(
+    exact.top() * (1000 / step(@places)),
+    exact.bottom(),
+    @method,
+    result.units / step(@places),
+  )
+
+  Grade.units(exact.scaled(1000 / step(@places), @method) * step(@places))
+}
+
+pub fn exactly(grade: Grade) -> Fraction { Fraction.of(grade.units, 1000) }
+
+test "a grade keeps as many places as it's told to" {
+  exact = Fraction.of(5, 3)
+  expect [1, 2, 3].map(places => Rounding { method: :cut, places }.apply(exact))
+    == [1.6, 1.66, 1.666]
+  expect Rounding { method: :half_up, places: 2 }.apply(exact) == 1.67
+}
+
+test "rounding looks at all the digits at once" {
+  expect Rounding { method: :half_up, places: 1 }.apply(exactly(1.549)) == 1.5
+}
