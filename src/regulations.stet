@@ -1,0 +1,150 @@
+// One version of a degree's regulations, as the examinations office describes it in JSON.
+import json { Json }
+import ./grades { Credits, Grade, Rounding, Weight }
+import ./language { Phrase, Words }
+
+// The upper ends are far beyond any degree. They only keep the sums from overflowing.
+pub type StatedCredits = Credits where 0 < it <= 10_000
+pub type StatedWeight = Weight where 0 <= it <= 10_000
+
+pub data Module { title: Words, credits: StatedCredits, graded: Bool = true }
+
+// What an area does with credits beyond those that it requires.
+pub type Surplus =
+  | cut            // They don't count. They come off the worst grades.
+  | whole_modules  // They count, but the area holds no elective that it could do without.
+  | extra_modules  // They count, and the area may hold more electives than it needs.
+
+// A part of the degree, with its own credit requirement.
+pub data Area {
+  title: Words,
+  credits: StatedCredits,
+  weight: StatedWeight = 1,
+  compulsory: List<Text> = [],
+  electives: Set<Text> = Set(),
+  takes_any_module: Bool = false,
+  surplus: Surplus? = none,
+  rounding: Rounding? = none,
+}
+
+// What an area's grade weighs in the final grade.
+pub type Weighting =
+  | areas    // the area's weight
+  | credits  // the area's weight times the graded credits that count in it
+
+// Which result counts if a student has passed a module more than once.
+pub type RepeatedPass = not_allowed | first | best
+
+pub data Rating { up_to: Grade, name: Words }
+
+pub data Regulations {
+  id: Phrase,
+  title: Words,
+  university: Words,
+  city: Words,
+  programme: Words,
+  degree: Words,
+  signatories: List<Words>,
+  credits: StatedCredits,
+  weighting: Weighting,
+  rounding: Rounding,
+  repeated_pass: RepeatedPass = :not_allowed,
+  ratings: List<Rating>,
+  areas: List<Area>,
+  modules: Map<Text, Module>,
+}
+
+Regulations is Json
+
+pub data Invalid { problems: List<Text> }
+
+pub fn read(source: [u8]) -> Regulations {
+  regulations = json.decode_strict<Regulations>(source) catch e {
+    fail Invalid { problems: ["{e}"] }
+  }
+
+  problems = regulations.problems()
+  if not problems.is_empty() { fail Invalid { problems } }
+  regulations
+}
+
+pub fn Area.has_electives(self) -> Bool { @takes_any_module or not @electives.is_empty() }
+
+pub fn Area.accepts(self, module: Str) -> Bool {
+  @takes_any_module or @electives.has(module) or @compulsory.any(id => id == module)
+}
+
+pub fn Regulations.rating(self, grade: Grade) -> Words {
+  rating = @ratings.first_where(rating => grade <= rating.up_to)
+    else panic("the ratings were checked to cover every passing grade")
+  rating.name
+}
+
+// Finds what contradicts itself, since that is most likely a slip in copying the regulations.
+fn Regulations.problems(self) -> List<Text> {
+  var problems = List<Text>()
+  for area in @areas {
+    for problem in @area_problems(area) { problems.push("area \"{area.title.en}\": {problem}") }
+  }
+
+  total = @areas.sum(area => Credits(area.credits))
+  if total != @credits {
+    problems.push("the areas require {total} credits in all, but the degree has {@credits}")
+  }
+
+  if @areas.all(area => area.weight == 0) { problems.push("no area has a weight above 0") }
+  if any at in 1..@ratings.size { @ratings[at - 1].up_to >= @ratings[at].up_to } {
+    problems.push("the ratings have to go from best to worst")
+  }
+
+  if not @ratings.any(rating => rating.up_to >= grades.worst_pass) {
+    problems.push("the ratings have to reach 4.0")
+  }
+
+  problems
+}
+
+fn Regulations.area_problems(self, area: Area) -> List<Text> {
+  var problems = List<Text>()
+  for id in area.compulsory + area.electives.keys() {
+    if not @modules.has(id) { problems.push("there is no module \"{id}\"") }
+  }
+
+  all_compulsory = @areas.flat_map(each_area => each_area.compulsory)
+  for id in area.compulsory {
+    if all_compulsory.count(other => other == id) > 1 {
+      problems.push("\"{id}\" is listed as compulsory more than once")
+    }
+  }
+
+  for id in area.electives {
+    if all_compulsory.has(id) {
+      problems.push("\"{id}\" is compulsory, so it can't be an elective")
+    }
+  }
+
+  var compulsory: Credits = 0, on_offer: Credits = 0
+  for id, module in @modules {
+    if area.compulsory.has(id) {
+      compulsory += module.credits
+    } else if area.accepts(id) and not all_compulsory.has(id) {
+      on_offer += module.credits
+    }
+  }
+
+  if compulsory > area.credits {
+    problems.push("it has {area.credits} credits, but its compulsory modules have {compulsory}")
+  }
+
+  if compulsory + on_offer < area.credits {
+    problems.push(
+      "it has {area.credits} credits, but its modules only have {compulsory + on_offer}"
+    )
+  }
+
+  if area.has_electives() and area.surplus is none {
+    problems.push("it has electives, so it needs a rule for \"surplus\"")
+  }
+
+  problems
+}

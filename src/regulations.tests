@@ -1,0 +1,57 @@
+const older: Str = embed "../examples/msc-2019.json"
+const newer: Str = embed "../examples/msc-2024.json"
+
+// Returns the problems that the older example has after an edit.
+fn problems_with(was: Str, now: Str) -> List<Text> {
+  _ = read(older.replace(was, now)) catch e { return e.problems }
+  []
+}
+
+test "the examples are read" {
+  expect read(older).areas[1].rounding == Rounding { method: :cut, places: 1 }
+  expect read(newer).areas[3].weight == 0.5
+}
+
+test "a grade on a rating's limit gets that rating" {
+  regulations = read(older)
+  on_limits: List<Grade> = [1, 1.5, 1.501, 2.5, 4]
+  expect on_limits.map(grade => regulations.rating(grade).de)
+    == ["sehr gut", "sehr gut", "gut", "gut", "ausreichend"]
+}
+
+test "a misspelled field or a number out of range isn't passed over" {
+  expect problems_with(`"weight": 3`, `"wieght": 3`)
+    == [`"areas[0]": line 26: wieght isn't allowed here. Did you mean weight?`]
+  for wrong in ["-3", "0.3333"] {
+    expect problems_with(`"weight": 3`, "\"weight\": {wrong}")[0].starts_with(`"areas[0].weight"`)
+  }
+}
+
+test "regulations that contradict themselves are refused" {
+  expect problems_with(`"credits": 120`, `"credits": 180`)
+    == ["the areas require 120.0 credits in all, but the degree has 180.0"]
+  expect problems_with(`["KOM",`, `["KOMM",`)
+    == [`area "Theoretical Computer Science": there is no module "KOMM"`]
+  expect problems_with(`["KOM",`, `["MA",`)
+    == [`area "Theoretical Computer Science": "MA" is compulsory, so it can't be an elective`]
+  expect problems_with(`["MA"]`, `["MA", "SEM"]`) == [
+    `area "Core": "SEM" is listed as compulsory more than once`,
+    `area "Thesis": "SEM" is listed as compulsory more than once`,
+    `area "Thesis": it has 30.0 credits, but its compulsory modules have 36.0`,
+  ]
+  expect problems_with(`["SCH", "ETH", "SPA"]`, `["SCH"]`)
+    == [`area "Key Skills": it has 6.0 credits, but its modules only have 3.0`]
+  expect problems_with(`"up_to": 2.5`, `"up_to": 1.5`)
+    == ["the ratings have to go from best to worst"]
+  expect problems_with(`"up_to": 4.0`, `"up_to": 3.9`) == ["the ratings have to reach 4.0"]
+}
+
+test "no rule for surplus credits and no weight is made up" {
+  var regulations = read(older)
+  regulations.areas[4].surplus = none
+  for edit area in regulations.areas { area.weight = 0 }
+  expect regulations.problems() == [
+    `area "Key Skills": it has electives, so it needs a rule for "surplus"`,
+    "no area has a weight above 0",
+  ]
+}
