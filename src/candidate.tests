@@ -1,0 +1,31 @@
+import ./regulations { RepeatedPass }
+import ./samples { day, graded, ungraded }
+
+fn under(repeated_pass: RepeatedPass, attempts: [Attempt]) -> Candidate {
+  Candidate.new(Frozen.of(Regulations { ..samples.rules([], attempts), repeated_pass }), attempts)
+}
+
+test "ungraded modules come first, and then the best grades" {
+  attempts = [graded("C", 6, 2), graded("A", 6, 3), ungraded("U", 3), graded("B", 6, 2)]
+  expect under(:first, attempts).passed.map(attempt => attempt.module) == ["U", "B", "C", "A"]
+}
+
+test "a module that was taken three times counts once, in any order of the rows" {
+  failed = Attempt { ..graded("A", 6, 1), outcome: :failed }
+  first = Attempt { ..graded("A", 6, 3), date: day(2) }
+  better = Attempt { ..graded("A", 6, 1.3), date: day(3) }
+  attempts = each([failed, first, better], [better, first, failed], [first, failed, better])
+  expect under(:first, attempts).passed == [first]
+  expect under(:first, attempts).set_aside == [failed, better]
+  expect under(:best, attempts).passed == [better]
+  expect under(:best, attempts).credits() == 6
+}
+
+test "a row that is there twice counts once" {
+  attempt = graded("A", 6, 2)
+  expect under(each(RepeatedPass.all), [attempt, attempt]).passed == [attempt]
+}
+
+test "two passes on one day give the better grade" {
+  expect under(:first, [graded("A", 6, 3), graded("A", 6, 2)]).passed == [graded("A", 6, 2)]
+}

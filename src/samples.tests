@@ -1,0 +1,54 @@
+// Builds small regulations and candidates for the other tests.
+import time
+import ./candidate { Attempt, Candidate }
+import ./grades { Credits, Grade, Rounding, Weight }
+import ./language { Words }
+import ./regulations { Area, Module, Rating, Regulations, Surplus }
+
+pub fn words(text: Str) -> Words { Words { de: "{text} (de)", en: text } }
+
+pub fn day(number: Int) -> time.Date { time.Date { year: 2026, month: 3, day: number } }
+
+// `electives` has the modules' ids, with spaces between them.
+pub fn area(credits: Credits, electives: Str, surplus: Surplus = :cut, weight: Weight = 1) -> Area {
+  Area {
+    title: words("Area of {electives}"),
+    credits,
+    weight,
+    electives: Set.of(electives.words().map(id => Text(id))),
+    surplus,
+  }
+}
+
+pub fn graded(module: Str, credits: Credits, grade: Grade) -> Attempt {
+  Attempt { module, credits, outcome: :graded(grade), date: day(1) }
+}
+
+pub fn ungraded(module: Str, credits: Credits) -> Attempt {
+  Attempt { module, credits, outcome: :passed, date: day(1) }
+}
+
+// The final grade is the mean of the areas, cut after one decimal.
+pub fn rules(areas: [Area], attempts: [Attempt]) -> Regulations {
+  Regulations {
+    id: "sample",
+    title: words("Regulations"),
+    university: words("University"),
+    city: words("City"),
+    programme: words("Programme"),
+    degree: words("Degree"),
+    signatories: [],
+    credits: max(areas.sum(each_area => Credits(each_area.credits)), 1),
+    weighting: :areas,
+    rounding: Rounding { method: :cut, places: 1 },
+    ratings: [Rating { up_to: 4, name: words("passed") }],
+    areas,
+    modules: Map.of(attempts, attempt => {
+      (attempt.module, Module { title: words(attempt.module), credits: attempt.credits })
+    }),
+  }
+}
+
+pub fn candidate_in(areas: [Area], attempts: [Attempt]) -> Candidate {
+  Candidate.new(Frozen.of(rules(areas, attempts)), attempts)
+}
