@@ -70,8 +70,10 @@ pub fn read(source: [u8]) -> Regulations {
 
 pub fn Area.has_electives(self) -> Bool { @takes_any_module or not @electives.is_empty() }
 
+pub fn Area.is_compulsory(self, module: Str) -> Bool { @compulsory.any(id => id == module) }
+
 pub fn Area.accepts(self, module: Str) -> Bool {
-  @takes_any_module or @electives.has(module) or @compulsory.any(id => id == module)
+  @takes_any_module or @electives.has(module) or @is_compulsory(module)
 }
 
 pub fn Regulations.rating(self, grade: Grade) -> Words {

@@ -1,0 +1,28 @@
+import ./regulations { Area, Surplus }
+import ./samples { area, candidate_in, graded }
+
+// A is compulsory in the first area, B qualifies for both, and C and D only for the second.
+fn sample(surplus: Surplus) -> Candidate {
+  candidate_in(
+    [Area { ..area(6, "B", surplus), compulsory: ["A"] }, area(6, "B C D", surplus)],
+    [graded("A", 3, 1), graded("B", 6, 2), graded("C", 6, 3), graded("D", 3, 4)],
+  )
+}
+
+test "a placement that meets every requirement is permitted, even with a surplus" {
+  expect is_permitted(sample(each(Surplus.all)), [0, 0, 1, none])
+}
+
+test "a placement that misses a requirement isn't" {
+  candidate = sample(each(Surplus.all))
+  expect not is_permitted(candidate, [none, 0, 1, none])  // The compulsory module is left out.
+  expect not is_permitted(candidate, [0, 0, none, 1])     // The second area has 3 of 6 credits.
+  expect not is_permitted(candidate, [0, 1, 0, none])     // C doesn't qualify for the first area.
+  expect not is_permitted(candidate, [0, 0, 1, 2])        // There is no third area.
+  expect not is_permitted(candidate, [0, 0, 1])
+}
+
+test "only the rule whole_modules forbids an elective that isn't needed" {
+  expect Surplus.all.filter(surplus => not is_permitted(sample(surplus), [0, 0, 1, 1]))
+    == [:whole_modules]
+}
