@@ -1,0 +1,44 @@
+import ./candidate { Attempt }
+import ./grades { Credits, Grade }
+import ./regulations { Area }
+import ./samples { area, candidate_in, graded }
+
+fn fill_all(candidate: Candidate) -> Placement? {
+  fill(candidate, List.filled_by(candidate.regulations.areas.size, place => Size(place)))
+}
+
+test "a module is kept for the area that has nothing else" {
+  candidate = candidate_in([area(6, "A B"), area(6, "A")], [graded("A", 6, 1), graded("B", 6, 2)])
+  expect fill_all(candidate) == [1, 0]
+}
+
+test "enough credits in all aren't enough, if a module would have to be split" {
+  areas = [area(6, "A B"), area(6, "A B")]
+  expect fill_all(candidate_in(areas, [graded("A", 9, 1), graded("B", 3, 2)])) is none
+}
+
+test "the one way to divide the credits is found" {
+  attempts = [graded("A", 5, 1), graded("B", 6, 2), graded("C", 4, 3), graded("D", 7, 4)]
+  expect fill_all(candidate_in([area(12, "A B C D"), area(10, "A B C D")], attempts))
+    == [0, 1, 1, 0]
+}
+
+test "a module that a later one makes spare is taken out again" {
+  attempts = [graded("A", 3, 1), graded("B", 6, 2)]
+  expect fill_all(candidate_in([area(6, "A B", :whole_modules)], attempts)) == [none, 0]
+}
+
+test "modules that are all alike are found to be too few, without trying every order" {
+  attempts = List.filled_by(59, at => graded("M{at}", 5, 2))
+  areas = List.filled(20, Area { ..area(12, ""), takes_any_module: true })
+  expect fill_all(candidate_in(areas, attempts)) is none
+}
+
+test "the search by size takes over when the search by grade gives up" {
+  candidate = candidate_in(
+    [area(6, "A B C", :whole_modules)],
+    [graded("A", 3, 1), graded("B", 3, 2), graded("C", 6, 3)],
+  )
+  expect fill(candidate, [0]) == [0, 0, none]
+  expect fill(candidate, [0], patience: 0) == [none, none, 0]
+}
