@@ -1,0 +1,226 @@
+// Improves a placement by swapping modules, until no swap helps.
+import ./calculation { Calculation, calculate }
+import ./candidate { Candidate }
+import ./fraction { Fraction }
+import ./placement { Placement, is_permitted, keeps_surplus_rules, meets_requirements }
+
+// Two modules trade places, or one moves alone. Being an additional module is a place too.
+pub type Swap = trade(Size, Size) | move(Size, Size?)
+
+pub spec fn swapped(placement: Placement, swap: Swap) -> Placement {
+  match swap {
+    :trade(one, other) if one < other < placement.size => {
+      placement.with_item_at(one, placement[other]).with_item_at(other, placement[one])
+    }
+    :move(module, place) if module < placement.size => placement.with_item_at(module, place)
+    else => placement
+  }
+}
+
+// Says that the swap isn't permitted, or doesn't give a lower final grade than `now`.
+pub spec fn gains_nothing(
+  candidate: Candidate,
+  placement: Placement,
+  now: Calculation,
+  swap: Swap,
+) -> Bool {
+  after = swapped(placement, swap)
+  if meets_requirements(candidate, after) and keeps_surplus_rules(candidate, after) {
+    if calculate(candidate, after) returns then {
+      if then.final is some(other) { now.final is some(ours) and ours.rounded <= other.rounded }
+    }
+  }
+}
+
+pub data Alternative { placement: Placement, calculation: Calculation }
+
+// Returns what a swap leads to, or none if it isn't permitted.
+pub fn try_swap(candidate: Candidate, placement: Placement, swap: Swap) -> Alternative? {
+  claim (result is not none)
+    == (meets_requirements(candidate, swapped(placement, swap))
+      and keeps_surplus_rules(candidate, swapped(placement, swap)))
+  claim if result is some(found) {
+    found.placement == swapped(placement, swap)
+      and found.calculation == calculate(candidate, found.placement)
+  }
+
+  var after = copy placement
+  match swap {
+    :trade(one, other) => {
+      if one >= other { panic("a trade names the earlier module first") }
+      after.swap(one, other)
+    }
+    :move(module, place) => after[module] = place
+  }
+
+  if not is_permitted(candidate, after) { return none }
+  Alternative { calculation: calculate(candidate, after), placement: after }
+}
+
+// Says that the swap changes the placement, and names no unknown module or area.
+spec fn is_worth_trying(placement: Placement, area_count: Size, swap: Swap) -> Bool {
+  match swap {
+    :trade(one, other) => one < other < placement.size and placement[one] != placement[other]
+    :move(module, place) => {
+      module < placement.size
+        and placement[module] != place
+        and if place is some(at) { at < area_count }
+    }
+  }
+}
+
+pub fn all_swaps(placement: Placement, area_count: Size) -> List<Swap> {
+  claim every swap: Swap {
+    if is_worth_trying(placement, area_count, swap) { result.has(swap) }
+  }
+
+  var swaps = List<Swap>()
+  for module in 0..placement.size {
+    invariant every swap: Swap {
+      if is_worth_trying(placement, area_count, swap) and swap.first_module() < module {
+        swaps.has(swap)
+      }
+    }
+
+    swaps += swaps_of(placement, area_count, module)
+  }
+
+  swaps
+}
+
+spec fn Swap.first_module(self) -> Size {
+  match self {
+    :trade(module, _) | :move(module, _) => module
+  }
+}
+
+fn swaps_of(placement: Placement, area_count: Size, module: Size) -> List<Swap> {
+  claim every swap: Swap {
+    if is_worth_trying(placement, area_count, swap) and swap.first_module() == module {
+      result.has(swap)
+    }
+  }
+
+  now = placement[module]
+  var trades = List<Swap>(), moves = List<Swap>()
+  for other in module + 1..placement.size {
+    if placement[other] != now { trades.push(:trade(module, other)) }
+  }
+
+  if now is not none { moves.push(:move(module, none)) }
+  for place in 0..area_count {
+    invariant now is none or moves.has(:move(module, none))
+    invariant every earlier in 0..place { now == earlier or moves.has(:move(module, earlier)) }
+
+    if now != place { moves.push(:move(module, place)) }
+  }
+
+  trades + moves
+}
+
+// A swap that isn't worth trying changes nothing, or isn't permitted.
+proof fn others_gain_nothing(candidate: Candidate, current: Alternative, swap: Swap) {
+  require calculate(candidate, current.placement) == current.calculation
+  require not is_worth_trying(current.placement, candidate.regulations.areas.size, swap)
+  claim gains_nothing(candidate, current.placement, current.calculation, swap)
+
+  after = swapped(current.placement, swap)
+  if swap is :move(module, some(place))
+      and module < after.size
+      and place >= candidate.regulations.areas.size {
+    prove after[module] == place
+    prove not meets_requirements(candidate, after)
+  } else {
+    prove after == current.placement
+  }
+}
+
+pub fn improve(candidate: Candidate, start: Placement) -> Alternative {
+  proved require meets_requirements(candidate, start) and keeps_surplus_rules(candidate, start)
+  claim meets_requirements(candidate, result.placement)
+  claim keeps_surplus_rules(candidate, result.placement)
+  claim result.calculation == calculate(candidate, result.placement)
+  claim every swap: Swap {
+    gains_nothing(candidate, result.placement, result.calculation, swap)
+  }
+
+  // This ends, since each round finds a strictly better one of finitely many placements.
+  var current = Alternative { placement: start, calculation: calculate(candidate, start) }
+  loop {
+    invariant meets_requirements(candidate, current.placement)
+    invariant keeps_surplus_rules(candidate, current.placement)
+    invariant current.calculation == calculate(candidate, current.placement)
+
+    current = best_swap(candidate, current) else return current
+  }
+}
+
+// Returns the best that one swap leads to, or none if no swap is an improvement.
+fn best_swap(candidate: Candidate, current: Alternative) -> Alternative? {
+  proved require calculate(candidate, current.placement) == current.calculation
+  claim if result is some(found) {
+    meets_requirements(candidate, found.placement)
+      and keeps_surplus_rules(candidate, found.placement)
+      and found.calculation == calculate(candidate, found.placement)
+  }
+
+  claim if result is none {
+    every swap: Swap {
+      gains_nothing(candidate, current.placement, current.calculation, swap)
+    }
+  }
+
+  var best: Alternative? = none
+  swaps = all_swaps(current.placement, candidate.regulations.areas.size)
+  for at, swap in swaps {
+    invariant if best is none {
+      every tried in swaps[..at] {
+        gains_nothing(candidate, current.placement, current.calculation, tried)
+      }
+    }
+
+    other = try_swap(candidate, current.placement, swap) else continue
+    if other.is_better_than(best else current) { best = other }
+  }
+
+  prove every swap: Swap {
+    is_worth_trying(current.placement, candidate.regulations.areas.size, swap)
+      or gains_nothing(candidate, current.placement, current.calculation, swap)
+  } by {
+    if not is_worth_trying(current.placement, candidate.regulations.areas.size, swap) {
+      others_gain_nothing(candidate, current, swap)
+    }
+  }
+
+  best
+}
+
+fn Alternative.is_better_than(self, other: Alternative) -> Bool {
+  claim if not result and @calculation.final is some(ours) {
+    other.calculation.final is some(theirs) and theirs.rounded <= ours.rounded
+  }
+
+  ours = @calculation.final else return false
+  theirs = other.calculation.final else return true
+  if ours.rounded != theirs.rounded { return ours.rounded < theirs.rounded }
+  @wins_tie(other)
+}
+
+// Gains that a cut hides can add up over several swaps, so equal grades are told apart by the
+// digits that were cut. After that, a module that changes nothing is left as an additional one.
+fn Alternative.wins_tie(self, other: Alternative) -> Bool {
+  for rounds_areas in [true, false] {
+    ours = @mean(rounds_areas)
+    theirs = other.mean(rounds_areas)
+    if ours.is_below(theirs) { return true }
+    if theirs.is_below(ours) { return false }
+  }
+
+  @placement.count(place => place is not none) < other.placement.count(place => place is not none)
+}
+
+fn Alternative.mean(self, rounds_areas: Bool) -> Fraction {
+  calculation.weighted_mean(@calculation.areas, grade => {
+    if rounds_areas { grade.value() } else { grade.mean }
+  }) else panic("only placements with a final grade can tie")
+}
