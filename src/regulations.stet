@@ -76,6 +76,10 @@ pub fn Area.accepts(self, module: Str) -> Bool {
   @takes_any_module or @electives.has(module) or @is_compulsory(module)
 }
 
+pub fn Regulations.module(self, id: Str) -> read Module {
+  @modules.get(id) else panic("a module's id is checked when it's read")
+}
+
 pub fn Regulations.rating(self, grade: Grade) -> Words {
   rating = @ratings.first_where(rating => grade <= rating.up_to)
     else panic("the ratings were checked to cover every passing grade")

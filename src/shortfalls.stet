@@ -1,0 +1,108 @@
+// Says why a candidate can't graduate yet.
+import ./candidate { Candidate }
+import ./filling
+import ./grades { Credits }
+import ./language { Language }
+
+// Areas are given by their positions in the regulations.
+pub type Shortfall =
+  | missing_module(place: Size, module: Text)
+  | too_few_credits(place: Size)
+  | competing(places: List<Size>)  // Each could be filled, but not all of them at once.
+  | no_final_grade
+
+// Returns nothing just if the candidate's modules can meet every requirement.
+pub fn find(candidate: Candidate) -> List<Shortfall> {
+  var found = List<Shortfall>(), others = List<Size>()
+  for place in 0..candidate.regulations.areas.size {
+    own = of_area(candidate, place)
+    if own.is_empty() { others.push(place) }
+    found += own
+  }
+
+  if filling.fill(candidate, others) is none {
+    found.push(:competing(fewest_competing(candidate, others)))
+  }
+
+  found
+}
+
+// Finds what an area would lack even if it had the first pick of the modules.
+fn of_area(candidate: Candidate, place: Size) -> List<Shortfall> {
+  area = candidate.regulations.areas[place]
+  var found = List<Shortfall>(), credits = credits_for(candidate, [place])
+  for id in area.compulsory {
+    if candidate.passed.any(attempt => attempt.module == id) { continue }
+    found.push(:missing_module(place, id))
+    credits += candidate.regulations.module(id).credits
+  }
+
+  if credits < area.credits { found.push(:too_few_credits(place)) }
+  found
+}
+
+// Narrows areas that can't all be filled to a group in which each one is part of the problem.
+fn fewest_competing(candidate: Candidate, places: [Size]) -> List<Size> {
+  var group = copy places
+  for place in places {
+    rest = group.filter(other => other != place)
+    if filling.fill(candidate, rest) is none { group = rest }
+  }
+
+  group
+}
+
+// Adds up the passed modules that could count toward any of these areas.
+fn credits_for(candidate: Candidate, places: [Size]) -> Credits {
+  areas = candidate.regulations.areas
+  var total: Credits = 0
+  for attempt in candidate.passed {
+    is_usable = if areas.find_where(area => area.is_compulsory(attempt.module)) is some(home) {
+      places.has(home)
+    } else {
+      places.any(place => areas[place].accepts(attempt.module))
+    }
+
+    if is_usable { total += attempt.credits }
+  }
+
+  total
+}
+
+pub fn Shortfall.describe(self, candidate: Candidate, language: Language) -> Text {
+  areas = candidate.regulations.areas
+  match self {
+    :missing_module(place, id) => {
+      area = language.say(areas[place].title)
+      module = "{id} ({language.say(candidate.regulations.module(id).title)})"
+      language.pick(
+        "{area}: Das Pflichtmodul {module} ist nicht bestanden.",
+        "{area}: The compulsory module {module} has not been passed.",
+      )
+    }
+    :too_few_credits(place) => {
+      area = language.say(areas[place].title)
+      earned = language.credits(credits_for(candidate, [place]))
+      required = language.credits(areas[place].credits)
+      language.pick(
+        "{area}: Nur {earned} von {required} Leistungspunkten sind erbracht.",
+        "{area}: Only {earned} of {required} credits have been earned.",
+      )
+    }
+    :competing(places) => {
+      names = places.map(place => language.say(areas[place].title)).join(" + ")
+      earned = language.credits(credits_for(candidate, places))
+      required = language.credits(places.sum(place => Credits(areas[place].credits)))
+      language.pick(
+        "{names}: Die passenden Module ({earned} Leistungspunkte) füllen diese Bereiche "
+          + "({required} Leistungspunkte) nicht, da kein Modul geteilt oder doppelt gezählt wird.",
+        "{names}: The modules that qualify ({earned} credits) can't fill these areas "
+          + "({required} credits), since no module is split or counted twice.",
+      )
+    }
+    :no_final_grade => language.pick(
+      "Keine Note geht in die Gesamtnote ein.",
+      "No grade counts toward the final grade.",
+    )
+  }
+}
