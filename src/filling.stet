@@ -6,6 +6,8 @@ import ./candidate { Candidate }
 import ./placement { Placement }
 import ./sharing { Offer }
 
+const usual_patience = 200
+
 // A module that isn't compulsory. Here all credits are in tenths.
 data Elective { module: Size, credits: Int, places: List<Size> }
 
@@ -21,12 +23,75 @@ type Search {
 
 // Fills the areas at these positions. Compulsory modules go to their areas, but a missing one is
 // for the caller to notice. `patience` changes which way is found, and never whether one is.
-pub fn fill(candidate: Candidate, places: [Size], patience: Size = 200) -> Placement? {
-  areas = candidate.regulations.areas
-  start: Placement = candidate.passed.map(attempt => {
-    areas.find_where(area => area.is_compulsory(attempt.module))
-  })
+pub fn fill(candidate: Candidate, places: [Size], patience: Size = usual_patience) -> Placement? {
+  fill_around(candidate, compulsory_only(candidate), places, patience)
+}
 
+pub fn fill_all(candidate: Candidate) -> Placement? { fill(candidate, all_places(candidate)) }
+
+// Fills every area so that some grade counts toward the final grade. `fill_all` only misses that if
+// it can fill each area that has a weight with ungraded modules.
+pub fn fill_all_with_a_grade(candidate: Candidate) -> Placement? {
+  var start = compulsory_only(candidate)
+  for place, area in candidate.regulations.areas {
+    has_graded_elective = any module, attempt in candidate.passed {
+      start[module] is none and attempt.grade() is not none and area.accepts(attempt.module)
+    }
+
+    if area.weight == 0 or not has_graded_elective { continue }
+    if end_with_a_grade(candidate, edit start, place, 0) is some(filled) { return filled }
+  }
+
+  none
+}
+
+// Tries each way to complete one area with modules from `next` on, of which the last has a grade.
+fn end_with_a_grade(
+  candidate: Candidate,
+  edit start: Placement,
+  place: Size,
+  next: Size,
+) -> Placement? {
+  area = candidate.regulations.areas[place]
+  missing = area.credits - placement.credits_in(candidate, start, place)
+  if missing <= 0 and area.surplus != :extra_modules { return none }
+  for module in next..start.size {
+    attempt = candidate.passed[module]
+    is_graded = attempt.grade() is not none
+    if start[module] is not none or not area.accepts(attempt.module) { continue }
+    if missing <= 0 and not is_graded { continue }
+
+    start[module] = place
+    filled = if is_graded and attempt.credits >= missing {
+      fill_around(candidate, start, all_places(candidate), usual_patience)
+    } else {
+      end_with_a_grade(candidate, edit start, place, module + 1)
+    }
+
+    start[module] = none
+    if filled is not none { return filled }
+  }
+
+  none
+}
+
+fn all_places(candidate: Candidate) -> List<Size> {
+  List.filled_by(candidate.regulations.areas.size, place => Size(place))
+}
+
+fn compulsory_only(candidate: Candidate) -> Placement {
+  candidate.passed.map(attempt => {
+    candidate.regulations.areas.find_where(area => area.is_compulsory(attempt.module))
+  })
+}
+
+fn fill_around(
+  candidate: Candidate,
+  start: Placement,
+  places: [Size],
+  patience: Size,
+) -> Placement? {
+  areas = candidate.regulations.areas
   var needs = List.filled(areas.size, 0)
   for place in places {
     needs[place] =

@@ -3,10 +3,6 @@ import ./grades { Credits, Grade }
 import ./regulations { Area }
 import ./samples { area, candidate_in, graded }
 
-fn fill_all(candidate: Candidate) -> Placement? {
-  fill(candidate, List.filled_by(candidate.regulations.areas.size, place => Size(place)))
-}
-
 test "a module is kept for the area that has nothing else" {
   candidate = candidate_in([area(6, "A B"), area(6, "A")], [graded("A", 6, 1), graded("B", 6, 2)])
   expect fill_all(candidate) == [1, 0]

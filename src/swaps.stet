@@ -1,5 +1,5 @@
 // Improves a placement by swapping modules, until no swap helps.
-import ./calculation { Calculation, calculate }
+import ./calculation { Calculation, calculate, counts_once }
 import ./candidate { Candidate }
 import ./fraction { Fraction }
 import ./placement { Placement, is_permitted, keeps_surplus_rules, meets_requirements }
@@ -34,6 +34,15 @@ pub spec fn gains_nothing(
 
 pub data Alternative { placement: Placement, calculation: Calculation }
 
+// Says that the placement is permitted, and that the calculation counts its modules once.
+pub spec fn Alternative.is_sound(self, candidate: Candidate) -> Bool {
+  meets_requirements(candidate, @placement)
+    and keeps_surplus_rules(candidate, @placement)
+    and every place, area in @calculation.areas {
+      counts_once(candidate, @placement, place, area.lines)
+    }
+}
+
 // Returns what a swap leads to, or none if it isn't permitted.
 pub fn try_swap(candidate: Candidate, placement: Placement, swap: Swap) -> Alternative? {
   claim (result is not none)
@@ -41,6 +50,7 @@ pub fn try_swap(candidate: Candidate, placement: Placement, swap: Swap) -> Alter
       and keeps_surplus_rules(candidate, swapped(placement, swap)))
   claim if result is some(found) {
     found.placement == swapped(placement, swap)
+      and found.is_sound(candidate)
       and found.calculation == calculate(candidate, found.placement)
   }
 
@@ -137,8 +147,7 @@ proof fn others_gain_nothing(candidate: Candidate, current: Alternative, swap: S
 
 pub fn improve(candidate: Candidate, start: Placement) -> Alternative {
   proved require meets_requirements(candidate, start) and keeps_surplus_rules(candidate, start)
-  claim meets_requirements(candidate, result.placement)
-  claim keeps_surplus_rules(candidate, result.placement)
+  claim result.is_sound(candidate)
   claim result.calculation == calculate(candidate, result.placement)
   claim every swap: Swap {
     gains_nothing(candidate, result.placement, result.calculation, swap)
@@ -147,8 +156,7 @@ pub fn improve(candidate: Candidate, start: Placement) -> Alternative {
   // This ends, since each round finds a strictly better one of finitely many placements.
   var current = Alternative { placement: start, calculation: calculate(candidate, start) }
   loop {
-    invariant meets_requirements(candidate, current.placement)
-    invariant keeps_surplus_rules(candidate, current.placement)
+    invariant current.is_sound(candidate)
     invariant current.calculation == calculate(candidate, current.placement)
 
     current = best_swap(candidate, current) else return current
@@ -159,9 +167,7 @@ pub fn improve(candidate: Candidate, start: Placement) -> Alternative {
 fn best_swap(candidate: Candidate, current: Alternative) -> Alternative? {
   proved require calculate(candidate, current.placement) == current.calculation
   claim if result is some(found) {
-    meets_requirements(candidate, found.placement)
-      and keeps_surplus_rules(candidate, found.placement)
-      and found.calculation == calculate(candidate, found.placement)
+    found.is_sound(candidate) and found.calculation == calculate(candidate, found.placement)
   }
 
   claim if result is none {

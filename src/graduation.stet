@@ -1,0 +1,75 @@
+// Decides whether a candidate graduates. A certificate takes a Graduation, which only this module
+// can make.
+import ./calculation { Calculation, FinalGrade, calculate, counts_once }
+import ./candidate { Candidate }
+import ./filling
+import ./placement { Placement, keeps_surplus_rules, meets_requirements }
+import ./shortfalls { Shortfall }
+import ./swaps { Swap, gains_nothing }
+
+pub type Graduation {
+  pub readonly candidate: Candidate,
+  pub readonly placement: Placement,
+  pub readonly calculation: Calculation,
+  pub readonly final: FinalGrade,
+}
+  // Every requirement is met.
+  claim meets_requirements(@candidate, @placement) and keeps_surplus_rules(@candidate, @placement)
+
+  // The grades are those of this placement.
+  claim @calculation == calculate(@candidate, @placement) and @calculation.final == @final
+
+  // No module counts twice, in one area or in two.
+  claim every place, area in @calculation.areas {
+    counts_once(@candidate, @placement, place, area.lines)
+  }
+
+  // No single permitted swap would give a better final grade.
+  claim every swap: Swap { gains_nothing(@candidate, @placement, @calculation, swap) }
+
+pub type Decision = graduated(Graduation) | not_yet(Candidate, List<Shortfall>)
+
+pub fn decide(take candidate: Candidate) -> Decision {
+  unmet = shortfalls.find(candidate)
+  if not unmet.is_empty() { return :not_yet(candidate, unmet) }
+
+  var start = filling.fill_all(candidate) else panic("nothing is unmet, so there's a placement")
+  if calculate(candidate, start).final is none {
+    start =
+      filling.fill_all_with_a_grade(candidate) else return :not_yet(candidate, [:no_final_grade])
+  }
+
+  if not placement.is_permitted(candidate, start) { panic("the search broke the regulations") }
+
+  best = swaps.improve(candidate, start)
+  final = best.calculation.final else panic("no swap gives up the final grade")
+  :graduated(Graduation {
+    candidate,
+    placement: best.placement,
+    calculation: best.calculation,
+    final,
+  })
+}
+
+pub fn Decision.candidate(self) -> read Candidate {
+  match self {
+    :graduated(graduation) => graduation.candidate
+    :not_yet(candidate, _) => candidate
+  }
+}
+
+// Says in so many words that two lines of a graduation never name the same module.
+pub proof fn no_module_is_in_two_lines(
+  graduation: Graduation,
+  one: (Size, Size),
+  other: (Size, Size),
+) {
+  areas = graduation.calculation.areas
+
+  require one != other
+  require one.0 < areas.size and one.1 < areas[one.0].lines.size
+  require other.0 < areas.size and other.1 < areas[other.0].lines.size
+
+  claim graduation.candidate.passed[areas[one.0].lines[one.1].module].module
+    != graduation.candidate.passed[areas[other.0].lines[other.1].module].module
+}

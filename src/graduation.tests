@@ -1,0 +1,191 @@
+// Compares decisions with a slow model that tries every placement, and shares no code with them.
+import random
+import ./candidate { Attempt }
+import ./fraction { Method }
+import ./grades { Credits, Grade, Rounding, Weight }
+import ./regulations { Area, Regulations, Surplus, Weighting }
+import ./samples { area, candidate_in, graded, ungraded }
+
+test "ungraded modules alone give no certificate" {
+  expect decide(candidate_in([area(6, "U")], [ungraded("U", 6)])) is :not_yet(_, [:no_final_grade])
+}
+
+test "a final grade is found even if it takes several modules in place of an ungraded one" {
+  attempts = [ungraded("U", 6), graded("A", 3, 1), graded("B", 3, 2)]
+  expect decide(candidate_in([area(6, "U A B", :whole_modules)], attempts)) is :graduated(found)
+    and found.final.rounded == 1.5
+}
+
+test "a student with no results doesn't graduate" {
+  expect decide(candidate_in([area(6, "A")], [])) is :not_yet(_, [:too_few_credits(0)])
+}
+
+fn draw<T: Copy>(edit rng: random.Rng, choices: [T]) -> T { choices[rng.below(choices.size)] }
+
+fn draw_rounding(edit rng: random.Rng) -> Rounding {
+  Rounding { method: draw(edit rng, Method.all), places: 1 + rng.below(2) }
+}
+
+// Draws up to three areas and six modules, with few values, so that ties and tight fits are common.
+fn draw_case(seed: u64) -> (Regulations, List<Attempt>) {
+  var rng = random.new(seed), areas = List<Area>(), attempts = List<Attempt>()
+  for _ in 0..=rng.below(3) {
+    credits = draw<Credits>(edit rng, [6, 7.5, 9, 12])
+    weight = draw<Weight>(edit rng, [0, 0.5, 1, 1, 3])
+    var drawn = area(credits, "", draw(edit rng, Surplus.all), weight)
+    if rng.below(2) == 0 { drawn.rounding = draw_rounding(edit rng) }
+    drawn.takes_any_module = rng.below(6) == 0
+    areas.push(drawn)
+  }
+
+  for number in 0..3 + rng.below(4) {
+    id = "M{number}"
+    credits = draw<Credits>(edit rng, [1.5, 3, 5, 6, 6, 9])
+    grade = draw<Grade>(edit rng, [1, 1.15, 1.3, 1.7, 2, 2.7, 4])
+    attempts.push(
+      if rng.below(7) == 0 { ungraded(id, credits) } else { graded(id, credits, grade) }
+    )
+    if number < areas.size and credits <= 6 and rng.below(3) == 0 {
+      areas[number].compulsory.push(id)
+    } else {
+      for edit drawn in areas {
+        if rng.below(3) > 0 { _ = drawn.electives.add(id) }
+      }
+    }
+  }
+
+  var rules = samples.rules(areas, attempts)
+  rules.weighting = draw(edit rng, Weighting.all)
+  rules.rounding = draw_rounding(edit rng)
+  if rng.below(8) == 0 { attempts[0].outcome = :failed }
+  (rules, attempts)
+}
+
+// In the model, each passed module has a place, where -1 is "additional".
+type Model { rules: Regulations, passed: List<Attempt> }
+
+fn Model.members(self, places: [Int], place: Int) -> List<Attempt> {
+  var members = List<Attempt>()
+  for at, attempt in @passed {
+    if places[at] == place { members.push(attempt) }
+  }
+
+  members
+}
+
+fn Model.permits(self, places: [Int]) -> Bool {
+  for place, area in @rules.areas {
+    members = @members(places, place)
+    total = members.sum(member => member.credits.units)
+    if total < area.credits.units { return false }
+    if not area.compulsory.all(id => members.any(member => member.module == id)) { return false }
+    for member in members.filter(one => not area.compulsory.has(one.module)) {
+      if not area.takes_any_module and not area.electives.has(member.module) { return false }
+      is_needed = total - member.credits.units < area.credits.units
+      if area.surplus == :whole_modules and not is_needed { return false }
+    }
+  }
+
+  true
+}
+
+// Returns top / bottom in thousandths, by trying each grade from the best on.
+fn model_round(top: i128, bottom: i128, rounding: Rounding) -> i128 {
+  step: i128 = if rounding.places == 1 { 100 } else { 10 }
+  var grade: i128 = 1000
+  loop {
+    is_reached = match rounding.method {
+      :cut => top < (grade + step) * bottom
+      :half_up => top < (grade + step / 2) * bottom
+      :half_down => top <= (grade + step / 2) * bottom
+    }
+
+    if is_reached { return grade }
+    grade += step
+  }
+}
+
+// Returns the final grade in thousandths.
+fn Model.grade(self, places: [Int]) -> i128? {
+  var top: i128 = 0, bottom: i128 = 1, weights: i128 = 0
+  for place, area in @rules.areas {
+    // Each tenth of a credit gets an entry, with 0 for no grade, and the worst ones can be dropped.
+    var fixed = List<Int>(), elective = List<Int>()
+    for member in @members(places, place) {
+      value = if member.outcome is :graded(grade) { grade.units } else { 0 }
+      tenths = List.filled(member.credits.units, value)
+      if area.compulsory.has(member.module) { fixed += tenths } else { elective += tenths }
+    }
+
+    elective.sort()
+    if area.surplus == :cut { elective.truncate(area.credits.units - fixed.size) }
+    counted = (fixed + elective).filter(value => value > 0)
+    if counted.is_empty() { continue }
+
+    var sum = i128(counted.sum()), count = i128(counted.size)
+    weight = i128(area.weight.units) * if @rules.weighting is :credits { count } else { 1 }
+    if area.rounding is some(rounding) {
+      sum = model_round(sum, count, rounding)
+      count = 1
+    }
+
+    top = top * count + weight * sum * bottom
+    bottom *= count
+    weights += weight
+  }
+
+  if weights == 0 { none } else { model_round(top, bottom * weights, @rules.rounding) }
+}
+
+fn Model.permitted_placements(self) -> List<List<Int>> {
+  var all: List<List<Int>> = [[]]
+  for _ in @passed {
+    all = all.flat_map(start => List.filled_by(@rules.areas.size + 1, place => start + [place - 1]))
+  }
+
+  all.filter(places => @permits(places))
+}
+
+fn is_one_swap_away(one: [Int], other: [Int]) -> Bool {
+  changed = List.filled_by(one.size, at => at).filter(at => one[at] != other[at])
+  changed.size == 1 or (changed is [a, b] and one[a] == other[b] and one[b] == other[a])
+}
+
+fn expect_agreement(seed: u64) {
+  (rules, attempts) = draw_case(seed)
+  candidate = Candidate.new(Frozen.of(rules), attempts)
+  model = Model { rules, passed: candidate.passed }
+  expect model.passed.size == attempts.count(attempt => attempt.outcome != :failed)
+
+  permitted = model.permitted_placements()
+  match decide(candidate) {
+    :not_yet(_, [:no_final_grade]) => {
+      expect not permitted.is_empty() and permitted.all(places => model.grade(places) is none)
+    }
+    :not_yet(_, _) => expect permitted.is_empty()
+    :graduated(graduation) => {
+      chosen = graduation.placement.map(place => Int(place else -1))
+      grade = i128(graduation.final.rounded.units)
+      expect permitted.has(chosen) and model.grade(chosen) == grade
+      for other in permitted.filter(places => is_one_swap_away(chosen, places)) {
+        expect (model.grade(other) else grade) >= grade
+      }
+
+      expect graduation.calculation.areas.all(area => area.lines.all(line => line.counted > 0))
+    }
+  }
+}
+
+test "decisions agree with trying every placement" (seed: u64) { expect_agreement(seed) }
+
+test "they agree on the first 2,000 cases too" {
+  set_time_limit(120s)
+  for seed in 0..2000 { expect_agreement(u64(seed)) }
+}
+
+test "the order of the results makes no difference" (seed: u64) {
+  (rules, attempts) = draw_case(seed)
+  shared = Frozen.of(rules)
+  expect decide(Candidate.new(shared, attempts))
+    == decide(Candidate.new(shared, attempts.reversed()))
+}
