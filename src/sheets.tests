@@ -1,0 +1,23 @@
+// Returns the cells of the column "name", or else the problems.
+fn names(source: [u8]) -> List<Text> {
+  var found = List<Text>()
+  each_row(source, ["id", "name"], row => found.push(row.text("name"))) catch e {
+    return e.problems
+  }
+
+  found
+}
+
+expect names("id,name\n1,\"Öz, Ada\"\n") == ["Öz, Ada"]
+expect names("\u{feff}ID; Name ;more\r\n1; Öz, Ada ;x\r\n;;\r\n") == ["Öz, Ada"]
+expect names("id,name\n1,\n2,Bo\n3,\n") == ["line 2: name is empty", "line 4: name is empty"]
+expect names("id,nom\n") == [`there is no column "name"`]
+expect names("") == [`there is no column "id"`, `there is no column "name"`]
+expect names("id,name\n1,Ada,Öz\n")[0].contains("line 2")
+expect names([0xd6, 'z']) == ["it isn't UTF-8, so save it as CSV UTF-8"]
+
+test "dates are read in both forms, and never guessed" {
+  expect parse_date(each("2026-03-01", "01.03.2026", "1.3.2026"))
+    == time.Date { year: 2026, month: 3, day: 1 }
+  expect parse_date(each("01.03.26", "30.02.2026", "03/01/2026", "..2026", "1.3")) is none
+}
