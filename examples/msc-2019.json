@@ -12,7 +12,6 @@
   "credits": 120,
   "weighting": "areas",
   "rounding": { "method": "cut", "places": 1 },
-  "repeated_pass": "best",
   "ratings": [
     { "up_to": 1.5, "name": { "de": "sehr gut", "en": "very good" } },
     { "up_to": 2.5, "name": { "de": "gut", "en": "good" } },

@@ -1,5 +1,3 @@
-import ./candidate { Attempt }
-import ./grades { Credits, Grade }
 import ./regulations { Area }
 import ./samples { area, candidate_in, graded }
 

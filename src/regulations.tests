@@ -21,7 +21,7 @@ test "a grade on a rating's limit gets that rating" {
 
 test "a misspelled field or a number out of range isn't passed over" {
   expect problems_with(`"weight": 3`, `"wieght": 3`)
-    == [`"areas[0]": line 26: wieght isn't allowed here. Did you mean weight?`]
+    == [`"areas[0]": line 25: wieght isn't allowed here. Did you mean weight?`]
   for wrong in ["-3", "0.3333"] {
     expect problems_with(`"weight": 3`, "\"weight\": {wrong}")[0].starts_with(`"areas[0].weight"`)
   }

@@ -1,0 +1,113 @@
+// Reads the list of students and their results.
+import time
+import ./candidate { Attempt, Outcome }
+import ./grades { Grade, PassingGrade }
+import ./language { Words }
+import ./regulations { Module, Regulations }
+import ./sheets { BadRow, Row }
+
+// An id names the student's folder.
+pub type StudentId = Text where is_id(it)
+
+fn is_id(text: Str) -> Bool {
+  not text.is_empty()
+    and text.bytes.all(byte => byte.is_digit() or byte.is_letter() or byte is '-' | '_')
+}
+
+pub data Person { id: StudentId, name: Text, birth_date: time.Date, birth_place: Text }
+
+pub data Student { person: Person, regulations: Frozen<Regulations>, attempts: List<Attempt> = [] }
+
+// The keys are the students' ids.
+pub type Students = Map<Text, Student>
+
+pub fn read(source: [u8], versions: Map<Text, Frozen<Regulations>>) -> Students {
+  var students = Students(), folders = Set<Text>()
+  sheets.each_row(source, ["id", "name", "birth_date", "birth_place", "regulations"], row => {
+    id = StudentId.of(row.text("id"))
+      else fail BadRow { reason: "an id may only have ASCII letters, digits, - and _" }
+
+    // Some disks take two names that differ only in case for one.
+    if folders.has(id.lower_ascii()) { fail BadRow { reason: "student {id} is listed twice" } }
+    folders.add(id.lower_ascii())
+
+    version = row.text("regulations")
+    regulations = versions.get(version)
+      else fail BadRow { reason: "the regulations \"{version}\" weren't given" }
+    person = Person {
+      id,
+      name: row.text("name"),
+      birth_date: row.date("birth_date"),
+      birth_place: row.text("birth_place"),
+    }
+
+    students[id] = Student { person, regulations }
+  })
+
+  students
+}
+
+pub fn add_results(source: [u8], edit students: Students) {
+  sheets.each_row(source, ["student", "module", "grade", "date"], row => {
+    id = row.text("student")
+    edit student = students.get(id) else fail BadRow { reason: "there is no student \"{id}\"" }
+    attempt = read_attempt(row, student.regulations)
+    if student.regulations.repeated_pass is :not_allowed and student.has_passed_before(attempt) {
+      fail BadRow {
+        reason: "{id} has passed {attempt.module} twice, and the regulations have no \"repeated_pass\"",
+      }
+    }
+
+    student.attempts.push(attempt)
+  })
+}
+
+fn Student.has_passed_before(self, attempt: Attempt) -> Bool {
+  attempt.outcome != :failed
+    and @attempts.any(other => other.module == attempt.module and other.outcome != :failed)
+}
+
+fn read_attempt(row: Row, regulations: Regulations) -> Attempt {
+  id = row.text("module")
+  module = regulations.modules.get(id)
+    else fail BadRow { reason: "the regulations {regulations.id} have no module \"{id}\"" }
+  Attempt {
+    module: id,
+    credits: module.credits,
+    outcome: read_outcome(row.text("grade"), module),
+    date: row.date("date"),
+    topic: read_topic(row),
+  }
+}
+
+fn read_outcome(cell: Str, module: Module) -> Outcome {
+  match cell.lower_ascii() {
+    "failed" | "nicht bestanden" => :failed
+    "recognized" | "recognised" | "anerkannt" => :recognized
+    "passed" | "bestanden" => {
+      if module.graded { fail BadRow { reason: "this module needs a grade" } }
+      :passed
+    }
+    else => {
+      grade = read_grade(cell) else fail BadRow {
+        reason: "\"{cell}\" is neither a grade from 1.0 to 5.0, nor passed, failed or recognized",
+      }
+
+      passing = PassingGrade.of(grade) else return :failed
+      if not module.graded { fail BadRow { reason: "this module has no grades" } }
+      :graded(passing)
+    }
+  }
+}
+
+fn read_grade(cell: Str) -> Grade? {
+  grade = try Grade.read(cell.replace(",", "."))
+  if grades.best_grade <= grade <= grades.worst_grade { grade } else { none }
+}
+
+// A topic that's given in one language is printed that way in both.
+fn read_topic(row: Row) -> Words? {
+  de = row.optional("topic_de")
+  en = row.optional("topic_en")
+  Words { de: try (de else en), en: try (en else de) }
+}
