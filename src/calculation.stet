@@ -48,14 +48,18 @@ pub fn calculate(candidate: Candidate, placement: Placement) -> Calculation {
   claim every place, area in result.areas { counts_once(candidate, placement, place, area.lines) }
 
   var areas = List<AreaResult>()
-  for place, area in candidate.regulations.areas {
-    lines = count(candidate, placement, place)
-    areas.push(AreaResult { grade: grade_area(candidate, area, lines), lines })
+  for place in 0..candidate.regulations.areas.size {
+    areas.push(calculate_area(candidate, placement, place))
   }
 
   mean = weighted_mean(areas, grade => grade.value()) else return Calculation { areas, final: none }
   rounded = candidate.regulations.rounding.apply(mean)
   Calculation { areas, final: FinalGrade { mean, rounded } }
+}
+
+pub fn calculate_area(candidate: Candidate, placement: Placement, place: Size) -> AreaResult {
+  lines = count(candidate, placement, place)
+  AreaResult { grade: grade_area(candidate, candidate.regulations.areas[place], lines), lines }
 }
 
 // Lists an area's modules with the credits that count. A compulsory module is never cut.

@@ -79,7 +79,7 @@ fn all_places(candidate: Candidate) -> List<Size> {
   List.filled_by(candidate.regulations.areas.size, place => Size(place))
 }
 
-fn compulsory_only(candidate: Candidate) -> Placement {
+pub fn compulsory_only(candidate: Candidate) -> Placement {
   candidate.passed.map(attempt => {
     candidate.regulations.areas.find_where(area => area.is_compulsory(attempt.module))
   })

@@ -4,8 +4,9 @@ import ./calculation { Calculation, FinalGrade, calculate, counts_once }
 import ./candidate { Candidate }
 import ./filling
 import ./placement { Placement, keeps_surplus_rules, meets_requirements }
+import ./regrouping { Groups }
 import ./shortfalls { Shortfall }
-import ./swaps { Swap, gains_nothing }
+import ./swaps { Alternative, Swap, gains_nothing }
 
 pub type Graduation {
   pub readonly candidate: Candidate,
@@ -39,16 +40,32 @@ pub fn decide(take candidate: Candidate) -> Decision {
       filling.fill_all_with_a_grade(candidate) else return :not_yet(candidate, [:no_final_grade])
   }
 
-  if not placement.is_permitted(candidate, start) { panic("the search broke the regulations") }
-
-  best = swaps.improve(candidate, start)
-  final = best.calculation.final else panic("no swap gives up the final grade")
+  best = optimize(candidate, start)
+  final = best.calculation.final else panic("no improvement gives up the final grade")
   :graduated(Graduation {
     candidate,
     placement: best.placement,
     calculation: best.calculation,
     final,
   })
+}
+
+// Takes turns at swapping and regrouping, and ends with swapping.
+fn optimize(candidate: Candidate, take start: Placement) -> Alternative {
+  claim result.is_sound(candidate) and result.calculation == calculate(candidate, result.placement)
+  claim every swap: Swap {
+    gains_nothing(candidate, result.placement, result.calculation, swap)
+  }
+
+  groups = Groups.new(candidate)
+  loop {
+    if not placement.is_permitted(candidate, start) { panic("a search broke the regulations") }
+    best = swaps.improve(candidate, start)
+    final = best.calculation.final else return best
+    start = groups.propose(final.mean) else return best
+    proposed = calculate(candidate, start).final else return best
+    if not proposed.mean.is_below(final.mean) { return best }
+  }
 }
 
 pub fn Decision.candidate(self) -> read Candidate {

@@ -16,6 +16,14 @@ test "a final grade is found even if it takes several modules in place of an ung
     and found.final.rounded == 1.5
 }
 
+test "a large module moves to make room for two small ones, which no single swap does" {
+  attempts = [graded("A", 6, 1), graded("B", 3, 2), graded("C", 3, 2), graded("D", 6, 4)]
+  areas = [area(6, "A B C", :whole_modules), area(6, "A D", :whole_modules)]
+  candidate = candidate_in(areas, attempts)
+  expect swaps.improve(candidate, [0, none, none, 1]).calculation.final?.rounded == 2.5
+  expect decide(candidate) is :graduated(found) and found.final.rounded == 1.5
+}
+
 test "a student with no results doesn't graduate" {
   expect decide(candidate_in([area(6, "A")], [])) is :not_yet(_, [:too_few_credits(0)])
 }
@@ -146,11 +154,6 @@ fn Model.permitted_placements(self) -> List<List<Int>> {
   all.filter(places => @permits(places))
 }
 
-fn is_one_swap_away(one: [Int], other: [Int]) -> Bool {
-  changed = List.filled_by(one.size, at => at).filter(at => one[at] != other[at])
-  changed.size == 1 or (changed is [a, b] and one[a] == other[b] and one[b] == other[a])
-}
-
 fn expect_agreement(seed: u64) {
   (rules, attempts) = draw_case(seed)
   candidate = Candidate.new(Frozen.of(rules), attempts)
@@ -167,10 +170,7 @@ fn expect_agreement(seed: u64) {
       chosen = graduation.placement.map(place => Int(place else -1))
       grade = i128(graduation.final.rounded.units)
       expect permitted.has(chosen) and model.grade(chosen) == grade
-      for other in permitted.filter(places => is_one_swap_away(chosen, places)) {
-        expect (model.grade(other) else grade) >= grade
-      }
-
+      expect permitted.filter_map(places => model.grade(places)).min() == grade
       expect graduation.calculation.areas.all(area => area.lines.all(line => line.counted > 0))
     }
   }

@@ -26,7 +26,7 @@ test "each student gets a grade, or the reasons for having none" with scenarios 
     result = run_command(inputs)
     expect result.exit_code == 1 and result.stderr == ""
     expect result.stdout.lines() == [
-      "4100101 Ayşe Müller: graduates with 1.5 (very good)",
+      "4100101 Ayşe Müller: graduates with 1.4 (very good)",
       "4100202 Jonas Weiß: graduates with 1.77 (good)",
       "4100303 Chiara Rossi: no certificate",
       "  Key Skills: Only 3 of 6 credits have been earned.",
@@ -40,7 +40,7 @@ test "each student gets a grade, or the reasons for having none" with scenarios 
 test "the exit code is 0 if all the chosen students graduate" with scenarios {
   with_tool(() => {
     expect run_command("{inputs} --student 4100101")
-      == CommandResult { stdout: "4100101 Ayşe Müller: graduates with 1.5 (very good)\n" }
+      == CommandResult { stdout: "4100101 Ayşe Müller: graduates with 1.4 (very good)\n" }
   })
 }
 

@@ -1,0 +1,125 @@
+// Looks for a better placement that no chain of helpful swaps leads to, such as one in which two
+// small modules take the place of a large one.
+//
+// It lists the groups of modules that could fill each area, and picks one for each area so that no
+// two overlap. It only proposes, and its floats never reach a grade. Its effort is counted in steps
+// and not in time, so the same results always give the same papers.
+import ./calculation
+import ./candidate { Candidate }
+import ./filling
+import ./fraction { Fraction }
+import ./placement { Placement }
+
+const listing_steps = 20_000  // for each area
+const picking_steps = 2_000_000
+
+// Electives that fill an area, and the grade and the weight that it then has.
+data Group { modules: List<Size>, grade: F64, weight: F64 }
+
+// Holds each area's groups.
+pub type Groups { by_area: List<List<Group>>, compulsory: Placement }
+
+pub fn Groups.new(candidate: Candidate) -> Groups {
+  compulsory = filling.compulsory_only(candidate)
+  by_area = List.filled_by(candidate.regulations.areas.size, place => {
+    var listing = Listing { place, placement: compulsory }
+    listing.extend(candidate, 0)
+    listing.groups
+  })
+
+  Groups { by_area, compulsory }
+}
+
+type Listing {
+  place: Size,
+  placement: Placement,
+  chosen: List<Size> = [],
+  groups: List<Group> = [],
+  steps: Int = 0,
+}
+
+// Lists the groups that add modules from `next` on to those that are chosen.
+fn Listing.extend(edit self, candidate: Candidate, next: Size) {
+  @steps += 1
+  area = candidate.regulations.areas[@place]
+  if placement.credits_in(candidate, @placement, @place) >= area.credits {
+    if placement.spare_module(candidate, @placement, @place) is none { @add_group(candidate) }
+    if area.surplus != :extra_modules { return }
+  }
+
+  for module in next..@placement.size {
+    if @steps >= listing_steps { return }
+    if @placement[module] is not none or not area.accepts(candidate.passed[module].module) {
+      continue
+    }
+
+    @placement[module] = @place
+    @chosen.push(module)
+    @extend(candidate, module + 1)
+    _ = @chosen.pop()
+    @placement[module] = none
+  }
+}
+
+fn Listing.add_group(edit self, candidate: Candidate) {
+  var group = Group { modules: @chosen, grade: 0, weight: 0 }
+  if calculation.calculate_area(candidate, @placement, @place).grade is some(grade) {
+    group.grade = estimate(grade.value())
+    group.weight = F64(grade.weight)
+  }
+
+  @groups.push(group)
+}
+
+fn estimate(grade: Fraction) -> F64 { F64(grade.scaled(1_000_000_000, :cut)) / 1e9 }
+
+// A weighted mean is below `mean` just if the sum of weight * (grade - mean) is negative. So each
+// group has a cost of its own, whatever is picked for the other areas.
+data Choice { cost: F64, modules: List<Size> }
+
+// Returns a placement that seems to have a lower final mean than this one.
+pub fn Groups.propose(self, mean: Fraction) -> Placement? {
+  target = estimate(mean)
+  choices = @by_area.map(groups => {
+    groups
+      .map(group => Choice { cost: group.weight * (group.grade - target), modules: group.modules })
+      .sorted_by(choice => choice.cost)
+  })
+
+  var least_from = List.filled(choices.size + 1, 0.0)
+  for place in reverse 0..choices.size {
+    least_from[place] = least_from[place + 1] + (try choices[place].first()).cost
+  }
+
+  var picking = Picking { least_from, placement: @compulsory }
+  picking.pick(choices, 0, 0)
+  picking.best
+}
+
+type Picking {
+  least_from: List<F64>,  // the least that the areas from each position on can cost
+  placement: Placement,
+  best: Placement? = none,
+  best_cost: F64 = 0,
+  steps: Int = 0,
+}
+
+fn Picking.pick(edit self, choices: [List<Choice>], place: Size, cost: F64) {
+  if place == choices.size {
+    @best = @placement
+    @best_cost = cost
+    return
+  }
+
+  for choice in choices[place] {
+    @steps += 1
+    if @steps > picking_steps or cost + choice.cost + @least_from[place + 1] >= @best_cost {
+      return
+    }
+
+    if choice.modules.any(module => @placement[module] is not none) { continue }
+    for module in choice.modules { @placement[module] = place }
+    @pick(choices, place + 1, cost + choice.cost)
+    for module in choice.modules { @placement[module] = none }
+  }
+}
