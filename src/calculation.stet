@@ -141,3 +141,5 @@ pub fn weighted_mean(areas: [AreaResult], value: fn(AreaGrade) -> Fraction) -> F
 }
 
 pub fn AreaResult.counted(self) -> Credits { @lines.sum(line => line.counted) }
+
+pub fn Calculation.counted(self) -> Credits { @areas.sum(area => area.counted()) }

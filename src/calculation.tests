@@ -4,16 +4,16 @@ import ./samples { area, candidate_in, graded, ungraded }
 
 fn Calculation.exact(self) -> Text? { @final?.mean.lowest_terms() }
 
-fn Calculation.counted(self) -> List<Credits> { @areas[0].lines.map(line => line.counted) }
+fn Calculation.counted_lines(self) -> List<Credits> { @areas[0].lines.map(line => line.counted) }
 
 test "a surplus is cut from the worst grade, or counts in full" {
   attempts = [graded("A", 9, 1), graded("B", 6, 3)]
   cut = calculate(candidate_in([area(12, "A B", :cut)], attempts), [0, 0])
-  expect cut.counted() == [9, 3] and cut.exact() == "3/2"
+  expect cut.counted_lines() == [9, 3] and cut.exact() == "3/2"
 
   surplus = each<Surplus>(:whole_modules, :extra_modules)
   kept = calculate(candidate_in([area(12, "A B", surplus)], attempts), [0, 0])
-  expect kept.counted() == [9, 6] and kept.exact() == "9/5"
+  expect kept.counted_lines() == [9, 6] and kept.exact() == "9/5"
 }
 
 test "a compulsory module is never cut, even if its grade is the worst" {
@@ -21,14 +21,14 @@ test "a compulsory module is never cut, even if its grade is the worst" {
     [Area { ..area(12, "A"), compulsory: ["B"] }],
     [graded("A", 9, 1), graded("B", 6, 3)],
   )
-  expect calculate(candidate, [0, 0]).counted() == [6, 6]
+  expect calculate(candidate, [0, 0]).counted_lines() == [6, 6]
 }
 
 test "an ungraded module fills an area, and leaves its grade alone" {
   candidate =
     candidate_in([area(15, "U A B")], [ungraded("U", 6), graded("A", 6, 1), graded("B", 6, 3)])
   calculation = calculate(candidate, [0, 0, 0])
-  expect calculation.counted() == [6, 6, 3] and calculation.exact() == "5/3"
+  expect calculation.counted_lines() == [6, 6, 3] and calculation.exact() == "5/3"
 }
 
 test "an area's mean is only cut if the area says so" {

@@ -1,7 +1,8 @@
 // Decides whether a candidate graduates. A certificate takes a Graduation, which only this module
 // can make.
+import time
 import ./calculation { Calculation, FinalGrade, calculate, counts_once }
-import ./candidate { Candidate }
+import ./candidate { Attempt, Candidate }
 import ./filling
 import ./placement { Placement, keeps_surplus_rules, meets_requirements }
 import ./regrouping { Groups }
@@ -66,6 +67,17 @@ fn optimize(candidate: Candidate, take start: Placement) -> Alternative {
     proposed = calculate(candidate, start).final else return best
     if not proposed.mean.is_below(final.mean) { return best }
   }
+}
+
+// Lists the modules that count, area by area.
+pub fn Graduation.counted_modules(self) -> List<Attempt> {
+  @calculation.areas.flat_map(area => area.lines.map(line => @candidate.passed[line.module]))
+}
+
+// A degree is completed on the day of the last result that counts toward it.
+pub fn Graduation.completed_on(self) -> time.Date {
+  @counted_modules().map(attempt => attempt.date).max()
+    else panic("a final grade comes from some module")
 }
 
 pub fn Decision.candidate(self) -> read Candidate {

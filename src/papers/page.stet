@@ -1,0 +1,107 @@
+// What all of the papers share. Each is one HTML file that prints on A4.
+import markup
+import time
+import /src/calculation { AreaResult }
+import /src/candidate { Attempt }
+import /src/fraction { Fraction }
+import /src/graduation { Graduation }
+import /src/language { Language }
+import /src/regulations { Regulations }
+import /src/students { Person }
+
+const style: Html = embed "style.html"
+
+// Whom a paper is for, in which language, and its date of issue.
+pub data Page { person: Person, language: Language, issued: time.Date }
+
+pub fn Page.pick(self, de: Str, en: Str) -> Text { @language.pick(de, en) }
+
+pub fn Page.document(self, rules: Regulations, title: Str, body: [Html]) -> Html {
+  """
+    <!doctype html>
+    <html lang="{@language.name}">
+    <head>
+    <meta charset="utf-8">
+    <title>{title}: {@person.name}</title>
+    {style}</head>
+    <body>
+    <header><p>{@language.say(rules.university)}</p><h1>{title}</h1></header>
+    {body}</body>
+    </html>
+
+    """
+}
+
+pub fn Page.footer(self, rules: Regulations, signatories: [Text]) -> Html {
+  lines: List<Html> = signatories.map(signatory => "<p>{signatory}</p>")
+  """
+    <footer><p>{@language.say(rules.city)}, {@language.date(@issued)}</p>
+    <div class="signatures">{lines}</div></footer>
+
+    """
+}
+
+pub type RowKind = heading | plain | group | total
+
+// A table's row has words on the left, and then numbers on the right.
+pub fn row(kind: RowKind, words: [Text], numbers: [Text]) -> Html {
+  var cells = List<Html>()
+  for at, text in words + numbers {
+    class = if at < words.size { "words" } else { "number" }
+    cell: Html = if kind is :plain {
+      "<td class='{class}'>{text}</td>"
+    } else {
+      "<th class='{class}'>{text}</th>"
+    }
+
+    cells.push(cell)
+  }
+
+  "<tr class='{kind.name}'>{cells}</tr>\n"
+}
+
+pub fn grid(heading: Html, rows: [Html]) -> Html {
+  "<table>\n<thead>{heading}</thead>\n<tbody>\n{rows}</tbody>\n</table>\n"
+}
+
+// Shows the first four decimals, and an ellipsis if there are more.
+pub fn Page.exact(self, value: Fraction) -> Text {
+  shown = value.scaled(10_000, :cut)
+  digits = "{shown / 10_000}.{(shown % 10_000).zero_pad(4)}"
+  if Fraction.of(shown, 10_000).is_below(value) { return @language.number("{digits}…") }
+  short = digits.without_trailing_zeros()
+  @language.number(if short.contains(".") { short } else { "{short}.0" })
+}
+
+pub fn Page.outcome(self, attempt: Attempt) -> Text {
+  match attempt.outcome {
+    :graded(grade) => @language.grade(grade)
+    :passed => @pick("bestanden", "passed")
+    :recognized => @pick("anerkannt", "recognized")
+    :failed => @pick("nicht bestanden", "failed")
+  }
+}
+
+// Gives the rating and the number, as in "gut (1,7)".
+pub fn Page.final_grade(self, graduation: Graduation) -> Text {
+  rules = graduation.candidate.regulations
+  grade = graduation.final.rounded
+  "{@language.say(rules.rating(grade))} ({@language.grade(grade, rules.rounding.places)})"
+}
+
+// Regulations that round no area's mean define no grades for areas, so none are printed.
+pub fn has_area_grades(rules: Regulations) -> Bool {
+  rules.areas.any(area => area.rounding is not none)
+}
+
+// Shows the number that an area brings to the final grade.
+pub fn Page.area_grade(self, graduation: Graduation, place: Size) -> Text {
+  result: AreaResult = graduation.calculation.areas[place]
+  grade = result.grade else return @pick("bestanden", "passed")
+  rounding = graduation.candidate.regulations.areas[place].rounding
+  if grade.rounded is some(rounded) and rounding is some(rule) {
+    @language.grade(rounded, rule.places)
+  } else {
+    @exact(grade.mean)
+  }
+}
