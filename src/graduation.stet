@@ -74,6 +74,16 @@ pub fn Graduation.counted_modules(self) -> List<Attempt> {
   @calculation.areas.flat_map(area => area.lines.map(line => @candidate.passed[line.module]))
 }
 
+// Lists the passed modules that count toward no area.
+pub fn Graduation.additional_modules(self) -> List<Attempt> {
+  var additional = List<Attempt>()
+  for module, place in @placement {
+    if place is none { additional.push(@candidate.passed[module]) }
+  }
+
+  additional
+}
+
 // A degree is completed on the day of the last result that counts toward it.
 pub fn Graduation.completed_on(self) -> time.Date {
   @counted_modules().map(attempt => attempt.date).max()

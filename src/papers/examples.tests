@@ -48,6 +48,6 @@ pub fn visible(paper: Html) -> List<Text> {
   body = paper.text().cut_text("<body>").1 else panic("a paper has a body")
   body.lines()
     .map(line => line.split('<').filter_map(part => part.cut('>').1).map(text => text.trim()))
-    .map(parts => parts.filter(part => not part.is_empty()).join(" | "))
+    .map(parts => parts.filter(part => not part.is_empty()).join(" | ").replace("&#39;", "'"))
     .filter(line => not line.is_empty())
 }

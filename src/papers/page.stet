@@ -32,6 +32,27 @@ pub fn Page.document(self, rules: Regulations, title: Str, body: [Html]) -> Html
     """
 }
 
+// Says whose paper this is, and under which regulations.
+pub fn Page.facts(self, rules: Regulations) -> Html {
+  birth = "{@language.date(@person.birth_date)}, {@person.birth_place}"
+  facts: List<(Text, Text)> = [
+    ("Name", @person.name),
+    (@pick("Geburtsdatum und -ort", "Date and place of birth"), birth),
+    (@pick("Matrikelnummer", "Student ID"), @person.id),
+    (
+      @pick("Studiengang", "Programme"),
+      "{@language.say(rules.programme)}, {@language.say(rules.degree)}",
+    ),
+    (@pick("Grundlage", "Regulations"), @language.say(rules.title)),
+  ]
+  rows: List<Html> = facts.map(((label, value)) => "<tr><th>{label}</th><td>{value}</td></tr>\n")
+  "<table class='facts'>\n{rows}</table>\n"
+}
+
+pub fn Page.module_name(self, rules: Regulations, id: Str) -> Text {
+  "{@language.say(rules.module(id).title)} ({id})"
+}
+
 pub fn Page.footer(self, rules: Regulations, signatories: [Text]) -> Html {
   lines: List<Html> = signatories.map(signatory => "<p>{signatory}</p>")
   """
@@ -60,9 +81,13 @@ pub fn row(kind: RowKind, words: [Text], numbers: [Text]) -> Html {
   "<tr class='{kind.name}'>{cells}</tr>\n"
 }
 
-pub fn grid(heading: Html, rows: [Html]) -> Html {
-  "<table>\n<thead>{heading}</thead>\n<tbody>\n{rows}</tbody>\n</table>\n"
+pub fn grid(head: Html, rows: [Html]) -> Html {
+  "<table>\n<thead>{head}</thead>\n<tbody>\n{rows}</tbody>\n</table>\n"
 }
+
+pub fn heading(text: Str) -> Html { "<h2>{text}</h2>\n" }
+
+pub fn paragraph(text: Str, class: Str = "plain") -> Html { "<p class='{class}'>{text}</p>\n" }
 
 // Shows the first four decimals, and an ellipsis if there are more.
 pub fn Page.exact(self, value: Fraction) -> Text {
