@@ -74,12 +74,12 @@ pub spec fn rounds_to(top: Int, bottom: Int, method: Method, whole: Int) -> Bool
   }
 }
 
-// Multiplies by `scale`, and cuts or rounds to a whole number, which has to fit in 32 bits.
+// Multiplies by `scale`, and cuts or rounds to a whole number, which has to fit in an Int.
 pub fn Fraction.scaled(self, scale: Size, method: Method) -> Int {
   claim rounds_to(@top() * scale, @bottom(), method, result)
 
   division = @numerator.mul(nat(scale)).div_rem(@denominator) else panic("a denominator is 0")
-  whole = u32(division.quotient.to_u64() else panic("a grade is a small number"))
+  whole = Int(division.quotient.to_u64() else panic("grades and weights are small numbers"))
   versus_half = division.remainder.add(division.remainder).compare(@denominator)
   goes_up = match method {
     :cut => false
@@ -87,7 +87,7 @@ pub fn Fraction.scaled(self, scale: Size, method: Method) -> Int {
     :half_down => versus_half > 0
   }
 
-  if goes_up { Int(whole) + 1 } else { Int(whole) }
+  if goes_up { whole + 1 } else { whole }
 }
 
 // Gives the fraction in lowest terms, as in "47/30", or "2" for a whole number.

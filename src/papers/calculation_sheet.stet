@@ -1,0 +1,260 @@
+// The calculation sheet for the student's file, from which a clerk can check each grade by hand.
+import markup
+import /src/calculation { AreaGrade, Product }
+import /src/candidate { Attempt, Candidate }
+import /src/fraction { Fraction }
+import /src/grades { Grade, Rounding }
+import /src/graduation { Decision, Graduation }
+import /src/regulations { Area, Regulations }
+import /src/shortfalls { Shortfall }
+import /src/swaps { Swap }
+import ./page { Page, grid, heading, paragraph, row }
+
+const swaps_shown = 5
+
+pub fn write(page: Page, decision: Decision) -> Html {
+  candidate = decision.candidate()
+  rules = candidate.regulations
+  var parts: List<Html> = [page.facts(rules)]
+  match decision {
+    :graduated(graduation) => {
+      for place in 0..rules.areas.size { parts += area_steps(page, graduation, place) }
+      parts += final_steps(page, graduation) + closest_swaps(page, graduation)
+      title = page.pick("Zusatzmodule", "Additional modules")
+      parts += attempts(page, rules, title, graduation.additional_modules())
+    }
+    :not_yet(_, unmet) => parts += unmet_requirements(page, candidate, unmet)
+  }
+
+  title = page.pick("Nicht gewertete Versuche", "Attempts that don't count")
+  parts += attempts(page, rules, title, candidate.set_aside)
+  parts.push(page.footer(rules, [page.pick("Geprüft", "Checked by")]))
+  page.document(rules, page.pick("Berechnungsbogen", "Calculation Sheet"), parts)
+}
+
+fn area_steps(page: Page, graduation: Graduation, place: Size) -> List<Html> {
+  rules = graduation.candidate.regulations
+  area = rules.areas[place]
+  result = graduation.calculation.areas[place]
+  language = page.language
+  rows = result.lines.map(line => {
+    attempt = graduation.candidate.passed[line.module]
+    points =
+      attempt.grade().map(grade => product(page, calculation.points_for(grade, line.counted)))
+    row(
+      :plain,
+      [page.module_name(rules, attempt.module)],
+      [
+        language.credits(attempt.credits),
+        language.credits(line.counted),
+        page.outcome(attempt),
+        points else "",
+      ],
+    )
+  })
+
+  columns = row(
+    :heading,
+    [page.pick("Modul", "Module")],
+    [
+      page.pick("LP", "Credits"),
+      page.pick("gewertet", "Counted"),
+      page.pick("Note", "Grade"),
+      page.pick("Note × gewertet", "Grade × counted"),
+    ],
+  )
+  counted = language.credits(result.counted())
+  sum = result.grade.map(grade => product(page, grade.points)) else ""
+  total = row(:total, [page.pick("Summe", "Total")], ["", counted, "", sum])
+  mean = if result.grade is some(grade) {
+    area_mean(page, area, grade)
+  } else {
+    page.pick("Der Bereich hat keine Note.", "The area has no grade.")
+  }
+
+  [
+    heading(language.say(area.title)),
+    paragraph(requirement(page, area), "small"),
+    grid(columns, rows + [total]),
+    paragraph(mean),
+  ]
+}
+
+fn requirement(page: Page, area: Area) -> Text {
+  credits = page.language.credits(area.credits)
+  required =
+    page.pick("Gefordert sind {credits} Leistungspunkte (LP).", "{credits} credits are required.")
+  surplus = match area.surplus else return required {
+    :cut => page.pick(
+      "Ein Überhang wird bei den schlechtesten Wahlmodulen gekappt.",
+      "A surplus is cut from the worst electives.",
+    )
+    :whole_modules => page.pick(
+      "Nur benötigte Module zählen, diese aber voll.",
+      "Only modules that are needed count, but in full.",
+    )
+    :extra_modules =>
+      page.pick("Weitere Module dürfen voll zählen.", "Further modules may count in full.")
+  }
+
+  "{required} {surplus}"
+}
+
+fn area_mean(page: Page, area: Area, grade: AreaGrade) -> Text {
+  label = page.pick("Mittel der benoteten LP", "Mean of the graded credits")
+  division = "{product(page, grade.points)} ÷ {page.language.credits(grade.credits)}"
+  ending = if area.rounding is some(rule) and grade.rounded is some(rounded) {
+    rounding_step(page, rule, rounded)
+  } else {
+    page.pick("weder gekürzt noch gerundet", "neither cut nor rounded")
+  }
+
+  "{label}: {division} = {in_full(page, grade.mean)}; {ending}"
+}
+
+fn final_steps(page: Page, graduation: Graduation) -> List<Html> {
+  rules = graduation.candidate.regulations
+  var rows = List<Html>(), sum = Fraction.of(0, 1), weights: Product = 0
+  for place, result in graduation.calculation.areas {
+    grade = result.grade else continue
+    area = rules.areas[place]
+    var weight = product(page, grade.weight)
+    if rules.weighting is :credits {
+      factor = page.language.number(area.weight.text().without_trailing_zeros())
+      weight = "{factor} × {page.language.credits(grade.credits)} = {weight}"
+    }
+
+    share = grade.value().times(Fraction.of(grade.weight.units, 10_000))
+    numbers = [in_full(page, grade.value()), weight, in_full(page, share)]
+    rows.push(row(:plain, [page.language.say(area.title)], numbers))
+    sum = sum.plus(share)
+    weights += grade.weight
+  }
+
+  rows.push(
+    row(:total, [page.pick("Summe", "Total")], ["", product(page, weights), in_full(page, sum)])
+  )
+  columns = row(
+    :heading,
+    [page.pick("Bereich", "Area")],
+    [
+      page.pick("Note", "Grade"),
+      page.pick("Gewicht", "Weight"),
+      page.pick("Note × Gewicht", "Grade × weight"),
+    ],
+  )
+  title = page.pick("Gesamtnote", "Final grade")
+  mean =
+    "{page.pick("Gewichtetes Mittel", "Weighted mean")}: {in_full(page, graduation.final.mean)}"
+  [
+    heading(title),
+    grid(columns, rows),
+    paragraph("{mean}; {rounding_step(page, rules.rounding, graduation.final.rounded)}"),
+    paragraph("{title}: {page.final_grade(graduation)}", "notice"),
+  ]
+}
+
+fn rounding_step(page: Page, rule: Rounding, rounded: Grade) -> Text {
+  de = rule.places.with_noun("Nachkommastelle", "Nachkommastellen")
+  en = rule.places.with_noun("decimal", "decimals")
+  step = match rule.method {
+    :cut => page.pick("auf {de} gekürzt", "cut to {en}")
+    :half_up => page.pick("kaufmännisch auf {de} gerundet", "rounded to {en}, with a tie going up")
+    :half_down => page.pick(
+      "auf {de} gerundet, in der Mitte zur besseren Note",
+      "rounded to {en}, with a tie going to the better grade",
+    )
+  }
+
+  "{step}: {page.language.grade(rounded, rule.places)}"
+}
+
+// Answers the question that students ask most: wouldn't it be better the other way round?
+fn closest_swaps(page: Page, graduation: Graduation) -> List<Html> {
+  rules = graduation.candidate.regulations
+  var permitted = List<(Swap, calculation.FinalGrade)>()
+  for swap in swaps.all_swaps(graduation.placement, rules.areas.size) {
+    other = swaps.try_swap(graduation.candidate, graduation.placement, swap) else continue
+    permitted.push((swap, other.calculation.final else continue))
+  }
+
+  permitted.sort_with((one, other) => one.1.mean.is_below(other.1.mean))
+  rows = permitted.first_items(swaps_shown).map(((swap, final)) => {
+    grade = page.language.grade(final.rounded, rules.rounding.places)
+    row(:plain, [describe(page, graduation, swap)], [page.exact(final.mean), grade])
+  })
+
+  verdict = page.pick(
+    "Zulässige Tausche: {permitted.size}. Keiner ergibt eine bessere Gesamtnote.",
+    "Permitted swaps: {permitted.size}. None gives a better final grade.",
+  )
+  columns = row(
+    :heading,
+    [page.pick("Die günstigsten davon", "The best of them")],
+    [page.pick("Mittel", "Mean"), page.pick("Gesamtnote", "Final grade")],
+  )
+  var parts: List<Html> = [
+    heading(page.pick("Andere Zuordnungen", "Other placements")),
+    paragraph(verdict),
+  ]
+  if not rows.is_empty() { parts.push(grid(columns, rows)) }
+  parts
+}
+
+fn describe(page: Page, graduation: Graduation, swap: Swap) -> Text {
+  match swap {
+    :move(module, place) => destination(page, graduation.candidate, module, place)
+    :trade(one, other) => {
+      first = destination(page, graduation.candidate, one, graduation.placement[other])
+      "{first}; {destination(page, graduation.candidate, other, graduation.placement[one])}"
+    }
+  }
+}
+
+fn destination(page: Page, candidate: Candidate, module: Size, place: Size?) -> Text {
+  area = place.map(at => page.language.say(candidate.regulations.areas[at].title))
+  "{candidate.passed[module].module} → {area else page.pick("Zusatzmodule", "Additional modules")}"
+}
+
+fn unmet_requirements(page: Page, candidate: Candidate, unmet: [Shortfall]) -> List<Html> {
+  notice = page.pick("Es wird kein Zeugnis ausgestellt.", "No certificate is issued.")
+  opening: List<Html> = [
+    paragraph(notice, "notice"),
+    heading(page.pick("Offene Anforderungen", "Unmet requirements")),
+  ]
+  reasons = unmet.map(shortfall => paragraph(shortfall.describe(candidate, page.language)))
+  title = page.pick("Bestandene Module", "Passed modules")
+  opening + reasons + attempts(page, candidate.regulations, title, candidate.passed)
+}
+
+fn attempts(page: Page, rules: Regulations, title: Str, listed: [Attempt]) -> List<Html> {
+  if listed.is_empty() { return [] }
+  columns = row(
+    :heading,
+    [page.pick("Modul", "Module")],
+    [page.pick("Datum", "Date"), page.pick("LP", "Credits"), page.pick("Note", "Grade")],
+  )
+  rows = listed.map(attempt => {
+    row(
+      :plain,
+      [page.module_name(rules, attempt.module)],
+      [
+        page.language.date(attempt.date),
+        page.language.credits(attempt.credits),
+        page.outcome(attempt),
+      ],
+    )
+  })
+
+  [heading(title), grid(columns, rows)]
+}
+
+fn product(page: Page, value: Product) -> Text {
+  page.language.number(value.text().without_trailing_zeros())
+}
+
+// Adds the fraction if the decimals don't show all of it.
+fn in_full(page: Page, value: Fraction) -> Text {
+  decimals = page.exact(value)
+  if decimals.ends_with("…") { "{value.lowest_terms()} = {decimals}" } else { decimals }
+}

@@ -1,0 +1,63 @@
+import /src/language { Language }
+import /src/graduation
+import /src/samples
+import ./examples { Example, visible }
+
+fn lines(example: Example, language: Language) -> List<Text> {
+  visible(write(example.page(language), example.decision()))
+}
+
+test "the sheet shows each step to the final grade" {
+  sheet = lines(:ayse, :de)
+  expect sheet.has("Rechnernetze (NET) | 6 | 6 | 1,7 | 10,2")
+  expect sheet.has(
+    "Mittel der benoteten LP: 28,2 ÷ 18 = 47/30 = 1,5666…; auf 1 Nachkommastelle gekürzt: 1,5"
+  )
+  expect sheet.has("Mittel der benoteten LP: 34,5 ÷ 30 = 1,15; weder gekürzt noch gerundet")
+
+  at = sheet.find("Gesamtnote") else panic("it's missing")
+  expect sheet[at + 1..at + 14] == [
+    "Bereich | Note | Gewicht | Note × Gewicht",
+    "Pflichtbereich | 1,4 | 3 | 4,2",
+    "Theoretische Informatik | 1,8 | 2 | 3,6",
+    "Praktische Informatik | 1,5 | 2 | 3,0",
+    "Freier Wahlbereich | 2,0 | 1 | 2,0",
+    "Abschlussarbeit | 1,15 | 4 | 4,6",
+    "Summe | 12 | 17,4",
+    "Gewichtetes Mittel: 1,45; auf 1 Nachkommastelle gekürzt: 1,4",
+    "Gesamtnote: sehr gut (1,4)",
+    "Andere Zuordnungen",
+    "Zulässige Tausche: 10. Keiner ergibt eine bessere Gesamtnote.",
+    "Die günstigsten davon | Mittel | Gesamtnote",
+    "DB → Zusatzmodule; LOG → Freier Wahlbereich | 1,4583… | 1,4",
+  ]
+  expect sheet.has("Komplexitätstheorie (KOM) | 19. Juli 2024 | 9 | nicht bestanden")
+}
+
+test "it shows cut credits, weights by credits and a pass that was improved on" {
+  sheet = lines(:jonas, :en)
+  expect sheet.has("Complexity Theory (KOM) | 9 | 3 | 3.3 | 9.9")
+  expect sheet.has("Free Electives | 2.85 | 0.5 × 12 = 6 | 17.1")
+  expect sheet.has(
+    "Weighted mean: 389/220 = 1.7681…; "
+      + "rounded to 2 decimals, with a tie going to the better grade: 1.77"
+  )
+  expect sheet.has("Efficient Algorithms (ALG) | 14 February 2025 | 9 | 2.7")
+}
+
+test "it says why there's no certificate" {
+  expect lines(:chiara, :de)[6..10] == [
+    "Es wird kein Zeugnis ausgestellt.",
+    "Offene Anforderungen",
+    "Schlüsselqualifikationen: Nur 3 von 6 Leistungspunkten sind erbracht.",
+    "Abschlussarbeit: Das Pflichtmodul MA (Masterarbeit) ist nicht bestanden.",
+  ]
+}
+
+test "the largest credits and weights fit" {
+  attempts = [samples.graded("A", 10_000, 4)]
+  var rules = samples.rules([samples.area(10_000, "A", weight: 10_000)], attempts)
+  rules.weighting = :credits
+  decision = graduation.decide(Candidate.new(Frozen.of(rules), attempts))
+  expect visible(write(Example.ayse.page(:en), decision)).has("Total | 100000000 | 400000000.0")
+}
