@@ -1,20 +1,38 @@
-// The command: reads the office's files, and says who graduates.
+// The command: reads the office's files, says who graduates, and writes their papers.
 import cli
+import file_trees
 import io
 import printf
 import system
+import time
+import zone
 import ./candidate { Candidate }
-import ./graduation { Decision }
+import ./graduation
 import ./language { Language }
+import ./papers/folder { Case }
 import ./regulations { Invalid, Regulations }
-import ./students { Person, Students }
+import ./students { Students }
 
-// Places each student's modules, and calculates their grades. Exits with 0 if all graduate, with 1
-// if some don't, and with 2 if the input is wrong.
+// The only way that the program writes is by making a folder, which never replaces one with files.
+claim never uses files except [
+  io.read,
+  system.time_zone,
+  file_trees.save_tree_with,
+  file_trees.TreeWriter.add_folder,
+  file_trees.TreeWriter.add_file,
+]
+
+claim before file_trees.save_tree_with(_, options, _) { not options.replace_target }
+
+// Places each student's modules, calculates their grades, and writes their graduation papers.
+// Exits with 0 if all graduate, 1 if some don't, 2 for wrong input and 3 if saving fails.
 data Options {
-  students: cli.File,   // the students, as CSV
-  results: cli.File,    // their results, as CSV
-  regulations: Files,   // each version of the regulations, as JSON
+  students: cli.File,  // the students, as CSV
+  results: cli.File,  // their results, as CSV
+  regulations: Files,  // each version of the regulations, as JSON
+  out: cli.File?,  // write the papers to this new folder; without it, only print the results
+  date: time.Date?,  // the date of issue, as in 2026-10-15; without it, today
+  sheet_language: Language = :de,  // the language of the calculation sheets
   student: List<Text>,  // only this student
 }
 
@@ -24,6 +42,9 @@ Options is cli.Cli {
   students as "STUDENTS"
   results as "RESULTS"
   regulations as "REGULATIONS"
+  out as "--out FOLDER"
+  date as "--date DATE"
+  sheet_language as "--sheet-language"
   student as "--student ID"
 }
 
@@ -61,8 +82,40 @@ fn load_students(options: Options) -> Students {
   all
 }
 
-fn summary(person: Person, decision: Decision) -> List<Text> {
-  match decision {
+fn today() -> time.Date {
+  local = zone.local(system.time_zone()) catch e { fail bad_input("{e}, so pass --date") }
+  local.to_local(Clock.now()).date
+}
+
+// A result from the future is a typing mistake, which would end up as the day of graduation.
+fn check_dates(all: Students, issued: time.Date) {
+  var messages = List<Text>()
+  for id, student in all {
+    for attempt in student.attempts.filter(one => one.date > issued) {
+      messages.push(
+        "{id}: {attempt.module} is dated {attempt.date}, after the date of issue, {issued}"
+      )
+    }
+  }
+
+  if not messages.is_empty() { fail Failure { exit_code: 2, messages } }
+}
+
+fn save(out: cli.File, cases: [Case], issued: time.Date, sheet_language: Language) {
+  folder.save(out.path(), cases, issued, sheet_language) catch e {
+    message = if e.code == "exists" {
+      "{out.text()} is already there, and papers only go into a new or empty folder"
+    } else {
+      "couldn't save {out.text()}: {e}"
+    }
+
+    fail Failure { exit_code: 3, messages: [message] }
+  }
+}
+
+fn summary(case: Case) -> List<Text> {
+  person = case.person
+  match case.decision {
     :graduated(graduation) => {
       rules = graduation.candidate.regulations
       grade = Language.en.grade(graduation.final.rounded, rules.rounding.places)
@@ -77,17 +130,19 @@ fn summary(person: Person, decision: Decision) -> List<Text> {
 }
 
 fn run(options: Options) -> u8 {
-  var decisions = List<(Person, Decision)>()
-  for _, student in load_students(options) {
+  all = load_students(options)
+  issued = options.date else today()
+  check_dates(all, issued)
+
+  var cases = List<Case>()
+  for _, student in all {
     candidate = Candidate.new(student.regulations, student.attempts)
-    decisions.push((student.person, graduation.decide(candidate)))
+    cases.push(Case { person: student.person, decision: graduation.decide(candidate) })
   }
 
-  for (person, decision) in decisions {
-    for line in summary(person, decision) { Console.print(printf.replace_control_chars(line)) }
-  }
-
-  if decisions.all(((_, decision)) => decision is :graduated(_)) { 0 } else { 1 }
+  if options.out is some(out) { save(out, cases, issued, options.sheet_language) }
+  for line in cases.flat_map(summary) { Console.print(printf.replace_control_chars(line)) }
+  if cases.all(case => case.decision is :graduated(_)) { 0 } else { 1 }
 }
 
 fn main() -> u8 {

@@ -1,11 +1,13 @@
 // These tests run the real main on a simulated machine, which has the files from examples/.
-import server/scenarios { CommandResult, run_command, write_file }
+import server/scenarios {
+  CommandResult, check_all_or_nothing, check_concurrent, read_file, run_command, write_file,
+}
 
 const students_csv: Str = embed "../examples/students.csv"
 const results_csv: Str = embed "../examples/results.csv"
 const older: Str = embed "../examples/msc-2019.json"
 const newer: Str = embed "../examples/msc-2024.json"
-const inputs = "students.csv results.csv old.json new.json"
+const inputs = "students.csv results.csv old.json new.json --date 2026-10-15"
 
 fn with_tool(scene: fn()) {
   files: List<(Str, [u8])> = [
@@ -57,6 +59,81 @@ test "wrong input is refused, with the name of its file" with scenarios {
   })
 }
 
+const paper_names: List<Text> = [
+  "certificate-de",
+  "certificate-en",
+  "transcript-de",
+  "transcript-en",
+  "calculation",
+]
+
+fn papers_of(id: Str) -> List<Text> {
+  paper_names.filter(name => read_file("out/{id}/{name}.html") is not none)
+}
+
+fn paper(path: Str) -> Text {
+  read_file("out/{path}.html") else panic("{path} wasn't written")
+}
+
+test "a graduate gets five papers, and anyone else gets no certificate" with scenarios {
+  with_tool(() => {
+    expect run_command("{inputs} --out out") == run_command(inputs)
+    expect papers_of("4100101") == paper_names and papers_of("4100202") == paper_names
+    expect papers_of("4100303") == ["transcript-de", "transcript-en", "calculation"]
+    for name in paper_names {
+      text = paper("4100202/{name}")
+      expect text.contains("Jonas Weiß")
+      expect text.contains(if name.ends_with("-en") { "good (1.77)" } else { "gut (1,77)" })
+    }
+  })
+}
+
+test "failing any one compulsory module means no certificate" with scenarios {
+  row = each("ALG;1,7", "SWT;2,0", "SEM;1,3", "PRO;1,0", "MA;1,15")
+  with_tool(() => {
+    write_file("results.csv", results_csv.replace("4100101;{row}", "4100101;{row.cut(';').0};4,3"))
+    expect run_command("{inputs} --student 4100101 --out out --sheet-language en").exit_code == 1
+    expect papers_of("4100101") == ["transcript-de", "transcript-en", "calculation"]
+    expect paper("4100101/calculation").contains("The compulsory module {row.cut(';').0} ")
+    expect papers_of("4100202").is_empty()
+  })
+}
+
+test "earlier papers are left alone" with scenarios {
+  with_tool(() => {
+    expect run_command("{inputs} --out out --student 4100101").exit_code == 0
+    before = paper("4100101/certificate-de")
+    write_file("students.csv", students_csv.replace("Müller", "Meier"))
+    expect run_command("{inputs} --out out") == CommandResult {
+      exit_code: 3,
+      stderr: "degrees: out is already there, and papers only go into a new or empty folder\n",
+    }
+
+    expect paper("4100101/certificate-de") == before and papers_of("4100202").is_empty()
+  })
+}
+
+test "a result from after the date of issue stops the run before it writes" with scenarios {
+  with_tool(() => {
+    write_file("results.csv", results_csv.replace("30.09.2026", "30.09.2062"))
+    expect run_command("{inputs} --out out")
+      == refusal("4100202: MA is dated 2062-09-30, after the date of issue, 2026-10-15")
+    expect papers_of("4100101").is_empty()
+  })
+}
+
+test "whatever fails, all of the papers are there or none" with scenarios {
+  set_time_limit(120s)
+  with_tool(() => check_all_or_nothing("{inputs} --student 4100101 --out out"))
+}
+
+test "two runs into one folder never mix their papers" with scenarios {
+  set_time_limit(120s)
+  with_tool(() => {
+    check_concurrent("{inputs} --student 4100101 --out out", "{inputs} --student 4100202 --out out")
+  })
+}
+
 // Changes one byte of one file, or cuts the file off there.
 test "damaged input never makes the program panic" (position: u16, new_byte: u8?) with scenarios {
   (name, text) = [
@@ -69,6 +146,6 @@ test "damaged input never makes the program panic" (position: u16, new_byte: u8?
   if new_byte is some(byte) { damaged[at] = byte } else { damaged.truncate(at) }
   with_tool(() => {
     write_file(name, damaged)
-    expect run_command(inputs).exit_code is 0 | 1 | 2
+    expect run_command("{inputs} --out out").exit_code is 0 | 1 | 2
   })
 }

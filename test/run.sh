@@ -19,9 +19,19 @@ expect_text() {
   grep -qF -- "$2" "$1" || { echo "expected '$2' in $1, but got: $(cat "$1")"; exit 1; }
 }
 
-expect_exit 1 students.csv results.csv msc-*.json
+expect_exit 1 students.csv results.csv msc-*.json --out papers --date 2026-10-15
 expect_text out '4100101 Ayşe Müller: graduates with'
 expect_text out '4100303 Chiara Rossi: no certificate'
+
+expect_text papers/4100101/certificate-de.html 'sehr gut (1,4)'
+test ! -e papers/4100303/certificate-de.html
+
+expect_exit 3 students.csv results.csv msc-*.json --out papers --date 2026-10-15
+expect_text err 'already there'
+
+# Without --date, the papers have today's date.
+expect_exit 0 students.csv results.csv msc-*.json --out today --student 4100101
+expect_text today/4100101/certificate-en.html "$(date +%Y)</p>"
 
 expect_exit 2 students.csv missing.csv msc-*.json
 expect_text err 'no such file or folder'

@@ -1,0 +1,52 @@
+// Saves all of a run's papers in one new folder, which appears whole or not at all.
+//
+// It never writes into a folder that has files, since an earlier certificate could then be lost, or
+// be left beside a newer sheet that refuses it.
+import file_trees
+import markup
+import system
+import time
+import /src/graduation { Decision }
+import /src/language { Language }
+import /src/students { Person }
+import ./calculation_sheet
+import ./certificate
+import ./page { Page }
+import ./transcript
+
+pub data Case { person: Person, decision: Decision }
+
+// Returns a student's papers, with their file names.
+fn papers(case: Case, issued: time.Date, sheet_language: Language) -> List<(Text, Html)> {
+  sheet_page = Page { person: case.person, language: sheet_language, issued }
+  var all: List<(Text, Html)> = [
+    ("calculation.html", calculation_sheet.write(sheet_page, case.decision)),
+  ]
+  for language in Language.all {
+    page = Page { person: case.person, language, issued }
+    all.push(("transcript-{language.name}.html", transcript.write(page, case.decision)))
+    if case.decision is :graduated(graduation) {
+      all.push(("certificate-{language.name}.html", certificate.write(page, graduation)))
+    }
+  }
+
+  all
+}
+
+pub fn save(folder: Path, cases: [Case], issued: time.Date, sheet_language: Language) {
+  options = system.TreeOptions {
+    max_total_bytes: Size.largest(),
+    max_entries: Size.largest(),
+    mode: 0o666,
+    allow_empty_target: true,
+  }
+
+  file_trees.save_tree_with(folder, options, tree => {
+    for case in cases {
+      tree.add_folder(case.person.id)
+      for (name, paper) in papers(case, issued, sheet_language) {
+        tree.add_file("{case.person.id}/{name}", fill: add => add(paper.text()))
+      }
+    }
+  })
+}
