@@ -46,6 +46,9 @@ pub spec fn counts_once(
 pub fn calculate(candidate: Candidate, placement: Placement) -> Calculation {
   claim result.areas.size == candidate.regulations.areas.size
   claim every place, area in result.areas { counts_once(candidate, placement, place, area.lines) }
+  claim if result.final is some(final) {
+    final.rounded == candidate.regulations.rounding.apply(final.mean)
+  }
 
   var areas = List<AreaResult>()
   for place in 0..candidate.regulations.areas.size {
