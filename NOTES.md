@@ -2,10 +2,15 @@
 
 ## Open questions
 - **What is a "permitted swap"?** Taken to be: two modules trade places, or one module moves alone,
-  and every requirement is still met afterwards. Being left over as an additional module is a place
-  too. A better grade that takes three or more modules to move at once may be missed.
-- **Is an area that holds only ungraded modules allowed?** Taken to be yes. It has no grade, and the
-  final grade is the mean of the other areas.
+  and the requirements and surplus rules still hold afterwards. Being left over as an additional
+  module is a place too. The program also looks for larger rearrangements, but doesn't promise them.
+- **May an area hold only ungraded modules?** Taken to be yes. It then has no grade, and the final
+  grade is the mean of the other areas. So an ungraded module takes the place of a bad grade wherever
+  the regulations let it. If no placement has any grade that counts, there's no certificate.
+- **May a student choose a placement?** Taken to be no: the program always chooses.
+- **Are three rules for surplus credits enough?** Areas within areas, a most for an area's credits,
+  modules that exclude each other, and dropping the worst grades of the whole degree can't be
+  described yet.
 
 ## Rules that must always hold
 1. No module counts twice.
@@ -15,3 +20,20 @@
 5. No single permitted swap of modules would give the student a better final grade.
 6. A student's papers agree with each other, in both languages.
 7. Papers that were written earlier are never overwritten, or mixed with new ones.
+
+## Other rules
+- A module is never split between areas, and credits that are cut don't count anywhere else.
+- Under `cut`, compulsory modules count first, then ungraded electives, then grades from the best on.
+- Among placements with the same final grade, the lower exact mean wins, and then fewer modules.
+- Of two passes on one day, the better counts. A pass with a grade is better than one without.
+- The degree's date is that of the last result that counts. A rating goes by the rounded final grade.
+- Certificates and transcripts show grades for areas only if the regulations round some area's mean.
+  A mean that isn't rounded is shown with up to four decimals, and "…" if it has more.
+- Failed attempts appear only on the calculation sheet. A topic in one language is printed in both.
+- Any wrong row stops the whole run, even if `--student` names someone else. So does a chosen
+  student's result from after the date of issue. Unknown CSV columns are ignored, but unknown fields
+  in the regulations are errors.
+- A compulsory module belongs to one area, and can't be an elective anywhere.
+- A student's id has only ASCII letters, digits, `-` and `_`. Ids that differ only in case clash.
+- Credits have up to one decimal, and grades and weights up to three. Credits and weights go up to
+  10,000.
