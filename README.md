@@ -73,14 +73,14 @@ Proved, for every input:
   so its answer is checked on every call, and that check is proved to match the requirements.
 - **No single permitted swap gives a better final grade,** as the program calculates grades. A swap
   is two modules trading places, or one moving alone.
-- **Arithmetic on fractions is exact,** cutting and rounding do what their methods say, and an
-  area's mean is left as it is unless the area has a rule for it.
+- **Arithmetic on fractions is exact,** and cutting and rounding do what their methods say. An area
+  has a rounded grade only if it has a rule for that, and the final grade is rounded by its rule.
 - **The program writes only by making one folder,** and never asks to replace one that has files.
 
 Only tested:
-- Which credits are cut and how the means are weighted, and that nobody is turned away who could
+- Which credits are cut, how grades are combined into means, and that nobody is turned away who could
   graduate. Thousands of small cases are compared with a model that tries every placement. In all of
-  them the grade is also the best of all placements. In large cases that search is limited.
+  them the grade is also the best of all placements, which isn't promised for large cases.
 - Reading the files, choosing among repeated passes, and what the papers print. A script reads back
   the papers of a generated cohort of 240, and works out each grade and each swap again.
 - That the folder appears whole or not at all, through kills, power cuts and two runs at once.

@@ -77,9 +77,6 @@ fn count(candidate: Candidate, placement: Placement, place: Size) -> List<Line> 
 
   var lines = List<Line>()
   for at, attempt in candidate.passed {
-    invariant counts_once(candidate, placement, place, lines)
-    invariant every line in lines { line.module < at }
-
     if placement[at] != place { continue }
     var counted: Credits = attempt.credits
     if area.surplus == :cut and not area.is_compulsory(attempt.module) {

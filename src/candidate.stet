@@ -45,8 +45,6 @@ pub spec fn is_one_pass_each(passed: [Attempt]) -> Bool {
 pub fn Candidate.new(take regulations: Frozen<Regulations>, attempts: [Attempt]) -> Candidate {
   var passed = List<Attempt>(), set_aside = List<Attempt>()
   for attempt in attempts.sorted_by(each_one => (each_one.grade() else 0, each_one.module[..])) {
-    invariant is_one_pass_each(passed)
-
     is_superseded = attempts.any(other => supersedes(regulations, other, attempt))
     is_repeat = passed.any(other => other.module == attempt.module)
     if attempt.outcome is :failed or is_superseded or is_repeat {

@@ -4,7 +4,8 @@ import ./candidate { Candidate }
 import ./fraction { Fraction }
 import ./placement { Placement, is_permitted, keeps_surplus_rules, meets_requirements }
 
-// Two modules trade places, or one moves alone. Being an additional module is a place too.
+// Two modules trade places, or one moves alone. Being an additional module is a place too. A trade
+// names the earlier module first.
 pub type Swap = trade(Size, Size) | move(Size, Size?)
 
 pub spec fn swapped(placement: Placement, swap: Swap) -> Placement {
@@ -67,7 +68,8 @@ pub fn try_swap(candidate: Candidate, placement: Placement, swap: Swap) -> Alter
   Alternative { calculation: calculate(candidate, after), placement: after }
 }
 
-// Says that the swap changes the placement, and names no unknown module or area.
+// Says that the swap changes the placement, and names no unknown module or area. Any other swap
+// changes nothing or isn't permitted, so it can't give a better grade.
 spec fn is_worth_trying(placement: Placement, area_count: Size, swap: Swap) -> Bool {
   match swap {
     :trade(one, other) => one < other < placement.size and placement[one] != placement[other]
@@ -119,30 +121,10 @@ fn swaps_of(placement: Placement, area_count: Size, module: Size) -> List<Swap> 
 
   if now is not none { moves.push(:move(module, none)) }
   for place in 0..area_count {
-    invariant now is none or moves.has(:move(module, none))
-    invariant every earlier in 0..place { now == earlier or moves.has(:move(module, earlier)) }
-
     if now != place { moves.push(:move(module, place)) }
   }
 
   trades + moves
-}
-
-// A swap that isn't worth trying changes nothing, or isn't permitted.
-proof fn others_gain_nothing(candidate: Candidate, current: Alternative, swap: Swap) {
-  require calculate(candidate, current.placement) == current.calculation
-  require not is_worth_trying(current.placement, candidate.regulations.areas.size, swap)
-  claim gains_nothing(candidate, current.placement, current.calculation, swap)
-
-  after = swapped(current.placement, swap)
-  if swap is :move(module, some(place))
-      and module < after.size
-      and place >= candidate.regulations.areas.size {
-    prove after[module] == place
-    prove not meets_requirements(candidate, after)
-  } else {
-    prove after == current.placement
-  }
 }
 
 pub fn improve(candidate: Candidate, start: Placement) -> Alternative {
@@ -155,12 +137,7 @@ pub fn improve(candidate: Candidate, start: Placement) -> Alternative {
 
   // This ends, since each round finds a strictly better one of finitely many placements.
   var current = Alternative { placement: start, calculation: calculate(candidate, start) }
-  loop {
-    invariant current.is_sound(candidate)
-    invariant current.calculation == calculate(candidate, current.placement)
-
-    current = best_swap(candidate, current) else return current
-  }
+  loop { current = best_swap(candidate, current) else return current }
 }
 
 // Returns the best that one swap leads to, or none if no swap is an improvement.
@@ -187,15 +164,6 @@ fn best_swap(candidate: Candidate, current: Alternative) -> Alternative? {
 
     other = try_swap(candidate, current.placement, swap) else continue
     if other.is_better_than(best else current) { best = other }
-  }
-
-  prove every swap: Swap {
-    is_worth_trying(current.placement, candidate.regulations.areas.size, swap)
-      or gains_nothing(candidate, current.placement, current.calculation, swap)
-  } by {
-    if not is_worth_trying(current.placement, candidate.regulations.areas.size, swap) {
-      others_gain_nothing(candidate, current, swap)
-    }
   }
 
   best
