@@ -1,4 +1,7 @@
-import ./regulations { Area }
+import random
+import ./candidate { Attempt }
+import ./grades { Credits, Grade }
+import ./regulations { Area, Surplus }
 import ./samples { area, candidate_in, graded }
 
 test "a module is kept for the area that has nothing else" {
@@ -35,4 +38,31 @@ test "the search by size takes over when the search by grade gives up" {
   )
   expect fill(candidate, [0]) == [0, 0, none]
   expect fill(candidate, [0], patience: 0) == [none, none, 0]
+}
+
+// Each area requires just what some modules of its own add up to, so nothing can be spared.
+test "a placement that's known to exist is found at a real degree's size" (seed: u64) {
+  set_time_limit(120s)
+  var rng = random.new(seed), areas = List<Area>(), attempts = List<Attempt>()
+  for place in 0..6 {
+    var drawn = area(1, "", Surplus.all[place % 3]), total: Credits = 0
+    for _ in 0..=rng.below(5) {
+      attempt = graded("M{attempts.size}", Credits(3 + rng.below(7)), Grade(1 + rng.below(4)))
+      drawn.electives.add(attempt.module)
+      total += attempt.credits
+      attempts.push(attempt)
+    }
+
+    drawn.credits = total
+    areas.push(drawn)
+  }
+
+  for edit drawn in areas {
+    for attempt in attempts {
+      if rng.below(2) == 0 { drawn.electives.add(attempt.module) }
+    }
+  }
+
+  candidate = candidate_in(areas, attempts)
+  expect fill_all(candidate) is some(found) and placement.is_permitted(candidate, found)
 }
