@@ -1,8 +1,10 @@
 // A student's results under their regulations, with one result for each module that they passed.
+part proofs/candidate
+
 import time
 import ./grades { Credits, Grade, PassingGrade }
 import ./language { Words }
-import ./regulations { Regulations, StatedCredits }
+import ./regulations { Regulations, RepeatedPass, StatedCredits }
 
 pub type Outcome =
   | graded(PassingGrade)
@@ -33,6 +35,7 @@ pub type Candidate {
   pub readonly set_aside: List<Attempt>,
 }
   claim is_one_pass_each(@passed)
+  claim is_best_first(@passed)
 
 // No module is there twice, however often it was taken, and no failed attempt is there at all.
 pub spec fn is_one_pass_each(passed: [Attempt]) -> Bool {
@@ -42,9 +45,74 @@ pub spec fn is_one_pass_each(passed: [Attempt]) -> Bool {
   }
 }
 
+// An attempt's grade in thousandths, or 0 if it has none.
+pub spec fn Attempt.thousandths(self) -> Int {
+  if @outcome is :graded(grade) { grade.units } else { 0 }
+}
+
+pub spec fn is_best_first(passed: [Attempt]) -> Bool {
+  every at, attempt in passed {
+    every earlier in 0..at { passed[earlier].thousandths() <= attempt.thousandths() }
+  }
+}
+
+// Says that one pass has a better grade than another. Any grade is better than none.
+pub spec fn Attempt.is_better_than(self, other: Attempt) -> Bool {
+  @outcome is :graded(ours) and if other.outcome is :graded(theirs) { ours < theirs }
+}
+
+// Says that the rule would rather count `one` than `other`, of two passes of a module.
+pub spec fn is_preferred(rule: RepeatedPass, one: Attempt, other: Attempt) -> Bool {
+  if rule is :best {
+    one.is_better_than(other) or (not other.is_better_than(one) and one.date < other.date)
+  } else {
+    one.date < other.date or (one.date == other.date and one.is_better_than(other))
+  }
+}
+
+// Says that this is a pass, and that the rule prefers no other pass of its module.
+pub spec fn is_chosen(rule: RepeatedPass, attempts: [Attempt], pass: Attempt) -> Bool {
+  pass.outcome != :failed and every other in attempts {
+    if other.module == pass.module and other.outcome != :failed {
+      not is_preferred(rule, other, pass)
+    }
+  }
+}
+
 pub fn Candidate.new(take regulations: Frozen<Regulations>, attempts: [Attempt]) -> Candidate {
+  claim identical(result.regulations, old regulations)
+
+  // No result is made up, changed or lost.
+  claim is_permutation(result.passed + result.set_aside, attempts)
+  claim every pass in result.passed { attempts.has(pass) }
+
+  // Every module that was passed is there.
+  claim every attempt in attempts {
+    if attempt.outcome != :failed {
+      any pass in result.passed { pass.module == attempt.module }
+    }
+  }
+
+  // Of several passes, it's the one that the regulations choose.
+  claim every pass in result.passed { is_chosen(result.regulations.repeated_pass, attempts, pass) }
+
   var passed = List<Attempt>(), set_aside = List<Attempt>()
-  for attempt in attempts.sorted_by(each_one => (each_one.grade() else 0, each_one.module[..])) {
+  ordered = attempts.sorted_by(each_one => (each_one.grade() else 0, each_one.module[..]))
+  for at, attempt in ordered {
+    invariant is_permutation(passed + set_aside, ordered[..at])
+    invariant is_one_pass_each(passed) and is_best_first(passed)
+    invariant every pass in passed { attempts.has(pass) }
+    invariant every pass in passed {
+      every later in at..ordered.size { pass.thousandths() <= ordered[later].thousandths() }
+    }
+
+    invariant every pass in passed { is_chosen(regulations.repeated_pass, attempts, pass) }
+    invariant every done in 0..at {
+      if is_chosen(regulations.repeated_pass, attempts, ordered[done]) {
+        any pass in passed { pass.module == ordered[done].module }
+      }
+    }
+
     is_superseded = attempts.any(other => supersedes(regulations, other, attempt))
     is_repeat = passed.any(other => other.module == attempt.module)
     if attempt.outcome is :failed or is_superseded or is_repeat {
@@ -54,12 +122,27 @@ pub fn Candidate.new(take regulations: Frozen<Regulations>, attempts: [Attempt])
     }
   }
 
+  prove every attempt in attempts {
+    if attempt.outcome != :failed {
+      any pass in passed { pass.module == attempt.module }
+    }
+  } by {
+    some_pass_is_chosen(regulations.repeated_pass, attempts, attempt)
+  }
+
   set_aside.sort_by(attempt => (attempt.module[..], attempt.date))
   Candidate { regulations, passed, set_aside }
 }
 
 // Says whether `one` counts in place of `other`. A pass with a grade is better than one without.
 fn supersedes(regulations: Regulations, one: Attempt, other: Attempt) -> Bool {
+  claim if other.outcome != :failed {
+    result
+      == (one.module == other.module
+        and one.outcome != :failed
+        and is_preferred(regulations.repeated_pass, one, other))
+  }
+
   if one.module != other.module or one.outcome is :failed { return false }
   grade: Grade = one.grade() else grades.worst_grade
   other_grade: Grade = other.grade() else grades.worst_grade

@@ -29,3 +29,17 @@ test "a row that is there twice counts once" {
 test "two passes on one day give the better grade" {
   expect under(:first, [graded("A", 6, 3), graded("A", 6, 2)]).passed == [graded("A", 6, 2)]
 }
+
+test "a pass with a grade is better than an earlier one without" {
+  recognized = Attempt { ..graded("A", 6, 1), outcome: :recognized }
+  worst = Attempt { ..graded("A", 6, 4), date: day(2) }
+  attempts = each([recognized, worst], [worst, recognized])
+  expect under(:best, attempts).passed == [worst]
+  expect under(:first, attempts).passed == [recognized]
+}
+
+test "of two passes with one grade, the earlier counts" {
+  earlier = graded("A", 6, 2)
+  later = Attempt { ..earlier, date: day(2) }
+  expect under(each<RepeatedPass>(:first, :best), [later, earlier]).passed == [earlier]
+}
