@@ -1,5 +1,6 @@
 // Works out the grades that a placement gives, and keeps each step for the calculation sheet.
 import ./candidate { Candidate }
+import ./counting { Line, count, counts_rightly }
 import ./fraction { Fraction }
 import ./grades { Credits, Grade }
 import ./placement { Placement }
@@ -7,9 +8,6 @@ import ./regulations { Area, Weighting }
 
 // Credits times a grade or a weight, with all of its digits.
 pub type Product = Decimal(4)
-
-// `module` is a position among the candidate's passed modules.
-pub data Line { module: Size, counted: Credits }
 
 pub data AreaGrade {
   points: Product,   // the sum of each grade times its counted credits
@@ -27,25 +25,12 @@ pub data FinalGrade { mean: Fraction, rounded: Grade }
 // There's no final grade if no area has both a grade and a weight.
 pub data Calculation { areas: List<AreaResult>, final: FinalGrade? }
 
-// Says that the lines are modules of this area, each at most once and with at most its own credits.
-pub spec fn counts_once(
-  candidate: Candidate,
-  placement: Placement,
-  place: Int,
-  lines: [Line],
-) -> Bool {
-  every at, line in lines {
-    line.module < candidate.passed.size
-      and line.module < placement.size
-      and placement[line.module] == place
-      and line.counted <= candidate.passed[line.module].credits
-      and every earlier in 0..at { lines[earlier].module < line.module }
-  }
-}
-
 pub fn calculate(candidate: Candidate, placement: Placement) -> Calculation {
   claim result.areas.size == candidate.regulations.areas.size
-  claim every place, area in result.areas { counts_once(candidate, placement, place, area.lines) }
+  claim every place, area in result.areas {
+    counts_rightly(candidate, placement, place, area.lines)
+  }
+
   claim if result.final is some(final) {
     final.rounded == candidate.regulations.rounding.apply(final.mean)
   }
@@ -63,31 +48,6 @@ pub fn calculate(candidate: Candidate, placement: Placement) -> Calculation {
 pub fn calculate_area(candidate: Candidate, placement: Placement, place: Size) -> AreaResult {
   lines = count(candidate, placement, place)
   AreaResult { grade: grade_area(candidate, candidate.regulations.areas[place], lines), lines }
-}
-
-// Lists an area's modules with the credits that count. A compulsory module is never cut.
-fn count(candidate: Candidate, placement: Placement, place: Size) -> List<Line> {
-  claim counts_once(candidate, placement, place, result)
-
-  area = candidate.regulations.areas[place]
-  var room: Credits = area.credits
-  for at, attempt in candidate.passed {
-    if placement[at] == place and area.is_compulsory(attempt.module) { room -= attempt.credits }
-  }
-
-  var lines = List<Line>()
-  for at, attempt in candidate.passed {
-    if placement[at] != place { continue }
-    var counted: Credits = attempt.credits
-    if area.surplus == :cut and not area.is_compulsory(attempt.module) {
-      counted = min(counted, room)
-      room -= counted
-    }
-
-    lines.push(Line { module: at, counted })
-  }
-
-  lines
 }
 
 fn grade_area(candidate: Candidate, area: Area, lines: [Line]) -> AreaGrade? {

@@ -1,8 +1,9 @@
 // Decides whether a candidate graduates. A certificate takes a Graduation, which only this module
 // can make.
 import time
-import ./calculation { Calculation, FinalGrade, calculate, counts_once }
+import ./calculation { Calculation, FinalGrade, calculate }
 import ./candidate { Attempt, Candidate }
+import ./counting { counts_rightly }
 import ./filling
 import ./placement { Placement, keeps_surplus_rules, meets_requirements }
 import ./regrouping { Groups }
@@ -21,9 +22,9 @@ pub type Graduation {
   // The grades are those of this placement.
   claim @calculation == calculate(@candidate, @placement) and @calculation.final == @final
 
-  // No module counts twice, in one area or in two.
+  // Each placed module counts once, and loses only the credits that the regulations cut.
   claim every place, area in @calculation.areas {
-    counts_once(@candidate, @placement, place, area.lines)
+    counts_rightly(@candidate, @placement, place, area.lines)
   }
 
   // No single permitted swap would give a better final grade.

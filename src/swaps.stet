@@ -1,6 +1,7 @@
 // Improves a placement by swapping modules, until no swap helps.
-import ./calculation { Calculation, calculate, counts_once }
+import ./calculation { Calculation, calculate }
 import ./candidate { Candidate }
+import ./counting { counts_rightly }
 import ./fraction { Fraction }
 import ./placement { Placement, is_permitted, keeps_surplus_rules, meets_requirements }
 
@@ -35,12 +36,12 @@ pub spec fn gains_nothing(
 
 pub data Alternative { placement: Placement, calculation: Calculation }
 
-// Says that the placement is permitted, and that the calculation counts its modules once.
+// Says that the placement is permitted, and that the calculation counts the right credits.
 pub spec fn Alternative.is_sound(self, candidate: Candidate) -> Bool {
   meets_requirements(candidate, @placement)
     and keeps_surplus_rules(candidate, @placement)
     and every place, area in @calculation.areas {
-      counts_once(candidate, @placement, place, area.lines)
+      counts_rightly(candidate, @placement, place, area.lines)
     }
 }
 

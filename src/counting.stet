@@ -1,0 +1,195 @@
+// Decides how many of each module's credits count in its area.
+import ./candidate { Attempt, Candidate }
+import ./grades { Credits }
+import ./placement { Placement, tenths_in }
+import ./regulations { Area }
+
+// `module` is a position among the candidate's passed modules.
+pub data Line { module: Size, counted: Credits }
+
+// Says that the lines are just what the regulations count in this area.
+pub spec fn counts_rightly(
+  candidate: Candidate,
+  placement: Placement,
+  place: Size,
+  lines: [Line],
+) -> Bool {
+  place < candidate.regulations.areas.size
+    and counts_once(candidate, placement, place, lines)
+    and leaves_none_out(candidate, placement, place, lines)
+    and cuts_only_electives(candidate, candidate.regulations.areas[place], lines)
+    and cuts_worst_first(candidate, candidate.regulations.areas[place], lines)
+    and cuts_just_the_surplus(candidate, placement, place, lines)
+}
+
+// Says that the lines are modules of this area, each at most once and with at most its own credits.
+pub spec fn counts_once(
+  candidate: Candidate,
+  placement: Placement,
+  place: Int,
+  lines: [Line],
+) -> Bool {
+  every at, line in lines {
+    line.module < candidate.passed.size
+      and line.module < placement.size
+      and placement[line.module] == place
+      and 0 <= line.counted <= candidate.passed[line.module].credits
+      and every earlier in 0..at { lines[earlier].module < line.module }
+  }
+}
+
+pub spec fn leaves_none_out(
+  candidate: Candidate,
+  placement: Placement,
+  place: Int,
+  lines: [Line],
+) -> Bool {
+  every module in 0..min(candidate.passed.size, placement.size) {
+    if placement[module] == place {
+      any line in lines { line.module == module }
+    }
+  }
+}
+
+// Says that a module only loses credits if it's an elective, in an area whose rule is to cut.
+pub spec fn cuts_only_electives(candidate: Candidate, area: Area, lines: [Line]) -> Bool {
+  every line in lines {
+    if is_cut(candidate, line) { area.surplus == :cut and is_elective(candidate, area, line) }
+  }
+}
+
+// Says that no module loses credits while an elective with a worse grade keeps any. An ungraded
+// module is the last to lose them.
+pub spec fn cuts_worst_first(candidate: Candidate, area: Area, lines: [Line]) -> Bool {
+  every line in lines {
+    every other in lines {
+      if is_cut(candidate, line)
+          and is_elective(candidate, area, other)
+          and grade_of(candidate, other) > grade_of(candidate, line) {
+        other.counted == 0
+      }
+    }
+  }
+}
+
+// Says that all of an area's credits count, or under `cut`, all up to those that it requires.
+pub spec fn cuts_just_the_surplus(
+  candidate: Candidate,
+  placement: Placement,
+  place: Size,
+  lines: [Line],
+) -> Bool {
+  area = candidate.regulations.areas.get(place) else return false
+  placed = tenths_in(candidate, placement, place)
+  counted_tenths(lines)
+    == if area.surplus == :cut { min(placed, area.credits.units) } else { placed }
+}
+
+pub spec fn counted_tenths(lines: [Line]) -> Int { lines.sum(line => line.counted.units) }
+
+pub spec fn is_cut(candidate: Candidate, line: Line) -> Bool {
+  line.module < candidate.passed.size and line.counted < candidate.passed[line.module].credits
+}
+
+pub spec fn is_elective(candidate: Candidate, area: Area, line: Line) -> Bool {
+  line.module < candidate.passed.size
+    and not area.compulsory.has(candidate.passed[line.module].module)
+}
+
+// A line's grade in thousandths, or 0 if it has none.
+pub spec fn grade_of(candidate: Candidate, line: Line) -> Int {
+  if line.module < candidate.passed.size { candidate.passed[line.module].thousandths() } else { 0 }
+}
+
+// Lists an area's modules with the credits that count.
+pub fn count(candidate: Candidate, placement: Placement, place: Size) -> List<Line> {
+  claim counts_rightly(candidate, placement, place, result)
+
+  area = candidate.regulations.areas[place]
+  var room: Credits = area.credits
+  for at, attempt in candidate.passed {
+    invariant room.units
+      == area.credits.units - compulsory_before(candidate, placement, place, area, at)
+
+    if placement[at] == place and area.is_compulsory(attempt.module) { room -= attempt.credits }
+  }
+
+  if room < 0 {
+    panic("an area's compulsory modules were checked to fit in it")
+  }
+
+  spec for_electives = room.units
+  var lines = List<Line>()
+  for at, attempt in candidate.passed {
+    invariant room >= 0
+    invariant counts_once(candidate, placement, place, lines)
+    invariant every line in lines { line.module < at }
+    invariant every module in 0..min(at, placement.size) {
+      if placement[module] == place {
+        any line in lines { line.module == module }
+      }
+    }
+
+    invariant cuts_only_electives(candidate, area, lines)
+    invariant every line in lines {
+      if is_cut(candidate, line) { room == 0 }
+    }
+
+    invariant cuts_worst_first(candidate, area, lines)
+    invariant if area.surplus == :cut {
+      counted_tenths(lines)
+          == compulsory_before(candidate, placement, place, area, at) + for_electives - room.units
+        and room.units == max(
+          0,
+          for_electives - (
+            placed_before(candidate, placement, place, at)
+              - compulsory_before(candidate, placement, place, area, at)
+          ),
+        )
+    } else {
+      counted_tenths(lines) == placed_before(candidate, placement, place, at)
+    }
+
+    if placement[at] != place { continue }
+    var counted: Credits = attempt.credits
+    if area.surplus == :cut and not area.is_compulsory(attempt.module) {
+      counted = min(counted, room)
+      room -= counted
+    }
+
+    lines.push(Line { module: at, counted })
+  }
+
+  lines
+}
+
+// The credits of the area's modules before position `end`, in tenths.
+spec fn placed_before(candidate: Candidate, placement: Placement, place: Size, end: Int) -> Int {
+  range_list(0, end).sum(at => {
+    if at < candidate.passed.size and at < placement.size and placement[at] == place {
+      candidate.passed[at].credits.units
+    } else {
+      0
+    }
+  })
+}
+
+// The same, of its compulsory modules alone.
+spec fn compulsory_before(
+  candidate: Candidate,
+  placement: Placement,
+  place: Size,
+  area: Area,
+  end: Int,
+) -> Int {
+  range_list(0, end).sum(at => {
+    if at < candidate.passed.size
+        and at < placement.size
+        and placement[at] == place
+        and area.compulsory.has(candidate.passed[at].module) {
+      candidate.passed[at].credits.units
+    } else {
+      0
+    }
+  })
+}
