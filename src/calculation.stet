@@ -1,6 +1,10 @@
 // Works out the grades that a placement gives, and keeps each step for the calculation sheet.
 import ./candidate { Candidate }
-import ./counting { Line, count, counts_rightly }
+import ./counting { Line, count, counted_tenths }
+import ./formulas {
+  graded_tenths, is_area_grade, is_area_result, is_calculation_of, is_weighted_mean, points_in,
+  total_weight, weighted_sum,
+}
 import ./fraction { Fraction }
 import ./grades { Credits, Grade }
 import ./placement { Placement }
@@ -26,40 +30,36 @@ pub data FinalGrade { mean: Fraction, rounded: Grade }
 pub data Calculation { areas: List<AreaResult>, final: FinalGrade? }
 
 pub fn calculate(candidate: Candidate, placement: Placement) -> Calculation {
-  claim result.areas.size == candidate.regulations.areas.size
-  claim every place, area in result.areas {
-    counts_rightly(candidate, placement, place, area.lines)
-  }
-
-  claim if result.final is some(final) {
-    final.rounded == candidate.regulations.rounding.apply(final.mean)
-  }
+  claim is_calculation_of(candidate, placement, result)
 
   var areas = List<AreaResult>()
   for place in 0..candidate.regulations.areas.size {
+    invariant areas.size == place
+    invariant every done, area in areas { is_area_result(candidate, placement, done, area) }
+
     areas.push(calculate_area(candidate, placement, place))
   }
 
-  mean = weighted_mean(areas, grade => grade.value()) else return Calculation { areas, final: none }
+  mean = weighted_mean(areas, rounds_areas: true) else return Calculation { areas, final: none }
   rounded = candidate.regulations.rounding.apply(mean)
   Calculation { areas, final: FinalGrade { mean, rounded } }
 }
 
 pub fn calculate_area(candidate: Candidate, placement: Placement, place: Size) -> AreaResult {
+  claim is_area_result(candidate, placement, place, result)
+
   lines = count(candidate, placement, place)
   AreaResult { grade: grade_area(candidate, candidate.regulations.areas[place], lines), lines }
 }
 
 fn grade_area(candidate: Candidate, area: Area, lines: [Line]) -> AreaGrade? {
-  // The mean is exact, and is only rounded if the area has a rule for that.
-  claim if result is some(grade) {
-    grade.mean.top() == grade.points.units
-      and grade.mean.bottom() == grade.credits.units * 1000
-      and grade.rounded == area.rounding?.apply(grade.mean)
-  }
+  claim is_area_grade(candidate, area, lines, result)
 
   var points: Product = 0, credits: Credits = 0
-  for line in lines {
+  for at, line in lines {
+    invariant points.units == points_in(candidate, lines[..at])
+    invariant credits.units == graded_tenths(candidate, lines[..at])
+
     grade = candidate.passed[line.module].grade() else continue
     points += points_for(grade, line.counted)
     credits += line.counted
@@ -89,17 +89,38 @@ pub fn AreaGrade.value(self) -> Fraction {
   if @rounded is some(rounded) { grades.exactly(rounded) } else { @mean }
 }
 
-pub fn weighted_mean(areas: [AreaResult], value: fn(AreaGrade) -> Fraction) -> Fraction? {
+// Without `rounds_areas`, it takes every area's exact mean. That only serves to break ties.
+pub fn weighted_mean(areas: [AreaResult], rounds_areas: Bool) -> Fraction? {
+  claim (result is none) == (total_weight(areas) == 0)
+  claim if result is some(mean) and rounds_areas {
+    total_weight(areas) > 0 and is_weighted_mean(areas, mean)
+  }
+
   var sum = Fraction.of(0, 1), weights = 0
-  for area in areas {
+  for at, area in areas {
+    invariant weights == total_weight(areas[..at])
+    invariant if rounds_areas {
+      sum.top() == weighted_sum(areas[..at]).top
+        and sum.bottom() == weighted_sum(areas[..at]).bottom
+    }
+
     grade = area.grade else continue
-    sum = sum.plus(value(grade).times(Fraction.of(grade.weight.units, 1)))
+    value = if rounds_areas { grade.value() } else { grade.mean }
+    sum = sum.plus(value.times(Fraction.of(grade.weight.units, 1)))
     weights += grade.weight.units
   }
 
   sum.divided_by(Fraction.of(weights, 1))
 }
 
-pub fn AreaResult.counted(self) -> Credits { @lines.sum(line => line.counted) }
+pub fn AreaResult.counted(self) -> Credits {
+  claim result.units == counted_tenths(@lines)
 
-pub fn Calculation.counted(self) -> Credits { @areas.sum(area => area.counted()) }
+  @lines.sum(line => line.counted)
+}
+
+pub fn Calculation.counted(self) -> Credits {
+  claim result.units == @areas.sum(area => counted_tenths(area.lines))
+
+  @areas.sum(area => area.counted())
+}

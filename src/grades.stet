@@ -25,15 +25,20 @@ pub table step(places: Places) -> Size {
   else => 1
 }
 
+// Says that `grade` is what the rule makes of top / bottom. It doesn't use `step`, so that it would
+// notice a slip there.
+pub spec fn is_rounded(rule: Rounding, top: Int, bottom: Int, grade: Grade) -> Bool {
+  units = grade.units
+  match rule.places {
+    1 => units % 100 == 0 and fraction.rounds_to(top * 10, bottom, rule.method, units / 100)
+    2 => units % 10 == 0 and fraction.rounds_to(top * 100, bottom, rule.method, units / 10)
+    else => fraction.rounds_to(top * 1000, bottom, rule.method, units)
+  }
+}
+
 // This is the only place where a grade loses digits.
 pub fn Rounding.apply(self, exact: Fraction) -> Grade {
-  claim result.units % step(@places) == 0
-  claim fraction.rounds_to(
-    exact.top() * (1000 / step(@places)),
-    exact.bottom(),
-    @method,
-    result.units / step(@places),
-  )
+  claim is_rounded(self, exact.top(), exact.bottom(), result)
 
   Grade.units(exact.scaled(1000 / step(@places), @method) * step(@places))
 }

@@ -3,8 +3,8 @@
 import time
 import ./calculation { Calculation, FinalGrade, calculate }
 import ./candidate { Attempt, Candidate }
-import ./counting { counts_rightly }
 import ./filling
+import ./formulas { is_calculation_of }
 import ./placement { Placement, keeps_surplus_rules, meets_requirements }
 import ./regrouping { Groups }
 import ./shortfalls { Shortfall }
@@ -22,10 +22,8 @@ pub type Graduation {
   // The grades are those of this placement.
   claim @calculation == calculate(@candidate, @placement) and @calculation.final == @final
 
-  // Each placed module counts once, and loses only the credits that the regulations cut.
-  claim every place, area in @calculation.areas {
-    counts_rightly(@candidate, @placement, place, area.lines)
-  }
+  // Each placed module counts once, and the grades follow from the regulations' formulas.
+  claim is_calculation_of(@candidate, @placement, @calculation)
 
   // No single permitted swap would give a better final grade.
   claim every swap: Swap { gains_nothing(@candidate, @placement, @calculation, swap) }

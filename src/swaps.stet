@@ -1,7 +1,7 @@
 // Improves a placement by swapping modules, until no swap helps.
 import ./calculation { Calculation, calculate }
 import ./candidate { Candidate }
-import ./counting { counts_rightly }
+import ./formulas { is_calculation_of }
 import ./fraction { Fraction }
 import ./placement { Placement, is_permitted, keeps_surplus_rules, meets_requirements }
 
@@ -36,13 +36,11 @@ pub spec fn gains_nothing(
 
 pub data Alternative { placement: Placement, calculation: Calculation }
 
-// Says that the placement is permitted, and that the calculation counts the right credits.
+// Says that the placement is permitted, and that the calculation is the right one for it.
 pub spec fn Alternative.is_sound(self, candidate: Candidate) -> Bool {
   meets_requirements(candidate, @placement)
     and keeps_surplus_rules(candidate, @placement)
-    and every place, area in @calculation.areas {
-      counts_rightly(candidate, @placement, place, area.lines)
-    }
+    and is_calculation_of(candidate, @placement, @calculation)
 }
 
 // Returns what a swap leads to, or none if it isn't permitted.
@@ -195,7 +193,6 @@ fn Alternative.wins_tie(self, other: Alternative) -> Bool {
 }
 
 fn Alternative.mean(self, rounds_areas: Bool) -> Fraction {
-  calculation.weighted_mean(@calculation.areas, grade => {
-    if rounds_areas { grade.value() } else { grade.mean }
-  }) else panic("only placements with a final grade can tie")
+  calculation.weighted_mean(@calculation.areas, rounds_areas)
+    else panic("only placements with a final grade can tie")
 }
