@@ -95,19 +95,3 @@ pub fn Decision.candidate(self) -> read Candidate {
     :not_yet(candidate, _) => candidate
   }
 }
-
-// Says in so many words that two lines of a graduation never name the same module.
-pub proof fn no_module_is_in_two_lines(
-  graduation: Graduation,
-  one: (Size, Size),
-  other: (Size, Size),
-) {
-  areas = graduation.calculation.areas
-
-  require one != other
-  require one.0 < areas.size and one.1 < areas[one.0].lines.size
-  require other.0 < areas.size and other.1 < areas[other.0].lines.size
-
-  claim graduation.candidate.passed[areas[one.0].lines[one.1].module].module
-    != graduation.candidate.passed[areas[other.0].lines[other.1].module].module
-}

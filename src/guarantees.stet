@@ -1,0 +1,96 @@
+// What a graduate and the university rely on. These follow from the rules, but are worded without
+// them, so a rule that was misstated in both the code and its claim would still be noticed here.
+part proofs/guarantees
+
+import ./calculation { AreaResult }
+import ./candidate { Candidate }
+import ./counting { Line, counted_tenths, grade_of }
+import ./formulas {
+  Ratio, graded_tenths, is_area_grade, is_area_result, points_in, total_weight, value_of,
+  weighted_sum,
+}
+import ./grades { Grade, Rounding, is_rounded }
+import ./graduation { Graduation }
+import ./placement { Placement }
+
+// Two lines of a graduation never name the same module.
+pub proof fn no_module_is_in_two_lines(
+  graduation: Graduation,
+  one: (Size, Size),
+  other: (Size, Size),
+) {
+  areas = graduation.calculation.areas
+
+  require one != other
+  require one.0 < areas.size and one.1 < areas[one.0].lines.size
+  require other.0 < areas.size and other.1 < areas[other.0].lines.size
+
+  claim graduation.candidate.passed[areas[one.0].lines[one.1].module].module
+    != graduation.candidate.passed[areas[other.0].lines[other.1].module].module
+}
+
+// Cutting never takes an area below its requirement.
+pub proof fn each_area_counts_its_credits(graduation: Graduation, place: Size) {
+  areas = graduation.candidate.regulations.areas
+
+  require place < areas.size
+
+  claim counted_tenths(graduation.calculation.areas[place].lines) >= areas[place].credits.units
+}
+
+// A compulsory module was passed, and counts in its own area with all of its credits.
+pub proof fn compulsory_modules_count_in_full(graduation: Graduation, place: Size, id: Text) {
+  candidate = graduation.candidate
+
+  require place < candidate.regulations.areas.size
+  require candidate.regulations.areas[place].compulsory.has(id)
+
+  claim any line in graduation.calculation.areas[place].lines {
+    attempt = candidate.passed[line.module]
+    attempt.module == id and attempt.outcome != :failed and line.counted == attempt.credits
+  }
+}
+
+// Says that each grade of these lines is within the limits, which are in tenths.
+pub spec fn are_between(candidate: Candidate, lines: [Line], best: Int, worst: Int) -> Bool {
+  every line in lines {
+    if grade_of(candidate, line) > 0 and line.counted > 0 {
+      best * 100 <= grade_of(candidate, line) <= worst * 100
+    }
+  }
+}
+
+// Whatever the weights and the rounding, a student whose grades that count are all from 1.7 to 2.3,
+// say, gets a final grade from 1.7 to 2.3.
+pub proof fn final_grade_is_among_the_grades(graduation: Graduation, best: Int, worst: Int) {
+  candidate = graduation.candidate
+  areas = graduation.calculation.areas
+
+  require every area in areas { are_between(candidate, area.lines, best, worst) }
+
+  claim best * 100 <= graduation.final.rounded.units <= worst * 100
+
+  prove every place, area in areas { has_value_between(area, best, worst) } by {
+    area_is_between(candidate, graduation.placement, place, area, best, worst)
+  }
+
+  sum_is_between(areas, best, worst)
+  mean = graduation.final.mean
+  sum = weighted_sum(areas)
+  quotient_is_between(
+    mean.top(),
+    mean.bottom(),
+    sum.top,
+    total_weight(areas) * sum.bottom,
+    best,
+    worst,
+  )
+  rounding_stays_between(
+    candidate.regulations.rounding,
+    mean.top(),
+    mean.bottom(),
+    graduation.final.rounded,
+    best,
+    worst,
+  )
+}
