@@ -5,8 +5,10 @@ import ./calculation { Calculation, FinalGrade, calculate }
 import ./candidate { Attempt, Candidate }
 import ./filling
 import ./formulas { is_calculation_of }
+import ./language { Words }
 import ./placement { Placement, keeps_surplus_rules, meets_requirements }
 import ./regrouping { Groups }
+import ./regulations { is_rating_of }
 import ./shortfalls { Shortfall }
 import ./swaps { Alternative, Swap, gains_nothing }
 
@@ -31,6 +33,8 @@ pub type Graduation {
 pub type Decision = graduated(Graduation) | not_yet(Candidate, List<Shortfall>)
 
 pub fn decide(take candidate: Candidate) -> Decision {
+  claim identical(result.candidate(), old candidate)
+
   unmet = shortfalls.find(candidate)
   if not unmet.is_empty() { return :not_yet(candidate, unmet) }
 
@@ -68,13 +72,35 @@ fn optimize(candidate: Candidate, take start: Placement) -> Alternative {
   }
 }
 
+// Says that some of this passed module's credits count toward the degree.
+pub spec fn Graduation.counts(self, module: Int) -> Bool {
+  any area in @calculation.areas {
+    any line in area.lines { line.module == module and line.counted > 0 }
+  }
+}
+
 // Lists the modules that count, area by area.
 pub fn Graduation.counted_modules(self) -> List<Attempt> {
-  @calculation.areas.flat_map(area => area.lines.map(line => @candidate.passed[line.module]))
+  claim every module, attempt in @candidate.passed {
+    if @counts(module) { result.has(attempt) }
+  }
+
+  claim every listed in result {
+    any module, attempt in @candidate.passed { @counts(module) and attempt == listed }
+  }
+
+  @calculation.areas
+    .flat_map(area => area.lines)
+    .filter(line => line.counted > 0)
+    .map(line => @candidate.passed[line.module])
 }
 
 // Lists the passed modules that count toward no area.
 pub fn Graduation.additional_modules(self) -> List<Attempt> {
+  claim every module, attempt in @candidate.passed {
+    result.has(attempt) == (@placement[module] is none)
+  }
+
   var additional = List<Attempt>()
   for module, place in @placement {
     if place is none { additional.push(@candidate.passed[module]) }
@@ -85,8 +111,21 @@ pub fn Graduation.additional_modules(self) -> List<Attempt> {
 
 // A degree is completed on the day of the last result that counts toward it.
 pub fn Graduation.completed_on(self) -> time.Date {
+  claim every module, attempt in @candidate.passed {
+    if @counts(module) { attempt.date <= result }
+  }
+
+  claim any module, attempt in @candidate.passed { @counts(module) and attempt.date == result }
+
   @counted_modules().map(attempt => attempt.date).max()
     else panic("a final grade comes from some module")
+}
+
+// The rating goes by the final grade as it's printed, and not by the exact mean.
+pub fn Graduation.rating(self) -> Words {
+  claim is_rating_of(@candidate.regulations.ratings, @final.rounded, result)
+
+  @candidate.regulations.rating(@final.rounded)
 }
 
 pub fn Decision.candidate(self) -> read Candidate {

@@ -3,8 +3,8 @@ import random
 import ./candidate { Attempt }
 import ./fraction { Method }
 import ./grades { Credits, Grade, Rounding, Weight }
-import ./regulations { Area, Regulations, Surplus, Weighting }
-import ./samples { area, candidate_in, graded, ungraded }
+import ./regulations { Area, Rating, Regulations, Surplus, Weighting }
+import ./samples { area, candidate_in, day, graded, ungraded, words }
 
 test "ungraded modules alone give no certificate" {
   expect decide(candidate_in([area(6, "U")], [ungraded("U", 6)])) is :not_yet(_, [:no_final_grade])
@@ -26,6 +26,22 @@ test "a large module moves to make room for two small ones, which no single swap
 
 test "a student with no results doesn't graduate" {
   expect decide(candidate_in([area(6, "A")], [])) is :not_yet(_, [:too_few_credits(0)])
+}
+
+test "the degree's date is that of the last result that counts, and not of a later one" {
+  last = Attempt { ..ungraded("U", 3), date: day(5) }
+  additional = Attempt { ..graded("B", 6, 3), date: day(9) }
+  failed = Attempt { ..graded("A", 6, 1), outcome: :failed, date: day(9) }
+  candidate = candidate_in([area(9, "U A B")], [graded("A", 6, 1), last, additional, failed])
+  expect decide(candidate) is :graduated(found) and found.completed_on() == day(5)
+}
+
+test "the rating goes by the rounded grade, where the exact mean would get a worse one" {
+  attempts = [graded("A", 6, 1.599)]
+  var rules = samples.rules([area(6, "A")], attempts)
+  rules.ratings.insert(0, Rating { up_to: 1.5, name: words("very good") })
+  expect decide(Candidate.new(Frozen.of(rules), attempts)) is :graduated(found)
+    and found.rating() == words("very good")
 }
 
 fn draw<T: Copy>(edit rng: random.Rng, choices: [T]) -> T { choices[rng.below(choices.size)] }

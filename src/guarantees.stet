@@ -94,3 +94,30 @@ pub proof fn final_grade_is_among_the_grades(graduation: Graduation, best: Int, 
     worst,
   )
 }
+
+// The final grade is one that passes, so regulations that were read have a rating for it.
+pub proof fn final_grade_has_a_rating(graduation: Graduation) {
+  rules = graduation.candidate.regulations
+
+  claim 1 <= graduation.final.rounded <= 4
+  claim if rules.is_complete() {
+    any rating in rules.ratings { graduation.final.rounded <= rating.up_to }
+  }
+
+  final_grade_is_among_the_grades(graduation, 10, 40)
+}
+
+// The total on a certificate is at least the degree's credits.
+pub proof fn degree_has_its_credits(graduation: Graduation) {
+  rules = graduation.candidate.regulations
+
+  require rules.is_complete()
+
+  claim graduation.calculation.counted() >= rules.credits
+
+  prove every place, area in graduation.calculation.areas {
+    counted_tenths(area.lines) >= rules.areas[place].credits.units
+  } by {
+    each_area_counts_its_credits(graduation, place)
+  }
+}

@@ -119,7 +119,7 @@ fn summary(case: Case) -> List<Text> {
     :graduated(graduation) => {
       rules = graduation.candidate.regulations
       grade = Language.en.grade(graduation.final.rounded, rules.rounding.places)
-      rating = rules.rating(graduation.final.rounded).en
+      rating = graduation.rating().en
       ["{person.id} {person.name}: graduates with {grade} ({rating})"]
     }
     :not_yet(candidate, unmet) => {

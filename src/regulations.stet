@@ -58,7 +58,16 @@ Regulations is Json
 
 pub data Invalid { problems: List<Text> }
 
+// Says that the areas make up the whole degree, and that each passing grade has just one rating.
+pub spec fn Regulations.is_complete(self) -> Bool {
+  @areas.sum(area => area.credits.units) == @credits.units
+    and any rating in @ratings { rating.up_to >= 4 }
+    and every at in 1..@ratings.size { @ratings[at - 1].up_to < @ratings[at].up_to }
+}
+
 pub fn read(source: [u8]) -> Regulations {
+  claim if succeeds { result.is_complete() }
+
   regulations = json.decode_strict<Regulations>(source) catch e {
     fail Invalid { problems: ["{e}"] }
   }
@@ -80,14 +89,27 @@ pub fn Regulations.module(self, id: Str) -> read Module {
   @modules.get(id) else panic("a module's id is checked when it's read")
 }
 
+// Says that this is the name of the rating with the lowest limit that the grade is within.
+pub spec fn is_rating_of(ratings: [Rating], grade: Grade, name: Words) -> Bool {
+  any rating in ratings {
+    rating.name == name and grade <= rating.up_to and every other in ratings {
+      if grade <= other.up_to { rating.up_to <= other.up_to }
+    }
+  }
+}
+
 pub fn Regulations.rating(self, grade: Grade) -> Words {
-  rating = @ratings.first_where(rating => grade <= rating.up_to)
+  claim is_rating_of(@ratings, grade, result)
+
+  rating = @ratings.filter(rating => grade <= rating.up_to).min_by(rating => rating.up_to)
     else panic("the ratings were checked to cover every passing grade")
   rating.name
 }
 
 // Finds what contradicts itself, since that is most likely a slip in copying the regulations.
 fn Regulations.problems(self) -> List<Text> {
+  claim if result.is_empty() { @is_complete() }
+
   var problems = List<Text>()
   for area in @areas {
     for problem in @area_problems(area) { problems.push("area \"{area.title.en}\": {problem}") }

@@ -111,7 +111,7 @@ pub fn Page.outcome(self, attempt: Attempt) -> Text {
 pub fn Page.final_grade(self, graduation: Graduation) -> Text {
   rules = graduation.candidate.regulations
   grade = graduation.final.rounded
-  "{@language.say(rules.rating(grade))} ({@language.grade(grade, rules.rounding.places)})"
+  "{@language.say(graduation.rating())} ({@language.grade(grade, rules.rounding.places)})"
 }
 
 // Regulations that round no area's mean define no grades for areas, so none are printed.
