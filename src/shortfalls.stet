@@ -1,8 +1,11 @@
 // Says why a candidate can't graduate yet.
+part proofs/shortfalls
+
 import ./candidate { Candidate }
 import ./filling
 import ./grades { Credits }
 import ./language { Language }
+import ./placement { Placement, is_met, meets_requirements, qualifies, tenths_in }
 
 // Areas are given by their positions in the regulations.
 pub type Shortfall =
@@ -11,8 +14,18 @@ pub type Shortfall =
   | competing(places: List<Size>)  // Each could be filled, but not all of them at once.
   | no_final_grade
 
+// Says that a missing module or too few credits is a true reason, so that no placement would do.
+// The other reasons come from the search, which is only tested.
+pub spec fn Shortfall.is_justified(self, candidate: Candidate) -> Bool {
+  if self is :missing_module(_, _) | :too_few_credits(_) {
+    every placement: Placement { not meets_requirements(candidate, placement) }
+  }
+}
+
 // Returns nothing just if the candidate's modules can meet every requirement.
 pub fn find(candidate: Candidate) -> List<Shortfall> {
+  claim every shortfall in result { shortfall.is_justified(candidate) }
+
   var found = List<Shortfall>(), others = List<Size>()
   for place in 0..candidate.regulations.areas.size {
     own = of_area(candidate, place)
@@ -29,9 +42,25 @@ pub fn find(candidate: Candidate) -> List<Shortfall> {
 
 // Finds what an area would lack even if it had the first pick of the modules.
 fn of_area(candidate: Candidate, place: Size) -> List<Shortfall> {
+  claim if not result.is_empty() {
+    every placement: Placement { not meets_requirements(candidate, placement) }
+  }
+
   area = candidate.regulations.areas[place]
   var found = List<Shortfall>(), credits = credits_for(candidate, [place])
+  spec usable = credits
+  prove every placement: Placement {
+    if meets_requirements(candidate, placement) { usable >= area.credits }
+  } by {
+    only_usable_credits_count(candidate, placement, place)
+  }
+
   for id in area.compulsory {
+    invariant credits >= usable
+    invariant if not found.is_empty() {
+      every placement: Placement { not meets_requirements(candidate, placement) }
+    }
+
     if candidate.passed.any(attempt => attempt.module == id) { continue }
     found.push(:missing_module(place, id))
     credits += candidate.regulations.module(id).credits
@@ -54,9 +83,14 @@ fn fewest_competing(candidate: Candidate, places: [Size]) -> List<Size> {
 
 // Adds up the passed modules that could count toward any of these areas.
 fn credits_for(candidate: Candidate, places: [Size]) -> Credits {
+  claim result.units
+    == range_list(0, candidate.passed.size).sum(at => usable_tenths(candidate, places, at))
+
   areas = candidate.regulations.areas
   var total: Credits = 0
-  for attempt in candidate.passed {
+  for done, attempt in candidate.passed {
+    invariant total.units == range_list(0, done).sum(at => usable_tenths(candidate, places, at))
+
     is_usable = if areas.find_where(area => area.is_compulsory(attempt.module)) is some(home) {
       places.has(home)
     } else {
