@@ -170,8 +170,8 @@ fn Model.permitted_placements(self) -> List<List<Int>> {
   all.filter(places => @permits(places))
 }
 
-fn expect_agreement(seed: u64) {
-  (rules, attempts) = draw_case(seed)
+fn expect_agreement(case: (Regulations, List<Attempt>)) {
+  (rules, attempts) = case
   candidate = Candidate.new(Frozen.of(rules), attempts)
   model = Model { rules, passed: candidate.passed }
   expect model.passed.size == attempts.count(attempt => attempt.outcome != :failed)
@@ -192,11 +192,22 @@ fn expect_agreement(seed: u64) {
   }
 }
 
-test "decisions agree with trying every placement" (seed: u64) { expect_agreement(seed) }
+test "decisions agree with trying every placement" (seed: u64) { expect_agreement(draw_case(seed)) }
 
 test "they agree on the first 2,000 cases too" {
   set_time_limit(120s)
-  for seed in 0..2000 { expect_agreement(u64(seed)) }
+  for seed in 0..2000 { expect_agreement(draw_case(u64(seed))) }
+}
+
+// Here the first placement that's found often has no final grade, and another one may.
+test "they agree when only one or two modules have a grade" {
+  set_time_limit(120s)
+  for seed in 0..1000 {
+    (rules, attempts) = draw_case(u64(seed))
+    var mostly_ungraded = copy attempts
+    for edit attempt in mostly_ungraded[1 + seed % 2..] { attempt.outcome = :recognized }
+    expect_agreement((rules, mostly_ungraded))
+  }
 }
 
 test "the order of the results makes no difference" (seed: u64) {

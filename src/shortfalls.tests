@@ -1,4 +1,7 @@
-import ./regulations { Area }
+import random
+import ./candidate { Attempt }
+import ./grades { Grade }
+import ./regulations { Area, Surplus }
 import ./samples { area, candidate_in, graded }
 
 fn described(candidate: Candidate) -> List<Text> {
@@ -34,4 +37,90 @@ test "only the areas that compete for a module are named" {
     "Area of A + Area of A B: The modules that qualify (6 credits) can't fill these areas "
       + "(12 credits), since no module is split or counted twice.",
   ]
+}
+
+// Draws four areas with about a dozen modules, whose credits are only just enough in all, if that.
+fn draw_tight_case(seed: u64) -> Candidate {
+  var rng = random.new(seed), areas = List<Area>(), attempts = List<Attempt>()
+  for place in 0..4 {
+    areas.push(area(Credits(9 + rng.below(10)), "", Surplus.all[place % 3]))
+  }
+
+  sizes: List<Credits> = [3, 4.5, 5, 5, 6, 6, 9]
+  var left = areas.sum(drawn => Credits(drawn.credits)) + Credits(rng.below(6))
+  while left > 0 {
+    id = "M{attempts.size}"
+    credits = sizes[rng.below(sizes.size)]
+    attempts.push(graded(id, credits, Grade(1 + rng.below(4))))
+    left -= credits
+    if attempts.size == 1 {
+      areas[0].compulsory.push(id)
+      continue
+    }
+
+    for edit drawn in areas {
+      if rng.below(5) < 3 { drawn.electives.add(id) }
+    }
+  }
+
+  candidate_in(areas, attempts)
+}
+
+// Keeps all that these areas could still lack, module by module. Unlike the search, it cuts no
+// corners.
+fn could_fill(candidate: Candidate, places: [Size]) -> Bool {
+  areas = places.map(place => candidate.regulations.areas[place])
+  var reached = Set<List<Int>>()
+  reached.add(areas.map(one => one.credits.units))
+  for attempt in candidate.passed {
+    for lacking in reached.keys() {
+      for at, one in areas {
+        if not one.electives.has(attempt.module) and not one.compulsory.has(attempt.module) {
+          continue
+        }
+
+        var rest = copy lacking
+        rest[at] = max(rest[at] - attempt.credits.units, 0)
+        reached.add(rest)
+      }
+    }
+  }
+
+  reached.any(lacking => lacking.sum() == 0)
+}
+
+// Returns whether the case's areas can be filled.
+fn expect_true_reasons(seed: u64) -> Bool {
+  candidate = draw_tight_case(seed)
+  all: List<Size> = [0, 1, 2, 3]
+  is_possible = could_fill(candidate, all)
+  found = find(candidate)
+  expect found.is_empty() == is_possible
+  for patience in [0, 3, 200] {
+    filled = filling.fill(candidate, all, patience)
+    expect (filled is some(chosen) and placement.is_permitted(candidate, chosen)) == is_possible
+  }
+
+  // Areas that are said to compete can't all be filled, but could be without any one of them.
+  if found.last() is some(:competing(places)) {
+    expect not could_fill(candidate, places)
+    expect places.all(one => could_fill(candidate, places.filter(other => other != one)))
+  }
+
+  is_possible
+}
+
+test "a student with tight credits is refused just if no placement would do" (seed: u64) {
+  set_time_limit(120s)
+  _ = expect_true_reasons(seed)
+}
+
+test "that holds for the first 200 cases too, which go both ways" {
+  set_time_limit(120s)
+  var possible = 0
+  for seed in 0..200 {
+    if expect_true_reasons(u64(seed)) { possible += 1 }
+  }
+
+  expect 50 <= possible <= 150
 }
