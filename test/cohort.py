@@ -1,9 +1,11 @@
 #!/usr/bin/env python3
 """Runs the built program, $PROGRAM, on a large cohort, and audits the papers as an outsider would.
 
-The placement is read back from the printed transcripts. The requirements, the grades and every
-single swap are then worked out again, with Python's fractions. To time more students, pass a count.
+The placement is read back from the English transcript. The requirements, the grades and every single
+swap are then worked out again, with Python's fractions, and so are the rating, the degree's date and
+the rows of each paper's tables of results. To time more students, pass a count.
 """
+import datetime
 import itertools
 import json
 import math
@@ -17,11 +19,17 @@ from fractions import Fraction
 
 STUDENTS = int(sys.argv[1]) if len(sys.argv) > 1 else 240
 GRADES = ["1.0", "1.3", "1.7", "2.0", "2.3", "2.7", "3.0", "3.3", "3.7", "4.0"]
+LIMITS = [1.8, 2.0, 2.1, 2.2, 2.3, 2.4, 2.5, 2.6, 4]  # So close that some grades are just on one.
+MONTHS = {
+    "de": "Januar Februar März April Mai Juni Juli August September Oktober November Dezember".split(),
+    "en": "January February March April May June July August September October November December".split(),
+}
 rng = random.Random(1)
+history_rng = random.Random(2)
 
 
 def words(text):
-    return {"de": text, "en": text}
+    return {"de": f"{text} auf Deutsch", "en": text}
 
 
 def make_regulations(weighting, surplus, method):
@@ -41,7 +49,9 @@ def make_regulations(weighting, surplus, method):
     names = ["title", "university", "city", "programme", "degree"]
     return {name: words(name) for name in names} | {
         "id": f"{weighting}-{surplus}", "signatories": [], "credits": 180, "weighting": weighting,
-        "rounding": {"method": method, "places": 2}, "ratings": [{"up_to": 4, "name": words("pass")}],
+        "rounding": {"method": method, "places": 2},
+        "ratings": [{"up_to": limit, "name": words(f"Rank {n}")} for n, limit in enumerate(LIMITS)],
+        "repeated_pass": "first" if weighting == "areas" else "best",
         "areas": areas, "modules": modules,
     }
 
@@ -57,6 +67,22 @@ def make_results(rules):
     return {m: rng.choice(GRADES) if rules["modules"][m].get("graded", True) else "passed" for m in taken}
 
 
+def make_history(rules, grades):
+    """Returns the date of each pass that counts, and other attempts, none of which may count."""
+    dates, others = {}, []
+    for module, grade in grades.items():
+        dates[module] = datetime.date(2023, 1, 1) + datetime.timedelta(history_rng.randrange(1000))
+        gap = datetime.timedelta(history_rng.randrange(1, 300))
+        if history_rng.random() < 0.1:
+            others.append((module, "5.0", dates[module] + history_rng.choice([-gap, gap])))
+        if history_rng.random() < 0.1 and grade in GRADES[1:-1]:
+            if rules["repeated_pass"] == "first":
+                others.append((module, "1.0", dates[module] + gap))
+            else:
+                others.append((module, "4.0", dates[module] - gap))
+    return dates, others
+
+
 def rounded(value, rule):
     scale, half = 10 ** rule["places"], Fraction(1, 2)
     whole = {
@@ -65,6 +91,27 @@ def rounded(value, rule):
         "half_down": math.ceil(value * scale - half),
     }[rule["method"]]
     return Fraction(whole, scale)
+
+
+def count(rules, area, grades, members):
+    """Returns the credits that count of each of an area's modules."""
+    room, counted = Fraction(area["credits"]), {}
+    for module in sorted(members, key=lambda m: (grades[m].replace("passed", "0"), m)):
+        counted[module] = Fraction(rules["modules"][module]["credits"])
+        if area.get("surplus") == "cut":
+            counted[module] = min(counted[module], room)
+            room -= counted[module]
+    return counted
+
+
+def area_grade(area, grades, counted):
+    """Returns an area's grade, which is None if it has none, and its graded credits."""
+    graded = {m: credits for m, credits in counted.items() if grades[m] != "passed"}
+    credits = sum(graded.values())
+    if not credits:
+        return None, 0
+    mean = sum(Fraction(grades[m]) * graded[m] for m in graded) / credits
+    return (rounded(mean, area["rounding"]) if "rounding" in area else mean), credits
 
 
 def final_grade(rules, grades, places):
@@ -80,19 +127,10 @@ def final_grade(rules, grades, places):
 
     total = weights = 0
     for area, members in zip(rules["areas"], groups):
-        room, points, graded = Fraction(area["credits"]), 0, 0
-        for module in sorted(members, key=lambda m: grades[m].replace("passed", "0")):
-            credits = Fraction(rules["modules"][module]["credits"])
-            if area.get("surplus") == "cut":
-                credits = min(credits, room)
-                room -= credits
-            if grades[module] != "passed":
-                points += credits * Fraction(grades[module])
-                graded += credits
+        grade, graded = area_grade(area, grades, count(rules, area, grades, members))
         if graded:
             weight = Fraction(area["weight"]) * (graded if rules["weighting"] == "credits" else 1)
-            mean = points / graded
-            total += weight * (rounded(mean, area["rounding"]) if "rounding" in area else mean)
+            total += weight * grade
             weights += weight
     return rounded(total / weights, rules["rounding"])
 
@@ -102,7 +140,108 @@ def read(path):
         return file.read()
 
 
-def audit(student, rules, grades):
+def rows(paper):
+    """Returns the cells of each table row that isn't a heading."""
+    found = re.findall(r"<tr class='(?:plain|group|total)'>(.*)</tr>", paper)
+    return [re.findall(r"<t[dh][^>]*>([^<]*)<", row) for row in found]
+
+
+class Expected:
+    """Says how one student's papers have to read in one language."""
+
+    def __init__(self, language, rules, grades, dates):
+        self.language, self.rules, self.grades, self.dates = language, rules, grades, dates
+
+    def pick(self, de, en):
+        return de if self.language == "de" else en
+
+    def number(self, value, places=0):
+        """Shows at least this many decimals, and all that the value has."""
+        whole, decimals = f"{float(value):.4f}".split(".")
+        decimals = decimals.rstrip("0").ljust(places, "0")
+        return whole + (self.pick(",", ".") + decimals if decimals else "")
+
+    def date(self, day):
+        return f"{day.day}{self.pick('.', '')} {MONTHS[self.language][day.month - 1]} {day.year}"
+
+    def grade(self, grade):
+        if grade in (None, "passed"):
+            return self.pick("bestanden", "passed")
+        return self.pick("nicht bestanden", "failed") if grade == "5.0" else self.number(grade, 1)
+
+    def final(self, grade):
+        rating = next(r for r in self.rules["ratings"] if grade <= Fraction(str(r["up_to"])))
+        return f"{rating['name'][self.language]} ({self.number(grade, 2)})"
+
+    def name(self, module):
+        return f"{self.rules['modules'][module]['title'][self.language]} ({module})"
+
+    def credits(self, module):
+        return self.number(self.rules["modules"][module]["credits"])
+
+    def attempt(self, module, grade, day):
+        return [self.name(module), self.date(day), self.credits(module), self.grade(grade)]
+
+    def passes(self, modules, counted={}):
+        listed = []
+        for module in sorted(modules, key=lambda m: (self.dates[m], self.grades[m].replace("passed", "0"), m)):
+            row = self.attempt(module, self.grades[module], self.dates[module])
+            if module in counted and self.number(counted[module]) != row[2]:
+                row[2] = f"{self.number(counted[module])} {self.pick('von', 'of')} {row[2]}"
+            listed.append(row)
+        return listed
+
+
+def audit_papers(student, expected, places, grade):
+    rules, grades, language = expected.rules, expected.grades, expected.language
+    on_certificate, on_transcript, on_sheet, total = [], [], [], 0
+    for place, area in enumerate(rules["areas"]):
+        counted = count(rules, area, grades, [m for m in grades if places[m] == place])
+        assert min(counted.values()) > 0, f"{student}: a module is placed but doesn't count"
+        total += sum(counted.values())
+        title, credits = area["title"][language], expected.number(sum(counted.values()))
+        value = area_grade(area, grades, counted)[0]
+        if value is not None and "rounding" not in area:
+            shown = rounded(value, {"method": "cut", "places": 4})
+            text = expected.number(shown, 1) if shown == value else expected.number(shown, 4) + "…"
+        else:
+            text = expected.grade(value)
+        shown = [text] if rules["weighting"] == "areas" else []  # Only those round the areas' means.
+        on_certificate.append([title, credits, *shown])
+        on_transcript += [[title, "", credits, "".join(shown)], *expected.passes(counted, counted)]
+        for module, part in counted.items():
+            points = "" if grades[module] == "passed" else expected.number(Fraction(grades[module]) * part)
+            row = [expected.name(module), expected.credits(module), expected.number(part)]
+            on_sheet.append(row + [expected.grade(grades[module]), points])
+
+    final, total = expected.final(grade), expected.number(total)
+    certificate = read(f"out/{student}/certificate-{language}.html")
+    on_certificate.append([expected.pick("Summe", "Total"), total] + [""] * len(shown))
+    assert rows(certificate) == on_certificate, student
+    assert f">{final}<" in certificate, (student, final)
+    completed = expected.date(max(expected.dates[m] for m in grades if places[m] is not None))
+    assert f"<p>{expected.pick('am', 'on')} {completed} " in certificate, (student, completed)
+
+    on_transcript.append([expected.pick("Summe und Gesamtnote", "Total and final grade"), "", total, final])
+    on_transcript += expected.passes([m for m in grades if places[m] is None])
+    assert rows(read(f"out/{student}/transcript-{language}.html")) == on_transcript, student
+    if language == "de":
+        sheet = read(f"out/{student}/calculation.html")
+        assert [row for row in rows(sheet) if len(row) == 5 and row[0] != "Summe"] == on_sheet, student
+        assert f">Gesamtnote: {final}<" in sheet, student
+    else:
+        rating, number = final[:-1].split(" (")
+        assert f"{student} Name of {student}: graduates with {number} ({rating})" in printed, student
+
+
+def audit_interim(student, expected):
+    total = sum(expected.rules["modules"][m]["credits"] for m in expected.grades)
+    listed = expected.passes(expected.grades)
+    listed.append([expected.pick("Summe", "Total"), "", expected.number(total), ""])
+    assert rows(read(f"out/{student}/transcript-{expected.language}.html")) == listed, student
+
+
+def audit(student, rules, grades, dates):
     places, place = {}, None
     pattern = r">Area (\d+)<|>(Additional) modules|\(([CE]\d+)\)"
     for area, additional, module in re.findall(pattern, read(f"out/{student}/transcript-en.html")):
@@ -115,9 +254,8 @@ def audit(student, rules, grades):
 
     grade = final_grade(rules, grades, places)
     assert grade is not None, f"{student}: a requirement is unmet"
-    for paper in sorted(os.listdir(f"out/{student}")):
-        printed = re.search(r"pass \((\d[.,]\d\d)\)", read(f"out/{student}/{paper}"))[1]
-        assert Fraction(printed.replace(",", ".")) == grade, f"{student}: {paper} says {printed}"
+    for language in MONTHS:
+        audit_papers(student, Expected(language, rules, grades, dates), places, grade)
 
     electives = [m for m in grades if m.startswith("E")]
     swaps = [{a: places[b], b: places[a]} for a, b in itertools.combinations(electives, 2)]
@@ -135,12 +273,20 @@ for version in versions:
         json.dump(version, file)
 
 cohort = {f"s{n}": (versions[n % 6], make_results(versions[n % 6])) for n in range(STUDENTS)}
-with open("students.csv", "w") as students, open("results.csv", "w") as results:
+histories = {student: make_history(*cohort[student]) for student in cohort}
+attempts = []
+with open("students.csv", "w") as students:
     students.write("id,name,birth_date,birth_place,regulations\n")
-    results.write("student,module,grade,date\n")
     for student, (rules, grades) in cohort.items():
-        students.write(f"{student},Name,2000-01-01,Ulm,{rules['id']}\n")
-        results.writelines(f"{student},{m},{grade},2026-01-01\n" for m, grade in grades.items())
+        students.write(f"{student},Name of {student},2000-01-01,Ulm,{rules['id']}\n")
+        dates, others = histories[student]
+        attempts += [(student, m, grades[m], dates[m]) for m in grades]
+        attempts += [(student, *other) for other in others]
+
+history_rng.shuffle(attempts)
+with open("results.csv", "w") as results:
+    results.write("student,module,grade,date\n")
+    results.writelines(",".join(map(str, attempt)) + "\n" for attempt in attempts)
 
 command = [os.environ["PROGRAM"], "students.csv", "results.csv", *(f"{v['id']}.json" for v in versions)]
 started = time.monotonic()
@@ -148,9 +294,21 @@ run = subprocess.run(command + ["--out", "out", "--date", "2026-10-15"], capture
 print(f"{STUDENTS} students took {time.monotonic() - started:.1f} s")
 assert (run.returncode, run.stderr) == (1, ""), run.stderr
 
-graduates = re.findall(r"^(s\d+) Name: graduates", run.stdout, re.MULTILINE)
+printed = run.stdout.splitlines()
+graduates = re.findall(r"^(s\d+) Name of \1: graduates", run.stdout, re.MULTILINE)
 assert len(graduates) > STUDENTS / 2, len(graduates)
 for student, (rules, grades) in cohort.items():
-    assert os.path.exists(f"out/{student}/certificate-de.html") == (student in graduates)
+    dates, others = histories[student]
+    papers = ["calculation.html", "transcript-de.html", "transcript-en.html"]
     if student in graduates:
-        audit(student, rules, grades)
+        papers += ["certificate-de.html", "certificate-en.html"]
+        audit(student, rules, grades, dates)
+    else:
+        for language in MONTHS:
+            audit_interim(student, Expected(language, rules, grades, dates))
+
+    assert sorted(os.listdir(f"out/{student}")) == sorted(papers), student
+    assert all(f">Name of {student}<" in read(f"out/{student}/{paper}") for paper in papers), student
+    set_aside = read(f"out/{student}/calculation.html").partition("Nicht gewertete Versuche")[2]
+    german = Expected("de", rules, grades, dates)
+    assert sorted(rows(set_aside)) == sorted(german.attempt(*other) for other in others), student
