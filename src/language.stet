@@ -60,6 +60,16 @@ expect Language.de.grade(1.5, places: 2) == "1,50"
 expect Language.de.credits(7.5) == "7,5"
 expect Language.en.credits(180) == "180"
 
+test "every passing grade is printed with all of its digits, in both languages" {
+  places = each(1, 2, 3)
+  for units in 1000..=4000 {
+    var digits = "{units}"
+    while digits.size > 1 + places and digits.ends_with("0") { _ = digits.pop() }
+    expect Language.en.grade(Grade.units(units), places) == "{digits[..1]}.{digits[1..]}"
+    expect Language.de.grade(Grade.units(units), places) == "{digits[..1]},{digits[1..]}"
+  }
+}
+
 test "a date has its month in words" {
   date = time.Date { year: 2026, month: 3, day: 1 }
   expect Language.all.map(language => language.date(date)) == ["1. März 2026", "1 March 2026"]

@@ -68,6 +68,14 @@ fn Student.has_passed_before(self, attempt: Attempt) -> Bool {
 }
 
 fn read_attempt(row: Row, regulations: Regulations) -> Attempt {
+  // A result has the credits that the regulations give its module, and a grade only if they allow.
+  claim if succeeds {
+    regulations.modules.get(result.module) is some(module)
+      and result.credits == module.credits
+      and (if result.outcome is :graded(_) { module.graded })
+      and (if result.outcome is :passed { not module.graded })
+  }
+
   id = row.text("module")
   module = regulations.modules.get(id)
     else fail BadRow { reason: "the regulations {regulations.id} have no module \"{id}\"" }

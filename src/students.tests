@@ -29,6 +29,19 @@ expect outcome("ALG", "Anerkannt") == :recognized
 expect outcome("SPA", "bestanden") == :passed
 expect outcome("SPA", "5,0") == :failed
 
+test "a failure in words is a failure, whether the module has grades or not" {
+  expect outcome(each("ALG", "SPA"), each("failed", "Nicht bestanden")) == :failed
+}
+
+test "every grade from 1.000 to 5.000 is read exactly, and passes up to 4.0" {
+  module = Module { title: Words { de: "A", en: "A" }, credits: 6 }
+  mark = each(".", ",")
+  for units in 1000..=5000 {
+    expected: Outcome = if units <= 4000 { :graded(Grade.units(units)) } else { :failed }
+    expect read_outcome("{units / 1000}{mark}{(units % 1000).zero_pad(3)}", module) == expected
+  }
+}
+
 test "what isn't a grade is refused, and never rounded into one" {
   cell = each("0,7", "5.1", "13", "1.3333", "gut", "-1", "passed")
   expect outcome("ALG", cell) fails regulations.Invalid { .. }
