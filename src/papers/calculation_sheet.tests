@@ -54,10 +54,29 @@ test "it says why there's no certificate" {
   ]
 }
 
+fn english_sheet(rules: Regulations, attempts: [Attempt]) -> List<Text> {
+  decision = graduation.decide(Candidate.new(Frozen.of(rules), attempts))
+  visible(write(Example.ayse.page(:en), decision))
+}
+
+test "it names the rules that were applied" {
+  attempts = [samples.graded("A", 6, 1.55)]
+  var rules = samples.rules([samples.area(6, "A", :extra_modules)], attempts)
+  rules.rounding.method = :half_up
+  sheet = english_sheet(rules, attempts)
+  expect sheet.has("6 credits are required. Further modules may count in full.")
+  expect sheet.has("Weighted mean: 1.55; rounded to 1 decimal, with a tie going up: 1.6")
+}
+
+test "it says so if no grade counts" {
+  attempts = [samples.ungraded("U", 6)]
+  expect english_sheet(samples.rules([samples.area(6, "U")], attempts), attempts)
+    .has("No grade counts toward the final grade.")
+}
+
 test "the largest credits and weights fit" {
   attempts = [samples.graded("A", 10_000, 4)]
   var rules = samples.rules([samples.area(10_000, "A", weight: 10_000)], attempts)
   rules.weighting = :credits
-  decision = graduation.decide(Candidate.new(Frozen.of(rules), attempts))
-  expect visible(write(Example.ayse.page(:en), decision)).has("Total | 100000000 | 400000000.0")
+  expect english_sheet(rules, attempts).has("Total | 100000000 | 400000000.0")
 }
