@@ -34,9 +34,6 @@ pub fn calculate(candidate: Candidate, placement: Placement) -> Calculation {
 
   var areas = List<AreaResult>()
   for place in 0..candidate.regulations.areas.size {
-    invariant areas.size == place
-    invariant every done, area in areas { is_area_result(candidate, placement, done, area) }
-
     areas.push(calculate_area(candidate, placement, place))
   }
 
@@ -58,6 +55,8 @@ fn grade_area(candidate: Candidate, area: Area, lines: [Line]) -> AreaGrade? {
   var points: Product = 0, credits: Credits = 0
   for at, line in lines {
     invariant points.units == points_in(candidate, lines[..at])
+
+    // Ungraded lines add to neither sum.
     invariant credits.units == graded_tenths(candidate, lines[..at])
 
     grade = candidate.passed[line.module].grade() else continue

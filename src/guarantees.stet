@@ -117,7 +117,5 @@ pub proof fn degree_has_its_credits(graduation: Graduation) {
 
   prove every place, area in graduation.calculation.areas {
     counted_tenths(area.lines) >= rules.areas[place].credits.units
-  } by {
-    each_area_counts_its_credits(graduation, place)
   }
 }

@@ -56,7 +56,6 @@ fn of_area(candidate: Candidate, place: Size) -> List<Shortfall> {
   }
 
   for id in area.compulsory {
-    invariant credits >= usable
     invariant if not found.is_empty() {
       every placement: Placement { not meets_requirements(candidate, placement) }
     }

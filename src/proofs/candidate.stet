@@ -8,6 +8,7 @@ proof fn some_pass_is_chosen(rule: RepeatedPass, attempts: [Attempt], pass: Atte
     chosen.module == pass.module and is_chosen(rule, attempts, chosen)
   }
 
+  // It's the one that is left after comparing them in turn.
   prove chosen_pass(rule, attempts, pass).module == pass.module
   prove is_chosen(rule, attempts, chosen_pass(rule, attempts, pass))
 }

@@ -84,14 +84,6 @@ proof fn adding_stays_between(
     best,
     worst,
   )
-
-  prove is_between(sum.top * value.bottom, weights * sum.bottom * value.bottom, best, worst)
-  prove is_between(
-    value.top * (weight * sum.bottom),
-    value.bottom * (weight * sum.bottom),
-    best,
-    worst,
-  )
 }
 
 proof fn quotient_is_between(

@@ -26,27 +26,5 @@ proof fn only_usable_credits_count(candidate: Candidate, placement: Placement, p
     if placement[at] == place {
       usable_tenths(candidate, [place], at) == attempt.credits.units
     }
-  } by {
-    placed_is_usable(candidate, placement, place, at)
-  }
-
-  prove is_met(candidate, placement, place)
-  prove tenths_in(candidate, placement, place)
-    <= range_list(0, candidate.passed.size).sum(at => usable_tenths(candidate, [place], at))
-}
-
-proof fn placed_is_usable(candidate: Candidate, placement: Placement, place: Size, at: Size) {
-  require meets_requirements(candidate, placement),
-    at < candidate.passed.size,
-    placement[at] == place
-  claim usable_tenths(candidate, [place], at) == candidate.passed[at].credits.units
-
-  prove qualifies(candidate, at, place)
-
-  if candidate.regulations.areas.find_where(
-    area => area.compulsory.has(candidate.passed[at].module)
-  ) is some(home) {
-    prove is_met(candidate, placement, home)
-    prove home == place
   }
 }
