@@ -34,6 +34,9 @@ pub type Decision = graduated(Graduation) | not_yet(Candidate, List<Shortfall>)
 
 pub fn decide(take candidate: Candidate) -> Decision {
   claim identical(result.candidate(), old candidate)
+  claim if result is :not_yet(refused, reasons) {
+    every reason in reasons { reason.is_justified(refused) }
+  }
 
   unmet = shortfalls.find(candidate)
   if not unmet.is_empty() { return :not_yet(candidate, unmet) }
