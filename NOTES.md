@@ -8,6 +8,9 @@
   grade is the mean of the other areas. So an ungraded module takes the place of a bad grade wherever
   the regulations let it. If no placement has any grade that counts, there's no certificate.
 - **May a student choose a placement?** Taken to be no: the program always chooses.
+- **May the degree's date depend on the placement?** Taken to be yes: it's the date of the last result
+  that counts, and the placement is chosen for the grade alone. So a late module that improves the
+  grade also moves the date, and among equally good placements the earliest date isn't sought.
 - **Are three rules for surplus credits enough?** Areas within areas, a most for an area's credits,
   modules that exclude each other, and dropping the worst grades of the whole degree can't be
   described yet.
@@ -24,8 +27,10 @@
 ## Other rules
 - A module is never split between areas, and credits that are cut don't count anywhere else.
 - Under `cut`, compulsory modules count first, then ungraded electives, then grades from the best on.
+  Of two electives with the same grade, the one whose id sorts later is cut first.
 - Among placements with the same final grade, the lower exact mean wins, and then fewer modules.
-- Of two passes on one day, the better counts. A pass with a grade is better than one without.
+- Of two passes on one day, the better counts, and of two with the same grade, the earlier. A pass
+  with a grade is better than one without.
 - The degree's date is that of the last result that counts. A rating goes by the rounded final grade.
 - Certificates and transcripts show grades for areas only if the regulations round some area's mean.
   A mean that isn't rounded is shown with up to four decimals, and "…" if it has more.

@@ -66,23 +66,51 @@ An area's grade is the mean of its grades, weighted by their credits.
 | `surplus` | Required if there are electives. `cut`: only the required credits count, and the surplus comes off the worst electives. `whole_modules`: modules count in full, but the area holds none that it could do without. `extra_modules`: further modules may count in full. |
 
 ## What's proved, and what's tested
-Proved, for every input:
-- **No module counts twice** in a graduate's calculation, in one area or in two, or with more than
-  its credits, however often it was taken. A failed attempt never counts.
-- **A certificate needs a placement that meets every requirement.** The search for one isn't proved,
-  so its answer is checked on every call, and that check is proved to match the requirements.
-- **No single permitted swap gives a better final grade,** as the program calculates grades. A swap
-  is two modules trading places, or one moving alone.
-- **Arithmetic on fractions is exact,** and cutting and rounding do what their methods say. An area
-  has a rounded grade only if it has a rule for that, and the final grade is rounded by its rule.
+The proofs start from the regulations and a student's attempts as they were read, and end at the
+numbers and names that are handed to the papers. They cover every input, but don't say that a run
+finishes, or that it never stops at one of its own checks.
+
+Proved:
+- **The right passes are used.** Each module that was passed is there once, with one of the student's
+  own attempts, and it's the one that `repeated_pass` chooses. A failed attempt never counts, and no
+  attempt is lost. ([candidate.stet](src/candidate.stet))
+- **No module counts twice,** in one area or in two, or with more than its credits.
+- **The right credits count.** No placed module is left out. Credits are only cut under `cut`, only
+  from electives, from the worst grade first, and only down to what the area requires.
+  ([counting.stet](src/counting.stet))
+- **The grades are those that the regulations give** for the placement: each area's mean and weight,
+  and the final mean. They're exact, and are cut or rounded only where a rule says so, by its method
+  and to its places. ([formulas.stet](src/formulas.stet))
+- **No single permitted swap gives a better final grade,** by those same formulas. A swap is two
+  modules trading places, or one moving alone. ([swaps.stet](src/swaps.stet))
+- **The rating** is the one with the lowest limit that the rounded final grade is within, and **the
+  degree's date** is that of the last result with credits that count.
+  ([graduation.stet](src/graduation.stet))
+- **A graduate** has every compulsory module in full and each area's credits. The final grade lies
+  between the best and the worst grade that counts, each taken outward to a tenth, and so from 1.0
+  to 4.0. Under regulations that were accepted, it has a rating, and the credits add up to at least
+  the degree's. ([guarantees.stet](src/guarantees.stet))
+- **A student who is refused for a missing compulsory module, or for too few credits in an area,**
+  has no placement that meets the requirements. ([shortfalls.stet](src/shortfalls.stet))
 - **The program writes only by making one folder,** and never asks to replace one that has files.
 
+Checked on every call:
+- **A certificate needs a placement that meets every requirement.** The search for one isn't proved.
+  Its answer is checked, and that check is proved to match the requirements.
+- An area's compulsory modules fit in its credits. Regulations that break this are refused when
+  they're read, which is only tested, so it's checked again before any credits are cut.
+
 Only tested:
-- Which credits are cut, how grades are combined into means, and that nobody is turned away who could
-  graduate. Thousands of small cases are compared with a model that tries every placement. In all of
-  them the grade is also the best of all placements, which isn't promised for large cases.
-- Reading the files, choosing among repeated passes, and what the papers print. A script reads back
-  the papers of a generated cohort of 240, and works out each grade and each swap again.
+- That nobody is wrongly refused because areas compete for modules, or for having no final grade.
+  Thousands of small cases are compared with a model that tries every placement. In all of them the
+  grade is also the best of all placements, which isn't promised for large cases. Hundreds of cases
+  with four areas and tight credits are compared with a plain search.
+- Reading the files, though a result is proved to get its module's credits from the regulations.
+  Every grade from 1.000 to 5.000 is tried.
+- What the papers print, that they agree with each other, and that each student gets their own. A
+  script reads back the papers of a generated cohort of 240. It works out the grades, the counted
+  credits, the rating and the degree's date again, compares them in both languages, and tries each
+  swap. The wording, and the calculation sheet's sums and list of swaps, are tested on examples.
 - That the folder appears whole or not at all, through kills, power cuts and two runs at once.
 
 A run for 3,000 students, with up to about 45 modules each, takes about a minute. The search for a
