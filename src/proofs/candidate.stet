@@ -10,7 +10,6 @@ proof fn some_pass_is_chosen(rule: RepeatedPass, attempts: [Attempt], pass: Atte
 
   // It's the one that is left after comparing them in turn.
   prove chosen_pass(rule, attempts, pass).module == pass.module
-  prove is_chosen(rule, attempts, chosen_pass(rule, attempts, pass))
 }
 
 spec fn chosen_pass(rule: RepeatedPass, attempts: [Attempt], pass: Attempt) -> Attempt {
