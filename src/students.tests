@@ -78,3 +78,19 @@ test "a topic in one language serves for both" {
     .map(attempt => attempt.topic)
   expect topics == [Words { de: "Trees", en: "Trees" }, Words { de: "Bäume", en: "Trees" }, none]
 }
+
+test "a topic that's only a zero-width space is no topic" {
+  expect attempts("a1;MA;1;1.3.2026;\u{200b};")[0].topic is none
+}
+
+test "a name that's only a zero-width space is no name" {
+  expect problems(() => { _ = read_list(ada.replace("Ada Öz", "\u{200b}")) })
+    == ["line 2: name is empty"]
+}
+
+test "a no-break space after a column's name doesn't hide the column" {
+  var students = read_list(ada)
+  header_row = "student;module;grade;date;topic_de\u{a0};topic_en\n"
+  add_results(header_row + "a1;MA;1;1.3.2026;Bäume;Trees", edit students)
+  expect students.values()[0].attempts[0].topic == Words { de: "Bäume", en: "Trees" }
+}
