@@ -21,3 +21,22 @@ test "dates are read in both forms, and never guessed" {
     == time.Date { year: 2026, month: 3, day: 1 }
   expect parse_date(each("01.03.26", "30.02.2026", "03/01/2026", "..2026", "1.3")) is none
 }
+
+// What text brings along when it's pasted into a spreadsheet.
+table Unseen       | text: Str {
+  space            | " "
+  tab              | "\t"
+  no_break_space   | "\u{a0}"
+  zero_width_space | "\u{200b}"
+  word_joiner      | "\u{2060}"
+  byte_order_mark  | "\u{feff}"
+  soft_hyphen      | "\u{ad}"
+  direction_mark   | "\u{200e}"
+}
+
+test "a heading, a cell and a row are read as they look" (drawn: List<Unseen>) {
+  unseen = drawn.map(one => one.text).join("")
+  expect names("id,{unseen}name{unseen}\n1,Ada\n") == ["Ada"]
+  expect names("id,name\n1,{unseen}\n") == ["line 2: name is empty"]
+  expect names("id,name\n{unseen},{unseen}\n1,Ada\n") == ["Ada"]
+}

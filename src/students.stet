@@ -1,8 +1,10 @@
 // Reads the list of students and their results.
+must only panic explicitly
+
 import time
 import ./candidate { Attempt, Outcome }
 import ./grades { Grade, PassingGrade }
-import ./language { Words }
+import ./language { Phrase, Words }
 import ./regulations { Module, Regulations }
 import ./sheets { BadRow, Row }
 
@@ -14,7 +16,7 @@ fn is_id(text: Str) -> Bool {
     and text.bytes.all(byte => byte.is_digit() or byte.is_letter() or byte is '-' | '_')
 }
 
-pub data Person { id: StudentId, name: Text, birth_date: time.Date, birth_place: Text }
+pub data Person { id: StudentId, name: Phrase, birth_date: time.Date, birth_place: Phrase }
 
 pub data Student { person: Person, regulations: Frozen<Regulations>, attempts: List<Attempt> = [] }
 
