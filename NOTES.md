@@ -36,8 +36,10 @@
   A mean that isn't rounded is shown with up to four decimals, and "…" if it has more.
 - Failed attempts appear only on the calculation sheet. A topic in one language is printed in both.
 - Any wrong row stops the whole run, even if `--student` names someone else. So does a chosen
-  student's result from after the date of issue. Unknown CSV columns are ignored, but unknown fields
-  in the regulations are errors.
+  student's result from after the date of issue. Unknown CSV columns are ignored, though no two
+  columns may have the same name. Unknown fields in the regulations are errors.
+- Text that has only invisible characters counts as blank, and those around a column's name are
+  ignored.
 - A compulsory module belongs to one area, and can't be an elective anywhere.
 - A student's id has only ASCII letters, digits, `-` and `_`. Ids that differ only in case clash.
 - Credits have up to one decimal, and grades and weights up to three. Credits and weights go up to

@@ -1,11 +1,17 @@
 // German and English, and how each writes numbers and dates.
 import json { Json }
 import time
+import unicode
 import ./grades { Credits, Grade, Places }
 
 pub type Language = de | en
 
-pub type Phrase = Text where not it.is_blank(), "can't be blank"
+pub type Phrase = Text where not looks_blank(it), "can't be blank"
+
+// Pasted text often brings along more than spaces, such as a zero-width space or a direction mark.
+pub fn is_invisible(char: Char) -> Bool { char.is_space() or unicode.is_default_ignorable(char) }
+
+pub fn looks_blank(text: Str) -> Bool { unicode.trim_where(text, is_invisible).is_empty() }
 
 // Something that the office has worded in both languages.
 pub data Words { de: Phrase, en: Phrase }

@@ -2,6 +2,7 @@
 import csv
 import time
 import unicode
+import ./language { Phrase, is_invisible, looks_blank }
 import ./regulations { Invalid }
 
 pub type Row { cells: Map<Text, Text> }
@@ -18,26 +19,25 @@ pub fn each_row(source: [u8], required: [Str], handle: fn(Row) fails BadRow) {
 
 fn read_rows(text: Str, required: [Str], edit problems: List<Text>, handle: fn(Row) fails BadRow) {
   var reader = csv.named_reader(text, csv.guess_separator(text))
-  reader.rename_columns(name => name.trim().lower_ascii())
+  reader.rename_columns(name => unicode.trim_where(name, is_invisible).lower_ascii())
   for name in required {
     if not reader.names.has(name) { problems.push("there is no column \"{name}\"") }
   }
 
   if not problems.is_empty() { return }
   while reader.next() {
-    if reader.row.all(cell => cell.is_blank()) { continue }
+    if reader.row.all(cell => looks_blank(cell)) { continue }
     var row = Row { cells: Map() }
+
+    // Only spaces are trimmed, since an invisible joiner can change how a name's last letter looks.
     for at, name in reader.names { row.cells[name] = unicode.trim(reader.row[at]) }
     handle(row) catch e { problems.push("line {reader.line}: {e.reason}") }
   }
 }
 
-pub fn Row.optional(self, column: Str) -> Text? {
-  cell = try @cells.get(column)
-  if cell.is_empty() { none } else { cell }
-}
+pub fn Row.optional(self, column: Str) -> Phrase? { Phrase.of(try @cells.get(column)) }
 
-pub fn Row.text(self, column: Str) -> Text {
+pub fn Row.text(self, column: Str) -> Phrase {
   @optional(column) else fail BadRow { reason: "{column} is empty" }
 }
 
