@@ -16,6 +16,19 @@ test "a final grade is found even if it takes several modules in place of an ung
     and found.final.rounded == 1.5
 }
 
+// Each module but G is ungraded, as for a student who has come from another university.
+fn with_one_grade(areas: [Area], credits: Credits) -> Decision {
+  attempts = List.filled_by(30, at => ungraded("U{at}", 6)) + [graded("G", credits, 2)]
+  decide(candidate_in([Area { ..area(90, ""), takes_any_module: true }] + areas, attempts))
+}
+
+test "one grade among thirty ungraded modules is placed, or found to have no place" {
+  expect with_one_grade([area(6, "U0"), area(6, "U1")], 6) is :graduated(found)
+    and found.final.rounded == 2
+  expect with_one_grade([area(6, "G", weight: 0)], 6) is :not_yet(_, [:no_final_grade])
+  expect with_one_grade([], 3) is :not_yet(_, [:no_final_grade])
+}
+
 test "a large module moves to make room for two small ones, which no single swap does" {
   attempts = [graded("A", 6, 1), graded("B", 3, 2), graded("C", 3, 2), graded("D", 6, 4)]
   areas = [area(6, "A B C", :whole_modules), area(6, "A D", :whole_modules)]
