@@ -229,3 +229,55 @@ test "the order of the results makes no difference" (seed: u64) {
   expect decide(Candidate.new(shared, attempts))
     == decide(Candidate.new(shared, attempts.reversed()))
 }
+
+// Draws a whole degree in which only G has a grade. Each area requires just what some modules of
+// its own add up to, and G is one of those, so there's a placement in which it counts.
+fn draw_degree_with_one_grade(seed: u64) -> (List<Area>, List<Attempt>) {
+  var rng = random.new(seed), areas = List<Area>(), attempts = List<Attempt>()
+  sizes: List<Credits> = [3, 5, 6, 6, 6, 9]
+  home = rng.below(4)
+  for place, count in [15, 5, 3, 2] {
+    var drawn = area(1, "", draw(edit rng, Surplus.all)), total: Credits = 0
+    for number in 0..count {
+      credits = draw(edit rng, sizes)
+      is_graded = place == home and number == 0
+      attempt = if is_graded {
+        graded("G", credits, 2)
+      } else {
+        ungraded("U{attempts.size}", credits)
+      }
+
+      drawn.electives.add(attempt.module)
+      total += credits
+      attempts.push(attempt)
+    }
+
+    drawn.credits = total
+    areas.push(drawn)
+  }
+
+  for _ in 0..rng.below(12) {
+    attempts.push(ungraded("U{attempts.size}", draw(edit rng, sizes)))
+  }
+
+  for edit drawn in areas {
+    for attempt in attempts {
+      if rng.below(4) > 0 { drawn.electives.add(attempt.module) }
+    }
+  }
+
+  (areas, attempts)
+}
+
+test "at a real degree's size, a lone grade counts unless it's needed elsewhere" (seed: u64) {
+  set_time_limit(120s)
+  (areas, attempts) = draw_degree_with_one_grade(seed)
+  expect decide(candidate_in(areas, attempts)) is :graduated(found) and found.final.rounded == 2
+
+  weightless = area(3, "G", weight: 0)
+  stand_in = ungraded("S", 9)
+  roomy =
+    areas.map(one => Area { ..one, electives: one.electives.union(Set.of([stand_in.module])) })
+  expect decide(candidate_in(roomy + [weightless], attempts + [stand_in]))
+    is :not_yet(_, [:no_final_grade])
+}
