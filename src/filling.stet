@@ -11,12 +11,15 @@ const usual_patience = 200
 // A module that isn't compulsory. Here all credits are in tenths.
 data Elective { module: Size, credits: Int, places: List<Size> }
 
+// The most credits that may still go into one area.
+data Cap { place: Size, room: Int }
+
 type Search {
   electives: List<Elective>,
 
   // `totals[place][next]` has, in order, the credits that electives from `next` on can add up to.
   totals: List<List<List<Int>>>,
-  dead_ends: Set<(Size, List<Int>)> = Set(),
+  dead_ends: Set<(Size, List<Int>, Cap?)> = Set(),
   patience: Size?,  // the number of dead ends after which the search gives up
   placement: Placement,
 }
@@ -24,7 +27,7 @@ type Search {
 // Fills the areas at these positions. Compulsory modules go to their areas, but a missing one is
 // for the caller to notice. `patience` changes which way is found, and never whether one is.
 pub fn fill(candidate: Candidate, places: [Size], patience: Size = usual_patience) -> Placement? {
-  fill_around(candidate, compulsory_only(candidate), places, patience)
+  fill_around(candidate, compulsory_only(candidate), places, patience, cap: none)
 }
 
 pub fn fill_all(candidate: Candidate) -> Placement? { fill(candidate, all_places(candidate)) }
@@ -32,44 +35,27 @@ pub fn fill_all(candidate: Candidate) -> Placement? { fill(candidate, all_places
 // Fills every area so that some grade counts toward the final grade. `fill_all` only misses that if
 // it can fill each area that has a weight with ungraded modules.
 pub fn fill_all_with_a_grade(candidate: Candidate) -> Placement? {
-  var start = compulsory_only(candidate)
+  compulsory = compulsory_only(candidate)
   for place, area in candidate.regulations.areas {
-    has_graded_elective = any module, attempt in candidate.passed {
-      start[module] is none and attempt.grade() is not none and area.accepts(attempt.module)
-    }
+    if area.weight == 0 { continue }
 
-    if area.weight == 0 or not has_graded_elective { continue }
-    if end_with_a_grade(candidate, edit start, place, 0) is some(filled) { return filled }
-  }
-
-  none
-}
-
-// Tries each way to complete one area with modules from `next` on, of which the last has a grade.
-fn end_with_a_grade(
-  candidate: Candidate,
-  edit start: Placement,
-  place: Size,
-  next: Size,
-) -> Placement? {
-  area = candidate.regulations.areas[place]
-  missing = area.credits - placement.credits_in(candidate, start, place)
-  if missing <= 0 and area.surplus != :extra_modules { return none }
-  for module in next..start.size {
-    attempt = candidate.passed[module]
-    is_graded = attempt.grade() is not none
-    if start[module] is not none or not area.accepts(attempt.module) { continue }
-    if missing <= 0 and not is_graded { continue }
-
-    start[module] = place
-    filled = if is_graded and attempt.credits >= missing {
-      fill_around(candidate, start, all_places(candidate), usual_patience)
+    // Unless extra modules count, the area has to be short of credits without the graded one.
+    missing = area.credits - placement.credits_in(candidate, compulsory, place)
+    cap: Cap? = if area.surplus == :extra_modules {
+      none
     } else {
-      end_with_a_grade(candidate, edit start, place, module + 1)
+      Cap { place, room: missing.units - 1 }
     }
 
-    start[module] = none
-    if filled is not none { return filled }
+    for module, attempt in candidate.passed {
+      is_graded_elective = compulsory[module] is none and attempt.grade() is not none
+      if not is_graded_elective or not area.accepts(attempt.module) { continue }
+
+      var start = copy compulsory
+      start[module] = place
+      filled = fill_around(candidate, start, all_places(candidate), usual_patience, cap)
+      if filled is not none { return filled }
+    }
   }
 
   none
@@ -90,6 +76,7 @@ fn fill_around(
   start: Placement,
   places: [Size],
   patience: Size,
+  cap: Cap?,
 ) -> Placement? {
   areas = candidate.regulations.areas
   var needs = List.filled(areas.size, 0)
@@ -108,15 +95,22 @@ fn fill_around(
 
   // Giving the best grades to the heaviest areas first leads to a better final grade. But where
   // credits are tight, placing the largest modules first is far quicker, so that has the last word.
-  filled = try (search(electives, needs, start, patience)
-    else search(electives.sorted_by(one => (-one.credits, one.places.size)), needs, start, none))
+  by_size = electives.sorted_by(one => (-one.credits, one.places.size))
+  filled = try (search(electives, needs, cap, start, patience)
+    else search(by_size, needs, cap, start, none))
   without_spare_modules(candidate, filled)
 }
 
-fn search(electives: [Elective], needs: [Int], start: Placement, patience: Size?) -> Placement? {
+fn search(
+  electives: [Elective],
+  needs: [Int],
+  cap: Cap?,
+  start: Placement,
+  patience: Size?,
+) -> Placement? {
   totals = List.filled_by(needs.size, place => reachable_totals(electives, place, needs[place]))
   var state = Search { electives, totals, patience, placement: start }
-  if state.fill_from(0, needs) { state.placement } else { none }
+  if state.fill_from(0, needs, cap) { state.placement } else { none }
 }
 
 fn reachable_totals(electives: [Elective], place: Size, need: Int) -> List<List<Int>> {
@@ -136,27 +130,36 @@ fn reachable_totals(electives: [Elective], place: Size, need: Int) -> List<List<
 }
 
 // Meets these needs with the electives from `next` on, or leaves them all unplaced.
-fn Search.fill_from(edit self, next: Size, least_needs: [Int]) -> Bool {
-  if least_needs.all(need => need <= 0) { return true }
-  if @patience is some(limit) and @dead_ends.size >= limit { return false }
+fn Search.fill_from(edit self, next: Size, least_needs: [Int], cap: Cap?) -> Bool {
   needs = @raised(next, least_needs) else return false
-  if @dead_ends.has((next, needs)) or not might_meet(@electives[next..], needs) { return false }
+  if cap is some(most) and needs[most.place] > most.room { return false }
+  if needs.all(need => need == 0) { return true }
+  if @patience is some(limit) and @dead_ends.size >= limit { return false }
+  if @dead_ends.has((next, needs, cap)) or not might_meet(@electives[next..], needs) {
+    return false
+  }
 
-  // Leaving a module out never helps to fill an area, so it's left out only if none is open.
   elective = copy @electives[next]
   open = elective.places.filter(place => needs[place] > 0)
-  if open.is_empty() { return @fill_from(next + 1, needs) }
+  if open.is_empty() { return @fill_from(next + 1, needs, cap) }
   for place in open {
     var rest = copy needs
     rest[place] -= elective.credits
-    if @fill_from(next + 1, rest) {
+    if @fill_from(next + 1, rest, cap?.after(elective, place)) {
       @placement[elective.module] = place
       return true
     }
   }
 
-  @dead_ends.add((next, needs))
+  // Leaving a module out never helps if it can go to an open area that has no cap.
+  if open.all(place => cap?.place == place) and @fill_from(next + 1, needs, cap) { return true }
+
+  @dead_ends.add((next, needs, cap))
   false
+}
+
+fn Cap.after(self, elective: Elective, place: Size) -> Cap {
+  if place == @place { Cap { place, room: @room - elective.credits } } else { self }
 }
 
 // Raises each need to a total that's within reach: 12 credits take 15 if all modules have 5.

@@ -2,7 +2,7 @@ import random
 import ./candidate { Attempt }
 import ./grades { Credits, Grade }
 import ./regulations { Area, Surplus }
-import ./samples { area, candidate_in, graded }
+import ./samples { area, candidate_in, graded, ungraded }
 
 test "a module is kept for the area that has nothing else" {
   candidate = candidate_in([area(6, "A B"), area(6, "A")], [graded("A", 6, 1), graded("B", 6, 2)])
@@ -38,6 +38,23 @@ test "the search by size takes over when the search by grade gives up" {
   )
   expect fill(candidate, [0]) == [0, 0, none]
   expect fill(candidate, [0], patience: 0) == [none, none, 0]
+}
+
+test "a grade counts if a tenth of a credit is left for it" {
+  attempts = [ungraded("U", 6), ungraded("V", 5.9), graded("G", 3, 2)]
+  expect fill_all_with_a_grade(candidate_in([area(6, "U V G")], attempts)) == [none, 0, 0]
+}
+
+// After 4 or after 2, the first area needs another 6. But only 2 leaves room for 7.
+test "a dead end is tried again with more room" {
+  electives = [
+    Elective { module: 0, credits: 4, places: [0] },
+    Elective { module: 1, credits: 2, places: [0] },
+    Elective { module: 2, credits: 6, places: [0, 1] },
+    Elective { module: 3, credits: 7, places: [0] },
+  ]
+  expect search(electives, [8, 6], Cap { place: 0, room: 10 }, [none, none, none, none], none)
+    == [none, 0, 1, 0]
 }
 
 // Each area requires just what some modules of its own add up to, so nothing can be spared.
