@@ -33,6 +33,12 @@ expect_text err 'already there'
 expect_exit 0 students.csv results.csv msc-*.json --out today --student 4100101
 expect_text today/4100101/certificate-en.html "$(date +%Y)</p>"
 
+# A list that's lost on a full disk mustn't pass for the usual run, in which some don't graduate.
+code=0
+"$PROGRAM" students.csv results.csv msc-*.json --date 2026-10-15 > /dev/full 2> err || code=$?
+test "$code" = 3 || { echo "expected exit code 3 for lost output, but got $code"; exit 1; }
+expect_text err "couldn't print"
+
 expect_exit 2 students.csv missing.csv msc-*.json
 expect_text err 'no such file or folder'
 
