@@ -130,6 +130,10 @@ fn summary(case: Case) -> List<Text> {
 }
 
 fn run(options: Options) -> u8 {
+  // A run only ends with 0 or 1 if what it printed was written. A plain print can't tell.
+  claim if succeeds { io.write_stdout returned _ }
+  claim Console.print never called
+
   all = load_students(options)
   issued = options.date else today()
   check_dates(all, issued)
