@@ -26,7 +26,8 @@ with an unmet requirement gets interim transcripts and a sheet that says why, bu
 | `--student ID` | Only this student. It can be repeated. |
 | `--sheet-language en` | Calculation sheets in English, and not in German |
 
-The exit code is 0 if all graduate, 1 if some don't, 2 for wrong input and 3 if saving fails.
+The exit code is 0 if all graduate, 1 if some don't, 2 for wrong input and 3 if saving or printing
+fails. The papers are saved before anything is printed.
 
 ## Students and results
 Both are CSV in UTF-8, with commas or semicolons. Dates are `2026-03-31` or `31.03.2026`.

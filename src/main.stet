@@ -25,7 +25,8 @@ claim never uses files except [
 claim before file_trees.save_tree_with(_, options, _) { not options.replace_target }
 
 // Places each student's modules, calculates their grades, and writes their graduation papers.
-// Exits with 0 if all graduate, 1 if some don't, 2 for wrong input and 3 if saving fails.
+// Exits with 0 if all graduate, 1 if some don't, 2 for wrong input and 3 if saving or printing
+// fails.
 data Options {
   students: cli.File,  // the students, as CSV
   results: cli.File,  // their results, as CSV
@@ -129,6 +130,16 @@ fn summary(case: Case) -> List<Text> {
   }
 }
 
+fn print_summaries(cases: [Case]) {
+  var text = ""
+  for line in cases.flat_map(summary) { text.add("{printf.replace_control_chars(line)}\n") }
+  io.write_stdout(text) catch e {
+    // A closed pipe, as with `| head`, ends the program quietly, as it does other tools.
+    if e.reason is :closed { fail Failure { exit_code: 141, messages: [] } }
+    fail Failure { exit_code: 3, messages: ["couldn't print the results: {e.unquoted()}"] }
+  }
+}
+
 fn run(options: Options) -> u8 {
   // A run only ends with 0 or 1 if what it printed was written. A plain print can't tell.
   claim if succeeds { io.write_stdout returned _ }
@@ -145,7 +156,7 @@ fn run(options: Options) -> u8 {
   }
 
   if options.out is some(out) { save(out, cases, issued, options.sheet_language) }
-  for line in cases.flat_map(summary) { Console.print(printf.replace_control_chars(line)) }
+  print_summaries(cases)
   if cases.all(case => case.decision is :graduated(_)) { 0 } else { 1 }
 }
 

@@ -39,6 +39,16 @@ code=0
 test "$code" = 3 || { echo "expected exit code 3 for lost output, but got $code"; exit 1; }
 expect_text err "couldn't print"
 
+# A reader that has gone, as after `| head`, isn't worth a message.
+python3 - <<'END'
+import os, subprocess
+reader, writer = os.pipe()
+os.close(reader)
+command = [os.environ["PROGRAM"], "students.csv", "results.csv", "msc-2019.json", "msc-2024.json"]
+run = subprocess.run(command + ["--date", "2026-10-15"], stdout=writer, stderr=subprocess.PIPE)
+assert (run.returncode, run.stderr) == (141, b""), run
+END
+
 expect_exit 2 students.csv missing.csv msc-*.json
 expect_text err 'no such file or folder'
 
