@@ -92,7 +92,8 @@ Proved:
   to 4.0. Under regulations that were accepted, it has a rating, and the credits add up to at least
   the degree's. ([guarantees.stet](src/guarantees.stet))
 - **A student who is refused for a missing compulsory module, or for too few credits in an area,**
-  has no placement that meets the requirements. ([shortfalls.stet](src/shortfalls.stet))
+  lacks that very module or those credits, and has no placement that meets the requirements.
+  ([shortfalls.stet](src/shortfalls.stet))
 - **The program writes only by making one folder,** and never asks to replace one that has files.
 
 Checked on every call:

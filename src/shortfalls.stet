@@ -18,7 +18,26 @@ pub type Shortfall =
 // The other reasons come from the search, which is only tested.
 pub spec fn Shortfall.is_justified(self, candidate: Candidate) -> Bool {
   if self is :missing_module(_, _) | :too_few_credits(_) {
-    every placement: Placement { not meets_requirements(candidate, placement) }
+    @is_lacking(candidate)
+      and every placement: Placement { not meets_requirements(candidate, placement) }
+  }
+}
+
+// Says that the candidate lacks the very module, or the credits for the very area, that's named.
+pub spec fn Shortfall.is_lacking(self, candidate: Candidate) -> Bool {
+  areas = candidate.regulations.areas
+  match self {
+    :missing_module(place, id) => {
+      place < areas.size
+        and areas[place].compulsory.has(id)
+        and every pass in candidate.passed { pass.module != id }
+    }
+    :too_few_credits(place) => {
+      place < areas.size
+        and range_list(0, candidate.passed.size).sum(at => usable_tenths(candidate, [place], at))
+          < areas[place].credits.units
+    }
+    else => false
   }
 }
 
@@ -42,6 +61,7 @@ pub fn find(candidate: Candidate) -> List<Shortfall> {
 
 // Finds what an area would lack even if it had the first pick of the modules.
 fn of_area(candidate: Candidate, place: Size) -> List<Shortfall> {
+  claim every shortfall in result { shortfall.is_lacking(candidate) }
   claim if not result.is_empty() {
     every placement: Placement { not meets_requirements(candidate, placement) }
   }
