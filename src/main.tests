@@ -122,6 +122,14 @@ test "a result from after the date of issue stops the run before it writes" with
   })
 }
 
+test "papers can be issued on the very day of the last result" with scenarios {
+  with_tool(() => {
+    write_file("results.csv", results_csv.replace("30.09.2026", "15.10.2026"))
+    expect run_command("{inputs} --student 4100202")
+      == CommandResult { stdout: "4100202 Jonas Weiß: graduates with 1.77 (good)\n" }
+  })
+}
+
 test "whatever fails, all of the papers are there or none" with scenarios {
   set_time_limit(120s)
   with_tool(() => check_all_or_nothing("{inputs} --student 4100101 --out out"))
