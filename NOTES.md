@@ -4,13 +4,29 @@
 - **What is a "permitted swap"?** Taken to be: two modules trade places, or one module moves alone,
   and the requirements and surplus rules still hold afterwards. Being left over as an additional
   module is a place too. The program also looks for larger rearrangements, but doesn't promise them.
+- **Is "no better single swap" enough?** Taken to be yes, as the spec says. But a student with many
+  electives that fit several areas often has a better placement than the one that's chosen. In the
+  test cohort, a search that took 20 times as long found one for 58 of 173 graduates, by up to 0.23,
+  which can change the rating. The alternative is a full search, whose time has no bound.
+- **May one student hold up a run?** Taken to be yes, so that nobody is wrongly refused. With nine or
+  more areas that share their electives, and few credits to spare, finding any placement can take
+  minutes or longer (README.md). The alternative is to give up after a limit, report that student as
+  undecided, and write the others' papers.
 - **May an area hold only ungraded modules?** Taken to be yes. It then has no grade, and the final
   grade is the mean of the other areas. So an ungraded module takes the place of a bad grade wherever
   the regulations let it. If no placement has any grade that counts, there's no certificate.
+  That can refuse a student who has all the credits: under `cut`, recognized modules that fill an area
+  leave no room for a graded one. The alternatives are to count grades first, or to write a
+  certificate without a grade.
 - **May a student choose a placement?** Taken to be no: the program always chooses.
 - **May the degree's date depend on the placement?** Taken to be yes: it's the date of the last result
   that counts, and the placement is chosen for the grade alone. So a late module that improves the
-  grade also moves the date, and among equally good placements the earliest date isn't sought.
+  grade also moves the date, and among equally good placements the earliest date isn't sought. A
+  student who was done in March 2025, and passes a spare module with the same grade in September 2026,
+  can get the later date for no gain. The alternative is to break such ties by date.
+- **Should unlikely dates be refused?** Taken to be no, except for a result after the date of issue.
+  A birth in 2099 or a result from 1924 is printed as it's given. The alternative is to refuse a
+  result from before the student's birth.
 - **Are three rules for surplus credits enough?** Areas within areas, a most for an area's credits,
   modules that exclude each other, and dropping the worst grades of the whole degree can't be
   described yet.
@@ -18,7 +34,8 @@
 ## Rules that must always hold
 1. No module counts twice.
 2. No certificate is written while a requirement is unmet.
-3. A student whose modules can meet the requirements is never turned away.
+3. A student whose modules can meet the requirements, with some grade that counts, is never turned
+   away.
 4. Grades are exact, and are cut or rounded only where the regulations say.
 5. No single permitted swap of modules would give the student a better final grade.
 6. A student's papers agree with each other, in both languages.
@@ -40,6 +57,7 @@
   columns may have the same name. Unknown fields in the regulations are errors.
 - Text that has only invisible characters counts as blank, and those around a column's name are
   ignored.
+- `--out` can't be `.` or a link, even to an empty folder, and the folder above it has to exist.
 - A compulsory module belongs to one area, and can't be an elective anywhere.
 - A student's id has only ASCII letters, digits, `-` and `_`. Ids that differ only in case clash.
 - Credits have up to one decimal, and grades and weights up to three. Credits and weights go up to

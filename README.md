@@ -95,6 +95,7 @@ Proved:
   lacks that very module or those credits, and has no placement that meets the requirements.
   ([shortfalls.stet](src/shortfalls.stet))
 - **The program writes only by making one folder,** and never asks to replace one that has files.
+- **A run only ends with 0 or 1 if writing its printed list succeeded.** ([main.stet](src/main.stet))
 
 Checked on every call:
 - **A certificate needs a placement that meets every requirement.** The search for one isn't proved.
@@ -106,15 +107,20 @@ Only tested:
 - That nobody is wrongly refused because areas compete for modules, or for having no final grade.
   Thousands of small cases are compared with a model that tries every placement. In all of them the
   grade is also the best of all placements, which isn't promised for large cases. Hundreds of cases
-  with four areas and tight credits are compared with a plain search.
+  with four areas and tight credits are compared with a plain search, and whole degrees with only one
+  grade are drawn so that the answer is known.
 - Reading the files, though a result is proved to get its module's credits from the regulations.
   Every grade from 1.000 to 5.000 is tried.
 - What the papers print, that they agree with each other, and that each student gets their own. A
   script reads back the papers of a generated cohort of 240. It works out the grades, the counted
   credits, the rating and the degree's date again, compares them in both languages, and tries each
   swap. The wording, and the calculation sheet's sums and list of swaps, are tested on examples.
-- That the folder appears whole or not at all, through kills, power cuts and two runs at once.
+- That the folder appears whole or not at all, through kills, power cuts and two runs at once. A run
+  that's killed can leave unfinished papers beside it, in the hidden folder `.partial-tree-of-NAME`,
+  until the next run with the same `--out`.
 
 A run for 3,000 students, with up to about 45 modules each, takes about a minute. The search for a
-valid placement has no limit, and took up to 10 seconds for one student in contrived cases, where
-twelve areas all took any module and there was hardly a credit to spare.
+valid placement has no limit. Of 25,000 drawn students with few credits to spare, none with up to
+eight areas of shared electives took more than about 2 seconds. With nine to twelve such areas, 13
+took over 10 seconds, and two of those had used about 1 GB after a minute and weren't done after 100
+seconds. To get the others' papers meanwhile, choose them with `--student`.
