@@ -95,7 +95,8 @@ Proved:
   lacks that very module or those credits, and has no placement that meets the requirements.
   ([shortfalls.stet](src/shortfalls.stet))
 - **The program writes only by making one folder,** and never asks to replace one that has files.
-- **A run only ends with 0 or 1 if writing its printed list succeeded.** ([main.stet](src/main.stet))
+- **A run that can't write to standard output fails.** What it prints there, and its exit code, are
+  only tested. ([main.stet](src/main.stet))
 
 Checked on every call:
 - **A certificate needs a placement that meets every requirement.** The search for one isn't proved.

@@ -141,7 +141,7 @@ fn print_summaries(cases: [Case]) {
 }
 
 fn run(options: Options) -> u8 {
-  // A run only ends with 0 or 1 if what it printed was written. A plain print can't tell.
+  // A run only succeeds if what it printed was written. A plain print can't tell.
   claim if succeeds { io.write_stdout returned _ }
   claim Console.print never called
 
