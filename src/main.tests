@@ -130,6 +130,26 @@ test "papers can be issued on the very day of the last result" with scenarios {
   })
 }
 
+test "a result from before its student's birth is a wrong row, whoever is chosen" with scenarios {
+  with_tool(() => {
+    write_file("results.csv", results_csv.replace("16.02.2024", "10.02.1925"))
+    expect run_command("{inputs} --out out --student 4100202") == refusal(
+      "results.csv: line 2: 4100101: ALG is dated 1925-02-10, before the student's birth, 1999-03-14"
+    )
+    expect papers_of("4100202").is_empty()
+  })
+}
+
+test "a birth after the date of issue stops the run, if that student is chosen" with scenarios {
+  with_tool(() => {
+    write_file("students.csv", students_csv + "4100109,Student,2099-03-14,Bonn,msc-2019\n")
+    expect run_command("{inputs} --out out")
+      == refusal("4100109: the birth is dated 2099-03-14, after the date of issue, 2026-10-15")
+    expect papers_of("4100101").is_empty()
+    expect run_command("{inputs} --student 4100101").exit_code == 0
+  })
+}
+
 test "whatever fails, all of the papers are there or none" with scenarios {
   set_time_limit(120s)
   with_tool(() => check_all_or_nothing("{inputs} --student 4100101 --out out"))
