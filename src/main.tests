@@ -150,6 +150,24 @@ test "a birth after the date of issue stops the run, if that student is chosen" 
   })
 }
 
+test "dates are accepted just if birth, result and issue are in that order" with scenarios {
+  set_time_limit(120s)
+  born = each(14, 15, 16)
+  examined = each(14, 15, 16)
+  grade = each("1.0", "failed")
+  with_tool(() => {
+    header = students_csv.lines()[0]
+    write_file("students.csv", "{header}\ns1,Ada,2026-10-{born},Ulm,msc-2019\n")
+    write_file("results.csv", "student,module,grade,date\ns1,ALG,{grade},2026-10-{examined}\n")
+    result = run_command("{inputs} --out out")
+    if born <= examined <= 15 {
+      expect result.exit_code == 1 and not papers_of("s1").is_empty()
+    } else {
+      expect result.exit_code == 2 and result.stderr.contains("s1") and papers_of("s1").is_empty()
+    }
+  })
+}
+
 test "whatever fails, all of the papers are there or none" with scenarios {
   set_time_limit(120s)
   with_tool(() => check_all_or_nothing("{inputs} --student 4100101 --out out"))

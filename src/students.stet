@@ -18,7 +18,13 @@ fn is_id(text: Str) -> Bool {
 
 pub data Person { id: StudentId, name: Phrase, birth_date: time.Date, birth_place: Phrase }
 
-pub data Student { person: Person, regulations: Frozen<Regulations>, attempts: List<Attempt> = [] }
+pub type Student {
+  pub readonly person: Person,
+  pub readonly regulations: Frozen<Regulations>,
+  pub readonly attempts: List<Attempt> = [],
+}
+  // Nobody has a result from before their birth.
+  claim every attempt in @attempts { @person.birth_date <= attempt.date }
 
 // The keys are the students' ids.
 pub type Students = Map<Text, Student>
