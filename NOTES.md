@@ -24,9 +24,6 @@
   grade also moves the date, and among equally good placements the earliest date isn't sought. A
   student who was done in March 2025, and passes a spare module with the same grade in September 2026,
   can get the later date for no gain. The alternative is to break such ties by date.
-- **Should unlikely dates be refused?** Taken to be no, except for a result after the date of issue.
-  A birth in 2099 or a result from 1924 is printed as it's given. The alternative is to refuse a
-  result from before the student's birth.
 - **Are three rules for surplus credits enough?** Areas within areas, a most for an area's credits,
   modules that exclude each other, and dropping the worst grades of the whole degree can't be
   described yet.
@@ -52,9 +49,11 @@
 - Certificates and transcripts show grades for areas only if the regulations round some area's mean.
   A mean that isn't rounded is shown with up to four decimals, and "…" if it has more.
 - Failed attempts appear only on the calculation sheet. A topic in one language is printed in both.
-- Any wrong row stops the whole run, even if `--student` names someone else. So does a chosen
-  student's result from after the date of issue. Unknown CSV columns are ignored, though no two
-  columns may have the same name. Unknown fields in the regulations are errors.
+- Any wrong row stops the whole run, even if `--student` names someone else. A result from before its
+  student's birth is a wrong row, even if it's a failed attempt. A chosen student's birth or result
+  from after the date of issue stops the run too. Equal dates are accepted.
+- Unknown CSV columns are ignored, though no two columns may have the same name. Unknown fields in
+  the regulations are errors.
 - Text that has only invisible characters counts as blank, and those around a column's name are
   ignored.
 - `--out` can't be `.` or a link, even to an empty folder, and the folder above it has to exist.

@@ -110,8 +110,8 @@ Only tested:
   grade is also the best of all placements, which isn't promised for large cases. Hundreds of cases
   with four areas and tight credits are compared with a plain search, and whole degrees with only one
   grade are drawn so that the answer is known.
-- Reading the files, though a result is proved to get its module's credits from the regulations.
-  Every grade from 1.000 to 5.000 is tried.
+- Reading the files, though a result is proved to get its module's credits from the regulations,
+  and to be no older than its student. Every grade from 1.000 to 5.000 is tried.
 - What the papers print, that they agree with each other, and that each student gets their own. A
   script reads back the papers of a generated cohort of 240. It works out the grades, the counted
   credits, the rating and the degree's date again, compares them in both languages, and tries each

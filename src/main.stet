@@ -88,10 +88,15 @@ fn today() -> time.Date {
   local.to_local(Clock.now()).date
 }
 
-// A result from the future is a typing mistake, which would end up as the day of graduation.
+// A birth or a result from the future is a typing mistake, which would end up on the papers.
 fn check_dates(all: Students, issued: time.Date) {
   var messages = List<Text>()
   for id, student in all {
+    born = student.person.birth_date
+    if born > issued {
+      messages.push("{id}: the birth is dated {born}, after the date of issue, {issued}")
+    }
+
     for attempt in student.attempts.filter(one => one.date > issued) {
       messages.push(
         "{id}: {attempt.module} is dated {attempt.date}, after the date of issue, {issued}"

@@ -60,6 +60,13 @@ pub fn add_results(source: [u8], edit students: Students) {
     id = row.text("student")
     edit student = students.get(id) else fail BadRow { reason: "there is no student \"{id}\"" }
     attempt = read_attempt(row, student.regulations)
+    born = student.person.birth_date
+    if attempt.date < born {
+      fail BadRow {
+        reason: "{id}: {attempt.module} is dated {attempt.date}, before the student's birth, {born}",
+      }
+    }
+
     if student.regulations.repeated_pass is :not_allowed and student.has_passed_before(attempt) {
       fail BadRow {
         reason: "{id} has passed {attempt.module} twice, and the regulations have no \"repeated_pass\"",
