@@ -168,6 +168,63 @@ test "dates are accepted just if birth, result and issue are in that order" with
   })
 }
 
+// Replaces the examples with a degree of its own, and with the students that the results name.
+// `areas` has each area's credits and its other fields.
+fn write_degree(areas: [(Int, Text)], modules: [(Text, Int)], results: [Text]) {
+  title = `"title": { "de": "Titel", "en": "Title" }`
+  listed_areas = areas.map(((credits, rest)) => "\{ {title}, \"credits\": {credits}, {rest} }")
+  listed_modules = modules.map(((id, credits)) => "\"{id}\": \{ {title}, \"credits\": {credits} }")
+  total = areas.sum(area => area.0)
+  opening = older.cut_text(`"areas": [`).0
+    .replace(`"credits": 120`, "\"credits\": {total}")
+    .replace(`"weighting": "areas"`, `"weighting": "credits"`)
+  write_file(
+    "old.json",
+    "{opening}\"areas\": [{listed_areas.join(",")}], \"modules\": \{{listed_modules.join(",")}} }",
+  )
+
+  ids = Set.of(results.map(row => Text(row.cut(',').0)))
+  rows = ids.map(id => "{id},Student {id},1999-03-14,Bonn,msc-2019")
+  write_file("students.csv", "id,name,birth_date,birth_place,regulations\n{rows.join("\n")}")
+  write_file("results.csv", "student,module,grade,date\n{results.join("\n")}")
+}
+
+test "a student with all the credits graduates, even if no grade can count" with scenarios {
+  with_tool(() => {
+    write_degree(
+      [(6, `"electives": ["E1", "E2", "S1"], "surplus": "cut"`)],
+      [("E1", 6), ("E2", 6), ("S1", 3)],
+      [
+        "105,E1,recognized,2025-02-10",
+        "105,S1,1.3,2025-03-31",
+        "106,E1,recognized,2025-02-10",
+        "107,E1,recognized,2025-02-10",
+        "107,E2,2.7,2025-03-31",
+      ],
+    )
+    result = run_command("{inputs} --out out")
+    expect result.exit_code == 0
+      and result.stdout.lines() == [
+        "105 Student 105: graduates without a final grade",
+        "106 Student 106: graduates without a final grade",
+        "107 Student 107: graduates with 2.7 (satisfactory)",
+      ]
+    for name in paper_names {
+      words = if name.ends_with("-en") {
+        "passed without a final grade"
+      } else {
+        "ohne Gesamtnote bestanden"
+      }
+
+      expect paper("105/{name}").contains(words) and paper("106/{name}").contains(words)
+      expect not paper("107/{name}").contains(words)
+    }
+
+    expect paper("105/certificate-en").contains("on 10 February 2025 ")
+    expect paper("107/certificate-en").contains("on 31 March 2025 ")
+  })
+}
+
 test "whatever fails, all of the papers are there or none" with scenarios {
   set_time_limit(120s)
   with_tool(() => check_all_or_nothing("{inputs} --student 4100101 --out out"))
