@@ -191,9 +191,6 @@ fn expect_agreement(case: (Regulations, List<Attempt>)) {
 
   permitted = model.permitted_placements()
   match decide(candidate) {
-    :not_yet(_, [:no_final_grade]) => {
-      expect not permitted.is_empty() and permitted.all(places => model.grade(places) is none)
-    }
     :not_yet(_, _) => expect permitted.is_empty()
     :graduated(graduation) => {
       chosen = graduation.placement.map(place => Int(place else -1))

@@ -14,10 +14,10 @@ pub type Shortfall =
   | competing(places: List<Size>)  // Each could be filled, but not all of them at once.
   | no_final_grade
 
-// Says that a missing module or too few credits is a true reason, so that no placement would do.
-// The other reasons come from the search, which is only tested.
+// Says that the student lacks what's named, so that no placement would do. Only areas that compete
+// are let off, since that reason comes from the search, which is only tested.
 pub spec fn Shortfall.is_justified(self, candidate: Candidate) -> Bool {
-  if self is :missing_module(_, _) | :too_few_credits(_) {
+  if self is not :competing(_) {
     @is_lacking(candidate)
       and every placement: Placement { not meets_requirements(candidate, placement) }
   }
