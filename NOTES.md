@@ -12,12 +12,6 @@
   more areas that share their electives, and few credits to spare, finding any placement can take
   minutes or longer (README.md). The alternative is to give up after a limit, report that student as
   undecided, and write the others' papers.
-- **May an area hold only ungraded modules?** Taken to be yes. It then has no grade, and the final
-  grade is the mean of the other areas. So an ungraded module takes the place of a bad grade wherever
-  the regulations let it. If no placement has any grade that counts, there's no certificate.
-  That can refuse a student who has all the credits: under `cut`, recognized modules that fill an area
-  leave no room for a graded one. The alternatives are to count grades first, or to write a
-  certificate without a grade.
 - **May a student choose a placement?** Taken to be no: the program always chooses.
 - **May the degree's date depend on the placement?** Taken to be yes: it's the date of the last result
   that counts, and the placement is chosen for the grade alone. So a late module that improves the
@@ -31,8 +25,7 @@
 ## Rules that must always hold
 1. No module counts twice.
 2. No certificate is written while a requirement is unmet.
-3. A student whose modules can meet the requirements, with some grade that counts, is never turned
-   away.
+3. A student whose modules can meet the requirements is never turned away.
 4. Grades are exact, and are cut or rounded only where the regulations say.
 5. No single permitted swap of modules would give the student a better final grade.
 6. A student's papers agree with each other, in both languages.
@@ -40,6 +33,9 @@
 
 ## Other rules
 - A module is never split between areas, and credits that are cut don't count anywhere else.
+- An area may hold only ungraded modules. It then has no grade, and the final grade is the mean of
+  the other areas. So an ungraded module takes the place of a bad grade wherever the regulations let
+  it, but any final grade counts as better than none.
 - Under `cut`, compulsory modules count first, then ungraded electives, then grades from the best on.
   Of two electives with the same grade, the one whose id sorts later is cut first.
 - Among placements with the same final grade, the lower exact mean wins, and then fewer modules.

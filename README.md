@@ -18,6 +18,8 @@ It prints each student's grade, or what they still lack:
 Each student gets a folder of HTML files, to print on A4 from a browser: `certificate-de.html`,
 `certificate-en.html`, `transcript-de.html`, `transcript-en.html` and `calculation.html`. A student
 with an unmet requirement gets interim transcripts and a sheet that says why, but no certificate.
+If no permitted placement has a final grade, as when all modules are recognized, the student
+`graduates without a final grade`, and all five papers say so.
 
 | Option | Meaning |
 |-|-|
@@ -87,7 +89,7 @@ Proved:
 - **The rating** is the one with the lowest limit that the rounded final grade is within, and **the
   degree's date** is that of the last result with credits that count.
   ([graduation.stet](src/graduation.stet))
-- **A graduate** has every compulsory module in full and each area's credits. The final grade lies
+- **A graduate** has every compulsory module in full and each area's credits. A final grade lies
   between the best and the worst grade that counts, each taken outward to a tenth, and so from 1.0
   to 4.0. Under regulations that were accepted, it has a rating, and the credits add up to at least
   the degree's. ([guarantees.stet](src/guarantees.stet))
@@ -105,7 +107,7 @@ Checked on every call:
   they're read, which is only tested, so it's checked again before any credits are cut.
 
 Only tested:
-- That nobody is wrongly refused because areas compete for modules, or for having no final grade.
+- That nobody is wrongly refused because areas compete for modules, or left without a final grade.
   Thousands of small cases are compared with a model that tries every placement. In all of them the
   grade is also the best of all placements, which isn't promised for large cases. Hundreds of cases
   with four areas and tight credits are compared with a plain search, and whole degrees with only one

@@ -1,10 +1,11 @@
 // Decides whether a candidate graduates. A certificate takes a Graduation, which only this module
 // can make.
 import time
-import ./calculation { Calculation, FinalGrade, calculate }
+import ./calculation { Calculation, calculate }
 import ./candidate { Attempt, Candidate }
 import ./filling
 import ./formulas { is_calculation_of }
+import ./grades { Grade }
 import ./language { Words }
 import ./placement { Placement, keeps_surplus_rules, meets_requirements }
 import ./regrouping { Groups }
@@ -16,13 +17,12 @@ pub type Graduation {
   pub readonly candidate: Candidate,
   pub readonly placement: Placement,
   pub readonly calculation: Calculation,
-  pub readonly final: FinalGrade,
 }
   // Every requirement is met.
   claim meets_requirements(@candidate, @placement) and keeps_surplus_rules(@candidate, @placement)
 
   // The grades are those of this placement.
-  claim @calculation == calculate(@candidate, @placement) and @calculation.final == @final
+  claim @calculation == calculate(@candidate, @placement)
 
   // Each placed module counts once, and the grades follow from the regulations' formulas.
   claim is_calculation_of(@candidate, @placement, @calculation)
@@ -43,18 +43,11 @@ pub fn decide(take candidate: Candidate) -> Decision {
 
   var start = filling.fill_all(candidate) else panic("nothing is unmet, so there's a placement")
   if calculate(candidate, start).final is none {
-    start =
-      filling.fill_all_with_a_grade(candidate) else return :not_yet(candidate, [:no_final_grade])
+    start = filling.fill_all_with_a_grade(candidate) else start
   }
 
   best = optimize(candidate, start)
-  final = best.calculation.final else panic("no improvement gives up the final grade")
-  :graduated(Graduation {
-    candidate,
-    placement: best.placement,
-    calculation: best.calculation,
-    final,
-  })
+  :graduated(Graduation { candidate, placement: best.placement, calculation: best.calculation })
 }
 
 // Takes turns at swapping and regrouping, and ends with swapping.
@@ -120,15 +113,21 @@ pub fn Graduation.completed_on(self) -> time.Date {
 
   claim any module, attempt in @candidate.passed { @counts(module) and attempt.date == result }
 
-  @counted_modules().map(attempt => attempt.date).max()
-    else panic("a final grade comes from some module")
+  @counted_modules().map(attempt => attempt.date).max() else panic("a degree requires some credits")
 }
 
-// The rating goes by the final grade as it's printed, and not by the exact mean.
-pub fn Graduation.rating(self) -> Words {
-  claim is_rating_of(@candidate.regulations.ratings, @final.rounded, result)
+// Returns the final grade as it's printed, or none for a student who has passed without one.
+pub fn Graduation.grade(self) -> Grade? { @calculation.final?.rounded }
 
-  @candidate.regulations.rating(@final.rounded)
+// The rating goes by the final grade as it's printed, and not by the exact mean.
+pub fn Graduation.rating(self) -> Words? {
+  claim if @calculation.final is some(final) {
+    result is some(name) and is_rating_of(@candidate.regulations.ratings, final.rounded, name)
+  } else {
+    result is none
+  }
+
+  @candidate.regulations.rating(try @grade())
 }
 
 pub fn Decision.candidate(self) -> read Candidate {

@@ -6,14 +6,17 @@ import ./grades { Credits, Grade, Rounding, Weight }
 import ./regulations { Area, Rating, Regulations, Surplus, Weighting }
 import ./samples { area, candidate_in, day, graded, ungraded, words }
 
-test "ungraded modules alone give no certificate" {
-  expect decide(candidate_in([area(6, "U")], [ungraded("U", 6)])) is :not_yet(_, [:no_final_grade])
+test "ungraded modules alone give a degree without a final grade, and no more count than it takes" {
+  expect decide(candidate_in([area(6, "U V")], [ungraded("U", 3), ungraded("V", 6)]))
+      is :graduated(found)
+    and found.grade() is none
+    and found.placement == [none, 0]
 }
 
 test "a final grade is found even if it takes several modules in place of an ungraded one" {
   attempts = [ungraded("U", 6), graded("A", 3, 1), graded("B", 3, 2)]
   expect decide(candidate_in([area(6, "U A B", :whole_modules)], attempts)) is :graduated(found)
-    and found.final.rounded == 1.5
+    and found.grade() == 1.5
 }
 
 // Each module but G is ungraded, as for a student who has come from another university.
@@ -24,9 +27,10 @@ fn with_one_grade(areas: [Area], credits: Credits) -> Decision {
 
 test "one grade among thirty ungraded modules is placed, or found to have no place" {
   expect with_one_grade([area(6, "U0"), area(6, "U1")], 6) is :graduated(found)
-    and found.final.rounded == 2
-  expect with_one_grade([area(6, "G", weight: 0)], 6) is :not_yet(_, [:no_final_grade])
-  expect with_one_grade([], 3) is :not_yet(_, [:no_final_grade])
+    and found.grade() == 2
+  expect with_one_grade([area(6, "G", weight: 0)], 6) is :graduated(passed)
+    and passed.grade() is none
+  expect with_one_grade([], 3) is :graduated(small) and small.grade() is none
 }
 
 test "a large module moves to make room for two small ones, which no single swap does" {
@@ -34,7 +38,7 @@ test "a large module moves to make room for two small ones, which no single swap
   areas = [area(6, "A B C", :whole_modules), area(6, "A D", :whole_modules)]
   candidate = candidate_in(areas, attempts)
   expect swaps.improve(candidate, [0, none, none, 1]).calculation.final?.rounded == 2.5
-  expect decide(candidate) is :graduated(found) and found.final.rounded == 1.5
+  expect decide(candidate) is :graduated(found) and found.grade() == 1.5
 }
 
 test "a student with no results doesn't graduate" {
@@ -194,7 +198,7 @@ fn expect_agreement(case: (Regulations, List<Attempt>)) {
     :not_yet(_, _) => expect permitted.is_empty()
     :graduated(graduation) => {
       chosen = graduation.placement.map(place => Int(place else -1))
-      grade = i128(graduation.final.rounded.units)
+      grade = graduation.grade().map(rounded => i128(rounded.units))
       expect permitted.has(chosen) and model.grade(chosen) == grade
       expect permitted.filter_map(places => model.grade(places)).min() == grade
       expect graduation.calculation.areas.all(area => area.lines.all(line => line.counted > 0))
@@ -269,12 +273,12 @@ fn draw_degree_with_one_grade(seed: u64) -> (List<Area>, List<Attempt>) {
 test "at a real degree's size, a lone grade counts unless it's needed elsewhere" (seed: u64) {
   set_time_limit(120s)
   (areas, attempts) = draw_degree_with_one_grade(seed)
-  expect decide(candidate_in(areas, attempts)) is :graduated(found) and found.final.rounded == 2
+  expect decide(candidate_in(areas, attempts)) is :graduated(found) and found.grade() == 2
 
   weightless = area(3, "G", weight: 0)
   stand_in = ungraded("S", 9)
   roomy =
     areas.map(one => Area { ..one, electives: one.electives.union(Set.of([stand_in.module])) })
-  expect decide(candidate_in(roomy + [weightless], attempts + [stand_in]))
-    is :not_yet(_, [:no_final_grade])
+  expect decide(candidate_in(roomy + [weightless], attempts + [stand_in])) is :graduated(passed)
+    and passed.grade() is none
 }

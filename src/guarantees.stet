@@ -68,14 +68,17 @@ pub proof fn final_grade_is_among_the_grades(graduation: Graduation, best: Int, 
 
   require every area in areas { are_between(candidate, area.lines, best, worst) }
 
-  claim best * 100 <= graduation.final.rounded.units <= worst * 100
+  claim if graduation.calculation.final is some(final) {
+    best * 100 <= final.rounded.units <= worst * 100
+  }
 
+  final = graduation.calculation.final else return
   prove every place, area in areas { has_value_between(area, best, worst) } by {
     area_is_between(candidate, graduation.placement, place, area, best, worst)
   }
 
   sum_is_between(areas, best, worst)
-  mean = graduation.final.mean
+  mean = final.mean
   sum = weighted_sum(areas)
   quotient_is_between(
     mean.top(),
@@ -89,19 +92,21 @@ pub proof fn final_grade_is_among_the_grades(graduation: Graduation, best: Int, 
     candidate.regulations.rounding,
     mean.top(),
     mean.bottom(),
-    graduation.final.rounded,
+    final.rounded,
     best,
     worst,
   )
 }
 
-// The final grade is one that passes, so regulations that were read have a rating for it.
+// A final grade is one that passes, so regulations that were read have a rating for it.
 pub proof fn final_grade_has_a_rating(graduation: Graduation) {
   rules = graduation.candidate.regulations
 
-  claim 1 <= graduation.final.rounded <= 4
-  claim if rules.is_complete() {
-    any rating in rules.ratings { graduation.final.rounded <= rating.up_to }
+  claim if graduation.calculation.final is some(final) {
+    1 <= final.rounded <= 4
+      and if rules.is_complete() {
+        any rating in rules.ratings { final.rounded <= rating.up_to }
+      }
   }
 
   final_grade_is_among_the_grades(graduation, 10, 40)

@@ -123,10 +123,14 @@ fn summary(case: Case) -> List<Text> {
   person = case.person
   match case.decision {
     :graduated(graduation) => {
-      rules = graduation.candidate.regulations
-      grade = Language.en.grade(graduation.final.rounded, rules.rounding.places)
-      rating = graduation.rating().en
-      ["{person.id} {person.name}: graduates with {grade} ({rating})"]
+      places = graduation.candidate.regulations.rounding.places
+      outcome = if graduation.grade() is some(grade) and graduation.rating() is some(rating) {
+        "with {Language.en.grade(grade, places)} ({rating.en})"
+      } else {
+        "without a final grade"
+      }
+
+      ["{person.id} {person.name}: graduates {outcome}"]
     }
     :not_yet(candidate, unmet) => {
       reasons: List<Text> = unmet.map(shortfall => "  {shortfall.describe(candidate, :en)}")

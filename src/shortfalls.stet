@@ -12,7 +12,6 @@ pub type Shortfall =
   | missing_module(place: Size, module: Text)
   | too_few_credits(place: Size)
   | competing(places: List<Size>)  // Each could be filled, but not all of them at once.
-  | no_final_grade
 
 // Says that the student lacks what's named, so that no placement would do. Only areas that compete
 // are let off, since that reason comes from the search, which is only tested.
@@ -153,9 +152,5 @@ pub fn Shortfall.describe(self, candidate: Candidate, language: Language) -> Tex
           + "({required} credits), since no module is split or counted twice.",
       )
     }
-    :no_final_grade => language.pick(
-      "Keine Note geht in die Gesamtnote ein.",
-      "No grade counts toward the final grade.",
-    )
   }
 }

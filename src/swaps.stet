@@ -173,7 +173,7 @@ fn Alternative.is_better_than(self, other: Alternative) -> Bool {
     other.calculation.final is some(theirs) and theirs.rounded <= ours.rounded
   }
 
-  ours = @calculation.final else return false
+  ours = @calculation.final else return other.calculation.final is none and @places_fewer(other)
   theirs = other.calculation.final else return true
   if ours.rounded != theirs.rounded { return ours.rounded < theirs.rounded }
   @wins_tie(other)
@@ -189,6 +189,10 @@ fn Alternative.wins_tie(self, other: Alternative) -> Bool {
     if theirs.is_below(ours) { return false }
   }
 
+  @places_fewer(other)
+}
+
+fn Alternative.places_fewer(self, other: Alternative) -> Bool {
   @placement.count(place => place is not none) < other.placement.count(place => place is not none)
 }
 

@@ -1,6 +1,6 @@
 // The calculation sheet for the student's file, from which a clerk can check each grade by hand.
 import markup
-import /src/calculation { AreaGrade, Product }
+import /src/calculation { AreaGrade, FinalGrade, Product }
 import /src/candidate { Attempt, Candidate }
 import /src/fraction { Fraction }
 import /src/grades { Grade, Rounding }
@@ -19,7 +19,12 @@ pub fn write(page: Page, decision: Decision) -> Html {
   match decision {
     :graduated(graduation) => {
       for place in 0..rules.areas.size { parts += area_steps(page, graduation, place) }
-      parts += final_steps(page, graduation) + closest_swaps(page, graduation)
+      parts += if graduation.calculation.final is some(final) {
+        final_steps(page, graduation, final) + closest_swaps(page, graduation)
+      } else {
+        no_final_grade(page, graduation)
+      }
+
       title = page.pick("Zusatzmodule", "Additional modules")
       parts += attempts(page, rules, title, graduation.additional_modules())
     }
@@ -112,7 +117,7 @@ fn area_mean(page: Page, area: Area, grade: AreaGrade) -> Text {
   "{label}: {division} = {in_full(page, grade.mean)}; {ending}"
 }
 
-fn final_steps(page: Page, graduation: Graduation) -> List<Html> {
+fn final_steps(page: Page, graduation: Graduation, final: FinalGrade) -> List<Html> {
   rules = graduation.candidate.regulations
   var rows = List<Html>(), sum = Fraction.of(0, 1), weights: Product = 0
   for place, result in graduation.calculation.areas {
@@ -144,13 +149,24 @@ fn final_steps(page: Page, graduation: Graduation) -> List<Html> {
     ],
   )
   title = page.pick("Gesamtnote", "Final grade")
-  mean =
-    "{page.pick("Gewichtetes Mittel", "Weighted mean")}: {in_full(page, graduation.final.mean)}"
+  mean = "{page.pick("Gewichtetes Mittel", "Weighted mean")}: {in_full(page, final.mean)}"
   [
     heading(title),
     grid(columns, rows),
-    paragraph("{mean}; {rounding_step(page, rules.rounding, graduation.final.rounded)}"),
+    paragraph("{mean}; {rounding_step(page, rules.rounding, final.rounded)}"),
     paragraph("{title}: {page.final_grade(graduation)}", "notice"),
+  ]
+}
+
+fn no_final_grade(page: Page, graduation: Graduation) -> List<Html> {
+  reason = page.pick(
+    "Bei keiner zulässigen Zuordnung geht eine Note in die Gesamtnote ein.",
+    "No permitted placement has a grade that counts toward the final grade.",
+  )
+  [
+    heading(page.pick("Gesamtnote", "Final grade")),
+    paragraph(reason),
+    paragraph(page.final_grade(graduation), "notice"),
   ]
 }
 
@@ -172,7 +188,7 @@ fn rounding_step(page: Page, rule: Rounding, rounded: Grade) -> Text {
 // Answers the question that students ask most: wouldn't it be better the other way round?
 fn closest_swaps(page: Page, graduation: Graduation) -> List<Html> {
   rules = graduation.candidate.regulations
-  var permitted = List<(Swap, calculation.FinalGrade)>()
+  var permitted = List<(Swap, FinalGrade)>()
   for swap in swaps.all_swaps(graduation.placement, rules.areas.size) {
     other = swaps.try_swap(graduation.candidate, graduation.placement, swap) else continue
     permitted.push((swap, other.calculation.final else continue))

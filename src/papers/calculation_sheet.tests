@@ -70,8 +70,12 @@ test "it names the rules that were applied" {
 
 test "it says so if no grade counts" {
   attempts = [samples.ungraded("U", 6)]
-  expect english_sheet(samples.rules([samples.area(6, "U")], attempts), attempts)
-    .has("No grade counts toward the final grade.")
+  sheet = english_sheet(samples.rules([samples.area(6, "U")], attempts), attempts)
+  at = sheet.find("Final grade") else panic("it's missing")
+  expect sheet[at + 1..at + 3] == [
+    "No permitted placement has a grade that counts toward the final grade.",
+    "passed without a final grade",
+  ]
 }
 
 test "the largest credits and weights fit" {

@@ -28,6 +28,12 @@ fn award(page: Page, graduation: Graduation) -> Html {
     "am {completed} erfolgreich abgeschlossen und den akademischen Grad",
     "on {completed} and has earned the academic degree of",
   )
+  before_grade = if graduation.grade() is none {
+    page.pick("erworben. Das Ergebnis lautet", "with the result")
+  } else {
+    page.pick("erworben. Die Gesamtnote lautet", "with the final grade")
+  }
+
   """
     <div class="award">
     <p class="large">{page.person.name}</p>
@@ -36,7 +42,7 @@ fn award(page: Page, graduation: Graduation) -> Html {
     <p class="large">{language.say(rules.programme)}</p>
     <p>{completion}</p>
     <p class="large">{language.say(rules.degree)}</p>
-    <p>{page.pick("erworben. Die Gesamtnote lautet", "with the final grade")}</p>
+    <p>{before_grade}</p>
     <p class="large">{page.final_grade(graduation)}</p>
     </div>
 

@@ -1,3 +1,5 @@
+import /src/graduation
+import /src/samples
 import /src/language { Language }
 import ./examples { Example, visible }
 
@@ -42,6 +44,15 @@ test "an English certificate, under regulations that have no grades for areas" {
     "Core | 36",
     "Theoretical Computer Science | 18",
   ]
+}
+
+test "a certificate without a final grade doesn't announce one" {
+  candidate = samples.candidate_in([samples.area(6, "U")], [samples.ungraded("U", 6)])
+  :graduated(passed) = graduation.decide(candidate) else panic("it has all the credits")
+  expect visible(write(Example.ayse.page(:de), passed))[7..9]
+    == ["erworben. Das Ergebnis lautet", "ohne Gesamtnote bestanden"]
+  expect visible(write(Example.ayse.page(:en), passed))[7..9]
+    == ["with the result", "passed without a final grade"]
 }
 
 test "a name can't add markup" {

@@ -107,11 +107,12 @@ pub fn Page.outcome(self, attempt: Attempt) -> Text {
   }
 }
 
-// Gives the rating and the number, as in "gut (1,7)".
+// Gives the rating and the number, as in "gut (1,7)", or says that there are none.
 pub fn Page.final_grade(self, graduation: Graduation) -> Text {
-  rules = graduation.candidate.regulations
-  grade = graduation.final.rounded
-  "{@language.say(graduation.rating())} ({@language.grade(grade, rules.rounding.places)})"
+  (some(grade), some(rating)) = (graduation.grade(), graduation.rating())
+    else return @pick("ohne Gesamtnote bestanden", "passed without a final grade")
+  places = graduation.candidate.regulations.rounding.places
+  "{@language.say(rating)} ({@language.grade(grade, places)})"
 }
 
 // Regulations that round no area's mean define no grades for areas, so none are printed.
