@@ -2,6 +2,7 @@
 """Runs the built program, $PROGRAM, on students whose modules are hard to place."""
 import json
 import os
+import random
 import subprocess
 
 SECONDS = 60  # Far more than any one student may take, even on a slow machine.
@@ -51,4 +52,41 @@ def twelve_areas_with_nine_credits_to_spare():
     assert run() == (0, ["104 Student 104: graduates with 2.0 (good)"])
 
 
+def draw_exact_fit(seed, area_count):
+    """Each area requires just what three modules add up to, so there's a placement."""
+    rng = random.Random(seed)
+    tenths = [rng.randrange(30, 300) for _ in range(3 * area_count)]
+    needs = [sum(tenths[at:at + 3]) / 10 for at in range(0, len(tenths), 3)]
+    return needs, [size / 10 for size in tenths]
+
+
+def nobody_stalls_a_run_or_is_wrongly_refused():
+    answers = set()
+    for seed, area_count in enumerate([3, 6, 12, 24, 48]):
+        needs, credits = draw_exact_fit(seed, area_count)
+        write_files(needs, credits, on_one_day(1, range(len(credits))))
+        code, [line] = run()
+        answers.add((code, line))
+    assert answers == {(0, "1 Student 1: graduates with 2.0 (good)"), (4, "1 Student 1: undecided")}, answers
+
+
+def the_others_get_their_papers():
+    needs, credits = draw_exact_fit(0, 24)
+    hard = range(len(credits))
+    large = range(len(credits), len(credits) + len(needs))  # Any of these fills any area.
+    results = on_one_day(1, hard) + on_one_day(2, large) + on_one_day(3, large[:1])
+    write_files(needs, credits + [90] * len(needs), results)
+    code, lines = run("--out", "out")
+    assert code == 4, code
+    assert lines[:3] == [
+        "1 Student 1: undecided",
+        "2 Student 2: graduates with 2.0 (good)",
+        "3 Student 3: no certificate",
+    ], lines
+    assert {name: len(os.listdir(f"out/{name}")) for name in os.listdir("out")} == {"2": 5, "3": 3}
+    assert run() == (code, lines)
+
+
 twelve_areas_with_nine_credits_to_spare()
+nobody_stalls_a_run_or_is_wrongly_refused()
+the_others_get_their_papers()
