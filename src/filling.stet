@@ -4,21 +4,15 @@
 // area that's still open, and turns back as soon as it can tell that the rest won't be enough.
 import ./candidate { Candidate }
 import ./placement { Placement }
-import ./sharing { Offer }
+import ./supply { Elective, Supply }
 
 const usual_patience = 200
-
-// A module that isn't compulsory. Here all credits are in tenths.
-data Elective { module: Size, credits: Int, places: List<Size> }
 
 // The most credits that may still go into one area.
 data Cap { place: Size, room: Int }
 
 type Search {
-  electives: List<Elective>,
-
-  // `totals[place][next]` has, in order, the credits that electives from `next` on can add up to.
-  totals: List<List<List<Int>>>,
+  supply: Supply,
   dead_ends: Set<(Size, List<Int>, Cap?)> = Set(),
   patience: Size?,  // the number of dead ends after which the search gives up
   placement: Placement,
@@ -108,38 +102,23 @@ fn search(
   start: Placement,
   patience: Size?,
 ) -> Placement? {
-  totals = List.filled_by(needs.size, place => reachable_totals(electives, place, needs[place]))
-  var state = Search { electives, totals, patience, placement: start }
+  var state = Search { supply: Supply.new(electives, needs), patience, placement: start }
   if state.fill_from(0, needs, cap) { state.placement } else { none }
-}
-
-fn reachable_totals(electives: [Elective], place: Size, need: Int) -> List<List<Int>> {
-  var all = List<List<Int>>(), totals: List<Int> = [0]
-  all.push(totals)
-  for elective in reverse electives {
-    if elective.places.has(place) {
-      totals += totals.filter(total => total < need).map(total => total + elective.credits)
-      totals.sort()
-      totals.dedup()
-    }
-
-    all.push(totals)
-  }
-
-  all.reversed()
 }
 
 // Meets these needs with the electives from `next` on, or leaves them all unplaced.
 fn Search.fill_from(edit self, next: Size, least_needs: [Int], cap: Cap?) -> Bool {
-  needs = @raised(next, least_needs) else return false
+  needs = @supply.raised(next, least_needs) else return false
   if cap is some(most) and needs[most.place] > most.room { return false }
   if needs.all(need => need == 0) { return true }
   if @patience is some(limit) and @dead_ends.size >= limit { return false }
-  if @dead_ends.has((next, needs, cap)) or not might_meet(@electives[next..], needs) {
-    return false
-  }
 
-  elective = copy @electives[next]
+  // A search with patience goes without this test. It would give up at another point, and so find
+  // another placement, which can change the grade on papers that are issued again.
+  if @patience is none and not @supply.has_enough_units(next, needs) { return false }
+  if @dead_ends.has((next, needs, cap)) or not @supply.might_meet(next, needs) { return false }
+
+  elective = copy @supply.electives[next]
   open = elective.places.filter(place => needs[place] > 0)
   if open.is_empty() { return @fill_from(next + 1, needs, cap) }
   for place in open {
@@ -160,40 +139,6 @@ fn Search.fill_from(edit self, next: Size, least_needs: [Int], cap: Cap?) -> Boo
 
 fn Cap.after(self, elective: Elective, place: Size) -> Cap {
   if place == @place { Cap { place, room: @room - elective.credits } } else { self }
-}
-
-// Raises each need to a total that's within reach: 12 credits take 15 if all modules have 5.
-fn Search.raised(self, next: Size, needs: [Int]) -> List<Int>? {
-  var raised = List<Int>()
-  for place, need in needs {
-    raised.push(try @totals[place][next].first_where(total => total >= need))
-  }
-
-  raised
-}
-
-// Returns false only if the needs can't be met: there are too few credits, or too few modules.
-fn might_meet(electives: [Elective], needs: [Int]) -> Bool {
-  credits = electives.map(elective => Offer { amount: elective.credits, takers: elective.places })
-  if not sharing.can_meet(credits, needs) { return false }
-  modules = electives.map(elective => Offer { amount: 1, takers: elective.places })
-  counts = List.filled_by(needs.size, place => fewest_modules(electives, place, needs[place]))
-  sharing.can_meet(modules, counts)
-}
-
-fn fewest_modules(electives: [Elective], place: Size, need: Int) -> Int {
-  var count = 0, total = 0
-  for credits in reverse electives.filter_map(elective => elective.credits_for(place)).sorted() {
-    if total >= need { break }
-    total += credits
-    count += 1
-  }
-
-  count
-}
-
-fn Elective.credits_for(self, place: Size) -> Int? {
-  if @places.has(place) { @credits } else { none }
 }
 
 fn without_spare_modules(candidate: Candidate, take filled: Placement) -> Placement {

@@ -1,0 +1,116 @@
+// Tells the search for a placement when the electives that it has left can't be enough.
+//
+// Here all credits are in tenths. `needs` has what each area still lacks, and the electives that
+// are left are those from position `next` on.
+import ./sharing { Offer }
+
+// A module that isn't compulsory.
+pub data Elective { module: Size, credits: Int, places: List<Size> }
+
+// Any units would be sound. These are the smallest step, and the usual sizes of small modules.
+const units = [1, 20, 30, 40, 50, 60]
+
+pub type Supply {
+  pub readonly electives: List<Elective>,
+
+  // `totals[place][next]` has, in order, the credits that electives from `next` on can add up to.
+  totals: List<List<List<Int>>>,
+
+  // `unit_counts[next]` has, for each unit, how many of it the electives from `next` on bring.
+  unit_counts: List<List<Int>>,
+
+  // Each elective as an offer of its credits, and as an offer of one module.
+  credits: List<Offer>,
+  modules: List<Offer>,
+
+  // For each area, the positions of its electives, from the largest to the smallest.
+  largest_first: List<List<Size>>,
+}
+
+pub fn Supply.new(electives: [Elective], needs: [Int]) -> Supply {
+  by_size = List.filled_by(electives.size, at => Size(at)).sorted_by(at => -electives[at].credits)
+  Supply {
+    electives,
+    totals: List.filled_by(needs.size, place => reachable_totals(electives, place, needs[place])),
+    unit_counts: List.filled_by(electives.size + 1, next => {
+      units.map(unit => electives[next..].sum(elective => elective.credits.ceil_div(unit)))
+    }),
+    credits: electives.map(elective => Offer { amount: elective.credits, takers: elective.places }),
+    modules: electives.map(elective => Offer { amount: 1, takers: elective.places }),
+    largest_first: List.filled_by(needs.size, place => {
+      by_size.filter(at => electives[at].places.has(place))
+    }),
+  }
+}
+
+fn reachable_totals(electives: [Elective], place: Size, need: Int) -> List<List<Int>> {
+  var all = List<List<Int>>(), totals: List<Int> = [0]
+  all.push(totals)
+  for elective in reverse electives {
+    if elective.places.has(place) {
+      totals += totals.filter(total => total < need).map(total => total + elective.credits)
+      totals.sort()
+      totals.dedup()
+    }
+
+    all.push(totals)
+  }
+
+  all.reversed()
+}
+
+// Raises each need to a total that's within reach: 12 credits take 15 if all modules have 5.
+pub fn Supply.raised(self, next: Size, needs: [Int]) -> List<Int>? {
+  var raised = List<Int>()
+  for place, need in needs {
+    totals = @totals[place][next]
+    raised.push(try totals.get(totals.partition_point(total => total < need)))
+  }
+
+  raised
+}
+
+// Modules that meet a need still meet it if all are rounded up to whole units. In units of 3
+// credits, two needs of 7 take 3 each, so modules of 3, 5 and 6 are too few with 1, 2 and 2.
+pub fn Supply.has_enough_units(self, next: Size, needs: [Int]) -> Bool {
+  every at, unit in units {
+    needs.sum(need => need.ceil_div(unit)) <= @unit_counts[next][at]
+  }
+}
+
+// Returns false only if the needs can't be met: there are too few credits, or too few modules.
+pub fn Supply.might_meet(self, next: Size, needs: [Int]) -> Bool {
+  if not sharing.can_meet(@credits[next..], needs) { return false }
+  counts = List.filled_by(needs.size, place => @fewest_modules(next, place, needs[place]))
+  sharing.can_meet(@modules[next..], counts)
+}
+
+fn Supply.fewest_modules(self, next: Size, place: Size, need: Int) -> Int {
+  var count = 0, total = 0
+  for at in @largest_first[place] {
+    if total >= need { break }
+    if at < next { continue }
+    total += @electives[at].credits
+    count += 1
+  }
+
+  count
+}
+
+test "credits that add up can still be too few units" {
+  electives = [30, 50, 60].map(credits => Elective { module: 0, credits, places: [0, 1] })
+  supply = Supply.new(electives, [70, 70])
+  expect supply.has_enough_units(0, [60, 80]) and not supply.has_enough_units(0, [70, 70])
+}
+
+type Tenths = Int where 1 <= it <= 120
+type Place = Size where it < 3
+
+test "needs that the electives meet exactly pass every test" (drawn: List<(Tenths, Place)>) {
+  electives = drawn.map(((credits, _)) => Elective { module: 0, credits, places: [0, 1, 2] })
+  var needs = [0; 3]
+  for (credits, place) in drawn { needs[place] += credits }
+  supply = Supply.new(electives, needs)
+  expect supply.has_enough_units(0, needs) and supply.might_meet(0, needs)
+  expect supply.raised(0, needs) == needs.map(need => need)
+}
