@@ -8,10 +8,6 @@
   electives that fit several areas often has a better placement than the one that's chosen. In the
   test cohort, a search that took 20 times as long found one for 58 of 173 graduates, by up to 0.23,
   which can change the rating. The alternative is a full search, whose time has no bound.
-- **May one student hold up a run?** Taken to be yes, so that nobody is wrongly refused. With nine or
-  more areas that share their electives, and few credits to spare, finding any placement can take
-  minutes or longer (README.md). The alternative is to give up after a limit, report that student as
-  undecided, and write the others' papers.
 - **May a student choose a placement?** Taken to be no: the program always chooses.
 - **May the degree's date depend on the placement?** Taken to be yes: it's the date of the last result
   that counts, and the placement is chosen for the grade alone. So a late module that improves the
@@ -25,7 +21,8 @@
 ## Rules that must always hold
 1. No module counts twice.
 2. No certificate is written while a requirement is unmet.
-3. A student whose modules can meet the requirements is never turned away.
+3. A student whose modules can meet the requirements is never turned away. "Undecided" is never
+   reported as a refusal.
 4. Grades are exact, and are cut or rounded only where the regulations say.
 5. No single permitted swap of modules would give the student a better final grade.
 6. A student's papers agree with each other, in both languages.
@@ -45,6 +42,8 @@
 - Certificates and transcripts show grades for areas only if the regulations round some area's mean.
   A mean that isn't rounded is shown with up to four decimals, and "…" if it has more.
 - Failed attempts appear only on the calculation sheet. A topic in one language is printed in both.
+- A student who has all the credits is undecided if the limit is reached before it's known whether a
+  grade can count. A refusal at the limit may name competing areas that aren't part of the problem.
 - Any wrong row stops the whole run, even if `--student` names someone else. A result from before its
   student's birth is a wrong row, even if it's a failed attempt. A chosen student's birth or result
   from after the date of issue stops the run too. Equal dates are accepted.

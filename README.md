@@ -29,7 +29,17 @@ If no permitted placement has a final grade, as when all modules are recognized,
 | `--sheet-language en` | Calculation sheets in English, and not in German |
 
 The exit code is 0 if all graduate, 1 if some don't, 2 for wrong input and 3 if saving or printing
-fails. The papers are saved before anything is printed.
+fails. It's 4 in place of 0 or 1 if some are undecided. The papers are saved before anything is
+printed.
+
+## The limit on effort
+The work on one student is limited to 3 billion steps, which take about ten seconds. One search for a
+placement gets an eighth of that. Steps are counted and not timed, so the same files always give the
+same answer.
+
+A student who reaches the limit with nothing settled gets the line `ID NAME: undecided`, and no
+papers. That isn't a refusal, and everyone else's papers are written. A student who is already known
+to lack something is refused, with the reasons that were found so far.
 
 ## Students and results
 Both are CSV in UTF-8, with commas or semicolons. Dates are `2026-03-31` or `31.03.2026`.
@@ -122,8 +132,4 @@ Only tested:
   that's killed can leave unfinished papers beside it, in the hidden folder `.partial-tree-of-NAME`,
   until the next run with the same `--out`.
 
-A run for 3,000 students, with up to about 45 modules each, takes about a minute. The search for a
-valid placement has no limit. Of 25,000 drawn students with few credits to spare, none with up to
-eight areas of shared electives took more than about 2 seconds. With nine to twelve such areas, 13
-took over 10 seconds, and two of those had used about 1 GB after a minute and weren't done after 100
-seconds. To get the others' papers meanwhile, choose them with `--student`.
+A run for 3,000 students, with up to about 45 modules each, takes about a minute.

@@ -1,8 +1,10 @@
-// Finds a way to fill areas with a candidate's modules, whenever there is one.
+// Finds a way to fill areas with a candidate's modules. It returns none only if there is no way,
+// and fails if it can't tell with the effort that it's given.
 //
 // This is bin covering, so there's no quick way in general. The search tries each module in each
 // area that's still open, and turns back as soon as it can tell that the rest won't be enough.
 import ./candidate { Candidate }
+import ./effort { Effort }
 import ./placement { Placement }
 import ./supply { Elective, Supply }
 
@@ -20,15 +22,22 @@ type Search {
 
 // Fills the areas at these positions. Compulsory modules go to their areas, but a missing one is
 // for the caller to notice. `patience` changes which way is found, and never whether one is.
-pub fn fill(candidate: Candidate, places: [Size], patience: Size = usual_patience) -> Placement? {
-  fill_around(candidate, compulsory_only(candidate), places, patience, cap: none)
+pub fn fill(
+  candidate: Candidate,
+  places: [Size],
+  edit effort: Effort,
+  patience: Size = usual_patience,
+) -> Placement? {
+  fill_around(candidate, compulsory_only(candidate), places, patience, none, edit effort)
 }
 
-pub fn fill_all(candidate: Candidate) -> Placement? { fill(candidate, all_places(candidate)) }
+pub fn fill_all(candidate: Candidate, edit effort: Effort) -> Placement? {
+  fill(candidate, all_places(candidate), edit effort)
+}
 
 // Fills every area so that some grade counts toward the final grade. `fill_all` only misses that if
 // it can fill each area that has a weight with ungraded modules.
-pub fn fill_all_with_a_grade(candidate: Candidate) -> Placement? {
+pub fn fill_all_with_a_grade(candidate: Candidate, edit effort: Effort) -> Placement? {
   compulsory = compulsory_only(candidate)
   for place, area in candidate.regulations.areas {
     if area.weight == 0 { continue }
@@ -47,7 +56,8 @@ pub fn fill_all_with_a_grade(candidate: Candidate) -> Placement? {
 
       var start = copy compulsory
       start[module] = place
-      filled = fill_around(candidate, start, all_places(candidate), usual_patience, cap)
+      filled =
+        fill_around(candidate, start, all_places(candidate), usual_patience, cap, edit effort)
       if filled is not none { return filled }
     }
   }
@@ -71,6 +81,7 @@ fn fill_around(
   places: [Size],
   patience: Size,
   cap: Cap?,
+  edit effort: Effort,
 ) -> Placement? {
   areas = candidate.regulations.areas
   var needs = List.filled(areas.size, 0)
@@ -90,8 +101,11 @@ fn fill_around(
   // Giving the best grades to the heaviest areas first leads to a better final grade. But where
   // credits are tight, placing the largest modules first is far quicker, so that has the last word.
   by_size = electives.sorted_by(one => (-one.credits, one.places.size))
-  filled = try (search(electives, needs, cap, start, patience)
-    else search(by_size, needs, cap, start, none))
+  filled = try effort.for_one_search((edit share) => {
+    search(electives, needs, cap, start, patience, edit share)
+      else search(by_size, needs, cap, start, none, edit share)
+  })
+
   without_spare_modules(candidate, filled)
 }
 
@@ -101,13 +115,26 @@ fn search(
   cap: Cap?,
   start: Placement,
   patience: Size?,
+  edit effort: Effort,
 ) -> Placement? {
-  var state = Search { supply: Supply.new(electives, needs), patience, placement: start }
-  if state.fill_from(0, needs, cap) { state.placement } else { none }
+  var state = Search {
+    supply: Supply.new(electives, needs, edit effort),
+    patience,
+    placement: start,
+  }
+
+  if state.fill_from(0, needs, cap, edit effort) { state.placement } else { none }
 }
 
 // Meets these needs with the electives from `next` on, or leaves them all unplaced.
-fn Search.fill_from(edit self, next: Size, least_needs: [Int], cap: Cap?) -> Bool {
+fn Search.fill_from(
+  edit self,
+  next: Size,
+  least_needs: [Int],
+  cap: Cap?,
+  edit effort: Effort,
+) -> Bool {
+  effort.spend(20 + 6 * least_needs.size)
   needs = @supply.raised(next, least_needs) else return false
   if cap is some(most) and needs[most.place] > most.room { return false }
   if needs.all(need => need == 0) { return true }
@@ -116,22 +143,26 @@ fn Search.fill_from(edit self, next: Size, least_needs: [Int], cap: Cap?) -> Boo
   // A search with patience goes without this test. It would give up at another point, and so find
   // another placement, which can change the grade on papers that are issued again.
   if @patience is none and not @supply.has_enough_units(next, needs) { return false }
-  if @dead_ends.has((next, needs, cap)) or not @supply.might_meet(next, needs) { return false }
+  if @dead_ends.has((next, needs, cap)) or not @supply.might_meet(next, needs, edit effort) {
+    return false
+  }
 
   elective = copy @supply.electives[next]
   open = elective.places.filter(place => needs[place] > 0)
-  if open.is_empty() { return @fill_from(next + 1, needs, cap) }
+  if open.is_empty() { return @fill_from(next + 1, needs, cap, edit effort) }
   for place in open {
     var rest = copy needs
     rest[place] -= elective.credits
-    if @fill_from(next + 1, rest, cap?.after(elective, place)) {
+    if @fill_from(next + 1, rest, cap?.after(elective, place), edit effort) {
       @placement[elective.module] = place
       return true
     }
   }
 
   // Leaving a module out never helps if it can go to an open area that has no cap.
-  if open.all(place => cap?.place == place) and @fill_from(next + 1, needs, cap) { return true }
+  if open.all(place => cap?.place == place) and @fill_from(next + 1, needs, cap, edit effort) {
+    return true
+  }
 
   @dead_ends.add((next, needs, cap))
   false

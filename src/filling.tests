@@ -4,31 +4,35 @@ import ./grades { Credits, Grade }
 import ./regulations { Area, Surplus }
 import ./samples { area, candidate_in, graded, ungraded }
 
+fn filled(candidate: Candidate) -> Placement? {
+  var effort = Effort()
+  fill_all(candidate, edit effort)
+}
+
 test "a module is kept for the area that has nothing else" {
   candidate = candidate_in([area(6, "A B"), area(6, "A")], [graded("A", 6, 1), graded("B", 6, 2)])
-  expect fill_all(candidate) == [1, 0]
+  expect filled(candidate) == [1, 0]
 }
 
 test "enough credits in all aren't enough, if a module would have to be split" {
   areas = [area(6, "A B"), area(6, "A B")]
-  expect fill_all(candidate_in(areas, [graded("A", 9, 1), graded("B", 3, 2)])) is none
+  expect filled(candidate_in(areas, [graded("A", 9, 1), graded("B", 3, 2)])) is none
 }
 
 test "the one way to divide the credits is found" {
   attempts = [graded("A", 5, 1), graded("B", 6, 2), graded("C", 4, 3), graded("D", 7, 4)]
-  expect fill_all(candidate_in([area(12, "A B C D"), area(10, "A B C D")], attempts))
-    == [0, 1, 1, 0]
+  expect filled(candidate_in([area(12, "A B C D"), area(10, "A B C D")], attempts)) == [0, 1, 1, 0]
 }
 
 test "a module that a later one makes spare is taken out again" {
   attempts = [graded("A", 3, 1), graded("B", 6, 2)]
-  expect fill_all(candidate_in([area(6, "A B", :whole_modules)], attempts)) == [none, 0]
+  expect filled(candidate_in([area(6, "A B", :whole_modules)], attempts)) == [none, 0]
 }
 
 test "modules that are all alike are found to be too few, without trying every order" {
   attempts = List.filled_by(59, at => graded("M{at}", 5, 2))
   areas = List.filled(20, Area { ..area(12, ""), takes_any_module: true })
-  expect fill_all(candidate_in(areas, attempts)) is none
+  expect filled(candidate_in(areas, attempts)) is none
 }
 
 test "the search by size takes over when the search by grade gives up" {
@@ -36,13 +40,16 @@ test "the search by size takes over when the search by grade gives up" {
     [area(6, "A B C", :whole_modules)],
     [graded("A", 3, 1), graded("B", 3, 2), graded("C", 6, 3)],
   )
-  expect fill(candidate, [0]) == [0, 0, none]
-  expect fill(candidate, [0], patience: 0) == [none, none, 0]
+  var effort = Effort()
+  expect fill(candidate, [0], edit effort) == [0, 0, none]
+  expect fill(candidate, [0], edit effort, patience: 0) == [none, none, 0]
 }
 
 test "a grade counts if a tenth of a credit is left for it" {
   attempts = [ungraded("U", 6), ungraded("V", 5.9), graded("G", 3, 2)]
-  expect fill_all_with_a_grade(candidate_in([area(6, "U V G")], attempts)) == [none, 0, 0]
+  var effort = Effort()
+  expect fill_all_with_a_grade(candidate_in([area(6, "U V G")], attempts), edit effort)
+    == [none, 0, 0]
 }
 
 // After 4 or after 2, the first area needs another 6. But only 2 leaves room for 7.
@@ -53,7 +60,9 @@ test "a dead end is tried again with more room" {
     Elective { module: 2, credits: 6, places: [0, 1] },
     Elective { module: 3, credits: 7, places: [0] },
   ]
-  expect search(electives, [8, 6], Cap { place: 0, room: 10 }, [none, none, none, none], none)
+  cap = Cap { place: 0, room: 10 }
+  var effort = Effort()
+  expect search(electives, [8, 6], cap, [none, none, none, none], none, edit effort)
     == [none, 0, 1, 0]
 }
 
@@ -81,5 +90,5 @@ test "a placement that's known to exist is found at a real degree's size" (seed:
   }
 
   candidate = candidate_in(areas, attempts)
-  expect fill_all(candidate) is some(found) and placement.is_permitted(candidate, found)
+  expect filled(candidate) is some(found) and placement.is_permitted(candidate, found)
 }

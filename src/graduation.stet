@@ -3,6 +3,7 @@
 import time
 import ./calculation { Calculation, calculate }
 import ./candidate { Attempt, Candidate }
+import ./effort { Effort, usual_limit }
 import ./filling
 import ./formulas { is_calculation_of }
 import ./grades { Grade }
@@ -11,7 +12,7 @@ import ./placement { Placement, keeps_surplus_rules, meets_requirements }
 import ./regrouping { Groups }
 import ./regulations { is_rating_of }
 import ./shortfalls { Shortfall }
-import ./swaps { Alternative, Swap, gains_nothing }
+import ./swaps { Swap, gains_nothing }
 
 pub type Graduation {
   pub readonly candidate: Candidate,
@@ -32,40 +33,49 @@ pub type Graduation {
 
 pub type Decision = graduated(Graduation) | not_yet(Candidate, List<Shortfall>)
 
-pub fn decide(take candidate: Candidate) -> Decision {
-  claim identical(result.candidate(), old candidate)
-  claim if result is :not_yet(refused, reasons) {
-    every reason in reasons { reason.is_justified(refused) }
+// Fails if it reaches the limit with nothing settled, which is no reason to refuse anyone.
+pub fn decide(take candidate: Candidate, limit: Size = usual_limit) -> Decision {
+  claim if succeeds { identical(result.candidate(), old candidate) }
+  claim if succeeds and result is :not_yet(refused, reasons) {
+    not reasons.is_empty() and every reason in reasons { reason.is_justified(refused) }
   }
 
-  unmet = shortfalls.find(candidate)
+  var effort = Effort(limit)
+  unmet = shortfalls.find(candidate, edit effort)
   if not unmet.is_empty() { return :not_yet(candidate, unmet) }
 
-  var start = filling.fill_all(candidate) else panic("nothing is unmet, so there's a placement")
+  var start = filling.fill_all(candidate, edit effort) else panic("no shortfall was found")
   if calculate(candidate, start).final is none {
-    start = filling.fill_all_with_a_grade(candidate) else start
+    start = filling.fill_all_with_a_grade(candidate, edit effort) else start
   }
 
-  best = optimize(candidate, start)
-  :graduated(Graduation { candidate, placement: best.placement, calculation: best.calculation })
+  :graduated(optimize(candidate, start, edit effort))
 }
 
 // Takes turns at swapping and regrouping, and ends with swapping.
-fn optimize(candidate: Candidate, take start: Placement) -> Alternative {
-  claim result.is_sound(candidate) and result.calculation == calculate(candidate, result.placement)
-  claim every swap: Swap {
-    gains_nothing(candidate, result.placement, result.calculation, swap)
-  }
+fn optimize(candidate: Candidate, start: Placement, edit effort: Effort) -> Graduation {
+  claim if succeeds { identical(result.candidate, candidate) }
 
-  groups = Groups.new(candidate)
+  var best = after_swaps(candidate, start, edit effort)
+
+  // Only swaps are promised, so from here on the limit just ends the search.
+  groups = Groups.new(candidate, edit effort) catch _ { return best }
   loop {
-    if not placement.is_permitted(candidate, start) { panic("a search broke the regulations") }
-    best = swaps.improve(candidate, start)
     final = best.calculation.final else return best
-    start = groups.propose(final.mean) else return best
-    proposed = calculate(candidate, start).final else return best
+    proposal = groups.propose(final.mean, edit effort) catch _ { return best }
+    regrouped = proposal else return best
+    proposed = calculate(candidate, regrouped).final else return best
     if not proposed.mean.is_below(final.mean) { return best }
+    best = after_swaps(candidate, regrouped, edit effort) catch _ { return best }
   }
+}
+
+fn after_swaps(candidate: Candidate, start: Placement, edit effort: Effort) -> Graduation {
+  claim if succeeds { identical(result.candidate, candidate) }
+
+  if not placement.is_permitted(candidate, start) { panic("a search broke the regulations") }
+  best = swaps.improve(candidate, start, edit effort)
+  Graduation { candidate, placement: best.placement, calculation: best.calculation }
 }
 
 // Says that some of this passed module's credits count toward the degree.

@@ -37,7 +37,8 @@ test "a large module moves to make room for two small ones, which no single swap
   attempts = [graded("A", 6, 1), graded("B", 3, 2), graded("C", 3, 2), graded("D", 6, 4)]
   areas = [area(6, "A B C", :whole_modules), area(6, "A D", :whole_modules)]
   candidate = candidate_in(areas, attempts)
-  expect swaps.improve(candidate, [0, none, none, 1]).calculation.final?.rounded == 2.5
+  var effort = Effort()
+  expect swaps.improve(candidate, [0, none, none, 1], edit effort).calculation.final?.rounded == 2.5
   expect decide(candidate) is :graduated(found) and found.grade() == 1.5
 }
 
@@ -222,6 +223,43 @@ test "they agree when only one or two modules have a grade" {
     for edit attempt in mostly_ungraded[1 + seed % 2..] { attempt.outcome = :recognized }
     expect_agreement((rules, mostly_ungraded))
   }
+}
+
+test "a student who is known to lack something is refused, with no effort to spend" {
+  areas = [area(6, "A"), area(6, "B")]
+  expect decide(candidate_in(areas, [graded("A", 6, 1)]), limit: 0)
+    is :not_yet(_, [:too_few_credits(1)])
+  expect decide(candidate_in(areas[..1], [graded("A", 6, 1)]), limit: 0) fails _
+}
+
+test "at any limit, a student is undecided or else rightly decided" {
+  set_time_limit(120s)
+  var undecided = 0, graduates = 0
+  for seed in 0..200 {
+    (rules, drawn) = draw_case(u64(seed))
+    var attempts = copy drawn
+    if seed % 2 == 0 {
+      for edit attempt in attempts[1..] { attempt.outcome = :recognized }
+    }
+
+    candidate = Candidate.new(Frozen.of(rules), attempts)
+    model = Model { rules, passed: candidate.passed }
+    permitted = model.permitted_placements()
+    for doubling in 0..8 {
+      decision = decide(candidate, limit: 2000 << doubling) catch _ {
+        undecided += 1
+        continue
+      }
+
+      expect (decision is :not_yet(_, _)) == permitted.is_empty()
+      if decision is :graduated(found) {
+        graduates += 1
+        expect (found.grade() is none) == permitted.all(places => model.grade(places) is none)
+      }
+    }
+  }
+
+  expect undecided >= 100 and graduates >= 100
 }
 
 test "the order of the results makes no difference" (seed: u64) {

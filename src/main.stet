@@ -7,7 +7,8 @@ import system
 import time
 import zone
 import ./candidate { Candidate }
-import ./graduation
+import ./effort { Exhausted }
+import ./graduation { Decision }
 import ./language { Language }
 import ./papers/folder { Case }
 import ./regulations { Invalid, Regulations }
@@ -25,8 +26,8 @@ claim never uses files except [
 claim before file_trees.save_tree_with(_, options, _) { not options.replace_target }
 
 // Places each student's modules, calculates their grades, and writes their graduation papers.
-// Exits with 0 if all graduate, 1 if some don't, 2 for wrong input and 3 if saving or printing
-// fails.
+// Exits with 0 if all graduate, 1 if some don't, 2 for wrong input, 3 if saving or printing
+// fails, and 4 if some are undecided.
 data Options {
   students: cli.File,  // the students, as CSV
   results: cli.File,  // their results, as CSV
@@ -121,7 +122,8 @@ fn save(out: cli.File, cases: [Case], issued: time.Date, sheet_language: Languag
 
 fn summary(case: Case) -> List<Text> {
   person = case.person
-  match case.decision {
+  decision = case.decision else return ["{person.id} {person.name}: undecided"]
+  match decision {
     :graduated(graduation) => {
       places = graduation.candidate.regulations.rounding.places
       outcome = if graduation.grade() is some(grade) and graduation.rating() is some(rating) {
@@ -161,12 +163,14 @@ fn run(options: Options) -> u8 {
   var cases = List<Case>()
   for _, student in all {
     candidate = Candidate.new(student.regulations, student.attempts)
-    cases.push(Case { person: student.person, decision: graduation.decide(candidate) })
+    decision: Decision? = graduation.decide(candidate) catch Exhausted {} { none }
+    cases.push(Case { person: student.person, decision })
   }
 
   if options.out is some(out) { save(out, cases, issued, options.sheet_language) }
   print_summaries(cases)
-  if cases.all(case => case.decision is :graduated(_)) { 0 } else { 1 }
+  if cases.any(case => case.decision is none) { return 4 }
+  if cases.all(case => case.decision is some(:graduated(_))) { 0 } else { 1 }
 }
 
 fn main() -> u8 {

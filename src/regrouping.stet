@@ -6,6 +6,7 @@
 // and not in time, so the same results always give the same papers.
 import ./calculation
 import ./candidate { Candidate }
+import ./effort { Effort }
 import ./filling
 import ./fraction { Fraction }
 import ./placement { Placement }
@@ -19,11 +20,12 @@ data Group { modules: List<Size>, grade: F64, weight: F64 }
 // Holds each area's groups.
 pub type Groups { by_area: List<List<Group>>, compulsory: Placement }
 
-pub fn Groups.new(candidate: Candidate) -> Groups {
+pub fn Groups.new(candidate: Candidate, edit effort: Effort) -> Groups {
   compulsory = filling.compulsory_only(candidate)
   by_area = List.filled_by(candidate.regulations.areas.size, place => {
     var listing = Listing { place, placement: compulsory }
     listing.extend(candidate, 0)
+    effort.spend(listing.steps * candidate.passed.size + 150 * listing.groups.size)
     listing.groups
   })
 
@@ -78,7 +80,8 @@ fn estimate(grade: Fraction) -> F64 { F64(grade.scaled(1_000_000_000, :cut)) / 1
 data Choice { cost: F64, modules: List<Size> }
 
 // Returns a placement that seems to have a lower final mean than this one.
-pub fn Groups.propose(self, mean: Fraction) -> Placement? {
+pub fn Groups.propose(self, mean: Fraction, edit effort: Effort) -> Placement? {
+  effort.spend(30 * @by_area.sum(groups => groups.size))
   target = estimate(mean)
   choices = @by_area.map(groups => {
     groups
@@ -93,6 +96,7 @@ pub fn Groups.propose(self, mean: Fraction) -> Placement? {
 
   var picking = Picking { least_from, placement: @compulsory }
   picking.pick(choices, 0, 0)
+  effort.spend(picking.steps)
   picking.best
 }
 

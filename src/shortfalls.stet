@@ -2,6 +2,7 @@
 part proofs/shortfalls
 
 import ./candidate { Candidate }
+import ./effort { Effort }
 import ./filling
 import ./grades { Credits }
 import ./language { Language }
@@ -40,8 +41,9 @@ pub spec fn Shortfall.is_lacking(self, candidate: Candidate) -> Bool {
   }
 }
 
-// Returns nothing just if the candidate's modules can meet every requirement.
-pub fn find(candidate: Candidate) -> List<Shortfall> {
+// Returns nothing just if the candidate's modules can meet every requirement, unless the effort
+// doesn't suffice to tell. Then it returns the reasons that it has found.
+pub fn find(candidate: Candidate, edit effort: Effort) -> List<Shortfall> {
   claim every shortfall in result { shortfall.is_justified(candidate) }
 
   var found = List<Shortfall>(), others = List<Size>()
@@ -51,8 +53,8 @@ pub fn find(candidate: Candidate) -> List<Shortfall> {
     found += own
   }
 
-  if filling.fill(candidate, others) is none {
-    found.push(:competing(fewest_competing(candidate, others)))
+  if are_known_to_compete(candidate, others, edit effort) {
+    found.push(:competing(fewest_competing(candidate, others, edit effort)))
   }
 
   found
@@ -88,12 +90,18 @@ fn of_area(candidate: Candidate, place: Size) -> List<Shortfall> {
   found
 }
 
-// Narrows areas that can't all be filled to a group in which each one is part of the problem.
-fn fewest_competing(candidate: Candidate, places: [Size]) -> List<Size> {
+fn are_known_to_compete(candidate: Candidate, places: [Size], edit effort: Effort) -> Bool {
+  filled = filling.fill(candidate, places, edit effort) catch _ { return false }
+  filled is none
+}
+
+// Narrows areas that can't all be filled to a group in which each one is part of the problem. An
+// area stays in the group if the effort doesn't suffice to tell.
+fn fewest_competing(candidate: Candidate, places: [Size], edit effort: Effort) -> List<Size> {
   var group = copy places
   for place in places {
     rest = group.filter(other => other != place)
-    if filling.fill(candidate, rest) is none { group = rest }
+    if are_known_to_compete(candidate, rest, edit effort) { group = rest }
   }
 
   group

@@ -1,14 +1,20 @@
 import random
 import ./candidate { Attempt }
+import ./effort { usual_limit }
 import ./grades { Grade }
 import ./regulations { Area, Surplus }
 import ./samples { area, candidate_in, graded }
 
-fn described(candidate: Candidate) -> List<Text> {
-  find(candidate).map(shortfall => shortfall.describe(candidate, :en))
+fn reasons(candidate: Candidate, limit: Size = usual_limit) -> List<Shortfall> {
+  var effort = Effort(limit)
+  find(candidate, edit effort)
 }
 
-expect find(candidate_in([area(6, "A")], [graded("A", 6, 4)])).is_empty()
+fn described(candidate: Candidate) -> List<Text> {
+  reasons(candidate).map(shortfall => shortfall.describe(candidate, :en))
+}
+
+expect reasons(candidate_in([area(6, "A")], [graded("A", 6, 4)])).is_empty()
 
 test "electives don't make up for a compulsory module" {
   elective = graded("A", 12, 1)
@@ -28,7 +34,7 @@ test "a compulsory module is no use to an area that takes any module" {
     Area { ..area(6, ""), compulsory: ["C"] },
     Area { ..area(6, ""), takes_any_module: true },
   ]
-  expect find(candidate_in(areas, [graded("C", 6, 1)])) == [:too_few_credits(1)]
+  expect reasons(candidate_in(areas, [graded("C", 6, 1)])) == [:too_few_credits(1)]
 }
 
 test "only the areas that compete for a module are named" {
@@ -94,10 +100,11 @@ fn expect_true_reasons(seed: u64) -> Bool {
   candidate = draw_tight_case(seed)
   all: List<Size> = [0, 1, 2, 3]
   is_possible = could_fill(candidate, all)
-  found = find(candidate)
+  found = reasons(candidate)
   expect found.is_empty() == is_possible
   for patience in [0, 3, 200] {
-    filled = filling.fill(candidate, all, patience)
+    var effort = Effort()
+    filled = filling.fill(candidate, all, edit effort, patience)
     expect (filled is some(chosen) and placement.is_permitted(candidate, chosen)) == is_possible
   }
 
@@ -123,4 +130,22 @@ test "that holds for the first 200 cases too, which go both ways" {
   }
 
   expect 50 <= possible <= 150
+}
+
+test "whenever the limit is reached, the reasons that were found so far are true" {
+  set_time_limit(120s)
+  var cut_short = 0
+  for seed in 0..40 {
+    candidate = draw_tight_case(u64(seed))
+    all = reasons(candidate)
+    for limit in [0, 20_000, 40_000, 80_000, 160_000] {
+      found = reasons(candidate, limit)
+      if found != all { cut_short += 1 }
+      expect found.filter(one => one is not :competing(_))
+        == all.filter(one => one is not :competing(_))
+      if found.last() is some(:competing(places)) { expect not could_fill(candidate, places) }
+    }
+  }
+
+  expect cut_short >= 20
 }

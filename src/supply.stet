@@ -2,6 +2,7 @@
 //
 // Here all credits are in tenths. `needs` has what each area still lacks, and the electives that
 // are left are those from position `next` on.
+import ./effort { Effort }
 import ./sharing { Offer }
 
 // A module that isn't compulsory.
@@ -27,11 +28,15 @@ pub type Supply {
   largest_first: List<List<Size>>,
 }
 
-pub fn Supply.new(electives: [Elective], needs: [Int]) -> Supply {
+pub fn Supply.new(electives: [Elective], needs: [Int], edit effort: Effort) -> Supply {
+  effort.spend(electives.size * (electives.size + 30 * needs.size))
   by_size = List.filled_by(electives.size, at => Size(at)).sorted_by(at => -electives[at].credits)
   Supply {
     electives,
-    totals: List.filled_by(needs.size, place => reachable_totals(electives, place, needs[place])),
+    totals: List.filled_by(
+      needs.size,
+      place => reachable_totals(electives, place, needs[place], edit effort),
+    ),
     unit_counts: List.filled_by(electives.size + 1, next => {
       units.map(unit => electives[next..].sum(elective => elective.credits.ceil_div(unit)))
     }),
@@ -43,7 +48,12 @@ pub fn Supply.new(electives: [Elective], needs: [Int]) -> Supply {
   }
 }
 
-fn reachable_totals(electives: [Elective], place: Size, need: Int) -> List<List<Int>> {
+fn reachable_totals(
+  electives: [Elective],
+  place: Size,
+  need: Int,
+  edit effort: Effort,
+) -> List<List<Int>> {
   var all = List<List<Int>>(), totals: List<Int> = [0]
   all.push(totals)
   for elective in reverse electives {
@@ -53,6 +63,7 @@ fn reachable_totals(electives: [Elective], place: Size, need: Int) -> List<List<
       totals.dedup()
     }
 
+    effort.spend(4 * totals.size)
     all.push(totals)
   }
 
@@ -79,7 +90,8 @@ pub fn Supply.has_enough_units(self, next: Size, needs: [Int]) -> Bool {
 }
 
 // Returns false only if the needs can't be met: there are too few credits, or too few modules.
-pub fn Supply.might_meet(self, next: Size, needs: [Int]) -> Bool {
+pub fn Supply.might_meet(self, next: Size, needs: [Int], edit effort: Effort) -> Bool {
+  effort.spend((@electives.size - next + 10) * (needs.size + 2))
   if not sharing.can_meet(@credits[next..], needs) { return false }
   counts = List.filled_by(needs.size, place => @fewest_modules(next, place, needs[place]))
   sharing.can_meet(@modules[next..], counts)
@@ -99,7 +111,8 @@ fn Supply.fewest_modules(self, next: Size, place: Size, need: Int) -> Int {
 
 test "credits that add up can still be too few units" {
   electives = [30, 50, 60].map(credits => Elective { module: 0, credits, places: [0, 1] })
-  supply = Supply.new(electives, [70, 70])
+  var effort = Effort()
+  supply = Supply.new(electives, [70, 70], edit effort)
   expect supply.has_enough_units(0, [60, 80]) and not supply.has_enough_units(0, [70, 70])
 }
 
@@ -110,7 +123,8 @@ test "needs that the electives meet exactly pass every test" (drawn: List<(Tenth
   electives = drawn.map(((credits, _)) => Elective { module: 0, credits, places: [0, 1, 2] })
   var needs = [0; 3]
   for (credits, place) in drawn { needs[place] += credits }
-  supply = Supply.new(electives, needs)
-  expect supply.has_enough_units(0, needs) and supply.might_meet(0, needs)
+  var effort = Effort()
+  supply = Supply.new(electives, needs, edit effort)
+  expect supply.has_enough_units(0, needs) and supply.might_meet(0, needs, edit effort)
   expect supply.raised(0, needs) == needs.map(need => need)
 }

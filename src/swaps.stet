@@ -1,6 +1,7 @@
 // Improves a placement by swapping modules, until no swap helps.
 import ./calculation { Calculation, calculate }
 import ./candidate { Candidate }
+import ./effort { Effort }
 import ./formulas { is_calculation_of }
 import ./fraction { Fraction }
 import ./placement { Placement, is_permitted, keeps_surplus_rules, meets_requirements }
@@ -126,34 +127,43 @@ fn swaps_of(placement: Placement, area_count: Size, module: Size) -> List<Swap> 
   trades + moves
 }
 
-pub fn improve(candidate: Candidate, start: Placement) -> Alternative {
+pub fn improve(candidate: Candidate, start: Placement, edit effort: Effort) -> Alternative {
   proved require meets_requirements(candidate, start) and keeps_surplus_rules(candidate, start)
-  claim result.is_sound(candidate)
-  claim result.calculation == calculate(candidate, result.placement)
-  claim every swap: Swap {
-    gains_nothing(candidate, result.placement, result.calculation, swap)
+  claim if succeeds {
+    result.is_sound(candidate) and result.calculation == calculate(candidate, result.placement)
+  }
+
+  claim if succeeds {
+    every swap: Swap {
+      gains_nothing(candidate, result.placement, result.calculation, swap)
+    }
   }
 
   // This ends, since each round finds a strictly better one of finitely many placements.
   var current = Alternative { placement: start, calculation: calculate(candidate, start) }
-  loop { current = best_swap(candidate, current) else return current }
+  loop {
+    current = best_swap(candidate, current, edit effort) else return current
+  }
 }
 
 // Returns the best that one swap leads to, or none if no swap is an improvement.
-fn best_swap(candidate: Candidate, current: Alternative) -> Alternative? {
+fn best_swap(candidate: Candidate, current: Alternative, edit effort: Effort) -> Alternative? {
   proved require calculate(candidate, current.placement) == current.calculation
-  claim if result is some(found) {
+  claim if succeeds and result is some(found) {
     found.is_sound(candidate) and found.calculation == calculate(candidate, found.placement)
   }
 
-  claim if result is none {
+  claim if succeeds and result is none {
     every swap: Swap {
       gains_nothing(candidate, current.placement, current.calculation, swap)
     }
   }
 
   var best: Alternative? = none
-  swaps = all_swaps(current.placement, candidate.regulations.areas.size)
+  modules = candidate.passed.size
+  areas = candidate.regulations.areas.size
+  effort.spend(modules * modules / 4)
+  swaps = all_swaps(current.placement, areas)
   for at, swap in swaps {
     invariant if best is none {
       every tried in swaps[..at] {
@@ -161,7 +171,9 @@ fn best_swap(candidate: Candidate, current: Alternative) -> Alternative? {
       }
     }
 
+    effort.spend(50 + 2 * modules)
     other = try_swap(candidate, current.placement, swap) else continue
+    effort.spend(areas * (100 + modules))
     if other.is_better_than(best else current) { best = other }
   }
 

@@ -2,12 +2,17 @@ import ./grades { Rounding }
 import ./regulations { Area }
 import ./samples { area, candidate_in, graded, ungraded }
 
+fn improved(candidate: Candidate, start: Placement) -> Alternative {
+  var effort = Effort()
+  improve(candidate, start, edit effort)
+}
+
 test "the better module goes to the heavier area" {
   candidate = candidate_in(
     [area(6, "A B"), area(6, "A B", weight: 3)],
     [graded("A", 6, 1), graded("B", 6, 3)],
   )
-  best = improve(candidate, [0, 1])
+  best = improved(candidate, [0, 1])
   expect best.placement == [1, 0] and best.calculation.final?.rounded == 1.5
 }
 
@@ -16,7 +21,7 @@ test "an extra module counts if it helps, and not if it harms" {
     [area(6, "A B", :extra_modules), area(6, "C D", :extra_modules)],
     [graded("A", 6, 1), graded("C", 6, 2), graded("B", 6, 3), graded("D", 6, 4)],
   )
-  expect improve(candidate, [none, none, 0, 1]).placement == [0, 1, none, none]
+  expect improved(candidate, [none, none, 0, 1]).placement == [0, 1, none, none]
 }
 
 test "two swaps are made that only pass a cut together" {
@@ -25,15 +30,15 @@ test "two swaps are made that only pass a cut together" {
     [Area { ..area(12, "A B C D", :whole_modules), rounding }],
     [graded("A", 6, 1.96), graded("B", 6, 1.96), graded("C", 6, 2.09), graded("D", 6, 2.09)],
   )
-  expect improve(candidate, [none, none, 0, 0]).calculation.final?.rounded == 1.9
+  expect improved(candidate, [none, none, 0, 0]).calculation.final?.rounded == 1.9
 }
 
 test "a module whose credits are all cut is left as an additional one" {
   candidate = candidate_in([area(6, "A B")], [graded("A", 6, 1), graded("B", 6, 3)])
-  expect improve(candidate, [0, 0]).placement == [0, none]
+  expect improved(candidate, [0, 0]).placement == [0, none]
 }
 
 test "any final grade is better than none" {
   candidate = candidate_in([area(6, "U A")], [ungraded("U", 6), graded("A", 6, 4)])
-  expect improve(candidate, [0, none]).placement == [none, 0]
+  expect improved(candidate, [0, none]).placement == [none, 0]
 }

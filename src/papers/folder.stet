@@ -14,18 +14,24 @@ import ./certificate
 import ./page { Page }
 import ./transcript
 
-pub data Case { person: Person, decision: Decision }
+// A student who is undecided has no decision, and gets no papers.
+pub data Case { person: Person, decision: Decision? }
 
 // Returns a student's papers, with their file names.
-fn papers(case: Case, issued: time.Date, sheet_language: Language) -> List<(Text, Html)> {
-  sheet_page = Page { person: case.person, language: sheet_language, issued }
+fn papers(
+  person: Person,
+  decision: Decision,
+  issued: time.Date,
+  sheet_language: Language,
+) -> List<(Text, Html)> {
+  sheet_page = Page { person, language: sheet_language, issued }
   var all: List<(Text, Html)> = [
-    ("calculation.html", calculation_sheet.write(sheet_page, case.decision)),
+    ("calculation.html", calculation_sheet.write(sheet_page, decision)),
   ]
   for language in Language.all {
-    page = Page { person: case.person, language, issued }
-    all.push(("transcript-{language.name}.html", transcript.write(page, case.decision)))
-    if case.decision is :graduated(graduation) {
+    page = Page { person, language, issued }
+    all.push(("transcript-{language.name}.html", transcript.write(page, decision)))
+    if decision is :graduated(graduation) {
       all.push(("certificate-{language.name}.html", certificate.write(page, graduation)))
     }
   }
@@ -43,8 +49,9 @@ pub fn save(folder: Path, cases: [Case], issued: time.Date, sheet_language: Lang
 
   file_trees.save_tree_with(folder, options, tree => {
     for case in cases {
+      decision = case.decision else continue
       tree.add_folder(case.person.id)
-      for (name, paper) in papers(case, issued, sheet_language) {
+      for (name, paper) in papers(case.person, decision, issued, sheet_language) {
         tree.add_file("{case.person.id}/{name}", fill: add => add(paper.text()))
       }
     }
