@@ -225,6 +225,57 @@ test "a student with all the credits graduates, even if no grade can count" with
   })
 }
 
+// The student has passed E1 with 2.3 and MA with 1.3 by 31 March 2025, and these modules later.
+fn write_late_passes(elective_area: Str, later: [Text]) {
+  write_degree(
+    [(6, elective_area), (30, `"compulsory": ["MA"]`)],
+    [("E1", 6), ("E2", 6), ("E3", 6), ("S1", 3), ("S2", 3), ("MA", 30)],
+    ["101,E1,2.3,2025-02-10", "101,MA,1.3,2025-03-31"] + later.map(row => "101,{row}"),
+  )
+}
+
+fn expect_degree(grade: Str, on_de: Str, on_en: Str, additional: [Str]) {
+  expect run_command("{inputs} --out out")
+    == CommandResult { stdout: "101 Student 101: graduates with {grade} (very good)\n" }
+  expect paper("101/certificate-de").contains("am {on_de} ")
+  expect paper("101/certificate-en").contains("on {on_en} ")
+  for (name, heading) in [
+    ("transcript-de", "<h2>Zusatzmodule"),
+    ("transcript-en", "<h2>Additional modules"),
+    ("calculation", "<h2>Zusatzmodule"),
+  ] {
+    text = paper("101/{name}")
+    listed = text.cut_text(heading).1 else ""
+    ids: List<Str> = ["E1", "E2", "E3", "S1", "S2", "MA"]
+    expect ids.filter(id => listed.contains("({id})")) == additional
+  }
+}
+
+test "a spare module that leaves the grade as it was leaves the date too" with scenarios {
+  with_tool(() => {
+    write_late_passes(`"electives": ["E1", "E2", "E3"], "surplus": "cut"`, ["E2,2.0,2026-09-15"])
+    expect_degree("1.4", "31. März 2025", "31 March 2025", ["E2"])
+  })
+}
+
+test "the date moves to the pass that improves the grade, and no further" with scenarios {
+  with_tool(() => {
+    write_late_passes(`"electives": ["E1", "E2", "E3"], "surplus": "cut"`, [
+      "E2,1.7,2026-02-16", "E3,1.3,2026-09-15",
+    ])
+    expect_degree("1.3", "16. Februar 2026", "16 February 2026", ["E1", "E3"])
+  })
+}
+
+test "two small modules don't take a large one's place for the same grade" with scenarios {
+  with_tool(() => {
+    write_late_passes(`"electives": ["E1", "S1", "S2"], "surplus": "whole_modules"`, [
+      "S1,2.0,2026-09-15", "S2,2.0,2026-09-15",
+    ])
+    expect_degree("1.4", "31. März 2025", "31 March 2025", ["S1", "S2"])
+  })
+}
+
 test "whatever fails, all of the papers are there or none" with scenarios {
   set_time_limit(120s)
   with_tool(() => check_all_or_nothing("{inputs} --student 4100101 --out out"))
