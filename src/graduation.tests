@@ -225,6 +225,51 @@ test "they agree when only one or two modules have a grade" {
   }
 }
 
+// Decides the student anew after each of six days. Returns how often a graduate passed more
+// modules.
+fn expect_no_harm_from_later_passes(seed: u64) -> Int {
+  (rules, drawn) = draw_case(seed)
+  var rng = random.new(~seed), attempts = copy drawn
+  for edit attempt in attempts {
+    attempt.date = day(1 + rng.below(6))
+    if seed % 3 == 0 and rng.below(3) > 0 { attempt.outcome = :recognized }
+  }
+
+  var earlier: Graduation? = none, compared = 0
+  for today in 1..=6 {
+    if not attempts.any(attempt => attempt.date == day(today)) { continue }
+    so_far = attempts.filter(attempt => attempt.date <= day(today))
+    expect_agreement((rules, so_far))
+    :graduated(now) = decide(Candidate.new(Frozen.of(rules), so_far)) else continue
+    if earlier is some(then) {
+      compared += 1
+      if now.grade() == then.grade() {
+        expect now.completed_on() == then.completed_on()
+        expect now.counted_modules() == then.counted_modules()
+        expect now.additional_modules().size
+          == now.candidate.passed.size - then.counted_modules().size
+      } else {
+        expect (now.grade() else 5) < (then.grade() else 5)
+      }
+    }
+
+    earlier = now
+  }
+
+  compared
+}
+
+test "later passes improve the grade, or are additional and change nothing" (seed: u64) {
+  _ = expect_no_harm_from_later_passes(seed)
+}
+
+test "they do so in the first 1,000 cases too" {
+  set_time_limit(120s)
+  var compared = 0
+  for seed in 0..1000 { compared += expect_no_harm_from_later_passes(u64(seed)) }
+  expect compared >= 300
+}
+
 test "a student who is known to lack something is refused, with no effort to spend" {
   areas = [area(6, "A"), area(6, "B")]
   expect decide(candidate_in(areas, [graded("A", 6, 1)]), limit: 0)

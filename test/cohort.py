@@ -3,7 +3,8 @@
 
 The placement is read back from the English transcript. The requirements, the grades and every single
 swap are then worked out again, with Python's fractions, and so are the rating, the degree's date and
-the rows of each paper's tables of results. To time more students, pass a count.
+the rows of each paper's tables of results. A second run, without each graduate's last passes, shows
+that those did no harm. To time more students, pass a count.
 """
 import datetime
 import itertools
@@ -241,15 +242,20 @@ def audit_interim(student, expected):
     assert rows(read(f"out/{student}/transcript-{expected.language}.html")) == listed, student
 
 
-def audit(student, rules, grades, dates):
+def read_places(folder, student):
     places, place = {}, None
     pattern = r">Area (\d+)<|>(Additional) modules|\(([CE]\d+)\)"
-    for area, additional, module in re.findall(pattern, read(f"out/{student}/transcript-en.html")):
+    for area, additional, module in re.findall(pattern, read(f"{folder}/{student}/transcript-en.html")):
         if module:
             assert module not in places, f"{student}: {module} counts twice"
             places[module] = place
         else:
             place = None if additional else int(area)
+    return places
+
+
+def audit(student, rules, grades, dates):
+    places = read_places("out", student)
     assert places.keys() == grades.keys(), f"{student}: a module is missing"
 
     grade = final_grade(rules, grades, places)
@@ -312,3 +318,24 @@ for student, (rules, grades) in cohort.items():
     set_aside = read(f"out/{student}/calculation.html").partition("Nicht gewertete Versuche")[2]
     german = Expected("de", rules, grades, dates)
     assert sorted(rows(set_aside)) == sorted(german.attempt(*other) for other in others), student
+
+# Each graduate's results now end before one of their last four passes.
+earlier = {}
+for student in graduates:
+    dates = histories[student][0]
+    end = history_rng.choice(sorted(dates.values())[-4:])
+    earlier[student] = {m: grade for m, grade in cohort[student][1].items() if dates[m] < end}
+with open("results.csv", "w") as results:
+    results.write("student,module,grade,date\n")
+    kept = [attempt for attempt in attempts if attempt[1] in earlier.get(attempt[0], {})]
+    results.writelines(",".join(map(str, attempt)) + "\n" for attempt in kept)
+
+run = subprocess.run(command + ["--out", "earlier", "--date", "2026-10-15"], capture_output=True, text=True)
+assert (run.returncode, run.stderr) == (1, ""), run.stderr
+early_graduates = re.findall(r"^(s\d+) Name of \1: graduates", run.stdout, re.MULTILINE)
+assert len(early_graduates) > STUDENTS / 10, len(early_graduates)
+for student in early_graduates:
+    rules, grades = cohort[student]
+    then, now = read_places("earlier", student), read_places("out", student)
+    if not final_grade(rules, grades, now) < final_grade(rules, earlier[student], then):
+        assert now == dict.fromkeys(grades) | then, f"{student}: later passes count for no gain"
