@@ -1,22 +1,16 @@
 # Notes
 
 ## Open questions
-- **What is a "permitted swap"?** Taken to be: two modules trade places, or one module moves alone,
-  and the requirements and surplus rules still hold afterwards. Being left over as an additional
-  module is a place too. The program also looks for larger rearrangements, but doesn't promise them.
-- **Is "no better single swap" enough?** Taken to be yes, as the spec says. But a student with many
-  electives that fit several areas often has a better placement than the one that's chosen. In the
-  test cohort, a search that took 20 times as long found one for 58 of 173 graduates, by up to 0.23,
-  which can change the rating. The alternative is a full search, whose time has no bound.
-- **May a student choose a placement?** Taken to be no: the program always chooses.
-- **May the degree's date depend on the placement?** Taken to be yes: it's the date of the last result
-  that counts, and the placement is chosen for the grade alone. So a late module that improves the
-  grade also moves the date, and among equally good placements the earliest date isn't sought. A
-  student who was done in March 2025, and passes a spare module with the same grade in September 2026,
-  can get the later date for no gain. The alternative is to break such ties by date.
-- **Are three rules for surplus credits enough?** Areas within areas, a most for an area's credits,
-  modules that exclude each other, and dropping the worst grades of the whole degree can't be
-  described yet.
+- **Which results are "up to some day" if a module was passed twice?** Taken to be the passes that
+  count in the end. Under `best`, an improved module so has the date of its second pass, and is a
+  later pass like any other. If a spare module from before that gives the same grade, it counts
+  instead, with its earlier date. The alternative is to keep the improved module, and its later date.
+- **What gives way where the limit can't cover every day?** Rule 8 needs each day's results to be
+  decided as they would have been on that day, and all days share the limit. Taken to be that the rule
+  and the limit hold. So a day whose search is too hard counts as earning nothing, and the degree
+  gets a later day's date. After 12 such days, only easy searches succeed. A student with a hundred
+  modules on separate days may get a worse grade than if all were of one day, and one with several
+  hundred may be undecided. The alternative is a limit for each day, which can add up to minutes.
 
 ## Rules that must always hold
 1. No module counts twice.
@@ -27,15 +21,21 @@
 5. No single permitted swap of modules would give the student a better final grade.
 6. A student's papers agree with each other, in both languages.
 7. Papers that were written earlier are never overwritten, or mixed with new ones.
+8. Passing a further module later never worsens a graduate's final grade, and moves the degree's date
+   only if it improves that grade.
 
 ## Other rules
+- In a swap, two modules trade places or one moves alone, and the requirements and surplus rules still
+  hold afterwards. Being an additional module is a place too. The program also looks for larger
+  rearrangements, but doesn't promise the best placement. A student can't choose one.
 - A module is never split between areas, and credits that are cut don't count anywhere else.
 - An area may hold only ungraded modules. It then has no grade, and the final grade is the mean of
   the other areas. So an ungraded module takes the place of a bad grade wherever the regulations let
   it, but any final grade counts as better than none.
 - Under `cut`, compulsory modules count first, then ungraded electives, then grades from the best on.
   Of two electives with the same grade, the one whose id sorts later is cut first.
-- Among placements with the same final grade, the lower exact mean wins, and then fewer modules.
+- Among placements with the same printed final grade, the one that was earned first is kept, and later
+  passes are additional. After that, the lower exact mean wins, and then fewer modules.
 - Of two passes on one day, the better counts, and of two with the same grade, the earlier. A pass
   with a grade is better than one without.
 - The degree's date is that of the last result that counts. A rating goes by the rounded final grade.
@@ -52,6 +52,8 @@
 - Text that has only invisible characters counts as blank, and those around a column's name are
   ignored.
 - `--out` can't be `.` or a link, even to an empty folder, and the folder above it has to exist.
+- The regulations can't describe areas within areas, a most for an area's credits, modules that exclude
+  each other, or dropping the worst grades of the whole degree.
 - A compulsory module belongs to one area, and can't be an elective anywhere.
 - A student's id has only ASCII letters, digits, `-` and `_`. Ids that differ only in case clash.
 - Credits have up to one decimal, and grades and weights up to three. Credits and weights go up to

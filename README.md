@@ -21,6 +21,9 @@ with an unmet requirement gets interim transcripts and a sheet that says why, bu
 If no permitted placement has a final grade, as when all modules are recognized, the student
 `graduates without a final grade`, and all five papers say so.
 
+Once a student's results earn a certificate, later passes of further modules only count if they
+improve the printed final grade. Otherwise they're listed as additional, and the degree keeps its date.
+
 | Option | Meaning |
 |-|-|
 | `--out FOLDER` | Where the papers go. It has to be new or empty. Without it, nothing is written. |
@@ -33,9 +36,9 @@ fails. It's 4 in place of 0 or 1 if some are undecided. The papers are saved bef
 printed.
 
 ## The limit on effort
-The work on one student is limited to 3 billion steps, which take about ten seconds. One search for a
-placement gets an eighth of that. Steps are counted and not timed, so the same files always give the
-same answer.
+The work on one student is limited to 4 billion steps, which take about ten seconds. One search for a
+placement gets about 250 million of them, or 400 million if it's for a refusal's reasons. Steps are
+counted and not timed, so the same files always give the same answer.
 
 A student who reaches the limit with nothing settled gets the line `ID NAME: undecided`, and no
 papers. That isn't a refusal, and everyone else's papers are written. A student who is already known
@@ -95,7 +98,10 @@ Proved:
   and the final mean. They're exact, and are cut or rounded only where a rule says so, by its method
   and to its places. ([formulas.stet](src/formulas.stet))
 - **No single permitted swap gives a better final grade,** by those same formulas. A swap is two
-  modules trading places, or one moving alone. ([swaps.stet](src/swaps.stet))
+  modules trading places, or one moving alone. Where later passes are only listed as additional, this
+  is checked on every call, by a check that's proved. ([swaps.stet](src/swaps.stet))
+- **A degree that was found for one day is only replaced by one with a better grade,** as a run goes
+  through a student's days. That this agrees with an earlier run is only tested.
 - **The rating** is the one with the lowest limit that the rounded final grade is within, and **the
   degree's date** is that of the last result with credits that count.
   ([graduation.stet](src/graduation.stet))
@@ -122,6 +128,10 @@ Only tested:
   grade is also the best of all placements, which isn't promised for large cases. Hundreds of cases
   with four areas and tight credits are compared with a plain search, and whole degrees with only one
   grade are drawn so that the answer is known.
+- That later passes improve the grade or change nothing. Small cases are decided again after each day,
+  also with little effort to spend, and the cohort again without its last passes.
+- That the limit holds, and leads to no wrong refusal, on drawn degrees with up to 48 areas and on
+  small ones with small limits.
 - Reading the files, though a result is proved to get its module's credits from the regulations,
   and to be no older than its student. Every grade from 1.000 to 5.000 is tried.
 - What the papers print, that they agree with each other, and that each student gets their own. A
@@ -132,4 +142,5 @@ Only tested:
   that's killed can leave unfinished papers beside it, in the hidden folder `.partial-tree-of-NAME`,
   until the next run with the same `--out`.
 
-A run for 3,000 students, with up to about 45 modules each, takes about a minute.
+A run for 3,000 students, with up to about 45 modules each, takes about a minute and a half. Each day
+with a pass after the degree was earned adds a search for that student.

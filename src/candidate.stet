@@ -154,3 +154,15 @@ fn supersedes(regulations: Regulations, one: Attempt, other: Attempt) -> Bool {
 }
 
 pub fn Candidate.credits(self) -> Credits { @passed.sum(attempt => Credits(attempt.credits)) }
+
+// Lists the days of the passes, in order.
+pub fn Candidate.days(self) -> List<time.Date> {
+  var days = @passed.map(pass => pass.date).sorted()
+  days.dedup()
+  days
+}
+
+// Leaves out the passes after this day. One that a later pass takes the place of stays set aside.
+pub fn Candidate.until(self, day: time.Date) -> Candidate {
+  Candidate { ..self, passed: @passed.filter(pass => pass.date <= day) }
+}

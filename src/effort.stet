@@ -2,23 +2,29 @@
 // give the same answer. A step is about as much work as looking at one module for one area.
 
 // This takes about ten seconds. README.md gives it too.
-pub const usual_limit = 3_000_000_000
+pub const usual_limit = 4_000_000_000
 
 // The limit was reached. This says nothing about whether there's a placement.
 pub data Exhausted {}
 
-pub type Effort { limit: Size, left: Size }
+pub type Effort { limit: Size, per_search: Size, left: Size }
 
-pub fn Effort.new(limit: Size = usual_limit) -> Effort { Effort { limit, left: limit } }
+// `searches` is the number of searches that the limit is divided among.
+pub fn Effort.new(limit: Size = usual_limit, searches: Size = 10) -> Effort {
+  Effort { limit, per_search: limit / searches, left: limit }
+}
+
+pub fn Effort.has_left(self, percent: Int) -> Bool { 100 * @left >= percent * @limit }
 
 pub fn Effort.spend(edit self, steps: Int) { @left = Size.of(@left - steps) else fail Exhausted {} }
 
-// Gives one search a share of the steps, so that others can follow it if it fails.
+// Gives one search a share of the steps, so that others can follow it if it fails. The last two
+// shares are handed out in small parts, so that an easy search succeeds even after many hard ones.
 pub fn Effort.for_one_search<T: Owned>(
   edit self,
   search: fn(edit Effort) -> T fails Exhausted,
 ) -> T {
-  var share = Effort.new(min(@limit / 8, @left))
+  var share = Effort.new(if @left >= 3 * @per_search { @per_search } else { @left / 64 })
   @left -= share.left
   found = search(edit share)
   @left += share.left
@@ -26,7 +32,7 @@ pub fn Effort.for_one_search<T: Owned>(
 }
 
 test "a search that fails uses up its share, and another only what it spends" {
-  var effort = Effort.new(80)
+  var effort = Effort(80, searches: 8)
   expect effort.for_one_search((edit share) => share.spend(11)) fails Exhausted {}
   effort.for_one_search((edit share) => share.spend(4))
   effort.spend(66)

@@ -10,6 +10,11 @@ pub const best_grade: Grade = 1
 pub const worst_pass: Grade = 4
 pub const worst_grade: Grade = 5
 
+// Any final grade is better than none.
+pub fn is_better(grade: Grade?, other: Grade?) -> Bool {
+  grade is some(ours) and (other is not some(theirs) or ours < theirs)
+}
+
 pub type Credits = Decimal(1)
 pub type Weight = Decimal(3)
 

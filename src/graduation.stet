@@ -3,7 +3,7 @@
 import time
 import ./calculation { Calculation, calculate }
 import ./candidate { Attempt, Candidate }
-import ./effort { Effort, usual_limit }
+import ./effort { Effort, Exhausted, usual_limit }
 import ./filling
 import ./formulas { is_calculation_of }
 import ./grades { Grade }
@@ -12,7 +12,7 @@ import ./placement { Placement, keeps_surplus_rules, meets_requirements }
 import ./regrouping { Groups }
 import ./regulations { is_rating_of }
 import ./shortfalls { Shortfall }
-import ./swaps { Swap, gains_nothing }
+import ./swaps { Alternative, Swap, gains_nothing }
 
 pub type Graduation {
   pub readonly candidate: Candidate,
@@ -33,29 +33,103 @@ pub type Graduation {
 
 pub type Decision = graduated(Graduation) | not_yet(Candidate, List<Shortfall>)
 
-// Fails if it reaches the limit with nothing settled, which is no reason to refuse anyone.
+// A degree is earned on the first day whose passes suffice, and later ones only count if they
+// improve its grade. This fails if it reaches the limit with nothing settled, which is no refusal.
 pub fn decide(take candidate: Candidate, limit: Size = usual_limit) -> Decision {
   claim if succeeds { identical(result.candidate(), old candidate) }
   claim if succeeds and result is :not_yet(refused, reasons) {
     not reasons.is_empty() and every reason in reasons { reason.is_justified(refused) }
   }
 
-  var effort = Effort(limit)
-  unmet = shortfalls.find(candidate, edit effort)
+  var for_reasons = Effort(limit, searches: 10)
+  unmet = shortfalls.find(candidate, edit for_reasons)
   if not unmet.is_empty() { return :not_yet(candidate, unmet) }
 
-  var start = filling.fill_all(candidate, edit effort) else panic("no shortfall was found")
+  // That took one search. All of its share is deducted, since the work on a day mustn't depend on
+  // later results. So each day ends here just as it did in a run that was made on that day. The
+  // searches are smaller here, so that many hard days fit in.
+  var progress = Progress { effort: Effort(limit - limit / 10, searches: 14) }
+  days = candidate.days()
+  for day in days { progress.advance(candidate.until(day), day) }
+
+  earned = progress.best else fail Exhausted {}
+
+  // Only a search of all passes shows that no grade can count.
+  if earned.grade() is none and progress.searched_on != days.last() { fail Exhausted {} }
+  :graduated(earned.with_later_passes(candidate, edit progress.effort))
+}
+
+// Follows a student's passes day by day.
+type Progress {
+  effort: Effort,
+  best: Graduation? = none,        // It has the passes up to the day on which it was found.
+  searched_on: time.Date? = none,  // the last day whose search was finished
+}
+
+// Takes the passes up to the next day.
+fn Progress.advance(edit self, so_far: Candidate, day: time.Date) {
+  // A degree that was earned only ever gives way to one with a better final grade.
+  claim if old @best is some(then) {
+    @best is some(now) and (identical(now, then) or grades.is_better(now.grade(), then.grade()))
+  }
+
+  @effort.spend(so_far.passed.size * (30 + 10 * so_far.regulations.areas.size))
+
+  // Once there's a grade, only single swaps are promised. So as the effort runs low, the search
+  // stops first, and then the chains of swaps that only gain together.
+  if @best?.grade() is none or @effort.has_left(percent: 65) {
+    // If this search is too hard, another day's may be easy.
+    found = search(so_far, edit @effort) catch _ { none }
+    if found is some(fresh) {
+      @searched_on = day
+      @offer(fresh)
+    }
+  }
+
+  best = @best else return
+  kept = best.placement_of(so_far)
+
+  // Swaps of earlier passes have been tried, and further passes don't change what they give.
+  is_worth_swapping = @effort.has_left(percent: 30) or any module, pass in so_far.passed {
+    pass.date == day and swaps.has_gain_with(so_far, kept, best.grade(), module, edit @effort)
+  }
+
+  if is_worth_swapping { @offer(after_swaps(so_far, kept, edit @effort)) }
+}
+
+fn Progress.offer(edit self, take other: Graduation) {
+  if @best is not some(best) or grades.is_better(other.grade(), best.grade()) { @best = other }
+}
+
+// Places the passes as this graduation does, and lists any further ones as additional.
+fn Graduation.placement_of(self, later: Candidate) -> Placement {
+  later.passed.map(pass => @placement[try @candidate.passed.find(pass)])
+}
+
+// Returns the same degree, for a student whose further passes don't improve it.
+fn Graduation.with_later_passes(self, later: Candidate, edit effort: Effort) -> Graduation {
+  claim if succeeds { identical(result.candidate, later) }
+
+  kept = @placement_of(later)
+  if not placement.is_permitted(later, kept) { panic("additional modules broke the regulations") }
+  same = Alternative { calculation: calculate(later, kept), placement: kept }
+  if swaps.has_gain(later, same, edit effort) { panic("a swap with a later pass was missed") }
+  Graduation { candidate: later, placement: same.placement, calculation: same.calculation }
+}
+
+// Looks for the best placement of these passes, whatever their dates.
+fn search(candidate: Candidate, edit effort: Effort) -> Graduation? {
+  if shortfalls.are_plain(candidate) { return none }
+  var start = try filling.fill_all(candidate, edit effort)
   if calculate(candidate, start).final is none {
     start = filling.fill_all_with_a_grade(candidate, edit effort) else start
   }
 
-  :graduated(optimize(candidate, start, edit effort))
+  optimize(candidate, start, edit effort)
 }
 
 // Takes turns at swapping and regrouping, and ends with swapping.
 fn optimize(candidate: Candidate, start: Placement, edit effort: Effort) -> Graduation {
-  claim if succeeds { identical(result.candidate, candidate) }
-
   var best = after_swaps(candidate, start, edit effort)
 
   // Only swaps are promised, so from here on the limit just ends the search.
@@ -71,8 +145,6 @@ fn optimize(candidate: Candidate, start: Placement, edit effort: Effort) -> Grad
 }
 
 fn after_swaps(candidate: Candidate, start: Placement, edit effort: Effort) -> Graduation {
-  claim if succeeds { identical(result.candidate, candidate) }
-
   if not placement.is_permitted(candidate, start) { panic("a search broke the regulations") }
   best = swaps.improve(candidate, start, edit effort)
   Graduation { candidate, placement: best.placement, calculation: best.calculation }

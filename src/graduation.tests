@@ -3,7 +3,7 @@ import random
 import ./candidate { Attempt }
 import ./fraction { Method }
 import ./grades { Credits, Grade, Rounding, Weight }
-import ./regulations { Area, Rating, Regulations, Surplus, Weighting }
+import ./regulations { Area, Rating, Regulations, RepeatedPass, Surplus, Weighting }
 import ./samples { area, candidate_in, day, graded, ungraded, words }
 
 test "ungraded modules alone give a degree without a final grade, and no more count than it takes" {
@@ -227,7 +227,7 @@ test "they agree when only one or two modules have a grade" {
 
 // Decides the student anew after each of six days. Returns how often a graduate passed more
 // modules.
-fn expect_no_harm_from_later_passes(seed: u64) -> Int {
+fn expect_no_harm_from_later_passes(seed: u64, limit: Size = usual_limit) -> Int {
   (rules, drawn) = draw_case(seed)
   var rng = random.new(~seed), attempts = copy drawn
   for edit attempt in attempts {
@@ -239,8 +239,9 @@ fn expect_no_harm_from_later_passes(seed: u64) -> Int {
   for today in 1..=6 {
     if not attempts.any(attempt => attempt.date == day(today)) { continue }
     so_far = attempts.filter(attempt => attempt.date <= day(today))
-    expect_agreement((rules, so_far))
-    :graduated(now) = decide(Candidate.new(Frozen.of(rules), so_far)) else continue
+    if limit == usual_limit { expect_agreement((rules, so_far)) }
+    decision = decide(Candidate.new(Frozen.of(rules), so_far), limit) catch _ { continue }
+    :graduated(now) = decision else continue
     if earlier is some(then) {
       compared += 1
       if now.grade() == then.grade() {
@@ -268,6 +269,78 @@ test "they do so in the first 1,000 cases too" {
   var compared = 0
   for seed in 0..1000 { compared += expect_no_harm_from_later_passes(u64(seed)) }
   expect compared >= 300
+}
+
+// With these limits, the effort runs low on one day or another.
+test "they do so however little effort is left" {
+  set_time_limit(120s)
+  var compared = 0
+  for seed in 0..500 {
+    for limit in [20_000, 30_000, 45_000, 70_000] {
+      compared += expect_no_harm_from_later_passes(u64(seed), limit)
+    }
+  }
+
+  expect compared >= 300
+}
+
+test "whether a swap gains, of one module or of any, agrees with the model" {
+  set_time_limit(120s)
+  for seed in 0..300 {
+    (rules, attempts) = draw_case(u64(seed))
+    candidate = Candidate.new(Frozen.of(rules), attempts)
+    model = Model { rules, passed: candidate.passed }
+    permitted = model.permitted_placements()
+    for places in permitted.first_items(5) + permitted.last_items(5) {
+      gains = permitted.filter(other => {
+        is_one_swap(places, other)
+          and (model.grade(other) else 5000) < (model.grade(places) else 5000)
+      })
+
+      var effort = Effort()
+      placement: Placement = places.map(place => Size.of(place))
+      current = Alternative { placement, calculation: calculate(candidate, placement) }
+      expect swaps.has_gain(candidate, current, edit effort) == (not gains.is_empty())
+      for module, place in places {
+        now = current.calculation.final?.rounded
+        expect swaps.has_gain_with(candidate, placement, now, module, edit effort)
+          == gains.any(other => other[module] != place)
+      }
+    }
+  }
+}
+
+fn is_one_swap(before: [Int], after: [Int]) -> Bool {
+  match List.filled_by(before.size, at => at).filter(at => before[at] != after[at]) {
+    [_] => true
+    [one, other] => before[one] == after[other] and before[other] == after[one]
+    else => false
+  }
+}
+
+test "a degree without a grade isn't kept for lack of effort, once a grade could count" {
+  later = [graded("A", 3, 1), graded("B", 3, 2)].map(pass => Attempt { ..pass, date: day(2) })
+  candidate = candidate_in([area(6, "U A B", :whole_modules)], [ungraded("U", 6)] + later)
+  for limit in 0..40_000 by 100 {
+    decision = decide(candidate, limit) catch _ { continue }
+    expect decision is :graduated(found) and found.grade() == 1.5 and found.completed_on() == day(2)
+  }
+}
+
+test "a second pass that counts brings its own date, and one that doesn't changes nothing" {
+  attempts = [graded("A", 6, 2.09), Attempt { ..graded("A", 6, 2), date: day(9) }]
+  (repeated_pass, date) = each<(RepeatedPass, Int)>((:first, 1), (:best, 9))
+  rules = Regulations { ..samples.rules([area(6, "A")], attempts), repeated_pass }
+  expect decide(Candidate.new(Frozen.of(rules), attempts)) is :graduated(found)
+    and found.completed_on() == day(date)
+}
+
+test "a second pass that counts is a later pass like any other" {
+  spare = Attempt { ..graded("B", 6, 2.05), date: day(5) }
+  attempts = [graded("A", 6, 2.09), spare, Attempt { ..graded("A", 6, 2), date: day(9) }]
+  rules = Regulations { ..samples.rules([area(6, "A B")], attempts), repeated_pass: :best }
+  expect decide(Candidate.new(Frozen.of(rules), attempts)) is :graduated(found)
+    and found.counted_modules() == [spare]
 }
 
 test "a student who is known to lack something is refused, with no effort to spend" {

@@ -60,6 +60,11 @@ pub fn find(candidate: Candidate, edit effort: Effort) -> List<Shortfall> {
   found
 }
 
+// Says, without a search, that some area lacks a compulsory module or credits.
+pub fn are_plain(candidate: Candidate) -> Bool {
+  any place in 0..candidate.regulations.areas.size { not of_area(candidate, place).is_empty() }
+}
+
 // Finds what an area would lack even if it had the first pick of the modules.
 fn of_area(candidate: Candidate, place: Size) -> List<Shortfall> {
   claim every shortfall in result { shortfall.is_lacking(candidate) }

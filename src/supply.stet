@@ -63,7 +63,7 @@ fn reachable_totals(
       totals.dedup()
     }
 
-    effort.spend(4 * totals.size)
+    effort.spend(2 * totals.size)
     all.push(totals)
   }
 

@@ -4,6 +4,7 @@ import ./candidate { Candidate }
 import ./effort { Effort }
 import ./formulas { is_calculation_of }
 import ./fraction { Fraction }
+import ./grades { Grade }
 import ./placement { Placement, is_permitted, keeps_surplus_rules, meets_requirements }
 
 // Two modules trade places, or one moves alone. Being an additional module is a place too. A trade
@@ -37,6 +38,8 @@ pub spec fn gains_nothing(
 
 pub data Alternative { placement: Placement, calculation: Calculation }
 
+fn Alternative.grade(self) -> Grade? { @calculation.final?.rounded }
+
 // Says that the placement is permitted, and that the calculation is the right one for it.
 pub spec fn Alternative.is_sound(self, candidate: Candidate) -> Bool {
   meets_requirements(candidate, @placement)
@@ -66,6 +69,20 @@ pub fn try_swap(candidate: Candidate, placement: Placement, swap: Swap) -> Alter
 
   if not is_permitted(candidate, after) { return none }
   Alternative { calculation: calculate(candidate, after), placement: after }
+}
+
+fn try_and_count(
+  candidate: Candidate,
+  placement: Placement,
+  swap: Swap,
+  edit effort: Effort,
+) -> Alternative? {
+  claim if succeeds { result == try_swap(candidate, placement, swap) }
+
+  effort.spend(50 + 2 * placement.size)
+  found = try try_swap(candidate, placement, swap)
+  effort.spend(candidate.regulations.areas.size * (100 + placement.size))
+  found
 }
 
 // Says that the swap changes the placement, and names no unknown module or area. Any other swap
@@ -153,31 +170,60 @@ fn best_swap(candidate: Candidate, current: Alternative, edit effort: Effort) ->
     found.is_sound(candidate) and found.calculation == calculate(candidate, found.placement)
   }
 
-  claim if succeeds and result is none {
+  claim if succeeds {
+    every swap: Swap {
+      gains_nothing(candidate, current.placement, (result else current).calculation, swap)
+    }
+  }
+
+  var best: Alternative? = none
+  effort.spend(candidate.passed.size * candidate.passed.size / 4)
+  swaps = all_swaps(current.placement, candidate.regulations.areas.size)
+  for at, swap in swaps {
+    invariant not grades.is_better(current.grade(), (best else current).grade())
+    invariant every tried in swaps[..at] {
+      gains_nothing(candidate, current.placement, (best else current).calculation, tried)
+    }
+
+    other = try_and_count(candidate, current.placement, swap, edit effort) else continue
+    if other.is_better_than(best else current) { best = other }
+  }
+
+  best
+}
+
+// Says whether any swap gives a better final grade.
+pub fn has_gain(candidate: Candidate, current: Alternative, edit effort: Effort) -> Bool {
+  proved require calculate(candidate, current.placement) == current.calculation
+  claim if succeeds and not result {
     every swap: Swap {
       gains_nothing(candidate, current.placement, current.calculation, swap)
     }
   }
 
-  var best: Alternative? = none
-  modules = candidate.passed.size
-  areas = candidate.regulations.areas.size
-  effort.spend(modules * modules / 4)
-  swaps = all_swaps(current.placement, areas)
-  for at, swap in swaps {
-    invariant if best is none {
-      every tried in swaps[..at] {
-        gains_nothing(candidate, current.placement, current.calculation, tried)
-      }
-    }
+  best = best_swap(candidate, current, edit effort) else return false
+  grades.is_better(best.grade(), current.grade())
+}
 
-    effort.spend(50 + 2 * modules)
-    other = try_swap(candidate, current.placement, swap) else continue
-    effort.spend(areas * (100 + modules))
-    if other.is_better_than(best else current) { best = other }
+// Says whether a swap of this one module gives a better final grade than `now`.
+pub fn has_gain_with(
+  candidate: Candidate,
+  placement: Placement,
+  now: Grade?,
+  module: Size,
+  edit effort: Effort,
+) -> Bool {
+  var swaps = swaps_of(placement, candidate.regulations.areas.size, module)
+  for other in 0..module {
+    if placement[other] != placement[module] { swaps.push(:trade(other, module)) }
   }
 
-  best
+  for swap in swaps {
+    after = try_and_count(candidate, placement, swap, edit effort) else continue
+    if grades.is_better(after.grade(), now) { return true }
+  }
+
+  false
 }
 
 fn Alternative.is_better_than(self, other: Alternative) -> Bool {

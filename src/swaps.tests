@@ -3,6 +3,8 @@ import ./regulations { Area }
 import ./samples { area, candidate_in, graded, ungraded }
 
 fn improved(candidate: Candidate, start: Placement) -> Alternative {
+  require is_permitted(candidate, start)
+
   var effort = Effort()
   improve(candidate, start, edit effort)
 }

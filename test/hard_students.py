@@ -1,5 +1,6 @@
 #!/usr/bin/env python3
 """Runs the built program, $PROGRAM, on students whose modules are hard to place."""
+import datetime
 import json
 import os
 import random
@@ -46,6 +47,11 @@ def on_one_day(student, modules):
     return [(student, module, "2025-01-10") for module in modules]
 
 
+def day_after_day(student, modules):
+    first = datetime.date(2025, 1, 11)
+    return [(student, module, first + datetime.timedelta(n)) for n, module in enumerate(modules)]
+
+
 def twelve_areas_with_nine_credits_to_spare():
     credits = [5, 6, 9, 8, 6, 6, 6, 6, 6, 6, 6, 6, 6, 6, 9, 6, 6, 8, 3, 3, 5, 9, 5, 5, 8, 3, 6, 3, 5, 9, 3, 6, 5, 6]
     write_files([20, 19, 16, 17, 22, 12, 12, 13, 16, 17, 12, 16], credits, on_one_day(104, range(34)))
@@ -87,6 +93,24 @@ def the_others_get_their_papers():
     assert run() == (code, lines)
 
 
+def hard_days_share_the_limit_and_leave_some_for_an_easy_one():
+    needs, credits = draw_exact_fit(0, 24)
+    tiny = range(len(credits), len(credits) + 20)
+    large = range(tiny.stop, tiny.stop + len(needs))
+    results = on_one_day(1, range(len(credits))) + day_after_day(1, tiny)
+    write_files(needs, credits + [0.1] * len(tiny) + [90] * len(large), results + [(1, m, "2026-01-10") for m in large])
+    assert run() == (0, ["1 Student 1: graduates with 2.0 (good)"])
+
+
+def hundreds_of_spare_modules_leave_the_date():
+    write_files([30] * 4, [6] * 400, day_after_day(1, range(400)))
+    assert run("--out", "spare") == (0, ["1 Student 1: graduates with 2.0 (good)"])
+    with open("spare/1/certificate-en.html", encoding="utf-8") as file:
+        assert "on 30 January 2025 " in file.read()
+
+
 twelve_areas_with_nine_credits_to_spare()
 nobody_stalls_a_run_or_is_wrongly_refused()
 the_others_get_their_papers()
+hard_days_share_the_limit_and_leave_some_for_an_easy_one()
+hundreds_of_spare_modules_leave_the_date()
