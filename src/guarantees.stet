@@ -120,6 +120,7 @@ pub proof fn degree_has_its_credits(graduation: Graduation) {
 
   claim graduation.calculation.counted() >= rules.credits
 
+  // Each area counts at least its own credits, and those add up to the degree's.
   prove every place, area in graduation.calculation.areas {
     counted_tenths(area.lines) >= rules.areas[place].credits.units
   }
