@@ -1,20 +1,19 @@
 # Notes
 
 ## Open questions
-- **Which results are "up to some day" if a module was passed twice?** Taken to be the passes that
-  count in the end. Under `best`, an improved module so has the date of its second pass, and is a
-  later pass like any other. If a spare module from before that gives the same grade, it counts
-  instead, with its earlier date. The alternative is to keep the improved module, and its later date.
-- **What gives way where the limit can't cover every day?** Rule 8 needs each day's results to be
-  decided as they would have been on that day, and all days share the limit. Taken to be that the rule
-  and the limit hold. So a day whose search is too hard counts as earning nothing, and the degree
-  gets a later day's date. After 12 such days, only easy searches succeed. A student with a hundred
-  modules on separate days may get a worse grade than if all were of one day, and one with several
-  hundred may be undecided. The alternative is a limit for each day, which can add up to minutes.
+- **Which options are "open to the student"?** Taken to be those that an area can take while every
+  other area still gets one, and every declared option is taken.
+- **What are "today's rules alone" for an area with options?** Taken to be that it accepts the
+  electives of all of its options, whatever was declared. So two specializations that both need a
+  student's one module compete. If they'd only have to take the same option, no placement meets them.
+- **Should a minimum or an option that nobody can meet be wrong input?** The ticket doesn't list it, so
+  it's accepted. But regulations are refused if none of an area's options can fill it, or if the areas
+  can't each take a different option.
 
 ## Rules that must always hold
 1. No module counts twice.
-2. No certificate is written while a requirement is unmet.
+2. No certificate is written while a requirement is unmet. Every minimum, maximum and option is a
+   requirement, and so is each option that the student has declared.
 3. A student whose modules can meet the requirements is never turned away. "Undecided" is never
    reported as a refusal.
 4. Grades are exact, and are cut or rounded only where the regulations say.
@@ -23,19 +22,30 @@
 7. Papers that were written earlier are never overwritten, or mixed with new ones.
 8. Passing a further module later never worsens a graduate's final grade, and moves the degree's date
    only if it improves that grade.
+9. Leaving an option open never gives a worse grade than declaring it, unless the limit on effort is
+   reached.
 
 ## Other rules
 - In a swap, two modules trade places or one moves alone, and the requirements and surplus rules still
-  hold afterwards. Being an additional module is a place too. The program also looks for larger
-  rearrangements, but doesn't promise the best placement. A student can't choose one.
+  hold afterwards, with the same options. Being an additional module is a place too. The program also
+  looks for larger rearrangements, but doesn't promise the best placement. A student can't choose one.
 - A module is never split between areas, and credits that are cut don't count anywhere else.
 - An area may hold only ungraded modules. It then has no grade, and the final grade is the mean of
   the other areas. So an ungraded module takes the place of a bad grade wherever the regulations let
   it, but any final grade counts as better than none.
 - Under `cut`, compulsory modules count first, then ungraded electives, then grades from the best on.
-  Of two electives with the same grade, the one whose id sorts later is cut first.
+  Of two electives with the same grade, the one whose id sorts later is cut first. The credits that a
+  minimum needs are the first of its modules in that order, and are never cut.
 - Among placements with the same printed final grade, the one that was earned first is kept, and later
-  passes are additional. After that, the lower exact mean wins, and then fewer modules.
+  passes are additional. After that, the options that are listed first win, area by area, then the
+  lower exact mean, and then fewer modules.
+- A student's results up to some day are the passes that count in the end. Under `best`, an improved
+  module so has the date of its second pass, and is a later pass like any other. If a spare module from
+  before that gives the same grade, it counts instead, with its earlier date.
+- All days share the limit on effort. A day whose search is too hard counts as earning nothing, and the
+  degree gets a later day's date. After 12 such days, only easy searches succeed. A student with a
+  hundred modules on separate days may get a worse grade than if all were of one day, and one with
+  several hundred may be undecided.
 - Of two passes on one day, the better counts, and of two with the same grade, the earlier. A pass
   with a grade is better than one without.
 - The degree's date is that of the last result that counts. A rating goes by the rounded final grade.
@@ -44,6 +54,11 @@
 - Failed attempts appear only on the calculation sheet. A topic in one language is printed in both.
 - A student who has all the credits is undecided if the limit is reached before it's known whether a
   grade can count. A refusal at the limit may name competing areas that aren't part of the problem.
+- A refusal lists an area's minimums after its other reasons, and competing areas last. A minimum has
+  earned all of its modules that were passed, whichever option they belong to.
+- "No placement meets" names one group from which nothing can be left out, and of several such groups
+  it prefers the later rules. An area comes before its minimums, which go by their own titles. At the
+  limit, it may name rules that aren't part of the problem.
 - Any wrong row stops the whole run, even if `--student` names someone else. A result from before its
   student's birth is a wrong row, even if it's a failed attempt. A chosen student's birth or result
   from after the date of issue stops the run too. Equal dates are accepted.
@@ -52,8 +67,10 @@
 - Text that has only invisible characters counts as blank, and those around a column's name are
   ignored.
 - `--out` can't be `.` or a link, even to an empty folder, and the folder above it has to exist.
-- The regulations can't describe areas within areas, a most for an area's credits, modules that exclude
-  each other, or dropping the worst grades of the whole degree.
+- The regulations can't describe areas within areas, a most for an area's credits, or dropping the
+  worst grades of the whole degree.
+- A maximum may be 0. An option that's declared twice is declared once. Empty `electives` and
+  `"takes_any_module": false` may stand beside `options`.
 - A compulsory module belongs to one area, and can't be an elective anywhere.
 - A student's id has only ASCII letters, digits, `-` and `_`. Ids that differ only in case clash.
 - Credits have up to one decimal, and grades and weights up to three. Credits and weights go up to
