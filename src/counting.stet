@@ -1,7 +1,7 @@
 // Decides how many of each module's credits count in its area.
 import ./candidate { Attempt, Candidate }
 import ./grades { Credits }
-import ./placement { Placement, tenths_in }
+import ./placement { Placement, listed_credits, listed_tenths, tenths_in }
 import ./regulations { Area }
 
 // `module` is a position among the candidate's passed modules.
@@ -18,7 +18,8 @@ pub spec fn counts_rightly(
     and counts_once(candidate, placement, place, lines)
     and leaves_none_out(candidate, placement, place, lines)
     and cuts_only_electives(candidate, candidate.regulations.areas[place], lines)
-    and cuts_worst_first(candidate, candidate.regulations.areas[place], lines)
+    and cuts_worst_first(candidate, placement, place, candidate.regulations.areas[place], lines)
+    and spares_minimums(candidate, placement, place, candidate.regulations.areas[place], lines)
     and cuts_just_the_surplus(candidate, placement, place, lines)
 }
 
@@ -58,18 +59,56 @@ pub spec fn cuts_only_electives(candidate: Candidate, area: Area, lines: [Line])
   }
 }
 
-// Says that no module loses credits while an elective with a worse grade keeps any. An ungraded
-// module is the last to lose them.
-pub spec fn cuts_worst_first(candidate: Candidate, area: Area, lines: [Line]) -> Bool {
+// Says that no module loses credits while an elective with a worse grade keeps any that no
+// minimum needs. An ungraded module is the last to lose them.
+pub spec fn cuts_worst_first(
+  candidate: Candidate,
+  placement: Placement,
+  place: Size,
+  area: Area,
+  lines: [Line],
+) -> Bool {
   every line in lines {
     every other in lines {
       if is_cut(candidate, line)
           and is_elective(candidate, area, other)
           and grade_of(candidate, other) > grade_of(candidate, line) {
-        other.counted == 0
+        other.counted.units == needed_tenths(candidate, placement, place, area, other.module)
       }
     }
   }
+}
+
+pub spec fn spares_minimums(
+  candidate: Candidate,
+  placement: Placement,
+  place: Size,
+  area: Area,
+  lines: [Line],
+) -> Bool {
+  every line in lines {
+    line.counted.units >= needed_tenths(candidate, placement, place, area, line.module)
+  }
+}
+
+// A minimum needs as many of a module's credits as its better modules leave it short of.
+pub spec fn needed_tenths(
+  candidate: Candidate,
+  placement: Placement,
+  place: Size,
+  area: Area,
+  at: Int,
+) -> Int {
+  attempt = candidate.passed.get(at) else return 0
+  short = area.minimums.sum(minimum => {
+    if minimum.modules.has(attempt.module) {
+      max(minimum.credits.units - listed_tenths(candidate, placement, place, minimum, at), 0)
+    } else {
+      0
+    }
+  })
+
+  min(short, attempt.credits.units)
 }
 
 // Says that all of an area's credits count, or under `cut`, all up to those that it requires.
@@ -107,15 +146,14 @@ pub fn count(candidate: Candidate, placement: Placement, place: Size) -> List<Li
 
   area = candidate.regulations.areas[place]
   var room: Credits = area.credits
-  for at, attempt in candidate.passed {
-    invariant room.units
-      == area.credits.units - compulsory_before(candidate, placement, place, area, at)
+  for at in 0..candidate.passed.size {
+    invariant room.units == area.credits.units - safe_before(candidate, placement, place, area, at)
 
-    if placement[at] == place and area.is_compulsory(attempt.module) { room -= attempt.credits }
+    if placement[at] == place { room -= safe_credits(candidate, placement, place, area, at) }
   }
 
   if room < 0 {
-    panic("an area's compulsory modules were checked to fit in it")
+    panic("an area's compulsory modules and minimums were checked to fit in it")
   }
 
   spec for_electives = room.units
@@ -135,15 +173,16 @@ pub fn count(candidate: Candidate, placement: Placement, place: Size) -> List<Li
       if is_cut(candidate, line) { room == 0 }
     }
 
-    invariant cuts_worst_first(candidate, area, lines)
+    invariant cuts_worst_first(candidate, placement, place, area, lines)
+    invariant spares_minimums(candidate, placement, place, area, lines)
     invariant if area.surplus == :cut {
       counted_tenths(lines)
-          == compulsory_before(candidate, placement, place, area, at) + for_electives - room.units
+          == safe_before(candidate, placement, place, area, at) + for_electives - room.units
         and room.units == max(
           0,
           for_electives - (
             placed_before(candidate, placement, place, at)
-              - compulsory_before(candidate, placement, place, area, at)
+              - safe_before(candidate, placement, place, area, at)
           ),
         )
     } else {
@@ -152,15 +191,51 @@ pub fn count(candidate: Candidate, placement: Placement, place: Size) -> List<Li
 
     if placement[at] != place { continue }
     var counted: Credits = attempt.credits
-    if area.surplus == :cut and not area.is_compulsory(attempt.module) {
-      counted = min(counted, room)
-      room -= counted
+    if area.surplus == :cut {
+      safe = safe_credits(candidate, placement, place, area, at)
+      further = min(attempt.credits - safe, room)
+      counted = safe + further
+      room -= further
     }
 
     lines.push(Line { module: at, counted })
   }
 
   lines
+}
+
+// The credits of a module that are never cut, since it's compulsory or a minimum needs them.
+fn safe_credits(
+  candidate: Candidate,
+  placement: Placement,
+  place: Size,
+  area: Area,
+  at: Size,
+) -> Credits {
+  claim result.units == safe_tenths(candidate, placement, place, area, at)
+
+  attempt = candidate.passed[at]
+  if area.is_compulsory(attempt.module) { return attempt.credits }
+  var short: Credits = 0
+  for minimum in area.minimums {
+    if minimum.modules.has(attempt.module) {
+      short += max(minimum.credits - listed_credits(candidate, placement, place, minimum, at), 0)
+    }
+  }
+
+  min(short, attempt.credits)
+}
+
+spec fn safe_tenths(
+  candidate: Candidate,
+  placement: Placement,
+  place: Size,
+  area: Area,
+  at: Int,
+) -> Int {
+  attempt = candidate.passed.get(at) else return 0
+  if area.compulsory.has(attempt.module) { return attempt.credits.units }
+  needed_tenths(candidate, placement, place, area, at)
 }
 
 // The credits of the area's modules before position `end`, in tenths.
@@ -174,8 +249,8 @@ spec fn placed_before(candidate: Candidate, placement: Placement, place: Size, e
   })
 }
 
-// The same, of its compulsory modules alone.
-spec fn compulsory_before(
+// The same, of the credits that are never cut.
+spec fn safe_before(
   candidate: Candidate,
   placement: Placement,
   place: Size,
@@ -183,11 +258,8 @@ spec fn compulsory_before(
   end: Int,
 ) -> Int {
   range_list(0, end).sum(at => {
-    if at < candidate.passed.size
-        and at < placement.size
-        and placement[at] == place
-        and area.compulsory.has(candidate.passed[at].module) {
-      candidate.passed[at].credits.units
+    if at < placement.size and placement[at] == place {
+      safe_tenths(candidate, placement, place, area, at)
     } else {
       0
     }

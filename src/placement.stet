@@ -1,6 +1,7 @@
 // Which area each module counts toward, and which placements the regulations permit.
 import ./candidate { Candidate }
 import ./grades { Credits }
+import ./regulations { Minimum }
 
 // For each of a candidate's passed modules, the position of its area in the regulations, or none
 // for an additional module that counts nowhere. So a module can't be in two areas.
@@ -12,6 +13,7 @@ pub spec fn meets_requirements(candidate: Candidate, placement: Placement) -> Bo
       if placement[at] is some(place) { qualifies(candidate, at, place) }
     }
     and every place in 0..candidate.regulations.areas.size { is_met(candidate, placement, place) }
+    and keeps_minimums(candidate, placement)
 }
 
 pub spec fn qualifies(candidate: Candidate, at: Size, place: Size) -> Bool {
@@ -31,7 +33,17 @@ pub spec fn is_met(candidate: Candidate, placement: Placement, place: Size) -> B
   }
 }
 
-// Says that an area would still be full without this elective, and that its rule forbids that.
+pub spec fn keeps_minimums(candidate: Candidate, placement: Placement) -> Bool {
+  every place, area in candidate.regulations.areas {
+    every minimum in area.minimums {
+      listed_tenths(candidate, placement, place, minimum, candidate.passed.size)
+        >= minimum.credits.units
+    }
+  }
+}
+
+// Says that an area would still be full and have its minimums without this elective, and that its
+// rule forbids that.
 pub spec fn is_spare(candidate: Candidate, placement: Placement, place: Size, at: Size) -> Bool {
   place < candidate.regulations.areas.size
     and at < candidate.passed.size
@@ -41,6 +53,13 @@ pub spec fn is_spare(candidate: Candidate, placement: Placement, place: Size, at
     and not candidate.regulations.areas[place].compulsory.has(candidate.passed[at].module)
     and tenths_in(candidate, placement, place) - candidate.passed[at].credits.units
       >= candidate.regulations.areas[place].credits.units
+    and every minimum in candidate.regulations.areas[place].minimums {
+      if minimum.modules.has(candidate.passed[at].module) {
+        listed_tenths(candidate, placement, place, minimum, candidate.passed.size)
+            - candidate.passed[at].credits.units
+          >= minimum.credits.units
+      }
+    }
 }
 
 pub spec fn keeps_surplus_rules(candidate: Candidate, placement: Placement) -> Bool {
@@ -60,6 +79,26 @@ pub spec fn tenths_in(candidate: Candidate, placement: Placement, place: Int) ->
   })
 }
 
+// The same, of a minimum's modules before position `end`.
+pub spec fn listed_tenths(
+  candidate: Candidate,
+  placement: Placement,
+  place: Int,
+  minimum: Minimum,
+  end: Int,
+) -> Int {
+  range_list(0, end).sum(at => {
+    if at < candidate.passed.size
+        and at < placement.size
+        and placement[at] == place
+        and minimum.modules.has(candidate.passed[at].module) {
+      candidate.passed[at].credits.units
+    } else {
+      0
+    }
+  })
+}
+
 pub fn is_permitted(candidate: Candidate, placement: Placement) -> Bool {
   claim result
     == (meets_requirements(candidate, placement) and keeps_surplus_rules(candidate, placement))
@@ -69,6 +108,7 @@ pub fn is_permitted(candidate: Candidate, placement: Placement) -> Bool {
     and every place in 0..candidate.regulations.areas.size {
       is_complete(candidate, placement, place) and spare_module(candidate, placement, place) is none
     }
+    and has_minimums(candidate, placement)
 }
 
 pub fn may_go(candidate: Candidate, module: Size, place: Size?) -> Bool {
@@ -90,6 +130,14 @@ fn is_complete(candidate: Candidate, placement: Placement, place: Size) -> Bool 
   })
 }
 
+fn has_minimums(candidate: Candidate, placement: Placement) -> Bool {
+  claim result == keeps_minimums(candidate, placement)
+
+  every place, area in candidate.regulations.areas {
+    area.minimums.all(minimum => beyond(candidate, placement, place, minimum) >= 0)
+  }
+}
+
 // Finds the worst elective that an area can do without, if its rule allows no such module.
 pub fn spare_module(candidate: Candidate, placement: Placement, place: Size) -> Size? {
   claim if result is some(at) { is_spare(candidate, placement, place, at) }
@@ -103,7 +151,11 @@ pub fn spare_module(candidate: Candidate, placement: Placement, place: Size) -> 
   for at, attempt in reverse candidate.passed {
     if placement[at] == place
         and attempt.credits <= surplus
-        and not area.is_compulsory(attempt.module) {
+        and not area.is_compulsory(attempt.module)
+        and not area.minimums.any(minimum => {
+          minimum.modules.has(attempt.module)
+            and attempt.credits > beyond(candidate, placement, place, minimum)
+        }) {
       return at
     }
   }
@@ -117,6 +169,38 @@ pub fn credits_in(candidate: Candidate, placement: Placement, place: Size) -> Cr
   var total: Credits = 0
   for at, attempt in candidate.passed {
     if placement[at] == place { total += attempt.credits }
+  }
+
+  total
+}
+
+// The credits that an area holds beyond one of its minimums. They're negative if it lacks some.
+pub fn beyond(
+  candidate: Candidate,
+  placement: Placement,
+  place: Size,
+  minimum: Minimum,
+) -> Credits {
+  claim result.units
+    == listed_tenths(candidate, placement, place, minimum, candidate.passed.size)
+      - minimum.credits.units
+
+  listed_credits(candidate, placement, place, minimum, candidate.passed.size) - minimum.credits
+}
+
+pub fn listed_credits(
+  candidate: Candidate,
+  placement: Placement,
+  place: Size,
+  minimum: Minimum,
+  end: Size,
+) -> Credits {
+  claim result.units == listed_tenths(candidate, placement, place, minimum, end)
+
+  var total: Credits = 0
+  for at in 0..end {
+    attempt = candidate.passed[at]
+    if placement[at] == place and minimum.modules.has(attempt.module) { total += attempt.credits }
   }
 
   total

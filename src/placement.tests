@@ -1,5 +1,5 @@
 import ./regulations { Area, Surplus }
-import ./samples { area, candidate_in, graded }
+import ./samples { area, candidate_in, graded, minimum }
 
 // A is compulsory in the first area, B qualifies for both, and C and D only for the second.
 fn sample(surplus: Surplus) -> Candidate {
@@ -25,4 +25,12 @@ test "a placement that misses a requirement isn't" {
 test "only the rule whole_modules forbids an elective that isn't needed" {
   expect Surplus.all.filter(surplus => not is_permitted(sample(surplus), [0, 0, 1, 1]))
     == [:whole_modules]
+}
+
+test "an area needs its minimum, and can't do without a module that the minimum needs" {
+  seminars = Area { ..area(6, "A S T", :whole_modules), minimums: [minimum(3, "S T")] }
+  candidate = candidate_in([seminars], [graded("A", 6, 1), graded("S", 3, 2), graded("T", 3, 3)])
+  expect not is_permitted(candidate, [0, none, none])
+  expect is_permitted(candidate, [0, 0, none]) and is_permitted(candidate, [none, 0, 0])
+  expect not is_permitted(candidate, [0, 0, 0])
 }

@@ -15,6 +15,9 @@ pub type Surplus =
   | whole_modules  // They count, but the area holds no elective that it could do without.
   | extra_modules  // They count, and the area may hold more electives than it needs.
 
+// At least these credits of the listed modules have to count in an area.
+pub data Minimum { title: Words, modules: Set<Text>, credits: StatedCredits }
+
 // A part of the degree, with its own credit requirement.
 pub data Area {
   title: Words,
@@ -23,6 +26,7 @@ pub data Area {
   compulsory: List<Text> = [],
   electives: Set<Text> = Set(),
   takes_any_module: Bool = false,
+  minimums: List<Minimum> = [],
   surplus: Surplus? = none,
   rounding: Rounding? = none,
 }
@@ -172,6 +176,33 @@ fn Regulations.area_problems(self, area: Area) -> List<Text> {
 
   if area.has_electives() and area.surplus is none {
     problems.push("it has electives, so it needs a rule for \"surplus\"")
+  }
+
+  reserved = area.minimums.sum(minimum => Credits(minimum.credits))
+  if reserved > 0 and compulsory + reserved > area.credits {
+    titles = area.minimums.map(minimum => "\"{minimum.title.en}\"").join(" + ")
+    problems.push(
+      "it has {area.credits} credits, but its compulsory modules have {compulsory}, "
+        + "and its minimums need {reserved} more: {titles}"
+    )
+  }
+
+  problems + @minimum_problems(area, all_compulsory)
+}
+
+fn Regulations.minimum_problems(self, area: Area, all_compulsory: [Text]) -> List<Text> {
+  var problems = List<Text>()
+  for at, minimum in area.minimums {
+    name = "minimum \"{minimum.title.en}\""
+    for id in minimum.modules {
+      if not @modules.has(id) {
+        problems.push("{name}: there is no module \"{id}\"")
+      } else if not area.accepts(id) or all_compulsory.has(id) {
+        problems.push("{name}: \"{id}\" can't be an elective of this area")
+      } else if area.minimums[..at].first_where(other => other.modules.has(id)) is some(other) {
+        problems.push("{name}: \"{id}\" is in the minimum \"{other.title.en}\" too")
+      }
+    }
   }
 
   problems

@@ -1,3 +1,5 @@
+import ./samples { area, graded, minimum }
+
 const older: Str = embed "../examples/msc-2019.json"
 const newer: Str = embed "../examples/msc-2024.json"
 
@@ -53,5 +55,31 @@ test "no rule for surplus credits and no weight is made up" {
   expect regulations.problems() == [
     `area "Key Skills": it has electives, so it needs a rule for "surplus"`,
     "no area has a weight above 0",
+  ]
+}
+
+// The modules A, B, C and D have 6 credits each.
+fn sample(areas: [Area]) -> Regulations {
+  samples.rules(areas, ["A", "B", "C", "D"].map(id => graded(id, 6, 1)))
+}
+
+fn with_minimums(minimums: [Minimum]) -> List<Text> {
+  sample([Area { ..area(12, "A B"), compulsory: ["C"], minimums }])
+    .problems()
+    .map(problem => Text(problem.trim_prefix(`area "Area of A B": `)))
+}
+
+test "minimums have to be electives, share none, and fit beside the compulsory modules" {
+  expect with_minimums([minimum(3, "A"), minimum(3, "B")]).is_empty()
+  expect with_minimums([minimum(3, "X C D")]) == [
+    `minimum "Minimum of X C D": there is no module "X"`,
+    `minimum "Minimum of X C D": "C" can't be an elective of this area`,
+    `minimum "Minimum of X C D": "D" can't be an elective of this area`,
+  ]
+  expect with_minimums([minimum(3, "A B"), minimum(3, "B")])
+    == [`minimum "Minimum of B": "B" is in the minimum "Minimum of A B" too`]
+  expect with_minimums([minimum(3, "A"), minimum(3.1, "B")]) == [
+    "it has 12.0 credits, but its compulsory modules have 6.0, "
+      + `and its minimums need 6.1 more: "Minimum of A" + "Minimum of B"`,
   ]
 }

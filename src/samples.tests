@@ -3,21 +3,21 @@ import time
 import ./candidate { Attempt, Candidate }
 import ./grades { Credits, Grade, Rounding, Weight }
 import ./language { Words }
-import ./regulations { Area, Module, Rating, Regulations, Surplus }
+import ./regulations { Area, Minimum, Module, Rating, Regulations, Surplus }
 
 pub fn words(text: Str) -> Words { Words { de: "{text} (de)", en: text } }
 
 pub fn day(number: Int) -> time.Date { time.Date { year: 2026, month: 3, day: number } }
 
-// `electives` has the modules' ids, with spaces between them.
+// Takes ids that have spaces between them.
+pub fn ids(listed: Str) -> Set<Text> { Set.of(listed.words().map(id => Text(id))) }
+
 pub fn area(credits: Credits, electives: Str, surplus: Surplus = :cut, weight: Weight = 1) -> Area {
-  Area {
-    title: words("Area of {electives}"),
-    credits,
-    weight,
-    electives: Set.of(electives.words().map(id => Text(id))),
-    surplus,
-  }
+  Area { title: words("Area of {electives}"), credits, weight, electives: ids(electives), surplus }
+}
+
+pub fn minimum(credits: Credits, modules: Str) -> Minimum {
+  Minimum { title: words("Minimum of {modules}"), modules: ids(modules), credits }
 }
 
 pub fn graded(module: Str, credits: Credits, grade: Grade) -> Attempt {
