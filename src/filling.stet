@@ -6,12 +6,13 @@
 import ./candidate { Candidate }
 import ./effort { Effort }
 import ./placement { Placement }
-import ./supply { Elective, Supply }
+import ./regulations { Minimum }
+import ./supply { Elective, Part, Supply }
 
 const usual_patience = 200
 
-// The most credits that may still go into one area.
-data Cap { place: Size, room: Int }
+// The most credits that may still go to one need, which is an area's or a minimum's.
+data Cap { need: Size, room: Int }
 
 type Search {
   supply: Supply,
@@ -42,27 +43,50 @@ pub fn fill_all_with_a_grade(candidate: Candidate, edit effort: Effort) -> Place
   for place, area in candidate.regulations.areas {
     if area.weight == 0 { continue }
 
-    // Unless extra modules count, the area has to be short of credits without the graded one.
-    missing = area.credits - placement.credits_in(candidate, compulsory, place)
-    cap: Cap? = if area.surplus == :extra_modules {
-      none
-    } else {
-      Cap { place, room: missing.units - 1 }
-    }
-
     for module, attempt in candidate.passed {
       is_graded_elective = compulsory[module] is none and attempt.grade() is not none
       if not is_graded_elective or not area.accepts(attempt.module) { continue }
 
       var start = copy compulsory
       start[module] = place
-      filled =
-        fill_around(candidate, start, all_places(candidate), usual_patience, cap, edit effort)
-      if filled is not none { return filled }
+      for cap in ways_to_count(candidate, compulsory, place, attempt.module) {
+        filled =
+          fill_around(candidate, start, all_places(candidate), usual_patience, cap, edit effort)
+        if filled is not none { return filled }
+      }
     }
   }
 
   none
+}
+
+// Unless extra modules count, a graded module only does if the area would be short of credits
+// without it, or its minimum would. Any one of these caps on the other modules sees to that.
+fn ways_to_count(candidate: Candidate, compulsory: Placement, place: Size, id: Str) -> List<Cap?> {
+  area = candidate.regulations.areas[place]
+  if area.surplus == :extra_modules { return [none] }
+  missing = area.credits - placement.credits_in(candidate, compulsory, place)
+  var caps: List<Cap?> = [Cap { need: place, room: missing.units - 1 }]
+  for (part, minimum) in all_minimums(candidate) {
+    if part.place == place and minimum.modules.has(id) {
+      caps.push(Cap { need: part.need, room: minimum.credits.units - 1 })
+    }
+  }
+
+  caps
+}
+
+// Gives each minimum a position among the needs, after those of the areas.
+fn all_minimums(candidate: Candidate) -> List<(Part, read Minimum)> {
+  areas = candidate.regulations.areas
+  var all = List<(Part, read Minimum)>()
+  for place, area in areas {
+    for minimum in area.minimums {
+      all.push((Part { need: areas.size + all.size, place }, minimum))
+    }
+  }
+
+  all
 }
 
 fn all_places(candidate: Candidate) -> List<Size> {
@@ -90,12 +114,21 @@ fn fill_around(
       max((areas[place].credits - placement.credits_in(candidate, start, place)).units, 0)
   }
 
+  minimums = all_minimums(candidate)
+  for (part, minimum) in minimums {
+    lacking = -placement.beyond(candidate, start, part.place, minimum)
+    needs.push(if places.has(part.place) { max(lacking.units, 0) } else { 0 })
+  }
+
   by_weight = places.sorted_by(place => -areas[place].weight.units)
   var electives = List<Elective>()
   for module, attempt in candidate.passed {
     if start[module] is not none { continue }
     open = by_weight.filter(place => areas[place].accepts(attempt.module))
-    electives.push(Elective { module, credits: attempt.credits.units, places: open })
+    parts = minimums
+      .filter(((part, minimum)) => open.has(part.place) and minimum.modules.has(attempt.module))
+      .map(((part, _)) => part)
+    electives.push(Elective { module, credits: attempt.credits.units, places: open, parts })
   }
 
   // Giving the best grades to the heaviest areas first leads to a better final grade. But where
@@ -136,7 +169,7 @@ fn Search.fill_from(
 ) -> Bool {
   effort.spend(20 + 6 * least_needs.size)
   needs = @supply.raised(next, least_needs) else return false
-  if cap is some(most) and needs[most.place] > most.room { return false }
+  if cap is some(most) and needs[most.need] > most.room { return false }
   if needs.all(need => need == 0) { return true }
   if @patience is some(limit) and @dead_ends.size >= limit { return false }
 
@@ -148,11 +181,12 @@ fn Search.fill_from(
   }
 
   elective = copy @supply.electives[next]
-  open = elective.places.filter(place => needs[place] > 0)
+  open = @supply.open_places(elective, needs)
   if open.is_empty() { return @fill_from(next + 1, needs, cap, edit effort) }
   for place in open {
     var rest = copy needs
     rest[place] -= elective.credits
+    if elective.need_in(place) != place { rest[elective.need_in(place)] -= elective.credits }
     if @fill_from(next + 1, rest, cap?.after(elective, place), edit effort) {
       @placement[elective.module] = place
       return true
@@ -160,16 +194,19 @@ fn Search.fill_from(
   }
 
   // Leaving a module out never helps if it can go to an open area that has no cap.
-  if open.all(place => cap?.place == place) and @fill_from(next + 1, needs, cap, edit effort) {
-    return true
-  }
+  is_capped = cap is some(most) and open.all(place => most.covers(elective, place))
+  if is_capped and @fill_from(next + 1, needs, cap, edit effort) { return true }
 
   @dead_ends.add((next, needs, cap))
   false
 }
 
+fn Cap.covers(self, elective: Elective, place: Size) -> Bool {
+  @need == place or @need == elective.need_in(place)
+}
+
 fn Cap.after(self, elective: Elective, place: Size) -> Cap {
-  if place == @place { Cap { place, room: @room - elective.credits } } else { self }
+  if @covers(elective, place) { Cap { ..self, room: @room - elective.credits } } else { self }
 }
 
 fn without_spare_modules(candidate: Candidate, take filled: Placement) -> Placement {

@@ -2,7 +2,7 @@ import random
 import ./candidate { Attempt }
 import ./grades { Credits, Grade }
 import ./regulations { Area, Surplus }
-import ./samples { area, candidate_in, graded, ungraded }
+import ./samples { area, candidate_in, graded, minimum, ungraded }
 
 fn filled(candidate: Candidate) -> Placement? {
   var effort = Effort()
@@ -60,7 +60,7 @@ test "a dead end is tried again with more room" {
     Elective { module: 2, credits: 6, places: [0, 1] },
     Elective { module: 3, credits: 7, places: [0] },
   ]
-  cap = Cap { place: 0, room: 10 }
+  cap = Cap { need: 0, room: 10 }
   var effort = Effort()
   expect search(electives, [8, 6], cap, [none, none, none, none], none, edit effort)
     == [none, 0, 1, 0]
@@ -91,4 +91,20 @@ test "a placement that's known to exist is found at a real degree's size" (seed:
 
   candidate = candidate_in(areas, attempts)
   expect filled(candidate) is some(found) and placement.is_permitted(candidate, found)
+}
+
+test "a seminar is kept for the area whose minimum needs it" {
+  areas = [area(6, "S B"), Area { ..area(9, "A B S"), minimums: [minimum(3, "S")] }]
+  attempts = [graded("S", 6, 1), graded("A", 9, 2), graded("B", 6, 3)]
+  expect filled(candidate_in(areas, attempts)) == [1, 1, 0]
+}
+
+test "a grade counts in an area that's full without it, if its minimum isn't" {
+  seminars = Area { ..area(6, "U V G"), minimums: [minimum(3, "V G")] }
+  attempts = [ungraded("U", 6), ungraded("V", 3), graded("G", 1, 2)]
+  var effort = Effort()
+  expect fill_all_with_a_grade(candidate_in([seminars], attempts), edit effort) is none
+  larger = attempts[..2] + [graded("G", 3, 2)]
+  small = Area { ..seminars, electives: samples.ids("U G") }
+  expect fill_all_with_a_grade(candidate_in([small], larger), edit effort) == [0, none, 0]
 }

@@ -4,7 +4,7 @@ import ./candidate { Attempt }
 import ./fraction { Method }
 import ./grades { Credits, Grade, Rounding, Weight }
 import ./regulations { Area, Rating, Regulations, RepeatedPass, Surplus, Weighting }
-import ./samples { area, candidate_in, day, graded, ungraded, words }
+import ./samples { area, candidate_in, day, graded, minimum, ungraded, words }
 
 test "ungraded modules alone give a degree without a final grade, and no more count than it takes" {
   expect decide(candidate_in([area(6, "U V")], [ungraded("U", 3), ungraded("V", 6)]))
@@ -103,6 +103,36 @@ fn draw_case(seed: u64) -> (Regulations, List<Attempt>) {
   (rules, attempts)
 }
 
+// Gives most areas one or two minimums, as the regulations allow them.
+fn draw_minimums(edit rng: random.Rng, edit rules: Regulations) {
+  compulsory = rules.areas.flat_map(one => one.compulsory)
+  modules = copy rules.modules
+  for edit drawn in rules.areas {
+    var left = modules.keys().filter(id => drawn.accepts(id) and not compulsory.has(id))
+    var room = drawn.credits - drawn.compulsory.sum(id => modules.get(id)?.credits else 0)
+    rng.shuffle(edit left)
+    for _ in 0..rng.below(3) {
+      credits = draw<Credits>(edit rng, [1.5, 3, 3, 6])
+      if credits > room or left.is_empty() { continue }
+      listed = left.split_off(max(left.size - 1 - rng.below(3), 0))
+      drawn.minimums.push(minimum(credits, listed.join(" ")))
+      room -= credits
+    }
+  }
+}
+
+// Adds further rules to a drawn case. In every third, most modules have no grade.
+fn draw_case_with_rules(seed: u64) -> (Regulations, List<Attempt>) {
+  (plain, drawn) = draw_case(seed)
+  var rng = random.new(seed +% (1 << 32)), rules = copy plain, attempts = copy drawn
+  draw_minimums(edit rng, edit rules)
+  if seed % 3 == 1 {
+    for edit attempt in attempts[1 + seed % 2..] { attempt.outcome = :recognized }
+  }
+
+  (rules, attempts)
+}
+
 // In the model, each passed module has a place, where -1 is "additional".
 type Model { rules: Regulations, passed: List<Attempt> }
 
@@ -119,16 +149,40 @@ fn Model.permits(self, places: [Int]) -> Bool {
   for place, area in @rules.areas {
     members = @members(places, place)
     total = members.sum(member => member.credits.units)
-    if total < area.credits.units { return false }
+    if total < area.credits.units or not has_minimums(area, members) { return false }
     if not area.compulsory.all(id => members.any(member => member.module == id)) { return false }
     for member in members.filter(one => not area.compulsory.has(one.module)) {
       if not area.takes_any_module and not area.electives.has(member.module) { return false }
       is_needed = total - member.credits.units < area.credits.units
+        or not has_minimums(area, members.filter(other => other != member))
       if area.surplus == :whole_modules and not is_needed { return false }
     }
   }
 
   true
+}
+
+fn has_minimums(area: Area, members: [Attempt]) -> Bool {
+  area.minimums.all(one => {
+    members.filter(member => one.modules.has(member.module)).sum(member => member.credits.units)
+      >= one.credits.units
+  })
+}
+
+// Drops tenths of a credit from the worst on, until `room` are left, but none that a minimum needs.
+fn model_cut(area: Area, take tenths: List<(Int, Str)>, room: Int) -> List<(Int, Str)> {
+  tenths.sort()
+  for at in reverse 0..tenths.size {
+    if tenths.size <= room { break }
+    is_needed = area.minimums.any(one => {
+      one.modules.has(tenths[at].1)
+        and tenths.count(((_, id)) => one.modules.has(id)) <= one.credits.units
+    })
+
+    if not is_needed { _ = tenths.remove(at) }
+  }
+
+  tenths
 }
 
 // Returns top / bottom in thousandths, by trying each grade from the best on.
@@ -152,16 +206,19 @@ fn Model.grade(self, places: [Int]) -> i128? {
   var top: i128 = 0, bottom: i128 = 1, weights: i128 = 0
   for place, area in @rules.areas {
     // Each tenth of a credit gets an entry, with 0 for no grade, and the worst ones can be dropped.
-    var fixed = List<Int>(), elective = List<Int>()
-    for member in @members(places, place) {
+    var fixed = List<(Int, Str)>(), elective = List<(Int, Str)>()
+    members = @members(places, place)
+    for member in members {
       value = if member.outcome is :graded(grade) { grade.units } else { 0 }
-      tenths = List.filled(member.credits.units, value)
+      tenths = List.filled(member.credits.units, (value, member.module[..]))
       if area.compulsory.has(member.module) { fixed += tenths } else { elective += tenths }
     }
 
-    elective.sort()
-    if area.surplus == :cut { elective.truncate(area.credits.units - fixed.size) }
-    counted = (fixed + elective).filter(value => value > 0)
+    if area.surplus == :cut {
+      elective = model_cut(area, elective, area.credits.units - fixed.size)
+    }
+
+    counted = (fixed + elective).map(((value, _)) => value).filter(value => value > 0)
     if counted.is_empty() { continue }
 
     var sum = i128(counted.sum()), count = i128(counted.size)
@@ -212,6 +269,13 @@ test "decisions agree with trying every placement" (seed: u64) { expect_agreemen
 test "they agree on the first 2,000 cases too" {
   set_time_limit(120s)
   for seed in 0..2000 { expect_agreement(draw_case(u64(seed))) }
+}
+
+test "they agree under further rules" (seed: u64) { expect_agreement(draw_case_with_rules(seed)) }
+
+test "they agree on the first 2,000 cases with further rules too" {
+  set_time_limit(120s)
+  for seed in 0..2000 { expect_agreement(draw_case_with_rules(u64(seed))) }
 }
 
 // Here the first placement that's found often has no final grade, and another one may.

@@ -44,15 +44,22 @@ type Listing {
 fn Listing.extend(edit self, candidate: Candidate, next: Size) {
   @steps += 1
   area = candidate.regulations.areas[@place]
-  if placement.credits_in(candidate, @placement, @place) >= area.credits {
+  lacking = area.minimums.map(one => max(-placement.beyond(candidate, @placement, @place, one), 0))
+  reserved = lacking.sum()
+  is_full = placement.credits_in(candidate, @placement, @place) + reserved >= area.credits
+  if is_full and reserved == 0 {
     if placement.spare_module(candidate, @placement, @place) is none { @add_group(candidate) }
     if area.surplus != :extra_modules { return }
   }
 
   for module in next..@placement.size {
     if @steps >= listing_steps { return }
-    if @placement[module] is not none or not area.accepts(candidate.passed[module].module) {
-      continue
+    id = candidate.passed[module].module
+    if @placement[module] is not none or not area.accepts(id) { continue }
+
+    // What room is left is for the minimums.
+    if is_full and area.surplus != :extra_modules {
+      if not any at, one in area.minimums { lacking[at] > 0 and one.modules.has(id) } { continue }
     }
 
     @placement[module] = @place

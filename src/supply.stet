@@ -1,18 +1,33 @@
 // Tells the search for a placement when the electives that it has left can't be enough.
 //
-// Here all credits are in tenths. `needs` has what each area still lacks, and the electives that
-// are left are those from position `next` on.
+// Here all credits are in tenths. `needs` has what each area still lacks, and then what each
+// minimum does. The electives that are left are those from position `next` on.
 import ./effort { Effort }
 import ./sharing { Offer }
 
-// A module that isn't compulsory.
-pub data Elective { module: Size, credits: Int, places: List<Size> }
+// A minimum's need, by its position. Credits that go to it also go to its area.
+pub data Part { need: Size, place: Size }
+
+// A module that isn't compulsory, with the areas and the minimums that it can count toward.
+pub data Elective { module: Size, credits: Int, places: List<Size>, parts: List<Part> = [] }
+
+// Returns the position of the minimum that it counts toward in this area, or else the area's.
+pub fn Elective.need_in(self, place: Size) -> Size {
+  @parts.first_where(part => part.place == place)?.need else place
+}
+
+fn Elective.takers(self) -> List<Size> { @parts.map(part => part.need) + @places }
+
+fn Elective.serves(self, need: Size) -> Bool {
+  @places.has(need) or @parts.any(part => part.need == need)
+}
 
 // Any units would be sound. These are the smallest step, and the usual sizes of small modules.
 const units = [1, 20, 30, 40, 50, 60]
 
 pub type Supply {
   pub readonly electives: List<Elective>,
+  parts: List<Part>,
 
   // `totals[place][next]` has, in order, the credits that electives from `next` on can add up to.
   totals: List<List<List<Int>>>,
@@ -24,7 +39,7 @@ pub type Supply {
   credits: List<Offer>,
   modules: List<Offer>,
 
-  // For each area, the positions of its electives, from the largest to the smallest.
+  // For each need, the positions of its electives, from the largest to the smallest.
   largest_first: List<List<Size>>,
 }
 
@@ -33,6 +48,7 @@ pub fn Supply.new(electives: [Elective], needs: [Int], edit effort: Effort) -> S
   by_size = List.filled_by(electives.size, at => Size(at)).sorted_by(at => -electives[at].credits)
   Supply {
     electives,
+    parts: Set.of(electives.flat_map(elective => elective.parts)).keys(),
     totals: List.filled_by(
       needs.size,
       place => reachable_totals(electives, place, needs[place], edit effort),
@@ -40,10 +56,13 @@ pub fn Supply.new(electives: [Elective], needs: [Int], edit effort: Effort) -> S
     unit_counts: List.filled_by(electives.size + 1, next => {
       units.map(unit => electives[next..].sum(elective => elective.credits.ceil_div(unit)))
     }),
-    credits: electives.map(elective => Offer { amount: elective.credits, takers: elective.places }),
-    modules: electives.map(elective => Offer { amount: 1, takers: elective.places }),
+    credits: electives.map(elective => Offer {
+      amount: elective.credits,
+      takers: elective.takers(),
+    }),
+    modules: electives.map(elective => Offer { amount: 1, takers: elective.takers() }),
     largest_first: List.filled_by(needs.size, place => {
-      by_size.filter(at => electives[at].places.has(place))
+      by_size.filter(at => electives[at].serves(place))
     }),
   }
 }
@@ -57,7 +76,7 @@ fn reachable_totals(
   var all = List<List<Int>>(), totals: List<Int> = [0]
   all.push(totals)
   for elective in reverse electives {
-    if elective.places.has(place) {
+    if elective.serves(place) {
       totals += totals.filter(total => total < need).map(total => total + elective.credits)
       totals.sort()
       totals.dedup()
@@ -81,20 +100,35 @@ pub fn Supply.raised(self, next: Size, needs: [Int]) -> List<Int>? {
   raised
 }
 
+// Takes what its minimums need off each area's need, so that no credit is asked for twice.
+fn Supply.apart(self, take needs: List<Int>) -> List<Int> {
+  for part in @parts {
+    needs[part.place] = max(needs[part.place] - needs[part.need], 0)
+  }
+
+  needs
+}
+
+// Lists the areas in which this elective would be of use.
+pub fn Supply.open_places(self, elective: Elective, needs: [Int]) -> List<Size> {
+  own = @apart(needs)
+  elective.places.filter(place => own[place] > 0 or own[elective.need_in(place)] > 0)
+}
+
 // Modules that meet a need still meet it if all are rounded up to whole units. In units of 3
 // credits, two needs of 7 take 3 each, so modules of 3, 5 and 6 are too few with 1, 2 and 2.
 pub fn Supply.has_enough_units(self, next: Size, needs: [Int]) -> Bool {
   every at, unit in units {
-    needs.sum(need => need.ceil_div(unit)) <= @unit_counts[next][at]
+    @apart(needs.map(need => need.ceil_div(unit))).sum() <= @unit_counts[next][at]
   }
 }
 
 // Returns false only if the needs can't be met: there are too few credits, or too few modules.
 pub fn Supply.might_meet(self, next: Size, needs: [Int], edit effort: Effort) -> Bool {
   effort.spend((@electives.size - next + 10) * (needs.size + 2))
-  if not sharing.can_meet(@credits[next..], needs) { return false }
+  if not sharing.can_meet(@credits[next..], @apart(needs)) { return false }
   counts = List.filled_by(needs.size, place => @fewest_modules(next, place, needs[place]))
-  sharing.can_meet(@modules[next..], counts)
+  sharing.can_meet(@modules[next..], @apart(counts))
 }
 
 fn Supply.fewest_modules(self, next: Size, place: Size, need: Int) -> Int {
