@@ -1,7 +1,7 @@
 // Which area each module counts toward, and which placements the regulations permit.
 import ./candidate { Candidate }
 import ./grades { Credits }
-import ./regulations { Minimum }
+import ./regulations { Maximum, Minimum }
 
 // For each of a candidate's passed modules, the position of its area in the regulations, or none
 // for an additional module that counts nowhere. So a module can't be in two areas.
@@ -14,6 +14,7 @@ pub spec fn meets_requirements(candidate: Candidate, placement: Placement) -> Bo
     }
     and every place in 0..candidate.regulations.areas.size { is_met(candidate, placement, place) }
     and keeps_minimums(candidate, placement)
+    and keeps_maximums(candidate, placement)
 }
 
 pub spec fn qualifies(candidate: Candidate, at: Size, place: Size) -> Bool {
@@ -40,6 +41,37 @@ pub spec fn keeps_minimums(candidate: Candidate, placement: Placement) -> Bool {
         >= minimum.credits.units
     }
   }
+}
+
+// A module is taken at its full credits here, even if it's cut.
+pub spec fn keeps_maximums(candidate: Candidate, placement: Placement) -> Bool {
+  every maximum in candidate.regulations.maximums {
+    positions = range_list(0, candidate.passed.size)
+    tenths = positions.sum(at => {
+      if is_under(candidate, placement, maximum, at) {
+        candidate.passed[at].credits.units
+      } else {
+        0
+      }
+    })
+
+    count = positions.sum(at => if is_under(candidate, placement, maximum, at) { 1 } else { 0 })
+    (if maximum.credits is some(most) { tenths <= most.units })
+      and (if maximum.count is some(most) { count <= most })
+  }
+}
+
+// Says that this module is placed, and that the maximum lists it.
+pub spec fn is_under(
+  candidate: Candidate,
+  placement: Placement,
+  maximum: Maximum,
+  at: Int,
+) -> Bool {
+  0 <= at < candidate.passed.size
+    and at < placement.size
+    and placement[at] is not none
+    and maximum.modules.has(candidate.passed[at].module)
 }
 
 // Says that an area would still be full and have its minimums without this elective, and that its
@@ -109,6 +141,7 @@ pub fn is_permitted(candidate: Candidate, placement: Placement) -> Bool {
       is_complete(candidate, placement, place) and spare_module(candidate, placement, place) is none
     }
     and has_minimums(candidate, placement)
+    and is_within_maximums(candidate, placement)
 }
 
 pub fn may_go(candidate: Candidate, module: Size, place: Size?) -> Bool {
@@ -136,6 +169,32 @@ fn has_minimums(candidate: Candidate, placement: Placement) -> Bool {
   every place, area in candidate.regulations.areas {
     area.minimums.all(minimum => beyond(candidate, placement, place, minimum) >= 0)
   }
+}
+
+fn is_within_maximums(candidate: Candidate, placement: Placement) -> Bool {
+  claim result == keeps_maximums(candidate, placement)
+
+  candidate.regulations.maximums.all(maximum => {
+    (credits, count) = placed_under(candidate, placement, maximum)
+    credits <= (maximum.credits else credits) and count <= (maximum.count else count)
+  })
+}
+
+// Returns the credits and the number of a maximum's modules that are placed.
+pub fn placed_under(
+  candidate: Candidate,
+  placement: Placement,
+  maximum: Maximum,
+) -> (Credits, Int) {
+  var credits: Credits = 0, count = 0
+  for at, attempt in candidate.passed {
+    if placement[at] is not none and maximum.modules.has(attempt.module) {
+      credits += attempt.credits
+      count += 1
+    }
+  }
+
+  (credits, count)
 }
 
 // Finds the worst elective that an area can do without, if its rule allows no such module.

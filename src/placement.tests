@@ -1,5 +1,5 @@
 import ./regulations { Area, Surplus }
-import ./samples { area, candidate_in, graded, minimum }
+import ./samples { area, candidate_in, candidate_under, graded, maximum, minimum }
 
 // A is compulsory in the first area, B qualifies for both, and C and D only for the second.
 fn sample(surplus: Surplus) -> Candidate {
@@ -33,4 +33,16 @@ test "an area needs its minimum, and can't do without a module that the minimum 
   expect not is_permitted(candidate, [0, none, none])
   expect is_permitted(candidate, [0, 0, none]) and is_permitted(candidate, [none, 0, 0])
   expect not is_permitted(candidate, [0, 0, 0])
+}
+
+test "a maximum takes the placed modules of all areas, at their full credits" {
+  areas = [area(6, "A C"), area(6, "B")]
+  attempts = [graded("A", 9, 1), graded("B", 6, 2), graded("C", 6, 3)]
+  (limit, is_kept) = each(
+    (maximum("A B C", credits: 15), true),
+    (maximum("A B", credits: 14.9), false),
+    (maximum("A B C", count: 2), true),
+    (maximum("A B", count: 1), false),
+  )
+  expect is_permitted(candidate_under([limit], areas, attempts), [0, 1, none]) == is_kept
 }

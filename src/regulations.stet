@@ -5,6 +5,7 @@ import ./language { Phrase, Words }
 
 // The upper ends are far beyond any degree. They only keep the sums from overflowing.
 pub type StatedCredits = Credits where 0 < it <= 10_000
+pub type MostCredits = Credits where 0 <= it <= 10_000
 pub type StatedWeight = Weight where 0 <= it <= 10_000
 
 pub data Module { title: Words, credits: StatedCredits, graded: Bool = true }
@@ -17,6 +18,14 @@ pub type Surplus =
 
 // At least these credits of the listed modules have to count in an area.
 pub data Minimum { title: Words, modules: Set<Text>, credits: StatedCredits }
+
+// Limits the listed modules that are placed, over all areas. It has just one of the two limits.
+pub data Maximum {
+  title: Words,
+  modules: Set<Text>,
+  credits: MostCredits? = none,
+  count: Size? = none,
+}
 
 // A part of the degree, with its own credit requirement.
 pub data Area {
@@ -55,6 +64,7 @@ pub data Regulations {
   repeated_pass: RepeatedPass = :not_allowed,
   ratings: List<Rating>,
   areas: List<Area>,
+  maximums: List<Maximum> = [],
   modules: Map<Text, Module>,
 }
 
@@ -89,6 +99,16 @@ pub fn Area.accepts(self, module: Str) -> Bool {
   @takes_any_module or @electives.has(module) or @is_compulsory(module)
 }
 
+// The limit, in tenths of a credit or in modules.
+pub fn Maximum.limit(self) -> Int {
+  @credits?.units else @count else panic("a maximum's limit is checked when it's read")
+}
+
+// How much of the limit this module takes up if it's placed.
+pub fn Maximum.load(self, module: Str, credits: Credits) -> Int {
+  if not @modules.has(module) { 0 } else if @credits is none { 1 } else { credits.units }
+}
+
 pub fn Regulations.module(self, id: Str) -> read Module {
   @modules.get(id) else panic("a module's id is checked when it's read")
 }
@@ -117,6 +137,12 @@ fn Regulations.problems(self) -> List<Text> {
   var problems = List<Text>()
   for area in @areas {
     for problem in @area_problems(area) { problems.push("area \"{area.title.en}\": {problem}") }
+  }
+
+  for maximum in @maximums {
+    for problem in @maximum_problems(maximum) {
+      problems.push("maximum \"{maximum.title.en}\": {problem}")
+    }
   }
 
   total = @areas.sum(area => Credits(area.credits))
@@ -203,6 +229,25 @@ fn Regulations.minimum_problems(self, area: Area, all_compulsory: [Text]) -> Lis
         problems.push("{name}: \"{id}\" is in the minimum \"{other.title.en}\" too")
       }
     }
+  }
+
+  problems
+}
+
+fn Regulations.maximum_problems(self, maximum: Maximum) -> List<Text> {
+  var problems = List<Text>(), compulsory = List<Text>()
+  for id in maximum.modules {
+    if not @modules.has(id) {
+      problems.push("there is no module \"{id}\"")
+    } else if @areas.any(area => area.is_compulsory(id)) {
+      compulsory.push(id)
+    }
+  }
+
+  if (maximum.credits is none) == (maximum.count is none) {
+    problems.push("it needs either \"credits\" or \"count\", and not both")
+  } else if compulsory.sum(id => maximum.load(id, @module(id).credits)) > maximum.limit() {
+    problems.push("compulsory modules exceed it: {compulsory.join(", ")}")
   }
 
   problems

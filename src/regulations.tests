@@ -1,4 +1,4 @@
-import ./samples { area, graded, minimum }
+import ./samples { area, graded, maximum, minimum }
 
 const older: Str = embed "../examples/msc-2019.json"
 const newer: Str = embed "../examples/msc-2024.json"
@@ -82,4 +82,20 @@ test "minimums have to be electives, share none, and fit beside the compulsory m
     "it has 12.0 credits, but its compulsory modules have 6.0, "
       + `and its minimums need 6.1 more: "Minimum of A" + "Minimum of B"`,
   ]
+}
+
+fn with_maximum(limit: Maximum) -> List<Text> {
+  areas = [Area { ..area(18, "A B"), compulsory: ["C", "D"] }]
+  Regulations { ..sample(areas), maximums: [limit] }.problems()
+}
+
+test "a maximum needs one limit, which its compulsory modules keep" {
+  expect with_maximum(
+    each(maximum("A C D", credits: 12), maximum("A C", count: 1), maximum("A", count: 0))
+  ).is_empty()
+  expect with_maximum(maximum("X", count: 1)) == [`maximum "Maximum of X": there is no module "X"`]
+  expect with_maximum(each(maximum("A"), maximum("A", 6, 1)))
+    == [`maximum "Maximum of A": it needs either "credits" or "count", and not both`]
+  expect with_maximum(each(maximum("A C D", credits: 11.9), maximum("A C D", count: 1)))
+    == [`maximum "Maximum of A C D": compulsory modules exceed it: C, D`]
 }

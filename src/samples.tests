@@ -3,7 +3,7 @@ import time
 import ./candidate { Attempt, Candidate }
 import ./grades { Credits, Grade, Rounding, Weight }
 import ./language { Words }
-import ./regulations { Area, Minimum, Module, Rating, Regulations, Surplus }
+import ./regulations { Area, Maximum, Minimum, Module, Rating, Regulations, Surplus }
 
 pub fn words(text: Str) -> Words { Words { de: "{text} (de)", en: text } }
 
@@ -18,6 +18,10 @@ pub fn area(credits: Credits, electives: Str, surplus: Surplus = :cut, weight: W
 
 pub fn minimum(credits: Credits, modules: Str) -> Minimum {
   Minimum { title: words("Minimum of {modules}"), modules: ids(modules), credits }
+}
+
+pub fn maximum(modules: Str, credits: Credits? = none, count: Size? = none) -> Maximum {
+  Maximum { title: words("Maximum of {modules}"), modules: ids(modules), credits, count }
 }
 
 pub fn graded(module: Str, credits: Credits, grade: Grade) -> Attempt {
@@ -51,4 +55,8 @@ pub fn rules(areas: [Area], attempts: [Attempt]) -> Regulations {
 
 pub fn candidate_in(areas: [Area], attempts: [Attempt]) -> Candidate {
   Candidate.new(Frozen.of(rules(areas, attempts)), attempts)
+}
+
+pub fn candidate_under(maximums: [Maximum], areas: [Area], attempts: [Attempt]) -> Candidate {
+  Candidate.new(Frozen.of(Regulations { ..rules(areas, attempts), maximums }), attempts)
 }
