@@ -16,7 +16,7 @@ data Cap { need: Size, room: Int }
 
 type Search {
   supply: Supply,
-  dead_ends: Set<(Size, List<Int>, Cap?)> = Set(),
+  dead_ends: Set<(Size, List<Int>, Cap?, List<Int>)> = Set(),
   patience: Size?,  // the number of dead ends after which the search gives up
   placement: Placement,
 }
@@ -120,6 +120,14 @@ fn fill_around(
     needs.push(if places.has(part.place) { max(lacking.units, 0) } else { 0 })
   }
 
+  // Only a maximum that this student could exceed is of concern.
+  maximums = candidate.regulations.maximums.filter(maximum => {
+    candidate.passed.sum(pass => maximum.load(pass.module, pass.credits)) > maximum.limit()
+  })
+
+  rooms = maximums.map(maximum => placement.room_under(candidate, start, maximum))
+  if rooms.any(room => room < 0) { return none }
+
   by_weight = places.sorted_by(place => -areas[place].weight.units)
   var electives = List<Elective>()
   for module, attempt in candidate.passed {
@@ -128,15 +136,16 @@ fn fill_around(
     parts = minimums
       .filter(((part, minimum)) => open.has(part.place) and minimum.modules.has(attempt.module))
       .map(((part, _)) => part)
-    electives.push(Elective { module, credits: attempt.credits.units, places: open, parts })
+    loads = maximums.map(maximum => maximum.load(attempt.module, attempt.credits))
+    electives.push(Elective { module, credits: attempt.credits.units, places: open, parts, loads })
   }
 
   // Giving the best grades to the heaviest areas first leads to a better final grade. But where
   // credits are tight, placing the largest modules first is far quicker, so that has the last word.
   by_size = electives.sorted_by(one => (-one.credits, one.places.size))
   filled = try effort.for_one_search((edit share) => {
-    search(electives, needs, cap, start, patience, edit share)
-      else search(by_size, needs, cap, start, none, edit share)
+    search(electives, needs, cap, rooms, start, patience, edit share)
+      else search(by_size, needs, cap, rooms, start, none, edit share)
   })
 
   without_spare_modules(candidate, filled)
@@ -146,6 +155,7 @@ fn search(
   electives: [Elective],
   needs: [Int],
   cap: Cap?,
+  rooms: [Int],
   start: Placement,
   patience: Size?,
   edit effort: Effort,
@@ -156,7 +166,7 @@ fn search(
     placement: start,
   }
 
-  if state.fill_from(0, needs, cap, edit effort) { state.placement } else { none }
+  if state.fill_from(0, needs, cap, rooms, edit effort) { state.placement } else { none }
 }
 
 // Meets these needs with the electives from `next` on, or leaves them all unplaced.
@@ -165,9 +175,10 @@ fn Search.fill_from(
   next: Size,
   least_needs: [Int],
   cap: Cap?,
+  most_rooms: [Int],
   edit effort: Effort,
 ) -> Bool {
-  effort.spend(20 + 6 * least_needs.size)
+  effort.spend(20 + 6 * least_needs.size + most_rooms.size * (@supply.electives.size - next))
   needs = @supply.raised(next, least_needs) else return false
   if cap is some(most) and needs[most.need] > most.room { return false }
   if needs.all(need => need == 0) { return true }
@@ -176,28 +187,34 @@ fn Search.fill_from(
   // A search with patience goes without this test. It would give up at another point, and so find
   // another placement, which can change the grade on papers that are issued again.
   if @patience is none and not @supply.has_enough_units(next, needs) { return false }
-  if @dead_ends.has((next, needs, cap)) or not @supply.might_meet(next, needs, edit effort) {
-    return false
-  }
+  rooms = @supply.lowered(next, most_rooms)
+  if @dead_ends.has((next, needs, cap, rooms)) { return false }
+  if not @supply.might_meet(next, needs, edit effort, rooms) { return false }
 
   elective = copy @supply.electives[next]
   open = @supply.open_places(elective, needs)
-  if open.is_empty() { return @fill_from(next + 1, needs, cap, edit effort) }
+  if open.is_empty() or not elective.fits(rooms) {
+    return @fill_from(next + 1, needs, cap, rooms, edit effort)
+  }
+
+  smaller = List.filled_by(rooms.size, at => rooms[at] - elective.loads[at])
   for place in open {
     var rest = copy needs
     rest[place] -= elective.credits
     if elective.need_in(place) != place { rest[elective.need_in(place)] -= elective.credits }
-    if @fill_from(next + 1, rest, cap?.after(elective, place), edit effort) {
+    if @fill_from(next + 1, rest, cap?.after(elective, place), smaller, edit effort) {
       @placement[elective.module] = place
       return true
     }
   }
 
-  // Leaving a module out never helps if it can go to an open area that has no cap.
-  is_capped = cap is some(most) and open.all(place => most.covers(elective, place))
-  if is_capped and @fill_from(next + 1, needs, cap, edit effort) { return true }
+  // Leaving a module out never helps if it's under no maximum, and can go to an open area that has
+  // no cap.
+  is_limited =
+    smaller != rooms or (cap is some(most) and open.all(place => most.covers(elective, place)))
+  if is_limited and @fill_from(next + 1, needs, cap, rooms, edit effort) { return true }
 
-  @dead_ends.add((next, needs, cap))
+  @dead_ends.add((next, needs, cap, rooms))
   false
 }
 

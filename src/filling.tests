@@ -1,8 +1,8 @@
 import random
 import ./candidate { Attempt }
 import ./grades { Credits, Grade }
-import ./regulations { Area, Surplus }
-import ./samples { area, candidate_in, graded, minimum, ungraded }
+import ./regulations { Area, Maximum, Surplus }
+import ./samples { area, candidate_in, candidate_under, graded, maximum, minimum, ungraded }
 
 fn filled(candidate: Candidate) -> Placement? {
   var effort = Effort()
@@ -62,7 +62,7 @@ test "a dead end is tried again with more room" {
   ]
   cap = Cap { need: 0, room: 10 }
   var effort = Effort()
-  expect search(electives, [8, 6], cap, [none, none, none, none], none, edit effort)
+  expect search(electives, [8, 6], cap, [], [none, none, none, none], none, edit effort)
     == [none, 0, 1, 0]
 }
 
@@ -107,4 +107,19 @@ test "a grade counts in an area that's full without it, if its minimum isn't" {
   larger = attempts[..2] + [graded("G", 3, 2)]
   small = Area { ..seminars, electives: samples.ids("U G") }
   expect fill_all_with_a_grade(candidate_in([small], larger), edit effort) == [0, none, 0]
+}
+
+test "the best module is left out if it excludes one that's needed" {
+  areas = [area(6, "A C"), area(6, "B")]
+  attempts = [graded("A", 6, 1), graded("B", 6, 2), graded("C", 6, 3)]
+  expect filled(candidate_under([maximum("A B", count: 1)], areas, attempts)) == [none, 1, 0]
+}
+
+test "maximums are found to leave too few credits, without trying every choice" {
+  attempts = List.filled_by(60, at => graded("M{at}", Credits(3 + at / 2 % 7), Grade(1 + at % 4)))
+  pairs = List.filled_by(30, at => maximum("M{2 * at} M{2 * at + 1}", count: 1))
+  all = maximum(attempts.map(attempt => attempt.module).join(" "), credits: 149)
+  (maximums, credits) = each<(List<Maximum>, Credits)>((pairs, 36), (pairs + [all], 30))
+  areas = List.filled(5, Area { ..area(credits, ""), takes_any_module: true })
+  expect filled(candidate_under(maximums, areas, attempts)) is none
 }

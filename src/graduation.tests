@@ -4,7 +4,7 @@ import ./candidate { Attempt }
 import ./fraction { Method }
 import ./grades { Credits, Grade, Rounding, Weight }
 import ./regulations { Area, Rating, Regulations, RepeatedPass, Surplus, Weighting }
-import ./samples { area, candidate_in, day, graded, minimum, ungraded, words }
+import ./samples { area, candidate_in, day, graded, maximum, minimum, ungraded, words }
 
 test "ungraded modules alone give a degree without a final grade, and no more count than it takes" {
   expect decide(candidate_in([area(6, "U V")], [ungraded("U", 3), ungraded("V", 6)]))
@@ -121,11 +121,26 @@ fn draw_minimums(edit rng: random.Rng, edit rules: Regulations) {
   }
 }
 
+// Adds up to two maximums, which may overlap and may list compulsory modules.
+fn draw_maximums(edit rng: random.Rng, edit rules: Regulations) {
+  for _ in 0..rng.below(3) {
+    listed = rules.modules.keys().filter(_ => rng.below(2) == 0).join(" ")
+    rules.maximums.push(
+      if rng.below(2) == 0 {
+        maximum(listed, credits: draw<Credits>(edit rng, [6, 9, 12, 15]))
+      } else {
+        maximum(listed, count: 1 + rng.below(2))
+      }
+    )
+  }
+}
+
 // Adds further rules to a drawn case. In every third, most modules have no grade.
 fn draw_case_with_rules(seed: u64) -> (Regulations, List<Attempt>) {
   (plain, drawn) = draw_case(seed)
   var rng = random.new(seed +% (1 << 32)), rules = copy plain, attempts = copy drawn
   draw_minimums(edit rng, edit rules)
+  draw_maximums(edit rng, edit rules)
   if seed % 3 == 1 {
     for edit attempt in attempts[1 + seed % 2..] { attempt.outcome = :recognized }
   }
@@ -159,7 +174,12 @@ fn Model.permits(self, places: [Int]) -> Bool {
     }
   }
 
-  true
+  additional = @members(places, -1)
+  @rules.maximums.all(one => {
+    placed = @passed.filter(pass => one.modules.has(pass.module) and not additional.has(pass))
+    placed.size <= (one.count else 99)
+      and placed.sum(pass => Credits(pass.credits)) <= (one.credits else 99)
+  })
 }
 
 fn has_minimums(area: Area, members: [Attempt]) -> Bool {

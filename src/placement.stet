@@ -264,3 +264,9 @@ pub fn listed_credits(
 
   total
 }
+
+// How much of a maximum's limit is left. It's negative if the maximum is exceeded.
+pub fn room_under(candidate: Candidate, placement: Placement, maximum: Maximum) -> Int {
+  (credits, count) = placed_under(candidate, placement, maximum)
+  maximum.limit() - if maximum.credits is none { count } else { credits.units }
+}

@@ -2,8 +2,8 @@
 // small modules take the place of a large one.
 //
 // It lists the groups of modules that could fill each area, and picks one for each area so that no
-// two overlap. It only proposes, and its floats never reach a grade. Its effort is counted in steps
-// and not in time, so the same results always give the same papers.
+// two overlap and no maximum is exceeded. It only proposes, and its floats never reach a grade. Its
+// effort is counted in steps and not in time, so the same results always give the same papers.
 import ./calculation
 import ./candidate { Candidate }
 import ./effort { Effort }
@@ -18,23 +18,59 @@ const picking_steps = 2_000_000
 data Group { modules: List<Size>, grade: F64, weight: F64 }
 
 // Holds each area's groups.
-pub type Groups { by_area: List<List<Group>>, compulsory: Placement }
+pub type Groups { by_area: List<List<Group>>, compulsory: Placement, rooms: Rooms }
+
+// What each maximum still allows, and how much of which maximums each module takes.
+type Rooms { left: List<Int>, loads: List<List<(Size, Int)>> }
+
+fn Rooms.new(candidate: Candidate, compulsory: Placement) -> Rooms {
+  maximums = candidate.regulations.maximums
+  Rooms {
+    left: maximums.map(maximum => placement.room_under(candidate, compulsory, maximum)),
+    loads: candidate.passed.map(pass => {
+      List
+        .filled_by(maximums.size, at => (Size(at), maximums[at].load(pass.module, pass.credits)))
+        .filter(((_, load)) => load > 0)
+    }),
+  }
+}
+
+// Says whether the modules fit. Either way, they stay until they're removed.
+fn Rooms.add(edit self, modules: [Size]) -> Bool {
+  var fits = true
+  for module in modules {
+    for (at, load) in @loads[module] {
+      @left[at] -= load
+      fits = fits and @left[at] >= 0
+    }
+  }
+
+  fits
+}
+
+fn Rooms.remove(edit self, modules: [Size]) {
+  for module in modules {
+    for (at, load) in @loads[module] { @left[at] += load }
+  }
+}
 
 pub fn Groups.new(candidate: Candidate, edit effort: Effort) -> Groups {
   compulsory = filling.compulsory_only(candidate)
+  rooms = Rooms.new(candidate, compulsory)
   by_area = List.filled_by(candidate.regulations.areas.size, place => {
-    var listing = Listing { place, placement: compulsory }
+    var listing = Listing { place, placement: compulsory, rooms }
     listing.extend(candidate, 0)
     effort.spend(listing.steps * candidate.passed.size + 150 * listing.groups.size)
     listing.groups
   })
 
-  Groups { by_area, compulsory }
+  Groups { by_area, compulsory, rooms }
 }
 
 type Listing {
   place: Size,
   placement: Placement,
+  rooms: Rooms,
   chosen: List<Size> = [],
   groups: List<Group> = [],
   steps: Int = 0,
@@ -64,7 +100,8 @@ fn Listing.extend(edit self, candidate: Candidate, next: Size) {
 
     @placement[module] = @place
     @chosen.push(module)
-    @extend(candidate, module + 1)
+    if @rooms.add([module]) { @extend(candidate, module + 1) }
+    @rooms.remove([module])
     _ = @chosen.pop()
     @placement[module] = none
   }
@@ -101,7 +138,7 @@ pub fn Groups.propose(self, mean: Fraction, edit effort: Effort) -> Placement? {
     least_from[place] = least_from[place + 1] + (try choices[place].first()).cost
   }
 
-  var picking = Picking { least_from, placement: @compulsory }
+  var picking = Picking { least_from, placement: @compulsory, rooms: @rooms }
   picking.pick(choices, 0, 0)
   effort.spend(picking.steps)
   picking.best
@@ -110,6 +147,7 @@ pub fn Groups.propose(self, mean: Fraction, edit effort: Effort) -> Placement? {
 type Picking {
   least_from: List<F64>,  // the least that the areas from each position on can cost
   placement: Placement,
+  rooms: Rooms,
   best: Placement? = none,
   best_cost: F64 = 0,
   steps: Int = 0,
@@ -130,7 +168,8 @@ fn Picking.pick(edit self, choices: [List<Choice>], place: Size, cost: F64) {
 
     if choice.modules.any(module => @placement[module] is not none) { continue }
     for module in choice.modules { @placement[module] = place }
-    @pick(choices, place + 1, cost + choice.cost)
+    if @rooms.add(choice.modules) { @pick(choices, place + 1, cost + choice.cost) }
+    @rooms.remove(choice.modules)
     for module in choice.modules { @placement[module] = none }
   }
 }

@@ -1,7 +1,8 @@
 // Tells the search for a placement when the electives that it has left can't be enough.
 //
 // Here all credits are in tenths. `needs` has what each area still lacks, and then what each
-// minimum does. The electives that are left are those from position `next` on.
+// minimum does. The electives that are left are those from position `next` on. `rooms` has what
+// each maximum still allows, in credits or in modules.
 import ./effort { Effort }
 import ./sharing { Offer }
 
@@ -9,7 +10,17 @@ import ./sharing { Offer }
 pub data Part { need: Size, place: Size }
 
 // A module that isn't compulsory, with the areas and the minimums that it can count toward.
-pub data Elective { module: Size, credits: Int, places: List<Size>, parts: List<Part> = [] }
+pub data Elective {
+  module: Size,
+  credits: Int,
+  places: List<Size>,
+  parts: List<Part> = [],
+  loads: List<Int> = [],  // how much of each maximum's room it takes
+}
+
+pub fn Elective.fits(self, rooms: [Int]) -> Bool {
+  every at, room in rooms { @loads[at] <= room }
+}
 
 // Returns the position of the minimum that it counts toward in this area, or else the area's.
 pub fn Elective.need_in(self, place: Size) -> Size {
@@ -123,12 +134,65 @@ pub fn Supply.has_enough_units(self, next: Size, needs: [Int]) -> Bool {
   }
 }
 
+// Lowers each room to what the electives could take of it, so that more dead ends are the same.
+pub fn Supply.lowered(self, next: Size, rooms: [Int]) -> List<Int> {
+  List.filled_by(rooms.size, at => min(rooms[at], @electives[next..].sum(one => one.loads[at])))
+}
+
 // Returns false only if the needs can't be met: there are too few credits, or too few modules.
-pub fn Supply.might_meet(self, next: Size, needs: [Int], edit effort: Effort) -> Bool {
+pub fn Supply.might_meet(
+  self,
+  next: Size,
+  needs: [Int],
+  edit effort: Effort,
+  rooms: [Int] = [],
+) -> Bool {
   effort.spend((@electives.size - next + 10) * (needs.size + 2))
-  if not sharing.can_meet(@credits[next..], @apart(needs)) { return false }
-  counts = List.filled_by(needs.size, place => @fewest_modules(next, place, needs[place]))
-  sharing.can_meet(@modules[next..], @apart(counts))
+  credits = @apart(needs)
+  if not sharing.can_meet(@credits[next..], credits) { return false }
+  counts = @apart(List.filled_by(needs.size, place => @fewest_modules(next, place, needs[place])))
+  if not sharing.can_meet(@modules[next..], counts) { return false }
+
+  // A module can only be in one pool, so each maximum that overlaps an earlier one gets a turn to
+  // pick first.
+  left = @electives[next..]
+  for first in 0..rooms.size {
+    overlaps = left.any(one => one.loads[first] > 0 and one.loads[..first].any(load => load > 0))
+    if first > 0 and not overlaps { continue }
+    effort.spend(3 * (left.size + 10) * (needs.size + rooms.size + 2))
+    if not sharing.can_meet(pooled(left, @credits[next..], rooms, first), credits)
+        or not sharing.can_meet(pooled(left, @modules[next..], rooms, first), counts) {
+      return false
+    }
+  }
+
+  true
+}
+
+// Makes one offer of each maximum's electives, with no more than its room allows.
+fn pooled(electives: [Elective], offers: [Offer], rooms: [Int], first: Size) -> List<Offer> {
+  var all = List<Offer>(), pools = List.filled(rooms.size, List<Size>())
+  for at, elective in electives {
+    if not elective.fits(rooms) { continue }
+    home = if elective.loads[first] > 0 { first } else { elective.loads.find_where(it => it > 0) }
+    if home is some(pool) { pools[pool].push(at) } else { all.push(offers[at]) }
+  }
+
+  for pool, members in pools {
+    var merged = Offer { amount: 0, takers: [] }, room = rooms[pool]
+
+    // The most fits if those go first that offer the most for their load, and the last is split.
+    for at in members.sorted_by(one => F64(electives[one].loads[pool]) / F64(offers[one].amount)) {
+      load = electives[at].loads[pool]
+      merged.amount += offers[at].amount * min(room, load) / load
+      room -= min(room, load)
+      for taker in offers[at].takers { _ = merged.takers.push_unique(taker) }
+    }
+
+    all.push(merged)
+  }
+
+  all
 }
 
 fn Supply.fewest_modules(self, next: Size, place: Size, need: Int) -> Int {
