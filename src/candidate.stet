@@ -166,3 +166,8 @@ pub fn Candidate.days(self) -> List<time.Date> {
 pub fn Candidate.until(self, day: time.Date) -> Candidate {
   Candidate { ..self, passed: @passed.filter(pass => pass.date <= day) }
 }
+
+// Keeps the results, to see what they'd give under other rules.
+pub fn Candidate.under(self, take regulations: Frozen<Regulations>) -> Candidate {
+  Candidate { ..self, regulations }
+}

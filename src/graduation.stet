@@ -3,6 +3,7 @@
 import time
 import ./calculation { Calculation, calculate }
 import ./candidate { Attempt, Candidate }
+import ./conflicts
 import ./effort { Effort, Exhausted, usual_limit }
 import ./filling
 import ./formulas { is_calculation_of }
@@ -45,10 +46,12 @@ pub fn decide(take candidate: Candidate, limit: Size = usual_limit) -> Decision 
   unmet = shortfalls.find(candidate, edit for_reasons)
   if not unmet.is_empty() { return :not_yet(candidate, unmet) }
 
-  // That took one search. All of its share is deducted, since the work on a day mustn't depend on
-  // later results. So each day ends here just as it did in a run that was made on that day. The
-  // searches are smaller here, so that many hard days fit in.
-  var progress = Progress { effort: Effort(limit - limit / 10, searches: 14) }
+  // That took one search, and another if there are further rules. All of their shares are deducted,
+  // since the work on a day mustn't depend on later results. So each day ends here just as it did
+  // in a run that was made on that day. The searches are smaller here, so that many hard days fit
+  // in.
+  searches = if conflicts.all_rules(candidate.regulations).is_empty() { 1 } else { 2 }
+  var progress = Progress { effort: Effort(limit - searches * (limit / 10), searches: 14) }
   days = candidate.days()
   for day in days { progress.advance(candidate.until(day), day) }
 

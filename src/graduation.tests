@@ -1,6 +1,7 @@
 // Compares decisions with a slow model that tries every placement, and shares no code with them.
 import random
 import ./candidate { Attempt }
+import ./conflicts { Rule }
 import ./fraction { Method }
 import ./grades { Credits, Grade, Rounding, Weight }
 import ./regulations { Area, Rating, Regulations, RepeatedPass, Surplus, Weighting }
@@ -265,6 +266,32 @@ fn Model.permitted_placements(self) -> List<List<Int>> {
   all.filter(places => @permits(places))
 }
 
+// Says whether there would be a placement, if these were the only further rules.
+fn Model.could_keep(self, kept: [Rule]) -> Bool {
+  var fewer = copy self
+  for place, edit area in fewer.rules.areas {
+    for at in reverse 0..area.minimums.size {
+      if not kept.has(:minimum(place, at)) { _ = area.minimums.remove(at) }
+    }
+  }
+
+  for at in reverse 0..fewer.rules.maximums.size {
+    if not kept.has(:maximum(at)) { _ = fewer.rules.maximums.remove(at) }
+  }
+
+  not fewer.permitted_placements().is_empty()
+}
+
+fn expect_true_reasons(model: Model, reasons: [Shortfall]) {
+  for reason in reasons {
+    if reason is :competing(_) { expect not model.could_keep([]) }
+    if reason is :conflicting(rules) {
+      expect reasons.size == 1 and not model.could_keep(rules)
+      expect rules.all(rule => model.could_keep(rules.filter(other => other != rule)))
+    }
+  }
+}
+
 fn expect_agreement(case: (Regulations, List<Attempt>)) {
   (rules, attempts) = case
   candidate = Candidate.new(Frozen.of(rules), attempts)
@@ -273,7 +300,10 @@ fn expect_agreement(case: (Regulations, List<Attempt>)) {
 
   permitted = model.permitted_placements()
   match decide(candidate) {
-    :not_yet(_, _) => expect permitted.is_empty()
+    :not_yet(_, reasons) => {
+      expect permitted.is_empty()
+      expect_true_reasons(model, reasons)
+    }
     :graduated(graduation) => {
       chosen = graduation.placement.map(place => Int(place else -1))
       grade = graduation.grade().map(rounded => i128(rounded.units))

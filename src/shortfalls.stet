@@ -2,28 +2,33 @@
 part proofs/shortfalls
 
 import ./candidate { Candidate }
+import ./conflicts { Rule }
 import ./effort { Effort }
 import ./filling
 import ./grades { Credits }
 import ./language { Language }
-import ./placement { Placement, is_met, meets_requirements, qualifies, tenths_in }
+import ./placement { Placement, is_met, listed_tenths, meets_requirements, qualifies, tenths_in }
+import ./regulations { Minimum }
 
 // Areas are given by their positions in the regulations.
 pub type Shortfall =
   | missing_module(place: Size, module: Text)
   | too_few_credits(place: Size)
-  | competing(places: List<Size>)  // Each could be filled, but not all of them at once.
+  | short_minimum(place: Size, at: Size)
+  | competing(places: List<Size>)   // Each could be filled, but not all of them at once.
+  | conflicting(rules: List<Rule>)  // The areas could be filled, but not under all of these.
 
-// Says that the student lacks what's named, so that no placement would do. Only areas that compete
-// are let off, since that reason comes from the search, which is only tested.
+// Says that the student lacks what's named, so that no placement would do. Areas that compete and
+// rules that conflict are let off, since those reasons come from the search, which is only tested.
 pub spec fn Shortfall.is_justified(self, candidate: Candidate) -> Bool {
-  if self is not :competing(_) {
+  if self is not (:competing(_) | :conflicting(_)) {
     @is_lacking(candidate)
       and every placement: Placement { not meets_requirements(candidate, placement) }
   }
 }
 
-// Says that the candidate lacks the very module, or the credits for the very area, that's named.
+// Says that the candidate lacks the very module, or the credits for the very area or minimum,
+// that's named.
 pub spec fn Shortfall.is_lacking(self, candidate: Candidate) -> Bool {
   areas = candidate.regulations.areas
   match self {
@@ -36,6 +41,12 @@ pub spec fn Shortfall.is_lacking(self, candidate: Candidate) -> Bool {
       place < areas.size
         and range_list(0, candidate.passed.size).sum(at => usable_tenths(candidate, [place], at))
           < areas[place].credits.units
+    }
+    :short_minimum(place, at) => {
+      place < areas.size
+        and at < areas[place].minimums.size
+        and passed_tenths(candidate, areas[place].minimums[at])
+          < areas[place].minimums[at].credits.units
     }
     else => false
   }
@@ -50,11 +61,17 @@ pub fn find(candidate: Candidate, edit effort: Effort) -> List<Shortfall> {
   for place in 0..candidate.regulations.areas.size {
     own = of_area(candidate, place)
     if own.is_empty() { others.push(place) }
-    found += own
+    found += own + of_minimums(candidate, place)
   }
 
-  if are_known_to_compete(candidate, others, edit effort) {
-    found.push(:competing(fewest_competing(candidate, others, edit effort)))
+  // Areas only compete if they would without any minimum or maximum.
+  plain = conflicts.relaxed(candidate, [])
+  if are_known_to_compete(plain, others, edit effort) {
+    found.push(:competing(fewest_competing(plain, others, edit effort)))
+  }
+
+  if found.is_empty() and conflicts.find(candidate, edit effort) is some(rules) {
+    found.push(:conflicting(rules))
   }
 
   found
@@ -62,7 +79,9 @@ pub fn find(candidate: Candidate, edit effort: Effort) -> List<Shortfall> {
 
 // Says, without a search, that some area lacks a compulsory module or credits.
 pub fn are_plain(candidate: Candidate) -> Bool {
-  any place in 0..candidate.regulations.areas.size { not of_area(candidate, place).is_empty() }
+  any place in 0..candidate.regulations.areas.size {
+    not of_area(candidate, place).is_empty() or not of_minimums(candidate, place).is_empty()
+  }
 }
 
 // Finds what an area would lack even if it had the first pick of the modules.
@@ -93,6 +112,32 @@ fn of_area(candidate: Candidate, place: Size) -> List<Shortfall> {
 
   if credits < area.credits { found.push(:too_few_credits(place)) }
   found
+}
+
+fn of_minimums(candidate: Candidate, place: Size) -> List<Shortfall> {
+  claim every shortfall in result { shortfall.is_lacking(candidate) }
+  claim if not result.is_empty() {
+    every placement: Placement { not meets_requirements(candidate, placement) }
+  }
+
+  var found = List<Shortfall>()
+  for at, minimum in candidate.regulations.areas[place].minimums {
+    if passed_credits(candidate, minimum) < minimum.credits {
+      found.push(:short_minimum(place, at))
+    }
+  }
+
+  found
+}
+
+fn passed_credits(candidate: Candidate, minimum: Minimum) -> Credits {
+  claim result.units == passed_tenths(candidate, minimum)
+
+  candidate.passed.sum(pass => if minimum.modules.has(pass.module) {
+    Credits(pass.credits)
+  } else {
+    0
+  })
 }
 
 fn are_known_to_compete(candidate: Candidate, places: [Size], edit effort: Effort) -> Bool {
@@ -147,12 +192,16 @@ pub fn Shortfall.describe(self, candidate: Candidate, language: Language) -> Tex
     }
     :too_few_credits(place) => {
       area = language.say(areas[place].title)
-      earned = language.credits(credits_for(candidate, [place]))
-      required = language.credits(areas[place].credits)
-      language.pick(
-        "{area}: Nur {earned} von {required} Leistungspunkten sind erbracht.",
-        "{area}: Only {earned} of {required} credits have been earned.",
-      )
+      only_earned(language, area, credits_for(candidate, [place]), areas[place].credits)
+    }
+    :short_minimum(place, at) => {
+      minimum = areas[place].minimums[at]
+      name = "{language.say(areas[place].title)}, {language.say(minimum.title)}"
+      only_earned(language, name, passed_credits(candidate, minimum), minimum.credits)
+    }
+    :conflicting(rules) => {
+      names = rules.map(rule => language.say(rule.title(candidate.regulations))).join(" + ")
+      language.pick("Keine Zuordnung erfüllt: {names}.", "No placement meets: {names}.")
     }
     :competing(places) => {
       names = places.map(place => language.say(areas[place].title)).join(" + ")
@@ -166,4 +215,12 @@ pub fn Shortfall.describe(self, candidate: Candidate, language: Language) -> Tex
       )
     }
   }
+}
+
+fn only_earned(language: Language, name: Str, earned: Credits, required: Credits) -> Text {
+  (some_of, all) = (language.credits(earned), language.credits(required))
+  language.pick(
+    "{name}: Nur {some_of} von {all} Leistungspunkten sind erbracht.",
+    "{name}: Only {some_of} of {all} credits have been earned.",
+  )
 }

@@ -3,7 +3,7 @@ import ./candidate { Attempt }
 import ./effort { usual_limit }
 import ./grades { Grade }
 import ./regulations { Area, Surplus }
-import ./samples { area, candidate_in, graded }
+import ./samples { area, candidate_in, candidate_under, graded, maximum, minimum }
 
 fn reasons(candidate: Candidate, limit: Size = usual_limit) -> List<Shortfall> {
   var effort = Effort(limit)
@@ -43,6 +43,31 @@ test "only the areas that compete for a module are named" {
     "Area of A + Area of A B: The modules that qualify (6 credits) can't fill these areas "
       + "(12 credits), since no module is split or counted twice.",
   ]
+}
+
+test "a minimum with too few credits adds its line, and its area still competes" {
+  areas = [Area { ..area(6, "A S"), minimums: [minimum(3, "S")] }, area(6, "A"), area(6, "B")]
+  expect described(candidate_in(areas, [graded("A", 6, 1), graded("S", 1.5, 1)])) == [
+    "Area of A S, Minimum of S: Only 1.5 of 3 credits have been earned.",
+    "Area of B: Only 0 of 6 credits have been earned.",
+    "Area of A S + Area of A: The modules that qualify (7.5 credits) can't fill these areas "
+      + "(12 credits), since no module is split or counted twice.",
+  ]
+}
+
+test "only the rules that stand in the way together are named, and only if nothing else does" {
+  areas = [
+    Area { ..area(6, "A B"), minimums: [minimum(3, "A B")] },
+    Area { ..area(6, "C S"), minimums: [minimum(3, "S")] },
+  ]
+  maximums = [maximum("B C", count: 1), maximum("A S", count: 1)]
+  attempts = [graded("A", 6, 1), graded("C", 6, 1), graded("S", 6, 1)]
+  candidate = candidate_under(maximums, areas, attempts)
+  expect described(candidate) == ["No placement meets: Minimum of S + Maximum of A S."]
+  expect reasons(candidate)[0].describe(candidate, :de)
+    == "Keine Zuordnung erfüllt: Minimum of S (de) + Maximum of A S (de)."
+  expect reasons(candidate_under(maximums, areas + [area(6, "D")], attempts))
+    == [:too_few_credits(2)]
 }
 
 // Draws four areas with about a dozen modules, whose credits are only just enough in all, if that.

@@ -28,3 +28,12 @@ proof fn only_usable_credits_count(candidate: Candidate, placement: Placement, p
     }
   }
 }
+
+// The credits of the minimum's modules that were passed, in tenths.
+spec fn passed_tenths(candidate: Candidate, minimum: Minimum) -> Int {
+  candidate.passed.sum(pass => if minimum.modules.has(pass.module) {
+    pass.credits.units
+  } else {
+    0
+  })
+}
