@@ -109,7 +109,7 @@ fn draw_minimums(edit rng: random.Rng, edit rules: Regulations) {
   compulsory = rules.areas.flat_map(one => one.compulsory)
   modules = copy rules.modules
   for edit drawn in rules.areas {
-    var left = modules.keys().filter(id => drawn.accepts(id) and not compulsory.has(id))
+    var left = modules.keys().filter(id => drawn.accepts(id, none) and not compulsory.has(id))
     var room = drawn.credits - drawn.compulsory.sum(id => modules.get(id)?.credits else 0)
     rng.shuffle(edit left)
     for _ in 0..rng.below(3) {

@@ -147,7 +147,7 @@ pub fn is_permitted(candidate: Candidate, placement: Placement) -> Bool {
 pub fn may_go(candidate: Candidate, module: Size, place: Size?) -> Bool {
   if place is some(at) {
     candidate.regulations.areas.get(at) is some(area)
-      and area.accepts(candidate.passed[module].module)
+      and area.accepts(candidate.passed[module].module, none)
   } else {
     true
   }

@@ -2,6 +2,7 @@
 import json { Json }
 import ./grades { Credits, Grade, Rounding, Weight }
 import ./language { Phrase, Words }
+import ./options { Menu }
 
 // The upper ends are far beyond any degree. They only keep the sums from overflowing.
 pub type StatedCredits = Credits where 0 < it <= 10_000
@@ -27,6 +28,9 @@ pub data Maximum {
   count: Size? = none,
 }
 
+// One of an area's sets of electives, such as a minor. Only one area may take an id.
+pub data Option { id: Phrase, title: Words, electives: Set<Text> }
+
 // A part of the degree, with its own credit requirement.
 pub data Area {
   title: Words,
@@ -35,6 +39,7 @@ pub data Area {
   compulsory: List<Text> = [],
   electives: Set<Text> = Set(),
   takes_any_module: Bool = false,
+  options: List<Option> = [],
   minimums: List<Minimum> = [],
   surplus: Surplus? = none,
   rounding: Rounding? = none,
@@ -91,12 +96,20 @@ pub fn read(source: [u8]) -> Regulations {
   regulations
 }
 
-pub fn Area.has_electives(self) -> Bool { @takes_any_module or not @electives.is_empty() }
+pub fn Area.has_electives(self) -> Bool {
+  @takes_any_module or not @electives.is_empty() or not @options.is_empty()
+}
 
 pub fn Area.is_compulsory(self, module: Str) -> Bool { @compulsory.any(id => id == module) }
 
-pub fn Area.accepts(self, module: Str) -> Bool {
-  @takes_any_module or @electives.has(module) or @is_compulsory(module)
+// Until it has taken one of its options, an area accepts the electives of them all.
+pub fn Area.accepts(self, module: Str, taken: Size?) -> Bool {
+  @takes_any_module
+    or @electives.has(module)
+    or @is_compulsory(module)
+    or any at, option in @options {
+      (taken is none or taken == at) and option.electives.has(module)
+    }
 }
 
 // The limit, in tenths of a credit or in modules.
@@ -139,6 +152,11 @@ fn Regulations.problems(self) -> List<Text> {
     for problem in @area_problems(area) { problems.push("area \"{area.title.en}\": {problem}") }
   }
 
+  if not Menu.new(@areas, Set()).is_possible() {
+    titles = @areas.filter(area => not area.options.is_empty()).map(area => "\"{area.title.en}\"")
+    problems.push("the areas {titles.join(" + ")} can't each take a different option")
+  }
+
   for maximum in @maximums {
     for problem in @maximum_problems(maximum) {
       problems.push("maximum \"{maximum.title.en}\": {problem}")
@@ -164,7 +182,9 @@ fn Regulations.problems(self) -> List<Text> {
 
 fn Regulations.area_problems(self, area: Area) -> List<Text> {
   var problems = List<Text>()
-  for id in area.compulsory + area.electives.keys() {
+  var electives = copy area.electives
+  for option in area.options { electives.add_all(option.electives) }
+  for id in area.compulsory + electives.keys() {
     if not @modules.has(id) { problems.push("there is no module \"{id}\"") }
   }
 
@@ -175,21 +195,22 @@ fn Regulations.area_problems(self, area: Area) -> List<Text> {
     }
   }
 
-  for id in area.electives {
+  for id in electives {
     if all_compulsory.has(id) {
       problems.push("\"{id}\" is compulsory, so it can't be an elective")
     }
   }
 
-  var compulsory: Credits = 0, on_offer: Credits = 0
+  var compulsory: Credits = 0, offers = List.filled<Credits>(max(area.options.size, 1), 0)
   for id, module in @modules {
-    if area.compulsory.has(id) {
-      compulsory += module.credits
-    } else if area.accepts(id) and not all_compulsory.has(id) {
-      on_offer += module.credits
+    if area.compulsory.has(id) { compulsory += module.credits }
+    if all_compulsory.has(id) { continue }
+    for option, edit offer in offers {
+      if area.accepts(id, option) { offer += module.credits }
     }
   }
 
+  on_offer = offers.max() else panic("there is at least one offer")
   if compulsory > area.credits {
     problems.push("it has {area.credits} credits, but its compulsory modules have {compulsory}")
   }
@@ -213,7 +234,20 @@ fn Regulations.area_problems(self, area: Area) -> List<Text> {
     )
   }
 
-  problems + @minimum_problems(area, all_compulsory)
+  problems + area.option_problems() + @minimum_problems(area, all_compulsory)
+}
+
+fn Area.option_problems(self) -> List<Text> {
+  var problems = List<Text>(), ids = Set<Text>()
+  if not @options.is_empty() and (@takes_any_module or not @electives.is_empty()) {
+    problems.push("it has \"options\", so it can't have \"electives\" or \"takes_any_module\"")
+  }
+
+  for option in @options {
+    if not ids.add(option.id) { problems.push("the option \"{option.id}\" is there twice") }
+  }
+
+  problems
 }
 
 fn Regulations.minimum_problems(self, area: Area, all_compulsory: [Text]) -> List<Text> {
@@ -223,7 +257,7 @@ fn Regulations.minimum_problems(self, area: Area, all_compulsory: [Text]) -> Lis
     for id in minimum.modules {
       if not @modules.has(id) {
         problems.push("{name}: there is no module \"{id}\"")
-      } else if not area.accepts(id) or all_compulsory.has(id) {
+      } else if not area.accepts(id, none) or all_compulsory.has(id) {
         problems.push("{name}: \"{id}\" can't be an elective of this area")
       } else if area.minimums[..at].first_where(other => other.modules.has(id)) is some(other) {
         problems.push("{name}: \"{id}\" is in the minimum \"{other.title.en}\" too")

@@ -1,4 +1,4 @@
-import ./samples { area, graded, maximum, minimum }
+import ./samples { area, graded, maximum, minimum, with_options }
 
 const older: Str = embed "../examples/msc-2019.json"
 const newer: Str = embed "../examples/msc-2024.json"
@@ -98,4 +98,30 @@ test "a maximum needs one limit, which its compulsory modules keep" {
     == [`maximum "Maximum of A": it needs either "credits" or "count", and not both`]
   expect with_maximum(each(maximum("A C D", credits: 11.9), maximum("A C D", count: 1)))
     == [`maximum "Maximum of A C D": compulsory modules exceed it: C, D`]
+}
+
+test "options replace the electives, have different ids, and can fill their area" {
+  problems = sample([with_options(12, "a: A, b: B C"), with_options(6, "b: B")]).problems()
+  expect problems.is_empty()
+  expect sample([with_options(6, "a: A, a: X")]).problems() == [
+    `area "Area of a/a": there is no module "X"`,
+    `area "Area of a/a": the option "a" is there twice`,
+  ]
+  expect sample([with_options(12, "a: A, b: B")]).problems()
+    == [`area "Area of a/b": it has 12.0 credits, but its modules only have 6.0`]
+  expect sample([with_options(6, "a: A"), with_options(6, "a: B")]).problems()
+    == [`the areas "Area of a" + "Area of a" can't each take a different option`]
+
+  minor = with_options(6, "a: A")
+  both =
+    each(Area { ..minor, takes_any_module: true }, Area { ..minor, electives: samples.ids("B") })
+  expect sample([both]).problems()
+    == [`area "Area of a": it has "options", so it can't have "electives" or "takes_any_module"`]
+}
+
+test "an option lists no compulsory module, and a minimum may list any option's electives" {
+  minor = Area { ..with_options(12, "a: A, b: B"), minimums: [minimum(3, "A B")] }
+  expect sample([Area { ..minor, compulsory: ["C"] }]).problems().is_empty()
+  expect sample([Area { ..with_options(6, "a: A C"), compulsory: ["C"] }]).problems()
+    == [`area "Area of a": "C" is compulsory, so it can't be an elective`]
 }

@@ -3,7 +3,7 @@ import time
 import ./candidate { Attempt, Candidate }
 import ./grades { Credits, Grade, Rounding, Weight }
 import ./language { Words }
-import ./regulations { Area, Maximum, Minimum, Module, Rating, Regulations, Surplus }
+import ./regulations { Area, Maximum, Minimum, Module, Option, Rating, Regulations, Surplus }
 
 pub fn words(text: Str) -> Words { Words { de: "{text} (de)", en: text } }
 
@@ -14,6 +14,17 @@ pub fn ids(listed: Str) -> Set<Text> { Set.of(listed.words().map(id => Text(id))
 
 pub fn area(credits: Credits, electives: Str, surplus: Surplus = :cut, weight: Weight = 1) -> Area {
   Area { title: words("Area of {electives}"), credits, weight, electives: ids(electives), surplus }
+}
+
+// `options` reads like "phy: P1 P2, eco: E1".
+pub fn with_options(credits: Credits, options: Str, surplus: Surplus = :cut) -> Area {
+  listed = options.split(',').map(option => {
+    (id, electives) = option.trim().cut(':')
+    Option { id, title: words("Option {id}"), electives: ids(electives else "") }
+  })
+
+  names = listed.map(option => option.id).join("/")
+  Area { title: words("Area of {names}"), credits, options: listed, surplus }
 }
 
 pub fn minimum(credits: Credits, modules: Str) -> Minimum {

@@ -170,7 +170,7 @@ fn credits_for(candidate: Candidate, places: [Size]) -> Credits {
     is_usable = if areas.find_where(area => area.is_compulsory(attempt.module)) is some(home) {
       places.has(home)
     } else {
-      places.any(place => areas[place].accepts(attempt.module))
+      places.any(place => areas[place].accepts(attempt.module, none))
     }
 
     if is_usable { total += attempt.credits }

@@ -5,6 +5,7 @@ import time
 import ./candidate { Attempt, Outcome }
 import ./grades { Grade, PassingGrade }
 import ./language { Phrase, Words }
+import ./options { Menu }
 import ./regulations { Module, Regulations }
 import ./sheets { BadRow, Row }
 
@@ -21,6 +22,7 @@ pub data Person { id: StudentId, name: Phrase, birth_date: time.Date, birth_plac
 pub type Student {
   pub readonly person: Person,
   pub readonly regulations: Frozen<Regulations>,
+  pub readonly declared: Set<Text>,  // the ids of options that some area has to take
   pub readonly attempts: List<Attempt> = [],
 }
   // Nobody has a result from before their birth.
@@ -49,10 +51,26 @@ pub fn read(source: [u8], versions: Map<Text, Frozen<Regulations>>) -> Students 
       birth_place: row.text("birth_place"),
     }
 
-    students[id] = Student { person, regulations }
+    students[id] = Student { person, regulations, declared: read_options(row, regulations) }
   })
 
   students
+}
+
+fn read_options(row: Row, regulations: Regulations) -> Set<Text> {
+  cell = row.optional("options") else return Set()
+  declared = Set.of(cell.words().map(id => Text(id)))
+  for id in declared {
+    if not regulations.areas.any(area => area.options.any(option => option.id == id)) {
+      fail BadRow { reason: "the regulations {regulations.id} have no option \"{id}\"" }
+    }
+  }
+
+  if not Menu.new(regulations.areas, declared).is_possible() {
+    fail BadRow { reason: "the options \"{cell}\" can't all be taken" }
+  }
+
+  declared
 }
 
 pub fn add_results(source: [u8], edit students: Students) {

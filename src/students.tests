@@ -1,3 +1,5 @@
+import ./samples { with_options }
+
 const regulations_json: Str = embed "../examples/msc-2019.json"
 const header = "id,name,birth_date,birth_place,regulations\n"
 const ada = "a1,Ada Öz,2001-02-03,Köln,msc-2019\n"
@@ -93,4 +95,17 @@ test "a no-break space after a column's name doesn't hide the column" {
   header_row = "student;module;grade;date;topic_de\u{a0};topic_en\n"
   add_results(header_row + "a1;MA;1;1.3.2026;Bäume;Trees", edit students)
   expect students.values()[0].attempts[0].topic == Words { de: "Bäume", en: "Trees" }
+}
+
+fn declared(cell: Str) -> List<Text> {
+  rules = samples.rules([with_options(6, "a: A, b: A, c: A"), with_options(6, "c: A, d: A")], [])
+  list = "id,name,birth_date,birth_place,regulations,options\na1,Ada,2001-02-03,Ulm,sample,{cell}"
+  read(list, Map.of_pairs([("sample", Frozen.of(rules))])).values()[0].declared.keys()
+}
+
+test "declared options have to be known, and each needs an area of its own" {
+  expect declared("").is_empty() and declared(" c  a c") == ["c", "a"]
+  expect problems(() => { _ = declared("a x") })
+    == [`line 2: the regulations sample have no option "x"`]
+  expect problems(() => { _ = declared("a b") }) == [`line 2: the options "a b" can't all be taken`]
 }
