@@ -4,7 +4,8 @@ part proofs/candidate
 import time
 import ./grades { Credits, Grade, PassingGrade }
 import ./language { Words }
-import ./regulations { Regulations, RepeatedPass, StatedCredits }
+import ./options { Choice }
+import ./regulations { Option, Regulations, RepeatedPass, StatedCredits }
 
 pub type Outcome =
   | graded(PassingGrade)
@@ -33,6 +34,10 @@ pub type Candidate {
 
   // Failed attempts, and passes that another one takes the place of.
   pub readonly set_aside: List<Attempt>,
+
+  // The ids of the options that some area has to take, and the options that are taken so far.
+  pub readonly declared: Set<Text>,
+  pub readonly choice: Choice,
 }
   claim is_one_pass_each(@passed)
   claim is_best_first(@passed)
@@ -79,8 +84,13 @@ pub spec fn is_chosen(rule: RepeatedPass, attempts: [Attempt], pass: Attempt) ->
   }
 }
 
-pub fn Candidate.new(take regulations: Frozen<Regulations>, attempts: [Attempt]) -> Candidate {
-  claim identical(result.regulations, old regulations)
+pub fn Candidate.new(
+  take regulations: Frozen<Regulations>,
+  attempts: [Attempt],
+  declared: Set<Text> = Set(),
+) -> Candidate {
+  claim identical(result.regulations, old regulations) and identical(result.declared, declared)
+  claim every taken in result.choice { taken is none }
 
   // No result is made up, changed or lost.
   claim is_permutation(result.passed + result.set_aside, attempts)
@@ -131,7 +141,8 @@ pub fn Candidate.new(take regulations: Frozen<Regulations>, attempts: [Attempt])
   }
 
   set_aside.sort_by(attempt => (attempt.module[..], attempt.date))
-  Candidate { regulations, passed, set_aside }
+  choice = List.filled<Size?>(regulations.areas.size, none)
+  Candidate { regulations, passed, set_aside, declared, choice }
 }
 
 // Says whether `one` counts in place of `other`. A pass with a grade is better than one without.
@@ -170,4 +181,24 @@ pub fn Candidate.until(self, day: time.Date) -> Candidate {
 // Keeps the results, to see what they'd give under other rules.
 pub fn Candidate.under(self, take regulations: Frozen<Regulations>) -> Candidate {
   Candidate { ..self, regulations }
+}
+
+pub fn Candidate.taking(self, take choice: Choice) -> Candidate { Candidate { ..self, choice } }
+
+pub spec fn Candidate.differs_only_in_choice(self, other: Candidate) -> Bool {
+  identical(@regulations, other.regulations)
+    and @passed == other.passed
+    and @set_aside == other.set_aside
+    and identical(@declared, other.declared)
+}
+
+// Returns the position of the option that this area has taken.
+pub fn Candidate.taken(self, place: Size) -> Size? { try @choice.get(place) }
+
+pub fn Candidate.option(self, place: Size) -> read Option? {
+  @regulations.areas[place].options.get(try @taken(place))
+}
+
+pub fn Candidate.accepts(self, place: Size, module: Str) -> Bool {
+  @regulations.areas[place].accepts(module, @taken(place))
 }

@@ -45,7 +45,7 @@ pub fn fill_all_with_a_grade(candidate: Candidate, edit effort: Effort) -> Place
 
     for module, attempt in candidate.passed {
       is_graded_elective = compulsory[module] is none and attempt.grade() is not none
-      if not is_graded_elective or not area.accepts(attempt.module, none) { continue }
+      if not is_graded_elective or not candidate.accepts(place, attempt.module) { continue }
 
       var start = copy compulsory
       start[module] = place
@@ -132,7 +132,7 @@ fn fill_around(
   var electives = List<Elective>()
   for module, attempt in candidate.passed {
     if start[module] is not none { continue }
-    open = by_weight.filter(place => areas[place].accepts(attempt.module, none))
+    open = by_weight.filter(place => candidate.accepts(place, attempt.module))
     parts = minimums
       .filter(((part, minimum)) => open.has(part.place) and minimum.modules.has(attempt.module))
       .map(((part, _)) => part)

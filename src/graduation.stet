@@ -3,12 +3,14 @@
 import time
 import ./calculation { Calculation, calculate }
 import ./candidate { Attempt, Candidate }
+import ./choosing { Chooser }
 import ./conflicts
 import ./effort { Effort, Exhausted, usual_limit }
 import ./filling
 import ./formulas { is_calculation_of }
 import ./grades { Grade }
 import ./language { Words }
+import ./options { keeps_options }
 import ./placement { Placement, keeps_surplus_rules, meets_requirements }
 import ./regrouping { Groups }
 import ./regulations { is_rating_of }
@@ -22,6 +24,9 @@ pub type Graduation {
 }
   // Every requirement is met.
   claim meets_requirements(@candidate, @placement) and keeps_surplus_rules(@candidate, @placement)
+
+  // The candidate has taken options that the regulations allow, and those that were declared.
+  claim keeps_options(@candidate)
 
   // The grades are those of this placement.
   claim @calculation == calculate(@candidate, @placement)
@@ -37,7 +42,8 @@ pub type Decision = graduated(Graduation) | not_yet(Candidate, List<Shortfall>)
 // A degree is earned on the first day whose passes suffice, and later ones only count if they
 // improve its grade. This fails if it reaches the limit with nothing settled, which is no refusal.
 pub fn decide(take candidate: Candidate, limit: Size = usual_limit) -> Decision {
-  claim if succeeds { identical(result.candidate(), old candidate) }
+  claim if succeeds { result.candidate().differs_only_in_choice(old candidate) }
+  claim if succeeds and result is :not_yet(refused, _) { identical(refused, old candidate) }
   claim if succeeds and result is :not_yet(refused, reasons) {
     not reasons.is_empty() and every reason in reasons { reason.is_justified(refused) }
   }
@@ -51,53 +57,90 @@ pub fn decide(take candidate: Candidate, limit: Size = usual_limit) -> Decision 
   // in a run that was made on that day. The searches are smaller here, so that many hard days fit
   // in.
   searches = if conflicts.all_rules(candidate.regulations).is_empty() { 1 } else { 2 }
-  var progress = Progress { effort: Effort(limit - searches * (limit / 10), searches: 14) }
+  var effort = Effort(limit - searches * (limit / 10), searches: 14)
+  var progress = Progress.new(), chooser = Chooser.new()
+  has_options = not options.places(candidate.regulations.areas).is_empty()
   days = candidate.days()
-  for day in days { progress.advance(candidate.until(day), day) }
+  for day in days {
+    if has_options {
+      progress.advance_by_choosing(candidate.until(day), day, edit chooser, edit effort)
+    } else {
+      progress.advance(candidate.until(day), day, edit effort)
+    }
+  }
 
   earned = progress.best else fail Exhausted {}
 
   // Only a search of all passes shows that no grade can count.
   if earned.grade() is none and progress.searched_on != days.last() { fail Exhausted {} }
-  :graduated(earned.with_later_passes(candidate, edit progress.effort))
+  :graduated(earned.with_later_passes(candidate.taking(earned.candidate.choice), edit effort))
 }
+
+// Once there's a grade, only single swaps are promised. So as the effort runs low, the search stops
+// first, and then the chains of swaps that only gain together. These are percentages of the limit.
+pub const left_to_search = 65
+pub const left_to_swap = 30
 
 // Follows a student's passes day by day.
-type Progress {
-  effort: Effort,
-  best: Graduation? = none,        // It has the passes up to the day on which it was found.
-  searched_on: time.Date? = none,  // the last day whose search was finished
+pub type Progress {
+  pub readonly best: Graduation? = none,  // It has the passes up to the day on which it was found.
+  pub readonly searched_on: time.Date? = none,  // the last day whose search was finished
 }
 
-// Takes the passes up to the next day.
-fn Progress.advance(edit self, so_far: Candidate, day: time.Date) {
-  // A degree that was earned only ever gives way to one with a better final grade.
-  claim if old @best is some(then) {
+pub fn Progress.new() -> Progress { Progress {} }
+
+// A degree that was earned only ever gives way to one with a better final grade.
+spec fn Progress.is_no_worse_than(self, before: Progress) -> Bool {
+  if before.best is some(then) {
     @best is some(now) and (identical(now, then) or grades.is_better(now.grade(), then.grade()))
   }
+}
 
-  @effort.spend(so_far.passed.size * (30 + 10 * so_far.regulations.areas.size))
+// Takes the passes up to the next day, of a candidate who has no options left to choose.
+pub fn Progress.advance(edit self, so_far: Candidate, day: time.Date, edit effort: Effort) {
+  claim @is_no_worse_than(old self)
 
-  // Once there's a grade, only single swaps are promised. So as the effort runs low, the search
-  // stops first, and then the chains of swaps that only gain together.
-  if @best?.grade() is none or @effort.has_left(percent: 65) {
+  effort.spend(so_far.passed.size * (30 + 10 * so_far.regulations.areas.size))
+  if @best?.grade() is none or effort.has_left(percent: left_to_search) {
     // If this search is too hard, another day's may be easy.
-    found = search(so_far, edit @effort) catch _ { none }
+    found = search(so_far, edit effort) catch _ { none }
     if found is some(fresh) {
       @searched_on = day
       @offer(fresh)
     }
   }
 
+  @swap_in(so_far, day, edit effort)
+}
+
+// Does the same for a candidate who has.
+fn Progress.advance_by_choosing(
+  edit self,
+  so_far: Candidate,
+  day: time.Date,
+  edit chooser: Chooser,
+  edit effort: Effort,
+) {
+  claim @is_no_worse_than(old self)
+
+  found = chooser.search(so_far, @best, edit effort)
+  if found.is_complete { @searched_on = day }
+  if found.best is some(fresh) { @offer(fresh) }
+  choice = @best?.candidate.choice else return
+  @swap_in(so_far.taking(choice), day, edit effort)
+}
+
+// Sees whether swaps with this day's passes improve the degree.
+fn Progress.swap_in(edit self, so_far: Candidate, day: time.Date, edit effort: Effort) {
   best = @best else return
   kept = best.placement_of(so_far)
 
   // Swaps of earlier passes have been tried, and further passes don't change what they give.
-  is_worth_swapping = @effort.has_left(percent: 30) or any module, pass in so_far.passed {
-    pass.date == day and swaps.has_gain_with(so_far, kept, best.grade(), module, edit @effort)
+  is_worth_swapping = effort.has_left(percent: left_to_swap) or any module, pass in so_far.passed {
+    pass.date == day and swaps.has_gain_with(so_far, kept, best.grade(), module, edit effort)
   }
 
-  if is_worth_swapping { @offer(after_swaps(so_far, kept, edit @effort)) }
+  if is_worth_swapping { @offer(after_swaps(so_far, kept, edit effort)) }
 }
 
 fn Progress.offer(edit self, take other: Graduation) {
@@ -115,13 +158,14 @@ fn Graduation.with_later_passes(self, later: Candidate, edit effort: Effort) -> 
 
   kept = @placement_of(later)
   if not placement.is_permitted(later, kept) { panic("additional modules broke the regulations") }
+  if not options.are_kept(later) { panic("a degree's options were changed") }
   same = Alternative { calculation: calculate(later, kept), placement: kept }
   if swaps.has_gain(later, same, edit effort) { panic("a swap with a later pass was missed") }
   Graduation { candidate: later, placement: same.placement, calculation: same.calculation }
 }
 
 // Looks for the best placement of these passes, whatever their dates.
-fn search(candidate: Candidate, edit effort: Effort) -> Graduation? {
+pub fn search(candidate: Candidate, edit effort: Effort) -> Graduation? {
   if shortfalls.are_plain(candidate) { return none }
   var start = try filling.fill_all(candidate, edit effort)
   if calculate(candidate, start).final is none {
@@ -149,6 +193,7 @@ fn optimize(candidate: Candidate, start: Placement, edit effort: Effort) -> Grad
 
 fn after_swaps(candidate: Candidate, start: Placement, edit effort: Effort) -> Graduation {
   if not placement.is_permitted(candidate, start) { panic("a search broke the regulations") }
+  if not options.are_kept(candidate) { panic("a search took options that it mustn't") }
   best = swaps.improve(candidate, start, edit effort)
   Graduation { candidate, placement: best.placement, calculation: best.calculation }
 }

@@ -132,7 +132,13 @@ fn summary(case: Case) -> List<Text> {
         "without a final grade"
       }
 
-      ["{person.id} {person.name}: graduates {outcome}"]
+      var lines: List<Text> = ["{person.id} {person.name}: graduates {outcome}"]
+      for place, area in graduation.candidate.regulations.areas {
+        option = graduation.candidate.option(place) else continue
+        lines.push("  {area.title.en}: {option.title.en}")
+      }
+
+      lines
     }
     :not_yet(candidate, unmet) => {
       reasons: List<Text> = unmet.map(shortfall => "  {shortfall.describe(candidate, :en)}")
@@ -162,7 +168,7 @@ fn run(options: Options) -> u8 {
 
   var cases = List<Case>()
   for _, student in all {
-    candidate = Candidate.new(student.regulations, student.attempts)
+    candidate = Candidate.new(student.regulations, student.attempts, student.declared)
     decision: Decision? = graduation.decide(candidate) catch Exhausted {} { none }
     cases.push(Case { person: student.person, decision })
   }

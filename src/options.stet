@@ -1,9 +1,58 @@
 // Which options the areas may take: one each, no id twice, and every id that the student declared.
+import ./candidate { Candidate }
+import ./effort { Effort }
+import ./grades { Credits }
 import ./regulations { Area }
 import ./sharing { Offer }
 
 // For each area, the position of the option that it has taken, if it has.
 pub type Choice = List<Size?>
+
+// Says that each area with options has taken one, no two the same id, and some area each declared
+// id.
+pub spec fn keeps_options(candidate: Candidate) -> Bool {
+  areas = candidate.regulations.areas
+  every place, area in areas {
+    area.options.is_empty() or taken_id(candidate, place) is not none
+  }
+    and every place in 0..areas.size {
+      every earlier in 0..place {
+        if taken_id(candidate, place) is some(id) { taken_id(candidate, earlier) != id }
+      }
+    }
+    and every id in candidate.declared {
+      any place in 0..areas.size { taken_id(candidate, place) == id }
+    }
+}
+
+pub spec fn taken_id(candidate: Candidate, place: Int) -> Text? {
+  area = try candidate.regulations.areas.get(place)
+  option = try area.options.get(try try candidate.choice.get(place))
+  option.id
+}
+
+pub fn are_kept(candidate: Candidate) -> Bool {
+  claim result == keeps_options(candidate)
+
+  areas = candidate.regulations.areas
+  every place, area in areas {
+    if candidate.option(place) is some(option) {
+      every earlier in 0..place { candidate.option(earlier)?.id != option.id }
+    } else {
+      area.options.is_empty()
+    }
+  }
+    and candidate.declared.all(id => any place in 0..areas.size {
+      candidate.option(place)?.id == id
+    })
+}
+
+// Lists the areas that have options.
+pub fn places(areas: [Area]) -> List<Size> {
+  List
+    .filled_by(areas.size, place => Size(place))
+    .filter(place => not areas[place].options.is_empty())
+}
 
 // An option's position in its area, and a number for its id. The declared ids are numbered first.
 data Entry { option: Size, id: Size }
@@ -23,6 +72,52 @@ pub fn Menu.new(areas: [Area], declared: Set<Text>) -> Menu {
   }
 
   Menu { by_area, id_count: ids.size, declared_count: declared.size }
+}
+
+// Leaves out the options for which the candidate has too few credits, in these areas.
+pub fn Menu.of(candidate: Candidate, strict: [Size], edit effort: Effort) -> Menu {
+  areas = candidate.regulations.areas
+  effort.spend(look_steps(candidate))
+  var menu = Menu.new(areas, candidate.declared)
+  for place in strict {
+    edit entries = menu.by_area[place] else continue
+    entries.retain(entry => earned(candidate, place, entry.option) >= areas[place].credits)
+  }
+
+  menu
+}
+
+// Adds up the passed modules that could count in an area if it took this option.
+fn earned(candidate: Candidate, place: Size, option: Size) -> Credits {
+  area = candidate.regulations.areas[place]
+  candidate.passed.sum(pass => if area.accepts(pass.module, option) {
+    Credits(pass.credits)
+  } else {
+    0
+  })
+}
+
+// The effort of looking each pass up in each area, and in each option that is still open.
+pub fn look_steps(candidate: Candidate) -> Int {
+  var lists = 0
+  for place, area in candidate.regulations.areas {
+    lists += 1 + if candidate.taken(place) is none { area.options.size } else { 1 }
+  }
+
+  10 * candidate.passed.size * lists
+}
+
+// Lists the ways for one more area to take an option, so that the others still can.
+pub fn Menu.branches(self, choice: Choice, place: Size, edit effort: Effort) -> List<Choice> {
+  var all = List<Choice>()
+  for entry in @by_area[place] else panic("only an area with options takes one") {
+    effort.spend(50 * (@by_area.size + @id_count))
+    var next = copy choice
+    next[place] = entry.option
+    if @allows(next) { all.push(next) }
+  }
+
+  all
 }
 
 pub fn Menu.is_possible(self) -> Bool { @allows(List.filled<Size?>(@by_area.size, none)) }

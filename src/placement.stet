@@ -20,7 +20,18 @@ pub spec fn meets_requirements(candidate: Candidate, placement: Placement) -> Bo
 pub spec fn qualifies(candidate: Candidate, at: Size, place: Size) -> Bool {
   attempt = candidate.passed.get(at) else return false
   area = candidate.regulations.areas.get(place) else return false
-  area.compulsory.has(attempt.module) or area.electives.has(attempt.module) or area.takes_any_module
+  area.compulsory.has(attempt.module) or may_elect(candidate, place, attempt.module)
+}
+
+// An area that has taken an option has only that one's electives.
+pub spec fn may_elect(candidate: Candidate, place: Size, id: Text) -> Bool {
+  area = candidate.regulations.areas.get(place) else return false
+  area.takes_any_module or area.electives.has(id) or any at, option in area.options {
+    option.electives.has(id)
+      and if place < candidate.choice.size and candidate.choice[place] is some(taken) {
+        at == taken
+      }
+  }
 }
 
 // Says that an area has its credits and its compulsory modules.
@@ -147,7 +158,7 @@ pub fn is_permitted(candidate: Candidate, placement: Placement) -> Bool {
 pub fn may_go(candidate: Candidate, module: Size, place: Size?) -> Bool {
   if place is some(at) {
     candidate.regulations.areas.get(at) is some(area)
-      and area.accepts(candidate.passed[module].module, none)
+      and area.accepts(candidate.passed[module].module, candidate.taken(at))
   } else {
     true
   }

@@ -91,7 +91,7 @@ fn Listing.extend(edit self, candidate: Candidate, next: Size) {
   for module in next..@placement.size {
     if @steps >= listing_steps { return }
     id = candidate.passed[module].module
-    if @placement[module] is not none or not area.accepts(id, none) { continue }
+    if @placement[module] is not none or not candidate.accepts(@place, id) { continue }
 
     // What room is left is for the minimums.
     if is_full and area.surplus != :extra_modules {

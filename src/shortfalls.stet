@@ -7,7 +7,9 @@ import ./effort { Effort }
 import ./filling
 import ./grades { Credits }
 import ./language { Language }
-import ./placement { Placement, is_met, listed_tenths, meets_requirements, qualifies, tenths_in }
+import ./placement {
+  Placement, is_met, listed_tenths, may_elect, meets_requirements, qualifies, tenths_in,
+}
 import ./regulations { Minimum }
 
 // Areas are given by their positions in the regulations.
@@ -170,7 +172,7 @@ fn credits_for(candidate: Candidate, places: [Size]) -> Credits {
     is_usable = if areas.find_where(area => area.is_compulsory(attempt.module)) is some(home) {
       places.has(home)
     } else {
-      places.any(place => areas[place].accepts(attempt.module, none))
+      places.any(place => candidate.accepts(place, attempt.module))
     }
 
     if is_usable { total += attempt.credits }

@@ -8,10 +8,7 @@ spec fn usable_tenths(candidate: Candidate, places: [Size], at: Int) -> Int {
   is_usable = if areas.find_where(area => area.compulsory.has(attempt.module)) is some(home) {
     places.has(home)
   } else {
-    any place in places {
-      place < areas.size
-        and (areas[place].takes_any_module or areas[place].electives.has(attempt.module))
-    }
+    any place in places { may_elect(candidate, place, attempt.module) }
   }
 
   if is_usable { attempt.credits.units } else { 0 }
