@@ -1,17 +1,19 @@
-// Finds the minimums and maximums that together leave a candidate no placement.
+// Finds the options, minimums and maximums that together leave a candidate no placement.
 import ./candidate { Candidate }
 import ./effort { Effort }
 import ./filling
 import ./language { Words }
+import ./options { Choice, Menu }
 import ./regulations { Regulations }
 
 // A rule beyond the areas' credits and modules, by its position in the regulations.
-pub type Rule = minimum(place: Size, at: Size) | maximum(at: Size)
+pub type Rule = options(place: Size) | minimum(place: Size, at: Size) | maximum(at: Size)
 
 // Lists the rules in the order in which a refusal names them.
 pub fn all_rules(regulations: Regulations) -> List<Rule> {
   var rules = List<Rule>()
   for place, area in regulations.areas {
+    if not area.options.is_empty() { rules.push(:options(place)) }
     for at in 0..area.minimums.size { rules.push(:minimum(place, at)) }
   }
 
@@ -21,6 +23,7 @@ pub fn all_rules(regulations: Regulations) -> List<Rule> {
 
 pub fn Rule.title(self, regulations: Regulations) -> Words {
   match self {
+    :options(place) => regulations.areas[place].title
     :minimum(place, at) => regulations.areas[place].minimums[at].title
     :maximum(at) => regulations.maximums[at].title
   }
@@ -35,6 +38,7 @@ pub fn relaxed(candidate: Candidate, kept: [Rule]) -> Candidate {
   for edit area in fewer.areas { area.minimums.clear() }
   for rule in kept {
     match rule {
+      :options(_) => {}
       :minimum(place, at) => fewer.areas[place].minimums.push(whole.areas[place].minimums[at])
       :maximum(at) => fewer.maximums.push(whole.maximums[at])
     }
@@ -66,5 +70,24 @@ fn are_known_to_conflict(candidate: Candidate, rules: [Rule], edit effort: Effor
 
 fn can_keep(candidate: Candidate, rules: [Rule], edit effort: Effort) -> Bool {
   effort.spend(100 * (candidate.regulations.modules.size + rules.size))
-  filling.fill_all(relaxed(candidate, rules), edit effort) is not none
+  fewer = relaxed(candidate, rules)
+  strict = options.places(candidate.regulations.areas).filter(place => rules.has(:options(place)))
+  if strict.is_empty() { return filling.fill_all(fewer, edit effort) is not none }
+  effort.for_one_search((edit share) => can_choose(fewer, strict, edit share))
+}
+
+// Says whether there's a placement in which these areas have only one option's electives. The other
+// areas have to be left an option too, but may use the electives of all of theirs.
+fn can_choose(candidate: Candidate, strict: [Size], edit effort: Effort) -> Bool {
+  menu = Menu.of(candidate, strict, edit effort)
+  var waiting: List<Choice> = [candidate.choice]
+  while waiting.pop() is some(choice) {
+    chosen = candidate.taking(choice)
+    effort.spend(options.look_steps(chosen))
+    if filling.fill_all(chosen, edit effort) is none { continue }
+    place = strict.first_where(place => choice[place] is none) else return true
+    waiting += menu.branches(choice, place, edit effort)
+  }
+
+  false
 }

@@ -87,6 +87,21 @@ pub fn Menu.of(candidate: Candidate, strict: [Size], edit effort: Effort) -> Men
   menu
 }
 
+// Returns the credits of an area's fullest option that's open to the student, if it has options.
+pub fn fullest(candidate: Candidate, place: Size) -> Credits? {
+  areas = candidate.regulations.areas
+  if areas[place].options.is_empty() { return none }
+  menu = Menu.new(areas, candidate.declared)
+  credits = List.filled_by(areas[place].options.size, option => earned(candidate, place, option))
+  for option in List.filled_by(credits.size, at => Size(at)).sorted_by(at => -credits[at]) {
+    var choice = copy candidate.choice
+    choice[place] = option
+    if menu.allows(choice) { return credits[option] }
+  }
+
+  panic("the options were checked to leave each area one")
+}
+
 // Adds up the passed modules that could count in an area if it took this option.
 fn earned(candidate: Candidate, place: Size, option: Size) -> Credits {
   area = candidate.regulations.areas[place]

@@ -11,19 +11,21 @@ import ./placement {
   Placement, is_met, listed_tenths, may_elect, meets_requirements, qualifies, tenths_in,
 }
 import ./regulations { Minimum }
+import ./options
 
 // Areas are given by their positions in the regulations.
 pub type Shortfall =
   | missing_module(place: Size, module: Text)
   | too_few_credits(place: Size)
+  | short_options(place: Size)  // Only several options together would have the credits.
   | short_minimum(place: Size, at: Size)
   | competing(places: List<Size>)   // Each could be filled, but not all of them at once.
   | conflicting(rules: List<Rule>)  // The areas could be filled, but not under all of these.
 
-// Says that the student lacks what's named, so that no placement would do. Areas that compete and
-// rules that conflict are let off, since those reasons come from the search, which is only tested.
+// Says that the student lacks what's named, so that no placement would do. The reasons that come
+// from a search, for a placement or for options, are let off, since those are only tested.
 pub spec fn Shortfall.is_justified(self, candidate: Candidate) -> Bool {
-  if self is not (:competing(_) | :conflicting(_)) {
+  if self is not (:short_options(_) | :competing(_) | :conflicting(_)) {
     @is_lacking(candidate)
       and every placement: Placement { not meets_requirements(candidate, placement) }
   }
@@ -61,12 +63,17 @@ pub fn find(candidate: Candidate, edit effort: Effort) -> List<Shortfall> {
 
   var found = List<Shortfall>(), others = List<Size>()
   for place in 0..candidate.regulations.areas.size {
-    own = of_area(candidate, place)
+    var own = of_area(candidate, place)
+    if not own.has(:too_few_credits(place)) and has_short_options(candidate, place) {
+      own.push(:short_options(place))
+    }
+
     if own.is_empty() { others.push(place) }
     found += own + of_minimums(candidate, place)
   }
 
-  // Areas only compete if they would without any minimum or maximum.
+  // Areas only compete if they would without any minimum or maximum, and with all options'
+  // electives.
   plain = conflicts.relaxed(candidate, [])
   if are_known_to_compete(plain, others, edit effort) {
     found.push(:competing(fewest_competing(plain, others, edit effort)))
@@ -114,6 +121,14 @@ fn of_area(candidate: Candidate, place: Size) -> List<Shortfall> {
 
   if credits < area.credits { found.push(:too_few_credits(place)) }
   found
+}
+
+// As for any area, a missing compulsory module is a reason of its own.
+fn has_short_options(candidate: Candidate, place: Size) -> Bool {
+  earned = options.fullest(candidate, place) else return false
+  area = candidate.regulations.areas[place]
+  missing = area.compulsory.filter(id => not candidate.passed.any(pass => pass.module == id))
+  earned + missing.sum(id => Credits(candidate.regulations.module(id).credits)) < area.credits
 }
 
 fn of_minimums(candidate: Candidate, place: Size) -> List<Shortfall> {
@@ -192,9 +207,9 @@ pub fn Shortfall.describe(self, candidate: Candidate, language: Language) -> Tex
         "{area}: The compulsory module {module} has not been passed.",
       )
     }
-    :too_few_credits(place) => {
-      area = language.say(areas[place].title)
-      only_earned(language, area, credits_for(candidate, [place]), areas[place].credits)
+    :too_few_credits(place) | :short_options(place) => {
+      earned = options.fullest(candidate, place) else credits_for(candidate, [place])
+      only_earned(language, language.say(areas[place].title), earned, areas[place].credits)
     }
     :short_minimum(place, at) => {
       minimum = areas[place].minimums[at]

@@ -3,7 +3,9 @@ import ./candidate { Attempt }
 import ./effort { usual_limit }
 import ./grades { Grade }
 import ./regulations { Area, Surplus }
-import ./samples { area, candidate_in, candidate_under, graded, maximum, minimum }
+import ./samples {
+  area, candidate_in, candidate_under, graded, ids, maximum, minimum, with_options,
+}
 
 fn reasons(candidate: Candidate, limit: Size = usual_limit) -> List<Shortfall> {
   var effort = Effort(limit)
@@ -68,6 +70,36 @@ test "only the rules that stand in the way together are named, and only if nothi
     == "Keine Zuordnung erfüllt: Minimum of S (de) + Maximum of A S (de)."
   expect reasons(candidate_under(maximums, areas + [area(6, "D")], attempts))
     == [:too_few_credits(2)]
+}
+
+fn declaring(declared: Str, areas: [Area], attempts: [Attempt]) -> List<Text> {
+  described(Candidate.new(Frozen.of(samples.rules(areas, attempts)), attempts, ids(declared)))
+}
+
+test "an area has earned the credits of the fullest option that's open to the student" {
+  areas = [with_options(12, "a: A, b: B, c: C"), with_options(9, "a: A, c: C")]
+  attempts = [graded("A", 9, 1), graded("B", 3, 1), graded("C", 6, 1)]
+  expect declaring("", areas, attempts) == ["Area of a/b/c: Only 9 of 12 credits have been earned."]
+  expect declaring("b c", areas, attempts) == [
+    "Area of a/b/c: Only 3 of 12 credits have been earned.",
+    "Area of a/c: Only 6 of 9 credits have been earned.",
+  ]
+}
+
+test "areas with options compete for a module, but stand in each other's way for an option" {
+  both = List.filled(2, with_options(6, "a: A B, b: C"))
+  expect declaring("", both, [graded("A", 6, 1)])[0].contains("can't fill these areas")
+  expect declaring(
+    "",
+    both + [with_options(6, "d: D")],
+    ["A", "B", "D"].map(id => graded(id, 6, 1)),
+  ) == ["No placement meets: Area of a/b + Area of a/b."]
+}
+
+test "an area is named before its minimum, if its declared option can't meet that" {
+  minor = Area { ..with_options(6, "a: A, b: S"), minimums: [minimum(3, "S")] }
+  expect declaring("a", [minor], [graded("A", 6, 1), graded("S", 6, 1)])
+    == ["No placement meets: Area of a/b + Minimum of S."]
 }
 
 // Draws four areas with about a dozen modules, whose credits are only just enough in all, if that.
