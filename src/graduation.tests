@@ -4,7 +4,7 @@ import ./candidate { Attempt }
 import ./conflicts { Rule }
 import ./fraction { Method }
 import ./grades { Credits, Grade, Rounding, Weight }
-import ./regulations { Area, Rating, Regulations, RepeatedPass, Surplus, Weighting }
+import ./regulations { Area, Option, Rating, Regulations, RepeatedPass, Surplus, Weighting }
 import ./samples { area, candidate_in, day, graded, maximum, minimum, ungraded, words }
 
 test "ungraded modules alone give a degree without a final grade, and no more count than it takes" {
@@ -136,21 +136,75 @@ fn draw_maximums(edit rng: random.Rng, edit rules: Regulations) {
   }
 }
 
+// Gives most areas two or three options in place of their electives. Returns some ids to declare.
+fn draw_options(edit rng: random.Rng, edit rules: Regulations) -> Set<Text> {
+  compulsory = rules.areas.flat_map(one => one.compulsory)
+  electives = rules.modules.keys().filter(id => not compulsory.has(id))
+  var left: List<Text> = ["a", "b", "c"], declared = Set<Text>()
+  rng.shuffle(edit left)
+  for place, edit drawn in rules.areas {
+    if rng.below(3) == 0 { continue }
+
+    // Each area has an id of its own among them, so the options can all be taken.
+    var offered = left.filter(id => id == left[place] or rng.below(4) > 0)
+    rng.shuffle(edit offered)
+    if rng.below(4) == 0 { declared.add(left[place]) }
+    drawn.electives = Set()
+    drawn.takes_any_module = false
+    drawn.options = offered.map(id => {
+      Option { id, title: words(id), electives: Set.of(electives.filter(_ => rng.below(3) > 0)) }
+    })
+  }
+
+  declared
+}
+
 // Adds further rules to a drawn case. In every third, most modules have no grade.
-fn draw_case_with_rules(seed: u64) -> (Regulations, List<Attempt>) {
+fn draw_case_with_rules(seed: u64) -> (Regulations, List<Attempt>, Set<Text>) {
   (plain, drawn) = draw_case(seed)
   var rng = random.new(seed +% (1 << 32)), rules = copy plain, attempts = copy drawn
-  draw_minimums(edit rng, edit rules)
-  draw_maximums(edit rng, edit rules)
+  declared = if rng.below(3) > 0 { draw_options(edit rng, edit rules) } else { Set<Text>() }
+  if rng.below(3) > 0 { draw_minimums(edit rng, edit rules) }
+  if rng.below(3) > 0 { draw_maximums(edit rng, edit rules) }
   if seed % 3 == 1 {
     for edit attempt in attempts[1 + seed % 2..] { attempt.outcome = :recognized }
   }
 
-  (rules, attempts)
+  (rules, attempts, declared)
 }
 
 // In the model, each passed module has a place, where -1 is "additional".
-type Model { rules: Regulations, passed: List<Attempt> }
+type Model { rules: Regulations, passed: List<Attempt>, declared: Set<Text> = Set() }
+
+// Lists the ways to take options, with those that are listed first at the start.
+fn Model.choices(self) -> List<List<Size?>> {
+  var all: List<(List<Size?>, List<Text>)> = [([], [])]
+  for area in @rules.areas {
+    var longer = List<(List<Size?>, List<Text>)>()
+    for (choice, taken) in all {
+      if area.options.is_empty() { longer.push((choice + [none], taken)) }
+      for at, option in area.options {
+        if not taken.has(option.id) { longer.push((choice + [at], taken + [option.id])) }
+      }
+    }
+
+    all = longer
+  }
+
+  all.filter(((_, taken)) => @declared.all(id => taken.has(id))).map(((choice, _)) => choice)
+}
+
+// Turns the options into plain electives. An area that takes none gets those of them all.
+fn Model.taking(self, choice: [Size?]) -> Model {
+  var plain = copy self
+  for place, edit area in plain.rules.areas {
+    for at, option in @rules.areas[place].options {
+      if (choice[place] else at) == at { area.electives.add_all(option.electives) }
+    }
+  }
+
+  plain
+}
 
 fn Model.members(self, places: [Int], place: Int) -> List<Attempt> {
   var members = List<Attempt>()
@@ -279,12 +333,17 @@ fn Model.could_keep(self, kept: [Rule]) -> Bool {
     if not kept.has(:maximum(at)) { _ = fewer.rules.maximums.remove(at) }
   }
 
-  not fewer.permitted_placements().is_empty()
+  loosened = @choices().map(choice => {
+    List.filled_by(choice.size, at => if kept.has(:options(at)) { choice[at] } else { none })
+  })
+
+  Set.of(loosened).any(choice => not fewer.taking(choice).permitted_placements().is_empty())
 }
 
 fn expect_true_reasons(model: Model, reasons: [Shortfall]) {
   for reason in reasons {
     if reason is :competing(_) { expect not model.could_keep([]) }
+    if reason is :short_options(place) { expect not model.could_keep([:options(place)]) }
     if reason is :conflicting(rules) {
       expect reasons.size == 1 and not model.could_keep(rules)
       expect rules.all(rule => model.could_keep(rules.filter(other => other != rule)))
@@ -292,23 +351,31 @@ fn expect_true_reasons(model: Model, reasons: [Shortfall]) {
   }
 }
 
-fn expect_agreement(case: (Regulations, List<Attempt>)) {
+fn expect_agreement(case: (Regulations, List<Attempt>), declared: Set<Text> = Set()) {
   (rules, attempts) = case
-  candidate = Candidate.new(Frozen.of(rules), attempts)
-  model = Model { rules, passed: candidate.passed }
-  expect model.passed.size == attempts.count(attempt => attempt.outcome != :failed)
+  candidate = Candidate.new(Frozen.of(rules), attempts, declared)
+  open = Model { rules, passed: candidate.passed, declared }
+  expect open.passed.size == attempts.count(attempt => attempt.outcome != :failed)
 
-  permitted = model.permitted_placements()
+  // This has each choice that can be kept, with its best grade, or 5.0 if it has none.
+  best = open.choices().filter_map(choice => {
+    model = open.taking(choice)
+    (choice, try model.permitted_placements().map(places => model.grade(places) else 5000).min())
+  })
+
   match decide(candidate) {
     :not_yet(_, reasons) => {
-      expect permitted.is_empty()
-      expect_true_reasons(model, reasons)
+      expect best.is_empty()
+      expect_true_reasons(open, reasons)
     }
     :graduated(graduation) => {
+      choice = graduation.candidate.choice
+      model = open.taking(choice)
       chosen = graduation.placement.map(place => Int(place else -1))
       grade = graduation.grade().map(rounded => i128(rounded.units))
-      expect permitted.has(chosen) and model.grade(chosen) == grade
-      expect permitted.filter_map(places => model.grade(places)).min() == grade
+      expect model.permitted_placements().has(chosen) and model.grade(chosen) == grade
+      expect best.has((choice, grade else 5000)) and best.all(other => other.1 >= (grade else 5000))
+      if candidate.days().size == 1 { expect best.min_by(other => other.1)?.0 == choice }
       expect graduation.calculation.areas.all(area => area.lines.all(line => line.counted > 0))
     }
   }
@@ -321,11 +388,20 @@ test "they agree on the first 2,000 cases too" {
   for seed in 0..2000 { expect_agreement(draw_case(u64(seed))) }
 }
 
-test "they agree under further rules" (seed: u64) { expect_agreement(draw_case_with_rules(seed)) }
+fn expect_agreement_with_rules(seed: u64) {
+  (rules, attempts, declared) = draw_case_with_rules(seed)
+  expect_agreement((rules, attempts), declared)
+}
+
+test "they agree under further rules" (seed: u64) {
+  set_time_limit(120s)
+  expect_agreement_with_rules(seed)
+}
 
 test "they agree on the first 2,000 cases with further rules too" {
   set_time_limit(120s)
-  for seed in 0..2000 { expect_agreement(draw_case_with_rules(u64(seed))) }
+  start = each(0, 500, 1000, 1500)
+  for seed in start..start + 500 { expect_agreement_with_rules(u64(seed)) }
 }
 
 // Here the first placement that's found often has no final grade, and another one may.
@@ -341,8 +417,18 @@ test "they agree when only one or two modules have a grade" {
 
 // Decides the student anew after each of six days. Returns how often a graduate passed more
 // modules.
-fn expect_no_harm_from_later_passes(seed: u64, limit: Size = usual_limit) -> Int {
-  (rules, drawn) = draw_case(seed)
+fn expect_no_harm_from_later_passes(
+  seed: u64,
+  limit: Size = usual_limit,
+  with_rules: Bool = false,
+) -> Int {
+  (rules, drawn, declared) = if with_rules {
+    draw_case_with_rules(seed)
+  } else {
+    plain = draw_case(seed)
+    (plain.0, plain.1, Set<Text>())
+  }
+
   var rng = random.new(~seed), attempts = copy drawn
   for edit attempt in attempts {
     attempt.date = day(1 + rng.below(6))
@@ -353,13 +439,14 @@ fn expect_no_harm_from_later_passes(seed: u64, limit: Size = usual_limit) -> Int
   for today in 1..=6 {
     if not attempts.any(attempt => attempt.date == day(today)) { continue }
     so_far = attempts.filter(attempt => attempt.date <= day(today))
-    if limit == usual_limit { expect_agreement((rules, so_far)) }
-    decision = decide(Candidate.new(Frozen.of(rules), so_far), limit) catch _ { continue }
+    if limit == usual_limit { expect_agreement((rules, so_far), declared) }
+    decision = decide(Candidate.new(Frozen.of(rules), so_far, declared), limit) catch _ { continue }
     :graduated(now) = decision else continue
     if earlier is some(then) {
       compared += 1
       if now.grade() == then.grade() {
         expect now.completed_on() == then.completed_on()
+        expect now.candidate.choice == then.candidate.choice
         expect now.counted_modules() == then.counted_modules()
         expect now.additional_modules().size
           == now.candidate.passed.size - then.counted_modules().size
@@ -396,6 +483,17 @@ test "they do so however little effort is left" {
   }
 
   expect compared >= 300
+}
+
+test "they do so under further rules, with much effort or little" {
+  set_time_limit(120s)
+  limit = each(usual_limit, 60_000, 100_000, 200_000)
+  var compared = 0
+  for seed in 0..800 {
+    compared += expect_no_harm_from_later_passes(u64(seed), limit, true)
+  }
+
+  expect compared >= 50
 }
 
 test "whether a swap gains, of one module or of any, agrees with the model" {
@@ -487,6 +585,30 @@ test "at any limit, a student is undecided or else rightly decided" {
       if decision is :graduated(found) {
         graduates += 1
         expect (found.grade() is none) == permitted.all(places => model.grade(places) is none)
+      }
+    }
+  }
+
+  expect undecided >= 100 and graduates >= 100
+}
+
+test "the same holds under further rules" {
+  set_time_limit(120s)
+  var undecided = 0, graduates = 0
+  for seed in 0..400 {
+    (rules, attempts, declared) = draw_case_with_rules(u64(seed))
+    candidate = Candidate.new(Frozen.of(rules), attempts, declared)
+    right = decide(candidate)
+    for doubling in 0..10 {
+      decision = decide(candidate, limit: 2000 << doubling) catch _ {
+        undecided += 1
+        continue
+      }
+
+      expect (decision is :not_yet(_, _)) == (right is :not_yet(_, _))
+      if decision is :graduated(found) and right is :graduated(best) {
+        graduates += 1
+        expect (found.grade() is none) == (best.grade() is none)
       }
     }
   }
