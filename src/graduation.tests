@@ -4,6 +4,7 @@ import ./candidate { Attempt }
 import ./conflicts { Rule }
 import ./fraction { Method }
 import ./grades { Credits, Grade, Rounding, Weight }
+import ./outlook
 import ./regulations { Area, Option, Rating, Regulations, RepeatedPass, Surplus, Weighting }
 import ./samples { area, candidate_in, day, graded, maximum, minimum, ungraded, words }
 
@@ -386,6 +387,29 @@ test "decisions agree with trying every placement" (seed: u64) { expect_agreemen
 test "they agree on the first 2,000 cases too" {
   set_time_limit(120s)
   for seed in 0..2000 { expect_agreement(draw_case(u64(seed))) }
+}
+
+test "the outlook for a choice is never worse than its best grade, and is often just that" {
+  set_time_limit(120s)
+  var cases = 0, exact = 0
+  for seed in 0..3000 {
+    (rules, attempts, declared) = draw_case_with_rules(u64(seed))
+    candidate = Candidate.new(Frozen.of(rules), attempts, declared)
+    open = Model { rules, passed: candidate.passed, declared }
+    for choice in open.choices().first_items(2) + [candidate.choice] {
+      model = open.taking(choice)
+      best =
+        model.permitted_placements().filter_map(places => model.grade(places)).min() else continue
+      var effort = Effort()
+      mean = outlook.lowest_mean(candidate.taking(choice), edit effort) else panic("a grade counts")
+      hope = outlook.printed(mean, rules.rounding).units
+      expect hope <= best
+      cases += 1
+      if hope == best { exact += 1 }
+    }
+  }
+
+  expect cases >= 1000 and 3 * exact >= cases
 }
 
 fn expect_agreement_with_rules(seed: u64) {

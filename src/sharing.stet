@@ -4,6 +4,16 @@
 pub data Offer { amount: Int, takers: List<Size> }
 
 pub fn can_meet(offers: [Offer], needs: [Int]) -> Bool {
+  Flow.of(offers, needs).unmet.all(amount => amount == 0)
+}
+
+// Returns how much of each offer is used, if each gives all that it can before the next one does.
+pub fn used(offers: [Offer], needs: [Int]) -> List<Int> {
+  flow = Flow.of(offers, needs)
+  List.filled_by(offers.size, at => flow.given.sum(to_need => to_need[at]))
+}
+
+fn Flow.of(offers: [Offer], needs: [Int]) -> Flow {
   var flow = Flow { unmet: copy needs, given: List.filled(needs.size, List.filled(offers.size, 0)) }
   for at, offer in offers {
     var left = offer.amount
@@ -15,7 +25,7 @@ pub fn can_meet(offers: [Offer], needs: [Int]) -> Bool {
     }
   }
 
-  flow.unmet.all(amount => amount == 0)
+  flow
 }
 
 // `given[need][offer]` is how much of that need the offer meets.
