@@ -2,7 +2,7 @@
 //
 // Each choice is followed through the days on its own, just as it would be if the student had
 // declared it. So leaving an option open can't be worse, even where the search for a placement
-// misses the best one.
+// misses the best one. But a choice is only brought up to date on a day when it might win.
 import time
 import ./candidate { Candidate }
 import ./effort { Effort }
@@ -10,6 +10,7 @@ import ./filling
 import ./grades { Grade }
 import ./graduation { Graduation, Progress, left_to_search, left_to_swap }
 import ./options { Choice, Menu }
+import ./outlook
 import ./shortfalls
 
 pub type Chooser {
@@ -31,6 +32,7 @@ type Round {
   days: List<time.Date>,
   menu: Menu,
   earlier: Rank,
+  effort_at_start: Effort,
   found: Found = Found {},
 }
 
@@ -48,6 +50,17 @@ fn rank(degree: Graduation?) -> Rank {
 // Lower is listed first. For a choice that isn't complete, it's the least that it can come to.
 fn order(choice: Choice) -> List<Size> { choice.map(taken => taken else 0) }
 
+// A choice that may not be complete yet, with the best that it could lead to.
+data Prospect { choice: Choice, mean: F64, rank: Rank }
+
+fn is_before(one: Prospect, other: Prospect) -> Bool {
+  if one.mean == other.mean {
+    order(one.choice) < order(other.choice)
+  } else {
+    one.mean < other.mean
+  }
+}
+
 pub fn Chooser.search(
   edit self,
   so_far: Candidate,
@@ -56,23 +69,59 @@ pub fn Chooser.search(
 ) -> Found {
   places = options.places(so_far.regulations.areas)
   menu = Menu.of(so_far, places, edit effort)
-  var round = Round { so_far, days: so_far.days(), menu, earlier: rank(earlier) }
+  var round = Round {
+    so_far,
+    days: so_far.days(),
+    menu,
+    earlier: rank(earlier),
+    effort_at_start: effort,
+  }
+
   if earlier is none { @idle_days = round.days.size - 1 }
   @try_choices(edit round, places, edit effort) catch _ { round.found.is_complete = false }
   round.found
 }
 
+// Takes the most promising of the waiting choices each time, and completes it in the most promising
+// way. So a good degree is found early, and then most other choices have no hope of beating it.
 fn Chooser.try_choices(edit self, edit round: Round, places: [Size], edit effort: Effort) {
-  var waiting: List<Choice> = [round.so_far.choice]
-  while waiting.pop() is some(choice) {
-    candidate = round.so_far.taking(choice)
+  var waiting = Heap<Prospect>(), next: Prospect? = round.prospect(round.so_far.choice, edit effort)
+  while (next.take() else waiting.pop(is_before)) is some(prospect) {
+    if not round.could_win(prospect) { continue }
+    if round.has_grade() and not round.may_go_on(effort) { return }
+    candidate = round.so_far.taking(prospect.choice)
     if is_known_to_lack(candidate, edit effort) { continue }
-    if places.first_where(place => choice[place] is none) is some(place) {
-      waiting += round.menu.branches(choice, place, edit effort).reversed()
-    } else {
+    place = places.first_where(place => prospect.choice[place] is none) else {
       @follow(edit round, candidate, edit effort)
+      continue
     }
+
+    var branches = round.menu.branches(prospect.choice, place, edit effort)
+      .map(choice => round.prospect(choice, edit effort))
+    branches.sort_with((one, other) => is_before(other, one))
+    next = branches.pop()
+    for branch in take branches { waiting.push(branch, is_before) }
   }
+}
+
+fn Round.prospect(self, choice: Choice, edit effort: Effort) -> Prospect {
+  mean = outlook.lowest_mean(@so_far.taking(choice), edit effort)
+    else return Prospect { choice, mean: F64.infinity(), rank: no_grade }
+  Prospect { choice, mean, rank: outlook.printed(mean, @so_far.regulations.rounding) }
+}
+
+fn Round.could_win(self, prospect: Prospect) -> Bool {
+  best = @found.best else return prospect.rank < @earlier
+  (prospect.rank, order(prospect.choice)) < (rank(best), order(best.candidate.choice))
+}
+
+fn Round.has_grade(self) -> Bool { min(@earlier, rank(@found.best)) < no_grade }
+
+// Once the effort runs low, each day still gets a hundredth of it, for its most promising choices.
+fn Round.may_go_on(self, effort: Effort) -> Bool {
+  effort.has_left(percent: left_to_search)
+    or (effort.has_left(percent: left_to_swap)
+      and not effort.has_spent(percent: 1, since: @effort_at_start))
 }
 
 // This is only a shortcut, so it gets a small part of one search's effort.
@@ -83,17 +132,28 @@ fn is_known_to_lack(candidate: Candidate, edit effort: Effort) -> Bool {
   })
 }
 
-// Brings a complete choice up to this day.
+// Brings a complete choice up to this day. If the effort is too low, it only searches this day.
 fn Chooser.follow(edit self, edit round: Round, candidate: Candidate, edit effort: Effort) {
   start = Track { progress: Progress.new(), days_done: 0 }
   edit track = @tracks.get_or_insert(candidate.choice, start)
-  for day in round.days[max(track.days_done, @idle_days)..] {
+  for at in max(track.days_done, @idle_days)..round.days.size {
+    if not effort.has_left(percent: left_to_search) { return round.search(candidate, edit effort) }
+    day = round.days[at]
     track.progress.advance(candidate.until(day), day, edit effort)
+    track.days_done = at + 1
   }
 
-  track.days_done = round.days.size
   if track.progress.searched_on != round.days.last() { round.found.is_complete = false }
   if track.progress.best is some(degree) { round.offer(degree) }
+}
+
+fn Round.search(edit self, candidate: Candidate, edit effort: Effort) {
+  degree = graduation.search(candidate, edit effort) catch _ {
+    @found.is_complete = false
+    return
+  }
+
+  if degree is some(earned) { @offer(earned) }
 }
 
 // The best printed grade wins, then the earliest date, and then the options that are listed first.

@@ -1,6 +1,8 @@
+import random
 import ./candidate { Attempt }
-import ./regulations { Area }
-import ./samples { day, graded, ids, ungraded, with_options }
+import ./grades { Credits }
+import ./regulations { Area, Regulations, Surplus }
+import ./samples { area, day, graded, ids, maximum, ungraded, with_options }
 
 // Returns the ids that are taken, the grade and the day of the degree.
 fn chosen(areas: [Area], attempts: [Attempt], declared: Str = "") -> (Text, Grade?, Int) {
@@ -23,6 +25,45 @@ test "any final grade wins over none" {
   minor = [with_options(6, "a: A, b: B, c: C")]
   expect chosen(minor, [ungraded("C", 6), ungraded("B", 6)]) == ("b", none, 1)
   expect chosen(minor, [ungraded("A", 6), on(2, graded("B", 6, 4))]) == ("b", 4, 2)
+}
+
+// Draws a degree that's too large for the search to be sure of the best placement.
+fn draw_large_case(seed: u64) -> (Regulations, List<Attempt>) {
+  var rng = random.new(seed)
+  attempts = List.filled_by(24, at => {
+    grade = Grade.units(1000 + 100 * rng.below(25))
+    on(1 + rng.below(6), graded("M{at}", Credits(3 + rng.below(4)), grade))
+  })
+
+  offered = ["a", "b", "c", "d"].map(id => {
+    "{id}: {attempts.filter(_ => rng.below(3) == 0).map(attempt => attempt.module).join(" ")}"
+  })
+
+  surplus = Surplus.all[rng.below(3)]
+  free = Area { ..area(36, "", surplus, weight: 0.5), takes_any_module: true }
+  areas = List.filled(2, with_options(12, offered.join(", "), surplus)) + [free]
+  var rules = samples.rules(areas, attempts)
+  rules.rounding.places = 3
+  rules.maximums = [maximum("M0 M1 M2 M3 M4 M5", count: 3)]
+  (rules, attempts)
+}
+
+test "an open choice gets just the best grade of all the declared ones" {
+  set_time_limit(120s)
+  (rules, attempts) = draw_large_case(u64(each(0..6)))
+  found = ["", "a", "b", "c", "d"].map(declared => {
+    decision = graduation.decide(Candidate.new(Frozen.of(rules), attempts, ids(declared)))
+    if decision is :graduated(degree) { rank(degree) } else { no_degree }
+  })
+
+  expect found[0] == found[1..].min() and found[0] < no_grade
+}
+
+test "twelve areas with twelve options each are decided without trying every choice" {
+  attempts = List.filled_by(12, at => graded("M{at}", 6, 2))
+  offered = attempts.map(attempt => "{attempt.module}: {attempt.module}").join(", ")
+  expect chosen(List.filled(12, with_options(6, offered)), attempts)
+    == (attempts.map(attempt => attempt.module).join(" "), 2, 1)
 }
 
 test "no id is taken twice, and each declared one is taken" {

@@ -16,6 +16,10 @@ pub fn Effort.new(limit: Size = usual_limit, searches: Size = 10) -> Effort {
 
 pub fn Effort.has_left(self, percent: Int) -> Bool { 100 * @left >= percent * @limit }
 
+pub fn Effort.has_spent(self, percent: Int, since: Effort) -> Bool {
+  100 * (since.left - @left) >= percent * @limit
+}
+
 pub fn Effort.spend(edit self, steps: Int) { @left = Size.of(@left - steps) else fail Exhausted {} }
 
 // Gives one search a share of the steps, so that others can follow it if it fails. The last two
