@@ -29,6 +29,10 @@ test ! -e papers/4100303/certificate-de.html
 expect_exit 3 students.csv results.csv msc-*.json --out papers --date 2026-10-15
 expect_text err 'already there'
 
+expect_exit 1 ds-students.csv ds-results.csv ds-2025.json --date 2026-10-15
+expect_text out '  Minor: Physics'
+expect_text out '  No placement meets: One database module.'
+
 # Without --date, the papers have today's date.
 expect_exit 0 students.csv results.csv msc-*.json --out today --student 4100101
 expect_text today/4100101/certificate-en.html "$(date +%Y)</p>"

@@ -2,9 +2,12 @@
 import markup
 import /src/calculation { AreaGrade, FinalGrade, Product }
 import /src/candidate { Attempt, Candidate }
+import /src/conflicts
+import /src/counting
 import /src/fraction { Fraction }
-import /src/grades { Grade, Rounding }
+import /src/grades { Credits, Grade, Rounding }
 import /src/graduation { Decision, Graduation }
+import /src/placement
 import /src/regulations { Area, Regulations }
 import /src/shortfalls { Shortfall }
 import /src/swaps { Swap }
@@ -19,6 +22,7 @@ pub fn write(page: Page, decision: Decision) -> Html {
   match decision {
     :graduated(graduation) => {
       for place in 0..rules.areas.size { parts += area_steps(page, graduation, place) }
+      parts += maximums(page, graduation)
       parts += if graduation.calculation.final is some(final) {
         final_steps(page, graduation, final) + closest_swaps(page, graduation)
       } else {
@@ -77,12 +81,78 @@ fn area_steps(page: Page, graduation: Graduation, place: Size) -> List<Html> {
     page.pick("Der Bereich hat keine Note.", "The area has no grade.")
   }
 
-  [
-    heading(language.say(area.title)),
+  steps: List<Html> = [
+    heading(page.area_name(graduation.candidate, place)),
     paragraph(requirement(page, area), "small"),
     grid(columns, rows + [total]),
-    paragraph(mean),
   ]
+  steps + minimums(page, graduation, place) + [paragraph(mean)]
+}
+
+// Shows the credits that count toward each minimum, and how the cut would have gone without them.
+fn minimums(page: Page, graduation: Graduation, place: Size) -> List<Html> {
+  candidate = graduation.candidate
+  area = candidate.regulations.areas[place]
+  if area.minimums.is_empty() { return [] }
+
+  language = page.language
+  lines = graduation.calculation.areas[place].lines
+  plain = counting.count(conflicts.relaxed(candidate, []), graduation.placement, place)
+  var parts = List<Html>(), changes = List<Text>(), causes = List<Text>()
+  for minimum in area.minimums {
+    title = language.say(minimum.title)
+    var total: Credits = 0
+    for at, line in lines {
+      if not minimum.modules.has(candidate.passed[line.module].module) { continue }
+      total += line.counted
+      if line.counted > plain[at].counted { _ = causes.push_unique(title) }
+    }
+
+    (reached, required) = (language.credits(total), language.credits(minimum.credits))
+    text = page.pick(
+      "{title}: mindestens {required} LP, erreicht sind {reached}.",
+      "{title}: at least {required} credits, and {reached} are reached.",
+    )
+    parts.push(paragraph(text))
+  }
+
+  for at, line in lines {
+    if line.counted == plain[at].counted { continue }
+    id = candidate.passed[line.module].module
+    (now, usual) = (language.credits(line.counted), language.credits(plain[at].counted))
+    changes.push(
+      page.pick(
+        "{id} zählt mit {now} statt {usual} LP",
+        "{id} counts with {now} credits and not {usual}",
+      )
+    )
+  }
+
+  if changes.is_empty() { return parts }
+  opening = page.pick("Anders gekappt wegen", "The cut was changed for")
+  parts + [paragraph("{opening} {causes.join(" + ")}: {changes.join("; ")}.")]
+}
+
+fn maximums(page: Page, graduation: Graduation) -> List<Html> {
+  language = page.language
+  rows = graduation.candidate.regulations.maximums.map(maximum => {
+    (credits, count) = placement.placed_under(graduation.candidate, graduation.placement, maximum)
+    numbers: List<Text> = if maximum.credits is some(most) {
+      [page.pick("LP", "Credits"), language.credits(most), language.credits(credits)]
+    } else {
+      [page.pick("Module", "Modules"), "{maximum.limit()}", "{count}"]
+    }
+
+    row(:plain, [language.say(maximum.title), numbers[0]], numbers[1..])
+  })
+
+  if rows.is_empty() { return [] }
+  columns = row(
+    :heading,
+    [page.pick("Höchstgrenze", "Maximum"), page.pick("Einheit", "Unit")],
+    [page.pick("höchstens", "At most"), page.pick("erreicht", "Reached")],
+  )
+  [heading(page.pick("Höchstgrenzen", "Maximums")), grid(columns, rows)]
 }
 
 fn requirement(page: Page, area: Area) -> Text {

@@ -84,3 +84,31 @@ test "the largest credits and weights fit" {
   rules.weighting = :credits
   expect english_sheet(rules, attempts).has("Total | 100000000 | 400000000.0")
 }
+
+test "it shows each minimum and maximum with the amount reached, and how a minimum changed a cut" {
+  sheet = lines(:lena, :en)
+  expect sheet.has("Minor: Physics")
+  at = sheet.find("Statistics Seminar (SE1) | 3 | 3 | 3.0 | 9") else panic("it's missing")
+  expect sheet[at + 2..at + 4] == [
+    "Seminars: at least 3 credits, and 3 are reached.",
+    "The cut was changed for Seminars: VWL counts with 6 credits and not 9; "
+      + "SE1 counts with 3 credits and not 0.",
+  ]
+  expect sheet.has("One database module | Modules | 1 | 1") and sheet.has("Labs | Credits | 12 | 9")
+
+  german = lines(:lena, :de)
+  expect german.has("Seminare: mindestens 3 LP, erreicht sind 3.")
+  expect german.has(
+    "Anders gekappt wegen Seminare: VWL zählt mit 6 statt 9 LP; SE1 zählt mit 3 statt 0 LP."
+  )
+  expect german.has("Praktika | LP | 12 | 9")
+  expect lines(:omar, :de).has("Keine Zuordnung erfüllt: Nur ein Datenbankmodul.")
+}
+
+test "a minimum that the usual cut keeps has changed nothing" {
+  attempts = [samples.graded("S", 6, 1), samples.graded("A", 6, 2)]
+  seminars = Area { ..samples.area(9, "A S"), minimums: [samples.minimum(3, "S")] }
+  sheet = english_sheet(samples.rules([seminars], attempts), attempts)
+  expect sheet.has("Minimum of S: at least 3 credits, and 6 are reached.")
+  expect not sheet.any(line => line.contains("changed"))
+}

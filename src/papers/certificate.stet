@@ -56,7 +56,7 @@ fn areas(page: Page, graduation: Graduation) -> Html {
   var rows = List<Html>()
   for place, result in graduation.calculation.areas {
     numbers = [language.credits(result.counted()), page.area_grade(graduation, place)]
-    rows.push(row(:plain, [language.say(rules.areas[place].title)], numbers[..columns]))
+    rows.push(row(:plain, [page.area_name(graduation.candidate, place)], numbers[..columns]))
   }
 
   total = [language.credits(graduation.calculation.counted()), ""]

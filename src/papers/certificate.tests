@@ -46,6 +46,16 @@ test "an English certificate, under regulations that have no grades for areas" {
   ]
 }
 
+test "a certificate names each option beside its area" {
+  expect lines(:lena, :de)[10..14] == [
+    "Vertiefung 1: Lernende Systeme | 12",
+    "Vertiefung 2: Datenverwaltung | 12",
+    "Nebenfach: Physik | 12",
+    "Wahlbereich | 24",
+  ]
+  expect lines(:lena, :en)[12] == "Minor: Physics | 12"
+}
+
 test "a certificate without a final grade doesn't announce one" {
   candidate = samples.candidate_in([samples.area(6, "U")], [samples.ungraded("U", 6)])
   :graduated(passed) = graduation.decide(candidate) else panic("it has all the credits")

@@ -12,20 +12,31 @@ const students_csv: Str = embed "../../examples/students.csv"
 const results_csv: Str = embed "../../examples/results.csv"
 const older: Str = embed "../../examples/msc-2019.json"
 const newer: Str = embed "../../examples/msc-2024.json"
+const ds_students: Str = embed "../../examples/ds-students.csv"
+const ds_results: Str = embed "../../examples/ds-results.csv"
+const ds: Str = embed "../../examples/ds-2025.json"
 
 pub table Example | id: Str {
   ayse            | "4100101"  // graduates under the older regulations
   jonas           | "4100202"  // graduates under the newer ones
   chiara          | "4100303"  // doesn't graduate
+  lena            | "4200101"  // graduates with options, a minimum and maximums
+  omar            | "4200202"  // can't keep them all
 }
 
 fn Example.student(self) -> Student {
-  versions = Map.of([older, newer].map(source => regulations.read(source)), version => {
+  versions = Map.of([older, newer, ds].map(source => regulations.read(source)), version => {
     (Text(version.id), Frozen.of(version))
   })
 
-  var all = students.read(students_csv, versions)
-  students.add_results(results_csv, edit all)
+  (list, results) = if self is :lena | :omar {
+    (ds_students, ds_results)
+  } else {
+    (students_csv, results_csv)
+  }
+
+  var all = students.read(list, versions)
+  students.add_results(results, edit all)
   all.get(@id) else panic("that's an example")
 }
 
@@ -35,7 +46,7 @@ pub fn Example.page(self, language: Language) -> Page {
 
 pub fn Example.decision(self) -> Decision {
   student = @student()
-  graduation.decide(Candidate.new(student.regulations, student.attempts))
+  graduation.decide(Candidate.new(student.regulations, student.attempts, student.declared))
 }
 
 pub fn Example.graduation(self) -> Graduation {

@@ -2,7 +2,7 @@
 import markup
 import time
 import /src/calculation { AreaResult }
-import /src/candidate { Attempt }
+import /src/candidate { Attempt, Candidate }
 import /src/fraction { Fraction }
 import /src/graduation { Graduation }
 import /src/language { Language }
@@ -130,4 +130,11 @@ pub fn Page.area_grade(self, graduation: Graduation, place: Size) -> Text {
   } else {
     @exact(grade.mean)
   }
+}
+
+// Names an area, and the option that it has taken.
+pub fn Page.area_name(self, candidate: Candidate, place: Size) -> Text {
+  area = @language.say(candidate.regulations.areas[place].title)
+  option = candidate.option(place) else return area
+  "{area}: {@language.say(option.title)}"
 }

@@ -30,7 +30,7 @@ fn final_results(page: Page, graduation: Graduation) -> List<Html> {
   var rows = List<Html>()
   for place, result in graduation.calculation.areas {
     grade = if has_area_grades(rules) { page.area_grade(graduation, place) } else { "" }
-    title = language.say(rules.areas[place].title)
+    title = page.area_name(candidate, place)
     rows.push(row(:group, [title], ["", language.credits(result.counted()), grade]))
     for line in result.lines.sorted_by(one => candidate.passed[one.module].date) {
       rows.push(module_row(page, rules, candidate.passed[line.module], line.counted))

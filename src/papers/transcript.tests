@@ -21,6 +21,11 @@ test "a transcript shows where each module counts, and with how many credits" {
   expect transcript.has("Total and final grade | 120 | good (1.77)")
 }
 
+test "a transcript names each option beside its area" {
+  expect lines(:lena, :de).has("Nebenfach: Physik | 12")
+  expect lines(:lena, :en).has("Minor: Physics | 12")
+}
+
 test "modules that don't count are listed apart, and failed attempts not at all" {
   transcript = lines(:ayse, :de)
   at = transcript.find("Summe und Gesamtnote | 120 | sehr gut (1,4)") else panic("it's missing")
