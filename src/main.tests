@@ -276,6 +276,219 @@ test "two small modules don't take a large one's place for the same grade" with 
   })
 }
 
+fn titled(title: Str, fields: Str) -> Text {
+  "\{ \"title\": \{ \"de\": \"{title} (de)\", \"en\": \"{title}\" }, {fields} }"
+}
+
+// Writes a degree with these areas and a thesis of 12 credits. A module reads like "L1 9".
+fn write_rules(credits: Int, areas: [Text], modules: Str, maximums: [Text] = []) {
+  thesis = titled("Thesis", `"credits": 12, "compulsory": ["MA"]`)
+  listed = "{modules}, MA 12".split_text(", ").map(module => {
+    (id, size) = module.cut(' ')
+    "\"{id}\": {titled(id, "\"credits\": {size else ""}")}"
+  })
+
+  opening = newer.cut_text(`"areas": [`).0
+    .replace(`"credits": 120`, "\"credits\": {credits}")
+    .replace("half_down", "cut")
+  write_file(
+    "new.json",
+    "{opening}\"areas\": [{areas.join(",")}, {thesis}], \"maximums\": [{maximums.join(",")}], "
+      + "\"modules\": \{{listed.join(",")}} }",
+  )
+}
+
+// A student reads like "ID OPTIONS: MODULE GRADE, MODULE GRADE DATE". Each also has a thesis with
+// 2.0.
+fn run_students(listed: [Text]) -> CommandResult {
+  var people = "id,name,birth_date,birth_place,regulations,options\n"
+  var results = "student,module,grade,date\n"
+  for student in listed {
+    (person, passes) = student.cut(':')
+    (id, declared) = person.cut(' ')
+    people += "{id},Student {id},1999-03-14,Bonn,msc-2024,{declared else ""}\n"
+    for pass in "{passes else ""}, MA 2.0 2025-03-31".split(',') {
+      cells = pass.words().list()
+      results += "{id},{cells[0]},{cells[1]},{cells.get(2) else "2025-02-10"}\n"
+    }
+  }
+
+  write_file("students.csv", people)
+  write_file("results.csv", results)
+  run_command("{inputs} --out out")
+}
+
+fn write_seminars(surplus: Str, further: [Text] = []) {
+  minimums = [titled("Seminars", `"modules": ["S1", "S2", "S3"], "credits": 3`)] + further
+  electives = `"credits": 18, "electives": ["L1", "L2", "S1", "S2", "S3"]`
+  fields = "{electives}, \"surplus\": \"{surplus}\", \"minimums\": [{minimums.join(",")}]"
+  write_rules(30, [titled("Electives", fields)], "L1 9, L2 9, S1 3, S2 3, S3 6")
+}
+
+fn area_with_options(title: Str, credits: Int, options: [Text]) -> Text {
+  titled(title, "\"credits\": {credits}, \"surplus\": \"cut\", \"options\": [{options.join(",")}]")
+}
+
+fn write_minor() {
+  options = [
+    titled("Physics", `"id": "phy", "electives": ["PH1", "PH2"]`),
+    titled("Economics", `"id": "eco", "electives": ["EC1", "EC2"]`),
+  ]
+  write_rules(24, [area_with_options("Minor", 12, options)], "PH1 6, PH2 6, EC1 6, EC2 6")
+}
+
+test "a required seminar counts, and the surplus is cut elsewhere" with scenarios {
+  with_tool(() => {
+    write_seminars("cut")
+    result = run_students([
+      "201: L1 1.0, L2 2.0, S1 3.0",
+      "202: L1 1.0, L2 2.0, S1 5.0",
+      "203: L1 1.0, L2 2.0, S1 3.0, S2 2.3",
+      "204: L1 1.0, L2 2.0, S3 4.0",
+    ])
+    expect result.exit_code == 1 and result.stderr == ""
+    expect result.stdout.lines() == [
+      "201 Student 201: graduates with 1.80 (good)",
+      "202 Student 202: no certificate",
+      "  Electives, Seminars: Only 0 of 3 credits have been earned.",
+      "203 Student 203: graduates with 1.73 (good)",
+      "204 Student 204: graduates with 1.90 (good)",
+    ]
+  })
+}
+
+test "whole modules include the seminar that's required" with scenarios {
+  with_tool(() => {
+    write_seminars("whole_modules")
+    result = run_students([
+      "205: L1 1.0, L2 2.0, S1 3.0 2025-07-15",
+      "206: L1 2.0, L2 2.0, S1 1.0, S2 1.0",
+    ])
+    expect result.exit_code == 0 and result.stderr == ""
+    expect result.stdout.lines() == [
+      "205 Student 205: graduates with 1.81 (good)",
+      "206 Student 206: graduates with 1.90 (good)",
+    ]
+  })
+}
+
+test "modules that exclude each other don't both count" with scenarios {
+  with_tool(() => {
+    applied = `"credits": 6, "electives": ["DB1", "DB2", "L1", "P1", "P2"], "surplus": "cut"`
+    free = `"credits": 6, "takes_any_module": true, "surplus": "cut"`
+    areas = [titled("Applied", applied), titled("Free Electives", free)]
+    write_rules(24, areas, "DB1 6, DB2 6, L1 6, P1 6, P2 9", [
+      titled("One database module", `"modules": ["DB1", "DB2"], "count": 1`),
+      titled("Labs", `"modules": ["P1", "P2"], "credits": 12`),
+    ])
+    result = run_students([
+      "207: DB1 1.0, DB2 1.3, L1 3.0",
+      "208: DB1 1.0, DB2 1.3",
+      "209: P1 1.0, P2 1.7, L1 2.3",
+      "210: P1 1.0, P2 1.7",
+    ])
+    expect result.exit_code == 1 and result.stderr == ""
+    expect result.stdout.lines() == [
+      "207 Student 207: graduates with 2.00 (good)",
+      "208 Student 208: no certificate",
+      "  No placement meets: One database module.",
+      "209 Student 209: graduates with 1.82 (good)",
+      "210 Student 210: no certificate",
+      "  No placement meets: Labs.",
+    ]
+  })
+}
+
+test "the minor is the one that's declared, or else the best" with scenarios {
+  with_tool(() => {
+    write_minor()
+    result = run_students([
+      "211: PH1 1.0, PH2 3.0, EC1 1.3, EC2 1.7",
+      "212 phy: PH1 1.0, PH2 3.0, EC1 1.3, EC2 1.7",
+      "213: PH1 1.0, EC1 1.3",
+      "214 phy: PH1 1.0, EC1 1.3, EC2 1.7",
+    ])
+    expect result.exit_code == 1 and result.stderr == ""
+    expect result.stdout.lines() == [
+      "211 Student 211: graduates with 1.75 (good)",
+      "  Minor: Economics",
+      "212 Student 212: graduates with 2.00 (good)",
+      "  Minor: Physics",
+      "213 Student 213: no certificate",
+      "  Minor: Only 6 of 12 credits have been earned.",
+      "214 Student 214: no certificate",
+      "  Minor: Only 6 of 12 credits have been earned.",
+    ]
+  })
+}
+
+test "two specializations take different options" with scenarios {
+  with_tool(() => {
+    options = [
+      titled("Theory", `"id": "th", "electives": ["T1", "T2", "X"]`),
+      titled("Security", `"id": "sec", "electives": ["C1", "X"]`),
+      titled("Robotics", `"id": "rob", "electives": ["R1"]`),
+    ]
+    areas = [1, 2].map(number => area_with_options("Specialization {number}", 6, options))
+    write_rules(24, areas, "T1 6, T2 6, X 6, C1 6, R1 6")
+    result = run_students([
+      "215: T1 1.0, T2 1.0, R1 3.0",
+      "216: T1 1.0, T2 1.0",
+      "217: T1 1.0, X 1.3, R1 3.0",
+      "218 rob sec: T1 1.0, X 1.3, R1 3.0",
+    ])
+    expect result.exit_code == 1 and result.stderr == ""
+    expect result.stdout.lines() == [
+      "215 Student 215: graduates with 2.00 (good)",
+      "  Specialization 1: Theory",
+      "  Specialization 2: Robotics",
+      "216 Student 216: no certificate",
+      "  No placement meets: Specialization 1 + Specialization 2.",
+      "217 Student 217: graduates with 1.57 (good)",
+      "  Specialization 1: Theory",
+      "  Specialization 2: Security",
+      "218 Student 218: graduates with 2.07 (good)",
+      "  Specialization 1: Security",
+      "  Specialization 2: Robotics",
+    ]
+  })
+}
+
+test "a later pass only changes the minor and the date for a better grade" with scenarios {
+  with_tool(() => {
+    write_minor()
+    result = run_students([
+      "219: EC1 1.3, EC2 1.7, PH1 1.3, PH2 1.7 2026-02-16",
+      "220: EC1 1.3, EC2 1.7, PH1 1.3, PH2 1.0 2026-02-16",
+      "221: EC1 recognized, EC2 recognized, PH1 2.3, PH2 2.3",
+    ])
+    expect result.exit_code == 0 and result.stderr == ""
+    expect result.stdout.lines() == [
+      "219 Student 219: graduates with 1.75 (good)",
+      "  Minor: Economics",
+      "220 Student 220: graduates with 1.57 (good)",
+      "  Minor: Physics",
+      "221 Student 221: graduates with 2.00 (good)",
+      "  Minor: Economics",
+    ]
+    expect paper("219/certificate-en").contains("on 31 March 2025 ")
+    expect paper("220/certificate-en").contains("on 16 February 2026 ")
+  })
+}
+
+test "an unknown option, and minimums that share a module, are wrong input" with scenarios {
+  with_tool(() => {
+    write_minor()
+    expect run_students(["222 chem: PH1 1.0, PH2 3.0, EC1 1.3, EC2 1.7"])
+      == refusal(`students.csv: line 2: the regulations msc-2024 have no option "chem"`)
+
+    write_seminars("cut", [titled("Theory", `"modules": ["L1", "S2"], "credits": 9`)])
+    expect run_students(["223: L1 1.0, L2 2.0, S1 3.0"]) == refusal(
+      `new.json: area "Electives": minimum "Theory": "S2" is in the minimum "Seminars" too`
+    )
+  })
+}
+
 test "whatever fails, all of the papers are there or none" with scenarios {
   set_time_limit(120s)
   with_tool(() => check_all_or_nothing("{inputs} --student 4100101 --out out"))
