@@ -1,0 +1,90 @@
+#!/usr/bin/env python3
+"""Runs the built program, $PROGRAM, on students with 40 modules on separate days, two specializations
+of twelve and one minor of eight. They have the credits for nearly all of the 1,056 choices."""
+import datetime
+import json
+import os
+import random
+import subprocess
+from fractions import Fraction
+
+SECONDS = 60  # Far more than any one student may take, even on a slow machine.
+GRADES = ["1.0", "1.3", "1.7", "2.0", "2.3", "2.7", "3.0", "3.3"]
+MODULES = [f"M{n}" for n in range(40)]
+
+
+def words(text):
+    return {"de": text, "en": text}
+
+
+def options(prefix, lists):
+    return [{"id": f"{prefix}{n}", "title": words(f"{prefix}{n}"), "electives": own} for n, own in enumerate(lists)]
+
+
+def degree(specializations, minors, credits, further=()):
+    offers = {"First": options("s", specializations), "Second": options("s", specializations), "Minor": options("m", minors)}
+    areas = [{"title": words(title), "credits": 12, "options": own, "surplus": "cut"} for title, own in offers.items()]
+    areas += further
+    return {name: words(name) for name in ["title", "university", "city", "programme", "degree"]} | {
+        "id": "po", "signatories": [], "credits": sum(area["credits"] for area in areas), "weighting": "credits",
+        "rounding": {"method": "cut", "places": 2}, "ratings": [{"up_to": 4, "name": words("good")}],
+        "areas": areas, "modules": {m: {"title": words(m), "credits": size} for m, size in zip(MODULES, credits)},
+    }
+
+
+def run(rules, grades, declared=""):
+    """The modules are passed in the order of `grades`. Returns the final grade and the options."""
+    with open("po.json", "w") as file:
+        json.dump(rules, file)
+    with open("students.csv", "w") as file:
+        file.write(f"id,name,birth_date,birth_place,regulations,options\n1,Ada,1999-03-14,Bonn,po,{declared}\n")
+    with open("results.csv", "w") as file:
+        file.write("student,module,grade,date\n")
+        for n, (module, grade) in enumerate(grades.items()):
+            file.write(f"1,{module},{grade},{datetime.date(2024, 1, 1) + datetime.timedelta(n)}\n")
+    command = [os.environ["PROGRAM"], "students.csv", "results.csv", "po.json", "--date", "2026-12-01"]
+    done = subprocess.run(command, capture_output=True, text=True, timeout=SECONDS)
+    assert (done.returncode, done.stderr) == (0, ""), done
+    line, *taken = done.stdout.splitlines()
+    return Fraction(line.split()[4]), [option.split(": ")[1] for option in taken]
+
+
+def draw_grades(rng):
+    return {module: rng.choice(GRADES) for module in rng.sample(MODULES, 40)}
+
+
+def the_best_of_all_choices_is_taken(seed):
+    """Each option has two modules of its own, so a choice has just one placement."""
+    grades = draw_grades(random.Random(seed))
+    pairs = [MODULES[at:at + 2] for at in range(0, 40, 2)]
+
+    def standing(choice):
+        modules = [module for option in choice for module in pairs[option]]
+        mean = sum(Fraction(grades[module]) for module in modules) / 6
+        return Fraction(int(100 * mean), 100), max(map(list(grades).index, modules)), choice
+
+    choices = [(a, b, c) for a in range(12) for b in range(12) for c in range(12, 20) if a != b]
+    grade, _, (first, second, minor) = min(map(standing, choices))
+    assert run(degree(pairs[:12], pairs[12:], [6] * 40), grades) == (grade, [f"s{first}", f"s{second}", f"m{minor - 12}"])
+
+
+def overlapping_options_are_decided_under_all_three_rules(seed):
+    rng = random.Random(seed)
+    seminars = {"title": words("Seminars"), "modules": MODULES[:3], "credits": 3}
+    free = {"title": words("Free"), "credits": 24, "takes_any_module": True, "surplus": "cut", "minimums": [seminars]}
+    lists = [rng.sample(MODULES, 6) for _ in range(20)]
+    rules = degree(lists[:12], lists[12:], [rng.choice([3, 5, 6, 6, 9]) for _ in MODULES], [free])
+    rules["maximums"] = [
+        {"title": words("Labs"), "modules": MODULES[3:11], "credits": 12},
+        {"title": words("Not both"), "modules": MODULES[10:12], "count": 1},
+    ]
+    grades = draw_grades(rng)
+    grade, taken = run(rules, grades)
+    assert run(rules, grades, " ".join(taken))[0] == grade
+    assert all(run(rules, grades, f"s{n} s{n + 1} m{n}")[0] >= grade for n in range(4))
+
+
+for seed in range(10):
+    the_best_of_all_choices_is_taken(seed)
+for seed in range(2):
+    overlapping_options_are_decided_under_all_three_rules(seed)
