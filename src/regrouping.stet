@@ -121,7 +121,12 @@ fn estimate(grade: Fraction) -> F64 { F64(grade.scaled(1_000_000_000, :cut)) / 1
 
 // A weighted mean is below `mean` just if the sum of weight * (grade - mean) is negative. So each
 // group has a cost of its own, whatever is picked for the other areas.
-data Choice { cost: F64, modules: List<Size> }
+data Choice { cost: F64, modules: List<Size>, bits: u64 }
+
+// Has a bit for each of these that's among the first 64 modules, to see most overlaps at once.
+fn bits_of(modules: [Size]) -> u64 {
+  modules.sum(module => if module < 64 { u64(1) << module } else { 0 })
+}
 
 // Returns a placement that seems to have a lower final mean than this one.
 pub fn Groups.propose(self, mean: Fraction, edit effort: Effort) -> Placement? {
@@ -129,7 +134,11 @@ pub fn Groups.propose(self, mean: Fraction, edit effort: Effort) -> Placement? {
   target = estimate(mean)
   choices = @by_area.map(groups => {
     groups
-      .map(group => Choice { cost: group.weight * (group.grade - target), modules: group.modules })
+      .map(group => Choice {
+        cost: group.weight * (group.grade - target),
+        modules: group.modules,
+        bits: bits_of(group.modules),
+      })
       .sorted_by(choice => choice.cost)
   })
 
@@ -139,7 +148,7 @@ pub fn Groups.propose(self, mean: Fraction, edit effort: Effort) -> Placement? {
   }
 
   var picking = Picking { least_from, placement: @compulsory, rooms: @rooms }
-  picking.pick(choices, 0, 0)
+  picking.pick(choices, 0, 0, 0)
   effort.spend(picking.steps)
   picking.best
 }
@@ -153,7 +162,7 @@ type Picking {
   steps: Int = 0,
 }
 
-fn Picking.pick(edit self, choices: [List<Choice>], place: Size, cost: F64) {
+fn Picking.pick(edit self, choices: [List<Choice>], place: Size, cost: F64, taken: u64) {
   if place == choices.size {
     @best = @placement
     @best_cost = cost
@@ -166,9 +175,13 @@ fn Picking.pick(edit self, choices: [List<Choice>], place: Size, cost: F64) {
       return
     }
 
+    if (choice.bits & taken) != 0 { continue }
     if choice.modules.any(module => @placement[module] is not none) { continue }
     for module in choice.modules { @placement[module] = place }
-    if @rooms.add(choice.modules) { @pick(choices, place + 1, cost + choice.cost) }
+    if @rooms.add(choice.modules) {
+      @pick(choices, place + 1, cost + choice.cost, taken | choice.bits)
+    }
+
     @rooms.remove(choice.modules)
     for module in choice.modules { @placement[module] = none }
   }
