@@ -90,7 +90,11 @@ fn Chooser.try_choices(edit self, edit round: Round, places: [Size], edit effort
     if not round.could_win(prospect) { continue }
     if round.has_grade() and not round.may_go_on(effort) { return }
     candidate = round.so_far.taking(prospect.choice)
-    if is_known_to_lack(candidate, edit effort) { continue }
+    effort.spend(2 * options.look_steps(candidate))
+    if shortfalls.are_plain(candidate) or filling.is_quickly_refuted(candidate, edit effort) {
+      continue
+    }
+
     place = places.first_where(place => prospect.choice[place] is none) else {
       @follow(edit round, candidate, edit effort)
       continue
@@ -122,14 +126,6 @@ fn Round.may_go_on(self, effort: Effort) -> Bool {
   effort.has_left(percent: left_to_search)
     or (effort.has_left(percent: left_to_swap)
       and not effort.has_spent(percent: 1, since: @effort_at_start))
-}
-
-// This is only a shortcut, so it gets a small part of one search's effort.
-fn is_known_to_lack(candidate: Candidate, edit effort: Effort) -> Bool {
-  effort.spend(2 * options.look_steps(candidate))
-  shortfalls.are_plain(candidate) or effort.for_one_search((edit share) => {
-    (filling.fill_all(candidate, edit share) is none) catch _ { false }
-  })
 }
 
 // Brings a complete choice up to this day. If the effort is too low, it only searches this day.

@@ -84,9 +84,12 @@ fn can_choose(candidate: Candidate, strict: [Size], edit effort: Effort) -> Bool
   while waiting.pop() is some(choice) {
     chosen = candidate.taking(choice)
     effort.spend(options.look_steps(chosen))
-    if filling.fill_all(chosen, edit effort) is none { continue }
-    place = strict.first_where(place => choice[place] is none) else return true
-    waiting += menu.branches(choice, place, edit effort)
+    if strict.first_where(place => choice[place] is none) is some(place) {
+      if filling.is_quickly_refuted(chosen, edit effort) { continue }
+      waiting += menu.branches(choice, place, edit effort)
+    } else if filling.fill_all(chosen, edit effort) is not none {
+      return true
+    }
   }
 
   false

@@ -36,6 +36,11 @@ pub fn fill_all(candidate: Candidate, edit effort: Effort) -> Placement? {
   fill(candidate, all_places(candidate), edit effort)
 }
 
+// Says that a small part of one search's effort shows that there is no way.
+pub fn is_quickly_refuted(candidate: Candidate, edit effort: Effort) -> Bool {
+  effort.for_one_search((edit share) => (fill_all(candidate, edit share) is none) catch _ { false })
+}
+
 // Fills every area so that some grade counts toward the final grade. `fill_all` only misses that if
 // it can fill each area that has a weight with ungraded modules.
 pub fn fill_all_with_a_grade(candidate: Candidate, edit effort: Effort) -> Placement? {
