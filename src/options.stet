@@ -35,16 +35,15 @@ pub fn are_kept(candidate: Candidate) -> Bool {
   claim result == keeps_options(candidate)
 
   areas = candidate.regulations.areas
-  every place, area in areas {
-    if candidate.option(place) is some(option) {
-      every earlier in 0..place { candidate.option(earlier)?.id != option.id }
-    } else {
-      area.options.is_empty()
-    }
+  ids = List.filled_by(areas.size, place => candidate.option(place).map(option => Text(option.id)))
+  prove every place in 0..areas.size { ids[place] == taken_id(candidate, place) }
+
+  has_one_each = every place, area in areas { area.options.is_empty() or ids[place] is not none }
+  has_none_twice = every place, id in ids {
+    id is none or every earlier in 0..place { ids[earlier] != id }
   }
-    and candidate.declared.all(id => any place in 0..areas.size {
-      candidate.option(place)?.id == id
-    })
+
+  has_one_each and has_none_twice and candidate.declared.all(id => ids.has(id))
 }
 
 // Lists the areas that have options.

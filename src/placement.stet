@@ -26,11 +26,11 @@ pub spec fn qualifies(candidate: Candidate, at: Size, place: Size) -> Bool {
 // An area that has taken an option has only that one's electives.
 pub spec fn may_elect(candidate: Candidate, place: Size, id: Text) -> Bool {
   area = candidate.regulations.areas.get(place) else return false
-  area.takes_any_module or area.electives.has(id) or any at, option in area.options {
-    option.electives.has(id)
-      and if place < candidate.choice.size and candidate.choice[place] is some(taken) {
-        at == taken
-      }
+  if area.takes_any_module or area.electives.has(id) { return true }
+  if place < candidate.choice.size and candidate.choice[place] is some(taken) {
+    taken < area.options.size and area.options[taken].electives.has(id)
+  } else {
+    any option in area.options { option.electives.has(id) }
   }
 }
 
@@ -57,19 +57,21 @@ pub spec fn keeps_minimums(candidate: Candidate, placement: Placement) -> Bool {
 // A module is taken at its full credits here, even if it's cut.
 pub spec fn keeps_maximums(candidate: Candidate, placement: Placement) -> Bool {
   every maximum in candidate.regulations.maximums {
-    positions = range_list(0, candidate.passed.size)
-    tenths = positions.sum(at => {
-      if is_under(candidate, placement, maximum, at) {
-        candidate.passed[at].credits.units
-      } else {
-        0
-      }
-    })
-
-    count = positions.sum(at => if is_under(candidate, placement, maximum, at) { 1 } else { 0 })
-    (if maximum.credits is some(most) { tenths <= most.units })
-      and (if maximum.count is some(most) { count <= most })
+    (if maximum.credits is some(most) { tenths_under(candidate, placement, maximum) <= most.units })
+      and (if maximum.count is some(most) { count_under(candidate, placement, maximum) <= most })
   }
+}
+
+pub spec fn tenths_under(candidate: Candidate, placement: Placement, maximum: Maximum) -> Int {
+  range_list(0, candidate.passed.size).sum(at => {
+    if is_under(candidate, placement, maximum, at) { candidate.passed[at].credits.units } else { 0 }
+  })
+}
+
+pub spec fn count_under(candidate: Candidate, placement: Placement, maximum: Maximum) -> Int {
+  range_list(0, candidate.passed.size).sum(at => {
+    if is_under(candidate, placement, maximum, at) { 1 } else { 0 }
+  })
 }
 
 // Says that this module is placed, and that the maximum lists it.
@@ -197,6 +199,9 @@ pub fn placed_under(
   placement: Placement,
   maximum: Maximum,
 ) -> (Credits, Int) {
+  claim result.0.units == tenths_under(candidate, placement, maximum)
+  claim result.1 == count_under(candidate, placement, maximum)
+
   var credits: Credits = 0, count = 0
   for at, attempt in candidate.passed {
     if placement[at] is not none and maximum.modules.has(attempt.module) {

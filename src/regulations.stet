@@ -104,12 +104,9 @@ pub fn Area.is_compulsory(self, module: Str) -> Bool { @compulsory.any(id => id 
 
 // Until it has taken one of its options, an area accepts the electives of them all.
 pub fn Area.accepts(self, module: Str, taken: Size?) -> Bool {
-  @takes_any_module
-    or @electives.has(module)
-    or @is_compulsory(module)
-    or any at, option in @options {
-      (taken is none or taken == at) and option.electives.has(module)
-    }
+  if @takes_any_module or @electives.has(module) or @is_compulsory(module) { return true }
+  at = taken else return @options.any(option => option.electives.has(module))
+  @options.get(at) is some(option) and option.electives.has(module)
 }
 
 // The limit, in tenths of a credit or in modules.
