@@ -2,7 +2,7 @@
 import ./candidate { Attempt, Candidate }
 import ./grades { Credits }
 import ./placement { Placement, listed_credits, listed_tenths, tenths_in }
-import ./regulations { Area }
+import ./regulations { Area, Minimum }
 
 // `module` is a position among the candidate's passed modules.
 pub data Line { module: Size, counted: Credits }
@@ -20,6 +20,7 @@ pub spec fn counts_rightly(
     and cuts_only_electives(candidate, candidate.regulations.areas[place], lines)
     and cuts_worst_first(candidate, placement, place, candidate.regulations.areas[place], lines)
     and spares_minimums(candidate, placement, place, candidate.regulations.areas[place], lines)
+    and counts_minimums(candidate, placement, place, lines, candidate.passed.size)
     and cuts_just_the_surplus(candidate, placement, place, lines)
 }
 
@@ -89,6 +90,31 @@ pub spec fn spares_minimums(
   every line in lines {
     line.counted.units >= needed_tenths(candidate, placement, place, area, line.module)
   }
+}
+
+// Says that each minimum's credits count, as far as the modules before position `end` have them.
+pub spec fn counts_minimums(
+  candidate: Candidate,
+  placement: Placement,
+  place: Size,
+  lines: [Line],
+  end: Int,
+) -> Bool {
+  area = candidate.regulations.areas.get(place) else return false
+  every minimum in area.minimums {
+    counted_toward(candidate, minimum, lines)
+      >= min(minimum.credits.units, listed_tenths(candidate, placement, place, minimum, end))
+  }
+}
+
+pub spec fn counted_toward(candidate: Candidate, minimum: Minimum, lines: [Line]) -> Int {
+  lines.sum(line => {
+    if candidate.passed.get(line.module) is some(pass) and minimum.modules.has(pass.module) {
+      line.counted.units
+    } else {
+      0
+    }
+  })
 }
 
 // A minimum needs as many of a module's credits as its better modules leave it short of.
@@ -175,6 +201,7 @@ pub fn count(candidate: Candidate, placement: Placement, place: Size) -> List<Li
 
     invariant cuts_worst_first(candidate, placement, place, area, lines)
     invariant spares_minimums(candidate, placement, place, area, lines)
+    invariant counts_minimums(candidate, placement, place, lines, at)
     invariant if area.surplus == :cut {
       counted_tenths(lines)
           == safe_before(candidate, placement, place, area, at) + for_electives - room.units

@@ -4,14 +4,15 @@ part proofs/guarantees
 
 import ./calculation { AreaResult }
 import ./candidate { Candidate }
-import ./counting { Line, counted_tenths, grade_of }
+import ./counting { Line, counted_tenths, counted_toward, counts_minimums, grade_of }
 import ./formulas {
   Ratio, graded_tenths, is_area_grade, is_area_result, points_in, total_weight, value_of,
   weighted_sum,
 }
 import ./grades { Grade, Rounding, is_rounded }
 import ./graduation { Graduation }
-import ./placement { Placement }
+import ./placement { Placement, listed_tenths, meets_requirements }
+import ./regulations { Minimum }
 
 // Two lines of a graduation never name the same module.
 pub proof fn no_module_is_in_two_lines(
@@ -36,6 +37,50 @@ pub proof fn each_area_counts_its_credits(graduation: Graduation, place: Size) {
   require place < areas.size
 
   claim counted_tenths(graduation.calculation.areas[place].lines) >= areas[place].credits.units
+}
+
+// Nor below any of its minimums.
+pub proof fn each_minimum_counts_its_credits(
+  graduation: Graduation,
+  place: Size,
+  minimum: Minimum,
+) {
+  candidate = graduation.candidate
+
+  require place < candidate.regulations.areas.size
+  require candidate.regulations.areas[place].minimums.has(minimum)
+
+  claim counted_toward(candidate, minimum, graduation.calculation.areas[place].lines)
+    >= minimum.credits.units
+
+  // The area holds those credits, and whatever it holds of them counts.
+  (placement, lines) = (graduation.placement, graduation.calculation.areas[place].lines)
+  prove listed_tenths(candidate, placement, place, minimum, candidate.passed.size)
+    >= minimum.credits.units
+  prove is_area_result(candidate, placement, place, graduation.calculation.areas[place])
+  prove counts_minimums(candidate, placement, place, lines, candidate.passed.size)
+}
+
+// A certificate never mixes two options in one area.
+pub proof fn electives_are_of_the_option_taken(graduation: Graduation, place: Size) {
+  candidate = graduation.candidate
+  areas = candidate.regulations.areas
+
+  require place < areas.size and not areas[place].options.is_empty()
+  require not areas[place].takes_any_module and areas[place].electives.is_empty()
+
+  claim candidate.option(place) is some(option)
+    and every line in graduation.calculation.areas[place].lines {
+      id = candidate.passed[line.module].module
+      option.electives.has(id) or areas[place].compulsory.has(id)
+    }
+}
+
+// A student who has no placement while all options are open has none with any choice of them.
+pub proof fn taking_options_never_helps(open: Candidate, chosen: Candidate, placement: Placement) {
+  require chosen.differs_only_in_choice(open), every taken in open.choice { taken is none }
+
+  claim if meets_requirements(chosen, placement) { meets_requirements(open, placement) }
 }
 
 // A compulsory module was passed, and counts in its own area with all of its credits.
