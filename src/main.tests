@@ -7,6 +7,9 @@ const students_csv: Str = embed "../examples/students.csv"
 const results_csv: Str = embed "../examples/results.csv"
 const older: Str = embed "../examples/msc-2019.json"
 const newer: Str = embed "../examples/msc-2024.json"
+const ds_students: Str = embed "../examples/ds-students.csv"
+const ds_results: Str = embed "../examples/ds-results.csv"
+const ds: Str = embed "../examples/ds-2025.json"
 const inputs = "students.csv results.csv old.json new.json --date 2026-10-15"
 
 fn with_tool(scene: fn()) {
@@ -513,6 +516,20 @@ test "damaged input never makes the program panic" (position: u16, new_byte: u8?
   if new_byte is some(byte) { damaged[at] = byte } else { damaged.truncate(at) }
   with_tool(() => {
     write_file(name, damaged)
+    expect run_command("{inputs} --out out").exit_code is 0 | 1 | 2
+  })
+}
+
+// Changes one digit or letter, which leaves more files readable than any byte does.
+test "nor does damage to options, minimums and maximums" (position: u16, pick: u8) with scenarios {
+  rules = ds.cut_text(`"areas"`).0.size
+  letters = "0123469ABDELMPR"
+  var damaged = copy ds.bytes
+  damaged[rules + Int(position) % (ds.size - rules)] = letters.bytes[Int(pick) % letters.size]
+  with_tool(() => {
+    write_file("students.csv", ds_students)
+    write_file("results.csv", ds_results)
+    write_file("new.json", damaged)
     expect run_command("{inputs} --out out").exit_code is 0 | 1 | 2
   })
 }

@@ -125,7 +125,7 @@ pub fn look_steps(candidate: Candidate) -> Int {
 pub fn Menu.branches(self, choice: Choice, place: Size, edit effort: Effort) -> List<Choice> {
   var all = List<Choice>()
   for entry in @by_area[place] else panic("only an area with options takes one") {
-    effort.spend(50 * (@by_area.size + @id_count))
+    effort.spend((50 + @by_area.size * @id_count / 2) * (@by_area.size + @id_count))
     var next = copy choice
     next[place] = entry.option
     if @allows(next) { all.push(next) }

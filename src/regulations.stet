@@ -201,9 +201,8 @@ fn Regulations.area_problems(self, area: Area) -> List<Text> {
   var compulsory: Credits = 0, offers = List.filled<Credits>(max(area.options.size, 1), 0)
   for id, module in @modules {
     if area.compulsory.has(id) { compulsory += module.credits }
-    if all_compulsory.has(id) { continue }
     for option, edit offer in offers {
-      if area.accepts(id, option) { offer += module.credits }
+      if area.accepts(id, option) and not all_compulsory.has(id) { offer += module.credits }
     }
   }
 
