@@ -5,7 +5,7 @@
 // misses the best one. But a choice is only brought up to date on a day when it might win.
 import time
 import ./candidate { Candidate }
-import ./effort { Effort }
+import ./effort { Effort, Exhausted }
 import ./filling
 import ./grades { Grade }
 import ./graduation { Graduation, Progress, left_to_search, left_to_swap }
@@ -32,7 +32,7 @@ type Round {
   days: List<time.Date>,
   menu: Menu,
   earlier: Rank,
-  effort_at_start: Effort,
+  left_at_start: Size,  // of the effort
   found: Found = Found {},
 }
 
@@ -74,7 +74,7 @@ pub fn Chooser.search(
     days: so_far.days(),
     menu,
     earlier: rank(earlier),
-    effort_at_start: effort,
+    left_at_start: effort.left,
   }
 
   if earlier is none { @idle_days = round.days.size - 1 }
@@ -88,7 +88,7 @@ fn Chooser.try_choices(edit self, edit round: Round, places: [Size], edit effort
   var waiting = Heap<Prospect>(), next: Prospect? = round.prospect(round.so_far.choice, edit effort)
   while (next.take() else waiting.pop(is_before)) is some(prospect) {
     if not round.could_win(prospect) { continue }
-    if round.has_grade() and not round.may_go_on(effort) { return }
+    if not round.may_go_on(effort) { fail Exhausted {} }
     candidate = round.so_far.taking(prospect.choice)
     effort.spend(2 * options.look_steps(candidate))
     if shortfalls.are_plain(candidate) or filling.is_quickly_refuted(candidate, edit effort) {
@@ -119,13 +119,13 @@ fn Round.could_win(self, prospect: Prospect) -> Bool {
   (prospect.rank, order(prospect.choice)) < (rank(best), order(best.candidate.choice))
 }
 
-fn Round.has_grade(self) -> Bool { min(@earlier, rank(@found.best)) < no_grade }
-
-// Once the effort runs low, each day still gets a hundredth of it, for its most promising choices.
+// Until there's a grade, a day gets a quarter of what's left, so that an easier one can follow it.
+// After that, once the effort runs low, it gets a hundredth of the limit for its best prospects.
 fn Round.may_go_on(self, effort: Effort) -> Bool {
+  spent = @left_at_start - effort.left
+  if min(@earlier, rank(@found.best)) >= no_grade { return spent <= @left_at_start / 4 }
   effort.has_left(percent: left_to_search)
-    or (effort.has_left(percent: left_to_swap)
-      and not effort.has_spent(percent: 1, since: @effort_at_start))
+    or (effort.has_left(percent: left_to_swap) and spent < effort.limit / 100)
 }
 
 // Brings a complete choice up to this day. If the effort is too low, it only searches this day.

@@ -7,7 +7,7 @@ pub const usual_limit = 4_000_000_000
 // The limit was reached. This says nothing about whether there's a placement.
 pub data Exhausted {}
 
-pub type Effort { limit: Size, per_search: Size, left: Size }
+pub type Effort { pub readonly limit: Size, per_search: Size, pub readonly left: Size }
 
 // `searches` is the number of searches that the limit is divided among.
 pub fn Effort.new(limit: Size = usual_limit, searches: Size = 10) -> Effort {
@@ -15,10 +15,6 @@ pub fn Effort.new(limit: Size = usual_limit, searches: Size = 10) -> Effort {
 }
 
 pub fn Effort.has_left(self, percent: Int) -> Bool { 100 * @left >= percent * @limit }
-
-pub fn Effort.has_spent(self, percent: Int, since: Effort) -> Bool {
-  100 * (since.left - @left) >= percent * @limit
-}
 
 pub fn Effort.spend(edit self, steps: Int) { @left = Size.of(@left - steps) else fail Exhausted {} }
 

@@ -125,7 +125,7 @@ pub fn look_steps(candidate: Candidate) -> Int {
 pub fn Menu.branches(self, choice: Choice, place: Size, edit effort: Effort) -> List<Choice> {
   var all = List<Choice>()
   for entry in @by_area[place] else panic("only an area with options takes one") {
-    effort.spend((50 + @by_area.size * @id_count / 2) * (@by_area.size + @id_count))
+    effort.spend((50 + 5 * @by_area.size) * (@by_area.size + @id_count))
     var next = copy choice
     next[place] = entry.option
     if @allows(next) { all.push(next) }
@@ -141,18 +141,13 @@ pub fn Menu.is_possible(self) -> Bool { @allows(List.filled<Size?>(@by_area.size
 // If there is a way to give each area an id, and a way to give each declared id an area, then some
 // way does both. That's the Mendelsohn-Dulmage theorem.
 pub fn Menu.allows(self, choice: Choice) -> Bool {
-  var ids = List.filled(@id_count, Offer { amount: 1, takers: [] }), areas = List<Offer>()
+  var areas = List<Offer>()
   for place, listed in @by_area {
-    var area = Offer { amount: 1, takers: [] }
-    for entry in listed else continue {
-      if choice[place] is some(taken) and taken != entry.option { continue }
-      ids[entry.id].takers.push(place)
-      if entry.id < @declared_count { area.takers.push(entry.id) }
-    }
-
-    areas.push(area)
+    entries = listed else continue
+    open = entries.filter(entry => (choice[place] else entry.option) == entry.option)
+    areas.push(Offer { amount: 1, takers: open.map(entry => entry.id) })
   }
 
-  sharing.can_meet(ids, @by_area.map(listed => if listed is none { 0 } else { 1 }))
-    and sharing.can_meet(areas, List.filled(@declared_count, 1))
+  declared = List.filled_by(@id_count, id => if id < @declared_count { 1 } else { 0 })
+  not sharing.used(areas, List.filled(@id_count, 1)).has(0) and sharing.can_meet(areas, declared)
 }

@@ -1,6 +1,6 @@
 #!/usr/bin/env python3
-"""Runs the built program, $PROGRAM, on students with 40 modules on separate days, two specializations
-of twelve and one minor of eight. They have the credits for nearly all of the 1,056 choices."""
+"""Runs the built program, $PROGRAM, on students with 40 modules on separate days. Most have two
+specializations of twelve and one minor of eight, and the credits for nearly all of the 1,056 choices."""
 import datetime
 import json
 import os
@@ -84,6 +84,17 @@ def overlapping_options_are_decided_under_all_three_rules(seed):
     assert all(run(rules, grades, f"s{n} s{n + 1} m{n}")[0] >= grade for n in range(4))
 
 
+def hard_days_leave_some_effort_for_an_easy_one():
+    """Twelve areas choose among 30 options. On some days there are only just enough credits."""
+    rng = random.Random(1)
+    offered = options("s", [rng.sample(MODULES, 8) for _ in range(30)])
+    further = [{"title": words(f"Area {n}"), "credits": 12, "options": offered, "surplus": "cut"} for n in range(9)]
+    lists = [option["electives"] for option in offered]
+    rules = degree(lists, lists, [rng.choice([3, 5, 6, 9]) for _ in MODULES], further)
+    assert len(set(run(rules, draw_grades(rng))[1])) == 12
+
+
+hard_days_leave_some_effort_for_an_easy_one()
 for seed in range(10):
     the_best_of_all_choices_is_taken(seed)
 for seed in range(2):
