@@ -46,6 +46,8 @@
   degree gets a later day's date. After 12 such days, only easy searches succeed. A student with a
   hundred modules on separate days may get a worse grade than if all were of one day, and one with
   several hundred may be undecided.
+- Rule 9's limit is reached when searches stop being thorough, with about a third of the steps spent.
+  Until a student has a grade, one day's choosing gets a quarter of the steps that are left.
 - Of two passes on one day, the better counts, and of two with the same grade, the earlier. A pass
   with a grade is better than one without.
 - The degree's date is that of the last result that counts. A rating goes by the rounded final grade.
@@ -69,6 +71,8 @@
 - `--out` can't be `.` or a link, even to an empty folder, and the folder above it has to exist.
 - The regulations can't describe areas within areas, a most for an area's credits, or dropping the
   worst grades of the whole degree.
+- On the calculation sheet, a minimum has reached the credits that count after the cut. A refused
+  student has no placement, so their sheet has only the reasons.
 - A maximum may be 0. An option that's declared twice is declared once. Empty `electives` and
   `"takes_any_module": false` may stand beside `options`.
 - A compulsory module belongs to one area, and can't be an elective anywhere.

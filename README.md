@@ -15,6 +15,18 @@ It prints each student's grade, or what they still lack:
       Key Skills: Only 3 of 6 credits have been earned.
       ...
 
+Under a graduate's line, each area that has options is named with the one that it took. This example
+has options, a minimum and maximums:
+
+    tmp/degrees examples/ds-students.csv examples/ds-results.csv examples/ds-2025.json
+
+    4200101 Lena Hartmann: graduates with 1.61 (good)
+      Specialization 1: Learning Systems
+      Specialization 2: Data Management
+      Minor: Physics
+    4200202 Omar Haddad: no certificate
+      No placement meets: One database module.
+
 Each student gets a folder of HTML files, to print on A4 from a browser: `certificate-de.html`,
 `certificate-en.html`, `transcript-de.html`, `transcript-en.html` and `calculation.html`. A student
 with an unmet requirement gets interim transcripts and a sheet that says why, but no certificate.
@@ -44,19 +56,27 @@ A student who reaches the limit with nothing settled gets the line `ID NAME: und
 papers. That isn't a refusal, and everyone else's papers are written. A student who is already known
 to lack something is refused, with the reasons that were found so far.
 
+Each choice of options is followed as if it had been declared, unless it's certain not to win. Once a
+student has a grade and a third of the steps are spent, the limit on that is reached: each further day
+only tries its most promising choices, and then only swaps. The student still graduates, but declaring
+an option might give a better grade. That takes a student with the credits for hundreds of choices
+that come close to each other, and five to ten seconds.
+
 ## Students and results
 Both are CSV in UTF-8, with commas or semicolons. Dates are `2026-03-31` or `31.03.2026`.
 
 - **Students** have `id`, `name`, `birth_date`, `birth_place` and `regulations`, which is the `id`
-  of the version that applies to them.
+  of the version that applies to them. They may have `options`, with ids that are separated by spaces.
+  Some area then has to take each of those.
 - **Results** have `student`, `module`, `grade` and `date`, and may have `topic_de` and `topic_en`,
   as for a thesis. A grade is from 1.0 to 5.0, with a point or a comma, and passes up to 4.0. It can
   also be `failed` (`nicht bestanden`), `passed` (`bestanden`) for an ungraded module, or
   `recognized` (`anerkannt`) for any module that's credited without a grade.
 
 ## Regulations
-Each version is one JSON file. Start from [msc-2019.json](examples/msc-2019.json) or
-[msc-2024.json](examples/msc-2024.json). Whatever is printed is written as `{ "de": …, "en": … }`.
+Each version is one JSON file. Start from [msc-2019.json](examples/msc-2019.json),
+[msc-2024.json](examples/msc-2024.json) or [ds-2025.json](examples/ds-2025.json). Whatever is printed
+is written as `{ "de": …, "en": … }`.
 
 | Field | Meaning |
 |-|-|
@@ -65,6 +85,7 @@ Each version is one JSON file. Start from [msc-2019.json](examples/msc-2019.json
 | `credits` | The degree's credits, which the areas have to add up to |
 | `modules` | By id, each module's `title` and `credits`, and `"graded": false` if it has no grades |
 | `areas` | The parts of the degree, as below |
+| `maximums` | Each has a `title`, `modules`, and either `credits` or `count`. Over all areas, the listed modules that are placed may not exceed that. A module is taken at its full credits, even if it's cut. Maximums may overlap. |
 | `weighting` | `areas`: an area's grade weighs its `weight`. `credits`: it weighs that times the graded credits that count in it. |
 | `rounding` | For the final grade: `places` (1 to 3), and a `method` of `cut`, `half_up` or `half_down` |
 | `ratings` | From best to worst, a `name` for the final grades `up_to` a limit |
@@ -77,9 +98,16 @@ An area's grade is the mean of its grades, weighted by their credits.
 | `title`, `credits` | Its name, and the credits that it requires |
 | `compulsory` | Modules that have to be passed, and count here |
 | `electives` | Modules that may count here. With `"takes_any_module": true`, any may. |
+| `options` | In place of those two. Each has an `id`, a `title` and `electives`. The area takes one option, and only that one's electives. Several areas may offer an id, but only one may take it. |
+| `minimums` | Each has a `title`, `modules` and `credits`. At least those credits of the listed electives have to count here. They're never cut, and `whole_modules` keeps a module that they need. An area's minimums share no module, and fit beside its compulsory ones. |
 | `weight` | 1 unless it's given. With 0, the area stays out of the final grade. |
 | `rounding` | As above. Without it, the area's exact mean goes into the final grade. |
 | `surplus` | Required if there are electives. `cut`: only the required credits count, and the surplus comes off the worst electives. `whole_modules`: modules count in full, but the area holds none that it could do without. `extra_modules`: further modules may count in full. |
+
+The program chooses the options that a student hasn't declared. The best printed grade wins, then the
+earliest degree date, and then the options that are listed first, area by area. The certificates and
+transcripts name them. The calculation sheet also shows how much of each minimum and maximum is
+reached, and where a minimum changed a cut.
 
 ## What's proved, and what's tested
 The proofs start from the regulations and a student's attempts as they were read, and end at the
@@ -92,42 +120,49 @@ Proved:
   attempt is lost. ([candidate.stet](src/candidate.stet))
 - **No module counts twice,** in one area or in two, or with more than its credits.
 - **The right credits count.** No placed module is left out. Credits are only cut under `cut`, only
-  from electives, from the worst grade first, and only down to what the area requires.
-  ([counting.stet](src/counting.stet))
+  from electives, from the worst grade first, and only down to what the area requires. The cut passes
+  over just the credits that a minimum needs. ([counting.stet](src/counting.stet))
 - **The grades are those that the regulations give** for the placement: each area's mean and weight,
   and the final mean. They're exact, and are cut or rounded only where a rule says so, by its method
   and to its places. ([formulas.stet](src/formulas.stet))
 - **No single permitted swap gives a better final grade,** by those same formulas. A swap is two
-  modules trading places, or one moving alone. Where later passes are only listed as additional, this
-  is checked on every call, by a check that's proved. ([swaps.stet](src/swaps.stet))
+  modules trading places, or one moving alone. It keeps the options, and every minimum and maximum.
+  Where later passes are only listed as additional, this is checked on every call, by a check that's
+  proved. ([swaps.stet](src/swaps.stet))
 - **A degree that was found for one day is only replaced by one with a better grade,** as a run goes
   through a student's days. That this agrees with an earlier run is only tested.
 - **The rating** is the one with the lowest limit that the rounded final grade is within, and **the
   degree's date** is that of the last result with credits that count.
   ([graduation.stet](src/graduation.stet))
-- **A graduate** has every compulsory module in full and each area's credits. A final grade lies
-  between the best and the worst grade that counts, each taken outward to a tenth, and so from 1.0
+- **A graduate** has every compulsory module in full, and each area's and each minimum's credits
+  count. An area that has only options counts no elective but those of the one it took. A final grade
+  lies between the best and the worst grade that counts, each taken outward to a tenth, and so from 1.0
   to 4.0. Under regulations that were accepted, it has a rating, and the credits add up to at least
   the degree's. ([guarantees.stet](src/guarantees.stet))
-- **A student who is refused for a missing compulsory module, or for too few credits in an area,**
-  lacks that very module or those credits, and has no placement that meets the requirements.
-  ([shortfalls.stet](src/shortfalls.stet))
+- **A student who is refused for a missing compulsory module, or for too few credits in a minimum or
+  in an area without options,** lacks that very module or those credits, and has no placement that
+  meets the requirements, with any options. ([shortfalls.stet](src/shortfalls.stet))
 - **The program writes only by making one folder,** and never asks to replace one that has files.
 - **A run that can't write to standard output fails.** What it prints there, and its exit code, are
   only tested. ([main.stet](src/main.stet))
 
 Checked on every call:
-- **A certificate needs a placement that meets every requirement.** The search for one isn't proved.
-  Its answer is checked, and that check is proved to match the requirements.
-- An area's compulsory modules fit in its credits. Regulations that break this are refused when
-  they're read, which is only tested, so it's checked again before any credits are cut.
+- **A certificate needs a placement that meets every requirement,** with every minimum and maximum.
+  Each area with options has taken one, no two the same id, and some area each declared id. The search
+  for all that isn't proved. Its answer is checked, and that check is proved to match the requirements.
+- An area's compulsory modules and minimums fit in its credits. Regulations that break this are refused
+  when they're read, which is only tested, so it's checked again before any credits are cut.
 
 Only tested:
-- That nobody is wrongly refused because areas compete for modules, or left without a final grade.
-  Thousands of small cases are compared with a model that tries every placement. In all of them the
-  grade is also the best of all placements, which isn't promised for large cases. Hundreds of cases
-  with four areas and tight credits are compared with a plain search, and whole degrees with only one
-  grade are drawn so that the answer is known.
+- That nobody is wrongly refused because areas compete for modules, because no option has an area's
+  credits or because no placement meets some rules, and that nobody is left without a final grade.
+  Thousands of small cases are compared with a model that tries every choice and placement. In all of
+  them the grade is also the best of all, which isn't promised for large cases, and no rule is named
+  needlessly. Hundreds of cases with four areas and tight credits are compared with a plain search,
+  and whole degrees with only one grade are drawn so that the answer is known.
+- That the right options win, and that leaving one open is no worse than declaring it. Besides the
+  small cases, students with 24 and with 40 modules are decided both ways, and some with 1,056 choices
+  are compared with trying them all.
 - That later passes improve the grade or change nothing. Small cases are decided again after each day,
   also with little effort to spend, and the cohort again without its last passes.
 - That the limit holds, and leads to no wrong refusal, on drawn degrees with up to 48 areas and on
