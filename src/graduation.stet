@@ -229,6 +229,10 @@ pub fn Graduation.additional_modules(self) -> List<Attempt> {
 
   var additional = List<Attempt>()
   for module, place in @placement {
+    invariant every at, attempt in @candidate.passed {
+      additional.has(attempt) == (at < module and @placement[at] is none)
+    }
+
     if place is none { additional.push(@candidate.passed[module]) }
   }
 
