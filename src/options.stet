@@ -36,6 +36,8 @@ pub fn are_kept(candidate: Candidate) -> Bool {
 
   areas = candidate.regulations.areas
   ids = List.filled_by(areas.size, place => candidate.option(place).map(option => Text(option.id)))
+
+  // These are the ids that the claim is about.
   prove every place in 0..areas.size { ids[place] == taken_id(candidate, place) }
 
   has_one_each = every place, area in areas { area.options.is_empty() or ids[place] is not none }
