@@ -129,9 +129,14 @@ pub fn Supply.open_places(self, elective: Elective, needs: [Int]) -> List<Size> 
 // Modules that meet a need still meet it if all are rounded up to whole units. In units of 3
 // credits, two needs of 7 take 3 each, so modules of 3, 5 and 6 are too few with 1, 2 and 2.
 pub fn Supply.has_enough_units(self, next: Size, needs: [Int]) -> Bool {
-  every at, unit in units {
-    @apart(needs.map(need => need.ceil_div(unit))).sum() <= @unit_counts[next][at]
+  var counts = copy needs
+  for at, unit in units {
+    for position, need in needs { counts[position] = need.ceil_div(unit) }
+    counts = @apart(counts)
+    if counts.sum() > @unit_counts[next][at] { return false }
   }
+
+  true
 }
 
 // Lowers each room to what the electives could take of it, so that more dead ends are the same.
