@@ -1,6 +1,10 @@
 # Notes
 
 ## Open questions
+- **When is the limit "reached" for rule 9?** Taken to be when searches stop being thorough, with about
+  a third of the steps spent, since the days that follow need steps too. A student with the credits for
+  hundreds of close choices gets there, and declaring an option may then give a slightly better grade.
+  The alternative is a higher limit, with up to minutes for such a student.
 - **Which options are "open to the student"?** Taken to be those that an area can take while every
   other area still gets one, and every declared option is taken.
 - **What are "today's rules alone" for an area with options?** Taken to be that it accepts the
@@ -46,8 +50,7 @@
   degree gets a later day's date. After 12 such days, only easy searches succeed. A student with a
   hundred modules on separate days may get a worse grade than if all were of one day, and one with
   several hundred may be undecided.
-- Rule 9's limit is reached when searches stop being thorough, with about a third of the steps spent.
-  Until a student has a grade, one day's choosing gets a quarter of the steps that are left.
+- Until a student has a grade, one day's choosing of options gets a quarter of the steps that are left.
 - Of two passes on one day, the better counts, and of two with the same grade, the earlier. A pass
   with a grade is better than one without.
 - The degree's date is that of the last result that counts. A rating goes by the rounded final grade.

@@ -60,7 +60,7 @@ Each choice of options is followed as if it had been declared, unless it's certa
 student has a grade and a third of the steps are spent, the limit on that is reached: each further day
 only tries its most promising choices, and then only swaps. The student still graduates, but declaring
 an option might give a better grade. That takes a student with the credits for hundreds of choices
-that come close to each other, and five to ten seconds.
+that come close to each other, and about ten seconds.
 
 ## Students and results
 Both are CSV in UTF-8, with commas or semicolons. Dates are `2026-03-31` or `31.03.2026`.

@@ -8,10 +8,13 @@ import ./candidate { Candidate }
 import ./effort { Effort, Exhausted }
 import ./filling
 import ./grades { Grade }
-import ./graduation { Graduation, Progress, left_to_search, left_to_swap }
+import ./graduation { Graduation, Progress, left_to_search }
 import ./options { Choice, Menu }
 import ./outlook
 import ./shortfalls
+
+// Below this percentage of the limit, the rest is kept for the swaps.
+const left_to_choose = 15
 
 pub type Chooser {
   tracks: Map<Choice, Track> = Map(),
@@ -120,12 +123,12 @@ fn Round.could_win(self, prospect: Prospect) -> Bool {
 }
 
 // Until there's a grade, a day gets a quarter of what's left, so that an easier one can follow it.
-// After that, once the effort runs low, it gets a hundredth of the limit for its best prospects.
+// After that, once the effort runs low, it gets a twentieth for its best prospects.
 fn Round.may_go_on(self, effort: Effort) -> Bool {
   spent = @left_at_start - effort.left
   if min(@earlier, rank(@found.best)) >= no_grade { return spent <= @left_at_start / 4 }
   effort.has_left(percent: left_to_search)
-    or (effort.has_left(percent: left_to_swap) and spent < effort.limit / 100)
+    or (effort.has_left(percent: left_to_choose) and spent <= @left_at_start / 20)
 }
 
 // Brings a complete choice up to this day. If the effort is too low, it only searches this day.

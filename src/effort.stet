@@ -7,7 +7,7 @@ pub const usual_limit = 4_000_000_000
 // The limit was reached. This says nothing about whether there's a placement.
 pub data Exhausted {}
 
-pub type Effort { pub readonly limit: Size, per_search: Size, pub readonly left: Size }
+pub type Effort { limit: Size, per_search: Size, pub readonly left: Size }
 
 // `searches` is the number of searches that the limit is divided among.
 pub fn Effort.new(limit: Size = usual_limit, searches: Size = 10) -> Effort {

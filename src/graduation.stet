@@ -79,7 +79,7 @@ pub fn decide(take candidate: Candidate, limit: Size = usual_limit) -> Decision 
 // Once there's a grade, only single swaps are promised. So as the effort runs low, the search stops
 // first, and then the chains of swaps that only gain together. These are percentages of the limit.
 pub const left_to_search = 65
-pub const left_to_swap = 30
+const left_to_swap = 30
 
 // Follows a student's passes day by day.
 pub type Progress {
