@@ -1,18 +1,9 @@
 # Notes
 
 ## Open questions
-- **When is the limit "reached" for rule 9?** Taken to be when searches stop being thorough, with about
-  a third of the steps spent, since the days that follow need steps too. A student with the credits for
-  hundreds of close choices gets there, and declaring an option may then give a slightly better grade.
-  The alternative is a higher limit, with up to minutes for such a student.
-- **Which options are "open to the student"?** Taken to be those that an area can take while every
-  other area still gets one, and every declared option is taken.
-- **What are "today's rules alone" for an area with options?** Taken to be that it accepts the
-  electives of all of its options, whatever was declared. So two specializations that both need a
-  student's one module compete. If they'd only have to take the same option, no placement meets them.
-- **Should a minimum or an option that nobody can meet be wrong input?** The ticket doesn't list it, so
-  it's accepted. But regulations are refused if none of an area's options can fill it, or if the areas
-  can't each take a different option.
+- **How should a transcript print a converted grade whose decimals don't end?** A scale without
+  `rounding` can give 25/13, which by rule 4 counts exactly. It's printed like an area's exact mean, as
+  "1.9230…", and the calculation sheet has the fraction. A `rounding` on the scale avoids this.
 
 ## Rules that must always hold
 1. No module counts twice.
@@ -20,7 +11,8 @@
    requirement, and so is each option that the student has declared.
 3. A student whose modules can meet the requirements is never turned away. "Undecided" is never
    reported as a refusal.
-4. Grades are exact, and are cut or rounded only where the regulations say.
+4. Grades are exact, and are cut or rounded only where the regulations say. That includes a grade
+   that's converted from a mark.
 5. No single permitted swap of modules would give the student a better final grade.
 6. A student's papers agree with each other, in both languages.
 7. Papers that were written earlier are never overwritten, or mixed with new ones.
@@ -28,8 +20,19 @@
    only if it improves that grade.
 9. Leaving an option open never gives a worse grade than declaring it, unless the limit on effort is
    reached.
+10. A mark that failed abroad never earns credits here, even if its grade would be rounded to 4.0.
+11. Results without a scale give the same papers, whatever scales the regulations list.
 
 ## Other rules
+- For rule 9, the limit is reached when searches stop being thorough, with about a third of the steps
+  spent, since the days that follow need steps too.
+- An option is open to a student if an area can take it while every other area still gets one, and
+  every declared option is taken.
+- To see whether areas compete for modules, an area with options accepts the electives of them all,
+  whatever was declared. So two specializations that both need a student's one module compete. If
+  they'd only have to take the same option, no placement meets them.
+- A minimum or an option that nobody can meet is accepted. But regulations are refused if none of an
+  area's options can fill it, or if the areas can't each take a different option.
 - In a swap, two modules trade places or one moves alone, and the requirements and surplus rules still
   hold afterwards, with the same options. Being an additional module is a place too. The program also
   looks for larger rearrangements, but doesn't promise the best placement. A student can't choose one.
@@ -52,7 +55,12 @@
   several hundred may be undecided.
 - Until a student has a grade, one day's choosing of options gets a quarter of the steps that are left.
 - Of two passes on one day, the better counts, and of two with the same grade, the earlier. A pass
-  with a grade is better than one without.
+  with a grade is better than one without. A mark goes by its German grade, after the scale's rounding.
+  If both the day and the grade are the same, the first row counts.
+- A scale has to be one of the student's own regulations, with its id in the same case, even beside
+  `failed`, `passed` or `recognized`. Such a result has no mark, so the papers don't name its scale.
+- A failing mark is a failed attempt in a module without grades too. The calculation sheet lists every
+  mark, also one that failed or doesn't count. A certificate shows no marks.
 - The degree's date is that of the last result that counts. A rating goes by the rounded final grade.
 - Certificates and transcripts show grades for areas only if the regulations round some area's mean.
   A mean that isn't rounded is shown with up to four decimals, and "…" if it has more.
