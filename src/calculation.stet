@@ -5,16 +5,15 @@ import ./formulas {
   graded_tenths, is_area_grade, is_area_result, is_calculation_of, is_weighted_mean, points_in,
   total_weight, weighted_sum,
 }
-import ./fraction { Fraction }
+import ./fraction { Fraction, Sum }
 import ./grades { Credits, Grade }
 import ./placement { Placement }
 import ./regulations { Area, Weighting }
 
-// Credits times a grade or a weight, with all of its digits.
+// Credits times a weight, with all of its digits.
 pub type Product = Decimal(4)
 
 pub data AreaGrade {
-  points: Product,   // the sum of each grade times its counted credits
   credits: Credits,  // the counted credits that have a grade
   mean: Fraction,
   rounded: Grade?,  // none if the regulations leave the mean as it is
@@ -52,26 +51,30 @@ pub fn calculate_area(candidate: Candidate, placement: Placement, place: Size) -
 fn grade_area(candidate: Candidate, area: Area, lines: [Line]) -> AreaGrade? {
   claim is_area_grade(candidate, area, lines, result)
 
-  var points: Product = 0, credits: Credits = 0
+  var points = Sum(), credits: Credits = 0
   for at, line in lines {
-    invariant points.units == points_in(candidate, lines[..at])
+    invariant points.top() * points_in(candidate, lines[..at]).bottom
+      == points_in(candidate, lines[..at]).top * points.bottom()
 
     // Ungraded lines add to neither sum.
     invariant credits.units == graded_tenths(candidate, lines[..at])
 
     grade = candidate.passed[line.module].grade() else continue
-    points += points_for(grade, line.counted)
+    points.add(grade.top * line.counted.units, grade.bottom)
     credits += line.counted
   }
 
   if credits == 0 { return none }
-  mean = Fraction.of(points.units, credits.units * 1000)
+  mean = points.divided_by(credits.units)
   weight = weight_of(candidate.regulations.weighting, area, credits)
-  AreaGrade { points, credits, rounded: area.rounding?.apply(mean), mean, weight }
+  AreaGrade { credits, rounded: area.rounding?.apply(mean), mean, weight }
 }
 
-pub fn points_for(grade: Grade, credits: Credits) -> Product {
-  Product.units(grade.units * credits.units)
+// A grade times its credits. For an area's mean, that's the sum of its modules' points.
+pub fn points_for(grade: Fraction, credits: Credits) -> Fraction {
+  claim result.top() == grade.top() * credits.units and result.bottom() == grade.bottom() * 10
+
+  grade.times(Fraction.of(credits.units, 10))
 }
 
 fn weight_of(weighting: Weighting, area: Area, graded_credits: Credits) -> Product {

@@ -1,6 +1,6 @@
 import ./grades { Rounding }
 import ./regulations { Regulations, Surplus }
-import ./samples { area, candidate_in, graded, ungraded }
+import ./samples { area, candidate_in, converted, graded, ungraded }
 
 fn Calculation.exact(self) -> Text? { @final?.mean.lowest_terms() }
 
@@ -57,4 +57,21 @@ test "an area without a grade or without a weight stays out of the final grade" 
   areas = [area(3, "U"), area(3, "A", weight: 0), area(3, "B")]
   expect calculate(candidate_in(areas, attempts), [0, 1, 2]).exact() == "4"
   expect calculate(candidate_in(areas[..2], attempts), [0, 1, none]).final is none
+}
+
+test "grades with endless decimals count exactly" {
+  attempts = [converted("A", 6, 4, 3), converted("B", 6, 5, 3), graded("C", 6, 1.8)]
+  calculation = calculate(candidate_in([area(18, "A B C")], attempts), [0, 0, 0])
+  expect calculation.exact() == "8/5" and calculation.final?.rounded == 1.6
+}
+
+test "they do so when no integer would hold their common denominator" {
+  // Each pair adds up to 4.
+  attempts = List.filled_by(40, at => {
+    bottom = 1_000_000 - at / 2
+    converted("M{at}", 10_000, 2 * bottom + if at % 2 == 0 { 1 } else { -1 }, bottom)
+  })
+
+  all = Area { ..area(6, "", :extra_modules), takes_any_module: true }
+  expect calculate(candidate_in([all], attempts), List.filled<Size?>(40, 0)).exact() == "2"
 }

@@ -2,13 +2,13 @@
 part proofs/candidate
 
 import time
-import ./grades { Credits, Grade, PassingGrade }
+import ./grades { Credits, ExactGrade }
 import ./language { Words }
 import ./options { Choice }
 import ./regulations { Option, Regulations, RepeatedPass, StatedCredits }
 
 pub type Outcome =
-  | graded(PassingGrade)
+  | graded(ExactGrade)
   | passed      // The module has no grades.
   | recognized  // It was passed elsewhere, and is credited without a grade.
   | failed
@@ -21,7 +21,7 @@ pub data Attempt {
   topic: Words? = none,
 }
 
-pub fn Attempt.grade(self) -> PassingGrade? {
+pub fn Attempt.grade(self) -> ExactGrade? {
   if @outcome is :graded(grade) { grade } else { none }
 }
 
@@ -50,20 +50,21 @@ pub spec fn is_one_pass_each(passed: [Attempt]) -> Bool {
   }
 }
 
-// An attempt's grade in thousandths, or 0 if it has none.
-pub spec fn Attempt.thousandths(self) -> Int {
-  if @outcome is :graded(grade) { grade.units } else { 0 }
+// Where an attempt's grade stands among all grades, or 0 if it has none.
+pub spec fn Attempt.order(self) -> Int {
+  if @outcome is :graded(grade) { grade.order() } else { 0 }
 }
 
 pub spec fn is_best_first(passed: [Attempt]) -> Bool {
   every at, attempt in passed {
-    every earlier in 0..at { passed[earlier].thousandths() <= attempt.thousandths() }
+    every earlier in 0..at { passed[earlier].order() <= attempt.order() }
   }
 }
 
 // Says that one pass has a better grade than another. Any grade is better than none.
 pub spec fn Attempt.is_better_than(self, other: Attempt) -> Bool {
-  @outcome is :graded(ours) and if other.outcome is :graded(theirs) { ours < theirs }
+  @outcome is :graded(ours)
+    and if other.outcome is :graded(theirs) { ours.order() < theirs.order() }
 }
 
 // Says that the rule would rather count `one` than `other`, of two passes of a module.
@@ -107,13 +108,13 @@ pub fn Candidate.new(
   claim every pass in result.passed { is_chosen(result.regulations.repeated_pass, attempts, pass) }
 
   var passed = List<Attempt>(), set_aside = List<Attempt>()
-  ordered = attempts.sorted_by(each_one => (each_one.grade() else 0, each_one.module[..]))
+  ordered = attempts.sorted_by(each_one => (each_one.grade()?.order() else 0, each_one.module[..]))
   for at, attempt in ordered {
     invariant is_permutation(passed + set_aside, ordered[..at])
     invariant is_one_pass_each(passed) and is_best_first(passed)
     invariant every pass in passed { attempts.has(pass) }
     invariant every pass in passed {
-      every later in at..ordered.size { pass.thousandths() <= ordered[later].thousandths() }
+      every later in at..ordered.size { pass.order() <= ordered[later].order() }
     }
 
     invariant every pass in passed { is_chosen(regulations.repeated_pass, attempts, pass) }
@@ -155,8 +156,8 @@ fn supersedes(regulations: Regulations, one: Attempt, other: Attempt) -> Bool {
   }
 
   if one.module != other.module or one.outcome is :failed { return false }
-  grade: Grade = one.grade() else grades.worst_grade
-  other_grade: Grade = other.grade() else grades.worst_grade
+  grade = one.grade()?.order() else Int.max_value()
+  other_grade = other.grade()?.order() else Int.max_value()
   match regulations.repeated_pass {
     :best => (grade, one.date) < (other_grade, other.date)
     // Under `not_allowed`, a second pass is refused when the results are read.

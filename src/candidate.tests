@@ -1,5 +1,5 @@
 import ./regulations { RepeatedPass }
-import ./samples { day, graded, ungraded }
+import ./samples { converted, day, graded, ungraded }
 
 fn under(repeated_pass: RepeatedPass, attempts: [Attempt]) -> Candidate {
   Candidate.new(Frozen.of(Regulations { ..samples.rules([], attempts), repeated_pass }), attempts)
@@ -42,4 +42,11 @@ test "of two passes with one grade, the earlier counts" {
   earlier = graded("A", 6, 2)
   later = Attempt { ..earlier, date: day(2) }
   expect under(each<RepeatedPass>(:first, :best), [later, earlier]).passed == [earlier]
+}
+
+test "two passes are compared by all of their decimals" {
+  third = converted("A", 6, 4, 3)
+  (better, worse) = each((graded("A", 6, 1.333), third), (third, graded("A", 6, 1.334)))
+  later = Attempt { ..better, date: day(2) }
+  expect under(:best, [worse, later]).passed == [later]
 }

@@ -73,7 +73,7 @@ pub spec fn cuts_worst_first(
     every other in lines {
       if is_cut(candidate, line)
           and is_elective(candidate, area, other)
-          and grade_of(candidate, other) > grade_of(candidate, line) {
+          and order_of(candidate, other) > order_of(candidate, line) {
         other.counted.units == needed_tenths(candidate, placement, place, area, other.module)
       }
     }
@@ -161,9 +161,9 @@ pub spec fn is_elective(candidate: Candidate, area: Area, line: Line) -> Bool {
     and not area.compulsory.has(candidate.passed[line.module].module)
 }
 
-// A line's grade in thousandths, or 0 if it has none.
-pub spec fn grade_of(candidate: Candidate, line: Line) -> Int {
-  if line.module < candidate.passed.size { candidate.passed[line.module].thousandths() } else { 0 }
+// Where a line's grade stands among all grades, or 0 if it has none.
+pub spec fn order_of(candidate: Candidate, line: Line) -> Int {
+  if line.module < candidate.passed.size { candidate.passed[line.module].order() } else { 0 }
 }
 
 // Lists an area's modules with the credits that count.

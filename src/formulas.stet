@@ -2,9 +2,9 @@
 // Only claims use these. They call none of the code that they judge, and have to stay that way.
 import ./calculation { AreaGrade, AreaResult, Calculation, FinalGrade }
 import ./candidate { Candidate }
-import ./counting { Line, counts_rightly, grade_of }
+import ./counting { Line, counts_rightly }
 import ./fraction { Fraction }
-import ./grades { is_rounded }
+import ./grades { ExactGrade, is_rounded }
 import ./placement { Placement }
 import ./regulations { Area }
 
@@ -44,25 +44,37 @@ pub spec fn is_area_grade(
   grade = found else return tenths == 0
   weighing_tenths = if candidate.regulations.weighting is :credits { tenths } else { 10 }
   tenths > 0
-    and grade.points.units == points
     and grade.credits.units == tenths
-    and grade.mean.top() == points
-    and grade.mean.bottom() == tenths * 1000
+    and grade.mean.top() * (points.bottom * tenths) == points.top * grade.mean.bottom()
     and grade.weight.units == area.weight.units * weighing_tenths
     and if area.rounding is some(rule) {
-      grade.rounded is some(rounded) and is_rounded(rule, points, tenths * 1000, rounded)
+      grade.rounded is some(rounded)
+        and is_rounded(rule, grade.mean.top(), grade.mean.bottom(), rounded)
     } else {
       grade.rounded is none
     }
 }
 
-// The sum of each grade times its counted credits, in ten-thousandths.
-pub spec fn points_in(candidate: Candidate, lines: [Line]) -> Int {
-  lines.sum(line => grade_of(candidate, line) * line.counted.units)
+pub spec fn grade_of(candidate: Candidate, line: Line) -> ExactGrade? {
+  pass = try candidate.passed.get(line.module)
+  if pass.outcome is :graded(grade) { grade } else { none }
+}
+
+// Adds up each grade times its counted tenths of a credit.
+pub spec fn points_in(candidate: Candidate, lines: [Line]) -> Ratio {
+  claim result.bottom > 0
+
+  last = lines.last() else return Ratio { top: 0, bottom: 1 }
+  rest = points_in(candidate, lines[..lines.size - 1])
+  grade = grade_of(candidate, last) else return rest
+  Ratio {
+    top: rest.top * grade.bottom + grade.top * last.counted.units * rest.bottom,
+    bottom: rest.bottom * grade.bottom,
+  }
 }
 
 pub spec fn graded_tenths(candidate: Candidate, lines: [Line]) -> Int {
-  lines.sum(line => if grade_of(candidate, line) > 0 { line.counted.units } else { 0 })
+  lines.sum(line => if grade_of(candidate, line) is not none { line.counted.units } else { 0 })
 }
 
 // The final grade is the weighted mean of the areas' grades, rounded once. There's none just if

@@ -90,10 +90,50 @@ pub fn Fraction.scaled(self, scale: Size, method: Method) -> Int {
   if goes_up { whole + 1 } else { whole }
 }
 
+// Returns the nearest float, which may guide a search but never reaches a grade.
+pub fn Fraction.estimate(self) -> F64 {
+  @numerator.to_integer().divide_to_float(@denominator.to_integer())
+    else panic("grades and weights are small numbers")
+}
+
 // Gives the fraction in lowest terms, as in "47/30", or "2" for a whole number.
 pub fn Fraction.lowest_terms(self) -> Text {
   common = @numerator.gcd(@denominator)
   top = @numerator.div_rem(common) else panic("a denominator is 0")
   bottom = @denominator.div_rem(common) else panic("a denominator is 0")
   if bottom.quotient == nat(1) { "{top.quotient}" } else { "{top.quotient}/{bottom.quotient}" }
+}
+
+// Adds up fractions. Most are thousandths, and those need no big numbers.
+pub type Sum { thousandths: Int = 0, rest: Fraction? = none }
+
+pub fn Sum.new() -> Sum { Sum {} }
+
+pub spec fn Sum.top(self) -> Int {
+  if @rest is some(rest) { @thousandths * rest.bottom() + rest.top() * 1000 } else { @thousandths }
+}
+
+pub spec fn Sum.bottom(self) -> Int {
+  if @rest is some(rest) { 1000 * rest.bottom() } else { 1000 }
+}
+
+pub fn Sum.add(edit self, top: Int, bottom: Int) {
+  require top >= 0, bottom > 0
+  claim @top() * ((old self).bottom() * bottom)
+    == ((old self).top() * bottom + top * (old self).bottom()) * @bottom()
+
+  if bottom == 1000 {
+    @thousandths += top
+  } else {
+    term = Fraction.of(top, bottom)
+    @rest = @rest?.plus(term) else term
+  }
+}
+
+pub fn Sum.divided_by(self, divisor: Int) -> Fraction {
+  require divisor > 0
+  claim result.top() == @top() and result.bottom() == @bottom() * divisor
+
+  rest = @rest else return Fraction.of(@thousandths, 1000 * divisor)
+  Fraction.of(@thousandths, 1000).plus(rest).times(Fraction.of(1, divisor))
 }

@@ -10,6 +10,23 @@ pub const best_grade: Grade = 1
 pub const worst_pass: Grade = 4
 pub const worst_grade: Grade = 5
 
+// A module's grade is top / bottom. One that's converted from a mark may have endless decimals.
+pub data ExactGrade { top: Int, bottom: Int }
+  where 0 < bottom <= 1_000_000 and bottom <= top <= 4 * bottom
+
+pub fn ExactGrade.new(grade: PassingGrade) -> ExactGrade {
+  ExactGrade { top: grade.units, bottom: 1000 }
+}
+
+pub fn ExactGrade.value(self) -> Fraction { Fraction.of(@top, @bottom) }
+
+// A key to sort and compare grades by. Any two that differ do so in their first twelve decimals.
+pub fn ExactGrade.order(self) -> Int { @top * 1_000_000_000_000 / @bottom }
+
+pub proof fn order_is_exact(one: ExactGrade, other: ExactGrade) {
+  claim (one.order() < other.order()) == (one.top * other.bottom < other.top * one.bottom)
+}
+
 // Any final grade is better than none.
 pub fn is_better(grade: Grade?, other: Grade?) -> Bool {
   grade is some(ours) and (other is not some(theirs) or ours < theirs)
@@ -59,4 +76,10 @@ test "a grade keeps as many places as it's told to" {
 
 test "rounding looks at all the digits at once" {
   expect Rounding { method: :half_up, places: 1 }.apply(exactly(1.549)) == 1.5
+}
+
+test "the closest grades are told apart, and equal ones aren't" {
+  expect ExactGrade { top: 1_000_001, bottom: 1_000_000 }.order()
+    < ExactGrade { top: 1_000_000, bottom: 999_999 }.order()
+  expect ExactGrade { top: 7, bottom: 4 }.order() == ExactGrade(1.75).order()
 }

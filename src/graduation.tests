@@ -3,7 +3,7 @@ import random
 import ./candidate { Attempt }
 import ./conflicts { Rule }
 import ./fraction { Method }
-import ./grades { Credits, Grade, Rounding, Weight }
+import ./grades { Credits, ExactGrade, Grade, Rounding, Weight }
 import ./outlook
 import ./regulations { Area, Option, Rating, Regulations, RepeatedPass, Surplus, Weighting }
 import ./samples { area, candidate_in, day, graded, maximum, minimum, ungraded, words }
@@ -277,6 +277,14 @@ fn model_round(top: i128, bottom: i128, rounding: Rounding) -> i128 {
   }
 }
 
+// The model splits a thousandth into this many parts, which is enough for each grade that's drawn.
+const parts = 3 * 7 * 13
+
+fn in_parts(grade: ExactGrade) -> Int {
+  expect 1000 * parts * grade.top % grade.bottom == 0
+  1000 * parts * grade.top / grade.bottom
+}
+
 // Returns the final grade in thousandths.
 fn Model.grade(self, places: [Int]) -> i128? {
   var top: i128 = 0, bottom: i128 = 1, weights: i128 = 0
@@ -285,7 +293,7 @@ fn Model.grade(self, places: [Int]) -> i128? {
     var fixed = List<(Int, Str)>(), elective = List<(Int, Str)>()
     members = @members(places, place)
     for member in members {
-      value = if member.outcome is :graded(grade) { grade.units } else { 0 }
+      value = if member.outcome is :graded(grade) { in_parts(grade) } else { 0 }
       tenths = List.filled(member.credits.units, (value, member.module[..]))
       if area.compulsory.has(member.module) { fixed += tenths } else { elective += tenths }
     }
@@ -300,7 +308,7 @@ fn Model.grade(self, places: [Int]) -> i128? {
     var sum = i128(counted.sum()), count = i128(counted.size)
     weight = i128(area.weight.units) * if @rules.weighting is :credits { count } else { 1 }
     if area.rounding is some(rounding) {
-      sum = model_round(sum, count, rounding)
+      sum = model_round(sum, count * parts, rounding) * parts
       count = 1
     }
 
@@ -309,7 +317,7 @@ fn Model.grade(self, places: [Int]) -> i128? {
     weights += weight
   }
 
-  if weights == 0 { none } else { model_round(top, bottom * weights, @rules.rounding) }
+  if weights == 0 { none } else { model_round(top, bottom * weights * parts, @rules.rounding) }
 }
 
 fn Model.permitted_placements(self) -> List<List<Int>> {
@@ -426,6 +434,25 @@ test "they agree on the first 2,000 cases with further rules too" {
   set_time_limit(120s)
   start = each(0, 500, 1000, 1500)
   for seed in start..start + 500 { expect_agreement_with_rules(u64(seed)) }
+}
+
+// Thirds often add up to just a limit of rounding, and the others lie within a thousandth of them.
+test "they agree when some grades have endless decimals" {
+  set_time_limit(120s)
+  fractions = [(4, 3), (5, 3), (8, 3), (1333, 1000), (1213, 910), (607, 455), (25, 13), (9, 7)]
+  start = each(0, 500)
+  for seed in start..start + 500 {
+    (rules, drawn, declared) = draw_case_with_rules(u64(seed))
+    var rng = random.new(~u64(seed)), attempts = copy drawn
+    for edit attempt in attempts {
+      (top, bottom) = draw(edit rng, fractions)
+      if attempt.grade() is not none and rng.below(4) > 0 {
+        attempt.outcome = :graded(ExactGrade { top, bottom })
+      }
+    }
+
+    expect_agreement((rules, attempts), declared)
+  }
 }
 
 // Here the first placement that's found often has no final grade, and another one may.

@@ -4,9 +4,9 @@ part proofs/guarantees
 
 import ./calculation { AreaResult }
 import ./candidate { Candidate }
-import ./counting { Line, counted_tenths, counted_toward, counts_minimums, grade_of }
+import ./counting { Line, counted_tenths, counted_toward, counts_minimums }
 import ./formulas {
-  Ratio, graded_tenths, is_area_grade, is_area_result, points_in, total_weight, value_of,
+  Ratio, grade_of, graded_tenths, is_area_grade, is_area_result, points_in, total_weight, value_of,
   weighted_sum,
 }
 import ./grades { Grade, Rounding, is_rounded }
@@ -99,8 +99,8 @@ pub proof fn compulsory_modules_count_in_full(graduation: Graduation, place: Siz
 // Says that each grade of these lines is within the limits, which are in tenths.
 pub spec fn are_between(candidate: Candidate, lines: [Line], best: Int, worst: Int) -> Bool {
   every line in lines {
-    if grade_of(candidate, line) > 0 and line.counted > 0 {
-      best * 100 <= grade_of(candidate, line) <= worst * 100
+    if grade_of(candidate, line) is some(grade) and line.counted > 0 {
+      best * grade.bottom <= 10 * grade.top <= worst * grade.bottom
     }
   }
 }

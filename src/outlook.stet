@@ -10,7 +10,7 @@ import ./candidate { Candidate }
 import ./effort { Effort }
 import ./filling
 import ./fraction { Fraction }
-import ./grades { Grade, Rounding }
+import ./grades { ExactGrade, Grade, Rounding }
 import ./options
 import ./placement { Placement }
 import ./regulations { Area }
@@ -62,7 +62,7 @@ pub fn lowest_mean(candidate: Candidate, edit effort: Effort) -> F64? {
   ungraded = candidate.passed.count(pass => pass.grade() is none)
   outlook.least.share_out(offers, 0, edit effort)
   outlook.most.share_out(offers, ungraded, edit effort)
-  outlook.lowest(candidate.passed.map(pass => estimate(pass.grade() else 0)), ungraded)
+  outlook.lowest(candidate.passed.map(pass => pass.grade().map(estimate) else 0), ungraded)
 }
 
 // Returns the best printed grade that this mean allows. Floats can miss a tie by a few bits, so
@@ -72,7 +72,7 @@ pub fn printed(mean: F64, rounding: Rounding) -> Grade {
   rounding.apply(Fraction.of(digits, 1_000_000_000_000))
 }
 
-fn estimate(grade: Grade) -> F64 { F64(grade.units) / 1000 }
+fn estimate(grade: ExactGrade) -> F64 { F64(grade.top) / F64(grade.bottom) }
 
 fn Outlook.add_area(
   edit self,
@@ -93,8 +93,7 @@ fn Outlook.add_area(
 
   if sizes.is_empty() or (room == 0 and area.surplus != :extra_modules) {
     grade = fixed.grade else return
-    mean = F64(grade.points.units) / F64(1000 * grade.credits.units)
-    @points += F64(grade.weight.units) * (grade.rounded.map(estimate) else mean)
+    @points += F64(grade.weight.units) * grade.value().estimate()
     @weight += F64(grade.weight.units)
     return
   }

@@ -1,7 +1,7 @@
 // Builds small regulations and candidates for the other tests.
 import time
 import ./candidate { Attempt, Candidate }
-import ./grades { Credits, Grade, Rounding, Weight }
+import ./grades { Credits, ExactGrade, Grade, Rounding, Weight }
 import ./language { Words }
 import ./regulations { Area, Maximum, Minimum, Module, Option, Rating, Regulations, Surplus }
 
@@ -36,7 +36,12 @@ pub fn maximum(modules: Str, credits: Credits? = none, count: Size? = none) -> M
 }
 
 pub fn graded(module: Str, credits: Credits, grade: Grade) -> Attempt {
-  Attempt { module, credits, outcome: :graded(grade), date: day(1) }
+  Attempt { module, credits, outcome: :graded(ExactGrade(grade)), date: day(1) }
+}
+
+// The grade is top / bottom.
+pub fn converted(module: Str, credits: Credits, top: Int, bottom: Int) -> Attempt {
+  Attempt { module, credits, outcome: :graded(ExactGrade { top, bottom }), date: day(1) }
 }
 
 pub fn ungraded(module: Str, credits: Credits) -> Attempt {

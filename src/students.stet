@@ -3,7 +3,7 @@ must only panic explicitly
 
 import time
 import ./candidate { Attempt, Outcome }
-import ./grades { Grade, PassingGrade }
+import ./grades { ExactGrade, Grade, PassingGrade }
 import ./language { Phrase, Words }
 import ./options { Menu }
 import ./regulations { Module, Regulations }
@@ -136,7 +136,7 @@ fn read_outcome(cell: Str, module: Module) -> Outcome {
 
       passing = PassingGrade.of(grade) else return :failed
       if not module.graded { fail BadRow { reason: "this module has no grades" } }
-      :graded(passing)
+      :graded(ExactGrade(passing))
     }
   }
 }

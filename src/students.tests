@@ -23,9 +23,9 @@ fn problems(action: fn() fails regulations.Invalid) -> List<Text> {
   []
 }
 
-expect outcome("ALG", "1,3") == :graded(1.3)
-expect outcome("ALG", "1.15") == :graded(1.15)
-expect outcome("ALG", "4") == :graded(4)
+expect outcome("ALG", "1,3") == :graded(ExactGrade(1.3))
+expect outcome("ALG", "1.15") == :graded(ExactGrade(1.15))
+expect outcome("ALG", "4") == :graded(ExactGrade(4))
 expect outcome("ALG", "4,001") == :failed
 expect outcome("ALG", "Anerkannt") == :recognized
 expect outcome("SPA", "bestanden") == :passed
@@ -39,7 +39,12 @@ test "every grade from 1.000 to 5.000 is read exactly, and passes up to 4.0" {
   module = Module { title: Words { de: "A", en: "A" }, credits: 6 }
   mark = each(".", ",")
   for units in 1000..=5000 {
-    expected: Outcome = if units <= 4000 { :graded(Grade.units(units)) } else { :failed }
+    expected: Outcome = if units <= 4000 {
+      :graded(ExactGrade(Grade.units(units)))
+    } else {
+      :failed
+    }
+
     expect read_outcome("{units / 1000}{mark}{(units % 1000).zero_pad(3)}", module) == expected
   }
 }

@@ -48,8 +48,7 @@ fn area_steps(page: Page, graduation: Graduation, place: Size) -> List<Html> {
   language = page.language
   rows = result.lines.map(line => {
     attempt = graduation.candidate.passed[line.module]
-    points =
-      attempt.grade().map(grade => product(page, calculation.points_for(grade, line.counted)))
+    own = attempt.grade().map(grade => points(page, grade.value(), line.counted))
     row(
       :plain,
       [page.module_name(rules, attempt.module)],
@@ -57,7 +56,7 @@ fn area_steps(page: Page, graduation: Graduation, place: Size) -> List<Html> {
         language.credits(attempt.credits),
         language.credits(line.counted),
         page.outcome(attempt),
-        points else "",
+        own else "",
       ],
     )
   })
@@ -73,7 +72,7 @@ fn area_steps(page: Page, graduation: Graduation, place: Size) -> List<Html> {
     ],
   )
   counted = language.credits(result.counted())
-  sum = result.grade.map(grade => product(page, grade.points)) else ""
+  sum = result.grade.map(grade => points(page, grade.mean, grade.credits)) else ""
   total = row(:total, [page.pick("Summe", "Total")], ["", counted, "", sum])
   mean = if result.grade is some(grade) {
     area_mean(page, area, grade)
@@ -177,7 +176,8 @@ fn requirement(page: Page, area: Area) -> Text {
 
 fn area_mean(page: Page, area: Area, grade: AreaGrade) -> Text {
   label = page.pick("Mittel der benoteten LP", "Mean of the graded credits")
-  division = "{product(page, grade.points)} ÷ {page.language.credits(grade.credits)}"
+  sum = points(page, grade.mean, grade.credits)
+  division = "{sum} ÷ {page.language.credits(grade.credits)}"
   ending = if area.rounding is some(rule) and grade.rounded is some(rounded) {
     rounding_step(page, rule, rounded)
   } else {
@@ -337,6 +337,14 @@ fn attempts(page: Page, rules: Regulations, title: Str, listed: [Attempt]) -> Li
 
 fn product(page: Page, value: Product) -> Text {
   page.language.number(value.text().without_trailing_zeros())
+}
+
+// Shows a grade times its credits, as a fraction if four decimals aren't all of it.
+fn points(page: Page, grade: Fraction, credits: Credits) -> Text {
+  value = calculation.points_for(grade, credits)
+  shown = value.scaled(10_000, :cut)
+  is_cut = Fraction.of(shown, 10_000).is_below(value)
+  if is_cut { value.lowest_terms() } else { product(page, Product.units(shown)) }
 }
 
 // Adds the fraction if the decimals don't show all of it.

@@ -112,3 +112,13 @@ test "a minimum that the usual cut keeps has changed nothing" {
   expect sheet.has("Minimum of S: at least 3 credits, and 6 are reached.")
   expect not sheet.any(line => line.contains("changed"))
 }
+
+test "points whose decimals don't end are shown as fractions" {
+  attempts = [samples.converted("A", 6, 25, 13), samples.converted("B", 6, 4, 3)]
+  expect english_sheet(samples.rules([samples.area(12, "A B")], attempts), attempts)[9..13] == [
+    "B (B) | 6 | 6 | 1.3333… | 8",
+    "A (A) | 6 | 6 | 1.9230… | 150/13",
+    "Total | 12 | 254/13",
+    "Mean of the graded credits: 254/13 ÷ 12 = 127/78 = 1.6282…; neither cut nor rounded",
+  ]
+}

@@ -100,7 +100,7 @@ pub fn Page.exact(self, value: Fraction) -> Text {
 
 pub fn Page.outcome(self, attempt: Attempt) -> Text {
   match attempt.outcome {
-    :graded(grade) => @language.grade(grade)
+    :graded(grade) => @exact(grade.value())
     :passed => @pick("bestanden", "passed")
     :recognized => @pick("anerkannt", "recognized")
     :failed => @pick("nicht bestanden", "failed")

@@ -35,7 +35,12 @@ proof fn area_is_between(
 proof fn points_are_between(candidate: Candidate, lines: [Line], best: Int, worst: Int) {
   require every line in lines { line.counted >= 0 }
   require are_between(candidate, lines, best, worst)
-  claim is_between(points_in(candidate, lines), graded_tenths(candidate, lines) * 1000, best, worst)
+  claim is_between(
+    points_in(candidate, lines).top,
+    graded_tenths(candidate, lines) * points_in(candidate, lines).bottom,
+    best,
+    worst,
+  )
 
   if not lines.is_empty() {
     points_are_between(candidate, lines[..lines.size - 1], best, worst)
