@@ -3,6 +3,7 @@ import json { Json }
 import ./grades { Credits, Grade, Rounding, Weight }
 import ./language { Phrase, Words }
 import ./options { Menu }
+import ./scales { Scale }
 
 // The upper ends are far beyond any degree. They only keep the sums from overflowing.
 pub type StatedCredits = Credits where 0 < it <= 10_000
@@ -70,6 +71,7 @@ pub data Regulations {
   ratings: List<Rating>,
   areas: List<Area>,
   maximums: List<Maximum> = [],
+  scales: List<Scale> = [],
   modules: Map<Text, Module>,
 }
 
@@ -160,6 +162,7 @@ fn Regulations.problems(self) -> List<Text> {
     }
   }
 
+  problems += @scale_problems()
   total = @areas.sum(area => Credits(area.credits))
   if total != @credits {
     problems.push("the areas require {total} credits in all, but the degree has {@credits}")
@@ -278,6 +281,18 @@ fn Regulations.maximum_problems(self, maximum: Maximum) -> List<Text> {
     problems.push("it needs either \"credits\" or \"count\", and not both")
   } else if compulsory.sum(id => maximum.load(id, @module(id).credits)) > maximum.limit() {
     problems.push("compulsory modules exceed it: {compulsory.join(", ")}")
+  }
+
+  problems
+}
+
+fn Regulations.scale_problems(self) -> List<Text> {
+  var problems = List<Text>(), ids = Set<Text>()
+  for scale in @scales {
+    if not ids.add(scale.id) { problems.push("the scale \"{scale.id}\" is there twice") }
+    if scale.best == scale.pass {
+      problems.push("scale \"{scale.id}\": \"best\" and \"pass\" can't be the same mark")
+    }
   }
 
   problems

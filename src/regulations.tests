@@ -125,3 +125,22 @@ test "an option lists no compulsory module, and a minimum may list any option's 
   expect sample([Area { ..with_options(6, "a: A C"), compulsory: ["C"] }]).problems()
     == [`area "Area of a": "C" is compulsory, so it can't be an elective`]
 }
+
+// Each has a scale's fields apart from its title.
+fn with_scales(listed: [Str]) -> List<Text> {
+  written = listed.map(fields => "\{ {`"title": { "de": "Land", "en": "Country" }`}, {fields} }")
+  problems_with(`"areas": [`, "\"scales\": [{written.join(",")}], \"areas\": [")
+}
+
+test "a scale needs an id of its own, and two different marks from 0 to 1,000" {
+  swiss = `"id": "ch", "best": 6, "pass": 4`
+  widest = `"id": "w", "best": 0, "pass": 1000, "rounding": { "method": "cut", "places": 1 }`
+  expect with_scales([swiss, widest]).is_empty()
+  expect with_scales([swiss, widest, swiss]) == [`the scale "ch" is there twice`]
+  expect with_scales([`"id": "flat", "best": 10, "pass": 10.000`])
+    == [`scale "flat": "best" and "pass" can't be the same mark`]
+  for wrong in ["1000.001", "-1", "5.9999"] {
+    expect with_scales([swiss.replace("6", wrong)])[0].starts_with(`"scales[0].best"`)
+    expect with_scales([swiss.replace("4", wrong)])[0].starts_with(`"scales[0].pass"`)
+  }
+}

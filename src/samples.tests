@@ -4,6 +4,7 @@ import ./candidate { Attempt, Candidate }
 import ./grades { Credits, ExactGrade, Grade, Rounding, Weight }
 import ./language { Words }
 import ./regulations { Area, Maximum, Minimum, Module, Option, Rating, Regulations, Surplus }
+import ./scales { Mark, Scale }
 
 pub fn words(text: Str) -> Words { Words { de: "{text} (de)", en: text } }
 
@@ -33,6 +34,10 @@ pub fn minimum(credits: Credits, modules: Str) -> Minimum {
 
 pub fn maximum(modules: Str, credits: Credits? = none, count: Size? = none) -> Maximum {
   Maximum { title: words("Maximum of {modules}"), modules: ids(modules), credits, count }
+}
+
+pub fn scale(best: Mark, pass: Mark, rounding: Rounding? = none) -> Scale {
+  Scale { id: "abroad", title: words("Abroad"), best, pass, rounding }
 }
 
 pub fn graded(module: Str, credits: Credits, grade: Grade) -> Attempt {
