@@ -6,6 +6,7 @@ import ./grades { Credits, ExactGrade }
 import ./language { Words }
 import ./options { Choice }
 import ./regulations { Option, Regulations, RepeatedPass, StatedCredits }
+import ./scales { Mark }
 
 pub type Outcome =
   | graded(ExactGrade)
@@ -13,12 +14,16 @@ pub type Outcome =
   | recognized  // It was passed elsewhere, and is credited without a grade.
   | failed
 
+// `scale` is a position among the regulations' scales.
+pub data ForeignMark { scale: Size, mark: Mark }
+
 pub data Attempt {
   module: Text,
   credits: StatedCredits,
   outcome: Outcome,
   date: time.Date,
   topic: Words? = none,
+  abroad: ForeignMark? = none,  // what the outcome was converted from
 }
 
 pub fn Attempt.grade(self) -> ExactGrade? {

@@ -492,6 +492,115 @@ test "an unknown option, and minimums that share a module, are wrong input" with
   })
 }
 
+fn scale(id: Str, best: Int, pass: Int, method: Str? = none) -> Text {
+  rounding = method.map(name => ", \"rounding\": \{ \"method\": \"{name}\", \"places\": 1 }")
+  titled(id, "\"id\": \"{id}\", \"best\": {best}, \"pass\": {pass}{rounding else ""}")
+}
+
+// K has no grades. A student reads like "ID: MODULE GRADE SCALE; MODULE GRADE", and takes one
+// module a day.
+fn run_abroad(listed: [Text], further_scales: [Text] = []) -> CommandResult {
+  scales = [
+    scale("ch", 6, 4),
+    scale("it", 30, 18, "cut"),
+    scale("percent", 100, 35, "cut"),
+    scale("cz", 1, 3, "half_up"),
+  ] + further_scales
+  electives = `"credits": 12, "electives": ["A", "B", "C", "K"], "surplus": "cut"`
+  write_rules(24, [titled("Electives", electives)], "A 6, B 6, C 6, K 6")
+  written = read_file("new.json") else panic("it was just written")
+  write_file(
+    "new.json",
+    written
+      .replace(`"K": {`, `"K": { "graded": false,`)
+      .replace(`"maximums": []`, "\"scales\": [{scales.join(",")}]"),
+  )
+
+  var people = "id,name,birth_date,birth_place,regulations\n"
+  var results = "student,module,grade,date,scale\n"
+  for student in listed {
+    (id, taken) = student.cut(':')
+    people += "{id},Student {id},1999-03-14,Bonn,msc-2024\n"
+    for at, attempt in (taken else "").split(';').list() {
+      cells = attempt.words().list()
+      results += "{id},{cells[0]},\"{cells[1]}\",2025-02-1{at},{cells.get(2) else ""}\n"
+    }
+  }
+
+  write_file("students.csv", people)
+  write_file("results.csv", results)
+  run_command("{inputs} --out out")
+}
+
+test "marks from abroad are converted, and rounded just if their scale says so" with scenarios {
+  with_tool(() => {
+    result = run_abroad(
+      [
+        "301: A 5.5 ch; B 2.0; MA 1.3",
+        "302: A 6 ch; B 4,5 ch; MA 1.0",
+        "303: A 27 it; B 80 percent; MA 1.0",
+        "304: A 1.5 cz; B 2 cz; MA 2.0",
+        "314: A 90 ninths; B 80 ninths; MA 1.5",  // 4/3 and 5/3
+      ],
+      [scale("ninths", 100, 10)],
+    )
+    expect result.exit_code == 0 and result.stderr == ""
+    expect result.stdout.lines() == [
+      "301 Student 301: graduates with 1.58 (good)",
+      "302 Student 302: graduates with 1.56 (good)",
+      "303 Student 303: graduates with 1.40 (very good)",
+      "304 Student 304: graduates with 2.07 (good)",
+      "314 Student 314: graduates with 1.50 (very good)",
+    ]
+  })
+}
+
+test "the mark that just passes gives 4.0, and any worse one earns nothing" with scenarios {
+  with_tool(() => {
+    result = run_abroad([
+      "305: A 4 ch; B 3 cz; MA 4.0",
+      "306: A 34.5 percent; B 1.0; MA 1.0",
+      "307: A 3.01 cz; B 1.0; MA 1.0",
+      "308: A 0 it; B 1.0; MA 1.0",
+    ])
+    expect result.exit_code == 1 and result.stderr == ""
+    expect result.stdout.lines() == [
+      "305 Student 305: graduates with 4.00 (sufficient)",
+      "306 Student 306: no certificate",
+      "  Electives: Only 6 of 12 credits have been earned.",
+      "307 Student 307: no certificate",
+      "  Electives: Only 6 of 12 credits have been earned.",
+      "308 Student 308: no certificate",
+      "  Electives: Only 6 of 12 credits have been earned.",
+    ]
+  })
+}
+
+test "a mark can improve on a pass, and words keep their meaning beside a scale" with scenarios {
+  with_tool(() => {
+    result = run_abroad([
+      "309: A 2.3; B 1.7; C 4.5 ch; A 29 it; MA 1.3",
+      "310: A recognized ch; K passed it; B failed it; MA 1.7",
+    ])
+    expect result.exit_code == 0 and result.stderr == ""
+    expect result.stdout.lines() == [
+      "309 Student 309: graduates with 1.37 (very good)",
+      "310 Student 310: graduates with 1.70 (good)",
+    ]
+  })
+}
+
+test "an unknown scale, too good a mark and a flat scale are wrong input" with scenarios {
+  with_tool(() => {
+    expect run_abroad(["311: A 15 france; B 2.0; MA 1.3"])
+      == refusal(`results.csv: line 2: the regulations msc-2024 have no scale "france"`)
+    expect run_abroad(["312: A 31.5 it; B 2.0; MA 1.3"])
+      == refusal(`results.csv: line 2: "31.5" is better than the best mark of the scale "it"`)
+    expect run_abroad(["313: A 1.0; B 2.0; MA 1.3"], [scale("flat", 10, 10)])
+      == refusal(`new.json: scale "flat": "best" and "pass" can't be the same mark`)
+  })
+}
+
 test "whatever fails, all of the papers are there or none" with scenarios {
   set_time_limit(120s)
   with_tool(() => check_all_or_nothing("{inputs} --student 4100101 --out out"))

@@ -2,7 +2,8 @@
 import ./grades { ExactGrade, Grade, Rounding, is_rounded }
 import ./language { Phrase, Words }
 
-pub type Mark = Decimal(3) where 0 <= it <= 1000
+pub type Number = Decimal(3)
+pub type Mark = Number where 0 <= it <= 1000
 
 // It can run either way, as from 6 down to 4 or from 1 up to 3.
 pub data Scale { id: Phrase, title: Words, best: Mark, pass: Mark, rounding: Rounding? = none }
@@ -31,10 +32,11 @@ pub fn Scale.is_beyond_best(self, mark: Mark) -> Bool {
 
 // Returns the grade before any rounding, or none for a mark that failed.
 pub fn Scale.formula(self, mark: Mark) -> ExactGrade? {
-  require @best != @pass, not @is_beyond_best(mark)
+  require not @is_beyond_best(mark)
   claim (result is not none) == @is_pass(mark)
   claim if result is some(grade) { @is_formula(mark, grade) }
 
+  if @best == @pass { panic("a scale's two marks were checked to differ") }
   span = (@best.units - @pass.units).abs()
   distance = (@best.units - mark.units).abs()
   if distance > span { return none }
@@ -47,7 +49,7 @@ pub fn Scale.formula(self, mark: Mark) -> ExactGrade? {
 
 // Returns the grade that counts, or none for a mark that failed, however narrowly.
 pub fn Scale.convert(self, mark: Mark) -> ExactGrade? {
-  require @best != @pass, not @is_beyond_best(mark)
+  require not @is_beyond_best(mark)
   claim (result is not none) == @is_pass(mark)
   claim if result is some(grade) { @is_conversion(mark, grade) }
 

@@ -2,11 +2,12 @@
 must only panic explicitly
 
 import time
-import ./candidate { Attempt, Outcome }
+import ./candidate { Attempt, ForeignMark, Outcome }
 import ./grades { ExactGrade, Grade, PassingGrade }
 import ./language { Phrase, Words }
 import ./options { Menu }
 import ./regulations { Module, Regulations }
+import ./scales { Mark }
 import ./sheets { BadRow, Row }
 
 // An id names the student's folder.
@@ -27,6 +28,19 @@ pub type Student {
 }
   // Nobody has a result from before their birth.
   claim every attempt in @attempts { @person.birth_date <= attempt.date }
+
+  claim every attempt in @attempts { is_rightly_converted(@regulations, attempt) }
+
+// Says that a mark which passed abroad has its scale's grade, and that any other has failed.
+pub spec fn is_rightly_converted(regulations: Regulations, attempt: Attempt) -> Bool {
+  abroad = attempt.abroad else return true
+  scale = regulations.scales.get(abroad.scale) else return false
+  if scale.is_pass(abroad.mark) {
+    attempt.outcome is :graded(grade) and scale.is_conversion(abroad.mark, grade)
+  } else {
+    attempt.outcome is :failed
+  }
+}
 
 // The keys are the students' ids.
 pub type Students = Map<Text, Student>
@@ -109,42 +123,84 @@ fn read_attempt(row: Row, regulations: Regulations) -> Attempt {
       and (if result.outcome is :passed { not module.graded })
   }
 
+  claim if succeeds { is_rightly_converted(regulations, result) }
+
   id = row.text("module")
   module = regulations.modules.get(id)
     else fail BadRow { reason: "the regulations {regulations.id} have no module \"{id}\"" }
+  cell = row.text("grade")
+  abroad = read_foreign_mark(row, regulations)
+  outcome: Outcome = if abroad is not some(foreign) {
+    read_outcome(cell, module)
+  } else if regulations.scales[foreign.scale].convert(foreign.mark) is some(grade) {
+    if not module.graded {
+      fail BadRow { reason: "the module {id} has no grades, so it can't have the mark \"{cell}\"" }
+    }
+
+    :graded(grade)
+  } else {
+    :failed
+  }
+
   Attempt {
     module: id,
     credits: module.credits,
-    outcome: read_outcome(row.text("grade"), module),
+    outcome,
     date: row.date("date"),
     topic: read_topic(row),
+    abroad,
+  }
+}
+
+fn read_word(cell: Str) -> Outcome? {
+  match cell.lower_ascii() {
+    "failed" | "nicht bestanden" => :failed
+    "recognized" | "recognised" | "anerkannt" => :recognized
+    "passed" | "bestanden" => :passed
+    else => none
   }
 }
 
 fn read_outcome(cell: Str, module: Module) -> Outcome {
-  match cell.lower_ascii() {
-    "failed" | "nicht bestanden" => :failed
-    "recognized" | "recognised" | "anerkannt" => :recognized
-    "passed" | "bestanden" => {
-      if module.graded { fail BadRow { reason: "this module needs a grade" } }
-      :passed
-    }
-    else => {
-      grade = read_grade(cell) else fail BadRow {
-        reason: "\"{cell}\" is neither a grade from 1.0 to 5.0, nor passed, failed or recognized",
-      }
-
-      passing = PassingGrade.of(grade) else return :failed
-      if not module.graded { fail BadRow { reason: "this module has no grades" } }
-      :graded(ExactGrade(passing))
-    }
+  if read_word(cell) is some(outcome) {
+    if outcome is :passed and module.graded { fail BadRow { reason: "this module needs a grade" } }
+    return outcome
   }
+
+  grade = read_grade(cell) else fail BadRow {
+    reason: "\"{cell}\" is neither a grade from 1.0 to 5.0, nor passed, failed or recognized",
+  }
+
+  passing = PassingGrade.of(grade) else return :failed
+  if not module.graded { fail BadRow { reason: "this module has no grades" } }
+  :graded(ExactGrade(passing))
 }
 
 fn read_grade(cell: Str) -> Grade? {
   grade = try Grade.read(cell.replace(",", "."))
   if grades.best_grade <= grade <= grades.worst_grade { grade } else { none }
 }
+
+// Returns none if the row names no scale, or has a word in place of a mark.
+fn read_foreign_mark(row: Row, regulations: Regulations) -> ForeignMark? {
+  id = try row.optional("scale")
+  at = regulations.scales.find_where(scale => scale.id == id)
+    else fail BadRow { reason: "the regulations {regulations.id} have no scale \"{id}\"" }
+  cell = row.text("grade")
+  if read_word(cell) is not none { return none }
+  mark = read_mark(cell) else fail BadRow {
+    reason: "\"{cell}\" is neither a mark from 0 to 1000 with up to three decimals, "
+      + "nor passed, failed or recognized",
+  }
+
+  if regulations.scales[at].is_beyond_best(mark) {
+    fail BadRow { reason: "\"{cell}\" is better than the best mark of the scale \"{id}\"" }
+  }
+
+  ForeignMark { scale: at, mark }
+}
+
+fn read_mark(cell: Str) -> Mark? { Mark.of(try scales.Number.read(cell.replace(",", "."))) }
 
 // A topic that's given in one language is printed that way in both.
 fn read_topic(row: Row) -> Words? {

@@ -1,4 +1,5 @@
-import ./samples { with_options }
+import ./samples { scale, with_options }
+import ./scales { Scale }
 
 const regulations_json: Str = embed "../examples/msc-2019.json"
 const header = "id,name,birth_date,birth_place,regulations\n"
@@ -113,4 +114,47 @@ test "declared options have to be known, and each needs an area of its own" {
   expect problems(() => { _ = declared("a x") })
     == [`line 2: the regulations sample have no option "x"`]
   expect problems(() => { _ = declared("a b") }) == [`line 2: the options "a b" can't all be taken`]
+}
+
+// The scale "ch" goes from 6 down to 4, and "cz" from 1 up to 3.
+fn on_scale(module: Str, grade: Str, id: Str) -> Attempt {
+  var rules = regulations.read(regulations_json)
+  rules.scales = [Scale { ..scale(6, 4), id: "ch" }, Scale { ..scale(1, 3), id: "cz" }]
+  var students = read(header + ada, Map.of_pairs([("msc-2019", Frozen.of(rules))]))
+  add_results("student;module;grade;date;scale\na1;{module};{grade};1.3.2026;{id}", edit students)
+  students.values()[0].attempts[0]
+}
+
+test "a mark is read with a point or a comma, and is kept beside its grade" {
+  attempt = on_scale("ALG", each("1.5", "1,5", "1,500"), "cz")
+  expect attempt.outcome == :graded(ExactGrade(1.75))
+  expect attempt.abroad == ForeignMark { scale: 1, mark: 1.5 }
+}
+
+test "a mark that failed abroad fails, even if it would pass as a German grade" {
+  (mark, id) = each(("1.0", "ch"), ("3.999", "ch"), ("0", "ch"), ("3.001", "cz"), ("1000", "cz"))
+  attempt = on_scale(each("ALG", "SPA"), mark, id)
+  expect attempt.outcome == :failed and attempt.abroad is not none
+}
+
+test "a word means the same beside a scale, and a grade beside an empty cell" {
+  (module, word) = each(("ALG", "failed"), ("ALG", "Anerkannt"), ("SPA", "bestanden"))
+  expect on_scale(module, word, "ch") == attempts("a1;{module};{word};1.3.2026;;")[0]
+  expect on_scale("ALG", "1,3", each("", " ")) == attempts("a1;ALG;1,3;1.3.2026;;")[0]
+}
+
+fn refusal(module: Str, grade: Str, id: Str) -> Text {
+  problems(() => { _ = on_scale(module, grade, id) }).join("\n").trim_prefix("line 2: ")
+}
+
+test "a wrong scale or mark is refused by name" {
+  expect refusal("ALG", each("5", "failed", "recognized"), "CH")
+    == `the regulations msc-2019 have no scale "CH"`
+  expect refusal("ALG", "6,001", "ch") == `"6,001" is better than the best mark of the scale "ch"`
+  expect refusal("ALG", "0.999", "cz") == `"0.999" is better than the best mark of the scale "cz"`
+  expect refusal("SPA", "4", "ch") == `the module SPA has no grades, so it can't have the mark "4"`
+  expect refusal("ALG", "passed", "ch") == "this module needs a grade"
+  for cell in ["-1", "1000.001", "2.9999", "B+"] {
+    expect refusal("ALG", cell, each("ch", "cz")).starts_with("\"{cell}\" is neither a mark")
+  }
 }
