@@ -66,6 +66,10 @@
     { "title": { "de": "Nur ein Datenbankmodul", "en": "One database module" }, "modules": ["DB", "DBE"], "count": 1 },
     { "title": { "de": "Praktika", "en": "Labs" }, "modules": ["PR1", "PR2"], "credits": 12 }
   ],
+  "scales": [
+    { "id": "ch", "title": { "de": "Schweiz", "en": "Switzerland" }, "best": 6, "pass": 4 },
+    { "id": "it", "title": { "de": "Italien", "en": "Italy" }, "best": 30, "pass": 18, "rounding": { "method": "cut", "places": 1 } }
+  ],
   "modules": {
     "ML": { "credits": 6, "title": { "de": "Maschinelles Lernen", "en": "Machine Learning" } },
     "NLP": { "credits": 6, "title": { "de": "Sprachverarbeitung", "en": "Language Processing" } },

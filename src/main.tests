@@ -590,6 +590,17 @@ test "a mark can improve on a pass, and words keep their meaning beside a scale"
   })
 }
 
+test "a spare mark is on the transcript, as is one of a student who isn't done" with scenarios {
+  with_tool(() => {
+    _ = run_abroad(["1: A 1.0; B recognized it; C 4.5 ch; MA 1.0", "2: C 4.5 ch; A 3.5 ch"])
+    for id in ["1", "2"] {
+      expect paper("{id}/transcript-de").contains(">C (de) (C) [ch (de): 4,5]<")
+      expect paper("{id}/transcript-en").contains(">C (C) [ch: 4.5]<")
+      expect paper("{id}/transcript-en").count("[") == 1
+    }
+  })
+}
+
 test "an unknown scale, too good a mark and a flat scale are wrong input" with scenarios {
   with_tool(() => {
     expect run_abroad(["311: A 15 france; B 2.0; MA 1.3"])

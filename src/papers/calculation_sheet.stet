@@ -9,6 +9,7 @@ import /src/grades { Credits, Grade, Rounding }
 import /src/graduation { Decision, Graduation }
 import /src/placement
 import /src/regulations { Area, Regulations }
+import /src/scales { Mark, Scale }
 import /src/shortfalls { Shortfall }
 import /src/swaps { Swap }
 import ./page { Page, grid, heading, paragraph, row }
@@ -37,6 +38,7 @@ pub fn write(page: Page, decision: Decision) -> Html {
 
   title = page.pick("Nicht gewertete Versuche", "Attempts that don't count")
   parts += attempts(page, rules, title, candidate.set_aside)
+  parts += conversions(page, candidate)
   parts.push(page.footer(rules, [page.pick("Geprüft", "Checked by")]))
   page.document(rules, page.pick("Berechnungsbogen", "Calculation Sheet"), parts)
 }
@@ -178,13 +180,18 @@ fn area_mean(page: Page, area: Area, grade: AreaGrade) -> Text {
   label = page.pick("Mittel der benoteten LP", "Mean of the graded credits")
   sum = points(page, grade.mean, grade.credits)
   division = "{sum} ÷ {page.language.credits(grade.credits)}"
-  ending = if area.rounding is some(rule) and grade.rounded is some(rounded) {
-    rounding_step(page, rule, rounded)
+  "{label}: {division} = {before_and_after(page, grade.mean, area.rounding)}"
+}
+
+// Shows an exact grade, and what a rule makes of it if there's one.
+fn before_and_after(page: Page, exact: Fraction, rounding: Rounding?) -> Text {
+  ending = if rounding is some(rule) {
+    rounding_step(page, rule, rule.apply(exact))
   } else {
     page.pick("weder gekürzt noch gerundet", "neither cut nor rounded")
   }
 
-  "{label}: {division} = {in_full(page, grade.mean)}; {ending}"
+  "{in_full(page, exact)}; {ending}"
 }
 
 fn final_steps(page: Page, graduation: Graduation, final: FinalGrade) -> List<Html> {
@@ -333,6 +340,36 @@ fn attempts(page: Page, rules: Regulations, title: Str, listed: [Attempt]) -> Li
   })
 
   [heading(title), grid(columns, rows)]
+}
+
+// Shows how each mark from abroad became a grade or a failure, whether it counts or not.
+fn conversions(page: Page, candidate: Candidate) -> List<Html> {
+  rules = candidate.regulations
+  var parts = List<Html>()
+  for attempt in (candidate.passed + candidate.set_aside).sorted_by(one => one.date) {
+    abroad = attempt.abroad else continue
+    name = page.module_name(rules, attempt.module) + page.origin(rules, attempt)
+    steps = conversion(page, rules.scales[abroad.scale], abroad.mark)
+    parts.push(paragraph("{name}, {page.language.date(attempt.date)}: {steps}"))
+  }
+
+  if parts.is_empty() { return [] }
+  formula = page.pick(
+    "Modifizierte bayerische Formel: 1 + 3 × (Bestnote − Note) ÷ (Bestnote − Bestehensgrenze)",
+    "Modified Bavarian formula: 1 + 3 × (best mark − mark) ÷ (best mark − pass mark)",
+  )
+  title = page.pick("Umrechnung ausländischer Noten", "Conversion of marks from abroad")
+  [heading(title), paragraph(formula, "small")] + parts
+}
+
+fn conversion(page: Page, scale: Scale, mark: Mark) -> Text {
+  (best, pass, own) = (page.mark(scale.best), page.mark(scale.pass), page.mark(mark))
+  exact = scale.formula(mark) else return page.pick(
+    "{own} ist schlechter als die Bestehensgrenze {pass} (Bestnote {best}); nicht bestanden",
+    "{own} is worse than the pass mark {pass} (best mark {best}); failed",
+  )
+  result = before_and_after(page, exact.value(), scale.rounding)
+  "1 + 3 × ({best} − {own}) ÷ ({best} − {pass}) = {result}"
 }
 
 fn product(page: Page, value: Product) -> Text {

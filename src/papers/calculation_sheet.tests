@@ -1,5 +1,6 @@
 import /src/language { Language }
 import /src/graduation
+import /src/candidate { ForeignMark }
 import /src/samples
 import ./examples { Example, visible }
 
@@ -120,5 +121,38 @@ test "points whose decimals don't end are shown as fractions" {
     "A (A) | 6 | 6 | 1.9230… | 150/13",
     "Total | 12 | 254/13",
     "Mean of the graded credits: 254/13 ÷ 12 = 127/78 = 1.6282…; neither cut nor rounded",
+  ]
+}
+
+test "it shows a conversion with its numbers, and has no such part without a mark" {
+  expect lines(:lena, :de).has(
+    "Betriebswirtschaftslehre (BWL) [Italien: 27], 16. Februar 2026: "
+      + "1 + 3 × (30 − 27) ÷ (30 − 18) = 1,75; auf 1 Nachkommastelle gekürzt: 1,7"
+  )
+  expect not lines(:omar, :en).has("Conversion of marks from abroad")
+}
+
+test "it shows the marks that failed or were improved on too, with a certificate or without" {
+  scale = samples.scale(1, 7.5)
+  marks: List<Mark> = [7.501, 7.5, 3]
+  attempts = List.filled_by(3, at => {
+    mark = marks[at]
+    Attempt {
+      module: "A",
+      credits: 6,
+      outcome: if scale.convert(mark) is some(grade) { :graded(grade) } else { :failed },
+      date: samples.day(1 + at),
+      abroad: ForeignMark { scale: 0, mark },
+    }
+  })
+
+  rules = samples.rules([samples.area(each(6, 12), "A")], attempts)
+  sheet = english_sheet(Regulations { ..rules, scales: [scale], repeated_pass: :best }, attempts)
+  at = sheet.find("Conversion of marks from abroad") else panic("it's missing")
+  expect sheet[at + 2..at + 5] == [
+    "A (A) [Abroad: 7.501], 1 March 2026: 7.501 is worse than the pass mark 7.5 (best mark 1); failed",
+    "A (A) [Abroad: 7.5], 2 March 2026: 1 + 3 × (1 − 7.5) ÷ (1 − 7.5) = 4.0; neither cut nor rounded",
+    "A (A) [Abroad: 3], 3 March 2026: 1 + 3 × (1 − 3) ÷ (1 − 7.5) = 25/13 = 1.9230…; "
+      + "neither cut nor rounded",
   ]
 }

@@ -20,7 +20,7 @@ pub table Example | id: Str {
   ayse            | "4100101"  // graduates under the older regulations
   jonas           | "4100202"  // graduates under the newer ones
   chiara          | "4100303"  // doesn't graduate
-  lena            | "4200101"  // graduates with options, a minimum and maximums
+  lena            | "4200101"  // graduates with options, a minimum, maximums and a mark from abroad
   omar            | "4200202"  // can't keep them all
 }
 

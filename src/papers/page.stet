@@ -7,6 +7,7 @@ import /src/fraction { Fraction }
 import /src/graduation { Graduation }
 import /src/language { Language }
 import /src/regulations { Regulations }
+import /src/scales { Mark }
 import /src/students { Person }
 
 const style: Html = embed "style.html"
@@ -51,6 +52,16 @@ pub fn Page.facts(self, rules: Regulations) -> Html {
 
 pub fn Page.module_name(self, rules: Regulations, id: Str) -> Text {
   "{@language.say(rules.module(id).title)} ({id})"
+}
+
+// Gives what follows a module's name if its result is a mark from abroad, as in " [Italy: 27]".
+pub fn Page.origin(self, rules: Regulations, attempt: Attempt) -> Text {
+  abroad = attempt.abroad else return ""
+  " [{@language.say(rules.scales[abroad.scale].title)}: {@mark(abroad.mark)}]"
+}
+
+pub fn Page.mark(self, mark: Mark) -> Text {
+  @language.number(mark.text().without_trailing_zeros())
 }
 
 pub fn Page.footer(self, rules: Regulations, signatories: [Text]) -> Html {

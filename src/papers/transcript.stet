@@ -84,6 +84,7 @@ fn module_row(page: Page, rules: Regulations, attempt: Attempt, counted: Credits
   language = page.language
   var name = page.module_name(rules, attempt.module), credits = language.credits(counted)
   if attempt.topic is some(topic) { name += ": {language.say(topic)}" }
+  name += page.origin(rules, attempt)
   if counted != attempt.credits {
     credits += " {page.pick("von", "of")} {language.credits(attempt.credits)}"
   }

@@ -66,3 +66,10 @@ test "both languages have the same numbers" {
   example = each(Example.all)
   expect numbers(lines(example, :de)) == numbers(lines(example, :en))
 }
+
+test "a mark from abroad follows its module's name, beside the German grade" {
+  expect lines(:lena, :de)
+    .has("Betriebswirtschaftslehre (BWL) [Italien: 27] | 16. Februar 2026 | 6 | 1,7")
+  expect lines(:lena, :en)
+    .has("Business Administration (BWL) [Italy: 27] | 16 February 2026 | 6 | 1.7")
+}
