@@ -30,6 +30,9 @@ pub fn Attempt.grade(self) -> ExactGrade? {
   if @outcome is :graded(grade) { grade } else { none }
 }
 
+// Says whether the grade has more than three decimals, as only a converted one can.
+pub fn Attempt.has_long_grade(self) -> Bool { @outcome is :graded(grade) and grade.bottom != 1000 }
+
 pub type Candidate {
   pub readonly regulations: Frozen<Regulations>,
 

@@ -2,7 +2,7 @@ import random
 import ./candidate { Attempt }
 import ./grades { Credits }
 import ./regulations { Area, Regulations, Surplus }
-import ./samples { area, day, graded, ids, maximum, ungraded, with_options }
+import ./samples { area, converted, day, graded, ids, maximum, ungraded, with_options }
 
 // Returns the ids that are taken, the grade and the day of the degree.
 fn chosen(areas: [Area], attempts: [Attempt], declared: Str = "") -> (Text, Grade?, Int) {
@@ -19,6 +19,14 @@ test "the best printed grade wins, then the earliest date, and then the option l
   expect chosen(minor, [graded("A", 6, 2), on(2, graded("B", 6, 1.9))]) == ("b", 1.9, 2)
   expect chosen(minor, [on(2, graded("A", 6, 2)), graded("B", 6, 2.09)]) == ("b", 2, 1)
   expect chosen(minor, [graded("A", 6, 2.09), graded("B", 6, 2)]) == ("a", 2, 1)
+}
+
+test "an option wins even if only its fourteenth decimal gives a better printed grade" {
+  areas = [with_options(12, "a: A, b: B C"), area(6, "D", weight: 100)]
+  above = converted("B", 6, 1_599_993, 999_995)  // 1.6 + 1/999,995
+  below = converted("C", 6, 1_599_983, 999_990)  // 1.6 - 1/999,990
+  expect chosen(areas, [graded("A", 12, 1.6), graded("D", 6, 1.6), on(2, above), on(2, below)])
+    == ("b", 1.5, 2)
 }
 
 test "any final grade wins over none" {

@@ -62,7 +62,11 @@ pub fn lowest_mean(candidate: Candidate, edit effort: Effort) -> F64? {
   ungraded = candidate.passed.count(pass => pass.grade() is none)
   outlook.least.share_out(offers, 0, edit effort)
   outlook.most.share_out(offers, ungraded, edit effort)
-  outlook.lowest(candidate.passed.map(pass => pass.grade().map(estimate) else 0), ungraded)
+  mean =
+    try outlook.lowest(candidate.passed.map(pass => pass.grade().map(estimate) else 0), ungraded)
+
+  // Converted grades can miss a tie by less than a float shows, so that mustn't pass for a tie.
+  if candidate.passed.any(pass => pass.has_long_grade()) { mean - 1e-11 } else { mean }
 }
 
 // Returns the best printed grade that this mean allows. Floats can miss a tie by a few bits, so
