@@ -104,17 +104,21 @@ pub fn Fraction.lowest_terms(self) -> Text {
   if bottom.quotient == nat(1) { "{top.quotient}" } else { "{top.quotient}/{bottom.quotient}" }
 }
 
-// Adds up fractions. Most are thousandths, and those need no big numbers.
-pub type Sum { thousandths: Int = 0, rest: Fraction? = none }
+// Adds up fractions. It counts in parts of one size, and only needs big numbers for those that
+// would make the parts too small. Written grades and those of any one scale never do.
+pub type Sum { parts: Int = 0, per_whole: Int = 1000, rest: Fraction? = none }
+  claim @per_whole > 0
+
+const most_parts_per_whole = 1_000_000_000
 
 pub fn Sum.new() -> Sum { Sum {} }
 
 pub spec fn Sum.top(self) -> Int {
-  if @rest is some(rest) { @thousandths * rest.bottom() + rest.top() * 1000 } else { @thousandths }
+  if @rest is some(rest) { @parts * rest.bottom() + rest.top() * @per_whole } else { @parts }
 }
 
 pub spec fn Sum.bottom(self) -> Int {
-  if @rest is some(rest) { 1000 * rest.bottom() } else { 1000 }
+  if @rest is some(rest) { @per_whole * rest.bottom() } else { @per_whole }
 }
 
 pub fn Sum.add(edit self, top: Int, bottom: Int) {
@@ -122,8 +126,16 @@ pub fn Sum.add(edit self, top: Int, bottom: Int) {
   claim @top() * ((old self).bottom() * bottom)
     == ((old self).top() * bottom + top * (old self).bottom()) * @bottom()
 
-  if bottom == 1000 {
-    @thousandths += top
+  if bottom == @per_whole {
+    @parts += top
+    return
+  }
+
+  common = @per_whole.gcd(bottom)
+  (ours, theirs) = (@per_whole / common, bottom / common)
+  if @per_whole * theirs <= most_parts_per_whole {
+    @parts = @parts * theirs + top * ours
+    @per_whole *= theirs
   } else {
     term = Fraction.of(top, bottom)
     @rest = @rest?.plus(term) else term
@@ -134,6 +146,6 @@ pub fn Sum.divided_by(self, divisor: Int) -> Fraction {
   require divisor > 0
   claim result.top() == @top() and result.bottom() == @bottom() * divisor
 
-  rest = @rest else return Fraction.of(@thousandths, 1000 * divisor)
-  Fraction.of(@thousandths, 1000).plus(rest).times(Fraction.of(1, divisor))
+  rest = @rest else return Fraction.of(@parts, @per_whole * divisor)
+  Fraction.of(@parts, @per_whole).plus(rest).times(Fraction.of(1, divisor))
 }
