@@ -115,6 +115,13 @@ pub fn weighted_mean(areas: [AreaResult], rounds_areas: Bool) -> Fraction? {
   sum.divided_by(Fraction.of(weights, 1))
 }
 
+// The further effort that it took to calculate these areas, if the grades of many scales gave them
+// long denominators.
+pub fn long_steps(areas: [AreaResult]) -> Int {
+  words = areas.sum(area => area.grade?.mean.further_words() else 0)
+  words * (150 + words)
+}
+
 pub fn AreaResult.counted(self) -> Credits {
   claim result.units == counted_tenths(@lines)
 

@@ -73,5 +73,12 @@ test "they do so when no integer would hold their common denominator" {
   })
 
   all = Area { ..area(6, "", :extra_modules), takes_any_module: true }
-  expect calculate(candidate_in([all], attempts), List.filled<Size?>(40, 0)).exact() == "2"
+  calculation = calculate(candidate_in([all], attempts), List.filled<Size?>(40, 0))
+  expect calculation.exact() == "2" and long_steps(calculation.areas) > 0
+}
+
+test "written grades and those of one scale take no further effort" {
+  attempts = [graded("A", 10_000, 3.999), converted("B", 10_000, 3_999_995, 999_999)]
+  candidate = candidate_in([area(6, "A B", :extra_modules)], attempts)
+  expect long_steps(calculate(candidate, [0, 0]).areas) == 0
 }

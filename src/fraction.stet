@@ -90,6 +90,9 @@ pub fn Fraction.scaled(self, scale: Size, method: Method) -> Int {
   if goes_up { whole + 1 } else { whole }
 }
 
+// The number of 64-bit words that the denominator has beyond its first.
+pub fn Fraction.further_words(self) -> Int { @denominator.limbs.size - 1 }
+
 // Returns the nearest float, which may guide a search but never reaches a grade.
 pub fn Fraction.estimate(self) -> F64 {
   @numerator.to_integer().divide_to_float(@denominator.to_integer())

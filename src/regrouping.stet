@@ -60,7 +60,9 @@ pub fn Groups.new(candidate: Candidate, edit effort: Effort) -> Groups {
   by_area = List.filled_by(candidate.regulations.areas.size, place => {
     var listing = Listing { place, placement: compulsory, rooms }
     listing.extend(candidate, 0)
-    effort.spend(listing.steps * candidate.passed.size + 150 * listing.groups.size)
+    effort.spend(
+      listing.steps * candidate.passed.size + 150 * listing.groups.size + listing.long_steps
+    )
     listing.groups
   })
 
@@ -74,6 +76,7 @@ type Listing {
   chosen: List<Size> = [],
   groups: List<Group> = [],
   steps: Int = 0,
+  long_steps: Int = 0,
 }
 
 // Lists the groups that add modules from `next` on to those that are chosen.
@@ -109,7 +112,9 @@ fn Listing.extend(edit self, candidate: Candidate, next: Size) {
 
 fn Listing.add_group(edit self, candidate: Candidate) {
   var group = Group { modules: @chosen, grade: 0, weight: 0 }
-  if calculation.calculate_area(candidate, @placement, @place).grade is some(grade) {
+  result = calculation.calculate_area(candidate, @placement, @place)
+  @long_steps += calculation.long_steps([result])
+  if result.grade is some(grade) {
     group.grade = estimate(grade.value())
     group.weight = F64(grade.weight)
   }

@@ -82,6 +82,7 @@ fn try_and_count(
   effort.spend(50 + 2 * placement.size)
   found = try try_swap(candidate, placement, swap)
   effort.spend(candidate.regulations.areas.size * (100 + placement.size))
+  effort.spend(calculation.long_steps(found.calculation.areas))
   found
 }
 
