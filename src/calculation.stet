@@ -1,9 +1,11 @@
 // Works out the grades that a placement gives, and keeps each step for the calculation sheet.
+part proofs/calculation
+
 import ./candidate { Candidate }
 import ./counting { Line, count, counted_tenths }
 import ./formulas {
-  graded_tenths, is_area_grade, is_area_result, is_calculation_of, is_weighted_mean, points_in,
-  total_weight, weighted_sum,
+  Ratio, graded_tenths, is_area_grade, is_area_result, is_calculation_of, is_weighted_mean,
+  points_in, total_weight, weighted_sum,
 }
 import ./fraction { Fraction, Sum }
 import ./grades { Credits, Grade }
@@ -60,7 +62,14 @@ fn grade_area(candidate: Candidate, area: Area, lines: [Line]) -> AreaGrade? {
     invariant credits.units == graded_tenths(candidate, lines[..at])
 
     grade = candidate.passed[line.module].grade() else continue
+    spec before = Ratio { top: points.top(), bottom: points.bottom() }
     points.add(grade.top * line.counted.units, grade.bottom)
+    proof sums_agree(
+      before,
+      points_in(candidate, lines[..at]),
+      Ratio { top: grade.top * line.counted.units, bottom: grade.bottom },
+      Ratio { top: points.top(), bottom: points.bottom() },
+    )
     credits += line.counted
   }
 

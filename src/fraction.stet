@@ -1,4 +1,6 @@
 // Exact fractions of any size. A mean of means multiplies denominators, so an Int wouldn't do.
+part proofs/fraction
+
 import big { Nat }
 
 // A number that is 0 or more. It isn't kept in lowest terms, so compare with `is_below`.
@@ -137,6 +139,13 @@ pub fn Sum.add(edit self, top: Int, bottom: Int) {
   common = @per_whole.gcd(bottom)
   (ours, theirs) = (@per_whole / common, bottom / common)
   if @per_whole * theirs <= most_parts_per_whole {
+    prove ours * bottom == @per_whole * theirs
+    if @rest is some(rest) {
+      proof splitting_adds(@parts, @per_whole, rest.top(), rest.bottom(), top, bottom, ours, theirs)
+    } else {
+      proof splitting_adds(@parts, @per_whole, 0, 1, top, bottom, ours, theirs)
+    }
+
     @parts = @parts * theirs + top * ours
     @per_whole *= theirs
   } else {

@@ -1,4 +1,6 @@
 // The numbers that regulations and results are written in.
+part proofs/grades
+
 import json { Json }
 import ./fraction { Fraction, Method }
 
@@ -25,6 +27,12 @@ pub fn ExactGrade.order(self) -> Int { @top * 1_000_000_000_000 / @bottom }
 
 pub proof fn order_is_exact(one: ExactGrade, other: ExactGrade) {
   claim (one.order() < other.order()) == (one.top * other.bottom < other.top * one.bottom)
+
+  if one.top * other.bottom < other.top * one.bottom {
+    quotients_differ(one, other, one.order(), other.order())
+  } else {
+    quotients_keep_order(other, one, other.order(), one.order())
+  }
 }
 
 // Any final grade is better than none.

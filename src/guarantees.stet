@@ -13,6 +13,7 @@ import ./grades { Grade, Rounding, is_rounded }
 import ./graduation { Graduation }
 import ./placement { Placement, listed_tenths, meets_requirements }
 import ./regulations { Minimum }
+import ./students { Student }
 
 // Two lines of a graduation never name the same module.
 pub proof fn no_module_is_in_two_lines(
@@ -93,6 +94,18 @@ pub proof fn compulsory_modules_count_in_full(graduation: Graduation, place: Siz
   claim any line in graduation.calculation.areas[place].lines {
     attempt = candidate.passed[line.module]
     attempt.module == id and attempt.outcome != :failed and line.counted == attempt.credits
+  }
+}
+
+// Only passes earn credits, and none of a student's passes has a mark that failed abroad.
+pub proof fn failed_marks_earn_nothing(student: Student) {
+  claim every pass in Candidate.new(
+    student.regulations, student.attempts, student.declared,
+  ).passed {
+    if pass.abroad is some(abroad) {
+      scale = student.regulations.scales[abroad.scale]
+      if scale.best > scale.pass { abroad.mark >= scale.pass } else { abroad.mark <= scale.pass }
+    }
   }
 }
 

@@ -25,6 +25,12 @@ proof fn area_is_between(
   claim has_value_between(area, best, worst)
 
   points_are_between(candidate, area.lines, best, worst)
+  if area.grade is some(grade) {
+    points = points_in(candidate, area.lines)
+    bottom = points.bottom * graded_tenths(candidate, area.lines)
+    quotient_is_between(grade.mean.top(), grade.mean.bottom(), points.top, bottom, best, worst)
+  }
+
   if area.grade is some(grade)
       and grade.rounded is some(rounded)
       and candidate.regulations.areas[place].rounding is some(rule) {
@@ -42,9 +48,18 @@ proof fn points_are_between(candidate: Candidate, lines: [Line], best: Int, wors
     worst,
   )
 
-  if not lines.is_empty() {
-    points_are_between(candidate, lines[..lines.size - 1], best, worst)
-  }
+  last = lines.last() else return
+  rest = lines[..lines.size - 1]
+  points_are_between(candidate, rest, best, worst)
+  grade = grade_of(candidate, last) else return
+  adding_stays_between(
+    points_in(candidate, rest),
+    graded_tenths(candidate, rest),
+    Ratio { top: grade.top, bottom: grade.bottom },
+    last.counted.units,
+    best,
+    worst,
+  )
 }
 
 proof fn sum_is_between(areas: [AreaResult], best: Int, worst: Int) {
@@ -82,7 +97,7 @@ proof fn adding_stays_between(
 ) {
   require sum.bottom > 0, value.bottom > 0, weight >= 0
   require is_between(sum.top, weights * sum.bottom, best, worst)
-  require is_between(value.top, value.bottom, best, worst)
+  require weight == 0 or is_between(value.top, value.bottom, best, worst)
   claim is_between(
     sum.top * value.bottom + value.top * weight * sum.bottom,
     (weights + weight) * (sum.bottom * value.bottom),
