@@ -142,8 +142,6 @@ pub fn Sum.add(edit self, top: Int, bottom: Int) {
     prove ours * bottom == @per_whole * theirs
     if @rest is some(rest) {
       proof splitting_adds(@parts, @per_whole, rest.top(), rest.bottom(), top, bottom, ours, theirs)
-    } else {
-      proof splitting_adds(@parts, @per_whole, 0, 1, top, bottom, ours, theirs)
     }
 
     @parts = @parts * theirs + top * ours

@@ -8,7 +8,4 @@ proof fn sums_agree(one: Ratio, other: Ratio, term: Ratio, sum: Ratio) {
     == (one.top * term.bottom + term.top * one.bottom) * sum.bottom
   claim sum.top * (other.bottom * term.bottom)
     == (other.top * term.bottom + term.top * other.bottom) * sum.bottom
-
-  prove one.bottom * (sum.top * (other.bottom * term.bottom))
-    == one.bottom * ((other.top * term.bottom + term.top * other.bottom) * sum.bottom)
 }

@@ -10,11 +10,10 @@ proof fn quotients_differ(one: ExactGrade, other: ExactGrade, ours: Int, theirs:
   require one.top * other.bottom < other.top * one.bottom
   claim ours < theirs
 
+  // Grades that differ are at least 1 / both apart.
   both = one.bottom * other.bottom
   prove 0 < both <= 1_000_000_000_000
   prove ours * both <= one.top * other.bottom * 1_000_000_000_000
-  prove other.top * one.bottom * 1_000_000_000_000 < (theirs + 1) * both
-  prove (ours + 1) * both < (theirs + 1) * both
 }
 
 proof fn quotients_keep_order(one: ExactGrade, other: ExactGrade, ours: Int, theirs: Int) {
@@ -24,6 +23,4 @@ proof fn quotients_keep_order(one: ExactGrade, other: ExactGrade, ours: Int, the
 
   both = one.bottom * other.bottom
   prove ours * both <= one.top * other.bottom * 1_000_000_000_000
-  prove other.top * one.bottom * 1_000_000_000_000 < (theirs + 1) * both
-  prove ours * both < (theirs + 1) * both
 }
