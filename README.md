@@ -16,7 +16,7 @@ It prints each student's grade, or what they still lack:
       ...
 
 Under a graduate's line, each area that has options is named with the one that it took. This example
-has options, a minimum and maximums:
+has options, a minimum, maximums and a mark from abroad:
 
     tmp/degrees examples/ds-students.csv examples/ds-results.csv examples/ds-2025.json
 
@@ -62,6 +62,9 @@ only tries its most promising choices, and then only swaps. The student still gr
 an option might give a better grade. That takes a student with the credits for hundreds of choices
 that come close to each other, and about ten seconds.
 
+Unrounded grades from many different scales take further steps, since their fractions get long. A
+student with hundreds of modules, each on a scale of its own, may be undecided.
+
 ## Students and results
 Both are CSV in UTF-8, with commas or semicolons. Dates are `2026-03-31` or `31.03.2026`.
 
@@ -71,7 +74,8 @@ Both are CSV in UTF-8, with commas or semicolons. Dates are `2026-03-31` or `31.
 - **Results** have `student`, `module`, `grade` and `date`, and may have `topic_de` and `topic_en`,
   as for a thesis. A grade is from 1.0 to 5.0, with a point or a comma, and passes up to 4.0. It can
   also be `failed` (`nicht bestanden`), `passed` (`bestanden`) for an ungraded module, or
-  `recognized` (`anerkannt`) for any module that's credited without a grade.
+  `recognized` (`anerkannt`) for any module that's credited without a grade. The optional column
+  `scale` is for [marks from abroad](#marks-from-abroad).
 
 ## Regulations
 Each version is one JSON file. Start from [msc-2019.json](examples/msc-2019.json),
@@ -86,6 +90,7 @@ is written as `{ "de": …, "en": … }`.
 | `modules` | By id, each module's `title` and `credits`, and `"graded": false` if it has no grades |
 | `areas` | The parts of the degree, as below |
 | `maximums` | Each has a `title`, `modules`, and either `credits` or `count`. Over all areas, the listed modules that are placed may not exceed that. A module is taken at its full credits, even if it's cut. Maximums may overlap. |
+| `scales` | The scales of marks from abroad, as below |
 | `weighting` | `areas`: an area's grade weighs its `weight`. `credits`: it weighs that times the graded credits that count in it. |
 | `rounding` | For the final grade: `places` (1 to 3), and a `method` of `cut`, `half_up` or `half_down` |
 | `ratings` | From best to worst, a `name` for the final grades `up_to` a limit |
@@ -109,6 +114,35 @@ earliest degree date, and then the options that are listed first, area by area. 
 transcripts name them. The calculation sheet also shows how much of each minimum and maximum is
 reached, and where a minimum changed a cut.
 
+## Marks from abroad
+The regulations list the scales that they accept:
+
+    "scales": [
+      { "id": "ch", "title": { "de": "Schweiz", "en": "Switzerland" }, "best": 6, "pass": 4 },
+      { "id": "it", "title": { "de": "Italien", "en": "Italy" }, "best": 30, "pass": 18,
+        "rounding": { "method": "cut", "places": 1 } }
+    ]
+
+`best` is the best mark, and `pass` the one that just passes. Marks go from 0 to 1,000, with up to
+three decimals, and a scale can run either way, as from 6 down to 4 or from 1 up to 3.
+
+If a result's `scale` has one of these ids, its `grade` holds the foreign mark, with a point or a
+comma. The German grade comes from the modified Bavarian formula:
+
+    1 + 3 × (best − mark) ÷ (best − pass)
+
+So `pass` gives 4.0, and any worse mark is a failed attempt. The grade is cut or rounded by the scale's
+`rounding`. Without one it counts exactly, and is printed with up to four decimals, and "…" if it has
+more. It then counts like any other grade, also between two passes of a module. `failed`, `passed` and
+`recognized` mean the same beside a scale.
+
+In [ds-results.csv](examples/ds-results.csv), Lena Hartmann has an Italian 27. Her transcript lists
+`Business Administration (BWL) [Italy: 27]` with the grade 1.7, and her calculation sheet has
+`1 + 3 × (30 − 27) ÷ (30 − 18) = 1.75; cut to 1 decimal: 1.7`.
+
+An unknown scale, an id that's given twice, `best` equal to `pass`, a mark better than `best`, and a
+passing mark for a module without grades are wrong input.
+
 ## What's proved, and what's tested
 The proofs start from the regulations and a student's attempts as they were read, and end at the
 numbers and names that are handed to the papers. They cover every input, but don't say that a run
@@ -118,6 +152,10 @@ Proved:
 - **The right passes are used.** Each module that was passed is there once, with one of the student's
   own attempts, and it's the one that `repeated_pass` chooses. A failed attempt never counts, and no
   attempt is lost. ([candidate.stet](src/candidate.stet))
+- **A mark that failed abroad is never among the passes,** so it earns no credits. Any other mark has
+  the formula's grade, which is exact unless its scale rounds it. Grades are compared by their exact
+  values. Finding a row's mark and scale is only tested. ([scales.stet](src/scales.stet),
+  [students.stet](src/students.stet))
 - **No module counts twice,** in one area or in two, or with more than its credits.
 - **The right credits count.** No placed module is left out. Credits are only cut under `cut`, only
   from electives, from the worst grade first, and only down to what the area requires. The cut passes
@@ -173,6 +211,9 @@ Only tested:
   script reads back the papers of a generated cohort of 240. It works out the grades, the counted
   credits, the rating and the degree's date again, compares them in both languages, and tries each
   swap. The wording, and the calculation sheet's sums and list of swaps, are tested on examples.
+- That the papers show each mark and its conversion. A script works out the grades of 300 students with
+  marks on 30 scales again, and reads back their transcripts and sheets. It also checks that scales
+  which no result names change no paper.
 - That the folder appears whole or not at all, through kills, power cuts and two runs at once. A run
   that's killed can leave unfinished papers beside it, in the hidden folder `.partial-tree-of-NAME`,
   until the next run with the same `--out`.
