@@ -146,7 +146,8 @@ passing mark for a module without grades are wrong input.
 ## What's proved, and what's tested
 The proofs start from the regulations and a student's attempts as they were read, and end at the
 numbers and names that are handed to the papers. They cover every input, but don't say that a run
-finishes, or that it never stops at one of its own checks.
+finishes, that it never stops at one of its own checks, or that a student isn't left undecided. Nor do
+they say that the placement and the options are the best of all.
 
 Proved:
 - **The right passes are used.** Each module that was passed is there once, with one of the student's
@@ -167,16 +168,17 @@ Proved:
   modules trading places, or one moving alone. It keeps the options, and every minimum and maximum.
   Where later passes are only listed as additional, this is checked on every call, by a check that's
   proved. ([swaps.stet](src/swaps.stet))
-- **A degree that was found for one day is only replaced by one with a better grade,** as a run goes
-  through a student's days. That this agrees with an earlier run is only tested.
+- **Further modules only change a degree if they improve its grade.** This is proved for each step from
+  one of a student's days to the next. That the papers get the degree from those steps, that it's the
+  earliest with its grade, and that it agrees with an earlier run, are only tested.
 - **The rating** is the one with the lowest limit that the rounded final grade is within, and **the
   degree's date** is that of the last result with credits that count.
   ([graduation.stet](src/graduation.stet))
 - **A graduate** has every compulsory module in full, and each area's and each minimum's credits
-  count. An area that has only options counts no elective but those of the one it took. A final grade
-  lies between the best and the worst grade that counts, each taken outward to a tenth, and so from 1.0
-  to 4.0. Under regulations that were accepted, it has a rating, and the credits add up to at least
-  the degree's. ([guarantees.stet](src/guarantees.stet))
+  count. Together they're at least the degree's credits. An area with options counts only the electives
+  of the one it took. ([guarantees.stet](src/guarantees.stet))
+- **A final grade** is from 1.0 to 4.0, and has a rating. It stays within the tenths of the grades that
+  count: if those are all from 1.7 to 2.3, so is the final grade. ([guarantees.stet](src/guarantees.stet))
 - **A student who is refused for a missing compulsory module, or for too few credits in a minimum or
   in an area without options,** lacks that very module or those credits, and has no placement that
   meets the requirements, with any options. ([shortfalls.stet](src/shortfalls.stet))
@@ -200,7 +202,7 @@ Only tested:
   and whole degrees with only one grade are drawn so that the answer is known.
 - That the right options win, and that leaving one open is no worse than declaring it. Besides the
   small cases, students with 24 and with 40 modules are decided both ways, and some with 1,056 choices
-  are compared with trying them all.
+  are compared with trying them all. [REVIEWS.md](REVIEWS.md) has students for whom this fails.
 - That later passes improve the grade or change nothing. Small cases are decided again after each day,
   also with little effort to spend, and the cohort again without its last passes.
 - That the limit holds, and leads to no wrong refusal, on drawn degrees with up to 48 areas and on
