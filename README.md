@@ -175,8 +175,9 @@ Proved:
   degree's date** is that of the last result with credits that count.
   ([graduation.stet](src/graduation.stet))
 - **A graduate** has every compulsory module in full, and each area's and each minimum's credits
-  count. Together they're at least the degree's credits. An area with options counts only the electives
-  of the one it took. ([guarantees.stet](src/guarantees.stet))
+  count. So the total is at least the degree's credits. An area with options counts only the electives
+  of the one it took. That regulations can't give it further electives is only tested.
+  ([guarantees.stet](src/guarantees.stet))
 - **A final grade** is from 1.0 to 4.0, and has a rating. It stays within the tenths of the grades that
   count: if those are all from 1.7 to 2.3, so is the final grade. ([guarantees.stet](src/guarantees.stet))
 - **A student who is refused for a missing compulsory module, or for too few credits in a minimum or
