@@ -29,6 +29,17 @@ test ! -e papers/4100303/certificate-de.html
 expect_exit 3 students.csv results.csv msc-*.json --out papers --date 2026-10-15
 expect_text err 'already there'
 
+# The office's shared folder is refused even though it's empty. A new folder inside it has its group.
+mkdir shared
+chgrp "$(id -G | tr ' ' '\n' | tail -n 1)" shared
+chmod 2770 shared
+before=$(stat -c '%i %a %u %g %y %z' shared)
+expect_exit 3 students.csv results.csv msc-*.json --out shared --date 2026-10-15
+expect_text err 'shared/2026-10-15'
+test "$(stat -c '%i %a %u %g %y %z' shared)" = "$before"
+expect_exit 1 students.csv results.csv msc-*.json --out shared/2026-10-15 --date 2026-10-15
+test "$(stat -c %g shared/2026-10-15/4100101/calculation.html)" = "$(stat -c %g shared)"
+
 expect_exit 1 ds-students.csv ds-results.csv ds-2025.json --date 2026-10-15
 expect_text out '  Minor: Physics'
 expect_text out '  No placement meets: One database module.'
