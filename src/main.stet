@@ -14,7 +14,7 @@ import ./papers/folder { Case }
 import ./regulations { Invalid, Regulations }
 import ./students { Students }
 
-// The only way that the program writes is by making a folder, which never replaces one with files.
+// The only way that the program writes is by making a folder, which never replaces one that's there.
 claim never uses files except [
   io.read,
   system.time_zone,
@@ -23,7 +23,9 @@ claim never uses files except [
   file_trees.TreeWriter.add_file,
 ]
 
-claim before file_trees.save_tree_with(_, options, _) { not options.replace_target }
+claim before file_trees.save_tree_with(_, options, _) {
+  not options.replace_target and not options.allow_empty_target
+}
 
 // Places each student's modules, calculates their grades, and writes their graduation papers.
 // Exits with 0 if all graduate, 1 if some don't, 2 for wrong input, 3 if saving or printing
