@@ -15,7 +15,8 @@
    that's converted from a mark.
 5. No single permitted swap of modules would give the student a better final grade.
 6. A student's papers agree with each other, in both languages.
-7. Papers that were written earlier are never overwritten, or mixed with new ones.
+7. Papers that were written earlier are never overwritten, or mixed with new ones. A folder that's
+   already there is left exactly as it was.
 8. Passing a further module later never worsens a graduate's final grade, and moves the degree's date
    only if it improves that grade.
 9. Leaving an option open never gives a worse grade than declaring it, unless the limit on effort is
@@ -79,7 +80,8 @@
   the regulations are errors.
 - Text that has only invisible characters counts as blank, and those around a column's name are
   ignored.
-- `--out` can't be `.` or a link, even to an empty folder, and the folder above it has to exist.
+- `--out` can't be a link, and the folder above it has to exist. If it's a folder that's already there,
+  the message suggests one inside it that's named after the date of issue.
 - The regulations can't describe areas within areas, a most for an area's credits, or dropping the
   worst grades of the whole degree.
 - On the calculation sheet, a minimum has reached the credits that count after the cut. A refused

@@ -38,7 +38,7 @@ improve the printed final grade. Otherwise they're listed as additional, and the
 
 | Option | Meaning |
 |-|-|
-| `--out FOLDER` | Where the papers go. It has to be new or empty. Without it, nothing is written. |
+| `--out FOLDER` | Where the papers go. It has to be new, so for a shared folder, name a new one inside it. Without it, nothing is written. |
 | `--date 2026-10-15` | The date of issue, which is otherwise today |
 | `--student ID` | Only this student. It can be repeated. |
 | `--sheet-language en` | Calculation sheets in English, and not in German |
@@ -183,7 +183,7 @@ Proved:
 - **A student who is refused for a missing compulsory module, or for too few credits in a minimum or
   in an area without options,** lacks that very module or those credits, and has no placement that
   meets the requirements, with any options. ([shortfalls.stet](src/shortfalls.stet))
-- **The program writes only by making one folder,** and never asks to replace one that has files.
+- **The program writes only by making one folder,** and never asks to replace one, even if it's empty.
 - **A run that can't write to standard output fails.** What it prints there, and its exit code, are
   only tested. ([main.stet](src/main.stet))
 

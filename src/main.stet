@@ -14,9 +14,11 @@ import ./papers/folder { Case }
 import ./regulations { Invalid, Regulations }
 import ./students { Students }
 
-// The only way that the program writes is by making a folder, which never replaces one that's there.
+// The only way that the program writes is by making a folder, which never replaces one that's
+// there.
 claim never uses files except [
   io.read,
+  io.stat,
   system.time_zone,
   file_trees.save_tree_with,
   file_trees.TreeWriter.add_folder,
@@ -112,14 +114,23 @@ fn check_dates(all: Students, issued: time.Date) {
 
 fn save(out: cli.File, cases: [Case], issued: time.Date, sheet_language: Language) {
   folder.save(out.path(), cases, issued, sheet_language) catch e {
-    message = if e.code == "exists" {
-      "{out.text()} is already there, and papers only go into a new or empty folder"
+    is_there = "{out.text()} is already there, and papers only go into a new folder"
+
+    // A folder such as "." is invalid, and one in a folder that isn't ours is denied.
+    message = if e.code is "exists" | "invalid" | "denied" and is_folder(out) {
+      "{is_there}. Name one inside it, such as {out.text().trim_suffix("/")}/{issued}"
+    } else if e.code == "exists" {
+      is_there
     } else {
       "couldn't save {out.text()}: {e}"
     }
 
     fail Failure { exit_code: 3, messages: [message] }
   }
+}
+
+fn is_folder(file: cli.File) -> Bool {
+  (io.stat(file.path()) catch _ { none })?.kind == :folder
 }
 
 fn summary(case: Case) -> List<Text> {

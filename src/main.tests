@@ -109,7 +109,8 @@ test "earlier papers are left alone" with scenarios {
     write_file("students.csv", students_csv.replace("Müller", "Meier"))
     expect run_command("{inputs} --out out") == CommandResult {
       exit_code: 3,
-      stderr: "degrees: out is already there, and papers only go into a new or empty folder\n",
+      stderr: "degrees: out is already there, and papers only go into a new folder. "
+        + "Name one inside it, such as out/2026-10-15\n",
     }
 
     expect paper("4100101/certificate-de") == before and papers_of("4100202").is_empty()

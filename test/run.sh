@@ -37,6 +37,8 @@ before=$(stat -c '%i %a %u %g %y %z' shared)
 expect_exit 3 students.csv results.csv msc-*.json --out shared --date 2026-10-15
 expect_text err 'shared/2026-10-15'
 test "$(stat -c '%i %a %u %g %y %z' shared)" = "$before"
+expect_exit 3 students.csv results.csv msc-*.json --out . --date 2026-10-15
+expect_text err 'such as ./2026-10-15'
 expect_exit 1 students.csv results.csv msc-*.json --out shared/2026-10-15 --date 2026-10-15
 test "$(stat -c %g shared/2026-10-15/4100101/calculation.html)" = "$(stat -c %g shared)"
 

@@ -1,7 +1,7 @@
 // Saves all of a run's papers in one new folder, which appears whole or not at all.
 //
-// It never writes into a folder that has files, since an earlier certificate could then be lost, or
-// be left beside a newer sheet that refuses it.
+// It never uses a folder that's already there. An earlier certificate could then be lost, or be
+// left beside a newer sheet that refuses it, and even an empty folder would lose its group.
 import file_trees
 import markup
 import system
@@ -44,7 +44,6 @@ pub fn save(folder: Path, cases: [Case], issued: time.Date, sheet_language: Lang
     max_total_bytes: Size.largest(),
     max_entries: Size.largest(),
     mode: 0o666,
-    allow_empty_target: true,
   }
 
   file_trees.save_tree_with(folder, options, tree => {
