@@ -613,6 +613,69 @@ test "an unknown scale, too good a mark and a flat scale are wrong input" with s
   })
 }
 
+// The minor is Physics with P or Economics with W, and marks may be Swiss. `more` continues the
+// students' heading, and each of `people` is an id with the cells for it.
+fn run_columns(more: Str, people: [Str], results: [Str]) -> CommandResult {
+  options = [
+    titled("Physics", `"id": "physics", "electives": ["P"]`),
+    titled("Economics", `"id": "economics", "electives": ["W"]`),
+  ]
+  write_rules(18, [area_with_options("Minor", 6, options)], "P 6, W 6")
+  written = read_file("new.json") else panic("it was just written")
+  write_file("new.json", written.replace(`"maximums": []`, "\"scales\": [{scale("ch", 6, 4)}]"))
+  rows = people.map(row => "Ada,1999-05-04,Kassel,msc-2024,{row}\n")
+  write_file("students.csv", "name,birth_date,birth_place,regulations,id{more}\n{rows.join("")}")
+  write_file("results.csv", results.join("\n"))
+  run_command("{inputs} --out out")
+}
+
+const for_notes = `A column whose name starts with "#" is for notes, and is ignored.`
+
+test "a misspelt or nameless column is wrong input" with scenarios {
+  with_tool(() => {
+    swiss: List<Str> = ["406;W;3,5;10.02.2025;ch", "406;MA;1,3;31.03.2026;"]
+    expect run_columns("", ["406"], ["student;module;grade;date;skala"] + swiss)
+      == refusal("results.csv: the column \"skala\" is unknown. {for_notes}")
+    expect run_columns("", ["406"], ["student;module;grade;date;"] + swiss)
+      == refusal("results.csv: line 2: column 5 has no name, but isn't blank. {for_notes}")
+    expect run_columns(
+      ",optionen",
+      ["407,physics"],
+      [
+        "student,module,grade,date",
+        "407,P,2.7,2025-02-10",
+        "407,W,1.0,2025-02-12",
+        "407,MA,1.3,2026-03-31",
+      ],
+    ) == refusal("students.csv: the column \"optionen\" is unknown. {for_notes}")
+    expect papers_of("406").is_empty() and papers_of("407").is_empty()
+  })
+}
+
+test "notes and blank columns are ignored, and a known name may have capitals" with scenarios {
+  with_tool(() => {
+    result = run_columns(
+      ",Options,#semester",
+      ["409,physics,5", "410,,4"],
+      [
+        "student;module;grade;date;#examiner;Scale;;",
+        "409;P;2,7;10.02.2025;PH-1;;;",
+        "409;W;1,0;12.02.2025;WI-2;;;",
+        "409;MA;1,3;31.03.2026;IN-3;;;",
+        "410;W;5,5;10.02.2025;;ch;;",
+        "410;MA;1,3;31.03.2026;IN-3;;;",
+      ],
+    )
+    expect result.exit_code == 0 and result.stderr == ""
+    expect result.stdout.lines() == [
+      "409 Ada: graduates with 1.76 (good)",
+      "  Minor: Physics",
+      "410 Ada: graduates with 1.45 (very good)",
+      "  Minor: Economics",
+    ]
+  })
+}
+
 test "whatever fails, all of the papers are there or none" with scenarios {
   set_time_limit(120s)
   with_tool(() => check_all_or_nothing("{inputs} --student 4100101 --out out"))
