@@ -103,6 +103,50 @@ test "a no-break space after a column's name doesn't hide the column" {
   expect students.values()[0].attempts[0].topic == Words { de: "Bäume", en: "Trees" }
 }
 
+// Reads Ada and her thesis, with a further column in one of the two files.
+fn with_column(in_results: Bool, name: Str, cell: Str) -> Students {
+  var rules = regulations.read(regulations_json)
+  rules.scales = [Scale { ..scale(1, 7), id: "x" }]
+  rules.areas[0].options = with_options(6, "x: A").options
+  heading = ",\"{name.replace("\"", "\"\"")}\""
+  list = if in_results { header + ada } else { "{header.trim()}{heading}\n{ada.trim()},{cell}" }
+  var students = read(list, Map.of_pairs([("msc-2019", Frozen.of(rules))]))
+  (more, value) = if in_results { (heading, ",{cell}") } else { ("", "") }
+  add_results("student,module,grade,date{more}\na1,MA,2,1.3.2026{value}", edit students)
+  students
+}
+
+table Stem | text: Str {
+  nothing  | ""
+  options  | "options"
+  scale    | "Scale"
+  topic_de | "topic_de"
+  topic_en | "TOPIC_EN"
+  grade    | "grade"
+  note     | "#"
+}
+
+fn expect_heeded_or_refused(in_results: Bool, name: Str) {
+  is_note = name.chars.filter(char => not language.is_invisible(char)).first() == '#'
+  filled = with_column(in_results, name, "x") catch _ {
+    expect not is_note
+    return
+  }
+
+  expect (filled == with_column(in_results, name, "")) == is_note
+}
+
+test "a column that holds anything is heeded or refused, unless it's for notes" (
+  in_results: Bool,
+  front: Text,
+  stem: Stem,
+  back: Text,
+) {
+  for name in [stem.text, front + stem.text, stem.text + back] {
+    expect_heeded_or_refused(in_results, name)
+  }
+}
+
 fn declared(cell: Str) -> List<Text> {
   rules = samples.rules([with_options(6, "a: A, b: A, c: A"), with_options(6, "c: A, d: A")], [])
   list = "id,name,birth_date,birth_place,regulations,options\na1,Ada,2001-02-03,Ulm,sample,{cell}"
