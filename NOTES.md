@@ -23,6 +23,7 @@
    reached.
 10. A mark that failed abroad never earns credits here, even if its grade would be rounded to 4.0.
 11. Results without a scale give the same papers, whatever scales the regulations list.
+12. No column that holds anything is ignored, unless its name starts with `#`.
 
 ## Other rules
 - For rule 9, the limit is reached when searches stop being thorough, with about a third of the steps
@@ -76,8 +77,8 @@
 - Any wrong row stops the whole run, even if `--student` names someone else. A result from before its
   student's birth is a wrong row, even if it's a failed attempt. A chosen student's birth or result
   from after the date of issue stops the run too. Equal dates are accepted.
-- Unknown CSV columns are ignored, though no two columns may have the same name. Unknown fields in
-  the regulations are errors.
+- An unknown CSV column is wrong input even if it's blank. No two columns may have the same name,
+  except for notes. A row that holds only notes is blank. Unknown fields in the regulations are errors.
 - Text that has only invisible characters counts as blank, and those around a column's name are
   ignored.
 - `--out` can't be a link, and the folder above it has to exist. If it's a folder that's already there,

@@ -77,6 +77,10 @@ Both are CSV in UTF-8, with commas or semicolons. Dates are `2026-03-31` or `31.
   `recognized` (`anerkannt`) for any module that's credited without a grade. The optional column
   `scale` is for [marks from abroad](#marks-from-abroad).
 
+A column's name may have capitals. A column whose name starts with `#`, such as `#examiner`, is for
+the office's notes, and is ignored. So is one without a name, if all its cells are blank. Any other
+column is wrong input, since it may be a misspelt one.
+
 ## Regulations
 Each version is one JSON file. Start from [msc-2019.json](examples/msc-2019.json),
 [msc-2024.json](examples/msc-2024.json) or [ds-2025.json](examples/ds-2025.json). Whatever is printed

@@ -1,7 +1,11 @@
 // Returns the cells of the column "name", or else the problems.
 fn names(source: [u8]) -> List<Text> {
   var found = List<Text>()
-  each_row(source, ["id", "name"], row => found.push(row.text("name"))) catch e {
+  each_row(
+    source,
+    Columns { required: ["id", "name"] },
+    row => found.push(row.text("name")),
+  ) catch e {
     return e.problems
   }
 
@@ -9,9 +13,18 @@ fn names(source: [u8]) -> List<Text> {
 }
 
 expect names("id,name\n1,\"Öz, Ada\"\n") == ["Öz, Ada"]
-expect names("\u{feff}ID; Name ;more\r\n1; Öz, Ada ;x\r\n;;\r\n") == ["Öz, Ada"]
+expect names("\u{feff}ID; Name ;#more\r\n1; Öz, Ada ;x\r\n;;\r\n") == ["Öz, Ada"]
 expect names("id,name\n1,\n2,Bo\n3,\n") == ["line 2: name is empty", "line 4: name is empty"]
-expect names("id,nom\n") == [`there is no column "name"`]
+
+expect names("id,Nom\n")
+  == [`there is no column "name"`, "the column \"Nom\" is unknown. {for_notes}"]
+
+expect names("id,name,Name\n1,Ada,Bo\n") == ["two columns have the same name, on line 1"]
+expect names("#,id,name,#, , \nx,1,Ada,y,,\nz,,,,,\n") == ["Ada"]
+
+expect names("id,,name\n1,,Ada\n2,x,Bo\n3,y,Cy\n,,\n")
+  == ["line 3: column 2 has no name, but isn't blank. {for_notes}"]
+
 expect names("") == [`there is no column "id"`, `there is no column "name"`]
 expect names("id,name\n1,Ada,Öz\n")[0].contains("line 2")
 expect names([0xd6, 'z']) == ["it isn't UTF-8, so save it as CSV UTF-8"]

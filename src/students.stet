@@ -8,7 +8,7 @@ import ./language { Phrase, Words }
 import ./options { Menu }
 import ./regulations { Module, Regulations }
 import ./scales { Mark }
-import ./sheets { BadRow, Row }
+import ./sheets { BadRow, Columns, Row }
 
 // An id names the student's folder.
 pub type StudentId = Text where is_id(it)
@@ -47,7 +47,12 @@ pub type Students = Map<Text, Student>
 
 pub fn read(source: [u8], versions: Map<Text, Frozen<Regulations>>) -> Students {
   var students = Students(), folders = Set<Text>()
-  sheets.each_row(source, ["id", "name", "birth_date", "birth_place", "regulations"], row => {
+  columns = Columns {
+    required: ["id", "name", "birth_date", "birth_place", "regulations"],
+    optional: ["options"],
+  }
+
+  sheets.each_row(source, columns, row => {
     id = StudentId.of(row.text("id"))
       else fail BadRow { reason: "an id may only have ASCII letters, digits, - and _" }
 
@@ -88,7 +93,12 @@ fn read_options(row: Row, regulations: Regulations) -> Set<Text> {
 }
 
 pub fn add_results(source: [u8], edit students: Students) {
-  sheets.each_row(source, ["student", "module", "grade", "date"], row => {
+  columns = Columns {
+    required: ["student", "module", "grade", "date"],
+    optional: ["topic_de", "topic_en", "scale"],
+  }
+
+  sheets.each_row(source, columns, row => {
     id = row.text("student")
     edit student = students.get(id) else fail BadRow { reason: "there is no student \"{id}\"" }
     attempt = read_attempt(row, student.regulations)
