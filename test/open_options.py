@@ -1,0 +1,72 @@
+#!/usr/bin/env python3
+"""Runs the built program, $PROGRAM, on students who leave their options open and have either no
+credits to spare or many. They pass one module a day."""
+import datetime
+import json
+import os
+import random
+import subprocess
+
+SECONDS = 60  # Far more than any one student may take, even on a slow machine.
+
+
+def words(text):
+    return {"de": text, "en": text}
+
+
+def option(name, electives):
+    return {"id": name, "title": words(name), "electives": electives}
+
+
+def degree(areas, credits, places):
+    return {name: words(name) for name in ["title", "university", "city", "programme", "degree"]} | {
+        "id": "po", "signatories": [], "credits": sum(area["credits"] for area in areas), "weighting": "credits",
+        "rounding": {"method": "cut", "places": places},
+        "ratings": [{"up_to": 1.5, "name": words("very good")}, {"up_to": 4, "name": words("good")}],
+        "areas": [area | {"title": words(f"Area {n}")} for n, area in enumerate(areas, 1)],
+        "modules": {module: {"title": words(module), "credits": size} for module, size in credits.items()},
+    }
+
+
+def run(rules, grades, declared="", more=()):
+    """The modules are passed in the order of `grades`. Returns the exit code and the lines."""
+    with open("po.json", "w") as file:
+        json.dump(rules, file)
+    with open("students.csv", "w") as file:
+        file.write(f"id,name,birth_date,birth_place,regulations,options\n1,Ada,1999-05-04,Kassel,po,{declared}\n")
+    with open("results.csv", "w") as file:
+        file.write("student,module,grade,date\n")
+        for n, (module, grade) in enumerate(grades.items()):
+            file.write(f"1,{module},{grade},{datetime.date(2020, 1, 1) + datetime.timedelta(n)}\n")
+    command = [os.environ["PROGRAM"], "students.csv", "results.csv", "po.json", "--date", "2026-12-01", *more]
+    done = subprocess.run(command, capture_output=True, text=True, timeout=SECONDS)
+    assert done.stderr == "", done.stderr
+    return done.returncode, done.stdout.splitlines()
+
+
+RING = [f"M{n}" for n in range(1, 32)]
+
+
+def stretch(first, count):
+    """Lists the modules from this number on. M1 follows M31."""
+    return [RING[(first - 1 + n) % 31] for n in range(count)]
+
+
+def tight_degree(credits, stretches):
+    """Has 180 credits, two specializations of twelve and one minor of eight, which overlap widely."""
+    specializations = [option(f"s{k}", stretch(2 * k - 1, 15)) for k in range(1, 13)]
+    minors = [option(f"m{k}", stretch(4 * k - 3, 12)) for k in range(1, 9)]
+    areas = [{"credits": 30, "options": specializations}] * 2 + [{"credits": 24, "options": minors}]
+    areas += [{"credits": need, "electives": own} for need, own in zip([36, 30, 18], stretches)]
+    areas += [{"credits": 12, "takes_any_module": True}]
+    return degree([area | {"surplus": "cut"} for area in areas], dict(zip(RING, credits)), places=1)
+
+
+def the_first_options_that_work_are_found():
+    credits = [9, 6, 5, 6, 5, 3, 9, 5, 9, 5, 3, 6, 6, 6, 9, 6, 6, 3, 9, 9, 5, 3, 6, 6, 5, 3, 6, 6, 3, 6, 6]
+    rules = tight_degree(credits, [stretch(27, 13), stretch(14, 11), stretch(18, 15)])
+    answer = run(rules, dict.fromkeys(RING, "2.0"))
+    assert answer == (0, ["1 Ada: graduates with 2.0 (good)", "  Area 1: s1", "  Area 2: s4", "  Area 3: m7"]), answer
+
+
+the_first_options_that_work_are_found()
