@@ -69,4 +69,19 @@ def the_first_options_that_work_are_found():
     assert answer == (0, ["1 Ada: graduates with 2.0 (good)", "  Area 1: s1", "  Area 2: s4", "  Area 3: m7"]), answer
 
 
+def nobody_with_exactly_the_credits_is_undecided():
+    codes = []
+    for seed in range(80):
+        rng, credits = random.Random(seed), []
+        sizes = rng.choice([[3, 5, 6, 6, 6, 9], [3, 5, 5, 6, 6, 9], [3, 4, 5, 6, 6, 8, 9]])
+        while sum(credits) != 180:
+            credits = rng.choices(sizes, k=31)
+        rules = tight_degree(credits, [stretch(rng.randint(1, 31), rng.randint(11, 15)) for _ in range(3)])
+        code, lines = run(rules, dict.fromkeys(RING, "2.0"))
+        assert (code, len(lines)) in [(0, 4), (1, 2)], (seed, lines)
+        codes.append(code)
+    assert codes.count(0) >= 60, codes
+
+
+nobody_with_exactly_the_credits_is_undecided()
 the_first_options_that_work_are_found()
