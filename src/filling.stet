@@ -11,6 +11,9 @@ import ./supply { Elective, Part, Supply }
 
 const usual_patience = 200
 
+// How to look for a way. Where the modules go only matters if they're going to stay there.
+data Plan { patience: Size = usual_patience, cap: Cap? = none, is_any_way_enough: Bool = false }
+
 // The most credits that may still go to one need, which is an area's or a minimum's.
 data Cap { need: Size, room: Int }
 
@@ -29,7 +32,7 @@ pub fn fill(
   edit effort: Effort,
   patience: Size = usual_patience,
 ) -> Placement? {
-  fill_around(candidate, compulsory_only(candidate), places, patience, none, edit effort)
+  fill_around(candidate, compulsory_only(candidate), places, Plan { patience }, edit effort)
 }
 
 pub fn fill_all(candidate: Candidate, edit effort: Effort) -> Placement? {
@@ -38,7 +41,12 @@ pub fn fill_all(candidate: Candidate, edit effort: Effort) -> Placement? {
 
 // Says that a small part of one search's effort shows that there is no way.
 pub fn is_quickly_refuted(candidate: Candidate, edit effort: Effort) -> Bool {
-  effort.for_one_search((edit share) => (fill_all(candidate, edit share) is none) catch _ { false })
+  (start, plan) = (compulsory_only(candidate), Plan { is_any_way_enough: true })
+  effort.for_one_search((edit share) => {
+    (fill_around(candidate, start, all_places(candidate), plan, edit share) is none) catch _ {
+      false
+    }
+  })
 }
 
 // Fills every area so that some grade counts toward the final grade. `fill_all` only misses that if
@@ -55,8 +63,7 @@ pub fn fill_all_with_a_grade(candidate: Candidate, edit effort: Effort) -> Place
       var start = copy compulsory
       start[module] = place
       for cap in ways_to_count(candidate, compulsory, place, attempt.module) {
-        filled =
-          fill_around(candidate, start, all_places(candidate), usual_patience, cap, edit effort)
+        filled = fill_around(candidate, start, all_places(candidate), Plan { cap }, edit effort)
         if filled is not none { return filled }
       }
     }
@@ -108,8 +115,7 @@ fn fill_around(
   candidate: Candidate,
   start: Placement,
   places: [Size],
-  patience: Size,
-  cap: Cap?,
+  plan: Plan,
   edit effort: Effort,
 ) -> Placement? {
   areas = candidate.regulations.areas
@@ -145,15 +151,35 @@ fn fill_around(
     electives.push(Elective { module, credits: attempt.credits.units, places: open, parts, loads })
   }
 
-  // Giving the best grades to the heaviest areas first leads to a better final grade. But where
-  // credits are tight, placing the largest modules first is far quicker, so that has the last word.
   by_size = electives.sorted_by(one => (-one.credits, one.places.size))
+  cap = plan.cap
   filled = try effort.for_one_search((edit share) => {
-    search(electives, needs, cap, rooms, start, patience, edit share)
-      else search(by_size, needs, cap, rooms, start, none, edit share)
+    // Giving the best grades to the heaviest areas first leads to a better final grade.
+    by_grade = search(electives, needs, cap, rooms, start, plan.patience, edit share)
+    if by_grade is not none { return by_grade }
+
+    // Where credits are tight, other orders are far quicker, but neither of these always is.
+    quick = share.for_one_search((edit part) => {
+      search(odd_sizes_first(by_size), needs, cap, rooms, start, none, edit part)
+    }) catch _ {
+      return search(by_size, needs, cap, rooms, start, none, edit share)
+    }
+
+    // The way by size is preferred, since another can change the grade on papers issued again.
+    if quick is none or plan.is_any_way_enough { return quick }
+    search(by_size, needs, cap, rooms, start, none, edit share) catch _ { quick }
   })
 
   without_spare_modules(candidate, filled)
+}
+
+// Among modules of 6 credits, this puts those of 5 first, and then those of 3 and 9. What's left
+// after them only adds up to multiples of 3, and then of 6, so a dead end shows early.
+fn odd_sizes_first(electives: [Elective]) -> List<Elective> {
+  var counts = Map<Int, Int>()
+  for elective in electives { counts.increment(elective.credits) }
+  usual = counts.entry_list().max_by(entry => entry.value)?.key else return []
+  electives.sorted_by(elective => elective.credits.gcd(usual))
 }
 
 fn search(
