@@ -29,6 +29,15 @@ test "an option wins even if only its fourteenth decimal gives a better printed 
     == ("b", 1.5, 2)
 }
 
+test "so does one whose gain is as small because of its area's weight" {
+  areas = [
+    Area { ..with_options(30, "a: A, b: B C"), weight: 0.001 },
+    area(30, "T", weight: 10_000),
+  ]
+  later = [on(2, graded("B", 29.9, 1.6)), on(2, graded("C", 0.1, 1.599))]
+  expect chosen(areas, [graded("A", 30, 1.6), graded("T", 30, 1.6)] + later) == ("b", 1.5, 2)
+}
+
 test "any final grade wins over none" {
   minor = [with_options(6, "a: A, b: B, c: C")]
   expect chosen(minor, [ungraded("C", 6), ungraded("B", 6)]) == ("b", none, 1)

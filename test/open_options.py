@@ -83,5 +83,22 @@ def nobody_with_exactly_the_credits_is_undecided():
     assert codes.count(0) >= 60, codes
 
 
+def roomy_degree(letters):
+    """Has 120 credits. Three areas choose among the letters, each of which has seven modules."""
+    offered = [option(letter.lower(), [f"{letter}{n}" for n in range(1, 8)]) for letter in letters]
+    areas = [{"credits": need, "options": offered} for need in [24, 18, 12]]
+    areas += [{"credits": need, "takes_any_module": True} for need in [48, 18]]
+    rule = {"surplus": "extra_modules", "rounding": {"method": "cut", "places": 1}}
+    return degree([area | rule for area in areas], {m: 6 for one in offered for m in one["electives"]}, places=2)
+
+
+def all_of_24_choices_are_settled():
+    listed = """D3 2.0 A6 1.7 D1 1.7 B3 1.0 C7 3.0 A5 1.0 D4 2.3 D2 3.0 B6 3.0 B2 1.3 B1 3.3 B7 1.3 D5 1.7 C6 2.7
+        D7 2.7 B5 1.3 D6 2.3 A1 1.0 C5 1.7 C3 2.3 C2 1.7 A4 1.7 C1 2.3 A7 1.0 B4 1.3 A3 1.3 C4 2.3 A2 2.0""".split()
+    answer = run(roomy_degree("ABCD"), dict(zip(listed[::2], listed[1::2])))
+    assert answer == (0, ["1 Ada: graduates with 1.50 (very good)", "  Area 1: d", "  Area 2: a", "  Area 3: b"]), answer
+
+
+all_of_24_choices_are_settled()
 nobody_with_exactly_the_credits_is_undecided()
 the_first_options_that_work_are_found()
