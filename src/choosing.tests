@@ -1,7 +1,8 @@
 import random
 import ./candidate { Attempt }
-import ./grades { Credits }
-import ./regulations { Area, Regulations, Surplus }
+import ./fraction { Method }
+import ./grades { Credits, Rounding, Weight }
+import ./regulations { Area, Regulations, Surplus, Weighting }
 import ./samples { area, converted, day, graded, ids, maximum, ungraded, with_options }
 
 // Returns the ids that are taken, the grade and the day of the degree.
@@ -65,15 +66,48 @@ fn draw_large_case(seed: u64) -> (Regulations, List<Attempt>) {
   (rules, attempts)
 }
 
+fn rank_of(rules: Regulations, attempts: [Attempt], declared: Str) -> Rank {
+  decision = graduation.decide(Candidate.new(Frozen.of(rules), attempts, ids(declared)))
+  if decision is :graduated(degree) { rank(degree) } else { no_degree }
+}
+
 test "an open choice gets just the best grade of all the declared ones" {
   set_time_limit(120s)
   (rules, attempts) = draw_large_case(u64(each(0..6)))
-  found = ["", "a", "b", "c", "d"].map(declared => {
-    decision = graduation.decide(Candidate.new(Frozen.of(rules), attempts, ids(declared)))
-    if decision is :graduated(degree) { rank(degree) } else { no_degree }
-  })
-
+  found = ["", "a", "b", "c", "d"].map(declared => rank_of(rules, attempts, declared))
   expect found[0] == found[1..].min() and found[0] < no_grade
+}
+
+fn draw<T: Copy>(edit rng: random.Rng, choices: [T]) -> T { choices[rng.below(choices.size)] }
+
+// All grades are at or next to a limit of rounding, and some weigh next to nothing.
+test "it does so however close the choices come to a tie" {
+  set_time_limit(120s)
+  for seed in 0..2000 {
+    var rng = random.new(u64(seed)), attempts = List<Attempt>()
+    method = draw(edit rng, Method.all)
+    tie = if method is :cut { 1600 } else { 1650 }
+    for id in ["A", "B", "T", "U"] {
+      part = draw<Credits>(edit rng, [0.1, 15])
+      for (name, credits) in [("{id}1", part), ("{id}2", 30 - part)] {
+        grade = Grade.units(tie + draw(edit rng, [-1, 0, 0, 0, 1]))
+        attempts.push(on(if id == "B" { 2 } else { 1 }, graded(name, credits, grade)))
+      }
+    }
+
+    var areas = [with_options(30, "a: A1 A2, b: B1 B2"), area(30, "T1 T2"), area(30, "U1 U2")]
+    for edit one in areas {
+      one.weight = draw<Weight>(edit rng, [0.001, 1, 10_000])
+      one.surplus = draw(edit rng, Surplus.all)
+      if rng.below(4) == 0 { one.rounding = Rounding { method, places: 3 } }
+    }
+
+    var rules = samples.rules(areas, attempts)
+    rules.rounding.method = method
+    rules.weighting = draw(edit rng, Weighting.all)
+    found = ["", "a", "b"].map(declared => rank_of(rules, attempts, declared))
+    expect found[0] == found[1..].min()
+  }
 }
 
 test "twelve areas with twelve options each are decided without trying every choice" {

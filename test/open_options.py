@@ -2,12 +2,15 @@
 """Runs the built program, $PROGRAM, on students who leave their options open and have either no
 credits to spare or many. They pass one module a day."""
 import datetime
+import itertools
 import json
 import os
 import random
 import subprocess
 
 SECONDS = 60  # Far more than any one student may take, even on a slow machine.
+GRADES = ["1.0", "1.3", "1.7", "2.0", "2.3", "2.7", "3.0", "3.3"]
+WARNING = "  The limit on effort was reached, so other options may give a better grade."
 
 
 def words(text):
@@ -99,6 +102,20 @@ def all_of_24_choices_are_settled():
     assert answer == (0, ["1 Ada: graduates with 1.50 (very good)", "  Area 1: d", "  Area 2: a", "  Area 3: b"]), answer
 
 
+def an_open_option_costs_nothing_unless_the_output_warns(letters, seed):
+    rules, rng = roomy_degree(letters), random.Random(seed)
+    grades = {module: rng.choice(GRADES) for module in rng.sample(list(rules["modules"]), 7 * len(letters))}
+    _, lines = run(rules, grades)
+    for declared in itertools.combinations(letters.lower(), 3):
+        if WARNING in lines:
+            break
+        code, others = run(rules, grades, " ".join(declared))
+        assert WARNING not in others and (code == 1 or lines[0] <= others[0]), (seed, lines, others)
+    return WARNING in lines
+
+
+assert not any(an_open_option_costs_nothing_unless_the_output_warns("ABCD", seed) for seed in [6, 7])
+assert an_open_option_costs_nothing_unless_the_output_warns("ABCDEF", 0)
 all_of_24_choices_are_settled()
 nobody_with_exactly_the_credits_is_undecided()
 the_first_options_that_work_are_found()
