@@ -32,7 +32,14 @@ type Outlook {
 
   // For the other areas that round: the most that this takes off a grade, and the most they weigh.
   gains: List<(F64, F64)> = [],
+
+  // A common denominator of the shares that areas split their weights into, up to `finest`.
+  shares: Int = 1,
 }
+
+// A mean is taken to twelve decimals, so that floats don't spoil a tie. One that can miss a tie by
+// less than 1 / `finest` is lowered by that much, so that such a miss doesn't pass for a tie.
+const finest = 100_000_000_000
 
 // Returns none if no grade can count.
 pub fn lowest_mean(candidate: Candidate, edit effort: Effort) -> F64? {
@@ -62,15 +69,32 @@ pub fn lowest_mean(candidate: Candidate, edit effort: Effort) -> F64? {
   ungraded = candidate.passed.count(pass => pass.grade() is none)
   outlook.least.share_out(offers, 0, edit effort)
   outlook.most.share_out(offers, ungraded, edit effort)
-  mean =
-    try outlook.lowest(candidate.passed.map(pass => pass.grade().map(estimate) else 0), ungraded)
+  grades = candidate.passed.map(pass => pass.grade().map(estimate) else 0)
+  unrounded = try outlook.lowest(grades, ungraded)
+  (gain, is_whole) = outlook.most_gain(ungraded)
+  shows_any_miss = is_whole and outlook.shows_any_miss(candidate)
+  mean = unrounded - gain - if shows_any_miss { 0 } else { 1 / F64(finest) }
 
-  // Converted grades can miss a tie by less than a float shows, so that mustn't pass for a tie.
-  if candidate.passed.any(pass => pass.has_long_grade()) { mean - 1e-11 } else { mean }
+  // No rounding leads below the tenth of the best grade.
+  best = candidate.passed.get(ungraded)?.grade() else return mean
+  max(mean, F64(10 * best.top / best.bottom) / 10)
 }
 
-// Returns the best printed grade that this mean allows. Floats can miss a tie by a few bits, so
-// it's first taken to twelve decimals.
+// Ties are at halves of a thousandth, and each weight is a multiple of `unit` / `shares`. So a mean
+// of written grades that misses a tie does so by at least 1 / (2000 × the total of such multiples).
+fn Outlook.shows_any_miss(self, candidate: Candidate) -> Bool {
+  if candidate.passed.any(pass => pass.has_long_grade()) { return false }
+  var unit = 0
+  for area in candidate.regulations.areas { unit = unit.gcd(area.weight.units) }
+  heaviest = @weight + @most.weights.sum() + @least.weights.sum()
+  2000 * heaviest * F64(@shares) / F64(unit) < F64(finest)
+}
+
+fn Outlook.split_weight(edit self, tenths: Int) {
+  @shares = Int(min(i128(@shares / @shares.gcd(tenths)) * i128(tenths), finest))
+}
+
+// Returns the best printed grade that this mean allows.
 pub fn printed(mean: F64, rounding: Rounding) -> Grade {
   digits = (max(mean, 1) * 1e12).round().to_int() else panic("a mean is at most 4")
   rounding.apply(Fraction.of(digits, 1_000_000_000_000))
@@ -95,8 +119,10 @@ fn Outlook.add_area(
     if candidate.passed[module].grade() is none { ungraded += offer.amount }
   }
 
+  by_areas = candidate.regulations.weighting is :areas
   if sizes.is_empty() or (room == 0 and area.surplus != :extra_modules) {
     grade = fixed.grade else return
+    if by_areas and grade.rounded is none { @split_weight(grade.credits.units) }
     @points += F64(grade.weight.units) * grade.value().estimate()
     @weight += F64(grade.weight.units)
     return
@@ -104,13 +130,17 @@ fn Outlook.add_area(
 
   // If an area has a weight of its own and only electives, then the mean of more credits is one
   // that a share of each would give too.
-  by_areas = candidate.regulations.weighting is :areas
   fixed_tenths = fixed.grade?.credits.units else 0
   widest = if by_areas and fixed_tenths == 0 { room } else { most_tenths(area, room, sizes) }
 
   // These are the limits of its graded credits. With `by_areas`, they share the area's weight.
   fewest = max(fixed_tenths + max(room - ungraded, 0), 1)
   fullest = max(fixed_tenths + widest, fewest)
+  if by_areas {
+    @split_weight(fewest)
+    @split_weight(fullest)
+  }
+
   weight = F64(area.weight.units) * if by_areas { 10 } else { 1 }
   most = if by_areas {
     Intake { tenths: (fewest * max(widest, 1)).ceil_div(fullest), weight: weight / F64(fewest) }
@@ -177,8 +207,14 @@ fn Outlook.lowest(self, grades: [F64], first: Size) -> F64? {
     if weight > 0 { means.push(points / weight) }
   }
 
-  unrounded = try means.min_by(mean => mean)
-  (largest, _) = @gains.max_by(((gain, _)) => gain) else return unrounded
+  means.min_by(mean => mean)
+}
+
+// Returns the most that the areas' rounding takes off the mean, and whether that's one area's gain
+// in full, and not a weighted mean of gains.
+fn Outlook.most_gain(self, first: Size) -> (F64, Bool) {
+  (largest, _) = @gains.max_by(((gain, _)) => gain) else return (0, true)
   lightest = @weight + @least.weights[first..].sum()
-  unrounded - min(largest, @gains.sum(((gain, weight)) => gain * weight) / lightest)
+  weighted = @gains.sum(((gain, weight)) => gain * weight) / lightest
+  if largest <= weighted { (largest, true) } else { (weighted, false) }
 }
