@@ -11,6 +11,7 @@ import ./grades { Grade }
 import ./graduation { Graduation, Progress, left_to_search }
 import ./options { Choice, Menu }
 import ./outlook
+import ./regrouping { Catalog }
 import ./shortfalls
 
 // Below this percentage of the limit, the rest is kept for the swaps.
@@ -18,6 +19,7 @@ const left_to_choose = 15
 
 pub type Chooser {
   tracks: Map<Choice, Track> = Map(),
+  catalog: Catalog = Catalog.new(),
   idle_days: Size = 0,  // the number of days, from the first, that earned nothing with any choice
 }
 
@@ -136,9 +138,12 @@ fn Chooser.follow(edit self, edit round: Round, candidate: Candidate, edit effor
   start = Track { progress: Progress.new(), days_done: 0 }
   edit track = @tracks.get_or_insert(candidate.choice, start)
   for at in max(track.days_done, @idle_days)..round.days.size {
-    if not effort.has_left(percent: left_to_search) { return round.search(candidate, edit effort) }
+    if not effort.has_left(percent: left_to_search) {
+      return round.search(candidate, edit @catalog, edit effort)
+    }
+
     day = round.days[at]
-    track.progress.advance(candidate.until(day), day, edit effort)
+    track.progress.advance(candidate.until(day), day, edit @catalog, edit effort)
     track.days_done = at + 1
   }
 
@@ -146,8 +151,8 @@ fn Chooser.follow(edit self, edit round: Round, candidate: Candidate, edit effor
   if track.progress.best is some(degree) { round.offer(degree) }
 }
 
-fn Round.search(edit self, candidate: Candidate, edit effort: Effort) {
-  degree = graduation.search(candidate, edit effort) catch _ {
+fn Round.search(edit self, candidate: Candidate, edit catalog: Catalog, edit effort: Effort) {
+  degree = graduation.search(candidate, edit catalog, edit effort) catch _ {
     @found.is_complete = false
     return
   }

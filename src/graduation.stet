@@ -12,7 +12,7 @@ import ./grades { Grade }
 import ./language { Words }
 import ./options { keeps_options }
 import ./placement { Placement, keeps_surplus_rules, meets_requirements }
-import ./regrouping { Groups }
+import ./regrouping { Catalog, Groups }
 import ./regulations { is_rating_of }
 import ./shortfalls { Shortfall }
 import ./swaps { Alternative, Swap, gains_nothing }
@@ -58,14 +58,14 @@ pub fn decide(take candidate: Candidate, limit: Size = usual_limit) -> Decision 
   // in.
   searches = if conflicts.all_rules(candidate.regulations).is_empty() { 1 } else { 2 }
   var effort = Effort(limit - searches * (limit / 10), searches: 14)
-  var progress = Progress.new(), chooser = Chooser.new()
+  var progress = Progress.new(), chooser = Chooser.new(), catalog = Catalog.new()
   has_options = not options.places(candidate.regulations.areas).is_empty()
   days = candidate.days()
   for day in days {
     if has_options {
       progress.advance_by_choosing(candidate.until(day), day, edit chooser, edit effort)
     } else {
-      progress.advance(candidate.until(day), day, edit effort)
+      progress.advance(candidate.until(day), day, edit catalog, edit effort)
     }
   }
 
@@ -97,13 +97,19 @@ spec fn Progress.is_no_worse_than(self, before: Progress) -> Bool {
 }
 
 // Takes the passes up to the next day, of a candidate who has no options left to choose.
-pub fn Progress.advance(edit self, so_far: Candidate, day: time.Date, edit effort: Effort) {
+pub fn Progress.advance(
+  edit self,
+  so_far: Candidate,
+  day: time.Date,
+  edit catalog: Catalog,
+  edit effort: Effort,
+) {
   claim @is_no_worse_than(old self)
 
   effort.spend(so_far.passed.size * (30 + 10 * so_far.regulations.areas.size))
   if @best?.grade() is none or effort.has_left(percent: left_to_search) {
     // If this search is too hard, another day's may be easy.
-    found = search(so_far, edit effort) catch _ { none }
+    found = search(so_far, edit catalog, edit effort) catch _ { none }
     if found is some(fresh) {
       @searched_on = day
       @offer(fresh)
@@ -165,22 +171,27 @@ fn Graduation.with_later_passes(self, later: Candidate, edit effort: Effort) -> 
 }
 
 // Looks for the best placement of these passes, whatever their dates.
-pub fn search(candidate: Candidate, edit effort: Effort) -> Graduation? {
+pub fn search(candidate: Candidate, edit catalog: Catalog, edit effort: Effort) -> Graduation? {
   if shortfalls.are_plain(candidate) { return none }
   var start = try filling.fill_all(candidate, edit effort)
   if calculate(candidate, start).final is none {
     start = filling.fill_all_with_a_grade(candidate, edit effort) else start
   }
 
-  optimize(candidate, start, edit effort)
+  optimize(candidate, start, edit catalog, edit effort)
 }
 
 // Takes turns at swapping and regrouping, and ends with swapping.
-fn optimize(candidate: Candidate, start: Placement, edit effort: Effort) -> Graduation {
+fn optimize(
+  candidate: Candidate,
+  start: Placement,
+  edit catalog: Catalog,
+  edit effort: Effort,
+) -> Graduation {
   var best = after_swaps(candidate, start, edit effort)
 
   // Only swaps are promised, so from here on the limit just ends the search.
-  groups = Groups.new(candidate, edit effort) catch _ { return best }
+  groups = Groups.new(candidate, edit catalog, edit effort) catch _ { return best }
   loop {
     final = best.calculation.final else return best
     proposal = groups.propose(final.mean, edit effort) catch _ { return best }

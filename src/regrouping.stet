@@ -5,7 +5,7 @@
 // two overlap and no maximum is exceeded. It only proposes, and its floats never reach a grade. Its
 // effort is counted in steps and not in time, so the same results always give the same papers.
 import ./calculation
-import ./candidate { Candidate }
+import ./candidate { Attempt, Candidate }
 import ./effort { Effort }
 import ./filling
 import ./fraction { Fraction }
@@ -18,7 +18,18 @@ const picking_steps = 2_000_000
 data Group { modules: List<Size>, grade: F64, weight: F64 }
 
 // Holds each area's groups.
-pub type Groups { by_area: List<List<Group>>, compulsory: Placement, rooms: Rooms }
+pub type Groups { by_area: List<Frozen<List<Group>>>, compulsory: Placement, rooms: Rooms }
+
+// Keeps the groups that were listed for one student. An area's depend only on the passes and on its
+// own option, so most choices of options share them.
+pub type Catalog {
+  by_passes: Map<List<Attempt>, Map<(Size, Size?), Frozen<List<Group>>>> = Map(),
+  group_count: Int = 0,
+}
+
+const most_kept_groups = 500_000  // They take about 50 MB. After that, the catalog starts again.
+
+pub fn Catalog.new() -> Catalog { Catalog {} }
 
 // What each maximum still allows, and how much of which maximums each module takes.
 type Rooms { left: List<Int>, loads: List<List<(Size, Int)>> }
@@ -54,16 +65,23 @@ fn Rooms.remove(edit self, modules: [Size]) {
   }
 }
 
-pub fn Groups.new(candidate: Candidate, edit effort: Effort) -> Groups {
+pub fn Groups.new(candidate: Candidate, edit catalog: Catalog, edit effort: Effort) -> Groups {
+  has_options = candidate.choice.any(taken => taken is not none)
+  if not has_options or catalog.group_count > most_kept_groups { catalog = Catalog.new() }
+  edit known = catalog.by_passes.get_or_insert(candidate.passed, Map())
   compulsory = filling.compulsory_only(candidate)
   rooms = Rooms.new(candidate, compulsory)
   by_area = List.filled_by(candidate.regulations.areas.size, place => {
+    key = (Size(place), candidate.taken(place))
+    if known.get(key) is some(groups) { return groups }
+
     var listing = Listing { place, placement: compulsory, rooms }
     listing.extend(candidate, 0)
     effort.spend(
       listing.steps * candidate.passed.size + 150 * listing.groups.size + listing.long_steps
     )
-    listing.groups
+    catalog.group_count += listing.groups.size
+    known.get_or_insert(key, Frozen.of(take listing.groups))
   })
 
   Groups { by_area, compulsory, rooms }
