@@ -19,15 +19,15 @@
    already there is left exactly as it was.
 8. Passing a further module later never worsens a graduate's final grade, and moves the degree's date
    only if it improves that grade.
-9. Leaving an option open never gives a worse grade than declaring it, unless the limit on effort is
-   reached.
+9. Leaving an option open never gives a worse grade than declaring it, unless the output warns of that.
 10. A mark that failed abroad never earns credits here, even if its grade would be rounded to 4.0.
 11. Results without a scale give the same papers, whatever scales the regulations list.
 12. No column that holds anything is ignored, unless its name starts with `#`.
 
 ## Other rules
 - For rule 9, the limit is reached when searches stop being thorough, with about a third of the steps
-  spent, since the days that follow need steps too.
+  spent, since the days that follow need steps too. There's no warning if the choices that are left
+  could at most tie, or if the student has no credits for any option but those that were taken.
 - An option is open to a student if an area can take it while every other area still gets one, and
   every declared option is taken.
 - To see whether areas compete for modules, an area with options accepts the electives of them all,

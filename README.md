@@ -58,9 +58,19 @@ to lack something is refused, with the reasons that were found so far.
 
 Each choice of options is followed as if it had been declared, unless it's certain not to win. Once a
 student has a grade and a third of the steps are spent, the limit on that is reached: each further day
-only tries its most promising choices, and then only swaps. The student still graduates, but declaring
-an option might give a better grade. That takes a student with the credits for hundreds of choices
-that come close to each other, and about ten seconds.
+only tries its most promising choices, and then only swaps. The student still graduates. If declaring
+some options might give a better grade, the calculation sheet says so, and so does a line below the
+student's options:
+
+      The limit on effort was reached, so other options may give a better grade.
+
+No number of choices is safe from this. Each choice that might win takes a search for every day with a
+pass since the student could have graduated, and there is room for about 300 large searches. Few
+choices can be ruled out beforehand if areas round their grades or take extra modules, or if a maximum
+or a minimum keeps good grades out. So the limit can be reached with a few dozen choices and ten spare
+modules that were passed on separate days, or with fewer choices and more such days. It can also be
+reached by one search that's too hard, where credits are tight. A student who has declared as many
+options as there are to take never gets the line.
 
 Unrounded grades from many different scales take further steps, since their fractions get long. A
 student with hundreds of modules, each on a scale of its own, may be undecided.

@@ -20,7 +20,7 @@ const left_to_choose = 15
 pub type Chooser {
   tracks: Map<Choice, Track> = Map(),
   catalog: Catalog = Catalog.new(),
-  idle_days: Size = 0,  // the number of days, from the first, that earned nothing with any choice
+  idle_days: Size = 0,  // the number of days, from the first, that earn nothing with any choice
 }
 
 // How far one choice has been followed.
@@ -29,7 +29,13 @@ data Track { progress: Progress, days_done: Size }
 pub fn Chooser.new() -> Chooser { Chooser {} }
 
 // The best degree of one day, if that's better than the earlier one.
-pub data Found { best: Graduation? = none, is_complete: Bool = true }
+pub data Found {
+  best: Graduation? = none,
+  is_complete: Bool = true,
+
+  // The best grade that a choice might give, of those that the limit kept from being followed.
+  hope: Grade? = none,
+}
 
 // One day's search.
 type Round {
@@ -39,6 +45,7 @@ type Round {
   earlier: Rank,
   left_at_start: Size,  // of the effort
   found: Found = Found {},
+  best_waiting: Rank = grades.best_grade,  // of the choices that aren't done yet
 }
 
 // Lower is better: a final grade, then a degree without one, and then no degree.
@@ -82,9 +89,20 @@ pub fn Chooser.search(
     left_at_start: effort.left,
   }
 
-  if earlier is none { @idle_days = round.days.size - 1 }
-  @try_choices(edit round, places, edit effort) catch _ { round.found.is_complete = false }
+  @try_choices(edit round, places, edit effort) catch _ {
+    round.found.is_complete = false
+    round.leave_unsettled(round.best_waiting)
+  }
+
+  if round.found.is_complete and earlier is none and round.found.best is none {
+    @idle_days = round.days.size
+  }
+
   round.found
+}
+
+fn Round.leave_unsettled(edit self, hope: Rank) {
+  if hope < (@found.hope else no_grade) { @found.hope = hope }
 }
 
 // Takes the most promising of the waiting choices each time, and completes it in the most promising
@@ -93,6 +111,7 @@ fn Chooser.try_choices(edit self, edit round: Round, places: [Size], edit effort
   var waiting = Heap<Prospect>(), next: Prospect? = round.prospect(round.so_far.choice, edit effort)
   while (next.take() else waiting.pop(is_before)) is some(prospect) {
     if not round.could_win(prospect) { continue }
+    round.best_waiting = min(prospect.rank, waiting.peek()?.rank else no_degree)
     if not round.may_go_on(effort) { fail Exhausted {} }
     candidate = round.so_far.taking(prospect.choice)
     effort.spend(2 * options.look_steps(candidate))
@@ -101,7 +120,7 @@ fn Chooser.try_choices(edit self, edit round: Round, places: [Size], edit effort
     }
 
     place = places.first_where(place => prospect.choice[place] is none) else {
-      @follow(edit round, candidate, edit effort)
+      if not @follow(edit round, candidate, edit effort) { round.leave_unsettled(prospect.rank) }
       continue
     }
 
@@ -134,12 +153,14 @@ fn Round.may_go_on(self, effort: Effort) -> Bool {
 }
 
 // Brings a complete choice up to this day. If the effort is too low, it only searches this day.
-fn Chooser.follow(edit self, edit round: Round, candidate: Candidate, edit effort: Effort) {
+// Returns whether the choice is settled.
+fn Chooser.follow(edit self, edit round: Round, candidate: Candidate, edit effort: Effort) -> Bool {
   start = Track { progress: Progress.new(), days_done: 0 }
   edit track = @tracks.get_or_insert(candidate.choice, start)
   for at in max(track.days_done, @idle_days)..round.days.size {
     if not effort.has_left(percent: left_to_search) {
-      return round.search(candidate, edit @catalog, edit effort)
+      round.search(candidate, edit @catalog, edit effort)
+      return false
     }
 
     day = round.days[at]
@@ -147,8 +168,10 @@ fn Chooser.follow(edit self, edit round: Round, candidate: Candidate, edit effor
     track.days_done = at + 1
   }
 
-  if track.progress.searched_on != round.days.last() { round.found.is_complete = false }
   if track.progress.best is some(degree) { round.offer(degree) }
+  is_searched = track.progress.searched_on == round.days.last()
+  if not is_searched { round.found.is_complete = false }
+  is_searched
 }
 
 fn Round.search(edit self, candidate: Candidate, edit catalog: Catalog, edit effort: Effort) {

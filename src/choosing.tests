@@ -68,7 +68,9 @@ fn draw_large_case(seed: u64) -> (Regulations, List<Attempt>) {
 
 fn rank_of(rules: Regulations, attempts: [Attempt], declared: Str) -> Rank {
   decision = graduation.decide(Candidate.new(Frozen.of(rules), attempts, ids(declared)))
-  if decision is :graduated(degree) { rank(degree) } else { no_degree }
+  :graduated(degree) = decision else return no_degree
+  expect not degree.has_unsettled_options
+  rank(degree)
 }
 
 test "an open choice gets just the best grade of all the declared ones" {
@@ -76,6 +78,33 @@ test "an open choice gets just the best grade of all the declared ones" {
   (rules, attempts) = draw_large_case(u64(each(0..6)))
   found = ["", "a", "b", "c", "d"].map(declared => rank_of(rules, attempts, declared))
   expect found[0] == found[1..].min() and found[0] < no_grade
+}
+
+test "at any limit, an open choice gets that grade too, or else is said to be unsettled" {
+  set_time_limit(120s)
+  var settled = 0, worse = 0
+  for seed in 0..6 {
+    (rules, attempts) = draw_large_case(u64(seed))
+    best = rank_of(rules, attempts, "")
+    for doubling in 0..10 {
+      limit = 1_000_000 << doubling
+      degree = degree_at(limit, rules, attempts, "") else continue
+      expect rank(degree) == best or degree.has_unsettled_options
+      if not degree.has_unsettled_options { settled += 1 }
+      if rank(degree) > best { worse += 1 }
+
+      // This student has nothing left to declare.
+      expect degree_at(limit, rules, attempts, "a b")?.has_unsettled_options != true
+    }
+  }
+
+  expect settled > 0 and worse > 0
+}
+
+fn degree_at(limit: Size, rules: Regulations, attempts: [Attempt], declared: Str) -> Graduation? {
+  candidate = Candidate.new(Frozen.of(rules), attempts, ids(declared))
+  decision = graduation.decide(candidate, limit) catch _ { return none }
+  if decision is :graduated(degree) { degree } else { none }
 }
 
 fn draw<T: Copy>(edit rng: random.Rng, choices: [T]) -> T { choices[rng.below(choices.size)] }

@@ -21,6 +21,9 @@ pub type Graduation {
   pub readonly candidate: Candidate,
   pub readonly placement: Placement,
   pub readonly calculation: Calculation,
+
+  // The limit on effort was reached, so declaring some options might give a better grade.
+  pub readonly has_unsettled_options: Bool = false,
 }
   // Every requirement is met.
   claim meets_requirements(@candidate, @placement) and keeps_surplus_rules(@candidate, @placement)
@@ -73,7 +76,10 @@ pub fn decide(take candidate: Candidate, limit: Size = usual_limit) -> Decision 
 
   // Only a search of all passes shows that no grade can count.
   if earned.grade() is none and progress.searched_on != days.last() { fail Exhausted {} }
-  :graduated(earned.with_later_passes(candidate.taking(earned.candidate.choice), edit effort))
+  var degree = earned.with_later_passes(candidate.taking(earned.candidate.choice), edit effort)
+  degree.has_unsettled_options = grades.is_better(progress.hope, degree.grade())
+    and options.could_declare_others(degree.candidate)
+  :graduated(degree)
 }
 
 // Once there's a grade, only single swaps are promised. So as the effort runs low, the search stops
@@ -85,6 +91,7 @@ const left_to_swap = 30
 pub type Progress {
   pub readonly best: Graduation? = none,  // It has the passes up to the day on which it was found.
   pub readonly searched_on: time.Date? = none,  // the last day whose search was finished
+  hope: Grade? = none,  // what the choices of options that the last day left unsettled might give
 }
 
 pub fn Progress.new() -> Progress { Progress {} }
@@ -131,6 +138,7 @@ fn Progress.advance_by_choosing(
 
   found = chooser.search(so_far, @best, edit effort)
   if found.is_complete { @searched_on = day }
+  @hope = found.hope
   if found.best is some(fresh) { @offer(fresh) }
   choice = @best?.candidate.choice else return
   @swap_in(so_far.taking(choice), day, edit effort)

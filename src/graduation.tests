@@ -385,6 +385,7 @@ fn expect_agreement(case: (Regulations, List<Attempt>), declared: Set<Text> = Se
       expect model.permitted_placements().has(chosen) and model.grade(chosen) == grade
       expect best.has((choice, grade else 5000)) and best.all(other => other.1 >= (grade else 5000))
       if candidate.days().size == 1 { expect best.min_by(other => other.1)?.0 == choice }
+      expect not graduation.has_unsettled_options
       expect graduation.calculation.areas.all(area => area.lines.all(line => line.counted > 0))
     }
   }

@@ -10,6 +10,7 @@ import ./candidate { Candidate }
 import ./effort { Exhausted }
 import ./graduation { Decision }
 import ./language { Language }
+import ./papers/calculation_sheet
 import ./papers/folder { Case }
 import ./regulations { Invalid, Regulations }
 import ./students { Students }
@@ -149,6 +150,10 @@ fn summary(case: Case) -> List<Text> {
       for place, area in graduation.candidate.regulations.areas {
         option = graduation.candidate.option(place) else continue
         lines.push("  {area.title.en}: {option.title.en}")
+      }
+
+      if graduation.has_unsettled_options {
+        lines.push("  {calculation_sheet.unsettled_options(:en)}")
       }
 
       lines

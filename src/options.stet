@@ -77,8 +77,12 @@ pub fn Menu.new(areas: [Area], declared: Set<Text>) -> Menu {
 
 // Leaves out the options for which the candidate has too few credits, in these areas.
 pub fn Menu.of(candidate: Candidate, strict: [Size], edit effort: Effort) -> Menu {
-  areas = candidate.regulations.areas
   effort.spend(look_steps(candidate))
+  Menu.within_reach(candidate, strict)
+}
+
+fn Menu.within_reach(candidate: Candidate, strict: [Size]) -> Menu {
+  areas = candidate.regulations.areas
   var menu = Menu.new(areas, candidate.declared)
   for place in strict {
     edit entries = menu.by_area[place] else continue
@@ -86,6 +90,25 @@ pub fn Menu.of(candidate: Candidate, strict: [Size], edit effort: Effort) -> Men
   }
 
   menu
+}
+
+// Says whether a candidate who has taken all options has the credits for one that no area has
+// taken, and could declare it. Otherwise all choices have the same ids, and declaring changes
+// nothing.
+pub fn could_declare_others(candidate: Candidate) -> Bool {
+  areas = candidate.regulations.areas
+  menu = Menu.within_reach(candidate, places(areas))
+  taken = places(areas).filter_map(place => candidate.option(place)?.id)
+  any place, listed in menu.by_area {
+    listed is some(entries) and entries.any(entry => {
+      not taken.has(areas[place].options[entry.option].id)
+        and menu.allows(List.filled_by(areas.size, at => if at == place {
+          entry.option
+        } else {
+          none
+        }))
+    })
+  }
 }
 
 // Returns the credits of an area's fullest option that's open to the student, if it has options.

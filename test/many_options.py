@@ -10,6 +10,7 @@ from fractions import Fraction
 
 SECONDS = 60  # Far more than any one student may take, even on a slow machine.
 GRADES = ["1.0", "1.3", "1.7", "2.0", "2.3", "2.7", "3.0", "3.3"]
+WARNING = "  The limit on effort was reached, so other options may give a better grade."
 MODULES = [f"M{n}" for n in range(40)]
 
 
@@ -32,7 +33,7 @@ def degree(specializations, minors, credits, further=()):
     }
 
 
-def run(rules, grades, declared=""):
+def run(rules, grades, declared="", may_warn=False):
     """The modules are passed in the order of `grades`. Returns the final grade and the options."""
     with open("po.json", "w") as file:
         json.dump(rules, file)
@@ -46,6 +47,8 @@ def run(rules, grades, declared=""):
     done = subprocess.run(command, capture_output=True, text=True, timeout=SECONDS)
     assert (done.returncode, done.stderr) == (0, ""), done
     line, *taken = done.stdout.splitlines()
+    if may_warn and taken[-1] == WARNING:
+        taken.pop()
     return Fraction(line.split()[4]), [option.split(": ")[1] for option in taken]
 
 
@@ -79,7 +82,7 @@ def overlapping_options_are_decided_under_all_three_rules(seed):
         {"title": words("Not both"), "modules": MODULES[10:12], "count": 1},
     ]
     grades = draw_grades(rng)
-    grade, taken = run(rules, grades)
+    grade, taken = run(rules, grades, may_warn=seed == 1)
     assert run(rules, grades, " ".join(taken))[0] == grade
     assert all(run(rules, grades, f"s{n} s{n + 1} m{n}")[0] >= grade for n in range(4))
 
@@ -91,7 +94,7 @@ def hard_days_leave_some_effort_for_an_easy_one():
     further = [{"title": words(f"Area {n}"), "credits": 12, "options": offered, "surplus": "cut"} for n in range(9)]
     lists = [option["electives"] for option in offered]
     rules = degree(lists, lists, [rng.choice([3, 5, 6, 9]) for _ in MODULES], further)
-    assert len(set(run(rules, draw_grades(rng))[1])) == 12
+    assert len(set(run(rules, draw_grades(rng), may_warn=True)[1])) == 12
 
 
 hard_days_leave_some_effort_for_an_easy_one()

@@ -102,20 +102,34 @@ def all_of_24_choices_are_settled():
     assert answer == (0, ["1 Ada: graduates with 1.50 (very good)", "  Area 1: d", "  Area 2: a", "  Area 3: b"]), answer
 
 
-def an_open_option_costs_nothing_unless_the_output_warns(letters, seed):
+def draw_roomy_student(letters, seed):
     rules, rng = roomy_degree(letters), random.Random(seed)
-    grades = {module: rng.choice(GRADES) for module in rng.sample(list(rules["modules"]), 7 * len(letters))}
-    _, lines = run(rules, grades)
-    for declared in itertools.combinations(letters.lower(), 3):
-        if WARNING in lines:
-            break
-        code, others = run(rules, grades, " ".join(declared))
-        assert WARNING not in others and (code == 1 or lines[0] <= others[0]), (seed, lines, others)
-    return WARNING in lines
+    return rules, {module: rng.choice(GRADES) for module in rng.sample(list(rules["modules"]), 7 * len(letters))}
 
 
-assert not any(an_open_option_costs_nothing_unless_the_output_warns("ABCD", seed) for seed in [6, 7])
-assert an_open_option_costs_nothing_unless_the_output_warns("ABCDEF", 0)
+def an_open_option_costs_nothing(seed):
+    student = draw_roomy_student("ABCD", seed)
+    _, lines = run(*student)
+    assert WARNING not in lines, seed
+    for declared in itertools.combinations("abcd", 3):
+        _, others = run(*student, " ".join(declared))
+        assert WARNING not in others and lines[0] <= others[0], (seed, lines, others)
+
+
+def with_120_choices_the_output_and_the_sheet_warn(language, words_on_sheet):
+    code, lines = run(*draw_roomy_student("ABCDEF", 0), more=["--out", language, "--sheet-language", language])
+    assert (code, lines[4:]) == (0, [WARNING]), lines
+    for name in os.listdir(f"{language}/1"):
+        with open(f"{language}/1/{name}", encoding="utf-8") as file:
+            paper = file.read()
+        warnings = [text for text in ["limit on effort", "Grenze des Rechenaufwands"] if text in paper]
+        assert warnings == ([words_on_sheet] if name == "calculation.html" else []), name
+
+
+for seed in [6, 7]:
+    an_open_option_costs_nothing(seed)
+with_120_choices_the_output_and_the_sheet_warn("de", "Grenze des Rechenaufwands")
+with_120_choices_the_output_and_the_sheet_warn("en", "limit on effort")
 all_of_24_choices_are_settled()
 nobody_with_exactly_the_credits_is_undecided()
 the_first_options_that_work_are_found()

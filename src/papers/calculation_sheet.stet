@@ -7,6 +7,7 @@ import /src/counting
 import /src/fraction { Fraction }
 import /src/grades { Credits, Grade, Rounding }
 import /src/graduation { Decision, Graduation }
+import /src/language { Language }
 import /src/placement
 import /src/regulations { Area, Regulations }
 import /src/scales { Mark, Scale }
@@ -30,6 +31,10 @@ pub fn write(page: Page, decision: Decision) -> Html {
         no_final_grade(page, graduation)
       }
 
+      if graduation.has_unsettled_options {
+        parts.push(paragraph(unsettled_options(page.language), "notice"))
+      }
+
       title = page.pick("Zusatzmodule", "Additional modules")
       parts += attempts(page, rules, title, graduation.additional_modules())
     }
@@ -41,6 +46,14 @@ pub fn write(page: Page, decision: Decision) -> Html {
   parts += conversions(page, candidate)
   parts.push(page.footer(rules, [page.pick("Geprüft", "Checked by")]))
   page.document(rules, page.pick("Berechnungsbogen", "Calculation Sheet"), parts)
+}
+
+pub fn unsettled_options(language: Language) -> Text {
+  language.pick(
+    "Die Grenze des Rechenaufwands wurde erreicht, daher können andere Optionen eine bessere Note "
+      + "ergeben.",
+    "The limit on effort was reached, so other options may give a better grade.",
+  )
 }
 
 fn area_steps(page: Page, graduation: Graduation, place: Size) -> List<Html> {
