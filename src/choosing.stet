@@ -8,7 +8,8 @@ import ./candidate { Candidate }
 import ./effort { Effort, Exhausted }
 import ./filling
 import ./grades { Grade }
-import ./graduation { Graduation, Progress, left_to_search }
+import ./graduation { Graduation, left_to_search }
+import ./histories { Histories }
 import ./options { Choice, Menu }
 import ./outlook
 import ./regrouping { Catalog }
@@ -16,17 +17,6 @@ import ./shortfalls
 
 // Below this percentage of the limit, the rest is kept for the swaps.
 const left_to_choose = 15
-
-pub type Chooser {
-  tracks: Map<Choice, Track> = Map(),
-  catalog: Catalog = Catalog.new(),
-  idle_days: Size = 0,  // the number of days, from the first, that earn nothing with any choice
-}
-
-// How far one choice has been followed.
-data Track { progress: Progress, days_done: Size }
-
-pub fn Chooser.new() -> Chooser { Chooser {} }
 
 // The best degree of one day, if that's better than the earlier one.
 pub data Found {
@@ -40,7 +30,6 @@ pub data Found {
 // One day's search.
 type Round {
   so_far: Candidate,
-  days: List<time.Date>,
   menu: Menu,
   earlier: Rank,
   left_at_start: Size,  // of the effort
@@ -73,29 +62,19 @@ fn is_before(one: Prospect, other: Prospect) -> Bool {
   }
 }
 
-pub fn Chooser.search(
-  edit self,
+pub fn search(
   so_far: Candidate,
   earlier: Graduation?,
+  edit histories: Histories,
   edit effort: Effort,
 ) -> Found {
   places = options.places(so_far.regulations.areas)
   menu = Menu.of(so_far, places, edit effort)
-  var round = Round {
-    so_far,
-    days: so_far.days(),
-    menu,
-    earlier: rank(earlier),
-    left_at_start: effort.left,
-  }
+  var round = Round { so_far, menu, earlier: rank(earlier), left_at_start: effort.left }
 
-  @try_choices(edit round, places, edit effort) catch _ {
+  round.try_choices(places, edit histories, edit effort) catch _ {
     round.found.is_complete = false
     round.leave_unsettled(round.best_waiting)
-  }
-
-  if round.found.is_complete and earlier is none and round.found.best is none {
-    @idle_days = round.days.size
   }
 
   round.found
@@ -107,25 +86,25 @@ fn Round.leave_unsettled(edit self, hope: Rank) {
 
 // Takes the most promising of the waiting choices each time, and completes it in the most promising
 // way. So a good degree is found early, and then most other choices have no hope of beating it.
-fn Chooser.try_choices(edit self, edit round: Round, places: [Size], edit effort: Effort) {
-  var waiting = Heap<Prospect>(), next: Prospect? = round.prospect(round.so_far.choice, edit effort)
+fn Round.try_choices(edit self, places: [Size], edit histories: Histories, edit effort: Effort) {
+  var waiting = Heap<Prospect>(), next: Prospect? = @prospect(@so_far.choice, edit effort)
   while (next.take() else waiting.pop(is_before)) is some(prospect) {
-    if not round.could_win(prospect) { continue }
-    round.best_waiting = min(prospect.rank, waiting.peek()?.rank else no_degree)
-    if not round.may_go_on(effort) { fail Exhausted {} }
-    candidate = round.so_far.taking(prospect.choice)
+    if not @could_win(prospect) { continue }
+    @best_waiting = min(prospect.rank, waiting.peek()?.rank else no_degree)
+    if not @may_go_on(effort) { fail Exhausted {} }
+    candidate = @so_far.taking(prospect.choice)
     effort.spend(2 * options.look_steps(candidate))
     if shortfalls.are_plain(candidate) or filling.is_quickly_refuted(candidate, edit effort) {
       continue
     }
 
     place = places.first_where(place => prospect.choice[place] is none) else {
-      if not @follow(edit round, candidate, edit effort) { round.leave_unsettled(prospect.rank) }
+      if not @follow(candidate, edit histories, edit effort) { @leave_unsettled(prospect.rank) }
       continue
     }
 
-    var branches = round.menu.branches(prospect.choice, place, edit effort)
-      .map(choice => round.prospect(choice, edit effort))
+    var branches = @menu.branches(prospect.choice, place, edit effort)
+      .map(choice => @prospect(choice, edit effort))
     branches.sort_with((one, other) => is_before(other, one))
     next = branches.pop()
     for branch in take branches { waiting.push(branch, is_before) }
@@ -154,23 +133,20 @@ fn Round.may_go_on(self, effort: Effort) -> Bool {
 
 // Brings a complete choice up to this day. If the effort is too low, it only searches this day.
 // Returns whether the choice is settled.
-fn Chooser.follow(edit self, edit round: Round, candidate: Candidate, edit effort: Effort) -> Bool {
-  start = Track { progress: Progress.new(), days_done: 0 }
-  edit track = @tracks.get_or_insert(candidate.choice, start)
-  for at in max(track.days_done, @idle_days)..round.days.size {
-    if not effort.has_left(percent: left_to_search) {
-      round.search(candidate, edit @catalog, edit effort)
-      return false
-    }
-
-    day = round.days[at]
-    track.progress.advance(candidate.until(day), day, edit @catalog, edit effort)
-    track.days_done = at + 1
+fn Round.follow(
+  edit self,
+  candidate: Candidate,
+  edit histories: Histories,
+  edit effort: Effort,
+) -> Bool {
+  progress = histories.follow(candidate, edit effort) else {
+    @search(candidate, edit histories.catalog, edit effort)
+    return false
   }
 
-  if track.progress.best is some(degree) { round.offer(degree) }
-  is_searched = track.progress.searched_on == round.days.last()
-  if not is_searched { round.found.is_complete = false }
+  if progress.best is some(degree) { @offer(degree) }
+  is_searched = progress.searched_on == @so_far.days().last()
+  if not is_searched { @found.is_complete = false }
   is_searched
 }
 

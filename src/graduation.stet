@@ -3,12 +3,13 @@
 import time
 import ./calculation { Calculation, calculate }
 import ./candidate { Attempt, Candidate }
-import ./choosing { Chooser }
+import ./choosing
 import ./conflicts
 import ./effort { Effort, Exhausted, usual_limit }
 import ./filling
 import ./formulas { is_calculation_of }
 import ./grades { Grade }
+import ./histories { Histories }
 import ./language { Words }
 import ./options { keeps_options }
 import ./placement { Placement, keeps_surplus_rules, meets_requirements }
@@ -61,15 +62,11 @@ pub fn decide(take candidate: Candidate, limit: Size = usual_limit) -> Decision 
   // in.
   searches = if conflicts.all_rules(candidate.regulations).is_empty() { 1 } else { 2 }
   var effort = Effort(limit - searches * (limit / 10), searches: 14)
-  var progress = Progress.new(), chooser = Chooser.new(), catalog = Catalog.new()
-  has_options = not options.places(candidate.regulations.areas).is_empty()
+  var progress = Progress.new(), histories = Histories.new()
   days = candidate.days()
   for day in days {
-    if has_options {
-      progress.advance_by_choosing(candidate.until(day), day, edit chooser, edit effort)
-    } else {
-      progress.advance(candidate.until(day), day, edit catalog, edit effort)
-    }
+    progress.take_day(candidate.until(day), day, edit histories, edit effort)
+    if progress.best is none and progress.searched_on == day { histories.idle_until = day }
   }
 
   earned = progress.best else fail Exhausted {}
@@ -103,7 +100,24 @@ spec fn Progress.is_no_worse_than(self, before: Progress) -> Bool {
   }
 }
 
-// Takes the passes up to the next day, of a candidate who has no options left to choose.
+// Takes the passes up to the next day.
+fn Progress.take_day(
+  edit self,
+  so_far: Candidate,
+  day: time.Date,
+  edit histories: Histories,
+  edit effort: Effort,
+) {
+  claim @is_no_worse_than(old self)
+
+  if options.places(so_far.regulations.areas).is_empty() {
+    @advance(so_far, day, edit histories.catalog, edit effort)
+  } else {
+    @advance_by_choosing(so_far, day, edit histories, edit effort)
+  }
+}
+
+// Does that for a candidate who has no options left to choose.
 pub fn Progress.advance(
   edit self,
   so_far: Candidate,
@@ -131,12 +145,12 @@ fn Progress.advance_by_choosing(
   edit self,
   so_far: Candidate,
   day: time.Date,
-  edit chooser: Chooser,
+  edit histories: Histories,
   edit effort: Effort,
 ) {
   claim @is_no_worse_than(old self)
 
-  found = chooser.search(so_far, @best, edit effort)
+  found = choosing.search(so_far, @best, edit histories, edit effort)
   if found.is_complete { @searched_on = day }
   @hope = found.hope
   if found.best is some(fresh) { @offer(fresh) }
