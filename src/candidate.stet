@@ -182,9 +182,50 @@ pub fn Candidate.days(self) -> List<time.Date> {
   days
 }
 
-// Leaves out the passes after this day. One that a later pass takes the place of stays set aside.
+// Leaves out the modules whose passes that count are after this day.
 pub fn Candidate.until(self, day: time.Date) -> Candidate {
-  Candidate { ..self, passed: @passed.filter(pass => pass.date <= day) }
+  passed = @passed.filter(pass => pass.date <= day)
+  set_aside = @set_aside.filter(attempt => passed.any(pass => pass.module == attempt.module))
+  Candidate { ..self, passed, set_aside }
+}
+
+// Lists the passes that improve on an earlier grade in their module, if the best pass counts.
+pub fn Candidate.retakes(self) -> List<Attempt> {
+  if @regulations.repeated_pass is not :best { return [] }
+  graded = @set_aside.filter(attempt => attempt.grade() is not none)
+  (@passed + graded).filter(pass => {
+    graded.any(first => {
+      first.module == pass.module
+        and first.date < pass.date
+        and supersedes(@regulations, pass, first)
+    })
+  })
+}
+
+pub fn Candidate.without(self, left_out: [Attempt]) -> Candidate {
+  if left_out.is_empty() { return self }
+  attempts = (@passed + @set_aside).filter(attempt => not left_out.has(attempt))
+  Candidate.new(@regulations, attempts, @declared).taking(@choice)
+}
+
+// Returns the results as they stood on this day, when later retakes hadn't replaced any grades yet.
+pub fn Candidate.as_of(self, day: time.Date) -> Candidate {
+  known = (@passed + @set_aside).filter(attempt => attempt.date <= day)
+  replacing = @retakes().filter(retake => {
+    retake.date > day and not known.any(attempt => supersedes(@regulations, attempt, retake))
+  })
+
+  @without(replacing).until(day)
+}
+
+// Lists the days on which a pass came to count, even if a retake replaced it later.
+pub fn Candidate.days_of_change(self) -> List<time.Date> {
+  earlier = @set_aside.filter(
+    attempt => attempt.grade() is not none and @as_of(attempt.date).passed.has(attempt)
+  )
+  var days = (@days() + earlier.map(pass => pass.date)).sorted()
+  days.dedup()
+  days
 }
 
 // Keeps the results, to see what they'd give under other rules.

@@ -63,9 +63,16 @@ pub fn decide(take candidate: Candidate, limit: Size = usual_limit) -> Decision 
   searches = if conflicts.all_rules(candidate.regulations).is_empty() { 1 } else { 2 }
   var effort = Effort(limit - searches * (limit / 10), searches: 14)
   var progress = Progress.new(), histories = Histories.new()
-  days = candidate.days()
+  days = candidate.days_of_change()
   for day in days {
-    progress.take_day(candidate.until(day), day, edit histories, edit effort)
+    so_far = candidate.as_of(day)
+    has_retake = so_far.retakes().any(retake => retake.date == day and so_far.passed.has(retake))
+    if has_retake and progress.best is not none {
+      progress.take_day_of_retake(so_far, day, edit histories, edit effort)
+    } else {
+      progress.take_day(so_far, day, edit histories, edit effort)
+    }
+
     if progress.best is none and progress.searched_on == day { histories.idle_until = day }
   }
 
@@ -117,7 +124,38 @@ fn Progress.take_day(
   }
 }
 
-// Does that for a candidate who has no options left to choose.
+// Does that for a graduate who has improved a module. Its earlier pass no longer dates anything, so
+// the days are gone through again without it. If that gives less, the student keeps the placement.
+fn Progress.take_day_of_retake(
+  edit self,
+  so_far: Candidate,
+  day: time.Date,
+  edit histories: Histories,
+  edit effort: Effort,
+) {
+  claim not grades.is_better((old @best)?.grade(), @best?.grade())
+
+  earned = @best else panic("this is for graduates")
+  again = effort.for_retakes((edit own) => {
+    var progress = Progress.new()
+    for past in so_far.days().filter(one => not histories.is_idle(one)) {
+      progress.take_day(so_far.until(past), past, edit histories, edit own)
+    }
+
+    progress
+  }) catch _ {
+    Progress.new()
+  }
+
+  if again.best is some(degree) and not grades.is_better(earned.grade(), degree.grade()) {
+    self = again
+  } else {
+    @best = earned.with_retakes(so_far, edit effort)
+    @take_day(so_far, day, edit histories, edit effort)
+  }
+}
+
+// Takes the next day of a candidate who has no options left to choose.
 pub fn Progress.advance(
   edit self,
   so_far: Candidate,
@@ -175,9 +213,20 @@ fn Progress.offer(edit self, take other: Graduation) {
   if @best is not some(best) or grades.is_better(other.grade(), best.grade()) { @best = other }
 }
 
-// Places the passes as this graduation does, and lists any further ones as additional.
+// Places the modules as this graduation does, and lists any further ones as additional.
 fn Graduation.placement_of(self, later: Candidate) -> Placement {
-  later.passed.map(pass => @placement[try @candidate.passed.find(pass)])
+  later.passed.map(pass => {
+    @placement[try @candidate.passed.find_where(own => own.module == pass.module)]
+  })
+}
+
+// Starts from this placement, for a student who has improved some of its grades.
+fn Graduation.with_retakes(self, improved: Candidate, edit effort: Effort) -> Graduation {
+  claim if succeeds { not grades.is_better(@grade(), result.grade()) }
+
+  degree = after_swaps(improved.taking(@candidate.choice), @placement_of(improved), edit effort)
+  if grades.is_better(@grade(), degree.grade()) { panic("better grades made a placement worse") }
+  degree
 }
 
 // Returns the same degree, for a student whose further passes don't improve it.

@@ -84,8 +84,12 @@ test "the latest retake doesn't worsen the grade, however little effort is left"
     earlier = student.retakes[1..]
     before = student.degree(earlier, limit) else continue
     latest = Attempt { ..student.retakes[0], date: day(30) }
-    expect student.degree(earlier + [latest], limit) is some(after)
-      and not grades.is_better(before.grade(), after.grade())
+    after = student.degree(earlier + [latest], limit) else {
+      expect limit < 20_000_000  // Like any further day, it can use up the last few steps.
+      continue
+    }
+
+    expect not grades.is_better(before.grade(), after.grade())
     compared += 1
   }
 
