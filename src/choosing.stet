@@ -147,7 +147,7 @@ fn Round.follow(
   if progress.best is some(degree) { @offer(degree) }
   is_searched = progress.searched_on == @so_far.days().last()
   if not is_searched { @found.is_complete = false }
-  is_searched
+  is_searched and progress.has_tried_all_retakes
 }
 
 fn Round.search(edit self, candidate: Candidate, edit catalog: Catalog, edit effort: Effort) {

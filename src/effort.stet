@@ -7,16 +7,11 @@ pub const usual_limit = 4_000_000_000
 // The limit was reached. This says nothing about whether there's a placement.
 pub data Exhausted {}
 
-pub type Effort {
-  limit: Size,
-  per_search: Size,
-  pub readonly left: Size,
-  left_for_retakes: Size?,  // none while it's those that are being spent
-}
+pub type Effort { limit: Size, per_search: Size, pub readonly left: Size }
 
 // `searches` is the number of searches that the limit is divided among.
 pub fn Effort.new(limit: Size = usual_limit, searches: Size = 10) -> Effort {
-  Effort { limit, per_search: limit / searches, left: limit, left_for_retakes: limit }
+  Effort { limit, per_search: limit / searches, left: limit }
 }
 
 pub fn Effort.has_left(self, percent: Int) -> Bool { 100 * @left >= percent * @limit }
@@ -34,16 +29,6 @@ pub fn Effort.for_one_search<T: Owned>(
   found = search(edit share)
   @left += share.left
   found
-}
-
-// Retakes have as many steps again, so that the work on them takes nothing from the days to come.
-pub fn Effort.for_retakes<T: Owned>(edit self, work: fn(edit Effort) -> T fails Exhausted) -> T {
-  left = @left_for_retakes else return work(edit self)
-  var own = Effort { ..self, left, left_for_retakes: none }
-  @left_for_retakes = 0
-  done = work(edit own)
-  @left_for_retakes = own.left
-  done
 }
 
 test "a search that fails uses up its share, and another only what it spends" {

@@ -9,7 +9,7 @@ import ./effort { Effort, Exhausted, usual_limit }
 import ./filling
 import ./formulas { is_calculation_of }
 import ./grades { Grade }
-import ./histories { Histories }
+import ./histories { Histories, Offer }
 import ./language { Words }
 import ./options { keeps_options }
 import ./placement { Placement, keeps_surplus_rules, meets_requirements }
@@ -61,14 +61,15 @@ pub fn decide(take candidate: Candidate, limit: Size = usual_limit) -> Decision 
   // in a run that was made on that day. The searches are smaller here, so that many hard days fit
   // in.
   searches = if conflicts.all_rules(candidate.regulations).is_empty() { 1 } else { 2 }
-  var effort = Effort(limit - searches * (limit / 10), searches: 14)
-  var progress = Progress.new(), histories = Histories.new()
+  steps = limit - searches * (limit / 10)
+  var effort = Effort(steps, searches: 14), for_replays = Effort(steps, searches: 14)
+  var progress = Progress.new(), histories = Histories.new(Effort(3 * steps, searches: 3 * 14))
   days = candidate.days_of_change()
   for day in days {
     so_far = candidate.as_of(day)
     has_retake = so_far.retakes().any(retake => retake.date == day and so_far.passed.has(retake))
     if has_retake and progress.best is not none {
-      progress.take_day_of_retake(so_far, day, edit histories, edit effort)
+      progress.take_day_of_retake(so_far, day, edit histories, edit effort, edit for_replays)
     } else {
       progress.take_day(so_far, day, edit histories, edit effort)
     }
@@ -95,13 +96,14 @@ const left_to_swap = 30
 pub type Progress {
   pub readonly best: Graduation? = none,  // It has the passes up to the day on which it was found.
   pub readonly searched_on: time.Date? = none,  // the last day whose search was finished
+  pub readonly has_tried_all_retakes: Bool = true,  // by following the results without each one
   hope: Grade? = none,  // what the choices of options that the last day left unsettled might give
 }
 
 pub fn Progress.new() -> Progress { Progress {} }
 
 // A degree that was earned only ever gives way to one with a better final grade.
-spec fn Progress.is_no_worse_than(self, before: Progress) -> Bool {
+pub spec fn Progress.is_no_worse_than(self, before: Progress) -> Bool {
   if before.best is some(then) {
     @best is some(now) and (identical(now, then) or grades.is_better(now.grade(), then.grade()))
   }
@@ -119,6 +121,7 @@ fn Progress.take_day(
 
   if options.places(so_far.regulations.areas).is_empty() {
     @advance(so_far, day, edit histories.catalog, edit effort)
+    histories.try_without_retakes(so_far, edit self, edit effort)
   } else {
     @advance_by_choosing(so_far, day, edit histories, edit effort)
   }
@@ -132,27 +135,27 @@ fn Progress.take_day_of_retake(
   day: time.Date,
   edit histories: Histories,
   edit effort: Effort,
+  edit for_replays: Effort,
 ) {
   claim not grades.is_better((old @best)?.grade(), @best?.grade())
 
   earned = @best else panic("this is for graduates")
-  again = effort.for_retakes((edit own) => {
-    var progress = Progress.new()
-    for past in so_far.days().filter(one => not histories.is_idle(one)) {
-      progress.take_day(so_far.until(past), past, edit histories, edit own)
-    }
-
-    progress
-  }) catch _ {
-    Progress.new()
-  }
-
+  again = replay(so_far, edit histories, edit for_replays) catch _ { Progress.new() }
   if again.best is some(degree) and not grades.is_better(earned.grade(), degree.grade()) {
     self = again
   } else {
     @best = earned.with_retakes(so_far, edit effort)
     @take_day(so_far, day, edit histories, edit effort)
   }
+}
+
+fn replay(so_far: Candidate, edit histories: Histories, edit effort: Effort) -> Progress {
+  var progress = Progress.new()
+  for day in so_far.days().filter(one => not histories.is_idle(one)) {
+    progress.take_day(so_far.until(day), day, edit histories, edit effort)
+  }
+
+  progress
 }
 
 // Takes the next day of a candidate who has no options left to choose.
@@ -209,6 +212,13 @@ fn Progress.swap_in(edit self, so_far: Candidate, day: time.Date, edit effort: E
   if is_worth_swapping { @offer(after_swaps(so_far, kept, edit effort)) }
 }
 
+pub fn Progress.take_offer(edit self, found: Offer) {
+  claim @is_no_worse_than(old self)
+
+  if found.degree is some(degree) { @offer(degree) }
+  if not found.is_complete { @has_tried_all_retakes = false }
+}
+
 fn Progress.offer(edit self, take other: Graduation) {
   if @best is not some(best) or grades.is_better(other.grade(), best.grade()) { @best = other }
 }
@@ -221,7 +231,7 @@ fn Graduation.placement_of(self, later: Candidate) -> Placement {
 }
 
 // Starts from this placement, for a student who has improved some of its grades.
-fn Graduation.with_retakes(self, improved: Candidate, edit effort: Effort) -> Graduation {
+pub fn Graduation.with_retakes(self, improved: Candidate, edit effort: Effort) -> Graduation {
   claim if succeeds { not grades.is_better(@grade(), result.grade()) }
 
   degree = after_swaps(improved.taking(@candidate.choice), @placement_of(improved), edit effort)

@@ -1,20 +1,29 @@
 // Follows a student's results day by day, with any choice of options, and remembers where that led.
+//
+// The search for a placement can miss the best one, so worse grades may lead it to a better one. To
+// be sure that no retake costs anything, the results are also followed without each of them.
 import time
 import ./candidate { Attempt, Candidate }
 import ./effort { Effort }
-import ./graduation { Progress, left_to_search }
+import ./grades { Grade }
+import ./graduation { Graduation, Progress, left_to_search }
 import ./options { Choice }
+import ./outlook
 import ./regrouping { Catalog }
 
 pub type Histories {
   pub catalog: Catalog = Catalog.new(),
   pub idle_until: time.Date? = none,  // No choice earns anything up to this day.
   followed: Map<Case, Progress> = Map(),
+
+  // Results without a retake have their own effort, so that they take nothing from the days to
+  // come. It's none while it's passed along as `effort`.
+  for_retakes: Effort?,
 }
 
 data Case { choice: Choice, passed: List<Attempt>, set_aside: List<Attempt> }
 
-pub fn Histories.new() -> Histories { Histories {} }
+pub fn Histories.new(take for_retakes: Effort) -> Histories { Histories { for_retakes } }
 
 // Returns what a student with just these results and options has earned, or none if the effort is
 // too low to search on each day.
@@ -31,8 +40,60 @@ pub fn Histories.follow(edit self, so_far: Candidate, edit effort: Effort) -> Pr
   }
 
   progress.advance(so_far, day, edit @catalog, edit effort)
+  @try_without_retakes(so_far, edit progress, edit effort)
   @followed[case] = progress
   progress
+}
+
+// Offers the placements that these results would have led to without any one of their retakes.
+pub fn Histories.try_without_retakes(
+  edit self,
+  so_far: Candidate,
+  edit progress: Progress,
+  edit effort: Effort,
+) {
+  claim progress.is_no_worse_than(old progress)
+
+  // Retakes don't decide whether there is a placement, or whether a grade can count.
+  if progress.best?.grade() is none and progress.searched_on == so_far.days().last() { return }
+  for retake in so_far.retakes() {
+    invariant progress.is_no_worse_than(old progress)
+
+    to_beat = progress.best?.grade()
+    var own = @for_retakes.take()
+    edit paying = own else effort
+    found = @without_retake(so_far, retake, to_beat, edit paying) catch _ {
+      Offer { is_complete: false }
+    }
+
+    @for_retakes = own
+    progress.take_offer(found)
+  }
+}
+
+// What one retake's absence leads to, with the grades that the student really has.
+pub data Offer { degree: Graduation? = none, is_complete: Bool = true }
+
+fn Histories.without_retake(
+  edit self,
+  so_far: Candidate,
+  retake: Attempt,
+  to_beat: Grade?,
+  edit effort: Effort,
+) -> Offer {
+  effort.spend(10 * so_far.passed.size * so_far.passed.size)
+  without = so_far.without([retake])
+  mean = outlook.lowest_mean(without, edit effort) else return Offer {}
+  if not grades.is_better(outlook.printed(mean, so_far.regulations.rounding), to_beat) {
+    return Offer {}
+  }
+
+  other = @follow(without, edit effort) else return Offer { is_complete: false }
+  earned = other.best else return Offer { is_complete: other.has_tried_all_retakes }
+  Offer {
+    degree: earned.with_retakes(so_far, edit effort),
+    is_complete: other.has_tried_all_retakes,
+  }
 }
 
 pub fn Histories.is_idle(self, day: time.Date) -> Bool { @idle_until is some(last) and day <= last }
