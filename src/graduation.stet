@@ -12,6 +12,7 @@ import ./grades { Grade }
 import ./histories { Histories, Offer }
 import ./language { Words }
 import ./options { keeps_options }
+import ./outlook
 import ./placement { Placement, keeps_surplus_rules, meets_requirements }
 import ./regrouping { Catalog, Groups }
 import ./regulations { is_rating_of }
@@ -25,6 +26,8 @@ pub type Graduation {
 
   // The limit on effort was reached, so declaring some options might give a better grade.
   pub readonly has_unsettled_options: Bool = false,
+
+  has_best_grade: Bool = false,  // The search has tried all that could give a better one.
 }
   // Every requirement is met.
   claim meets_requirements(@candidate, @placement) and keeps_surplus_rules(@candidate, @placement)
@@ -96,6 +99,7 @@ const left_to_swap = 30
 pub type Progress {
   pub readonly best: Graduation? = none,  // It has the passes up to the day on which it was found.
   pub readonly searched_on: time.Date? = none,  // the last day whose search was finished
+  pub readonly had_best_grade_on: time.Date? = none,  // the last day on which that's known
   pub readonly has_tried_all_retakes: Bool = true,  // by following the results without each one
   hope: Grade? = none,  // what the choices of options that the last day left unsettled might give
 }
@@ -174,6 +178,7 @@ pub fn Progress.advance(
     found = search(so_far, edit catalog, edit effort) catch _ { none }
     if found is some(fresh) {
       @searched_on = day
+      if fresh.has_best_grade { @had_best_grade_on = day }
       @offer(fresh)
     }
   }
@@ -276,10 +281,17 @@ fn optimize(
   loop {
     final = best.calculation.final else return best
     proposal = groups.propose(final.mean, edit effort) catch _ { return best }
-    regrouped = proposal else return best
-    proposed = calculate(candidate, regrouped).final else return best
-    if not proposed.mean.is_below(final.mean) { return best }
-    best = after_swaps(candidate, regrouped, edit effort) catch _ { return best }
+    if proposal.placement is some(regrouped)
+        and calculate(candidate, regrouped).final is some(proposed)
+        and proposed.mean.is_below(final.mean) {
+      best = after_swaps(candidate, regrouped, edit effort) catch _ { return best }
+      continue
+    }
+
+    // The proposal's floats can miss a mean that's lower by a hair.
+    lowest = outlook.printed(final.mean.estimate() - 1e-6, candidate.regulations.rounding)
+    best.has_best_grade = proposal.is_complete and lowest == final.rounded
+    return best
   }
 }
 

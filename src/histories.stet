@@ -54,8 +54,11 @@ pub fn Histories.try_without_retakes(
 ) {
   claim progress.is_no_worse_than(old progress)
 
-  // Retakes don't decide whether there is a placement, or whether a grade can count.
-  if progress.best?.grade() is none and progress.searched_on == so_far.days().last() { return }
+  // Worse grades never beat the best of all placements. Nor do they decide whether there is one,
+  // or whether a grade can count.
+  day = so_far.days().last()
+  if progress.had_best_grade_on == day { return }
+  if progress.best?.grade() is none and progress.searched_on == day { return }
   for retake in so_far.retakes() {
     invariant progress.is_no_worse_than(old progress)
 

@@ -17,13 +17,15 @@ const picking_steps = 2_000_000
 // Electives that fill an area, and the grade and the weight that it then has.
 data Group { modules: List<Size>, grade: F64, weight: F64 }
 
-// Holds each area's groups.
-pub type Groups { by_area: List<Frozen<List<Group>>>, compulsory: Placement, rooms: Rooms }
+// An area's groups, and whether those are all that are worth having.
+data Listed { groups: List<Group>, is_complete: Bool }
+
+pub type Groups { by_area: List<Frozen<Listed>>, compulsory: Placement, rooms: Rooms }
 
 // Keeps the groups that were listed for one student. An area's depend only on the passes and on its
 // own option, so most choices of options share them.
 pub type Catalog {
-  by_passes: Map<List<Attempt>, Map<(Size, Size?), Frozen<List<Group>>>> = Map(),
+  by_passes: Map<List<Attempt>, Map<(Size, Size?), Frozen<Listed>>> = Map(),
   group_count: Int = 0,
 }
 
@@ -73,7 +75,7 @@ pub fn Groups.new(candidate: Candidate, edit catalog: Catalog, edit effort: Effo
   rooms = Rooms.new(candidate, compulsory)
   by_area = List.filled_by(candidate.regulations.areas.size, place => {
     key = (Size(place), candidate.taken(place))
-    if known.get(key) is some(groups) { return groups }
+    if known.get(key) is some(listed) { return listed }
 
     var listing = Listing { place, placement: compulsory, rooms }
     listing.extend(candidate, 0)
@@ -81,7 +83,8 @@ pub fn Groups.new(candidate: Candidate, edit catalog: Catalog, edit effort: Effo
       listing.steps * candidate.passed.size + 150 * listing.groups.size + listing.long_steps
     )
     catalog.group_count += listing.groups.size
-    known.get_or_insert(key, Frozen.of(take listing.groups))
+    is_complete = listing.steps < listing_steps
+    known.get_or_insert(key, Frozen.of(Listed { groups: take listing.groups, is_complete }))
   })
 
   Groups { by_area, compulsory, rooms }
@@ -151,12 +154,15 @@ fn bits_of(modules: [Size]) -> u64 {
   modules.sum(module => if module < 64 { u64(1) << module } else { 0 })
 }
 
-// Returns a placement that seems to have a lower final mean than this one.
-pub fn Groups.propose(self, mean: Fraction, edit effort: Effort) -> Placement? {
-  effort.spend(30 * @by_area.sum(groups => groups.size))
+// `is_complete` says that no placement was passed over for lack of steps.
+pub data Proposal { placement: Placement? = none, is_complete: Bool = false }
+
+// Looks for a placement that seems to have a lower final mean than this one.
+pub fn Groups.propose(self, mean: Fraction, edit effort: Effort) -> Proposal {
+  effort.spend(30 * @by_area.sum(listed => listed.groups.size))
   target = estimate(mean)
-  choices = @by_area.map(groups => {
-    groups
+  choices = @by_area.map(listed => {
+    listed.groups
       .map(group => Choice {
         cost: group.weight * (group.grade - target),
         modules: group.modules,
@@ -167,13 +173,15 @@ pub fn Groups.propose(self, mean: Fraction, edit effort: Effort) -> Placement? {
 
   var least_from = List.filled(choices.size + 1, 0.0)
   for place in reverse 0..choices.size {
-    least_from[place] = least_from[place + 1] + (try choices[place].first()).cost
+    cheapest = choices[place].first() else return Proposal {}
+    least_from[place] = least_from[place + 1] + cheapest.cost
   }
 
   var picking = Picking { least_from, placement: @compulsory, rooms: @rooms }
   picking.pick(choices, 0, 0, 0)
   effort.spend(picking.steps)
-  picking.best
+  is_complete = picking.steps <= picking_steps and @by_area.all(listed => listed.is_complete)
+  Proposal { placement: picking.best, is_complete }
 }
 
 type Picking {
