@@ -95,3 +95,19 @@ test "the latest retake doesn't worsen the grade, however little effort is left"
 
   expect compared >= 20
 }
+
+test "with retakes too, an open option costs nothing, and a later pass does no harm" {
+  set_time_limit(120s)
+  for seed in 0..24 by 4 {
+    student = draw_student(seed)
+    retakes = student.retakes[..2]
+    open = student.degree(retakes) else continue
+    declared = ["a", "b"].filter_map(id => student.degree(retakes, declared: id)?.grade())
+    expect open.grade() == declared.min() and not open.has_unsettled_options
+
+    further = Attempt { ..graded("X", 6, 2.3), date: day(30) }
+    expect student.degree(retakes + [further]) is some(later)
+      and (grades.is_better(later.grade(), open.grade())
+        or later.counted_modules() == open.counted_modules())
+  }
+}
