@@ -1,9 +1,11 @@
 # Notes
 
 ## Open questions
-- **How should a transcript print a converted grade whose decimals don't end?** A scale without
-  `rounding` can give 25/13, which by rule 4 counts exactly. It's printed like an area's exact mean, as
-  "1.9230…", and the calculation sheet has the fraction. A `rounding` on the scale avoids this.
+- **Should the office be warned when a student has too many retakes to leave each one out?** Rule 13
+  always holds for a retake that comes after all other results. For the others, the results are also
+  followed without them, and each retake can double that work. So it has a limit, which five retakes
+  can reach if areas take any module and round their grades. Beyond it, leaving out an earlier retake
+  might give a better grade. Only a student with open options then gets a warning, the one for those.
 
 ## Rules that must always hold
 1. No module counts twice.
@@ -23,6 +25,8 @@
 10. A mark that failed abroad never earns credits here, even if its grade would be rounded to 4.0.
 11. Results without a scale give the same papers, whatever scales the regulations list.
 12. No column that holds anything is ignored, unless its name starts with `#`.
+13. Improving a graded module later never worsens a graduate's final grade. That goes for each of
+    several retakes.
 
 ## Other rules
 - For rule 9, the limit is reached when searches stop being thorough, with about a third of the steps
@@ -48,9 +52,11 @@
 - Among placements with the same printed final grade, the one that was earned first is kept, and later
   passes are additional. After that, the options that are listed first win, area by area, then the
   lower exact mean, and then fewer modules.
-- A student's results up to some day are the passes that count in the end. Under `best`, an improved
-  module so has the date of its second pass, and is a later pass like any other. If a spare module from
-  before that gives the same grade, it counts instead, with its earlier date.
+- Under `best`, an improved module has the date of its second pass, and is a later pass like any other.
+  If a spare module from before that gives the same grade, it counts instead, with its earlier date.
+  A placement that its first pass led to is only taken for a better grade.
+- A retake is a pass with a better grade than its module had on an earlier day. Of two passes on one
+  day, neither is a retake of the other.
 - All days share the limit on effort. A day whose search is too hard counts as earning nothing, and the
   degree gets a later day's date. After 12 such days, only easy searches succeed. A student with a
   hundred modules on separate days may get a worse grade than if all were of one day, and one with

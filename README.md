@@ -36,6 +36,11 @@ If no permitted placement has a final grade, as when all modules are recognized,
 Once a student's results earn a certificate, later passes of further modules only count if they
 improve the printed final grade. Otherwise they're listed as additional, and the degree keeps its date.
 
+Under `repeated_pass` `best`, improving a graded module never worsens the final grade, as far as
+[the limit on effort](#the-limit-on-effort) allows. But warn students of two things:
+- **A retake that counts dates the degree,** even if the final grade stays the same.
+- **A graded pass replaces `recognized`,** even if it's a 4.0, and so can worsen the final grade.
+
 | Option | Meaning |
 |-|-|
 | `--out FOLDER` | Where the papers go. It has to be new, so for a shared folder, name a new one inside it. Without it, nothing is written. |
@@ -68,9 +73,17 @@ No number of choices is safe from this. Each choice that might win takes a searc
 pass since the student could have graduated, and there is room for about 300 large searches. Few
 choices can be ruled out beforehand if areas round their grades or take extra modules, or if a maximum
 or a minimum keeps good grades out. So the limit can be reached with a few dozen choices and ten spare
-modules that were passed on separate days, or with fewer choices and more such days. It can also be
-reached by one search that's too hard, where credits are tight. A student who has declared as many
-options as there are to take never gets the line.
+modules that were passed on separate days, or with fewer choices and more such days or retakes. It
+can also be reached by one search that's too hard, where credits are tight. A student who has declared
+as many options as there are to take never gets the line.
+
+A student with retakes has further steps for them, and may take half a minute in all. The days are
+gone through again after each retake, and where the search can't try every placement, the results are
+also followed without each retake. That can double the work with each one, and stops after about 3
+billion steps. Five retakes can take that many if areas take any module and round their grades, while
+twelve take about a second under the example regulations. Beyond that, a retake that comes after all
+other results still can't worsen the grade, but an earlier one might. A student with open options then
+gets the line above. One with hundreds of retakes may be undecided.
 
 Unrounded grades from many different scales take further steps, since their fractions get long. A
 student with hundreds of modules, each on a scale of its own, may be undecided.
@@ -205,6 +218,8 @@ Checked on every call:
 - **A certificate needs a placement that meets every requirement,** with every minimum and maximum.
   Each area with options has taken one, no two the same id, and some area each declared id. The search
   for all that isn't proved. Its answer is checked, and that check is proved to match the requirements.
+- **On the day of a retake, a graduate's grade gets no worse.** That a placement is no worse with better
+  grades is checked, and the rest of that day's step is proved.
 - An area's compulsory modules and minimums fit in its credits. Regulations that break this are refused
   when they're read, which is only tested, so it's checked again before any credits are cut.
 
@@ -217,13 +232,18 @@ Only tested:
   and whole degrees with only one grade are drawn so that the answer is known.
 - That the right options win, and that leaving one open is no worse than declaring it. Besides the
   small cases, students with 24 and with 40 modules are decided both ways, and some with 1,056 choices
-  are compared with trying them all. [REVIEWS.md](REVIEWS.md) has students for whom this fails.
+  are compared with trying them all. Drawn students whose choices all but tie are decided both ways too. With little effort
+  to spend, a student gets the same grade or the warning. Drawn students with exactly 180 credits and
+  1,056 choices are all decided.
+- That no retake worsens the grade. Drawn students with three retakes are decided again without each
+  one, under every surplus rule, and with little effort also without the latest.
 - That later passes improve the grade or change nothing. Small cases are decided again after each day,
   also with little effort to spend, and the cohort again without its last passes.
 - That the limit holds, and leads to no wrong refusal, on drawn degrees with up to 48 areas and on
   small ones with small limits.
 - Reading the files, though a result is proved to get its module's credits from the regulations,
-  and to be no older than its student. Every grade from 1.000 to 5.000 is tried.
+  and to be no older than its student. Every grade from 1.000 to 5.000 is tried, and columns with drawn
+  names are heeded or refused, unless they're notes.
 - What the papers print, that they agree with each other, and that each student gets their own. A
   script reads back the papers of a generated cohort of 240. It works out the grades, the counted
   credits, the rating and the degree's date again, compares them in both languages, and tries each
@@ -235,5 +255,6 @@ Only tested:
   that's killed can leave unfinished papers beside it, in the hidden folder `.partial-tree-of-NAME`,
   until the next run with the same `--out`.
 
-A run for 3,000 students, with up to about 45 modules each, takes about a minute and a half. Each day
-with a pass after the degree was earned adds a search for that student.
+A run for 3,000 students, with up to about 45 modules each, takes about a minute and a half, or six
+minutes if half of them have several retakes. Each day with a pass after the degree was earned adds a
+search for that student.

@@ -1,7 +1,7 @@
 // Limits the work on one student. It's counted in steps and not in time, so the same files always
 // give the same answer. A step is about as much work as looking at one module for one area.
 
-// This takes about ten seconds. README.md gives it too.
+// This takes about ten seconds. Retakes get further steps. README.md gives both.
 pub const usual_limit = 4_000_000_000
 
 // The limit was reached. This says nothing about whether there's a placement.

@@ -65,7 +65,10 @@ pub fn decide(take candidate: Candidate, limit: Size = usual_limit) -> Decision 
   // in.
   searches = if conflicts.all_rules(candidate.regulations).is_empty() { 1 } else { 2 }
   steps = limit - searches * (limit / 10)
-  var effort = Effort(steps, searches: 14), for_replays = Effort(steps, searches: 14)
+  var effort = Effort(steps, searches: 14)
+
+  // The work on retakes has its own steps, and searches of the same size.
+  var for_replays = Effort(steps, searches: 14)
   var progress = Progress.new(), histories = Histories.new(Effort(3 * steps, searches: 3 * 14))
   days = candidate.days_of_change()
   for day in days {
@@ -99,7 +102,7 @@ const left_to_swap = 30
 pub type Progress {
   pub readonly best: Graduation? = none,  // It has the passes up to the day on which it was found.
   pub readonly searched_on: time.Date? = none,  // the last day whose search was finished
-  pub readonly had_best_grade_on: time.Date? = none,  // the last day on which that's known
+  pub readonly had_best_grade_on: time.Date? = none,  // the last day known to have none better
   pub readonly has_tried_all_retakes: Bool = true,  // by following the results without each one
   hope: Grade? = none,  // what the choices of options that the last day left unsettled might give
 }
