@@ -96,7 +96,7 @@ pub fn Fraction.scaled(self, scale: Size, method: Method) -> Int {
 pub fn Fraction.further_words(self) -> Int { @denominator.limbs.size - 1 }
 
 // Returns the nearest float, which may guide a search but never reaches a grade.
-pub fn Fraction.estimate(self) -> F64 {
+pub fn Fraction.nearest_float(self) -> F64 {
   @numerator.to_integer().divide_to_float(@denominator.to_integer())
     else panic("grades and weights are small numbers")
 }

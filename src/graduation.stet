@@ -292,7 +292,7 @@ fn optimize(
     }
 
     // The proposal's floats can miss a mean that's lower by a hair.
-    lowest = outlook.printed(final.mean.estimate() - 1e-6, candidate.regulations.rounding)
+    lowest = outlook.printed(final.mean.nearest_float() - 1e-6, candidate.regulations.rounding)
     best.has_best_grade = proposal.is_complete and lowest == final.rounded
     return best
   }

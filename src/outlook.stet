@@ -69,7 +69,7 @@ pub fn lowest_mean(candidate: Candidate, edit effort: Effort) -> F64? {
   ungraded = candidate.passed.count(pass => pass.grade() is none)
   outlook.least.share_out(offers, 0, edit effort)
   outlook.most.share_out(offers, ungraded, edit effort)
-  grades = candidate.passed.map(pass => pass.grade().map(estimate) else 0)
+  grades = candidate.passed.map(pass => pass.grade().map(quick_float) else 0)
   unrounded = try outlook.lowest(grades, ungraded)
   (gain, is_whole) = outlook.most_gain(ungraded)
   shows_any_miss = is_whole and outlook.shows_any_miss(candidate)
@@ -100,7 +100,9 @@ pub fn printed(mean: F64, rounding: Rounding) -> Grade {
   rounding.apply(Fraction.of(digits, 1_000_000_000_000))
 }
 
-fn estimate(grade: ExactGrade) -> F64 { F64(grade.top) / F64(grade.bottom) }
+// Gives the nearest float, as `Fraction.nearest_float` does. A module's grade is made of small
+// numbers, so one division is enough, and this is called for every pass of every choice.
+fn quick_float(grade: ExactGrade) -> F64 { F64(grade.top) / F64(grade.bottom) }
 
 fn Outlook.add_area(
   edit self,
@@ -123,7 +125,7 @@ fn Outlook.add_area(
   if sizes.is_empty() or (room == 0 and area.surplus != :extra_modules) {
     grade = fixed.grade else return
     if by_areas and grade.rounded is none { @split_weight(grade.credits.units) }
-    @points += F64(grade.weight.units) * grade.value().estimate()
+    @points += F64(grade.weight.units) * grade.value().nearest_float()
     @weight += F64(grade.weight.units)
     return
   }

@@ -136,18 +136,20 @@ fn Listing.add_group(edit self, candidate: Candidate) {
   result = calculation.calculate_area(candidate, @placement, @place)
   @long_steps += calculation.long_steps([result])
   if result.grade is some(grade) {
-    group.grade = estimate(grade.value())
+    group.grade = cut_float(grade.value())
     group.weight = F64(grade.weight)
   }
 
   @groups.push(group)
 }
 
-fn estimate(grade: Fraction) -> F64 { F64(grade.scaled(1_000_000_000, :cut)) / 1e9 }
+// Keeps nine decimals. The nearest float would put some nearly equal groups in another order, and
+// so find another placement, which can change the grade on papers that are issued again.
+fn cut_float(grade: Fraction) -> F64 { F64(grade.scaled(1_000_000_000, :cut)) / 1e9 }
 
 // A weighted mean is below `mean` just if the sum of weight * (grade - mean) is negative. So each
 // group has a cost of its own, whatever is picked for the other areas.
-data Choice { cost: F64, modules: List<Size>, bits: u64 }
+data CostedGroup { cost: F64, modules: List<Size>, bits: u64 }
 
 // Has a bit for each of these that's among the first 64 modules, to see most overlaps at once.
 fn bits_of(modules: [Size]) -> u64 {
@@ -160,25 +162,25 @@ pub data Proposal { placement: Placement? = none, is_complete: Bool = false }
 // Looks for a placement that seems to have a lower final mean than this one.
 pub fn Groups.propose(self, mean: Fraction, edit effort: Effort) -> Proposal {
   effort.spend(30 * @by_area.sum(listed => listed.groups.size))
-  target = estimate(mean)
-  choices = @by_area.map(listed => {
+  target = cut_float(mean)
+  costed = @by_area.map(listed => {
     listed.groups
-      .map(group => Choice {
+      .map(group => CostedGroup {
         cost: group.weight * (group.grade - target),
         modules: group.modules,
         bits: bits_of(group.modules),
       })
-      .sorted_by(choice => choice.cost)
+      .sorted_by(group => group.cost)
   })
 
-  var least_from = List.filled(choices.size + 1, 0.0)
-  for place in reverse 0..choices.size {
-    cheapest = choices[place].first() else return Proposal {}
+  var least_from = List.filled(costed.size + 1, 0.0)
+  for place in reverse 0..costed.size {
+    cheapest = costed[place].first() else return Proposal {}
     least_from[place] = least_from[place + 1] + cheapest.cost
   }
 
   var picking = Picking { least_from, placement: @compulsory, rooms: @rooms }
-  picking.pick(choices, 0, 0, 0)
+  picking.pick(costed, 0, 0, 0)
   effort.spend(picking.steps)
   is_complete = picking.steps <= picking_steps and @by_area.all(listed => listed.is_complete)
   Proposal { placement: picking.best, is_complete }
@@ -193,27 +195,25 @@ type Picking {
   steps: Int = 0,
 }
 
-fn Picking.pick(edit self, choices: [List<Choice>], place: Size, cost: F64, taken: u64) {
-  if place == choices.size {
+fn Picking.pick(edit self, costed: [List<CostedGroup>], place: Size, cost: F64, taken: u64) {
+  if place == costed.size {
     @best = @placement
     @best_cost = cost
     return
   }
 
-  for choice in choices[place] {
+  for group in costed[place] {
     @steps += 1
-    if @steps > picking_steps or cost + choice.cost + @least_from[place + 1] >= @best_cost {
-      return
+    if @steps > picking_steps or cost + group.cost + @least_from[place + 1] >= @best_cost { return }
+
+    if (group.bits & taken) != 0 { continue }
+    if group.modules.any(module => @placement[module] is not none) { continue }
+    for module in group.modules { @placement[module] = place }
+    if @rooms.add(group.modules) {
+      @pick(costed, place + 1, cost + group.cost, taken | group.bits)
     }
 
-    if (choice.bits & taken) != 0 { continue }
-    if choice.modules.any(module => @placement[module] is not none) { continue }
-    for module in choice.modules { @placement[module] = place }
-    if @rooms.add(choice.modules) {
-      @pick(choices, place + 1, cost + choice.cost, taken | choice.bits)
-    }
-
-    @rooms.remove(choice.modules)
-    for module in choice.modules { @placement[module] = none }
+    @rooms.remove(group.modules)
+    for module in group.modules { @placement[module] = none }
   }
 }

@@ -3,12 +3,12 @@ must only panic explicitly
 
 import time
 import ./candidate { Attempt, ForeignMark, Outcome }
+import ./csv_rows { BadRow, Columns, Row }
 import ./grades { ExactGrade, Grade, PassingGrade }
 import ./language { Phrase, Words }
 import ./options { Menu }
 import ./regulations { Module, Regulations }
 import ./scales { Mark }
-import ./sheets { BadRow, Columns, Row }
 
 // An id names the student's folder.
 pub type StudentId = Text where is_id(it)
@@ -52,7 +52,7 @@ pub fn read(source: [u8], versions: Map<Text, Frozen<Regulations>>) -> Students 
     optional: ["options"],
   }
 
-  sheets.each_row(source, columns, row => {
+  csv_rows.each_row(source, columns, row => {
     id = StudentId.of(row.text("id"))
       else fail BadRow { reason: "an id may only have ASCII letters, digits, - and _" }
 
@@ -98,7 +98,7 @@ pub fn add_results(source: [u8], edit students: Students) {
     optional: ["topic_de", "topic_en", "scale"],
   }
 
-  sheets.each_row(source, columns, row => {
+  csv_rows.each_row(source, columns, row => {
     id = row.text("student")
     edit student = students.get(id) else fail BadRow { reason: "there is no student \"{id}\"" }
     attempt = read_attempt(row, student.regulations)
