@@ -11,8 +11,17 @@ import ./supply { Elective, Part, Supply }
 
 const usual_patience = 200
 
+// What is left to do once some modules have their places.
+type Problem {
+  start: Placement,
+  electives: List<Elective>,  // the modules that have no place yet, with the best grades first
+  needs: List<Int>,           // the credits that each area lacks, and then each minimum
+  rooms: List<Int>,           // what each maximum still allows
+  cap: Cap? = none,
+}
+
 // How to look for a way. Where the modules go only matters if they're going to stay there.
-data Plan { patience: Size = usual_patience, cap: Cap? = none, is_any_way_enough: Bool = false }
+data Plan { patience: Size = usual_patience, is_any_way_enough: Bool = false }
 
 // The most credits that may still go to one need, which is an area's or a minimum's.
 data Cap { need: Size, room: Int }
@@ -32,7 +41,8 @@ pub fn fill(
   edit effort: Effort,
   patience: Size = usual_patience,
 ) -> Placement? {
-  fill_around(candidate, compulsory_only(candidate), places, Plan { patience }, edit effort)
+  problem = try Problem.of(candidate, compulsory_only(candidate), places)
+  without_spare_modules(candidate, try problem.solve(Plan { patience }, edit effort))
 }
 
 pub fn fill_all(candidate: Candidate, edit effort: Effort) -> Placement? {
@@ -41,11 +51,10 @@ pub fn fill_all(candidate: Candidate, edit effort: Effort) -> Placement? {
 
 // Says that a small part of one search's effort shows that there is no way.
 pub fn is_quickly_refuted(candidate: Candidate, edit effort: Effort) -> Bool {
-  (start, plan) = (compulsory_only(candidate), Plan { is_any_way_enough: true })
+  problem =
+    Problem.of(candidate, compulsory_only(candidate), all_places(candidate)) else return true
   effort.for_one_search((edit share) => {
-    (fill_around(candidate, start, all_places(candidate), plan, edit share) is none) catch _ {
-      false
-    }
+    (problem.solve(Plan { is_any_way_enough: true }, edit share) is none) catch _ { false }
   })
 }
 
@@ -62,9 +71,11 @@ pub fn fill_all_with_a_grade(candidate: Candidate, edit effort: Effort) -> Place
 
       var start = copy compulsory
       start[module] = place
+      var problem = Problem.of(candidate, start, all_places(candidate)) else continue
       for cap in ways_to_count(candidate, compulsory, place, attempt.module) {
-        filled = fill_around(candidate, start, all_places(candidate), Plan { cap }, edit effort)
-        if filled is not none { return filled }
+        problem.cap = cap
+        filled = problem.solve(Plan {}, edit effort) else continue
+        return without_spare_modules(candidate, filled)
       }
     }
   }
@@ -111,13 +122,8 @@ pub fn compulsory_only(candidate: Candidate) -> Placement {
   })
 }
 
-fn fill_around(
-  candidate: Candidate,
-  start: Placement,
-  places: [Size],
-  plan: Plan,
-  edit effort: Effort,
-) -> Placement? {
+// The areas at `places` are to be filled. Returns none if `start` already exceeds a maximum.
+fn Problem.of(candidate: Candidate, start: Placement, places: [Size]) -> Problem? {
   areas = candidate.regulations.areas
   var needs = List.filled(areas.size, 0)
   for place in places {
@@ -151,26 +157,28 @@ fn fill_around(
     electives.push(Elective { module, credits: attempt.credits.units, places: open, parts, loads })
   }
 
-  by_size = electives.sorted_by(one => (-one.credits, one.places.size))
-  cap = plan.cap
-  filled = try effort.for_one_search((edit share) => {
+  Problem { start, electives, needs, rooms }
+}
+
+// Tries the modules in one order after another. Together, these get the effort of one search.
+fn Problem.solve(self, plan: Plan, edit effort: Effort) -> Placement? {
+  effort.for_one_search((edit share) => {
     // Giving the best grades to the heaviest areas first leads to a better final grade.
-    by_grade = search(electives, needs, cap, rooms, start, plan.patience, edit share)
+    by_grade = @search(@electives, edit share, plan.patience)
     if by_grade is not none { return by_grade }
 
     // Where credits are tight, other orders are far quicker, but neither of these always is.
+    by_size = @electives.sorted_by(one => (-one.credits, one.places.size))
     quick = share.for_one_search((edit part) => {
-      search(odd_sizes_first(by_size), needs, cap, rooms, start, none, edit part)
+      @search(odd_sizes_first(by_size), edit part)
     }) catch _ {
-      return search(by_size, needs, cap, rooms, start, none, edit share)
+      return @search(by_size, edit share)
     }
 
     // The way by size is preferred, since another can change the grade on papers issued again.
     if quick is none or plan.is_any_way_enough { return quick }
-    search(by_size, needs, cap, rooms, start, none, edit share) catch _ { quick }
+    @search(by_size, edit share) catch _ { quick }
   })
-
-  without_spare_modules(candidate, filled)
 }
 
 // Among modules of 6 credits, this puts those of 5 first, and then those of 3 and 9. What's left
@@ -182,22 +190,15 @@ fn odd_sizes_first(electives: [Elective]) -> List<Elective> {
   electives.sorted_by(elective => elective.credits.gcd(usual))
 }
 
-fn search(
-  electives: [Elective],
-  needs: [Int],
-  cap: Cap?,
-  rooms: [Int],
-  start: Placement,
-  patience: Size?,
+// Places the electives in this order.
+fn Problem.search(
+  self,
+  order: [Elective],
   edit effort: Effort,
+  patience: Size? = none,
 ) -> Placement? {
-  var state = Search {
-    supply: Supply.new(electives, needs, edit effort),
-    patience,
-    placement: start,
-  }
-
-  if state.fill_from(0, needs, cap, rooms, edit effort) { state.placement } else { none }
+  var state = Search { supply: Supply.new(order, @needs, edit effort), patience, placement: @start }
+  if state.fill_from(0, @needs, @cap, @rooms, edit effort) { state.placement } else { none }
 }
 
 // Meets these needs with the electives from `next` on, or leaves them all unplaced.

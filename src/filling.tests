@@ -61,9 +61,9 @@ test "a dead end is tried again with more room" {
     Elective { module: 3, credits: 7, places: [0] },
   ]
   cap = Cap { need: 0, room: 10 }
+  problem = Problem { start: [none, none, none, none], electives, needs: [8, 6], rooms: [], cap }
   var effort = Effort()
-  expect search(electives, [8, 6], cap, [], [none, none, none, none], none, edit effort)
-    == [none, 0, 1, 0]
+  expect problem.search(electives, edit effort) == [none, 0, 1, 0]
 }
 
 // Each area requires just what some modules of its own add up to, so nothing can be spared.
