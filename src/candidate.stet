@@ -175,20 +175,6 @@ fn supersedes(regulations: Regulations, one: Attempt, other: Attempt) -> Bool {
 
 pub fn Candidate.credits(self) -> Credits { @passed.sum(attempt => Credits(attempt.credits)) }
 
-// Lists the days of the passes, in order.
-pub fn Candidate.days(self) -> List<time.Date> {
-  var days = @passed.map(pass => pass.date).sorted()
-  days.dedup()
-  days
-}
-
-// Leaves out the modules whose passes that count are after this day.
-pub fn Candidate.until(self, day: time.Date) -> Candidate {
-  passed = @passed.filter(pass => pass.date <= day)
-  set_aside = @set_aside.filter(attempt => passed.any(pass => pass.module == attempt.module))
-  Candidate { ..self, passed, set_aside }
-}
-
 // Lists the passes that improve on an earlier grade in their module, if the best pass counts.
 pub fn Candidate.retakes(self) -> List<Attempt> {
   if @regulations.repeated_pass is not :best { return [] }
@@ -208,24 +194,39 @@ pub fn Candidate.without(self, left_out: [Attempt]) -> Candidate {
   Candidate.new(@regulations, attempts, @declared).taking(@choice)
 }
 
+// Lists the days of the passes that count now, in order.
+pub fn Candidate.days_in_hindsight(self) -> List<time.Date> {
+  var days = @passed.map(pass => pass.date).sorted()
+  days.dedup()
+  days
+}
+
+// Returns the results up to this day, as if the passes that count now were the only ones. So a
+// module that is retaken later is left out, where `at_the_time_of` gives it its earlier grade.
+pub fn Candidate.in_hindsight_until(self, day: time.Date) -> Candidate {
+  passed = @passed.filter(pass => pass.date <= day)
+  set_aside = @set_aside.filter(attempt => passed.any(pass => pass.module == attempt.module))
+  Candidate { ..self, passed, set_aside }
+}
+
+// Lists the days on which a pass came to count, even if a retake replaced it later.
+pub fn Candidate.days_at_the_time(self) -> List<time.Date> {
+  earlier = @set_aside.filter(
+    attempt => attempt.grade() is not none and @at_the_time_of(attempt.date).passed.has(attempt)
+  )
+  var days = (@days_in_hindsight() + earlier.map(pass => pass.date)).sorted()
+  days.dedup()
+  days
+}
+
 // Returns the results as they stood on this day, when later retakes hadn't replaced any grades yet.
-pub fn Candidate.as_of(self, day: time.Date) -> Candidate {
+pub fn Candidate.at_the_time_of(self, day: time.Date) -> Candidate {
   known = (@passed + @set_aside).filter(attempt => attempt.date <= day)
   replacing = @retakes().filter(retake => {
     retake.date > day and not known.any(attempt => supersedes(@regulations, attempt, retake))
   })
 
-  @without(replacing).until(day)
-}
-
-// Lists the days on which a pass came to count, even if a retake replaced it later.
-pub fn Candidate.days_of_change(self) -> List<time.Date> {
-  earlier = @set_aside.filter(
-    attempt => attempt.grade() is not none and @as_of(attempt.date).passed.has(attempt)
-  )
-  var days = (@days() + earlier.map(pass => pass.date)).sorted()
-  days.dedup()
-  days
+  @without(replacing).in_hindsight_until(day)
 }
 
 // Keeps the results, to see what they'd give under other rules.

@@ -58,8 +58,8 @@ test "a grade stands until a retake improves on it" {
   (weaker, last) = (on(3, graded("A", 6, 2.5)), on(4, graded("A", 6, 1)))
   candidate = under(:best, [last, weaker, second, first, on(5, graded("A", 6, 4))])
   expect candidate.retakes() == [last, second, weaker]
-  expect candidate.days_of_change() == [day(1), day(2), day(4)]
-  expect [1, 2, 3, 4].map(number => candidate.as_of(day(number)).passed)
+  expect candidate.days_at_the_time() == [day(1), day(2), day(4)]
+  expect [1, 2, 3, 4].map(number => candidate.at_the_time_of(day(number)).passed)
     == [[first], [second], [second], [last]]
   expect candidate.without([second, last]).passed == [weaker]
   expect under(:first, [first, second]).retakes().is_empty()
@@ -69,5 +69,5 @@ test "a pass that replaces a recognized module, or one of the same day, is no re
   better = on(2, graded("A", 6, 2))
   other = each(Attempt { ..graded("A", 6, 1), outcome: :recognized }, on(2, graded("A", 6, 3)))
   candidate = under(:best, [other, better])
-  expect candidate.retakes().is_empty() and candidate.days_of_change() == [day(2)]
+  expect candidate.retakes().is_empty() and candidate.days_at_the_time() == [day(2)]
 }

@@ -145,7 +145,7 @@ fn Round.follow(
   }
 
   if progress.best is some(degree) { @offer(degree) }
-  is_searched = progress.searched_on == @so_far.days().last()
+  is_searched = progress.searched_on == @so_far.days_in_hindsight().last()
   if not is_searched { @found.is_complete = false }
   is_searched and progress.has_tried_all_retakes
 }

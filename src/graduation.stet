@@ -70,9 +70,9 @@ pub fn decide(take candidate: Candidate, limit: Size = usual_limit) -> Decision 
   // The work on retakes has its own steps, and searches of the same size.
   var for_replays = Effort(steps, searches: 14)
   var progress = Progress.new(), histories = Histories.new(Effort(3 * steps, searches: 3 * 14))
-  days = candidate.days_of_change()
+  days = candidate.days_at_the_time()
   for day in days {
-    so_far = candidate.as_of(day)
+    so_far = candidate.at_the_time_of(day)
     has_retake = so_far.retakes().any(retake => retake.date == day and so_far.passed.has(retake))
     if has_retake and progress.best is not none {
       progress.take_day_of_retake(so_far, day, edit histories, edit effort, edit for_replays)
@@ -158,8 +158,8 @@ fn Progress.take_day_of_retake(
 
 fn replay(so_far: Candidate, edit histories: Histories, edit effort: Effort) -> Progress {
   var progress = Progress.new()
-  for day in so_far.days().filter(one => not histories.is_idle(one)) {
-    progress.take_day(so_far.until(day), day, edit histories, edit effort)
+  for day in so_far.days_in_hindsight().filter(one => not histories.is_idle(one)) {
+    progress.take_day(so_far.in_hindsight_until(day), day, edit histories, edit effort)
   }
 
   progress

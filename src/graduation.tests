@@ -384,7 +384,10 @@ fn expect_agreement(case: (Regulations, List<Attempt>), declared: Set<Text> = Se
       grade = graduation.grade().map(rounded => i128(rounded.units))
       expect model.permitted_placements().has(chosen) and model.grade(chosen) == grade
       expect best.has((choice, grade else 5000)) and best.all(other => other.1 >= (grade else 5000))
-      if candidate.days().size == 1 { expect best.min_by(other => other.1)?.0 == choice }
+      if candidate.days_in_hindsight().size == 1 {
+        expect best.min_by(other => other.1)?.0 == choice
+      }
+
       expect not graduation.has_unsettled_options
       expect graduation.calculation.areas.all(area => area.lines.all(line => line.counted > 0))
     }

@@ -32,10 +32,10 @@ pub fn Histories.follow(edit self, so_far: Candidate, edit effort: Effort) -> Pr
   if @followed.get(case) is some(known) { return known }
   if not effort.has_left(percent: left_to_search) { return none }
 
-  var days = so_far.days(), progress = Progress.new()
+  var days = so_far.days_in_hindsight(), progress = Progress.new()
   day = days.pop() else return progress
   if days.last() is some(before) and not @is_idle(before) {
-    progress = try @follow(so_far.until(before), edit effort)
+    progress = try @follow(so_far.in_hindsight_until(before), edit effort)
     if not effort.has_left(percent: left_to_search) { return none }
   }
 
@@ -56,7 +56,7 @@ pub fn Histories.try_without_retakes(
 
   // Worse grades never beat the best of all placements. Nor do they decide whether there is one,
   // or whether a grade can count.
-  day = so_far.days().last()
+  day = so_far.days_in_hindsight().last()
   if progress.had_best_grade_on == day { return }
   if progress.best?.grade() is none and progress.searched_on == day { return }
   for retake in so_far.retakes() {

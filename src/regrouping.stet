@@ -143,7 +143,7 @@ fn Listing.add_group(edit self, candidate: Candidate) {
   @groups.push(group)
 }
 
-// Keeps nine decimals. The nearest float would put some nearly equal groups in another order, and
+// Keeps nine decimals. The nearest float could put some nearly equal groups in another order, and
 // so find another placement, which can change the grade on papers that are issued again.
 fn cut_float(grade: Fraction) -> F64 { F64(grade.scaled(1_000_000_000, :cut)) / 1e9 }
 
