@@ -5,6 +5,7 @@
 // misses the best one. But a choice is only brought up to date on a day when it might win.
 import time
 import ./candidate { Candidate }
+import ./day_search
 import ./effort { Effort, Exhausted }
 import ./filling
 import ./grades { Grade }
@@ -19,7 +20,7 @@ import ./shortfalls
 const left_to_choose = 15
 
 // The best degree of one day, if that's better than the earlier one.
-pub data Found {
+pub data Chosen {
   best: Graduation? = none,
   is_complete: Bool = true,
 
@@ -33,7 +34,7 @@ type Round {
   menu: Menu,
   earlier: Rank,
   left_at_start: Size,  // of the effort
-  found: Found = Found {},
+  found: Chosen = Chosen {},
   best_waiting: Rank = grades.best_grade,  // of the choices that aren't done yet
 }
 
@@ -67,7 +68,7 @@ pub fn search(
   earlier: Graduation?,
   edit histories: Histories,
   edit effort: Effort,
-) -> Found {
+) -> Chosen {
   places = options.places(so_far.regulations.areas)
   menu = Menu.of(so_far, places, edit effort)
   var round = Round { so_far, menu, earlier: rank(earlier), left_at_start: effort.left }
@@ -151,12 +152,12 @@ fn Round.follow(
 }
 
 fn Round.search(edit self, candidate: Candidate, edit catalog: Catalog, edit effort: Effort) {
-  degree = graduation.search(candidate, edit catalog, edit effort) catch _ {
+  searched = day_search.find(candidate, edit catalog, edit effort) catch _ {
     @found.is_complete = false
     return
   }
 
-  if degree is some(earned) { @offer(earned) }
+  if searched is some(earned) { @offer(earned.degree) }
 }
 
 // The best printed grade wins, then the earliest date, and then the options that are listed first.

@@ -5,16 +5,15 @@ import ./calculation { Calculation, calculate }
 import ./candidate { Attempt, Candidate }
 import ./choosing
 import ./conflicts
+import ./day_search
 import ./effort { Effort, Exhausted, usual_limit }
-import ./filling
 import ./formulas { is_calculation_of }
 import ./grades { Grade }
 import ./histories { Histories, Offer }
 import ./language { Words }
 import ./options { keeps_options }
-import ./outlook
 import ./placement { Placement, keeps_surplus_rules, meets_requirements }
-import ./regrouping { Catalog, Groups }
+import ./regrouping { Catalog }
 import ./regulations { is_rating_of }
 import ./shortfalls { Shortfall }
 import ./swaps { Alternative, Swap, gains_nothing }
@@ -26,8 +25,6 @@ pub type Graduation {
 
   // The limit on effort was reached, so declaring some options might give a better grade.
   pub readonly has_unsettled_options: Bool = false,
-
-  has_best_grade: Bool = false,  // The search has tried all that could give a better one.
 }
   // Every requirement is met.
   claim meets_requirements(@candidate, @placement) and keeps_surplus_rules(@candidate, @placement)
@@ -178,11 +175,11 @@ pub fn Progress.advance(
   effort.spend(so_far.passed.size * (30 + 10 * so_far.regulations.areas.size))
   if @best?.grade() is none or effort.has_left(percent: left_to_search) {
     // If this search is too hard, another day's may be easy.
-    found = search(so_far, edit catalog, edit effort) catch _ { none }
+    found = day_search.find(so_far, edit catalog, edit effort) catch _ { none }
     if found is some(fresh) {
       @searched_on = day
       if fresh.has_best_grade { @had_best_grade_on = day }
-      @offer(fresh)
+      @offer(fresh.degree)
     }
   }
 
@@ -259,46 +256,8 @@ fn Graduation.with_later_passes(self, later: Candidate, edit effort: Effort) -> 
   Graduation { candidate: later, placement: same.placement, calculation: same.calculation }
 }
 
-// Looks for the best placement of these passes, whatever their dates.
-pub fn search(candidate: Candidate, edit catalog: Catalog, edit effort: Effort) -> Graduation? {
-  if shortfalls.are_plain(candidate) { return none }
-  var start = try filling.fill_all(candidate, edit effort)
-  if calculate(candidate, start).final is none {
-    start = filling.fill_all_with_a_grade(candidate, edit effort) else start
-  }
-
-  optimize(candidate, start, edit catalog, edit effort)
-}
-
-// Takes turns at swapping and regrouping, and ends with swapping.
-fn optimize(
-  candidate: Candidate,
-  start: Placement,
-  edit catalog: Catalog,
-  edit effort: Effort,
-) -> Graduation {
-  var best = after_swaps(candidate, start, edit effort)
-
-  // Only swaps are promised, so from here on the limit just ends the search.
-  groups = Groups.new(candidate, edit catalog, edit effort) catch _ { return best }
-  loop {
-    final = best.calculation.final else return best
-    proposal = groups.propose(final.mean, edit effort) catch _ { return best }
-    if proposal.placement is some(regrouped)
-        and calculate(candidate, regrouped).final is some(proposed)
-        and proposed.mean.is_below(final.mean) {
-      best = after_swaps(candidate, regrouped, edit effort) catch _ { return best }
-      continue
-    }
-
-    // The proposal's floats can miss a mean that's lower by a hair.
-    lowest = outlook.printed(final.mean.nearest_float() - 1e-6, candidate.regulations.rounding)
-    best.has_best_grade = proposal.is_complete and lowest == final.rounded
-    return best
-  }
-}
-
-fn after_swaps(candidate: Candidate, start: Placement, edit effort: Effort) -> Graduation {
+// Improves a permitted placement until no swap does, and makes the degree of that.
+pub fn after_swaps(candidate: Candidate, start: Placement, edit effort: Effort) -> Graduation {
   if not placement.is_permitted(candidate, start) { panic("a search broke the regulations") }
   if not options.are_kept(candidate) { panic("a search took options that it mustn't") }
   best = swaps.improve(candidate, start, edit effort)
