@@ -3,7 +3,7 @@
 import time
 import ./calculation { Calculation, calculate }
 import ./candidate { Attempt, Candidate }
-import ./choosing
+import ./choosing { Round }
 import ./conflicts
 import ./day_search
 import ./effort { Effort, Exhausted, usual_limit }
@@ -196,10 +196,11 @@ fn Progress.advance_by_choosing(
 ) {
   claim @is_no_worse_than(old self)
 
-  found = choosing.search(so_far, @best, edit histories, edit effort)
-  if found.is_complete { @searched_on = day }
-  @hope = found.hope
-  if found.best is some(fresh) { @offer(fresh) }
+  var round = Round.new(so_far, @best, edit effort)
+  histories.try_choices(edit round, edit effort) catch _ { round.give_up() }
+  if round.is_complete { @searched_on = day }
+  @hope = round.hope
+  if round.best is some(fresh) { @offer(fresh) }
   choice = @best?.candidate.choice else return
   @swap_in(so_far.taking(choice), day, edit effort)
 }

@@ -4,6 +4,8 @@
 // be sure that no retake costs anything, the results are also followed without each of them.
 import time
 import ./candidate { Attempt, Candidate }
+import ./choosing { Round, Trial }
+import ./day_search
 import ./effort { Effort }
 import ./grades { Grade }
 import ./graduation { Graduation, Progress, left_to_search }
@@ -27,7 +29,7 @@ pub fn Histories.new(take for_retakes: Effort) -> Histories { Histories { for_re
 
 // Returns what a student with just these results and options has earned, or none if the effort is
 // too low to search on each day.
-pub fn Histories.follow(edit self, so_far: Candidate, edit effort: Effort) -> Progress? {
+fn Histories.follow(edit self, so_far: Candidate, edit effort: Effort) -> Progress? {
   case = Case { choice: so_far.choice, passed: so_far.passed, set_aside: so_far.set_aside }
   if @followed.get(case) is some(known) { return known }
   if not effort.has_left(percent: left_to_search) { return none }
@@ -43,6 +45,26 @@ pub fn Histories.follow(edit self, so_far: Candidate, edit effort: Effort) -> Pr
   @try_without_retakes(so_far, edit progress, edit effort)
   @followed[case] = progress
   progress
+}
+
+// Each choice is followed through the days on its own, just as it would be if the student had
+// declared it. But a choice is only brought up to date on a day when it might win.
+pub fn Histories.try_choices(edit self, edit round: Round, edit effort: Effort) {
+  while round.next_contender(edit effort) is some(contender) {
+    round.record(contender, @try_choice(contender.candidate, edit effort))
+  }
+}
+
+// Brings a complete choice up to this day. If the effort is too low, it only searches this day.
+fn Histories.try_choice(edit self, so_far: Candidate, edit effort: Effort) -> Trial {
+  progress = @follow(so_far, edit effort) else {
+    found = day_search.find(so_far, edit @catalog, edit effort) catch _ { return Trial {} }
+    return Trial { degree: found?.degree, is_searched: true }
+  }
+
+  is_searched = progress.searched_on == so_far.days_in_hindsight().last()
+  is_settled = is_searched and progress.has_tried_all_retakes
+  Trial { degree: progress.best, is_searched, is_settled }
 }
 
 // Offers the placements that these results would have led to without any one of their retakes.
