@@ -4,10 +4,10 @@
 // what each one earns, and the round keeps the best.
 import time
 import ./candidate { Candidate }
-import ./effort { Effort, Exhausted }
+import ./effort { Effort, Exhausted, left_to_search }
 import ./filling
 import ./grades { Grade }
-import ./graduation { Graduation, left_to_search }
+import ./graduation { Graduation }
 import ./options { Choice, Menu }
 import ./outlook
 import ./shortfalls

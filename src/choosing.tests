@@ -1,5 +1,6 @@
 import random
 import ./candidate { Attempt }
+import ./decision { decide }
 import ./fraction { Method }
 import ./grades { Credits, Rounding, Weight }
 import ./regulations { Area, Regulations, Surplus, Weighting }
@@ -8,7 +9,7 @@ import ./samples { area, converted, day, graded, ids, maximum, ungraded, with_op
 // Returns the ids that are taken, the grade and the day of the degree.
 fn chosen(areas: [Area], attempts: [Attempt], declared: Str = "") -> (Text, Grade?, Int) {
   candidate = Candidate.new(Frozen.of(samples.rules(areas, attempts)), attempts, ids(declared))
-  :graduated(degree) = graduation.decide(candidate) else panic("this student graduates")
+  :graduated(degree) = decide(candidate) else panic("this student graduates")
   taken = options.places(areas).filter_map(place => degree.candidate.option(place)?.id)
   (taken.join(" "), degree.grade(), degree.completed_on().day)
 }
@@ -67,7 +68,7 @@ fn draw_large_case(seed: u64) -> (Regulations, List<Attempt>) {
 }
 
 fn rank_of(rules: Regulations, attempts: [Attempt], declared: Str) -> Rank {
-  decision = graduation.decide(Candidate.new(Frozen.of(rules), attempts, ids(declared)))
+  decision = decide(Candidate.new(Frozen.of(rules), attempts, ids(declared)))
   :graduated(degree) = decision else return no_degree
   expect not degree.has_unsettled_options
   rank(degree)
@@ -103,7 +104,7 @@ test "at any limit, an open choice gets that grade too, or else is said to be un
 
 fn degree_at(limit: Size, rules: Regulations, attempts: [Attempt], declared: Str) -> Graduation? {
   candidate = Candidate.new(Frozen.of(rules), attempts, ids(declared))
-  decision = graduation.decide(candidate, limit) catch _ { return none }
+  decision = decide(candidate, limit) catch _ { return none }
   if decision is :graduated(degree) { degree } else { none }
 }
 

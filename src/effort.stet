@@ -4,6 +4,11 @@
 // This takes about ten seconds. Retakes get further steps. README.md gives both.
 pub const usual_limit = 4_000_000_000
 
+// Once there's a grade, only single swaps are promised. So as the effort runs low, the search stops
+// first, and then the chains of swaps that only gain together. These are percentages of the limit.
+pub const left_to_search = 65
+pub const left_to_swap = 30
+
 // The limit was reached. This says nothing about whether there's a placement.
 pub data Exhausted {}
 

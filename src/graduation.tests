@@ -2,11 +2,14 @@
 import random
 import ./candidate { Attempt }
 import ./conflicts { Rule }
+import ./decision { Decision, decide }
+import ./effort { usual_limit }
 import ./fraction { Method }
 import ./grades { Credits, ExactGrade, Grade, Rounding, Weight }
 import ./outlook
 import ./regulations { Area, Option, Rating, Regulations, RepeatedPass, Surplus, Weighting }
 import ./samples { area, candidate_in, day, graded, maximum, minimum, ungraded, words }
+import ./shortfalls { Shortfall }
 
 test "ungraded modules alone give a degree without a final grade, and no more count than it takes" {
   expect decide(candidate_in([area(6, "U V")], [ungraded("U", 3), ungraded("V", 6)]))

@@ -7,8 +7,8 @@ import system
 import time
 import zone
 import ./candidate { Candidate }
+import ./decision { Decision, decide }
 import ./effort { Exhausted }
-import ./graduation { Decision }
 import ./language { Language }
 import ./papers/calculation_sheet
 import ./papers/folder { Case }
@@ -187,7 +187,7 @@ fn run(options: Options) -> u8 {
   var cases = List<Case>()
   for _, student in all {
     candidate = Candidate.new(student.regulations, student.attempts, student.declared)
-    decision: Decision? = graduation.decide(candidate) catch Exhausted {} { none }
+    decision: Decision? = decide(candidate) catch Exhausted {} { none }
     cases.push(Case { person: student.person, decision })
   }
 

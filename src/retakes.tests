@@ -2,6 +2,7 @@
 // to be sure of the best placement, so a grade can depend on how it was reached.
 import random
 import ./candidate { Attempt, Candidate }
+import ./decision { decide }
 import ./effort { usual_limit }
 import ./grades { Credits, Grade, Rounding }
 import ./graduation { Graduation }
@@ -58,7 +59,7 @@ fn Student.degree(
   declared: Str = "",
 ) -> Graduation? {
   candidate = Candidate.new(Frozen.of(@rules), @firsts + further, ids(declared))
-  decision = graduation.decide(candidate, limit) catch _ { return none }
+  decision = decide(candidate, limit) catch _ { return none }
   if decision is :graduated(degree) { degree } else { none }
 }
 

@@ -4,9 +4,10 @@ import /src/calculation { AreaGrade, FinalGrade, Product }
 import /src/candidate { Attempt, Candidate }
 import /src/conflicts
 import /src/counting
+import /src/decision { Decision }
 import /src/fraction { Fraction }
 import /src/grades { Credits, Grade, Rounding }
-import /src/graduation { Decision, Graduation }
+import /src/graduation { Graduation }
 import /src/language { Language }
 import /src/placement
 import /src/regulations { Area, Regulations }

@@ -1,5 +1,5 @@
 import /src/language { Language }
-import /src/graduation
+import /src/decision { decide }
 import /src/candidate { ForeignMark }
 import /src/samples
 import ./examples { Example, visible }
@@ -56,7 +56,7 @@ test "it says why there's no certificate" {
 }
 
 fn english_sheet(rules: Regulations, attempts: [Attempt]) -> List<Text> {
-  decision = graduation.decide(Candidate.new(Frozen.of(rules), attempts))
+  decision = decide(Candidate.new(Frozen.of(rules), attempts))
   visible(write(Example.ayse.page(:en), decision))
 }
 

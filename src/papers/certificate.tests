@@ -1,4 +1,4 @@
-import /src/graduation
+import /src/decision { decide }
 import /src/samples
 import /src/language { Language }
 import ./examples { Example, visible }
@@ -58,7 +58,7 @@ test "a certificate names each option beside its area" {
 
 test "a certificate without a final grade doesn't announce one" {
   candidate = samples.candidate_in([samples.area(6, "U")], [samples.ungraded("U", 6)])
-  :graduated(passed) = graduation.decide(candidate) else panic("it has all the credits")
+  :graduated(passed) = decide(candidate) else panic("it has all the credits")
   expect visible(write(Example.ayse.page(:de), passed))[7..9]
     == ["erworben. Das Ergebnis lautet", "ohne Gesamtnote bestanden"]
   expect visible(write(Example.ayse.page(:en), passed))[7..9]

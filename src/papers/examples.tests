@@ -2,7 +2,8 @@
 import markup
 import time
 import /src/candidate { Candidate }
-import /src/graduation { Decision, Graduation }
+import /src/decision { Decision, decide }
+import /src/graduation { Graduation }
 import /src/language { Language }
 import /src/regulations
 import /src/students { Student }
@@ -46,7 +47,7 @@ pub fn Example.page(self, language: Language) -> Page {
 
 pub fn Example.decision(self) -> Decision {
   student = @student()
-  graduation.decide(Candidate.new(student.regulations, student.attempts, student.declared))
+  decide(Candidate.new(student.regulations, student.attempts, student.declared))
 }
 
 pub fn Example.graduation(self) -> Graduation {

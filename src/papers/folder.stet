@@ -6,7 +6,7 @@ import file_trees
 import markup
 import system
 import time
-import /src/graduation { Decision }
+import /src/decision { Decision }
 import /src/language { Language }
 import /src/students { Person }
 import ./calculation_sheet

@@ -2,8 +2,9 @@
 // and no final grade.
 import markup
 import /src/candidate { Attempt, Candidate }
+import /src/decision { Decision }
 import /src/grades { Credits }
-import /src/graduation { Decision, Graduation }
+import /src/graduation { Graduation }
 import /src/regulations { Regulations }
 import ./page { Page, grid, has_area_grades, heading, paragraph, row }
 
