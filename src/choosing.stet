@@ -4,16 +4,13 @@
 // what each one earns, and the round keeps the best.
 import time
 import ./candidate { Candidate }
-import ./effort { Effort, Exhausted, left_to_search }
+import ./effort { Effort, Exhausted }
 import ./filling
 import ./grades { Grade }
 import ./graduation { Graduation }
 import ./options { Choice, Menu }
 import ./outlook
 import ./shortfalls
-
-// Below this percentage of the limit, the rest is kept for the swaps.
-const left_to_choose = 15
 
 pub type Round {
   pub readonly best: Graduation? = none,  // the day's best degree, if it beats the earlier one
@@ -95,7 +92,8 @@ pub fn Round.next_contender(edit self, edit effort: Effort) -> Contender? {
   while (@next.take() else @waiting.pop(is_before)) is some(prospect) {
     if not @could_win(prospect) { continue }
     @best_waiting = min(prospect.rank, @waiting.peek()?.rank else no_degree)
-    if not @may_go_on(effort) { fail Exhausted {} }
+    has_grade = min(@earlier, rank(@best)) < no_grade
+    if not effort.allows_another_choice(@left_at_start, has_grade) { fail Exhausted {} }
     candidate = @so_far.taking(prospect.choice)
     effort.spend(2 * options.look_steps(candidate))
     if shortfalls.are_plain(candidate) or filling.is_quickly_refuted(candidate, edit effort) {
@@ -123,15 +121,6 @@ fn Round.prospect(self, choice: Choice, edit effort: Effort) -> Prospect {
 fn Round.could_win(self, prospect: Prospect) -> Bool {
   best = @best else return prospect.rank < @earlier
   (prospect.rank, order(prospect.choice)) < (rank(best), order(best.candidate.choice))
-}
-
-// Until there's a grade, a day gets a quarter of what's left, so that an easier one can follow it.
-// After that, once the effort runs low, it gets a twentieth for its best prospects.
-fn Round.may_go_on(self, effort: Effort) -> Bool {
-  spent = @left_at_start - effort.left
-  if min(@earlier, rank(@best)) >= no_grade { return spent <= @left_at_start / 4 }
-  effort.has_left(percent: left_to_search)
-    or (effort.has_left(percent: left_to_choose) and spent <= @left_at_start / 20)
 }
 
 pub fn Round.record(edit self, contender: Contender, trial: Trial) {

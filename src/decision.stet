@@ -1,7 +1,7 @@
 // Decides whether a candidate graduates.
 import ./candidate { Candidate }
 import ./conflicts
-import ./effort { Effort, usual_limit }
+import ./effort { Budgets, usual_limit }
 import ./graduation { Graduation }
 import ./shortfalls { Shortfall }
 import ./walk
@@ -16,17 +16,11 @@ pub fn decide(take candidate: Candidate, limit: Size = usual_limit) -> Decision 
     not reasons.is_empty() and every reason in reasons { reason.is_justified(refused) }
   }
 
-  var for_reasons = Effort(limit, searches: 10)
-  unmet = shortfalls.find(candidate, edit for_reasons)
+  has_further_rules = not conflicts.all_rules(candidate.regulations).is_empty()
+  var budgets = Budgets.new(limit, has_further_rules)
+  unmet = shortfalls.find(candidate, edit budgets.of(:reasons))
   if not unmet.is_empty() { return :not_yet(candidate, unmet) }
-
-  // That took one search, and another if there are further rules. All of their shares are deducted,
-  // since the work on a day mustn't depend on later results. So each day ends here just as it did
-  // in a run that was made on that day. The searches are smaller here, so that many hard days fit
-  // in.
-  searches = if conflicts.all_rules(candidate.regulations).is_empty() { 1 } else { 2 }
-  steps = limit - searches * (limit / 10)
-  :graduated(walk.find_degree(candidate, steps))
+  :graduated(walk.find_degree(candidate, budgets))
 }
 
 pub fn Decision.candidate(self) -> read Candidate {

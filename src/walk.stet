@@ -5,18 +5,20 @@
 // led there. That's why there are three walks over the days, and each keeps a promise of its own.
 //
 // 1. `at_the_time` is the main one. It takes each day as it stood then, so the day ends just as it
-//    did in a run that was made on it, and no later result can make the degree worse.
+//    did in a run that was made on it, and later days have to beat what was earned by then.
 // 2. `in_hindsight` starts again after each of a graduate's retakes, since the pass that was
 //    replaced no longer dates anything. Like the first, it leaves the options open, and goes on
 //    with swaps when the effort is low.
 // 3. `as_if` finds what the student would have earned by declaring some options, or without some
 //    retake, so that neither an open option nor a retake costs anything. It's asked about the same
 //    results again and again, so it remembers its answers. It gives none when the effort is low.
+//
+// The first two have a budget each. Below them, `payer` names the budget that pays (effort.stet).
 import time
 import ./candidate { Attempt, Candidate }
 import ./choosing { Round, Trial }
 import ./day_search
-import ./effort { Effort, Exhausted, left_to_search, left_to_swap }
+import ./effort { Budget, Budgets, Effort, Exhausted }
 import ./grades { Grade }
 import ./graduation { Graduation, after_swaps }
 import ./options { Choice }
@@ -26,13 +28,10 @@ import ./swaps
 
 // What all of one student's walks share.
 type Walks {
+  budgets: Budgets,
   catalog: Catalog = Catalog.new(),
   idle_until: time.Date? = none,  // No choice earns anything up to this day.
   remembered: Map<Supposition, Progress> = Map(),
-
-  // Results without a retake have their own effort, so that they take nothing from the days to
-  // come. It's none while it's passed along as `effort`.
-  for_retakes: Effort?,
 }
 
 // The options and the results that `as_if` was asked about.
@@ -56,41 +55,32 @@ spec fn Progress.is_no_worse_than(self, before: Progress) -> Bool {
 
 // Returns the degree of a candidate who isn't known to lack anything. It fails if it reaches the
 // limit with nothing settled.
-pub fn find_degree(candidate: Candidate, steps: Size) -> Graduation {
+pub fn find_degree(candidate: Candidate, take budgets: Budgets) -> Graduation {
   claim if succeeds { result.candidate.differs_only_in_choice(candidate) }
 
-  var effort = Effort(steps, searches: 14)
-
-  // The work on retakes has its own steps, and searches of the same size.
-  var for_replays = Effort(steps, searches: 14)
-  var walks = Walks { for_retakes: Effort(3 * steps, searches: 3 * 14) }
+  var walks = Walks { budgets }
   days = candidate.days_at_the_time()
-  progress = walks.at_the_time(candidate, days, edit effort, edit for_replays)
+  progress = walks.at_the_time(candidate, days)
   earned = progress.best else fail Exhausted {}
 
   // Only a search of all passes shows that no grade can count.
   if earned.grade() is none and progress.searched_on != days.last() { fail Exhausted {} }
-  var degree = earned.with_later_passes(candidate.taking(earned.candidate.choice), edit effort)
+  whole = candidate.taking(earned.candidate.choice)
+  var degree = earned.with_later_passes(whole, edit walks.budgets.of(:days))
   might_do_better = grades.is_better(progress.hope, degree.grade())
   if might_do_better and options.could_declare_others(degree.candidate) { degree.warn_of_options() }
   degree
 }
 
-fn Walks.at_the_time(
-  edit self,
-  candidate: Candidate,
-  days: [time.Date],
-  edit effort: Effort,
-  edit for_replays: Effort,
-) -> Progress {
+fn Walks.at_the_time(edit self, candidate: Candidate, days: [time.Date]) -> Progress {
   var progress = Progress {}
   for day in days {
     so_far = candidate.at_the_time_of(day)
     has_retake = so_far.retakes().any(retake => retake.date == day and so_far.passed.has(retake))
     if has_retake and progress.best is not none {
-      @take_day_of_retake(edit progress, so_far, day, edit effort, edit for_replays)
+      @take_day_of_retake(edit progress, so_far, day)
     } else {
-      @take_day(edit progress, so_far, day, edit effort)
+      @take_day(edit progress, so_far, day, payer: :days)
     }
 
     if progress.best is none and progress.searched_on == day { @idle_until = day }
@@ -99,10 +89,10 @@ fn Walks.at_the_time(
   progress
 }
 
-fn Walks.in_hindsight(edit self, so_far: Candidate, edit effort: Effort) -> Progress {
+fn Walks.in_hindsight(edit self, so_far: Candidate) -> Progress {
   var progress = Progress {}
   for day in so_far.days_in_hindsight().filter(one => not @is_idle(one)) {
-    @take_day(edit progress, so_far.in_hindsight_until(day), day, edit effort)
+    @take_day(edit progress, so_far.in_hindsight_until(day), day, payer: :replays)
   }
 
   progress
@@ -110,19 +100,19 @@ fn Walks.in_hindsight(edit self, so_far: Candidate, edit effort: Effort) -> Prog
 
 // Returns what a student with just these results and options has earned, or none if the effort is
 // too low to search on each day. It goes by the days in hindsight.
-fn Walks.as_if(edit self, so_far: Candidate, edit effort: Effort) -> Progress? {
+fn Walks.as_if(edit self, so_far: Candidate, payer: Budget) -> Progress? {
   key = Supposition { choice: so_far.choice, passed: so_far.passed, set_aside: so_far.set_aside }
   if @remembered.get(key) is some(known) { return known }
-  if not effort.has_left(percent: left_to_search) { return none }
+  if not @budgets.of(payer).allows_searches() { return none }
 
   var days = so_far.days_in_hindsight(), progress = Progress {}
   day = days.pop() else return progress
   if days.last() is some(before) and not @is_idle(before) {
-    progress = try @as_if(so_far.in_hindsight_until(before), edit effort)
-    if not effort.has_left(percent: left_to_search) { return none }
+    progress = try @as_if(so_far.in_hindsight_until(before), payer)
+    if not @budgets.of(payer).allows_searches() { return none }
   }
 
-  @place_day(edit progress, so_far, day, edit effort)
+  @place_day(edit progress, so_far, day, payer)
   @remembered[key] = progress
   progress
 }
@@ -135,36 +125,29 @@ fn Walks.take_day(
   edit progress: Progress,
   so_far: Candidate,
   day: time.Date,
-  edit effort: Effort,
+  payer: Budget,
 ) {
   claim progress.is_no_worse_than(old progress)
 
   if options.places(so_far.regulations.areas).is_empty() {
-    @place_day(edit progress, so_far, day, edit effort)
+    @place_day(edit progress, so_far, day, payer)
   } else {
-    @choose_on_day(edit progress, so_far, day, edit effort)
+    @choose_on_day(edit progress, so_far, day, payer)
   }
 }
 
 // Does that for a graduate who has improved a module. If going through the days again gives less,
 // the student keeps the placement.
-fn Walks.take_day_of_retake(
-  edit self,
-  edit progress: Progress,
-  so_far: Candidate,
-  day: time.Date,
-  edit effort: Effort,
-  edit for_replays: Effort,
-) {
+fn Walks.take_day_of_retake(edit self, edit progress: Progress, so_far: Candidate, day: time.Date) {
   claim not grades.is_better((old progress).best?.grade(), progress.best?.grade())
 
   earned = progress.best else panic("this is for graduates")
-  again = @in_hindsight(so_far, edit for_replays) catch _ { Progress {} }
+  again = @in_hindsight(so_far) catch _ { Progress {} }
   if again.best is some(degree) and not grades.is_better(earned.grade(), degree.grade()) {
     progress = again
   } else {
-    progress.best = earned.with_retakes(so_far, edit effort)
-    @take_day(edit progress, so_far, day, edit effort)
+    progress.best = earned.with_retakes(so_far, edit @budgets.of(:days))
+    @take_day(edit progress, so_far, day, payer: :days)
   }
 }
 
@@ -174,13 +157,13 @@ fn Walks.place_day(
   edit progress: Progress,
   so_far: Candidate,
   day: time.Date,
-  edit effort: Effort,
+  payer: Budget,
 ) {
   claim progress.is_no_worse_than(old progress)
 
-  progress.search(so_far, day, edit @catalog, edit effort)
-  progress.swap_in(so_far, day, edit effort)
-  @try_without_retakes(edit progress, so_far, day, edit effort)
+  progress.search(so_far, day, edit @catalog, edit @budgets.of(payer))
+  progress.swap_in(so_far, day, edit @budgets.of(payer))
+  @try_without_retakes(edit progress, so_far, day)
 }
 
 // Does the same for a candidate who has.
@@ -189,30 +172,33 @@ fn Walks.choose_on_day(
   edit progress: Progress,
   so_far: Candidate,
   day: time.Date,
-  edit effort: Effort,
+  payer: Budget,
 ) {
   claim progress.is_no_worse_than(old progress)
 
-  var round = Round.new(so_far, progress.best, edit effort)
-  @try_choices(edit round, edit effort) catch _ { round.give_up() }
+  var round = Round.new(so_far, progress.best, edit @budgets.of(payer))
+  @try_choices(edit round, payer) catch _ { round.give_up() }
   if round.is_complete { progress.searched_on = day }
   progress.hope = round.hope
   if round.best is some(fresh) { progress.keep_if_better(fresh) }
   choice = progress.best?.candidate.choice else return
-  progress.swap_in(so_far.taking(choice), day, edit effort)
+  progress.swap_in(so_far.taking(choice), day, edit @budgets.of(payer))
 }
 
 // A choice is only brought up to date on a day when it might win.
-fn Walks.try_choices(edit self, edit round: Round, edit effort: Effort) {
-  while round.next_contender(edit effort) is some(contender) {
-    round.record(contender, @try_choice(contender.candidate, edit effort))
+fn Walks.try_choices(edit self, edit round: Round, payer: Budget) {
+  while round.next_contender(edit @budgets.of(payer)) is some(contender) {
+    round.record(contender, @try_choice(contender.candidate, payer))
   }
 }
 
 // Brings a complete choice up to this day. If the effort is too low, it only searches this day.
-fn Walks.try_choice(edit self, so_far: Candidate, edit effort: Effort) -> Trial {
-  progress = @as_if(so_far, edit effort) else {
-    found = day_search.find(so_far, edit @catalog, edit effort) catch _ { return Trial {} }
+fn Walks.try_choice(edit self, so_far: Candidate, payer: Budget) -> Trial {
+  progress = @as_if(so_far, payer) else {
+    found = day_search.find(so_far, edit @catalog, edit @budgets.of(payer)) catch _ {
+      return Trial {}
+    }
+
     return Trial { degree: found?.degree, is_searched: true }
   }
 
@@ -227,7 +213,6 @@ fn Walks.try_without_retakes(
   edit progress: Progress,
   so_far: Candidate,
   day: time.Date,
-  edit effort: Effort,
 ) {
   claim progress.is_no_worse_than(old progress)
 
@@ -238,14 +223,10 @@ fn Walks.try_without_retakes(
   for retake in so_far.retakes() {
     invariant progress.is_no_worse_than(old progress)
 
-    to_beat = progress.best?.grade()
-    var own = @for_retakes.take()
-    edit paying = own else effort
-    detour = @without_retake(so_far, retake, to_beat, edit paying) catch _ {
+    detour = @without_retake(so_far, retake, to_beat: progress.best?.grade()) catch _ {
       Detour { is_complete: false }
     }
 
-    @for_retakes = own
     if detour.degree is some(degree) { progress.keep_if_better(degree) }
     if not detour.is_complete { progress.has_tried_all_retakes = false }
   }
@@ -254,24 +235,18 @@ fn Walks.try_without_retakes(
 // What one retake's absence leads to, with the grades that the student really has.
 data Detour { degree: Graduation? = none, is_complete: Bool = true }
 
-fn Walks.without_retake(
-  edit self,
-  so_far: Candidate,
-  retake: Attempt,
-  to_beat: Grade?,
-  edit effort: Effort,
-) -> Detour {
-  effort.spend(10 * so_far.passed.size * so_far.passed.size)
+fn Walks.without_retake(edit self, so_far: Candidate, retake: Attempt, to_beat: Grade?) -> Detour {
+  @budgets.of(:detours).spend(10 * so_far.passed.size * so_far.passed.size)
   without = so_far.without([retake])
-  mean = outlook.lowest_mean(without, edit effort) else return Detour {}
+  mean = outlook.lowest_mean(without, edit @budgets.of(:detours)) else return Detour {}
   if not grades.is_better(outlook.printed(mean, so_far.regulations.rounding), to_beat) {
     return Detour {}
   }
 
-  other = @as_if(without, edit effort) else return Detour { is_complete: false }
+  other = @as_if(without, payer: :detours) else return Detour { is_complete: false }
   earned = other.best else return Detour { is_complete: other.has_tried_all_retakes }
   Detour {
-    degree: earned.with_retakes(so_far, edit effort),
+    degree: earned.with_retakes(so_far, edit @budgets.of(:detours)),
     is_complete: other.has_tried_all_retakes,
   }
 }
@@ -287,7 +262,7 @@ fn Progress.search(
   claim @is_no_worse_than(old self)
 
   effort.spend(so_far.passed.size * (30 + 10 * so_far.regulations.areas.size))
-  if @best?.grade() is not none and not effort.has_left(percent: left_to_search) { return }
+  if @best?.grade() is not none and not effort.allows_searches() { return }
 
   // If this search is too hard, another day's may be easy.
   found = day_search.find(so_far, edit catalog, edit effort) catch _ { none }
@@ -303,7 +278,7 @@ fn Progress.swap_in(edit self, so_far: Candidate, day: time.Date, edit effort: E
   kept = best.placement_of(so_far)
 
   // Swaps of earlier passes have been tried, and further passes don't change what they give.
-  is_worth_swapping = effort.has_left(percent: left_to_swap) or any module, pass in so_far.passed {
+  is_worth_swapping = effort.allows_chains_of_swaps() or any module, pass in so_far.passed {
     pass.date == day and swaps.has_gain_with(so_far, kept, best.grade(), module, edit effort)
   }
 
