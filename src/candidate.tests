@@ -1,5 +1,5 @@
 import ./regulations { RepeatedPass }
-import ./samples { converted, day, graded, ungraded }
+import ./samples { converted, day, graded, on, ungraded }
 
 fn under(repeated_pass: RepeatedPass, attempts: [Attempt]) -> Candidate {
   Candidate.new(Frozen.of(Regulations { ..samples.rules([], attempts), repeated_pass }), attempts)
@@ -50,8 +50,6 @@ test "two passes are compared by all of their decimals" {
   later = Attempt { ..better, date: day(2) }
   expect under(:best, [worse, later]).passed == [later]
 }
-
-fn on(number: Int, attempt: Attempt) -> Attempt { Attempt { ..attempt, date: day(number) } }
 
 test "a grade stands until a retake improves on it" {
   (first, second) = (graded("A", 6, 3), on(2, graded("A", 6, 2)))

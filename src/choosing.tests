@@ -4,7 +4,7 @@ import ./decision { decide }
 import ./fraction { Method }
 import ./grades { Credits, Rounding, Weight }
 import ./regulations { Area, Regulations, Surplus, Weighting }
-import ./samples { area, converted, day, graded, ids, maximum, ungraded, with_options }
+import ./samples { area, converted, draw, graded, ids, maximum, on, ungraded, with_options }
 
 // Returns the ids that are taken, the grade and the day of the degree.
 fn chosen(areas: [Area], attempts: [Attempt], declared: Str = "") -> (Text, Grade?, Int) {
@@ -13,8 +13,6 @@ fn chosen(areas: [Area], attempts: [Attempt], declared: Str = "") -> (Text, Grad
   taken = options.places(areas).filter_map(place => degree.candidate.option(place)?.id)
   (taken.join(" "), degree.grade(), degree.completed_on().day)
 }
-
-fn on(number: Int, attempt: Attempt) -> Attempt { Attempt { ..attempt, date: day(number) } }
 
 test "the best printed grade wins, then the earliest date, and then the option listed first" {
   minor = [with_options(6, "a: A, b: B")]
@@ -107,8 +105,6 @@ fn degree_at(limit: Size, rules: Regulations, attempts: [Attempt], declared: Str
   decision = decide(candidate, limit) catch _ { return none }
   if decision is :graduated(degree) { degree } else { none }
 }
-
-fn draw<T: Copy>(edit rng: random.Rng, choices: [T]) -> T { choices[rng.below(choices.size)] }
 
 // All grades are at or next to a limit of rounding, and some weigh next to nothing.
 test "it does so however close the choices come to a tie" {

@@ -8,7 +8,7 @@ import ./fraction { Method }
 import ./grades { Credits, ExactGrade, Grade, Rounding, Weight }
 import ./outlook
 import ./regulations { Area, Option, Rating, Regulations, RepeatedPass, Surplus, Weighting }
-import ./samples { area, candidate_in, day, graded, maximum, minimum, ungraded, words }
+import ./samples { area, candidate_in, day, draw, graded, maximum, minimum, ungraded, words }
 import ./shortfalls { Shortfall }
 
 test "ungraded modules alone give a degree without a final grade, and no more count than it takes" {
@@ -66,8 +66,6 @@ test "the rating goes by the rounded grade, where the exact mean would get a wor
   expect decide(Candidate.new(Frozen.of(rules), attempts)) is :graduated(found)
     and found.rating() == words("very good")
 }
-
-fn draw<T: Copy>(edit rng: random.Rng, choices: [T]) -> T { choices[rng.below(choices.size)] }
 
 fn draw_rounding(edit rng: random.Rng) -> Rounding {
   Rounding { method: draw(edit rng, Method.all), places: 1 + rng.below(2) }

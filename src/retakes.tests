@@ -7,11 +7,9 @@ import ./effort { usual_limit }
 import ./grades { Credits, Grade, Rounding }
 import ./graduation { Graduation }
 import ./regulations { Area, Regulations, Surplus }
-import ./samples { area, day, graded, ids, with_options }
+import ./samples { area, day, draw, graded, ids, with_options }
 
 data Student { rules: Regulations, firsts: List<Attempt>, retakes: List<Attempt> }
-
-fn draw<T: Copy>(edit rng: random.Rng, choices: [T]) -> T { choices[rng.below(choices.size)] }
 
 // The first passes are of days 1 to 12. Each retake is better than its module's first pass, and may
 // come before other passes, or be of a module that was improved before. Every fourth has options.

@@ -1,4 +1,5 @@
 // Builds small regulations and candidates for the other tests.
+import random
 import time
 import ./candidate { Attempt, Candidate }
 import ./grades { Credits, ExactGrade, Grade, Rounding, Weight }
@@ -9,6 +10,11 @@ import ./scales { Mark, Scale }
 pub fn words(text: Str) -> Words { Words { de: "{text} (de)", en: text } }
 
 pub fn day(number: Int) -> time.Date { time.Date { year: 2026, month: 3, day: number } }
+
+// Moves an attempt to this day.
+pub fn on(number: Int, attempt: Attempt) -> Attempt { Attempt { ..attempt, date: day(number) } }
+
+pub fn draw<T: Copy>(edit rng: random.Rng, choices: [T]) -> T { choices[rng.below(choices.size)] }
 
 // Takes ids that have spaces between them.
 pub fn ids(listed: Str) -> Set<Text> { Set.of(listed.words().map(id => Text(id))) }
