@@ -1,15 +1,14 @@
-// Compares decisions with a slow model that tries every placement, and shares no code with them.
 import random
 import ./candidate { Attempt }
-import ./conflicts { Rule }
 import ./decision { Decision, decide }
+import ./drawn_cases { draw_case, draw_case_with_rules }
 import ./effort { usual_limit }
-import ./fraction { Method }
-import ./grades { Credits, ExactGrade, Grade, Rounding, Weight }
+import ./grades { Credits, ExactGrade, Grade, Rounding }
 import ./outlook
-import ./regulations { Area, Option, Rating, Regulations, RepeatedPass, Surplus, Weighting }
-import ./samples { area, candidate_in, day, draw, graded, maximum, minimum, ungraded, words }
+import ./regulations { Area, Rating, Regulations, RepeatedPass, Surplus }
+import ./samples { area, candidate_in, day, draw, graded, ungraded, words }
 import ./shortfalls { Shortfall }
+import ./slow_model { Model }
 
 test "ungraded modules alone give a degree without a final grade, and no more count than it takes" {
   expect decide(candidate_in([area(6, "U V")], [ungraded("U", 3), ungraded("V", 6)]))
@@ -65,289 +64,6 @@ test "the rating goes by the rounded grade, where the exact mean would get a wor
   rules.ratings.insert(0, Rating { up_to: 1.5, name: words("very good") })
   expect decide(Candidate.new(Frozen.of(rules), attempts)) is :graduated(found)
     and found.rating() == words("very good")
-}
-
-fn draw_rounding(edit rng: random.Rng) -> Rounding {
-  Rounding { method: draw(edit rng, Method.all), places: 1 + rng.below(2) }
-}
-
-// Draws up to three areas and six modules, with few values, so that ties and tight fits are common.
-fn draw_case(seed: u64) -> (Regulations, List<Attempt>) {
-  var rng = random.new(seed), areas = List<Area>(), attempts = List<Attempt>()
-  for _ in 0..=rng.below(3) {
-    credits = draw<Credits>(edit rng, [6, 7.5, 9, 12])
-    weight = draw<Weight>(edit rng, [0, 0.5, 1, 1, 3])
-    var drawn = area(credits, "", draw(edit rng, Surplus.all), weight)
-    if rng.below(2) == 0 { drawn.rounding = draw_rounding(edit rng) }
-    drawn.takes_any_module = rng.below(6) == 0
-    areas.push(drawn)
-  }
-
-  for number in 0..3 + rng.below(4) {
-    id = "M{number}"
-    credits = draw<Credits>(edit rng, [1.5, 3, 5, 6, 6, 9])
-    grade = draw<Grade>(edit rng, [1, 1.15, 1.3, 1.7, 2, 2.7, 4])
-    attempts.push(
-      if rng.below(7) == 0 { ungraded(id, credits) } else { graded(id, credits, grade) }
-    )
-    if number < areas.size and credits <= 6 and rng.below(3) == 0 {
-      areas[number].compulsory.push(id)
-    } else {
-      for edit drawn in areas {
-        if rng.below(3) > 0 { _ = drawn.electives.add(id) }
-      }
-    }
-  }
-
-  var rules = samples.rules(areas, attempts)
-  rules.weighting = draw(edit rng, Weighting.all)
-  rules.rounding = draw_rounding(edit rng)
-  if rng.below(8) == 0 { attempts[0].outcome = :failed }
-  (rules, attempts)
-}
-
-// Gives most areas one or two minimums, as the regulations allow them.
-fn draw_minimums(edit rng: random.Rng, edit rules: Regulations) {
-  compulsory = rules.areas.flat_map(one => one.compulsory)
-  modules = copy rules.modules
-  for edit drawn in rules.areas {
-    var left = modules.keys().filter(id => drawn.accepts(id, none) and not compulsory.has(id))
-    var room = drawn.credits - drawn.compulsory.sum(id => modules.get(id)?.credits else 0)
-    rng.shuffle(edit left)
-    for _ in 0..rng.below(3) {
-      credits = draw<Credits>(edit rng, [1.5, 3, 3, 6])
-      if credits > room or left.is_empty() { continue }
-      listed = left.split_off(max(left.size - 1 - rng.below(3), 0))
-      drawn.minimums.push(minimum(credits, listed.join(" ")))
-      room -= credits
-    }
-  }
-}
-
-// Adds up to two maximums, which may overlap and may list compulsory modules.
-fn draw_maximums(edit rng: random.Rng, edit rules: Regulations) {
-  for _ in 0..rng.below(3) {
-    listed = rules.modules.keys().filter(_ => rng.below(2) == 0).join(" ")
-    rules.maximums.push(
-      if rng.below(2) == 0 {
-        maximum(listed, credits: draw<Credits>(edit rng, [6, 9, 12, 15]))
-      } else {
-        maximum(listed, count: 1 + rng.below(2))
-      }
-    )
-  }
-}
-
-// Gives most areas two or three options in place of their electives. Returns some ids to declare.
-fn draw_options(edit rng: random.Rng, edit rules: Regulations) -> Set<Text> {
-  compulsory = rules.areas.flat_map(one => one.compulsory)
-  electives = rules.modules.keys().filter(id => not compulsory.has(id))
-  var left: List<Text> = ["a", "b", "c"], declared = Set<Text>()
-  rng.shuffle(edit left)
-  for place, edit drawn in rules.areas {
-    if rng.below(3) == 0 { continue }
-
-    // Each area has an id of its own among them, so the options can all be taken.
-    var offered = left.filter(id => id == left[place] or rng.below(4) > 0)
-    rng.shuffle(edit offered)
-    if rng.below(4) == 0 { declared.add(left[place]) }
-    drawn.electives = Set()
-    drawn.takes_any_module = false
-    drawn.options = offered.map(id => {
-      Option { id, title: words(id), electives: Set.of(electives.filter(_ => rng.below(3) > 0)) }
-    })
-  }
-
-  declared
-}
-
-// Adds further rules to a drawn case. In every third, most modules have no grade.
-fn draw_case_with_rules(seed: u64) -> (Regulations, List<Attempt>, Set<Text>) {
-  (plain, drawn) = draw_case(seed)
-  var rng = random.new(seed +% (1 << 32)), rules = copy plain, attempts = copy drawn
-  declared = if rng.below(3) > 0 { draw_options(edit rng, edit rules) } else { Set<Text>() }
-  if rng.below(3) > 0 { draw_minimums(edit rng, edit rules) }
-  if rng.below(3) > 0 { draw_maximums(edit rng, edit rules) }
-  if seed % 3 == 1 {
-    for edit attempt in attempts[1 + seed % 2..] { attempt.outcome = :recognized }
-  }
-
-  (rules, attempts, declared)
-}
-
-// In the model, each passed module has a place, where -1 is "additional".
-type Model { rules: Regulations, passed: List<Attempt>, declared: Set<Text> = Set() }
-
-// Lists the ways to take options, with those that are listed first at the start.
-fn Model.choices(self) -> List<List<Size?>> {
-  var all: List<(List<Size?>, List<Text>)> = [([], [])]
-  for area in @rules.areas {
-    var longer = List<(List<Size?>, List<Text>)>()
-    for (choice, taken) in all {
-      if area.options.is_empty() { longer.push((choice + [none], taken)) }
-      for at, option in area.options {
-        if not taken.has(option.id) { longer.push((choice + [at], taken + [option.id])) }
-      }
-    }
-
-    all = longer
-  }
-
-  all.filter(((_, taken)) => @declared.all(id => taken.has(id))).map(((choice, _)) => choice)
-}
-
-// Turns the options into plain electives. An area that takes none gets those of them all.
-fn Model.taking(self, choice: [Size?]) -> Model {
-  var plain = copy self
-  for place, edit area in plain.rules.areas {
-    for at, option in @rules.areas[place].options {
-      if (choice[place] else at) == at { area.electives.add_all(option.electives) }
-    }
-  }
-
-  plain
-}
-
-fn Model.members(self, places: [Int], place: Int) -> List<Attempt> {
-  var members = List<Attempt>()
-  for at, attempt in @passed {
-    if places[at] == place { members.push(attempt) }
-  }
-
-  members
-}
-
-fn Model.permits(self, places: [Int]) -> Bool {
-  for place, area in @rules.areas {
-    members = @members(places, place)
-    total = members.sum(member => member.credits.units)
-    if total < area.credits.units or not has_minimums(area, members) { return false }
-    if not area.compulsory.all(id => members.any(member => member.module == id)) { return false }
-    for member in members.filter(one => not area.compulsory.has(one.module)) {
-      if not area.takes_any_module and not area.electives.has(member.module) { return false }
-      is_needed = total - member.credits.units < area.credits.units
-        or not has_minimums(area, members.filter(other => other != member))
-      if area.surplus == :whole_modules and not is_needed { return false }
-    }
-  }
-
-  additional = @members(places, -1)
-  @rules.maximums.all(one => {
-    placed = @passed.filter(pass => one.modules.has(pass.module) and not additional.has(pass))
-    placed.size <= (one.count else 99)
-      and placed.sum(pass => Credits(pass.credits)) <= (one.credits else 99)
-  })
-}
-
-fn has_minimums(area: Area, members: [Attempt]) -> Bool {
-  area.minimums.all(one => {
-    members.filter(member => one.modules.has(member.module)).sum(member => member.credits.units)
-      >= one.credits.units
-  })
-}
-
-// Drops tenths of a credit from the worst on, until `room` are left, but none that a minimum needs.
-fn model_cut(area: Area, take tenths: List<(Int, Str)>, room: Int) -> List<(Int, Str)> {
-  tenths.sort()
-  for at in reverse 0..tenths.size {
-    if tenths.size <= room { break }
-    is_needed = area.minimums.any(one => {
-      one.modules.has(tenths[at].1)
-        and tenths.count(((_, id)) => one.modules.has(id)) <= one.credits.units
-    })
-
-    if not is_needed { _ = tenths.remove(at) }
-  }
-
-  tenths
-}
-
-// Returns top / bottom in thousandths, by trying each grade from the best on.
-fn model_round(top: i128, bottom: i128, rounding: Rounding) -> i128 {
-  step: i128 = if rounding.places == 1 { 100 } else { 10 }
-  var grade: i128 = 1000
-  loop {
-    is_reached = match rounding.method {
-      :cut => top < (grade + step) * bottom
-      :half_up => top < (grade + step / 2) * bottom
-      :half_down => top <= (grade + step / 2) * bottom
-    }
-
-    if is_reached { return grade }
-    grade += step
-  }
-}
-
-// The model splits a thousandth into this many parts, which is enough for each grade that's drawn.
-const parts = 3 * 7 * 13
-
-fn in_parts(grade: ExactGrade) -> Int {
-  expect 1000 * parts * grade.top % grade.bottom == 0
-  1000 * parts * grade.top / grade.bottom
-}
-
-// Returns the final grade in thousandths.
-fn Model.grade(self, places: [Int]) -> i128? {
-  var top: i128 = 0, bottom: i128 = 1, weights: i128 = 0
-  for place, area in @rules.areas {
-    // Each tenth of a credit gets an entry, with 0 for no grade, and the worst ones can be dropped.
-    var fixed = List<(Int, Str)>(), elective = List<(Int, Str)>()
-    members = @members(places, place)
-    for member in members {
-      value = if member.outcome is :graded(grade) { in_parts(grade) } else { 0 }
-      tenths = List.filled(member.credits.units, (value, member.module[..]))
-      if area.compulsory.has(member.module) { fixed += tenths } else { elective += tenths }
-    }
-
-    if area.surplus == :cut {
-      elective = model_cut(area, elective, area.credits.units - fixed.size)
-    }
-
-    counted = (fixed + elective).map(((value, _)) => value).filter(value => value > 0)
-    if counted.is_empty() { continue }
-
-    var sum = i128(counted.sum()), count = i128(counted.size)
-    weight = i128(area.weight.units) * if @rules.weighting is :credits { count } else { 1 }
-    if area.rounding is some(rounding) {
-      sum = model_round(sum, count * parts, rounding) * parts
-      count = 1
-    }
-
-    top = top * count + weight * sum * bottom
-    bottom *= count
-    weights += weight
-  }
-
-  if weights == 0 { none } else { model_round(top, bottom * weights * parts, @rules.rounding) }
-}
-
-fn Model.permitted_placements(self) -> List<List<Int>> {
-  var all: List<List<Int>> = [[]]
-  for _ in @passed {
-    all = all.flat_map(start => List.filled_by(@rules.areas.size + 1, place => start + [place - 1]))
-  }
-
-  all.filter(places => @permits(places))
-}
-
-// Says whether there would be a placement, if these were the only further rules.
-fn Model.could_keep(self, kept: [Rule]) -> Bool {
-  var fewer = copy self
-  for place, edit area in fewer.rules.areas {
-    for at in reverse 0..area.minimums.size {
-      if not kept.has(:minimum(place, at)) { _ = area.minimums.remove(at) }
-    }
-  }
-
-  for at in reverse 0..fewer.rules.maximums.size {
-    if not kept.has(:maximum(at)) { _ = fewer.rules.maximums.remove(at) }
-  }
-
-  loosened = @choices().map(choice => {
-    List.filled_by(choice.size, at => if kept.has(:options(at)) { choice[at] } else { none })
-  })
-
-  Set.of(loosened).any(choice => not fewer.taking(choice).permitted_placements().is_empty())
 }
 
 fn expect_true_reasons(model: Model, reasons: [Shortfall]) {
