@@ -65,7 +65,7 @@ test "grades with endless decimals count exactly" {
   expect calculation.exact() == "8/5" and calculation.final?.rounded == 1.6
 }
 
-test "they do so when no integer would hold their common denominator" {
+test "grades count exactly when no integer would hold their common denominator" {
   // Each pair adds up to 4.
   attempts = List.filled_by(40, at => {
     bottom = 1_000_000 - at / 2

@@ -29,7 +29,7 @@ test "an option wins even if only its fourteenth decimal gives a better printed 
     == ("b", 1.5, 2)
 }
 
-test "so does one whose gain is as small because of its area's weight" {
+test "an option wins even if its area's weight makes its gain tiny" {
   areas = [
     Area { ..with_options(30, "a: A, b: B C"), weight: 0.001 },
     area(30, "T", weight: 10_000),
@@ -79,7 +79,7 @@ test "an open choice gets just the best grade of all the declared ones" {
   expect found[0] == found[1..].min() and found[0] < no_grade
 }
 
-test "at any limit, an open choice gets that grade too, or else is said to be unsettled" {
+test "at any limit, an open choice gets the best declared grade, or else is said to be unsettled" {
   set_time_limit(120s)
   var settled = 0, worse = 0
   for seed in 0..6 {
@@ -107,7 +107,7 @@ fn degree_at(limit: Size, rules: Regulations, attempts: [Attempt], declared: Str
 }
 
 // All grades are at or next to a limit of rounding, and some weigh next to nothing.
-test "it does so however close the choices come to a tie" {
+test "an open choice gets the best declared grade, however close the choices come to a tie" {
   set_time_limit(120s)
   for seed in 0..2000 {
     var rng = random.new(u64(seed)), attempts = List<Attempt>()

@@ -113,7 +113,7 @@ fn expect_agreement(case: (Regulations, List<Attempt>), declared: Set<Text> = Se
 
 test "decisions agree with trying every placement" (seed: u64) { expect_agreement(draw_case(seed)) }
 
-test "they agree on the first 2,000 cases too" {
+test "decisions agree with the slow model on the first 2,000 drawn cases" {
   set_time_limit(120s)
   for seed in 0..2000 { expect_agreement(draw_case(u64(seed))) }
 }
@@ -146,19 +146,19 @@ fn expect_agreement_with_rules(seed: u64) {
   expect_agreement((rules, attempts), declared)
 }
 
-test "they agree under further rules" (seed: u64) {
+test "decisions agree with the slow model under options, minimums and maximums" (seed: u64) {
   set_time_limit(120s)
   expect_agreement_with_rules(seed)
 }
 
-test "they agree on the first 2,000 cases with further rules too" {
+test "decisions agree with the slow model on 2,000 cases with options, minimums and maximums" {
   set_time_limit(120s)
   start = each(0, 500, 1000, 1500)
   for seed in start..start + 500 { expect_agreement_with_rules(u64(seed)) }
 }
 
 // Thirds often add up to just a limit of rounding, and the others lie within a thousandth of them.
-test "they agree when some grades have endless decimals" {
+test "decisions agree with the slow model when some grades have endless decimals" {
   set_time_limit(120s)
   fractions = [(4, 3), (5, 3), (8, 3), (1333, 1000), (1213, 910), (607, 455), (25, 13), (9, 7)]
   start = each(0, 500)
@@ -177,7 +177,7 @@ test "they agree when some grades have endless decimals" {
 }
 
 // Here the first placement that's found often has no final grade, and another one may.
-test "they agree when only one or two modules have a grade" {
+test "decisions agree with the slow model when only one or two modules have a grade" {
   set_time_limit(120s)
   for seed in 0..1000 {
     (rules, attempts) = draw_case(u64(seed))
@@ -237,7 +237,7 @@ test "later passes improve the grade, or are additional and change nothing" (see
   _ = expect_no_harm_from_later_passes(seed)
 }
 
-test "they do so in the first 1,000 cases too" {
+test "later passes do no harm in the first 1,000 drawn cases" {
   set_time_limit(120s)
   var compared = 0
   for seed in 0..1000 { compared += expect_no_harm_from_later_passes(u64(seed)) }
@@ -245,7 +245,7 @@ test "they do so in the first 1,000 cases too" {
 }
 
 // With these limits, the effort runs low on one day or another.
-test "they do so however little effort is left" {
+test "later passes do no harm, however little effort is left" {
   set_time_limit(120s)
   var compared = 0
   for seed in 0..500 {
@@ -257,7 +257,7 @@ test "they do so however little effort is left" {
   expect compared >= 300
 }
 
-test "they do so under further rules, with much effort or little" {
+test "later passes do no harm under options, minimums and maximums, with much effort or little" {
   set_time_limit(120s)
   limit = each(usual_limit, 60_000, 100_000, 200_000)
   var compared = 0
@@ -362,7 +362,7 @@ test "improving a module keeps the grade that the student had" {
   expect final_grade(rules, attempts + [Attempt { ..graded("L", 6, 1), date: day(20) }]) == 1.5
 }
 
-test "so does improving two" {
+test "improving two modules keeps the grade that the student had" {
   modules = "A 6 1.3, B 6 1.0, C 3 1.3, D 3 1.0, E 9 2.3, F 6 1.3, G 3 2.3, H 9 2.0, I 6 1.7, "
     + "J 9 3.3, K 3 1.3, L 9 1.0"
   (rules, attempts) = draft_degree([12, 12, 18, 18], modules, days_apart: 0)
@@ -410,7 +410,7 @@ test "at any limit, a student is undecided or else rightly decided" {
   expect undecided >= 100 and graduates >= 100
 }
 
-test "the same holds under further rules" {
+test "with options, minimums and maximums, any limit leaves a student undecided or rightly decided" {
   set_time_limit(120s)
   var undecided = 0, graduates = 0
   for seed in 0..400 {

@@ -705,7 +705,8 @@ test "damaged input never makes the program panic" (position: u16, new_byte: u8?
 }
 
 // Changes one digit or letter, which leaves more files readable than any byte does.
-test "nor does damage to options, minimums and maximums" (position: u16, pick: u8) with scenarios {
+test "damaged options, minimums and maximums cause no panic" (position: u16, pick: u8)
+    with scenarios {
   rules = ds.cut_text(`"areas"`).0.size
   letters = "0123469ABDELMPR"
   var damaged = copy ds.bytes

@@ -179,7 +179,7 @@ test "a student with tight credits is refused just if no placement would do" (se
   _ = expect_true_reasons(seed)
 }
 
-test "that holds for the first 200 cases too, which go both ways" {
+test "of 200 students with tight credits, just those without a placement are refused" {
   set_time_limit(120s)
   var possible = 0
   for seed in 0..200 {

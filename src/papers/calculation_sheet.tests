@@ -35,7 +35,7 @@ test "the sheet shows each step to the final grade" {
   expect sheet.has("Komplexitätstheorie (KOM) | 19. Juli 2024 | 9 | nicht bestanden")
 }
 
-test "it shows cut credits, weights by credits and a pass that was improved on" {
+test "the sheet shows cut credits, weights by credits and a pass that was improved on" {
   sheet = lines(:jonas, :en)
   expect sheet.has("Complexity Theory (KOM) | 9 | 3 | 3.3 | 9.9")
   expect sheet.has("Free Electives | 2.85 | 0.5 × 12 = 6 | 17.1")
@@ -46,7 +46,7 @@ test "it shows cut credits, weights by credits and a pass that was improved on" 
   expect sheet.has("Efficient Algorithms (ALG) | 14 February 2025 | 9 | 2.7")
 }
 
-test "it says why there's no certificate" {
+test "the sheet says why there's no certificate" {
   expect lines(:chiara, :de)[6..10] == [
     "Es wird kein Zeugnis ausgestellt.",
     "Offene Anforderungen",
@@ -60,7 +60,7 @@ fn english_sheet(rules: Regulations, attempts: [Attempt]) -> List<Text> {
   visible(write(Example.ayse.page(:en), decision))
 }
 
-test "it names the rules that were applied" {
+test "the sheet names the rules that were applied" {
   attempts = [samples.graded("A", 6, 1.55)]
   var rules = samples.rules([samples.area(6, "A", :extra_modules)], attempts)
   rules.rounding.method = :half_up
@@ -69,7 +69,7 @@ test "it names the rules that were applied" {
   expect sheet.has("Weighted mean: 1.55; rounded to 1 decimal, with a tie going up: 1.6")
 }
 
-test "it says so if no grade counts" {
+test "the sheet says so if no grade counts" {
   attempts = [samples.ungraded("U", 6)]
   sheet = english_sheet(samples.rules([samples.area(6, "U")], attempts), attempts)
   at = sheet.find("Final grade") else panic("it's missing")
@@ -86,7 +86,7 @@ test "the largest credits and weights fit" {
   expect english_sheet(rules, attempts).has("Total | 100000000 | 400000000.0")
 }
 
-test "it shows each minimum and maximum with the amount reached, and how a minimum changed a cut" {
+test "the sheet shows how much of each minimum and maximum is reached, and how a cut was changed" {
   sheet = lines(:lena, :en)
   expect sheet.has("Minor: Physics")
   at = sheet.find("Statistics Seminar (SE1) | 3 | 3 | 3.0 | 9") else panic("it's missing")
@@ -124,7 +124,7 @@ test "points whose decimals don't end are shown as fractions" {
   ]
 }
 
-test "it shows a conversion with its numbers, and has no such part without a mark" {
+test "the sheet shows a conversion with its numbers, and has no such part without a mark" {
   expect lines(:lena, :de).has(
     "Betriebswirtschaftslehre (BWL) [Italien: 27], 16. Februar 2026: "
       + "1 + 3 × (30 − 27) ÷ (30 − 18) = 1,75; auf 1 Nachkommastelle gekürzt: 1,7"
@@ -132,7 +132,7 @@ test "it shows a conversion with its numbers, and has no such part without a mar
   expect not lines(:omar, :en).has("Conversion of marks from abroad")
 }
 
-test "it shows the marks that failed or were improved on too, with a certificate or without" {
+test "the sheet shows marks that failed or were improved on, with a certificate or without" {
   scale = samples.scale(1, 7.5)
   marks: List<Mark> = [7.501, 7.5, 3]
   attempts = List.filled_by(3, at => {
