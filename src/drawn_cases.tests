@@ -1,5 +1,4 @@
-// Draws degrees and students that are small enough for the slow model. A seed always gives the
-// same.
+// Draws degrees and students that are small enough for the slow model.
 import random
 import ./candidate { Attempt }
 import ./fraction { Method }

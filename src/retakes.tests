@@ -1,14 +1,77 @@
-// Decides drawn students with and without their retakes. The degrees are too large for the search
-// to be sure of the best placement, so a grade can depend on how it was reached.
+// Decides students with and without their retakes.
 import random
 import ./candidate { Attempt, Candidate }
 import ./decision { decide }
 import ./effort { usual_limit }
 import ./grades { Credits, Grade, Rounding }
 import ./graduation { Graduation }
-import ./regulations { Area, Regulations, Surplus }
+import ./regulations { Area, Regulations, RepeatedPass, Surplus }
 import ./samples { area, day, draw, graded, ids, with_options }
 
+test "a second pass that counts brings its own date, and one that doesn't changes nothing" {
+  attempts = [graded("A", 6, 2.09), Attempt { ..graded("A", 6, 2), date: day(9) }]
+  (repeated_pass, date) = each<(RepeatedPass, Int)>((:first, 1), (:best, 9))
+  rules = Regulations { ..samples.rules([area(6, "A")], attempts), repeated_pass }
+  expect decide(Candidate.new(Frozen.of(rules), attempts)) is :graduated(found)
+    and found.completed_on() == day(date)
+}
+
+test "a second pass that counts is a later pass like any other" {
+  spare = Attempt { ..graded("B", 6, 2.05), date: day(5) }
+  attempts = [graded("A", 6, 2.09), spare, Attempt { ..graded("A", 6, 2), date: day(9) }]
+  rules = Regulations { ..samples.rules([area(6, "A B")], attempts), repeated_pass: :best }
+  expect decide(Candidate.new(Frozen.of(rules), attempts)) is :graduated(found)
+    and found.counted_modules() == [spare]
+}
+
+// Each area takes any module and further ones, and cuts its mean. A module reads like "A 6 1.3".
+fn draft_degree(needs: [Credits], modules: Str, days_apart: Int) -> (Regulations, List<Attempt>) {
+  areas = needs.map(need => Area {
+    ..area(need, "", :extra_modules),
+    takes_any_module: true,
+    rounding: Rounding { method: :cut, places: 1 },
+  })
+
+  var attempts = List<Attempt>()
+  for module in modules.split(',') {
+    [id, size, mark] = module.words().list() else panic("a module has three words")
+    (some(credits), some(grade)) = (Credits.read(size), Grade.read(mark)) else panic("no numbers")
+    attempts.push(Attempt {
+      ..graded(id, credits, grade),
+      date: day(1 + days_apart * attempts.size),
+    })
+  }
+
+  rules = samples.rules(areas, attempts)
+  (Regulations { ..rules, weighting: :credits, repeated_pass: :best }, attempts)
+}
+
+fn final_grade(rules: Regulations, attempts: [Attempt]) -> Grade? {
+  :graduated(degree) = decide(Candidate.new(Frozen.of(rules), attempts)) else return none
+  degree.grade()
+}
+
+test "improving a module keeps the grade that the student had" {
+  modules = "A 3 1.0, B 6 1.7, C 3 2.3, D 3 2.0, E 6 1.0, F 6 1.3, G 9 1.3, H 9 1.7, I 6 1.7, "
+    + "J 6 2.7, K 6 2.3, L 6 1.3, M 3 3.3"
+  (rules, attempts) = draft_degree([18, 12, 18, 18], modules, days_apart: 1)
+  expect final_grade(rules, attempts) == 1.5
+  expect final_grade(rules, attempts + [Attempt { ..graded("L", 6, 1), date: day(20) }]) == 1.5
+}
+
+test "improving two modules keeps the grade that the student had" {
+  modules = "A 6 1.3, B 6 1.0, C 3 1.3, D 3 1.0, E 9 2.3, F 6 1.3, G 3 2.3, H 9 2.0, I 6 1.7, "
+    + "J 9 3.3, K 3 1.3, L 9 1.0"
+  (rules, attempts) = draft_degree([12, 12, 18, 18], modules, days_apart: 0)
+  retakes = [
+    Attempt { ..graded("A", 6, 1), date: day(20) },
+    Attempt { ..graded("C", 3, 1), date: day(21) },
+  ]
+  expect final_grade(rules, attempts + retakes[..each(0, 1, 2)]) == 1.4
+}
+
+// A drawn student's degree is too large for the search to be sure of the best placement, so a grade
+// can depend on how it was reached.
 data Student { rules: Regulations, firsts: List<Attempt>, retakes: List<Attempt> }
 
 // The first passes are of days 1 to 12. Each retake is better than its module's first pass, and may

@@ -1,6 +1,8 @@
+import ./drawn_cases { draw_case }
 import ./grades { Rounding }
 import ./regulations { Area }
 import ./samples { area, candidate_in, graded, ungraded }
+import ./slow_model { Model }
 
 fn improved(candidate: Candidate, start: Placement) -> Alternative {
   require is_permitted(candidate, start)
@@ -43,4 +45,38 @@ test "a module whose credits are all cut is left as an additional one" {
 test "any final grade is better than none" {
   candidate = candidate_in([area(6, "U A")], [ungraded("U", 6), graded("A", 6, 4)])
   expect improved(candidate, [0, none]).placement == [none, 0]
+}
+
+test "whether a swap gains, of one module or of any, agrees with the model" {
+  set_time_limit(120s)
+  for seed in 0..300 {
+    (rules, attempts) = draw_case(u64(seed))
+    candidate = Candidate.new(Frozen.of(rules), attempts)
+    model = Model { rules, passed: candidate.passed }
+    permitted = model.permitted_placements()
+    for places in permitted.first_items(5) + permitted.last_items(5) {
+      gains = permitted.filter(other => {
+        is_one_swap(places, other)
+          and (model.grade(other) else 5000) < (model.grade(places) else 5000)
+      })
+
+      var effort = Effort()
+      placement: Placement = places.map(place => Size.of(place))
+      current = Alternative { placement, calculation: calculate(candidate, placement) }
+      expect has_gain(candidate, current, edit effort) == (not gains.is_empty())
+      for module, place in places {
+        now = current.calculation.final?.rounded
+        expect has_gain_with(candidate, placement, now, module, edit effort)
+          == gains.any(other => other[module] != place)
+      }
+    }
+  }
+}
+
+fn is_one_swap(before: [Int], after: [Int]) -> Bool {
+  match List.filled_by(before.size, at => at).filter(at => before[at] != after[at]) {
+    [_] => true
+    [one, other] => before[one] == after[other] and before[other] == after[one]
+    else => false
+  }
 }
