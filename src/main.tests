@@ -2,6 +2,7 @@
 import server/scenarios {
   CommandResult, check_all_or_nothing, check_concurrent, read_file, run_command, write_file,
 }
+import ./office { Degree, part, run_under, scale, thesis, titled, with_options }
 
 const students_csv: Str = embed "../examples/students.csv"
 const results_csv: Str = embed "../examples/results.csv"
@@ -172,41 +173,14 @@ test "dates are accepted just if birth, result and issue are in that order" with
   })
 }
 
-// Replaces the examples with a degree of its own, and with the students that the results name.
-// `areas` has each area's credits and its other fields.
-fn write_degree(areas: [(Int, Text)], modules: [(Text, Int)], results: [Text]) {
-  title = `"title": { "de": "Titel", "en": "Title" }`
-  listed_areas = areas.map(((credits, rest)) => "\{ {title}, \"credits\": {credits}, {rest} }")
-  listed_modules = modules.map(((id, credits)) => "\"{id}\": \{ {title}, \"credits\": {credits} }")
-  total = areas.sum(area => area.0)
-  opening = older.cut_text(`"areas": [`).0
-    .replace(`"credits": 120`, "\"credits\": {total}")
-    .replace(`"weighting": "areas"`, `"weighting": "credits"`)
-  write_file(
-    "old.json",
-    "{opening}\"areas\": [{listed_areas.join(",")}], \"modules\": \{{listed_modules.join(",")}} }",
-  )
-
-  ids = Set.of(results.map(row => Text(row.cut(',').0)))
-  rows = ids.map(id => "{id},Student {id},1999-03-14,Bonn,msc-2019")
-  write_file("students.csv", "id,name,birth_date,birth_place,regulations\n{rows.join("\n")}")
-  write_file("results.csv", "student,module,grade,date\n{results.join("\n")}")
-}
-
 test "a student with all the credits graduates, even if no grade can count" with scenarios {
   with_tool(() => {
-    write_degree(
-      [(6, `"electives": ["E1", "E2", "S1"], "surplus": "cut"`)],
-      [("E1", 6), ("E2", 6), ("S1", 3)],
-      [
-        "105,E1,recognized,2025-02-10",
-        "105,S1,1.3,2025-03-31",
-        "106,E1,recognized,2025-02-10",
-        "107,E1,recognized,2025-02-10",
-        "107,E2,2.7,2025-03-31",
-      ],
-    )
-    result = run_command("{inputs} --out out")
+    areas = [part("Electives", 6, `"electives": ["E1", "E2", "S1"], "surplus": "cut"`)]
+    result = Degree { areas, modules: "E1 6, E2 6, S1 3", places: 1 }.run([
+      "105: E1 recognized; S1 1.3 2025-03-31",
+      "106: E1 recognized",
+      "107: E1 recognized; E2 2.7 2025-03-31",
+    ])
     expect result.exit_code == 0
       and result.stdout.lines() == [
         "105 Student 105: graduates without a final grade",
@@ -230,17 +204,14 @@ test "a student with all the credits graduates, even if no grade can count" with
 }
 
 // The student has passed E1 with 2.3 and MA with 1.3 by 31 March 2025, and these modules later.
-fn write_late_passes(elective_area: Str, later: [Text]) {
-  write_degree(
-    [(6, elective_area), (30, `"compulsory": ["MA"]`)],
-    [("E1", 6), ("E2", 6), ("E3", 6), ("S1", 3), ("S2", 3), ("MA", 30)],
-    ["101,E1,2.3,2025-02-10", "101,MA,1.3,2025-03-31"] + later.map(row => "101,{row}"),
-  )
+fn run_late_passes(electives: Str, later: Str) -> CommandResult {
+  areas = [part("Electives", 6, electives), thesis(30)]
+  degree = Degree { areas, modules: "E1 6, E2 6, E3 6, S1 3, S2 3, MA 30", places: 1 }
+  degree.run(["101: E1 2.3; MA 1.3 2025-03-31; {later}"])
 }
 
-fn expect_degree(grade: Str, on_de: Str, on_en: Str, additional: [Str]) {
-  expect run_command("{inputs} --out out")
-    == CommandResult { stdout: "101 Student 101: graduates with {grade} (very good)\n" }
+fn expect_degree(result: CommandResult, grade: Str, on_de: Str, on_en: Str, additional: [Str]) {
+  expect result == CommandResult { stdout: "101 Student 101: graduates with {grade} (very good)\n" }
   expect paper("101/certificate-de").contains("am {on_de} ")
   expect paper("101/certificate-en").contains("on {on_en} ")
   for (name, heading) in [
@@ -257,99 +228,63 @@ fn expect_degree(grade: Str, on_de: Str, on_en: Str, additional: [Str]) {
 
 test "a spare module that leaves the grade as it was leaves the date too" with scenarios {
   with_tool(() => {
-    write_late_passes(`"electives": ["E1", "E2", "E3"], "surplus": "cut"`, ["E2,2.0,2026-09-15"])
-    expect_degree("1.4", "31. März 2025", "31 March 2025", ["E2"])
+    electives = `"electives": ["E1", "E2", "E3"], "surplus": "cut"`
+    result = run_late_passes(electives, "E2 2.0 2026-09-15")
+    expect_degree(result, "1.4", "31. März 2025", "31 March 2025", ["E2"])
   })
 }
 
 test "the date moves to the pass that improves the grade, and no further" with scenarios {
   with_tool(() => {
-    write_late_passes(`"electives": ["E1", "E2", "E3"], "surplus": "cut"`, [
-      "E2,1.7,2026-02-16", "E3,1.3,2026-09-15",
-    ])
-    expect_degree("1.3", "16. Februar 2026", "16 February 2026", ["E1", "E3"])
+    electives = `"electives": ["E1", "E2", "E3"], "surplus": "cut"`
+    result = run_late_passes(electives, "E2 1.7 2026-02-16; E3 1.3 2026-09-15")
+    expect_degree(result, "1.3", "16. Februar 2026", "16 February 2026", ["E1", "E3"])
   })
 }
 
 test "two small modules don't take a large one's place for the same grade" with scenarios {
   with_tool(() => {
-    write_late_passes(`"electives": ["E1", "S1", "S2"], "surplus": "whole_modules"`, [
-      "S1,2.0,2026-09-15", "S2,2.0,2026-09-15",
-    ])
-    expect_degree("1.4", "31. März 2025", "31 March 2025", ["S1", "S2"])
+    electives = `"electives": ["E1", "S1", "S2"], "surplus": "whole_modules"`
+    result = run_late_passes(electives, "S1 2.0 2026-09-15; S2 2.0 2026-09-15")
+    expect_degree(result, "1.4", "31. März 2025", "31 March 2025", ["S1", "S2"])
   })
 }
 
-fn titled(title: Str, fields: Str) -> Text {
-  "\{ \"title\": \{ \"de\": \"{title} (de)\", \"en\": \"{title}\" }, {fields} }"
+// Gives each student a thesis with 2.0.
+fn with_thesis(students: [Text]) -> List<Text> {
+  students.map(student => "{student}; MA 2.0 2025-03-31")
 }
 
-// Writes a degree with these areas and a thesis of 12 credits. A module reads like "L1 9".
-fn write_rules(credits: Int, areas: [Text], modules: Str, maximums: [Text] = []) {
-  thesis = titled("Thesis", `"credits": 12, "compulsory": ["MA"]`)
-  listed = "{modules}, MA 12".split_text(", ").map(module => {
-    (id, size) = module.cut(' ')
-    "\"{id}\": {titled(id, "\"credits\": {size else ""}")}"
-  })
-
-  opening = newer.cut_text(`"areas": [`).0
-    .replace(`"credits": 120`, "\"credits\": {credits}")
-    .replace("half_down", "cut")
-  write_file(
-    "new.json",
-    "{opening}\"areas\": [{areas.join(",")}, {thesis}], \"maximums\": [{maximums.join(",")}], "
-      + "\"modules\": \{{listed.join(",")}} }",
-  )
-}
-
-// A student reads like "ID OPTIONS: MODULE GRADE, MODULE GRADE DATE". Each also has a thesis with
-// 2.0.
-fn run_students(listed: [Text]) -> CommandResult {
-  var people = "id,name,birth_date,birth_place,regulations,options\n"
-  var results = "student,module,grade,date\n"
-  for student in listed {
-    (person, passes) = student.cut(':')
-    (id, declared) = person.cut(' ')
-    people += "{id},Student {id},1999-03-14,Bonn,msc-2024,{declared else ""}\n"
-    for pass in "{passes else ""}, MA 2.0 2025-03-31".split(',') {
-      cells = pass.words().list()
-      results += "{id},{cells[0]},{cells[1]},{cells.get(2) else "2025-02-10"}\n"
-    }
-  }
-
-  write_file("students.csv", people)
-  write_file("results.csv", results)
-  run_command("{inputs} --out out")
-}
-
-fn write_seminars(surplus: Str, further: [Text] = []) {
+fn with_seminars(surplus: Str, further: [Text] = []) -> Degree {
   minimums = [titled("Seminars", `"modules": ["S1", "S2", "S3"], "credits": 3`)] + further
-  electives = `"credits": 18, "electives": ["L1", "L2", "S1", "S2", "S3"]`
+  electives = `"electives": ["L1", "L2", "S1", "S2", "S3"]`
   fields = "{electives}, \"surplus\": \"{surplus}\", \"minimums\": [{minimums.join(",")}]"
-  write_rules(30, [titled("Electives", fields)], "L1 9, L2 9, S1 3, S2 3, S3 6")
+  Degree {
+    areas: [part("Electives", 18, fields), thesis()],
+    modules: "L1 9, L2 9, S1 3, S2 3, S3 6, MA 12",
+  }
 }
 
-fn area_with_options(title: Str, credits: Int, options: [Text]) -> Text {
-  titled(title, "\"credits\": {credits}, \"surplus\": \"cut\", \"options\": [{options.join(",")}]")
-}
-
-fn write_minor() {
+fn with_minor() -> Degree {
   options = [
     titled("Physics", `"id": "phy", "electives": ["PH1", "PH2"]`),
     titled("Economics", `"id": "eco", "electives": ["EC1", "EC2"]`),
   ]
-  write_rules(24, [area_with_options("Minor", 12, options)], "PH1 6, PH2 6, EC1 6, EC2 6")
+  Degree {
+    areas: [with_options("Minor", 12, options), thesis()],
+    modules: "PH1 6, PH2 6, EC1 6, EC2 6, MA 12",
+  }
 }
 
 test "a required seminar counts, and the surplus is cut elsewhere" with scenarios {
   with_tool(() => {
-    write_seminars("cut")
-    result = run_students([
-      "201: L1 1.0, L2 2.0, S1 3.0",
-      "202: L1 1.0, L2 2.0, S1 5.0",
-      "203: L1 1.0, L2 2.0, S1 3.0, S2 2.3",
-      "204: L1 1.0, L2 2.0, S3 4.0",
-    ])
+    degree = with_seminars("cut")
+    result = degree.run(with_thesis([
+      "201: L1 1.0; L2 2.0; S1 3.0",
+      "202: L1 1.0; L2 2.0; S1 5.0",
+      "203: L1 1.0; L2 2.0; S1 3.0; S2 2.3",
+      "204: L1 1.0; L2 2.0; S3 4.0",
+    ]))
     expect result.exit_code == 1 and result.stderr == ""
     expect result.stdout.lines() == [
       "201 Student 201: graduates with 1.80 (good)",
@@ -363,11 +298,11 @@ test "a required seminar counts, and the surplus is cut elsewhere" with scenario
 
 test "whole modules include the seminar that's required" with scenarios {
   with_tool(() => {
-    write_seminars("whole_modules")
-    result = run_students([
-      "205: L1 1.0, L2 2.0, S1 3.0 2025-07-15",
-      "206: L1 2.0, L2 2.0, S1 1.0, S2 1.0",
-    ])
+    degree = with_seminars("whole_modules")
+    result = degree.run(with_thesis([
+      "205: L1 1.0; L2 2.0; S1 3.0 2025-07-15",
+      "206: L1 2.0; L2 2.0; S1 1.0; S2 1.0",
+    ]))
     expect result.exit_code == 0 and result.stderr == ""
     expect result.stdout.lines() == [
       "205 Student 205: graduates with 1.81 (good)",
@@ -378,19 +313,23 @@ test "whole modules include the seminar that's required" with scenarios {
 
 test "modules that exclude each other don't both count" with scenarios {
   with_tool(() => {
-    applied = `"credits": 6, "electives": ["DB1", "DB2", "L1", "P1", "P2"], "surplus": "cut"`
-    free = `"credits": 6, "takes_any_module": true, "surplus": "cut"`
-    areas = [titled("Applied", applied), titled("Free Electives", free)]
-    write_rules(24, areas, "DB1 6, DB2 6, L1 6, P1 6, P2 9", [
-      titled("One database module", `"modules": ["DB1", "DB2"], "count": 1`),
-      titled("Labs", `"modules": ["P1", "P2"], "credits": 12`),
-    ])
-    result = run_students([
-      "207: DB1 1.0, DB2 1.3, L1 3.0",
-      "208: DB1 1.0, DB2 1.3",
-      "209: P1 1.0, P2 1.7, L1 2.3",
-      "210: P1 1.0, P2 1.7",
-    ])
+    applied = `"electives": ["DB1", "DB2", "L1", "P1", "P2"], "surplus": "cut"`
+    free = `"takes_any_module": true, "surplus": "cut"`
+    degree = Degree {
+      areas: [part("Applied", 6, applied), part("Free Electives", 6, free), thesis()],
+      modules: "DB1 6, DB2 6, L1 6, P1 6, P2 9, MA 12",
+      maximums: [
+        titled("One database module", `"modules": ["DB1", "DB2"], "count": 1`),
+        titled("Labs", `"modules": ["P1", "P2"], "credits": 12`),
+      ],
+    }
+
+    result = degree.run(with_thesis([
+      "207: DB1 1.0; DB2 1.3; L1 3.0",
+      "208: DB1 1.0; DB2 1.3",
+      "209: P1 1.0; P2 1.7; L1 2.3",
+      "210: P1 1.0; P2 1.7",
+    ]))
     expect result.exit_code == 1 and result.stderr == ""
     expect result.stdout.lines() == [
       "207 Student 207: graduates with 2.00 (good)",
@@ -405,13 +344,13 @@ test "modules that exclude each other don't both count" with scenarios {
 
 test "the minor is the one that's declared, or else the best" with scenarios {
   with_tool(() => {
-    write_minor()
-    result = run_students([
-      "211: PH1 1.0, PH2 3.0, EC1 1.3, EC2 1.7",
-      "212 phy: PH1 1.0, PH2 3.0, EC1 1.3, EC2 1.7",
-      "213: PH1 1.0, EC1 1.3",
-      "214 phy: PH1 1.0, EC1 1.3, EC2 1.7",
-    ])
+    degree = with_minor()
+    result = degree.run(with_thesis([
+      "211: PH1 1.0; PH2 3.0; EC1 1.3; EC2 1.7",
+      "212 phy: PH1 1.0; PH2 3.0; EC1 1.3; EC2 1.7",
+      "213: PH1 1.0; EC1 1.3",
+      "214 phy: PH1 1.0; EC1 1.3; EC2 1.7",
+    ]))
     expect result.exit_code == 1 and result.stderr == ""
     expect result.stdout.lines() == [
       "211 Student 211: graduates with 1.75 (good)",
@@ -433,14 +372,14 @@ test "two specializations take different options" with scenarios {
       titled("Security", `"id": "sec", "electives": ["C1", "X"]`),
       titled("Robotics", `"id": "rob", "electives": ["R1"]`),
     ]
-    areas = [1, 2].map(number => area_with_options("Specialization {number}", 6, options))
-    write_rules(24, areas, "T1 6, T2 6, X 6, C1 6, R1 6")
-    result = run_students([
-      "215: T1 1.0, T2 1.0, R1 3.0",
-      "216: T1 1.0, T2 1.0",
-      "217: T1 1.0, X 1.3, R1 3.0",
-      "218 rob sec: T1 1.0, X 1.3, R1 3.0",
-    ])
+    areas = [1, 2].map(number => with_options("Specialization {number}", 6, options))
+    degree = Degree { areas: areas + [thesis()], modules: "T1 6, T2 6, X 6, C1 6, R1 6, MA 12" }
+    result = degree.run(with_thesis([
+      "215: T1 1.0; T2 1.0; R1 3.0",
+      "216: T1 1.0; T2 1.0",
+      "217: T1 1.0; X 1.3; R1 3.0",
+      "218 rob sec: T1 1.0; X 1.3; R1 3.0",
+    ]))
     expect result.exit_code == 1 and result.stderr == ""
     expect result.stdout.lines() == [
       "215 Student 215: graduates with 2.00 (good)",
@@ -460,12 +399,12 @@ test "two specializations take different options" with scenarios {
 
 test "a later pass only changes the minor and the date for a better grade" with scenarios {
   with_tool(() => {
-    write_minor()
-    result = run_students([
-      "219: EC1 1.3, EC2 1.7, PH1 1.3, PH2 1.7 2026-02-16",
-      "220: EC1 1.3, EC2 1.7, PH1 1.3, PH2 1.0 2026-02-16",
-      "221: EC1 recognized, EC2 recognized, PH1 2.3, PH2 2.3",
-    ])
+    degree = with_minor()
+    result = degree.run(with_thesis([
+      "219: EC1 1.3; EC2 1.7; PH1 1.3; PH2 1.7 2026-02-16",
+      "220: EC1 1.3; EC2 1.7; PH1 1.3; PH2 1.0 2026-02-16",
+      "221: EC1 recognized; EC2 recognized; PH1 2.3; PH2 2.3",
+    ]))
     expect result.exit_code == 0 and result.stderr == ""
     expect result.stdout.lines() == [
       "219 Student 219: graduates with 1.75 (good)",
@@ -482,69 +421,41 @@ test "a later pass only changes the minor and the date for a better grade" with 
 
 test "an unknown option, and minimums that share a module, are wrong input" with scenarios {
   with_tool(() => {
-    write_minor()
-    expect run_students(["222 chem: PH1 1.0, PH2 3.0, EC1 1.3, EC2 1.7"])
-      == refusal(`students.csv: line 2: the regulations msc-2024 have no option "chem"`)
+    expect with_minor().run(with_thesis(["222 chem: PH1 1.0; PH2 3.0; EC1 1.3; EC2 1.7"]))
+      == refusal(`students.csv: line 2: the regulations po have no option "chem"`)
 
-    write_seminars("cut", [titled("Theory", `"modules": ["L1", "S2"], "credits": 9`)])
-    expect run_students(["223: L1 1.0, L2 2.0, S1 3.0"]) == refusal(
-      `new.json: area "Electives": minimum "Theory": "S2" is in the minimum "Seminars" too`
+    degree = with_seminars("cut", [titled("Theory", `"modules": ["L1", "S2"], "credits": 9`)])
+    expect degree.run(with_thesis(["223: L1 1.0; L2 2.0; S1 3.0"])) == refusal(
+      `po.json: area "Electives": minimum "Theory": "S2" is in the minimum "Seminars" too`
     )
   })
 }
 
-fn scale(id: Str, best: Int, pass: Int, method: Str? = none) -> Text {
-  rounding = method.map(name => ", \"rounding\": \{ \"method\": \"{name}\", \"places\": 1 }")
-  titled(id, "\"id\": \"{id}\", \"best\": {best}, \"pass\": {pass}{rounding else ""}")
-}
-
-// K has no grades. A student reads like "ID: MODULE GRADE SCALE; MODULE GRADE", and takes one
-// module a day.
-fn run_abroad(listed: [Text], further_scales: [Text] = []) -> CommandResult {
+// K has no grades.
+fn with_scales(further: [Text] = []) -> Degree {
   scales = [
     scale("ch", 6, 4),
     scale("it", 30, 18, "cut"),
     scale("percent", 100, 35, "cut"),
     scale("cz", 1, 3, "half_up"),
-  ] + further_scales
-  electives = `"credits": 12, "electives": ["A", "B", "C", "K"], "surplus": "cut"`
-  write_rules(24, [titled("Electives", electives)], "A 6, B 6, C 6, K 6")
-  written = read_file("new.json") else panic("it was just written")
-  write_file(
-    "new.json",
-    written
-      .replace(`"K": {`, `"K": { "graded": false,`)
-      .replace(`"maximums": []`, "\"scales\": [{scales.join(",")}]"),
-  )
-
-  var people = "id,name,birth_date,birth_place,regulations\n"
-  var results = "student,module,grade,date,scale\n"
-  for student in listed {
-    (id, taken) = student.cut(':')
-    people += "{id},Student {id},1999-03-14,Bonn,msc-2024\n"
-    for at, attempt in (taken else "").split(';').list() {
-      cells = attempt.words().list()
-      results += "{id},{cells[0]},\"{cells[1]}\",2025-02-1{at},{cells.get(2) else ""}\n"
-    }
+  ]
+  Degree {
+    areas: [part("Electives", 12, `"electives": ["A", "B", "C", "K"], "surplus": "cut"`), thesis()],
+    modules: "A 6, B 6, C 6, K 6 ungraded, MA 12",
+    scales: scales + further,
   }
-
-  write_file("students.csv", people)
-  write_file("results.csv", results)
-  run_command("{inputs} --out out")
 }
 
 test "marks from abroad are converted, and rounded just if their scale says so" with scenarios {
   with_tool(() => {
-    result = run_abroad(
-      [
-        "301: A 5.5 ch; B 2.0; MA 1.3",
-        "302: A 6 ch; B 4,5 ch; MA 1.0",
-        "303: A 27 it; B 80 percent; MA 1.0",
-        "304: A 1.5 cz; B 2 cz; MA 2.0",
-        "314: A 90 ninths; B 80 ninths; MA 1.5",  // 4/3 and 5/3
-      ],
-      [scale("ninths", 100, 10)],
-    )
+    students: List<Text> = [
+      "301: A 5.5 ch; B 2.0; MA 1.3",
+      "302: A 6 ch; B 4,5 ch; MA 1.0",
+      "303: A 27 it; B 80 percent; MA 1.0",
+      "304: A 1.5 cz; B 2 cz; MA 2.0",
+      "314: A 90 ninths; B 80 ninths; MA 1.5",  // 4/3 and 5/3
+    ]
+    result = with_scales([scale("ninths", 100, 10)]).run(students, days_apart: 1)
     expect result.exit_code == 0 and result.stderr == ""
     expect result.stdout.lines() == [
       "301 Student 301: graduates with 1.58 (good)",
@@ -558,12 +469,13 @@ test "marks from abroad are converted, and rounded just if their scale says so" 
 
 test "the mark that just passes gives 4.0, and any worse one earns nothing" with scenarios {
   with_tool(() => {
-    result = run_abroad([
+    students: List<Text> = [
       "305: A 4 ch; B 3 cz; MA 4.0",
       "306: A 34.5 percent; B 1.0; MA 1.0",
       "307: A 3.01 cz; B 1.0; MA 1.0",
       "308: A 0 it; B 1.0; MA 1.0",
-    ])
+    ]
+    result = with_scales().run(students, days_apart: 1)
     expect result.exit_code == 1 and result.stderr == ""
     expect result.stdout.lines() == [
       "305 Student 305: graduates with 4.00 (sufficient)",
@@ -579,10 +491,11 @@ test "the mark that just passes gives 4.0, and any worse one earns nothing" with
 
 test "a mark can improve on a pass, and words keep their meaning beside a scale" with scenarios {
   with_tool(() => {
-    result = run_abroad([
+    students: List<Text> = [
       "309: A 2.3; B 1.7; C 4.5 ch; A 29 it; MA 1.3",
       "310: A recognized ch; K passed it; B failed it; MA 1.7",
-    ])
+    ]
+    result = with_scales().run(students, days_apart: 1)
     expect result.exit_code == 0 and result.stderr == ""
     expect result.stdout.lines() == [
       "309 Student 309: graduates with 1.37 (very good)",
@@ -593,7 +506,8 @@ test "a mark can improve on a pass, and words keep their meaning beside a scale"
 
 test "a spare mark is on the transcript, as is one of a student who isn't done" with scenarios {
   with_tool(() => {
-    _ = run_abroad(["1: A 1.0; B recognized it; C 4.5 ch; MA 1.0", "2: C 4.5 ch; A 3.5 ch"])
+    students: List<Text> = ["1: A 1.0; B recognized it; C 4.5 ch; MA 1.0", "2: C 4.5 ch; A 3.5 ch"]
+    _ = with_scales().run(students, days_apart: 1)
     for id in ["1", "2"] {
       expect paper("{id}/transcript-de").contains(">C (de) (C) [ch (de): 4,5]<")
       expect paper("{id}/transcript-en").contains(">C (C) [ch: 4.5]<")
@@ -604,68 +518,79 @@ test "a spare mark is on the transcript, as is one of a student who isn't done" 
 
 test "an unknown scale, too good a mark and a flat scale are wrong input" with scenarios {
   with_tool(() => {
-    expect run_abroad(["311: A 15 france; B 2.0; MA 1.3"])
-      == refusal(`results.csv: line 2: the regulations msc-2024 have no scale "france"`)
-    expect run_abroad(["312: A 31.5 it; B 2.0; MA 1.3"])
+    expect with_scales().run(["311: A 15 france; B 2.0; MA 1.3"])
+      == refusal(`results.csv: line 2: the regulations po have no scale "france"`)
+    expect with_scales().run(["312: A 31.5 it; B 2.0; MA 1.3"])
       == refusal(`results.csv: line 2: "31.5" is better than the best mark of the scale "it"`)
-    expect run_abroad(["313: A 1.0; B 2.0; MA 1.3"], [scale("flat", 10, 10)])
-      == refusal(`new.json: scale "flat": "best" and "pass" can't be the same mark`)
+    expect with_scales([scale("flat", 10, 10)]).run(["313: A 1.0; B 2.0; MA 1.3"])
+      == refusal(`po.json: scale "flat": "best" and "pass" can't be the same mark`)
   })
 }
 
-// The minor is Physics with P or Economics with W, and marks may be Swiss. `more` continues the
-// students' heading, and each of `people` is an id with the cells for it.
-fn run_columns(more: Str, people: [Str], results: [Str]) -> CommandResult {
+// The minor is Physics with P or Economics with W, and marks may be Swiss.
+fn with_small_minor() -> Degree {
   options = [
     titled("Physics", `"id": "physics", "electives": ["P"]`),
     titled("Economics", `"id": "economics", "electives": ["W"]`),
   ]
-  write_rules(18, [area_with_options("Minor", 6, options)], "P 6, W 6")
-  written = read_file("new.json") else panic("it was just written")
-  write_file("new.json", written.replace(`"maximums": []`, "\"scales\": [{scale("ch", 6, 4)}]"))
-  rows = people.map(row => "Ada,1999-05-04,Kassel,msc-2024,{row}\n")
-  write_file("students.csv", "name,birth_date,birth_place,regulations,id{more}\n{rows.join("")}")
-  write_file("results.csv", results.join("\n"))
-  run_command("{inputs} --out out")
+  Degree {
+    areas: [with_options("Minor", 6, options), thesis()],
+    modules: "P 6, W 6, MA 12",
+    scales: [scale("ch", 6, 4)],
+  }
 }
+
+fn write_lines(path: Str, lines: [Str]) { write_file(path, lines.join("\n")) }
 
 const for_notes = `A column whose name starts with "#" is for notes, and is ignored.`
 
 test "a misspelt or nameless column is wrong input" with scenarios {
   with_tool(() => {
+    degree = with_small_minor()
+    write_lines("students.csv", [
+      "name,birth_date,birth_place,regulations,id",
+      "Ada,1999-05-04,Kassel,po,406",
+    ])
     swiss: List<Str> = ["406;W;3,5;10.02.2025;ch", "406;MA;1,3;31.03.2026;"]
-    expect run_columns("", ["406"], ["student;module;grade;date;skala"] + swiss)
+    write_lines("results.csv", ["student;module;grade;date;skala"] + swiss)
+    expect run_under([degree])
       == refusal("results.csv: the column \"skala\" is unknown. {for_notes}")
-    expect run_columns("", ["406"], ["student;module;grade;date;"] + swiss)
+    write_lines("results.csv", ["student;module;grade;date;"] + swiss)
+    expect run_under([degree])
       == refusal("results.csv: line 2: column 5 has no name, but isn't blank. {for_notes}")
-    expect run_columns(
-      ",optionen",
-      ["407,physics"],
-      [
-        "student,module,grade,date",
-        "407,P,2.7,2025-02-10",
-        "407,W,1.0,2025-02-12",
-        "407,MA,1.3,2026-03-31",
-      ],
-    ) == refusal("students.csv: the column \"optionen\" is unknown. {for_notes}")
+
+    write_lines("students.csv", [
+      "name,birth_date,birth_place,regulations,id,optionen",
+      "Ada,1999-05-04,Kassel,po,407,physics",
+    ])
+    write_lines("results.csv", [
+      "student,module,grade,date",
+      "407,P,2.7,2025-02-10",
+      "407,W,1.0,2025-02-12",
+      "407,MA,1.3,2026-03-31",
+    ])
+    expect run_under([degree])
+      == refusal("students.csv: the column \"optionen\" is unknown. {for_notes}")
     expect papers_of("406").is_empty() and papers_of("407").is_empty()
   })
 }
 
 test "notes and blank columns are ignored, and a known name may have capitals" with scenarios {
   with_tool(() => {
-    result = run_columns(
-      ",Options,#semester",
-      ["409,physics,5", "410,,4"],
-      [
-        "student;module;grade;date;#examiner;Scale;;",
-        "409;P;2,7;10.02.2025;PH-1;;;",
-        "409;W;1,0;12.02.2025;WI-2;;;",
-        "409;MA;1,3;31.03.2026;IN-3;;;",
-        "410;W;5,5;10.02.2025;;ch;;",
-        "410;MA;1,3;31.03.2026;IN-3;;;",
-      ],
-    )
+    write_lines("students.csv", [
+      "name,birth_date,birth_place,regulations,id,Options,#semester",
+      "Ada,1999-05-04,Kassel,po,409,physics,5",
+      "Ada,1999-05-04,Kassel,po,410,,4",
+    ])
+    write_lines("results.csv", [
+      "student;module;grade;date;#examiner;Scale;;",
+      "409;P;2,7;10.02.2025;PH-1;;;",
+      "409;W;1,0;12.02.2025;WI-2;;;",
+      "409;MA;1,3;31.03.2026;IN-3;;;",
+      "410;W;5,5;10.02.2025;;ch;;",
+      "410;MA;1,3;31.03.2026;IN-3;;;",
+    ])
+    result = run_under([with_small_minor()])
     expect result.exit_code == 0 and result.stderr == ""
     expect result.stdout.lines() == [
       "409 Ada: graduates with 1.76 (good)",
