@@ -2,7 +2,7 @@
 import server/scenarios {
   CommandResult, check_all_or_nothing, check_concurrent, read_file, run_command, write_file,
 }
-import ./office { Degree, part, run_under, scale, thesis, titled, with_options }
+import ./office { Degree, part, run_under, scale, thesis, titled, with_options, write_students }
 
 const students_csv: Str = embed "../examples/students.csv"
 const results_csv: Str = embed "../examples/results.csv"
@@ -598,6 +598,167 @@ test "notes and blank columns are ignored, and a known name may have capitals" w
       "410 Ada: graduates with 1.45 (very good)",
       "  Minor: Economics",
     ]
+  })
+}
+
+// Two versions that differ in which pass counts, and in where a tie is rounded to.
+fn old_and_new() -> List<Degree> {
+  areas = [part("Core", 12, `"compulsory": ["A", "B"]`), thesis()]
+  both = Degree { areas, modules: "A 6, B 6, MA 12", places: 1 }
+  [
+    Degree { ..both, id: "old", method: "half_up", repeated_pass: "first" },
+    Degree { ..both, id: "new", method: "half_down", repeated_pass: "best" },
+  ]
+}
+
+test "each student's own version rounds the grade, and says which pass counts" with scenarios {
+  with_tool(() => {
+    write_students([
+      "501/old: A 1.7; B 1.7; MA 1.4 2025-09-30",
+      "502/new: A 1.7; B 1.7; MA 1.4 2025-09-30",
+      "503/old: A 1.7; B 1.7; MA 1.4 2025-09-30; A 1.0 2026-02-16",
+      "504/new: A 1.7; B 1.7; MA 1.4 2025-09-30; A 1.0 2026-02-16",
+    ])
+    result = run_under(old_and_new())
+    expect result.exit_code == 0 and result.stderr == ""
+    expect result.stdout.lines() == [
+      "501 Student 501: graduates with 1.6 (good)",
+      "502 Student 502: graduates with 1.5 (very good)",
+      "503 Student 503: graduates with 1.6 (good)",
+      "504 Student 504: graduates with 1.4 (very good)",
+    ]
+  })
+}
+
+test "a later 4.0 replaces a recognized module just if the best pass counts" with scenarios {
+  with_tool(() => {
+    write_students([
+      "505/new: A recognized; B 1.0; MA 1.0 2025-09-30",
+      "506/new: A recognized; B 1.0; MA 1.0 2025-09-30; A 4.0 2026-02-16",
+      "507/old: A recognized; B 1.0; MA 1.0 2025-09-30; A 4.0 2026-02-16",
+    ])
+    result = run_under(old_and_new())
+    expect result.exit_code == 0 and result.stderr == ""
+    expect result.stdout.lines() == [
+      "505 Student 505: graduates with 1.0 (very good)",
+      "506 Student 506: graduates with 1.7 (good)",
+      "507 Student 507: graduates with 1.0 (very good)",
+    ]
+  })
+}
+
+test "a retake in another minor only changes the minor and the date if it wins" with scenarios {
+  with_tool(() => {
+    result = with_small_minor().run([
+      "508: P 2.7; W 1.7; MA 1.5 2025-09-30; P 2.0 2026-02-16",
+      "509: P 2.7; W 1.7; MA 1.5 2025-09-30; P 2.0 2026-02-16; P 1.0 2026-07-20",
+      "510 economics: P 2.7; W 1.7; MA 1.5 2025-09-30; P 1.0 2026-07-20",
+      "511: P 2.7; W 1.7; MA 1.5 2025-09-30; W 5.0 2026-02-16",
+    ])
+    expect result.exit_code == 0 and result.stderr == ""
+    expect result.stdout.lines() == [
+      "508 Student 508: graduates with 1.56 (good)",
+      "  Minor: Economics",
+      "509 Student 509: graduates with 1.33 (very good)",
+      "  Minor: Physics",
+      "510 Student 510: graduates with 1.56 (good)",
+      "  Minor: Economics",
+      "511 Student 511: graduates with 1.56 (good)",
+      "  Minor: Economics",
+    ]
+    expect paper("509/certificate-en").contains("on 20 July 2026 ")
+    for id in [508, 510, 511] {
+      expect paper("{id}/certificate-en").contains("on 30 September 2025 ")
+    }
+  })
+}
+
+test "an area without a weight takes a bad grade, and leaves a good one if it can" with scenarios {
+  with_tool(() => {
+    extra = `"surplus": "extra_modules", "rounding": { "method": "cut", "places": 1 }`
+    areas = [
+      part("Electives", 9, "\"electives\": [\"A\", \"B\", \"C\"], {extra}"),
+      part("Key Skills", 3, `"weight": 0, "electives": ["C", "K"], "surplus": "cut"`),
+      part("Thesis", 12, `"weight": 2, "compulsory": ["MA"]`),
+    ]
+    modules = "A 6, B 3, C 3, K 3, MA 12"
+    result = Degree { areas, modules, weighting: "areas", repeated_pass: none }.run([
+      "512: A 1.0; B 1.3; C 3.7; MA 2.0 2025-09-30",
+      "513: A 3.0; B 1.0; C 1.0; K 4.0; MA 2.0 2025-09-30",
+      "514: A 3.0; B 1.0; C 1.0; MA 2.0 2025-09-30",
+    ])
+    expect result.exit_code == 0 and result.stderr == ""
+    expect result.stdout.lines() == [
+      "512 Student 512: graduates with 1.70 (good)",
+      "513 Student 513: graduates with 2.00 (good)",
+      "514 Student 514: graduates with 2.10 (good)",
+    ]
+  })
+}
+
+// Two areas compete for X, and no module may be passed twice.
+fn with_shared_module() -> Degree {
+  areas = [
+    part("Theory", 6, `"electives": ["X", "T"], "surplus": "cut"`),
+    part("Practice", 6, `"electives": ["X", "P"], "surplus": "cut"`),
+    part("Key Skills", 3, `"electives": ["K", "L"], "surplus": "cut"`),
+    thesis(),
+  ]
+  Degree { areas, modules: "X 9, T 6, P 3, K 1.5, L 1.5, MA 12", places: 1, repeated_pass: none }
+}
+
+const one_refused_of_three: List<Text> = [
+  "515: X 1.0; P 2.0; K 1.0; MA 4.3 2025-09-30",
+  "516: X 1.0; T 2.0; K 1.0; L 1.0; MA 2.0 2025-09-30",
+  "517: X 2.0; T 3.0; K 1.0; L 2.0; MA 4.0 2025-09-30",
+]
+
+test "a module that would have to be split is a reason beside the others" with scenarios {
+  with_tool(() => {
+    result = with_shared_module().run(one_refused_of_three)
+    expect result.exit_code == 1 and result.stderr == ""
+    expect result.stdout.lines() == [
+      "515 Student 515: no certificate",
+      "  Key Skills: Only 1.5 of 3 credits have been earned.",
+      "  Thesis: The compulsory module MA (MA) has not been passed.",
+      "  Theory + Practice: The modules that qualify (12 credits) can't fill these areas "
+        + "(12 credits), since no module is split or counted twice.",
+      "516 Student 516: graduates with 1.6 (good)",
+      "517 Student 517: graduates with 3.0 (satisfactory)",
+    ]
+  })
+}
+
+test "only the chosen students get papers, and they're printed in the list's order" with scenarios {
+  with_tool(() => {
+    write_students(one_refused_of_three)
+    result = run_under([with_shared_module()], "--student 517 --student 516")
+    expect result.exit_code == 0 and result.stderr == ""
+    expect result.stdout.lines() == [
+      "516 Student 516: graduates with 1.6 (good)",
+      "517 Student 517: graduates with 3.0 (satisfactory)",
+    ]
+    expect ["515", "516", "517"].map(id => papers_of(id).size) == [0, 5, 5]
+  })
+}
+
+test "a second pass is wrong input if the regulations have no rule for it" with scenarios {
+  with_tool(() => {
+    student = "518: X 1.3; T 2.0; K 1.0; L 1.0; MA 2.0 2025-09-30; X 1.0 2026-02-16"
+    expect with_shared_module().run([student]) == refusal(
+      `results.csv: line 7: 518 has passed X twice, and the regulations have no "repeated_pass"`
+    )
+    expect papers_of("518").is_empty()
+  })
+}
+
+test "a folder that holds other files is refused, and left as it was" with scenarios {
+  with_tool(() => {
+    write_file("out/earlier.txt", "kept\n")
+    result = with_shared_module().run([one_refused_of_three[1]])
+    expect result.exit_code == 3 and result.stdout == ""
+    expect result.stderr.contains("such as out/2026-12-01")
+    expect read_file("out/earlier.txt") == "kept\n" and papers_of("516").is_empty()
   })
 }
 
