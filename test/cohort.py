@@ -8,18 +8,18 @@ that those did no harm. To time more students, pass a count.
 """
 import datetime
 import itertools
-import json
 import math
 import os
 import random
 import re
-import subprocess
 import sys
 import time
 from fractions import Fraction
 
+import office
+from office import GRADES, Result, Student, words
+
 STUDENTS = int(sys.argv[1]) if len(sys.argv) > 1 else 240
-GRADES = ["1.0", "1.3", "1.7", "2.0", "2.3", "2.7", "3.0", "3.3", "3.7", "4.0"]
 LIMITS = [1.8, 2.0, 2.1, 2.2, 2.3, 2.4, 2.5, 2.6, 4]  # So close that some grades are just on one.
 MONTHS = {
     "de": "Januar Februar März April Mai Juni Juli August September Oktober November Dezember".split(),
@@ -27,10 +27,6 @@ MONTHS = {
 }
 rng = random.Random(1)
 history_rng = random.Random(2)
-
-
-def words(text):
-    return {"de": f"{text} auf Deutsch", "en": text}
 
 
 def make_regulations(weighting, surplus, method):
@@ -47,14 +43,11 @@ def make_regulations(weighting, surplus, method):
         if weighting == "areas":
             area["rounding"] = {"method": method, "places": 1}
         areas.append(area)
-    names = ["title", "university", "city", "programme", "degree"]
-    return {name: words(name) for name in names} | {
-        "id": f"{weighting}-{surplus}", "signatories": [], "credits": 180, "weighting": weighting,
-        "rounding": {"method": method, "places": 2},
-        "ratings": [{"up_to": limit, "name": words(f"Rank {n}")} for n, limit in enumerate(LIMITS)],
-        "repeated_pass": "first" if weighting == "areas" else "best",
-        "areas": areas, "modules": modules,
-    }
+    return office.regulations(
+        areas, modules, places=2, method=method, id=f"{weighting}-{surplus}", weighting=weighting,
+        ratings=[{"up_to": limit, "name": words(f"Rank {n}")} for n, limit in enumerate(LIMITS)],
+        repeated_pass="first" if weighting == "areas" else "best",
+    )
 
 
 def make_results(rules):
@@ -274,34 +267,27 @@ def audit(student, rules, grades, dates):
 kinds = itertools.product(["areas", "credits"], ["cut", "whole_modules", "extra_modules"])
 methods = ["cut", "half_up", "half_down", "half_up", "half_down", "cut"]
 versions = [make_regulations(*kind, method) for kind, method in zip(kinds, methods)]
-for version in versions:
-    with open(f"{version['id']}.json", "w") as file:
-        json.dump(version, file)
-
 cohort = {f"s{n}": (versions[n % 6], make_results(versions[n % 6])) for n in range(STUDENTS)}
 histories = {student: make_history(*cohort[student]) for student in cohort}
+students = [Student(student, f"Name of {student}", rules["id"]) for student, (rules, _) in cohort.items()]
 attempts = []
-with open("students.csv", "w") as students:
-    students.write("id,name,birth_date,birth_place,regulations\n")
-    for student, (rules, grades) in cohort.items():
-        students.write(f"{student},Name of {student},2000-01-01,Ulm,{rules['id']}\n")
-        dates, others = histories[student]
-        attempts += [(student, m, grades[m], dates[m]) for m in grades]
-        attempts += [(student, *other) for other in others]
-
+for student, (_, grades) in cohort.items():
+    dates, others = histories[student]
+    attempts += [Result(student, m, grades[m], dates[m]) for m in grades]
+    attempts += [Result(student, *other) for other in others]
 history_rng.shuffle(attempts)
-with open("results.csv", "w") as results:
-    results.write("student,module,grade,date\n")
-    results.writelines(",".join(map(str, attempt)) + "\n" for attempt in attempts)
 
-command = [os.environ["PROGRAM"], "students.csv", "results.csv", *(f"{v['id']}.json" for v in versions)]
+
+def run(folder, results):
+    """Returns the lines, and the students who graduate."""
+    code, lines = office.run(versions, results, students, ["--out", folder], seconds=None)
+    assert code == 1, code
+    return lines, re.findall(r"^(s\d+) Name of \1: graduates", "\n".join(lines), re.MULTILINE)
+
+
 started = time.monotonic()
-run = subprocess.run(command + ["--out", "out", "--date", "2026-10-15"], capture_output=True, text=True)
+printed, graduates = run("out", attempts)
 print(f"{STUDENTS} students took {time.monotonic() - started:.1f} s")
-assert (run.returncode, run.stderr) == (1, ""), run.stderr
-
-printed = run.stdout.splitlines()
-graduates = re.findall(r"^(s\d+) Name of \1: graduates", run.stdout, re.MULTILINE)
 assert len(graduates) > STUDENTS / 2, len(graduates)
 for student, (rules, grades) in cohort.items():
     dates, others = histories[student]
@@ -325,14 +311,8 @@ for student in graduates:
     dates = histories[student][0]
     end = history_rng.choice(sorted(dates.values())[-4:])
     earlier[student] = {m: grade for m, grade in cohort[student][1].items() if dates[m] < end}
-with open("results.csv", "w") as results:
-    results.write("student,module,grade,date\n")
-    kept = [attempt for attempt in attempts if attempt[1] in earlier.get(attempt[0], {})]
-    results.writelines(",".join(map(str, attempt)) + "\n" for attempt in kept)
-
-run = subprocess.run(command + ["--out", "earlier", "--date", "2026-10-15"], capture_output=True, text=True)
-assert (run.returncode, run.stderr) == (1, ""), run.stderr
-early_graduates = re.findall(r"^(s\d+) Name of \1: graduates", run.stdout, re.MULTILINE)
+kept = [attempt for attempt in attempts if attempt.module in earlier.get(attempt.student, {})]
+_, early_graduates = run("earlier", kept)
 assert len(early_graduates) > STUDENTS / 10, len(early_graduates)
 for student in early_graduates:
     rules, grades = cohort[student]

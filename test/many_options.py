@@ -1,59 +1,36 @@
 #!/usr/bin/env python3
 """Runs the built program, $PROGRAM, on students with 40 modules on separate days. Most have two
 specializations of twelve and one minor of eight, and the credits for nearly all of the 1,056 choices."""
-import datetime
-import json
-import os
 import random
-import subprocess
 from fractions import Fraction
 
-SECONDS = 60  # Far more than any one student may take, even on a slow machine.
-GRADES = ["1.0", "1.3", "1.7", "2.0", "2.3", "2.7", "3.0", "3.3"]
-WARNING = "  The limit on effort was reached, so other options may give a better grade."
+import office
+from office import GRADES, WARNING, words
+
 MODULES = [f"M{n}" for n in range(40)]
 
 
-def words(text):
-    return {"de": text, "en": text}
-
-
 def options(prefix, lists):
-    return [{"id": f"{prefix}{n}", "title": words(f"{prefix}{n}"), "electives": own} for n, own in enumerate(lists)]
+    return [office.option(f"{prefix}{n}", own) for n, own in enumerate(lists)]
 
 
 def degree(specializations, minors, credits, further=()):
-    offers = {"First": options("s", specializations), "Second": options("s", specializations), "Minor": options("m", minors)}
-    areas = [{"title": words(title), "credits": 12, "options": own, "surplus": "cut"} for title, own in offers.items()]
-    areas += further
-    return {name: words(name) for name in ["title", "university", "city", "programme", "degree"]} | {
-        "id": "po", "signatories": [], "credits": sum(area["credits"] for area in areas), "weighting": "credits",
-        "rounding": {"method": "cut", "places": 2}, "ratings": [{"up_to": 4, "name": words("good")}],
-        "areas": areas, "modules": {m: {"title": words(m), "credits": size} for m, size in zip(MODULES, credits)},
-    }
+    offers = [options("s", specializations)] * 2 + [options("m", minors)]
+    areas = [{"credits": 12, "options": own, "surplus": "cut"} for own in offers]
+    return office.regulations([*areas, *further], office.modules(dict(zip(MODULES, credits))), places=2)
 
 
 def run(rules, grades, declared="", may_warn=False):
-    """The modules are passed in the order of `grades`. Returns the final grade and the options."""
-    with open("po.json", "w") as file:
-        json.dump(rules, file)
-    with open("students.csv", "w") as file:
-        file.write(f"id,name,birth_date,birth_place,regulations,options\n1,Ada,1999-03-14,Bonn,po,{declared}\n")
-    with open("results.csv", "w") as file:
-        file.write("student,module,grade,date\n")
-        for n, (module, grade) in enumerate(grades.items()):
-            file.write(f"1,{module},{grade},{datetime.date(2024, 1, 1) + datetime.timedelta(n)}\n")
-    command = [os.environ["PROGRAM"], "students.csv", "results.csv", "po.json", "--date", "2026-12-01"]
-    done = subprocess.run(command, capture_output=True, text=True, timeout=SECONDS)
-    assert (done.returncode, done.stderr) == (0, ""), done
-    line, *taken = done.stdout.splitlines()
+    """Returns the final grade and the options."""
+    code, [line, *taken] = office.run_one_a_day(rules, grades, declared)
+    assert code == 0, (line, taken)
     if may_warn and taken[-1] == WARNING:
         taken.pop()
     return Fraction(line.split()[4]), [option.split(": ")[1] for option in taken]
 
 
 def draw_grades(rng):
-    return {module: rng.choice(GRADES) for module in rng.sample(MODULES, 40)}
+    return {module: rng.choice(GRADES[:8]) for module in rng.sample(MODULES, 40)}
 
 
 def the_best_of_all_choices_is_taken(seed):
@@ -91,7 +68,7 @@ def hard_days_leave_some_effort_for_an_easy_one():
     """Twelve areas choose among 30 options. On some days there are only just enough credits."""
     rng = random.Random(1)
     offered = options("s", [rng.sample(MODULES, 8) for _ in range(30)])
-    further = [{"title": words(f"Area {n}"), "credits": 12, "options": offered, "surplus": "cut"} for n in range(9)]
+    further = [{"credits": 12, "options": offered, "surplus": "cut"}] * 9
     lists = [option["electives"] for option in offered]
     rules = degree(lists, lists, [rng.choice([3, 5, 6, 9]) for _ in MODULES], further)
     assert len(set(run(rules, draw_grades(rng), may_warn=True)[1])) == 12

@@ -1,22 +1,16 @@
 #!/usr/bin/env python3
 """Runs the built program, $PROGRAM, on students with marks from abroad, and works out their grades
 again with Python's fractions."""
-import datetime
-import json
 import math
-import os
 import pathlib
 import random
 import re
-import subprocess
 from fractions import Fraction
 
-SECONDS = 60  # Far more than any one run may take, even on a slow machine.
+import office
+from office import Result, day, words
+
 rng = random.Random(1)
-
-
-def words(text):
-    return {"de": f"{text} auf Deutsch", "en": text}
 
 
 def decimal(thousandths):
@@ -32,24 +26,13 @@ def draw_scale(number, rounds):
     return scale
 
 
-def run(folder, areas, module_count, scales, results):
-    """A result is (student, module, cell, date, scale's id). Each module has 6 credits."""
-    rules = {name: words(name) for name in ["title", "university", "city", "programme", "degree"]} | {
-        "id": "po", "signatories": [], "credits": sum(areas), "weighting": "credits", "repeated_pass": "best",
-        "rounding": {"method": "cut", "places": 3}, "ratings": [{"up_to": 4, "name": words("good")}],
-        "areas": [{"title": words("Area"), "credits": need, "takes_any_module": True, "surplus": "cut"} for need in areas],
-        "modules": {f"M{n}": {"title": words("Module"), "credits": 6} for n in range(module_count)},
-        "scales": [scale | {end: scale[end] / 1000 for end in ["best", "pass"]} for scale in scales],
-    }
-    pathlib.Path("po.json").write_text(json.dumps(rules))
-    people = [f"{student},Ada,1999-03-14,Bonn,po" for student in dict.fromkeys(result[0] for result in results)]
-    pathlib.Path("students.csv").write_text("\n".join(["id,name,birth_date,birth_place,regulations", *people]))
-    rows = [";".join(map(str, result)) for result in results]
-    pathlib.Path("results.csv").write_text("\n".join(["student;module;grade;date;scale", *rows]))
-    command = [os.environ["PROGRAM"], "students.csv", "results.csv", "po.json", "--date", "2026-12-01"]
-    done = subprocess.run(command + ["--out", folder, "--sheet-language", "en"], capture_output=True, text=True, timeout=SECONDS)
-    assert done.stderr == "", done.stderr
-    return done.stdout.splitlines()
+def run(folder, needs, module_count, scales, results):
+    """Each area takes any module, and each module has 6 credits."""
+    areas = [{"credits": need, "takes_any_module": True, "surplus": "cut"} for need in needs]
+    stated = [scale | {end: scale[end] / 1000 for end in ["best", "pass"]} for scale in scales]
+    modules = office.modules({f"M{n}": 6 for n in range(module_count)})
+    rules = office.regulations(areas, modules, places=3, repeated_pass="best", scales=stated)
+    return office.run([rules], results, arguments=["--out", folder, "--sheet-language", "en"])[1]
 
 
 def convert(scale, mark):
@@ -70,10 +53,6 @@ def shown(grade):
     return text + "…" if digits < grade * 10_000 else text[:3] + text[3:].rstrip("0")
 
 
-def day(number):
-    return datetime.date(2024, 1, 1) + datetime.timedelta(number)
-
-
 def draw_mark(scale):
     """Many are at an end of the scale, or miss the pass by a thousandth."""
     low, high = sorted([scale["best"], scale["pass"]])
@@ -89,7 +68,7 @@ def the_best_eight_converted_grades_count():
         for number in range(16):
             module, scale = f"M{rng.randrange(14)}", rng.choice(scales)
             mark = draw_mark(scale)
-            results.append((student, module, decimal(mark).replace(".", rng.choice(".,")), day(number), scale["id"]))
+            results.append(Result(student, module, decimal(mark).replace(".", rng.choice(".,")), day(number), scale["id"]))
             attempts.append((module, scale, mark))
 
     lines = run("out", [48], 14, scales, results)
@@ -103,9 +82,9 @@ def the_best_eight_converted_grades_count():
         if len(passes) >= 8:
             graduates += 1
             mean = sum(sorted(grade for grade, _, _ in passes.values())[:8]) / 8
-            assert f"{student} Ada: graduates with {math.floor(mean * 1000) / 1000:.3f} (good)" in lines, student
+            assert f"{student} Student {student}: graduates with {math.floor(mean * 1000) / 1000:.3f} (good)" in lines, student
         else:
-            assert f"{student} Ada: no certificate" in lines, student
+            assert f"{student} Student {student}: no certificate" in lines, student
 
         for language, point in [("de", ","), ("en", ".")]:
             paper = pathlib.Path(f"out/{student}/transcript-{language}.html").read_text()
@@ -131,7 +110,7 @@ def the_best_eight_converted_grades_count():
 
 
 def scales_that_no_result_names_change_no_paper():
-    results = [(s, f"M{n}", rng.choice(["1.0", "1,15", "2.7", "5.0", "recognized"]), day(n), "") for s in range(20) for n in range(10)]
+    results = [Result(s, f"M{n}", rng.choice(["1.0", "1,15", "2.7", "5.0", "recognized"]), day(n)) for s in range(20) for n in range(10)]
     outcomes = []
     for folder, scales in [("without", []), ("with", [draw_scale(0, rounds=True)])]:
         lines = run(folder, [24, 24], 10, scales, results)
@@ -145,11 +124,11 @@ def hundreds_of_marks_stall_no_run():
         scales = [draw_scale(2 * number, rounds=False) for number in range(scale_count)]
         own = [scales[n % scale_count] for n in range(module_count)]
         marks = [rng.randint(*sorted([scale["best"], scale["pass"]])) for scale in own]
-        results = [(1, f"M{n}", decimal(marks[n]), day(0), own[n]["id"]) for n in range(module_count)]
+        results = [Result(1, f"M{n}", decimal(marks[n]), day(0), own[n]["id"]) for n in range(module_count)]
         mean = sum(map(convert, own, marks)) / module_count
         answer = f"graduates with {math.floor(mean * 1000) / 1000:.3f} (good)" if is_decided else "undecided"
         lines = run(f"large-{scale_count}", [3 * module_count] * 2, module_count, scales, results)
-        assert lines == [f"1 Ada: {answer}"], lines
+        assert lines == [f"1 Student 1: {answer}"], lines
 
 
 the_best_eight_converted_grades_count()

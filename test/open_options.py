@@ -1,50 +1,17 @@
 #!/usr/bin/env python3
 """Runs the built program, $PROGRAM, on students who leave their options open and have either no
 credits to spare or many. They pass one module a day."""
-import datetime
 import itertools
-import json
 import os
 import random
-import subprocess
 
-SECONDS = 60  # Far more than any one student may take, even on a slow machine.
-GRADES = ["1.0", "1.3", "1.7", "2.0", "2.3", "2.7", "3.0", "3.3"]
-WARNING = "  The limit on effort was reached, so other options may give a better grade."
-
-
-def words(text):
-    return {"de": text, "en": text}
-
-
-def option(name, electives):
-    return {"id": name, "title": words(name), "electives": electives}
+import office
+from office import GRADES, WARNING, option, run_one_a_day, words
 
 
 def degree(areas, credits, places):
-    return {name: words(name) for name in ["title", "university", "city", "programme", "degree"]} | {
-        "id": "po", "signatories": [], "credits": sum(area["credits"] for area in areas), "weighting": "credits",
-        "rounding": {"method": "cut", "places": places},
-        "ratings": [{"up_to": 1.5, "name": words("very good")}, {"up_to": 4, "name": words("good")}],
-        "areas": [area | {"title": words(f"Area {n}")} for n, area in enumerate(areas, 1)],
-        "modules": {module: {"title": words(module), "credits": size} for module, size in credits.items()},
-    }
-
-
-def run(rules, grades, declared="", more=()):
-    """The modules are passed in the order of `grades`. Returns the exit code and the lines."""
-    with open("po.json", "w") as file:
-        json.dump(rules, file)
-    with open("students.csv", "w") as file:
-        file.write(f"id,name,birth_date,birth_place,regulations,options\n1,Ada,1999-05-04,Kassel,po,{declared}\n")
-    with open("results.csv", "w") as file:
-        file.write("student,module,grade,date\n")
-        for n, (module, grade) in enumerate(grades.items()):
-            file.write(f"1,{module},{grade},{datetime.date(2020, 1, 1) + datetime.timedelta(n)}\n")
-    command = [os.environ["PROGRAM"], "students.csv", "results.csv", "po.json", "--date", "2026-12-01", *more]
-    done = subprocess.run(command, capture_output=True, text=True, timeout=SECONDS)
-    assert done.stderr == "", done.stderr
-    return done.returncode, done.stdout.splitlines()
+    ratings = [{"up_to": 1.5, "name": words("very good")}, {"up_to": 4, "name": words("good")}]
+    return office.regulations(areas, office.modules(credits), places, ratings=ratings)
 
 
 RING = [f"M{n}" for n in range(1, 32)]
@@ -68,7 +35,7 @@ def tight_degree(credits, stretches):
 def the_first_options_that_work_are_found():
     credits = [9, 6, 5, 6, 5, 3, 9, 5, 9, 5, 3, 6, 6, 6, 9, 6, 6, 3, 9, 9, 5, 3, 6, 6, 5, 3, 6, 6, 3, 6, 6]
     rules = tight_degree(credits, [stretch(27, 13), stretch(14, 11), stretch(18, 15)])
-    answer = run(rules, dict.fromkeys(RING, "2.0"))
+    answer = run_one_a_day(rules, dict.fromkeys(RING, "2.0"))
     assert answer == (0, ["1 Ada: graduates with 2.0 (good)", "  Area 1: s1", "  Area 2: s4", "  Area 3: m7"]), answer
 
 
@@ -80,7 +47,7 @@ def nobody_with_exactly_the_credits_is_undecided():
         while sum(credits) != 180:
             credits = rng.choices(sizes, k=31)
         rules = tight_degree(credits, [stretch(rng.randint(1, 31), rng.randint(11, 15)) for _ in range(3)])
-        code, lines = run(rules, dict.fromkeys(RING, "2.0"))
+        code, lines = run_one_a_day(rules, dict.fromkeys(RING, "2.0"))
         assert (code, len(lines)) in [(0, 4), (1, 2)], (seed, lines)
         codes.append(code)
     assert codes.count(0) >= 60, codes
@@ -98,26 +65,26 @@ def roomy_degree(letters):
 def all_of_24_choices_are_settled():
     listed = """D3 2.0 A6 1.7 D1 1.7 B3 1.0 C7 3.0 A5 1.0 D4 2.3 D2 3.0 B6 3.0 B2 1.3 B1 3.3 B7 1.3 D5 1.7 C6 2.7
         D7 2.7 B5 1.3 D6 2.3 A1 1.0 C5 1.7 C3 2.3 C2 1.7 A4 1.7 C1 2.3 A7 1.0 B4 1.3 A3 1.3 C4 2.3 A2 2.0""".split()
-    answer = run(roomy_degree("ABCD"), dict(zip(listed[::2], listed[1::2])))
+    answer = run_one_a_day(roomy_degree("ABCD"), dict(zip(listed[::2], listed[1::2])))
     assert answer == (0, ["1 Ada: graduates with 1.50 (very good)", "  Area 1: d", "  Area 2: a", "  Area 3: b"]), answer
 
 
 def draw_roomy_student(letters, seed):
     rules, rng = roomy_degree(letters), random.Random(seed)
-    return rules, {module: rng.choice(GRADES) for module in rng.sample(list(rules["modules"]), 7 * len(letters))}
+    return rules, {module: rng.choice(GRADES[:8]) for module in rng.sample(list(rules["modules"]), 7 * len(letters))}
 
 
 def an_open_option_costs_nothing(seed):
     student = draw_roomy_student("ABCD", seed)
-    _, lines = run(*student)
+    _, lines = run_one_a_day(*student)
     assert WARNING not in lines, seed
     for declared in itertools.combinations("abcd", 3):
-        _, others = run(*student, " ".join(declared))
+        _, others = run_one_a_day(*student, " ".join(declared))
         assert WARNING not in others and lines[0] <= others[0], (seed, lines, others)
 
 
 def with_120_choices_the_output_and_the_sheet_warn(language, words_on_sheet):
-    code, lines = run(*draw_roomy_student("ABCDEF", 0), more=["--out", language, "--sheet-language", language])
+    code, lines = run_one_a_day(*draw_roomy_student("ABCDEF", 0), arguments=["--out", language, "--sheet-language", language])
     assert (code, lines[4:]) == (0, [WARNING]), lines
     for name in os.listdir(f"{language}/1"):
         with open(f"{language}/1/{name}", encoding="utf-8") as file:
