@@ -19,10 +19,11 @@
 11. A scale that no result names has no effect on any paper.
 12. No column that holds anything is ignored, unless its name starts with `#`.
 13. Improving a graded module later never worsens a graduate's final grade. For a retake that comes
-    after all other results, that has no exception. For each earlier one, it holds up to the limit on
-    the effort for retakes, which five of them can reach if areas take any module and round their
-    grades. Beyond that limit, leaving out an earlier retake might give a better grade. There is no
-    warning of that, though a student with open options may get the one of rule 9.
+    after all other results, that has no exception. For each earlier one, it holds until 3 to 4 billion
+    steps are spent on following the results without retakes. Five retakes can take that many if areas
+    take any module and round their grades. Beyond that limit, leaving out an earlier retake might give
+    a better grade. There is no warning of that, though a student with open options may get the one of
+    rule 9.
 
 ## Other rules
 
@@ -41,13 +42,13 @@
   order of the options, the lower exact mean decides, and then the smaller number of modules.
 
 ### Repeated passes
-- Of two passes on one day, the better counts, and of two with the same grade, the earlier. A mark
-  goes by its German grade, after the scale's rounding. If both the day and the grade are the same,
-  the first row counts.
+- Of two passes on one day, the better counts, and of two with the same grade, the earlier. Any grade
+  is better than none, and a mark goes by its German grade, after the scale's rounding. If both the day
+  and the grade are the same, the first row counts.
 - A retake is a pass with a better grade than its module had on an earlier day. Under `best`, it's a
   later pass like any other, with its own date. So if a spare module from before that gives the same
   grade, it counts instead, with its earlier date. A placement that the first pass led to is only
-  taken for a better grade.
+  taken for a better grade. Of two passes on one day, neither is a retake of the other.
 
 ### Refusals
 - A refusal lists an area's minimums after its other reasons, and competing areas last.
@@ -59,17 +60,6 @@
   they'd only have to take the same option, no placement meets them.
 - "No placement meets" names one group from which nothing can be left out, and of several such groups
   it prefers the later rules. An area comes before its minimums, which go by their own titles.
-
-### The limit on effort
-- There's no warning about options if the choices that are left could at most tie, or if the student
-  has no credits for any option but those that were taken.
-- A day whose search is too hard counts as earning nothing, and the degree gets a later day's date.
-  After 12 such days, only easy searches succeed. A student with a hundred modules on separate days may
-  get a worse grade than if all were of one day, and one with several hundred may be undecided.
-- Until a student has a grade, one day's choosing of options gets a quarter of the steps that are left.
-- A student who has all the credits is undecided if the limit is reached before it's known whether a
-  grade can count.
-- A refusal at the limit may name competing areas or rules that aren't part of the problem.
 
 ### Papers
 - Certificates and transcripts show grades for areas only if the regulations round some area's mean.

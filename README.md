@@ -1,8 +1,14 @@
 # Degree certificates and transcripts
 
-`degrees` builds graduation papers from a degree's regulations and students' results. It decides
-which module counts toward which requirement, calculates the grades, and writes a certificate and a
+`degrees` is a command for the examinations office of a German university. It builds graduation
+papers from a degree's regulations and the students' results. One module may qualify for several
+parts of a degree, and where it counts changes the final grade. So the program decides which module
+counts toward which requirement, and calculates the grades. It then writes a certificate and a
 transcript in German and in English, with a calculation sheet for the file.
+
+## Running it
+Build the program, and give it the list of students, their results and each version of the
+regulations:
 
     stet build -o tmp/degrees
     tmp/degrees examples/students.csv examples/results.csv examples/msc-*.json --out tmp/papers
@@ -13,12 +19,17 @@ It prints each student's grade, or what they still lack:
     4100202 Jonas Weiß: graduates with 1.77 (good)
     4100303 Chiara Rossi: no certificate
       Key Skills: Only 3 of 6 credits have been earned.
-      ...
+      Thesis: The compulsory module MA (Master's Thesis) has not been passed.
+      Theoretical Computer Science + Applied Computer Science: The modules that qualify (33 credits) can't fill these areas (36 credits), since no module is split or counted twice.
 
-Under a graduate's line, each area that has options is named with the one that it took. This example
-has options, a minimum, maximums and a mark from abroad:
+The papers are now in `tmp/papers`. To run the example again, remove that folder or name another.
+
+In the next example, some areas let the student choose among options, such as a minor. The options
+that were taken are named below the graduate's line. It has no `--out`, so it only prints:
 
     tmp/degrees examples/ds-students.csv examples/ds-results.csv examples/ds-2025.json
+
+Its output is:
 
     4200101 Lena Hartmann: graduates with 1.61 (good)
       Specialization 1: Learning Systems
@@ -27,78 +38,30 @@ has options, a minimum, maximums and a mark from abroad:
     4200202 Omar Haddad: no certificate
       No placement meets: One database module.
 
-Each student gets a folder of HTML files, to print on A4 from a browser: `certificate-de.html`,
-`certificate-en.html`, `transcript-de.html`, `transcript-en.html` and `calculation.html`. A student
-with an unmet requirement gets interim transcripts and a sheet that says why, but no certificate.
-If no permitted placement has a final grade, as when all modules are recognized, the student
-`graduates without a final grade`, and all five papers say so.
-
-Once a student's results earn a certificate, later passes of further modules only count if they
-improve the printed final grade. Otherwise they're listed as additional, and the degree keeps its date.
-
-Under `repeated_pass` `best`, improving a graded module never worsens the final grade, as far as
-[the limit on effort](#the-limit-on-effort) allows. But warn students of two things:
-- **A retake that counts dates the degree,** even if the final grade stays the same.
-- **A graded pass replaces `recognized`,** even if it's a 4.0, and so can worsen the final grade.
-
-| Option | Meaning |
+| Argument | Meaning |
 |-|-|
-| `--out FOLDER` | Where the papers go. It has to be new, so for a shared folder, name a new one inside it. Without it, nothing is written. |
-| `--date 2026-10-15` | The date of issue, which is otherwise today |
-| `--student ID` | Only this student. It can be repeated. |
-| `--sheet-language en` | Calculation sheets in English, and not in German |
+| `--out FOLDER` | The papers go into this folder. It has to be new, so for a shared folder, name a new one inside it. Without it, nothing is written. |
+| `--date 2026-10-15` | This is the date of issue, which is otherwise today. It takes only this form, and not `15.10.2026`. |
+| `--student ID` | Only this student is decided. It can be repeated. |
+| `--sheet-language en` | The calculation sheets are in English, and not in German. |
 
 The exit code is 0 if all graduate, 1 if some don't, 2 for wrong input and 3 if saving or printing
-fails. It's 4 in place of 0 or 1 if some are undecided. The papers are saved before anything is
-printed.
-
-## The limit on effort
-The work on one student is limited to 4 billion steps, which take about ten seconds. One search for a
-placement gets about 250 million of them, or 400 million if it's for a refusal's reasons. Steps are
-counted and not timed, so the same files always give the same answer.
-
-A student who reaches the limit with nothing settled gets the line `ID NAME: undecided`, and no
-papers. That isn't a refusal, and everyone else's papers are written. A student who is already known
-to lack something is refused, with the reasons that were found so far.
-
-Each choice of options is followed as if it had been declared, unless it's certain not to win. Once a
-student has a grade and a third of the steps are spent, the limit on that is reached: each further day
-only tries its most promising choices, and then only swaps. The student still graduates. If declaring
-some options might give a better grade, the calculation sheet says so, and so does a line below the
-student's options:
-
-      The limit on effort was reached, so other options may give a better grade.
-
-No number of choices is safe from this. Each choice that might win takes a search for every day with a
-pass since the student could have graduated, and there is room for about 300 large searches. Few
-choices can be ruled out beforehand if areas round their grades or take extra modules, or if a maximum
-or a minimum keeps good grades out. So the limit can be reached with a few dozen choices and ten spare
-modules that were passed on separate days, or with fewer choices and more such days or retakes. It
-can also be reached by one search that's too hard, where credits are tight. A student who has declared
-as many options as there are to take never gets the line.
-
-A student with retakes has further steps for them, and may take half a minute in all. The days are
-gone through again after each retake, and where the search can't try every placement, the results are
-also followed without each retake. That can double the work with each one, and stops after about 3
-billion steps. Five retakes can take that many if areas take any module and round their grades, while
-twelve take about a second under the example regulations. Beyond that, a retake that comes after all
-other results still can't worsen the grade, but an earlier one might. A student with open options then
-gets the line above. One with hundreds of retakes may be undecided.
-
-Unrounded grades from many different scales take further steps, since their fractions get long. A
-student with hundreds of modules, each on a scale of its own, may be undecided.
+fails. It's 4 in place of 0 or 1 if some are [undecided](#limits-and-running-times). The papers are
+saved before anything is printed.
 
 ## Students and results
-Both are CSV in UTF-8, with commas or semicolons. Dates are `2026-03-31` or `31.03.2026`.
+The list of students and the results are CSV files in UTF-8, with commas or semicolons. Dates are
+`2026-03-31` or `31.03.2026`.
 
 - **Students** have `id`, `name`, `birth_date`, `birth_place` and `regulations`, which is the `id`
   of the version that applies to them. They may have `options`, with ids that are separated by spaces.
-  Some area then has to take each of those.
+  That declares them, and some area then has to take each one. An option whose id has a space can't
+  be declared.
 - **Results** have `student`, `module`, `grade` and `date`, and may have `topic_de` and `topic_en`,
-  as for a thesis. A grade is from 1.0 to 5.0, with a point or a comma, and passes up to 4.0. It can
-  also be `failed` (`nicht bestanden`), `passed` (`bestanden`) for an ungraded module, or
-  `recognized` (`anerkannt`) for any module that's credited without a grade. The optional column
-  `scale` is for [marks from abroad](#marks-from-abroad).
+  as for a thesis. A grade is from 1.0 to 5.0, with a point or a comma, and passes up to 4.0. It may
+  have an exponent, so `1e0` is read as the grade 1.0. It can also be `failed` (`nicht bestanden`),
+  `passed` (`bestanden`) for an ungraded module, or `recognized` (`anerkannt`) for any module that's
+  credited without a grade. The optional column `scale` is for [marks from abroad](#marks-from-abroad).
 
 A column's name may have capitals. A column whose name starts with `#`, such as `#examiner`, is for
 the office's notes, and is ignored. So is one without a name, if all its cells are blank. Any other
@@ -142,7 +105,7 @@ transcripts name them. The calculation sheet also shows how much of each minimum
 reached, and where a minimum changed a cut.
 
 ## Marks from abroad
-The regulations list the scales that they accept:
+The regulations list the scales of foreign marks that they accept:
 
     "scales": [
       { "id": "ch", "title": { "de": "Schweiz", "en": "Switzerland" }, "best": 6, "pass": 4 },
@@ -170,13 +133,93 @@ In [ds-results.csv](examples/ds-results.csv), Lena Hartmann has an Italian 27. H
 An unknown scale, an id that's given twice, `best` equal to `pass`, a mark better than `best`, and a
 passing mark for a module without grades are wrong input.
 
+## The papers
+Each student gets a folder of HTML files, to print on A4 from a browser: `certificate-de.html`,
+`certificate-en.html`, `transcript-de.html`, `transcript-en.html` and `calculation.html`. A student
+with an unmet requirement gets interim transcripts and a sheet that says why, but no certificate.
+If no permitted placement has a final grade, as when all modules are recognized, the student
+`graduates without a final grade`, and all five papers say so.
+
+The calculation sheet shows each step to the final grade. It also counts the permitted swaps of
+modules, and lists the best of them. That count leaves out the swaps that end with no final grade.
+
+## Later passes and retakes
+Once a student's results earn a certificate, later passes of further modules only count if they
+improve the printed final grade. Otherwise they're listed as additional, and the degree keeps its date.
+
+If the regulations count the best pass, then improving a graded module never worsens the final grade,
+as far as [the limit on retakes](#retakes) allows. But warn students of two things:
+- **A retake that counts dates the degree,** even if the final grade stays the same.
+- **A graded pass replaces `recognized`,** even if it's a 4.0, and so can worsen the final grade.
+
+## Limits and running times
+Some placements are very hard to find, so the work on each student is limited. The work is counted in
+steps and not timed, so the same files always give the same answer. [effort.stet](src/effort.stet) has
+the exact budgets.
+
+| Work | Running time |
+|-|-|
+| 3,000 students with up to about 45 modules each | about a minute and a half |
+| The same, if half of them have several retakes | about six minutes |
+| One student who reaches the limit of 4 billion steps | about ten seconds |
+| One student with twelve retakes, under the example regulations | about a second |
+| One student who also uses up the further steps for retakes | about half a minute |
+
+The program goes through a student's results day by day. Each day with a pass adds a search for a
+placement, from the day on which the student could first have graduated. One search gets about 250
+million steps, or 400 million if it looks for the reasons of a refusal.
+
+### Students who are undecided
+A student who reaches the limit with nothing settled gets the line `ID NAME: undecided`, and no
+papers. That isn't a refusal, and everyone else's papers are written. A student who has all the credits
+is also undecided if the limit is reached before it's known whether a grade can count. It can happen
+with several hundred modules on separate days, or with hundreds of retakes. It can also happen with
+hundreds of unrounded marks that each have a scale of their own, since their fractions get long.
+
+A student who is already known to lack something is refused, with the reasons that were found so far.
+Those may then name competing areas or rules that aren't part of the problem.
+
+### Hard days
+All of a student's days share the limit. A day whose search is too hard counts as earning nothing, and
+the degree gets a later day's date. After 12 such days, only easy searches succeed. A student with a
+hundred modules on separate days may get a worse grade than if they were all of one day.
+
+### Open options
+The program follows each choice of options through the days as if the student had declared it, unless
+the choice is certain not to win. Until the student has a grade, one day's choosing gets a quarter of
+the steps that are left. Once there is a grade and about a third of the steps are spent, each further
+day only tries its most promising choices, and later only swaps. The student still graduates. If
+declaring some options might give a better grade, the calculation sheet says so, and so does a line
+below the student's options:
+
+      The limit on effort was reached, so other options may give a better grade.
+
+The line is left out if the remaining choices could at most tie, or if the student has no credits for
+any other option. A student who has declared as many options as there are to take never gets it.
+
+Even a student with few choices can get this line. There is room for about 300 large searches, and each
+choice that might win takes one for every day. Few choices can be ruled out beforehand if areas round
+their grades or take extra modules, or if a maximum or a minimum keeps good grades out. So a few dozen
+choices can reach the limit if ten spare modules were passed on separate days, and fewer can with more
+such days or with retakes. Where credits are tight, a single search that's too hard can reach it too.
+
+### Retakes
+A student with retakes gets further steps for them. The program goes through the days again after each
+retake. Where the search can't try every placement, it also follows the results without each retake.
+Each retake can double that work, so it stops after 3 to 4 billion steps. Five retakes can take that
+many if areas take any module and round their grades.
+
+Beyond that limit, a retake that comes after all other results still can't worsen the grade, but an
+earlier one might. The program doesn't warn of that, though a student with open options may get the
+line above.
+
 ## What's proved, and what's tested
 The proofs start from the regulations and a student's attempts as they were read, and end at the
 numbers and names that are handed to the papers. They cover every input, but don't say that a run
 finishes, that it never stops at one of its own checks, or that a student isn't left undecided. Nor do
 they say that the placement and the options are the best of all.
 
-Proved:
+These rules are proved:
 - **The right passes are used.** Each module that was passed is there once, with one of the student's
   own attempts, and it's the one that `repeated_pass` chooses. A failed attempt never counts, and no
   attempt is lost. ([candidate.stet](src/candidate.stet))
@@ -198,6 +241,7 @@ Proved:
 - **Further modules only change a degree if they improve its grade.** This is proved for each step from
   one of a student's days to the next. That the papers get the degree from those steps, that it's the
   earliest with its grade, and that it agrees with an earlier run, are only tested.
+  ([walk.stet](src/walk.stet))
 - **The rating** is the one with the lowest limit that the rounded final grade is within, and **the
   degree's date** is that of the last result with credits that count.
   ([graduation.stet](src/graduation.stet))
@@ -214,7 +258,7 @@ Proved:
 - **A run that can't write to standard output fails.** What it prints there, and its exit code, are
   only tested. ([main.stet](src/main.stet))
 
-Checked on every call:
+These rules are checked on every call:
 - **A certificate needs a placement that meets every requirement,** with every minimum and maximum.
   Each area with options has taken one, no two the same id, and some area each declared id. The search
   for all that isn't proved. Its answer is checked, and that check is proved to match the requirements.
@@ -223,38 +267,34 @@ Checked on every call:
 - An area's compulsory modules and minimums fit in its credits. Regulations that break this are refused
   when they're read, which is only tested, so it's checked again before any credits are cut.
 
-Only tested:
-- That nobody is wrongly refused because areas compete for modules, because no option has an area's
-  credits or because no placement meets some rules, and that nobody is left without a final grade.
-  Thousands of small cases are compared with a model that tries every choice and placement. In all of
-  them the grade is also the best of all, which isn't promised for large cases, and no rule is named
-  needlessly. Hundreds of cases with four areas and tight credits are compared with a plain search,
-  and whole degrees with only one grade are drawn so that the answer is known.
-- That the right options win, and that leaving one open is no worse than declaring it. Besides the
-  small cases, students with 24 and with 40 modules are decided both ways, and some with 1,056 choices
-  are compared with trying them all. Drawn students whose choices all but tie are decided both ways too. With little effort
-  to spend, a student gets the same grade or the warning. Drawn students with exactly 180 credits and
+The rest is only tested:
+- **Nobody is wrongly refused, or left without a final grade.** This is about refusals because areas
+  compete for modules, because no option has an area's credits or because no placement meets some
+  rules. Thousands of small cases are compared with a model that tries every choice and placement. In
+  all of them the grade is also the best of all, which isn't promised for large cases, and no rule is
+  named needlessly. Hundreds of cases with four areas and tight credits are compared with a plain
+  search, and whole degrees with only one grade are drawn so that the answer is known.
+- **The right options win, and leaving one open is no worse than declaring it.** Besides the small
+  cases, students with 24 and with 40 modules are decided both ways, and so are drawn students whose
+  choices all but tie. Some with 1,056 choices are compared with trying them all. With little effort to
+  spend, a student gets the same grade or the warning. Drawn students with exactly 180 credits and
   1,056 choices are all decided.
-- That no retake worsens the grade. Drawn students with three retakes are decided again without each
+- **No retake worsens the grade.** Drawn students with three retakes are decided again without each
   one, under every surplus rule, and with little effort also without the latest.
-- That later passes improve the grade or change nothing. Small cases are decided again after each day,
-  also with little effort to spend, and the cohort again without its last passes.
-- That the limit holds, and leads to no wrong refusal, on drawn degrees with up to 48 areas and on
-  small ones with small limits.
-- Reading the files, though a result is proved to get its module's credits from the regulations,
-  and to be no older than its student. Every grade from 1.000 to 5.000 is tried, and columns with drawn
-  names are heeded or refused, unless they're notes.
-- What the papers print, that they agree with each other, and that each student gets their own. A
+- **Later passes improve the grade or change nothing.** Small cases are decided again after each day,
+  also with little effort to spend. A generated cohort is decided again without its last passes.
+- **The limit on effort holds, and leads to no wrong refusal.** This is tried on drawn degrees with up
+  to 48 areas, and on small ones with small limits.
+- **The files are read correctly.** Every grade from 1.000 to 5.000 is tried, and columns with drawn
+  names are heeded or refused, unless they're notes. It is proved, though, that a result gets its
+  module's credits from the regulations, and is no older than its student.
+- **The papers print the right things and agree with each other,** and each student gets their own. A
   script reads back the papers of a generated cohort of 240. It works out the grades, the counted
   credits, the rating and the degree's date again, compares them in both languages, and tries each
   swap. The wording, and the calculation sheet's sums and list of swaps, are tested on examples.
-- That the papers show each mark and its conversion. A script works out the grades of 300 students with
+- **The papers show each mark and its conversion.** A script works out the grades of 300 students with
   marks on 30 scales again, and reads back their transcripts and sheets. It also checks that scales
   which no result names change no paper.
-- That the folder appears whole or not at all, through kills, power cuts and two runs at once. A run
+- **The folder appears whole or not at all,** through kills, power cuts and two runs at once. A run
   that's killed can leave unfinished papers beside it, in the hidden folder `.partial-tree-of-NAME`,
   until the next run with the same `--out`.
-
-A run for 3,000 students, with up to about 45 modules each, takes about a minute and a half, or six
-minutes if half of them have several retakes. Each day with a pass after the degree was earned adds a
-search for that student.
